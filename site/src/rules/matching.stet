@@ -1,0 +1,161 @@
+// Matches coats to children, so that as many children as possible get one.
+//
+// Children and coats are only numbers here. `choices[child]` lists the coats that a child could
+// take, best first, and a plan says which coat each child is offered, if any.
+part proofs/matching
+
+pub data Offer { child: Size, coat: Size }
+
+// `offers` has each offer in the order that it was made. A coat comes up again there whenever a
+// reshuffle passes it to another child.
+pub data Matching { plan: List<Size?>, offers: List<Offer> }
+
+pub spec fn offers_no_coat_twice(plan: [Size?]) -> Bool {
+  every a in 0..plan.size {
+    every b in 0..plan.size { a == b or plan[a] is none or plan[a] != plan[b] }
+  }
+}
+
+pub spec fn is_possible(plan: [Size?], choices: [List<Size>]) -> Bool {
+  plan.size == choices.size and offers_no_coat_twice(plan) and every child in 0..plan.size {
+    if plan[child] is some(coat) { choices[child].has(coat) }
+  }
+}
+
+pub spec fn clothed_by(plan: [Size?]) -> Int {
+  range_list(0, plan.size).count(child => plan[child] is not none)
+}
+
+// Starts from whichever of the `earlier` offers are still possible, so that a small change to the
+// choices makes only a small change to the plan.
+pub fn best(choices: [List<Size>], earlier: [Size?]) -> Matching {
+  claim is_possible(result.plan, choices)
+  claim every other: List<Size?> {
+    if is_possible(other, choices) { clothed_by(other) <= clothed_by(result.plan) }
+  }
+
+  var board = Board.keeping(earlier, choices)
+
+  // No reshuffle can free these coats, so later searches pass them by.
+  var scarce = Set<Size>()
+  for child in 0..choices.size {
+    invariant board.is_sound(choices)
+    invariant every coat in scarce { board.is_needed(coat, choices, scarce, scarce) }
+    invariant every before in 0..child {
+      board.plan[before] is not none or are_among(choices[before], scarce, scarce)
+    }
+
+    if board.plan[child] is not none { continue }
+    var asked = Set<Size>()
+    if not board.find_coat(child, choices, scarce, edit asked) { add_all(edit scarce, asked) }
+  }
+
+  prove every other: List<Size?> {
+    if is_possible(other, choices) { clothed_by(other) <= clothed_by(board.plan) }
+  } by {
+    nothing_is_better(board, choices, scarce, other)
+  }
+
+  Matching { plan: board.plan, offers: board.offers }
+}
+
+fn add_all(edit coats: Set<Size>, more: Set<Size>) {
+  claim every coat: Size { coats.has(coat) == ((old coats).has(coat) or more.has(coat)) }
+
+  for coat in more { coats.add(coat) }
+}
+
+// The offers so far. `holders` is the plan read backward, from a coat to its child.
+type Board { plan: List<Size?>, holders: Map<Size, Size> = Map(), offers: List<Offer> = [] }
+
+fn Board.keeping(earlier: [Size?], choices: [List<Size>]) -> Board {
+  claim result.is_sound(choices)
+
+  var board = Board { plan: List.filled(choices.size, none) }
+  for child in 0..min(earlier.size, choices.size) {
+    invariant board.is_sound(choices)
+    invariant every later in child..choices.size { board.plan[later] is none }
+
+    coat = earlier[child] else continue
+    if choices[child].has(coat) and not board.holders.has(coat) { board.assign(coat, child) }
+  }
+
+  board
+}
+
+// Whoever held the coat is left with none.
+fn Board.assign(edit self, coat: Size, child: Size) {
+  if @holders.get(coat) is some(holder) { @plan[holder] = none }
+  @holders[coat] = child
+  @plan[child] = coat
+}
+
+// Finds a coat for a child who has none. If all of the child's choices are held, it takes one, and
+// looks for another for the child who held it, and so on. That's Kuhn's search for an augmenting
+// path. `asked` gathers the coats that it has tried.
+fn Board.find_coat(
+  edit self,
+  child: Size,
+  choices: [List<Size>],
+  scarce: Set<Size>,
+  edit asked: Set<Size>,
+) -> Bool {
+  proved require @is_sound(choices) and child < choices.size and @plan[child] is none
+  proved require every coat: Size {
+    if scarce.has(coat) or asked.has(coat) { @holders.has(coat) }
+  }
+
+  claim @is_sound(choices)
+
+  // Nobody loses a coat in a reshuffle, and one that comes to nothing is undone.
+  claim result == (@plan[child] is not none)
+  claim every other in 0..choices.size {
+    other == child or (@plan[other] is none) == ((old @plan)[other] is none)
+  }
+
+  claim every coat: Size {
+    if not result or scarce.has(coat) or (old asked).has(coat) {
+      @holders.get(coat) == (old @holders).get(coat)
+    }
+  }
+
+  // It only gives up when it has tried everything.
+  claim every coat in old asked { asked.has(coat) }
+  claim result or are_among(choices[child], scarce, asked)
+  claim result or every coat in asked {
+    (old asked).has(coat) or @is_needed(coat, choices, scarce, asked)
+  }
+
+  if choices[child].first_where(coat => not @holders.has(coat)) is some(free) {
+    @assign(free, child)
+    @offers.push(Offer { child, coat: free })
+    return true
+  }
+
+  for at, coat in choices[child] {
+    invariant @is_sound(choices) and @plan[child] is none
+    invariant every other in 0..choices.size {
+      (@plan[other] is none) == ((old @plan)[other] is none)
+    }
+
+    invariant every other: Size { @holders.get(other) == (old @holders).get(other) }
+    invariant every other in old asked { asked.has(other) }
+    invariant are_among(choices[child][..at], scarce, asked)
+    invariant every other in asked {
+      (old asked).has(other) or @is_needed(other, choices, scarce, asked)
+    }
+
+    if scarce.has(coat) or asked.has(coat) { continue }
+    asked.add(coat)
+    holder = @holders.get(coat) else panic("a free coat would have been taken above")
+    @assign(coat, child)
+    if @find_coat(holder, choices, scarce, edit asked) {
+      @offers.push(Offer { child, coat })
+      return true
+    }
+
+    @assign(coat, holder)
+  }
+
+  false
+}
