@@ -1,0 +1,159 @@
+// The town's children and every coat that was ever sewn for them. Other modules can only change a
+// Town through these methods, so its rules hold whatever they do.
+import random { Rng }
+import ./child { Child, CoatSize }
+import ./coat { Coat, Stop }
+
+// `coat_of` has the coat that each child is wearing or waiting for, and `quilt` has the coat that
+// each square was cut from.
+pub type Town {
+  pub readonly year: Int,
+  pub readonly house_count: Size,
+  pub readonly children: List<Child>,
+  pub readonly coat_of: List<Size?>,
+  pub readonly coats: List<Coat> = [],
+  pub readonly quilt: List<Size> = [],
+}
+  claim @coat_of.size == @children.size
+  claim every child in @children { child.home < @house_count }
+  // Every coat is really in the place that it names.
+  claim every id, coat in @coats {
+    match coat.place {
+      :worn(child) | :on_the_way(_, child) => child < @children.size and @coat_of[child] == id
+      :attic(house) => house < @house_count
+      :quilt(square) => square < @quilt.size and @quilt[square] == id
+    }
+  }
+  // No coat is anywhere else as well.
+  claim every child, held in @coat_of {
+    if held is some(id) { id < @coats.size and @coats[id].owner() == child }
+  }
+  claim every square, id in @quilt { id < @coats.size and @coats[id].place == :quilt(square) }
+  // Nobody wears or is sent a coat of the wrong size.
+  claim every child, held in @coat_of {
+    if held is some(id) { @coats[id].size == @children[child].size() }
+  }
+  // No coat is cut up while there's still wear in it.
+  claim every coat in @coats {
+    if coat.place is :quilt(_) { coat.scuffs >= coat.strength }
+  }
+
+pub fn Town.new(year: Int, house_count: Size, take children: List<Child>) -> Town {
+  require children.all(child => child.home < house_count)
+
+  Town { year, house_count, coat_of: List.filled(children.size, none), children }
+}
+
+// A new coat begins in an attic, and is matched to a child as any other is.
+pub fn Town.sew(edit self, house: Size, size: CoatSize, strength: Int) {
+  require house < @house_count
+  claim @coats.size == old @coats.size + 1 and @coats[..old @coats.size] == old @coats
+
+  @coats.push(Coat { size, sewn_in: @year, sewn_at: house, strength, place: :attic(house) })
+}
+
+// Starts a coat on its way from an attic. Every caller has to prove that it's right for the child.
+pub fn Town.send(edit self, id: Size, child: Size) {
+  proved require child < @children.size and @coat_of[child] is none
+  proved require id < @coats.size and @coats[id].place is :attic(_)
+  proved require @coats[id].size == @children[child].size()
+  claim @coats.size == old @coats.size
+
+  :attic(house) = @coats[id].place else never
+  @coats[id].place = :on_the_way(house, child)
+  @coat_of[child] = id
+}
+
+// Puts a coat on the child who's waiting for it. A coat that isn't on its way stays where it is.
+pub fn Town.deliver(edit self, id: Size) {
+  require id < @coats.size
+  claim @coats.size == old @coats.size and @coat_of == old @coat_of
+
+  :on_the_way(_, to) = @coats[id].place else return
+  child = @children[to]
+  @coats[id].place = :worn(to)
+  @coats[id].journey.push(Stop { year: @year, house: child.home, wearer: child.name })
+}
+
+// Begins a new year. Each coat that was worn is scuffed, and those past patching go to the quilt.
+pub fn Town.end_winter(edit self) {
+  claim @coats.size == old @coats.size
+
+  @year += 1
+  for child in 0..@children.size { @scuff_coat(child) }
+}
+
+fn Town.scuff_coat(edit self, child: Size) {
+  claim @coats.size == old @coats.size
+
+  id = @coat_of[child] else return
+  if @coats[id].place is not :worn(_) { return }
+  @coats[id].scuffs += @children[child].roughness
+  if @coats[id].is_worn_out() {
+    @coats[id].place = :quilt(@quilt.size)
+    @quilt.push(id)
+    @coat_of[child] = none
+  }
+}
+
+// Every child grows by a year, and each coat that no longer fits goes up to its owner's attic.
+pub fn Town.grow(edit self, edit rng: Rng) {
+  claim @coats.size == old @coats.size
+
+  for child in 0..@children.size { @grow_child(child, edit rng) }
+}
+
+fn Town.grow_child(edit self, child: Size, edit rng: Rng) {
+  claim @coats.size == old @coats.size
+
+  grown = @children[child].a_year_on(edit rng)
+  if @coat_of[child] is some(id) and @coats[id].size != grown.size() {
+    @coats[id].place = :attic(grown.home)
+    @coat_of[child] = none
+  }
+
+  @children[child] = grown
+}
+
+// The coats in each house's attic.
+pub fn Town.attics(self) -> List<List<Size>> {
+  claim result.size == @house_count
+  claim every house in 0..@house_count {
+    every id: Size {
+      result[house].has(id) == (id < @coats.size and @coats[id].place == :attic(house))
+    }
+  }
+
+  var attics = List.filled(@house_count, List<Size>())
+  for id, coat in @coats {
+    invariant attics.size == @house_count
+    invariant every house in 0..@house_count {
+      every other: Size {
+        attics[house].has(other) == (other < id and @coats[other].place == :attic(house))
+      }
+    }
+
+    if coat.place is :attic(house) { attics[house].push(id) }
+  }
+
+  attics
+}
+
+// How many coats are in each kind of place.
+pub data Census { worn: Int = 0, in_attics: Int = 0, on_the_way: Int = 0, in_quilt: Int = 0 }
+
+pub fn Town.census(self) -> Census {
+  claim result.worn + result.in_attics + result.on_the_way + result.in_quilt == @coats.size
+
+  var census = Census {}
+  for coat in @coats {
+    match coat.place {
+      :worn(_) => census.worn += 1
+      :attic(_) => census.in_attics += 1
+      :on_the_way(_, _) => census.on_the_way += 1
+      :quilt(_) => census.in_quilt += 1
+    }
+  }
+
+  census
+}
