@@ -3,6 +3,7 @@
 import random { Rng }
 import ./child { Child, CoatSize }
 import ./coat { Coat, Stop }
+import ./ties { Ties }
 
 // `coat_of` has the coat that each child is wearing or waiting for, and `quilt` has the coat that
 // each square was cut from.
@@ -53,10 +54,11 @@ pub fn Town.sew(edit self, house: Size, size: CoatSize, strength: Int) {
 }
 
 // Starts a coat on its way from an attic. Every caller has to prove that it's right for the child.
-pub fn Town.send(edit self, id: Size, child: Size) {
+pub fn Town.send(edit self, id: Size, child: Size, ties: Ties) {
   proved require child < @children.size and @coat_of[child] is none
-  proved require id < @coats.size and @coats[id].place is :attic(_)
-  proved require @coats[id].size == @children[child].size()
+  proved require id < @coats.size and @coats[id].size == @children[child].size()
+  proved require @coats[id].place is :attic(from)
+    and (from == @children[child].home or ties.has(@children[child].home, from))
   claim @coats.size == old @coats.size
 
   :attic(house) = @coats[id].place else never
@@ -115,14 +117,17 @@ fn Town.grow_child(edit self, child: Size, edit rng: Rng) {
   @children[child] = grown
 }
 
-// The coats in each house's attic.
-pub fn Town.attics(self) -> List<List<Size>> {
-  claim result.size == @house_count
-  claim every house in 0..@house_count {
+pub spec fn Town.has_attics(self, attics: [List<Size>]) -> Bool {
+  attics.size == @house_count and every house in 0..@house_count {
     every id: Size {
-      result[house].has(id) == (id < @coats.size and @coats[id].place == :attic(house))
+      attics[house].has(id) == (id < @coats.size and @coats[id].place == :attic(house))
     }
   }
+}
+
+// The coats in each house's attic.
+pub fn Town.attics(self) -> List<List<Size>> {
+  claim @has_attics(result)
 
   var attics = List.filled(@house_count, List<Size>())
   for id, coat in @coats {

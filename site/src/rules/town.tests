@@ -2,7 +2,9 @@
 fn town_with_a_parcel(growth: u8 = 0, strength: Int = 99) -> Town {
   var town = Town(2000, 2, [Child { home: 1, name: 7, height: 940, growth, roughness: 3 }])
   town.sew(0, 1, strength)
-  town.send(0, 0)
+  var ties = Ties(2)
+  ties.tie(0, 1)
+  town.send(0, 0, ties)
   town
 }
 

@@ -1,0 +1,126 @@
+// The autumn swap, in which spare coats are offered and then sent to the children who have none.
+import ./matching { Matching, clothed_by, offers_no_coat_twice }
+import ./ties { Ties }
+import ./town { Town }
+
+// A child with no coat may have one of their size, from their own attic or one that it's tied to.
+pub spec fn may_have(town: Town, ties: Ties, child: Size, id: Size) -> Bool {
+  home = town.children[child].home
+  town.coat_of[child] is none
+    and id < town.coats.size
+    and town.coats[id].size == town.children[child].size()
+    and town.coats[id].place is :attic(house)
+    and (house == home or ties.has(home, house))
+}
+
+pub spec fn is_allowed(plan: [Size?], town: Town, ties: Ties) -> Bool {
+  plan.size == town.children.size and offers_no_coat_twice(plan) and every child in 0..plan.size {
+    if plan[child] is some(id) { may_have(town, ties, child, id) }
+  }
+}
+
+// Offers coats to as many children as the ties allow, starting from the `earlier` offers.
+pub fn make_offers(town: Town, ties: Ties, earlier: [Size?]) -> Matching {
+  require ties.kin.size == town.house_count
+  claim is_allowed(result.plan, town, ties)
+  claim every other: List<Size?> {
+    if is_allowed(other, town, ties) { clothed_by(other) <= clothed_by(result.plan) }
+  }
+
+  attics = town.attics()
+  var choices = List<List<Size>>()
+  for child in 0..town.children.size {
+    invariant choices.size == child
+    invariant every done in 0..child {
+      every id: Size { choices[done].has(id) == may_have(town, ties, done, id) }
+    }
+
+    choices.push(choices_for(child, town, ties, attics))
+  }
+
+  prove every other: List<Size?> {
+    if is_allowed(other, town, ties) { matching.is_possible(other, choices) }
+  }
+
+  matching.best(choices, earlier)
+}
+
+// The newest tie comes first and the child's own attic last, so that coats tend to travel.
+fn choices_for(child: Size, town: Town, ties: Ties, attics: [List<Size>]) -> List<Size> {
+  proved require child < town.children.size and ties.kin.size == town.house_count
+  proved require town.has_attics(attics)
+  claim every id: Size { result.has(id) == may_have(town, ties, child, id) }
+
+  if town.coat_of[child] is not none { return [] }
+  (home, size) = (town.children[child].home, town.children[child].size())
+  houses = ties.kin[home].reversed() + [home]
+  prove every house: Size {
+    houses.has(house) == (house == home or ties.has(home, house))
+  }
+
+  var choices = List<Size>()
+  for at, house in houses {
+    invariant every id: Size {
+      choices.has(id)
+        == (id < town.coats.size
+          and town.coats[id].size == size
+          and town.coats[id].place is :attic(from)
+          and houses[..at].has(from))
+    }
+
+    add_fitting(edit choices, attics[house], size, town)
+  }
+
+  choices
+}
+
+fn add_fitting(edit choices: List<Size>, attic: [Size], size: Int, town: Town) {
+  proved require every id in attic { id < town.coats.size }
+  claim every id: Size {
+    choices.has(id) == ((old choices).has(id) or (attic.has(id) and town.coats[id].size == size))
+  }
+
+  for id in attic {
+    if town.coats[id].size == size { choices.push(id) }
+  }
+}
+
+// Settles the offers, starts each coat on its way, and returns the plan that it followed.
+pub fn send_coats(edit town: Town, ties: Ties, earlier: [Size?]) -> List<Size?> {
+  require ties.kin.size == town.house_count
+  claim is_allowed(result, old town, ties)
+  claim town.children == (old town).children and town.coats.size == (old town).coats.size
+  claim every child in 0..result.size {
+    town.coat_of[child]
+      == if result[child] is none { (old town).coat_of[child] } else { result[child] }
+  }
+
+  // No other way of sharing out the attics would have clothed more.
+  claim every other: List<Size?> {
+    if is_allowed(other, old town, ties) { clothed_by(other) <= clothed_by(result) }
+  }
+
+  // Nobody has a coat taken from them.
+  claim every child, held in (old town).coat_of { held is none or town.coat_of[child] == held }
+
+  plan = make_offers(town, ties, earlier).plan
+  for child, offer in plan {
+    invariant town.children == (old town).children and town.coats.size == (old town).coats.size
+    invariant every other in 0..plan.size {
+      town.coat_of[other]
+        == if other < child and plan[other] is not none {
+          plan[other]
+        } else {
+          (old town).coat_of[other]
+        }
+    }
+
+    invariant every later in child..plan.size {
+      if plan[later] is some(id) { town.coats[id] == (old town).coats[id] }
+    }
+
+    if offer is some(id) { town.send(id, child, ties) }
+  }
+
+  plan
+}

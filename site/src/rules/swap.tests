@@ -1,0 +1,70 @@
+import random
+import ./child { Child, CoatSize }
+
+const houses = 4
+
+type House = Int where 0 <= it < houses
+
+// Each child and each coat is a house and a size.
+fn town_of(children: [(House, CoatSize)], coats: [(House, CoatSize)]) -> Town {
+  var town =
+    Town(2000, houses, children.map(((home, size)) => Child { home, height: 780 + 120 * size }))
+  for (house, size) in coats { town.sew(house, size, 4) }
+  town
+}
+
+fn ties_of(pairs: [(House, House)]) -> Ties {
+  var ties = Ties(houses)
+  for (a, b) in pairs { ties.tie(a, b) }
+  ties
+}
+
+test "a coat crosses one tie, but not two" {
+  var town = town_of([(2, 3)], [(0, 3)])
+  expect send_coats(edit town, ties_of([(0, 1), (1, 2)]), []) == [none]
+  expect send_coats(edit town, ties_of([(0, 2)]), []) == [0]
+  expect town.coats[0].place == :on_the_way(0, 0)
+}
+
+test "a child's own attic needs no tie, and only the right size will do" {
+  var town = town_of([(1, 3), (1, 5)], [(1, 2), (1, 4), (1, 3)])
+  expect send_coats(edit town, ties_of([]), []) == [2, none]
+}
+
+test "a new tie reshuffles an earlier offer to clothe one more" {
+  town = town_of([(0, 2), (2, 2)], [(0, 2), (1, 2)])
+  earlier = make_offers(town, ties_of([(0, 1)]), []).plan
+  expect earlier == [1, none]
+  expect make_offers(town, ties_of([(0, 1), (1, 2)]), earlier).plan == [0, 1]
+}
+
+test "an offer lapses if its tie is snipped" {
+  var town = town_of([(0, 2)], [(1, 2)])
+  expect send_coats(edit town, ties_of([]), [0]) == [none]
+}
+
+test "year after year, nobody is left cold while a coat that fits is within reach" (
+  children: List<(House, CoatSize)>,
+  coats: List<(House, CoatSize)>,
+  pairs: List<(House, House)>,
+) {
+  var town = town_of(children, coats), rng = random.new(1)
+  ties = ties_of(pairs)
+  for _ in 0..4 {
+    for offer in send_coats(edit town, ties, []) {
+      if offer is some(id) { town.deliver(id) }
+    }
+
+    for at, child in town.children {
+      for coat in town.coats {
+        :attic(house) = coat.place else continue
+        is_near =
+          house == child.home or pairs.has((house, child.home)) or pairs.has((child.home, house))
+        expect not (is_near and coat.size == child.size() and town.coat_of[at] is none)
+      }
+    }
+
+    town.end_winter()
+    town.grow(edit rng)
+  }
+}

@@ -1,0 +1,58 @@
+// The family ties between households.
+
+// `kin[house]` lists the houses that it's tied to, oldest tie first.
+pub type Ties { pub readonly kin: List<List<Size>> }
+  // A tie joins two different houses, and runs both ways.
+  claim every house in 0..@kin.size {
+    every other in @kin[house] {
+      other != house and other < @kin.size and @kin[other].has(house)
+    }
+  }
+
+pub fn Ties.new(house_count: Size) -> Ties { Ties { kin: List.filled(house_count, List<Size>()) } }
+
+pub fn Ties.has(self, a: Size, b: Size) -> Bool { a < @kin.size and @kin[a].has(b) }
+
+spec fn is_pair(x: Size, y: Size, a: Size, b: Size) -> Bool {
+  (x == a and y == b) or (x == b and y == a)
+}
+
+// Returns whether the tie is a new one.
+pub fn Ties.tie(edit self, a: Size, b: Size) -> ignorable Bool {
+  require a < @kin.size and b < @kin.size
+  claim result == (a != b and not (old self).has(a, b))
+  claim every x: Size {
+    every y: Size {
+      @has(x, y) == ((old self).has(x, y) or (a != b and is_pair(x, y, a, b)))
+    }
+  }
+
+  if a == b or @has(a, b) { return false }
+  @kin[a].push(b)
+  @kin[b].push(a)
+  true
+}
+
+pub fn Ties.snip(edit self, a: Size, b: Size) {
+  require a < @kin.size and b < @kin.size
+  claim every x: Size {
+    every y: Size {
+      @has(x, y) == ((old self).has(x, y) and not is_pair(x, y, a, b))
+    }
+  }
+
+  @kin[a].retain(house => house != b)
+  @kin[b].retain(house => house != a)
+}
+
+// Each tie once, with the lower-numbered house first.
+pub fn Ties.pairs(self) -> List<(Size, Size)> {
+  var pairs = List<(Size, Size)>()
+  for house, others in @kin {
+    for other in others {
+      if house < other { pairs.push((house, other)) }
+    }
+  }
+
+  pairs
+}
