@@ -1,0 +1,80 @@
+// Which part of the town the window shows. Places in the window are in CSS pixels.
+import shading { Camera2d, Vec2, vec2 }
+import extra/gestures { Motion, Placement }
+import ./map
+
+const closest_scale = 40.0
+
+// `goal` is a placement that it's gliding to.
+pub type Camera {
+  pub readonly width: F64,
+  pub readonly height: F64,
+  placement: Placement,
+  goal: Placement? = none,
+}
+
+// It opens on a corner of the town, near enough to see the children and the edge of the quilt.
+pub fn Camera.new(width: F64, height: F64) -> Camera {
+  scale = max((width * height).sqrt() / 150.0, 5.0)
+  Camera {
+    width,
+    height,
+    placement: centered(vec2(165, F32(height / scale) / 2 - 17), scale, width, height),
+  }
+}
+
+fn centered(middle: Vec2, scale: F64, width: F64, height: F64) -> Placement {
+  Placement {
+    x: width / 2.0 - F64(middle.x) * scale,
+    y: height / 2.0 - F64(middle.y) * scale,
+    scale,
+  }
+}
+
+pub fn Camera.to_town(self, x: F64, y: F64) -> Vec2 {
+  (across, down) = @placement.point_under(x, y)
+  vec2(F32(across), F32(down))
+}
+
+pub fn Camera.to_window(self, at: Vec2) -> (F64, F64) {
+  (@placement.x + F64(at.x) * @placement.scale, @placement.y + F64(at.y) * @placement.scale)
+}
+
+// How far one of the window's pixels reaches in the town.
+pub fn Camera.pixel(self) -> F32 { F32(1.0 / @placement.scale) }
+
+pub fn Camera.shown(self) -> Camera2d {
+  Camera2d { top_left: @to_town(0.0, 0.0), size: vec2(F32(@width), F32(@height)) * @pixel() }
+}
+
+fn Camera.middle(self) -> Vec2 { @to_town(@width / 2.0, @height / 2.0) }
+
+fn Camera.scale_to_fit(self, size: Vec2) -> F64 { min(@width / F64(size.x), @height / F64(size.y)) }
+
+pub fn Camera.resize(edit self, width: F64, height: F64) {
+  if width == @width and height == @height { return }
+  self = Camera { width, height, placement: centered(@middle(), @placement.scale, width, height) }
+}
+
+// Pans and zooms, without losing the town. `border` is how far the quilt reaches around it.
+pub fn Camera.follow(edit self, motion: Motion, border: F32) {
+  (low, high) = (Vec2.zero() - border, vec2(map.width, map.height) + border)
+  farthest_scale = min(@scale_to_fit(high - low) * 0.7, @placement.scale)
+  @placement.follow(motion, min_scale: farthest_scale, max_scale: closest_scale)
+  @placement = centered(@middle().max(low).min(high), @placement.scale, @width, @height)
+  @goal = none
+}
+
+// Starts gliding to where the window just holds this rectangle.
+pub fn Camera.frame(edit self, low: Vec2, high: Vec2) {
+  scale = min(@scale_to_fit(high - low), closest_scale)
+  @goal = centered((low + high) / 2, scale, @width, @height)
+}
+
+pub fn Camera.step(edit self, seconds: F64) {
+  goal = @goal else return
+  share = 1.0 - (seconds * -4.0).exp()
+  @placement.x += (goal.x - @placement.x) * share
+  @placement.y += (goal.y - @placement.y) * share
+  @placement.scale += (goal.scale - @placement.scale) * share
+}

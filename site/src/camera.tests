@@ -1,0 +1,22 @@
+test "zooming keeps the place under the pointer where it is" {
+  var camera = Camera(1000.0, 600.0)
+  (under, pixel) = (camera.to_town(700.0, 400.0), camera.pixel())
+  camera.follow(Motion { x: 700.0, y: 400.0, scale: 2.0 }, 20)
+  expect (camera.to_town(700.0, 400.0) - under).length() < 0.01
+  expect (camera.pixel() * 2 - pixel).abs() < 0.0001
+}
+
+test "no drag can lose the town" {
+  var camera = Camera(1000.0, 600.0)
+  camera.follow(Motion { x: 0.0, y: 0.0, dx: 90_000.0, dy: -90_000.0 }, 20)
+  expect (camera.middle() - vec2(-20, 280)).length() < 0.01
+}
+
+test "it glides until a rectangle just fits, and a resize keeps its middle" {
+  var camera = Camera(1000.0, 600.0)
+  camera.frame(vec2(100, 100), vec2(300, 140))
+  for _ in 0..300 { camera.step(1.0 / 60.0) }
+  expect (camera.to_town(0.0, 300.0) - vec2(100, 120)).length() < 0.01
+  camera.resize(400.0, 800.0)
+  expect (camera.to_town(200.0, 400.0) - vec2(200, 120)).length() < 0.01
+}
