@@ -3,7 +3,7 @@ import browser
 import gpu
 import graphics
 import extra/gestures
-import ./draw/scene
+import ./draw/scene { Scene }
 import ./play
 
 var screen: HTMLCanvasElement? = none
@@ -26,6 +26,7 @@ task find_gpu {
 task animate {
   run while @has_gpu == true and @screen is some(canvas)
 
+  var shown = Scene(play.world)
   var last_frame = await Window.next_frame()
   loop {
     now = await Window.next_frame()
@@ -36,7 +37,8 @@ task animate {
     (width, height) = size_of(canvas)
     play.step(seconds, width, height)
     graphics.resize_to_display(canvas)
-    scene.draw(canvas, play.world, play.camera)
+    if shown.revision != play.world.revision { shown = Scene(play.world) }
+    shown.draw(canvas, play.world.clock, play.camera)
   }
 }
 

@@ -44,12 +44,12 @@ fn chance(edit rng: Rng) -> F32 { F32(rng.float()) }
 
 // Houses gather into neighborhoods, with woods between them. Returns how far on the next plot is.
 fn Layout.add_plot(edit self, at: Vec2, edit rng: Rng) -> F32 {
-  from_river = (at.x - river_x(at.y - 2)).abs()
+  from_river = (at.x - river_x(at.y - 3)).abs()
   look = u32(rng.below(1_000_000))
   if from_river < 10 { return 2 }
   if from_river < 13 or noise(at * vec2(0.021, 0.027) + vec2(3.3, 7.1)) < 0.3 {
     tall = 5 + chance(edit rng) * 3.5
-    set_back = vec2(0, 0.3 + chance(edit rng) * (11 - tall))
+    set_back = vec2(0, 0.3 + chance(edit rng) * min(11 - tall, from_river - 9))
     @trees.push(Tree { at: at - set_back, height: tall, is_fir: rng.chance(0.3), look })
     return 3.6 + chance(edit rng) * 2
   }

@@ -8,11 +8,14 @@ import ./rules/town { Town }
 // The page opens in autumn, just as the coats set off.
 const opening_time = 23.5
 
+// `revision` goes up whenever anything but the clock changes.
 pub type World {
   pub readonly layout: Layout,
   pub readonly ties: Ties,
   pub readonly town: Town,
+  pub readonly households: List<List<Size>>,
   pub readonly clock: F64 = 0.0,
+  pub readonly revision: Int = 0,
   rng: Rng,
 }
 
@@ -21,7 +24,7 @@ pub fn World.new(seed: Int) -> World {
   layout = Layout(edit rng)
   ties = founding.old_ties(layout, edit rng)
   town = founding.settle(layout, ties, edit rng)
-  var world = World { layout, ties, town, rng }
+  var world = World { layout, ties, households: town.households(), town, rng }
   world.step(opening_time)
   world
 }

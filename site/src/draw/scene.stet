@@ -1,18 +1,40 @@
 // Draws the world, from the ground up.
 import browser
+import gpu { Buffer }
 import graphics as g
 import shading { black }
 import ../camera { Camera }
 import ../world { World }
+import ./cutout
 import ./ground
+import ./houses { Cottage }
+import ./trees { FeltTree }
 import ./weather { Weather }
 
-pub fn draw(canvas: HTMLCanvasElement, world: World, camera: Camera) {
+// The world as the GPU has it. Shaders work out each thing's motion from the time, so a Scene only
+// has to be made again when the world's `revision` changes.
+pub type Scene { pub readonly revision: Int, trees: Buffer<FeltTree>, cottages: Buffer<Cottage> }
+
+pub fn Scene.new(world: World) -> Scene {
+  Scene {
+    revision: world.revision,
+    trees: Buffer.of(trees.far_to_near(world.layout)),
+    cottages: Buffer.of(houses.cottages(world)),
+  }
+}
+
+pub fn Scene.draw(self, canvas: HTMLCanvasElement, clock: F64, camera: Camera) {
   frame = g.Frame.new(canvas)
   shown = camera.shown()
-  weather = Weather(world.clock, shown.size.y / F32(frame.height))
+  weather = Weather(clock, shown.size.y / F32(frame.height))
   frame.render_to_screen(black, (edit pass) => {
     pass.camera = shown
-    pass.fill(pixel => ground.color_at(pixel.position_2d(), weather))
+    @draw_land(edit pass, weather)
   })
+}
+
+fn Scene.draw_land(self, edit pass: g.RenderPass, weather: Weather) {
+  pass.fill(pixel => ground.color_at(pixel.position_2d(), weather))
+  cutout.draw(edit pass, @trees, weather)
+  cutout.draw(edit pass, @cottages, weather)
 }

@@ -117,6 +117,17 @@ fn Town.grow_child(edit self, child: Size, edit rng: Rng) {
   @children[child] = grown
 }
 
+pub fn Town.is_warm(self, child: Size) -> Bool {
+  @coat_of[child] is some(id) and @coats[id].place is :worn(_)
+}
+
+// The children of each house. A toddler takes a grown child's number, so these never change.
+pub fn Town.households(self) -> List<List<Size>> {
+  var households = List.filled(@house_count, List<Size>())
+  for id, child in @children { households[child.home].push(id) }
+  households
+}
+
 pub spec fn Town.has_attics(self, attics: [List<Size>]) -> Bool {
   attics.size == @house_count and every house in 0..@house_count {
     every id: Size {

@@ -10,10 +10,10 @@ fn town_with_a_parcel(growth: u8 = 0, strength: Int = 99) -> Town {
 
 test "a coat goes from an attic to a child, and remembers the stop" {
   var town = town_with_a_parcel()
-  expect town.census() == Census { on_the_way: 1 }
+  expect town.census() == Census { on_the_way: 1 } and not town.is_warm(0)
   town.deliver(0)
   town.deliver(0)
-  expect town.census() == Census { worn: 1 }
+  expect town.census() == Census { worn: 1 } and town.is_warm(0)
   expect town.coats[0].journey == [Stop { year: 2000, house: 1, wearer: 7 }]
 }
 
@@ -57,5 +57,5 @@ test "a child who outgrows the largest size makes way for a toddler" {
   var rng = random.new(1), town = Town(2000, 3, [Child { home: 2, height: 1559 }])
   expect town.children[0].size() == 6
   town.grow(edit rng)
-  expect town.children[0].size() == 1 and town.children[0].home == 2
+  expect town.children[0].size() == 1 and town.households() == [[], [], [0]]
 }

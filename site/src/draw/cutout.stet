@@ -1,0 +1,20 @@
+// Everything but the ground is a cutout: a quad, and a shader that cuts its shape out of that.
+import gpu { Buffer }
+import graphics { RenderPass }
+import shading { Quad, Rgba, Vec2 }
+import ./weather { Weather }
+
+// `color_at` is given a place in the town, and returns a premultiplied color.
+pub trait Cutout {
+  quad(self, weather: Weather) -> Quad
+  color_at(self, place: Vec2, weather: Weather) -> Rgba
+}
+
+pub fn draw<T: Cutout + Plain>(edit pass: RenderPass, cutouts: Buffer<T>, weather: Weather) {
+  pass.draw_quads(
+    cutouts,
+    :premultiplied,
+    cutout => cutout.quad(weather),
+    (pixel, cutout) => cutout.color_at(pixel.position_2d(), weather),
+  )
+}
