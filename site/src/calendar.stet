@@ -18,3 +18,29 @@ pub fn season(clock: F64) -> Season {
 
 expect season(0.0) == :spring and season(14.9) == :summer and season(15.0) == :autumn
 expect season(year_seconds * 3.0 - 0.1) == :winter and season(year_seconds * 3.0) == :spring
+
+// What happens each year, and when.
+pub table Chore | at: F64 {
+  mend          | 0.5
+  grow          | 9.0
+  sew           | 12.5
+  offer         | 15.5
+  send          | 22.0
+}
+
+// The chores that fall after one time and up to another, in order.
+pub fn chores_between(from: F64, to: F64) -> List<(F64, Chore)> {
+  var due = List<(F64, Chore)>(), spring = from - time_of_year(from)
+  while spring <= to {
+    for chore in Chore.all {
+      if from < spring + chore.at <= to { due.push((spring + chore.at, chore)) }
+    }
+
+    spring += year_seconds
+  }
+
+  due
+}
+
+expect chores_between(15.5, 45.0) == [(22.0, Chore.send), (44.5, Chore.mend)]
+expect chores_between(15.0, 15.5) == [(15.5, Chore.offer)] and chores_between(9.0, 9.0).is_empty()

@@ -1,21 +1,29 @@
 // The town as it lives through its years.
 import random { Rng }
+import ./calendar { Chore }
 import ./founding
 import ./map { Layout }
+import ./rules/sewing
+import ./rules/swap
 import ./rules/ties { Ties }
 import ./rules/town { Town }
+import ./stage { Stage }
 
-// The page opens in autumn, just as the coats set off.
-const opening_time = 23.5
+// The page opens in autumn, with coats on their way.
+const opening_time = 24.5
 
-// `revision` goes up whenever anything but the clock changes.
+// `offers` is this autumn's plan until the coats are sent, and `parcels` are the coats on their
+// way. `revision` goes up whenever the picture has to be worked out again.
 pub type World {
   pub readonly layout: Layout,
   pub readonly ties: Ties,
   pub readonly town: Town,
   pub readonly households: List<List<Size>>,
-  pub readonly clock: F64 = 0.0,
+  pub readonly stage: Stage,
+  pub readonly offers: List<Size?> = [],
+  pub readonly clock: F64 = Chore.mend.at,
   pub readonly revision: Int = 0,
+  parcels: List<Size> = [],
   rng: Rng,
 }
 
@@ -24,9 +32,60 @@ pub fn World.new(seed: Int) -> World {
   layout = Layout(edit rng)
   ties = founding.old_ties(layout, edit rng)
   town = founding.settle(layout, ties, edit rng)
-  var world = World { layout, ties, households: town.households(), town, rng }
-  world.step(opening_time)
+  var world = World {
+    stage: Stage(town, layout),
+    households: town.households(),
+    layout,
+    ties,
+    town,
+    rng,
+  }
+
+  world.step(opening_time - world.clock)
   world
 }
 
-pub fn World.step(edit self, seconds: F64) { @clock += seconds }
+// A long step does just what many short ones would.
+pub fn World.step(edit self, seconds: F64) {
+  end = @clock + seconds
+  for (time, chore) in calendar.chores_between(@clock, end) {
+    @pass_time(time)
+    @do_chore(chore)
+  }
+
+  @pass_time(end)
+}
+
+fn World.pass_time(edit self, until: F64) {
+  @clock = until
+  for id in replace(edit @parcels, []) {
+    if @stage.coats[id].arrives <= F32(until) { @town.deliver(id) } else { @parcels.push(id) }
+  }
+}
+
+fn World.do_chore(edit self, chore: Chore) {
+  match chore {
+    :mend => @town.end_winter()
+    :grow => @town.grow(edit @rng)
+    :sew => sewing.replace_worn_out(edit @town, edit @rng)
+    :offer => @make_offers()
+    :send => @send_coats()
+  }
+
+  @restage(3.5)
+}
+
+fn World.make_offers(edit self) { @offers = swap.make_offers(@town, @ties, @offers).plan }
+
+fn World.send_coats(edit self) {
+  for offer in swap.send_coats(edit @town, @ties, @offers) {
+    if offer is some(id) { @parcels.push(id) }
+  }
+
+  @offers = []
+}
+
+fn World.restage(edit self, spread: F32) {
+  @stage.follow(@town, @layout, F32(@clock), spread)
+  @revision += 1
+}

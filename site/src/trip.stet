@@ -1,0 +1,76 @@
+// A move from one spot to another. Where a thing is follows from its trip and the time, so the GPU
+// can draw it and the page can find it under the pointer, without either telling the other.
+import math
+import shading { Vec2, mix, sign, sin, smoothstep, vec2 }
+
+// The middle of a coat or of the child in it, and how large it's drawn.
+pub data Spot { at: Vec2, scale: F32 }
+
+// A length of yarn between two roofs.
+pub data Strand { from: Vec2, to: Vec2 }
+
+// From the middle of the straight line to the middle of the yarn, which hangs below it.
+pub fn Strand.sag(self) -> Vec2 {
+  length = (@to - @from).length()
+  sideways = (@to - @from).normalize_or_zero().perpendicular()
+  sideways * (sign(sideways.y) * min(length * 0.11, 3 + length * 0.04))
+}
+
+pub fn Strand.point(self, along: F32) -> Vec2 {
+  @from.mix(@to, along) + @sag() * (4 * along * (1 - along))
+}
+
+// A trip goes by way of `strand` if it has one, and otherwise in a hop.
+pub data Trip {
+  from: Spot,
+  to: Spot,
+  leaves: F32 = -99,
+  arrives: F32 = -98,
+  strand: Strand? = none,
+}
+
+pub fn Trip.resting(spot: Spot) -> Trip { Trip { from: spot, to: spot } }
+
+// A coat hangs this far below the yarn, and is drawn larger there so that it's easy to follow.
+const hanging = Spot { at: vec2(0, 1.15), scale: 1.6 }
+
+// It rises from 0 to 1 as the thing sets off, and falls again as it lands.
+pub fn Trip.aloft(self, time: F32) -> F32 {
+  smoothstep(@leaves, @leaves + 0.6, time) * smoothstep(@arrives, @arrives - 0.8, time)
+}
+
+pub fn Trip.spot(self, time: F32) -> Spot {
+  progress = smoothstep(@leaves, @arrives, time)
+  if @strand is some(strand) {
+    on_yarn = strand.point(smoothstep(@leaves + 0.3, @arrives - 0.5, time)) + hanging.at
+    end = if progress < 0.5 { @from } else { @to }
+    aloft = @aloft(time)
+    return Spot { at: end.at.mix(on_yarn, aloft), scale: mix(end.scale, hanging.scale, aloft) }
+  }
+
+  hop = sin(progress * math.pi) * min((@to.at - @from.at).length() * 0.2, 8)
+  Spot {
+    at: @from.at.mix(@to.at, progress) - vec2(0, hop),
+    scale: mix(@from.scale, @to.scale, progress),
+  }
+}
+
+test "a trip along a strand starts and ends at its spots, and hangs from the yarn halfway" {
+  (from, to) = (Spot { at: vec2(1, 3), scale: 0.5 }, Spot { at: vec2(22, 9), scale: 1 })
+  trip = Trip {
+    from,
+    to,
+    leaves: 10,
+    arrives: 14,
+    strand: Strand { from: vec2(0, 0), to: vec2(20, 0) },
+  }
+
+  expect trip.spot(9) == from and trip.spot(14) == to
+  expect (trip.spot(11.9).at - vec2(10, 2.2 + 1.15)).length() < 0.01
+}
+
+test "a strand hangs the same way from either end" {
+  (a, b) = (vec2(3, 4), each(vec2(30, 9), vec2(3, 40), vec2(-20, -50)))
+  expect (Strand { from: a, to: b }.point(0.25) - Strand { from: b, to: a }.point(0.75)).length()
+    < 0.001
+}

@@ -1,0 +1,45 @@
+import ./quilt
+
+pub fn skip_to(edit world: World, time_of_year: F64) {
+  ahead = time_of_year - calendar.time_of_year(world.clock)
+  world.step(if ahead > 0.0 { ahead } else { ahead + calendar.year_seconds })
+}
+
+test "coats are on their way as the page opens, and have all arrived by winter" {
+  var world = World(1)
+  before = world.town.census()
+  expect before.on_the_way > 100
+  skip_to(edit world, calendar.Season.winter.starts)
+  expect world.town.census().worn == before.worn + before.on_the_way
+}
+
+test "the town doesn't depend on the frame rate" {
+  var smooth = World(1), jerky = World(1)
+  for _ in 0..90 * 16 { smooth.step(1.0 / 16.0) }
+  jerky.step(90.0)
+  expect smooth.town == jerky.town and smooth.town.year == 23
+}
+
+test "each winter, every coat is shown where the town says that it is" {
+  var world = World(each(1, 2))
+  for _ in 0..12 {
+    skip_to(edit world, 40.0)
+    for id, coat in world.town.coats {
+      spot = world.stage.coats[id].spot(F32(world.clock))
+      (expected, slack) = match coat.place {
+        :worn(child) => (world.stage.children[child].trip.spot(F32(world.clock)).at, F32(0.01))
+        :attic(house) => (world.layout.houses[house].middle(), F32(2.3))
+        :quilt(square) => (quilt.center(square), F32(0.01))
+        :on_the_way(_, _) => panic("coat {id} is late")
+      }
+
+      expect (spot.at - expected).length() < slack
+    }
+
+    for id, child in world.town.children {
+      actor = world.stage.children[id]
+      expect actor.name == child.name
+        and (actor.trip.to.at - world.layout.houses[child.home].at).length() < 5
+    }
+  }
+}
