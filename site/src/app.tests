@@ -1,45 +1,115 @@
 import shading { vec2 }
-import test_tabs { css, open_tab, wait }
+import test_tabs { css, open_tab }
+import ./draw/children
+import ./draw/coats
 import ./draw/houses
 import ./draw/trees
-import ./looking { color, difference, is_in_view, look, open_town }
+import ./looking { Visit }
 import ./map
-import ./play { seed }
-import ./world { World }
+import ./rules/coat { Place }
+import ./trip { Spot }
 
 with test_tabs
-
-fn is_water(seen: test_tabs.TestColor) -> Bool { seen.b > seen.r + 40 }
-
-const in_river = vec2(map.river_x(26), 26)
 
 test "a browser with no GPU is told what's missing" {
   expect open_tab("/").is_visible("This page needs WebGPU.")
 }
 
-test "the ground has a river and fields, which turn blue on a winter's evening" {
+test "the river, the houses and the trees are where the map puts them" {
   set_time_limit(3m)
-  tab = open_town()
-  in_field = in_river + vec2(9, 0)
-  look(tab)
-  expect is_water(color(tab, in_river)) and color(tab, in_field).r > color(tab, in_field).b + 20
-  wait(13s)
-  look(tab)
-  expect color(tab, in_field).b > color(tab, in_field).r + 20
-}
+  var visit = Visit()
+  visit.look()
+  expect visit.has_hue(vec2(map.river_x(26), 26), shading.srgb(0x4f8fb0))
 
-test "houses and trees stand where the map puts them" {
-  set_time_limit(3m)
-  tab = open_town()
-  layout = World(seed).layout
-  look(tab)
-  for house in layout.houses.filter(one => is_in_view(one.at))[..3] {
-    expect difference(color(tab, house.middle() + vec2(0, 0.5)), houses.wall_color(house)) < 25
-    expect difference(color(tab, house.middle() - vec2(0, 2.3)), houses.attic) < 25
+  layout = visit.twin.layout
+  for house in layout.houses.filter(one => visit.shows(one.at))[..3] {
+    expect visit.has_color(house.middle() + vec2(2.4, 0.45), houses.wall_color(house))
+    expect visit.has_color(house.middle() - vec2(0, 2.3), houses.attic)
   }
 
-  tree =
-    layout.trees.first_where(one => is_in_view(one.at) and not one.is_fir) else panic("no tree")
-  leaves = tree.at + vec2(0.08, -0.9) * tree.height
-  expect difference(color(tab, leaves), trees.autumn_color(tree)) < 35
+  for tree in layout.trees.filter(one => visit.shows(one.at) and not one.is_fir)[..3] {
+    expect visit.has_color(tree.at + vec2(0.06, -0.9) * tree.height, trees.autumn_color(tree))
+  }
+}
+
+fn spot_of(visit: Visit, id: Size) -> Spot {
+  visit.twin.stage.coats[id].spot(F32(visit.twin.clock))
+}
+
+// Whether a coat is in view, with no patch on its breast and no other coat flying past it.
+fn is_plain_to_see(visit: Visit, id: Size) -> Bool {
+  at = spot_of(visit, id).at
+  if not visit.shows(at) or visit.twin.town.coats[id].patches() > 4 { return false }
+  for other, coat in visit.twin.town.coats {
+    is_flying = other != id and coat.place is :on_the_way(_, _)
+    if is_flying and (spot_of(visit, other).at - at).length() < 2.5 { return false }
+  }
+
+  true
+}
+
+// Looks at the first five coats that are wanted and plain to see.
+fn expect_coats(visit: Visit, is_wanted: fn(Place, Size) -> Bool) {
+  var seen = 0
+  for id, coat in visit.twin.town.coats {
+    if seen == 5 or not is_wanted(coat.place, id) or not is_plain_to_see(visit, id) { continue }
+    breast = spot_of(visit, id).at - vec2(0.22, 0.15) * spot_of(visit, id).scale
+    expect visit.has_hue(breast, coats.fabric_of(visit.twin, id).dye())
+    seen += 1
+  }
+
+  expect seen == 5
+}
+
+test "coats show in their own colors, on children, in attics and on the way" {
+  set_time_limit(3m)
+  var visit = Visit(pixel_ratio: 2.0)  // A coat in an attic is otherwise only five pixels wide.
+  visit.wait_until(25.5)
+  visit.look()
+
+  // A child who got a coat this autumn may still be jumping for joy.
+  expect_coats(visit, (place, id) => place is :worn(_) and visit.twin.stage.coats[id].arrives < 22)
+  expect_coats(
+    visit,
+    (place, _) => place is :attic(house) and visit.twin.town.attics()[house].size < 4,
+  )
+  expect_coats(
+    visit,
+    (_, id) => visit.twin.stage.coats[id].strand is not none
+      and visit.twin.stage.coats[id].aloft(25.75) == 1,
+  )
+}
+
+test "in winter, children with no coat turn blue, and only houses where all are warm light up" {
+  set_time_limit(3m)
+  var visit = Visit()
+  var lit = List<Size>(), dark = List<Size>()
+  for home, household in visit.twin.households {
+    if not visit.shows(visit.twin.layout.houses[home].at) { continue }
+    if household.all(id => visit.twin.town.coat_of[id] is not none) {
+      lit.push(home)
+    } else {
+      dark.push(home)
+    }
+  }
+
+  coatless = visit.twin.households[dark[0]].filter(id => visit.twin.town.coat_of[id] is none)
+  actor = copy visit.twin.stage.children[coatless[0]]
+  (belly, brow) = (
+    actor.trip.to.at + vec2(0, 0.25) * actor.trip.to.scale,
+    actor.trip.to.at - vec2(0, 1.05) * actor.trip.to.scale,
+  )
+  visit.look()
+  expect visit.has_color(belly, children.vest)
+  expect visit.has_color(brow, children.skin_color(u32(actor.name)))
+
+  visit.wait_until(38.0)
+  visit.look()
+  expect visit.has_hue(belly, shading.srgb(0x80b0f0))
+  expect visit.has_hue(vec2(map.river_x(26) + 9, 26), shading.srgb(0x90a0c8))
+  for home in lit[..2] + dark[..2] {
+    house = visit.twin.layout.houses[home]
+    pane = house.at + vec2(house.half_width * 0.58 + 0.3, house.wall_height * -0.56 - 0.4)
+    expect (visit.color(pane).r > 230) == lit.has(home)
+  }
 }

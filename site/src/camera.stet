@@ -15,7 +15,7 @@ pub type Camera {
 
 // It opens on a corner of the town, near enough to see the children and the edge of the quilt.
 pub fn Camera.new(width: F64, height: F64) -> Camera {
-  scale = max((width * height).sqrt() / 150.0, 5.0)
+  scale = max((width * height).sqrt() / 115.0, 7.0)
   Camera {
     width,
     height,

@@ -1,49 +1,67 @@
-// Helpers for tests that look at the page. It always opens on the same town, so a test can make its
-// own copy of the world to learn where things should be.
-import shading { Rgb, Vec2 }
+// Helpers for tests that look at the page. It always opens on the same town, so a test keeps a twin
+// of the world in step with it, to learn where things should be.
+import shading { Rgb, Vec2, vec3 }
 import test_tabs { BrowserTab, TestColor, css, open_blank_tab, wait }
+import ./calendar
 import ./camera { Camera }
+import ./play
+import ./world { World }
 
 const width = 1100
 const height = 700
+const frames_per_second = 4
 
-// The tab only draws while `look` is running, since its GPU is slow.
-pub fn open_town() -> BrowserTab {
+pub data Visit { tab: BrowserTab, twin: World, camera: Camera }
+
+// The tab only draws during `look`, since its GPU is slow.
+pub fn Visit.new(pixel_ratio: F64 = 1.0) -> Visit {
   tab = open_blank_tab()
   tab.add_gpu()
-  tab.resize(width, height)
-  tab.set_frame_rate(5)
+  tab.resize(width, height, pixel_ratio)
+  tab.set_frame_rate(frames_per_second)
   tab.visit("/")
   tab.set_gpu_drawing(false)
-  wait(400ms)
-  tab
+  Visit { tab, twin: World(play.seed), camera: Camera(width, height) }
 }
 
-pub fn look(tab: BrowserTab) {
-  tab.set_gpu_drawing(true)
-  wait(200ms)
-  tab.set_gpu_drawing(false)
+pub fn Visit.next_frame(edit self) {
+  wait(1s / frames_per_second)
+  @twin.step(1.0 / frames_per_second)
 }
 
-pub fn in_window(at: Vec2) -> (F64, F64) { Camera(width, height).to_window(at) }
-
-// Whether a place is in the opening view, and clear of the panels.
-pub fn is_in_view(at: Vec2) -> Bool {
-  (x, y) = in_window(at)
-  340.0 < x < width - 340 and 20.0 < y < height - 150
+pub fn Visit.look(edit self) {
+  @tab.set_gpu_drawing(true)
+  @next_frame()
+  @tab.set_gpu_drawing(false)
 }
 
-pub fn color(tab: BrowserTab, at: Vec2) -> TestColor {
-  (x, y) = in_window(at)
-  tab.color_at(css("canvas"), x, y)
+pub fn Visit.wait_until(edit self, time_of_year: F64) {
+  while (calendar.time_of_year(@twin.clock) - time_of_year).abs() > 0.13 { @next_frame() }
 }
 
-// How far a pixel is from a color, out of 255, in the channel that differs most. The weave of the
-// cloth accounts for about 15.
-pub fn difference(seen: TestColor, expected: Rgb) -> Int {
-  css_color = expected.to_srgb() * 255
-  [F32(seen.r) - css_color.r, F32(seen.g) - css_color.g, F32(seen.b) - css_color.b]
-      .map(gap => gap.abs().to_int_clamped())
-      .max()
-    else 0
+pub fn Visit.shows(self, at: Vec2) -> Bool {
+  (x, y) = @camera.to_window(at)
+  30.0 < x < width - 30 and 10.0 < y < height - 30
 }
+
+pub fn Visit.color(self, at: Vec2) -> TestColor {
+  (x, y) = @camera.to_window(at)
+  @tab.color_at(css("canvas"), x, y)
+}
+
+// Whether each channel of the pixel is within a tenth of this color's.
+pub fn Visit.has_color(self, at: Vec2, expected: Rgb) -> Bool {
+  (channels(@color(at)) - expected.to_srgb().opaque().xyz()).max_abs_component() < 0.1
+}
+
+// Whether the pixel is a strong color of this hue. A print makes a cloth lighter or darker, but
+// keeps its hue.
+pub fn Visit.has_hue(self, at: Vec2, expected: Rgb) -> Bool {
+  (seen, wanted) =
+    (without_gray(channels(@color(at))), without_gray(expected.to_srgb().opaque().xyz()))
+  seen.length() > 0.06 and seen.normalize_or_zero().dot(wanted.normalize_or_zero()) > 0.9
+}
+
+fn channels(seen: TestColor) -> shading.Vec3 { vec3(F32(seen.r), F32(seen.g), F32(seen.b)) / 255 }
+
+fn without_gray(color: shading.Vec3) -> shading.Vec3 { color - (color.x + color.y + color.z) / 3 }

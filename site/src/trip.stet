@@ -32,7 +32,7 @@ pub data Trip {
 pub fn Trip.resting(spot: Spot) -> Trip { Trip { from: spot, to: spot } }
 
 // A coat hangs this far below the yarn, and is drawn larger there so that it's easy to follow.
-const hanging = Spot { at: vec2(0, 1.15), scale: 1.6 }
+const hanging = Spot { at: vec2(0, 1.35), scale: 1.85 }
 
 // It rises from 0 to 1 as the thing sets off, and falls again as it lands.
 pub fn Trip.aloft(self, time: F32) -> F32 {
@@ -66,7 +66,7 @@ test "a trip along a strand starts and ends at its spots, and hangs from the yar
   }
 
   expect trip.spot(9) == from and trip.spot(14) == to
-  expect (trip.spot(11.9).at - vec2(10, 2.2 + 1.15)).length() < 0.01
+  expect (trip.spot(11.9).at - vec2(10, 2.2 + 1.35)).length() < 0.01
 }
 
 test "a strand hangs the same way from either end" {

@@ -2,6 +2,7 @@
 import shading { Quad, Rgb, Rgba, Vec2, abs, exp, fract, rgb, sin, smoothstep, srgb, vec2 }
 import ../map { House }
 import ../world { World }
+import ./children
 import ./cloth { Layers, box, choose, coverage, cream, disk, feature, stitches, stroke }
 import ./cutout { Cutout }
 import ./ground
@@ -16,8 +17,8 @@ pub const attic = srgb(0x45363a)
 const dark_pane = srgb(0x6d8799)
 pub const lit_pane = srgb(0xffcf66)
 
-// `warmth` is the share of its children who have their coats on.
-pub data Cottage { house: House, warmth: F32 }
+// `warm_from` is when the last of its children gets a coat.
+pub data Cottage { house: House, warm_from: F32 }
 
 pub Cottage is Cutout {
   fn quad(self, _: Weather) -> Quad { Quad.rectangle(@house.at - vec2(0, 4.5), vec2(14, 18), 0) }
@@ -33,7 +34,7 @@ pub Cottage is Cutout {
     layers.light(weather.light)
 
     // After dark, a house glows if everyone in it is warm.
-    lamp = weather.dusk * (@warmth * @warmth * 0.3 + smoothstep(0.9, 1, @warmth) * 0.7)
+    lamp = weather.dusk * smoothstep(0, 0.6, weather.time - @warm_from)
     layers.tint(coverage(panes(@house, at), weather.pixel) * lamp, lit_pane)
     spill = ((at + vec2(0, 1.4)) * vec2(0.8, 1)).length()
     layers.glow(
@@ -45,9 +46,8 @@ pub Cottage is Cutout {
 
 pub fn cottages(world: World) -> List<Cottage> {
   List.filled_by(world.layout.houses.size, id => {
-    children = world.households[id]
-    warm = children.count(child => world.town.is_warm(child))
-    Cottage { house: world.layout.houses[id], warmth: F32(warm) / F32(children.size) }
+    last = world.households[id].map(child => children.warm_from(world, child)).max()
+    Cottage { house: world.layout.houses[id], warm_from: last else 0 }
   })
 }
 

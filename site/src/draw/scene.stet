@@ -5,6 +5,8 @@ import graphics as g
 import shading { black }
 import ../camera { Camera }
 import ../world { World }
+import ./children { Doll }
+import ./coats { Garment }
 import ./cutout
 import ./ground
 import ./houses { Cottage }
@@ -13,13 +15,21 @@ import ./weather { Weather }
 
 // The world as the GPU has it. Shaders work out each thing's motion from the time, so a Scene only
 // has to be made again when the world's `revision` changes.
-pub type Scene { pub readonly revision: Int, trees: Buffer<FeltTree>, cottages: Buffer<Cottage> }
+pub type Scene {
+  pub readonly revision: Int,
+  trees: Buffer<FeltTree>,
+  cottages: Buffer<Cottage>,
+  dolls: Buffer<Doll>,
+  garments: Buffer<Garment>,
+}
 
 pub fn Scene.new(world: World) -> Scene {
   Scene {
     revision: world.revision,
     trees: Buffer.of(trees.far_to_near(world.layout)),
     cottages: Buffer.of(houses.cottages(world)),
+    dolls: Buffer.of(children.dolls(world)),
+    garments: Buffer.of(coats.garments(world)),
   }
 }
 
@@ -29,12 +39,14 @@ pub fn Scene.draw(self, canvas: HTMLCanvasElement, clock: F64, camera: Camera) {
   weather = Weather(clock, shown.size.y / F32(frame.height))
   frame.render_to_screen(black, (edit pass) => {
     pass.camera = shown
-    @draw_land(edit pass, weather)
+    @draw_town(edit pass, weather)
   })
 }
 
-fn Scene.draw_land(self, edit pass: g.RenderPass, weather: Weather) {
+fn Scene.draw_town(self, edit pass: g.RenderPass, weather: Weather) {
   pass.fill(pixel => ground.color_at(pixel.position_2d(), weather))
   cutout.draw(edit pass, @trees, weather)
   cutout.draw(edit pass, @cottages, weather)
+  cutout.draw(edit pass, @dolls, weather)
+  cutout.draw(edit pass, @garments, weather)
 }

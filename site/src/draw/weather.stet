@@ -32,6 +32,9 @@ pub fn Weather.new(clock: F64, pixel: F32) -> Weather {
   }
 }
 
+// Children and coats are kept brighter than the town, so that their colors show after dark.
+pub fn Weather.lamplight(self) -> Rgb { @light.mix(white, 0.7) }
+
 test "snow lies only in winter, and the year has no jump where it wraps around" {
   expect Weather(38.0, 1).snow == 1 and Weather(10.0, 1).snow == 0 and Weather(25.0, 1).snow == 0
   (late, early) = (Weather(43.999, 1), Weather(44.001, 1))
