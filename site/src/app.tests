@@ -2,10 +2,13 @@ import shading { vec2 }
 import test_tabs { css, open_tab }
 import ./draw/children
 import ./draw/coats
+import ./draw/flurry { Flake }
 import ./draw/houses
 import ./draw/trees
+import ./draw/weather { Weather }
 import ./looking { Visit }
 import ./map
+import ./quilt
 import ./rules/coat { Place }
 import ./trip { Spot }
 
@@ -111,5 +114,32 @@ test "in winter, children with no coat turn blue, and only houses where all are 
     house = visit.twin.layout.houses[home]
     pane = house.at + vec2(house.half_width * 0.58 + 0.3, house.wall_height * -0.56 - 0.4)
     expect (visit.color(pane).r > 230) == lit.has(home)
+  }
+}
+
+test "snow falls in winter, and in spring the worn-out coats are sewn into the quilt" {
+  set_time_limit(3m)
+  var visit = Visit()
+  sewn = visit.twin.town.quilt.size
+  beside_motif = vec2(0.9, 1.9)
+  visit.wait_until(38.0)
+  visit.look()
+  weather = Weather(visit.twin.clock, 1)
+  flakes = List.filled_by(2000, k => Flake { look: u32(k) })
+  for flake in flakes.filter(
+    one => visit.shows(one.at(weather)) and one.radius(weather) > 0.28
+  )[..3] {
+    expect visit.has_color(flake.at(weather), shading.white)
+  }
+
+  visit.pan_to(quilt.center(sewn) + 12)
+  visit.look()
+  expect visit.has_color(quilt.center(sewn) + beside_motif, shading.srgb(0x2b2f45))
+
+  visit.wait_until(12.0)
+  visit.look()
+  for square in sewn - 2..sewn + 3 {
+    dye = coats.fabric_of(visit.twin, visit.twin.town.quilt[square]).dye()
+    expect visit.has_hue(quilt.center(square) + beside_motif, dye)
   }
 }

@@ -19,7 +19,7 @@ pub fn Camera.new(width: F64, height: F64) -> Camera {
   Camera {
     width,
     height,
-    placement: centered(vec2(165, F32(height / scale) / 2 - 17), scale, width, height),
+    placement: centered(vec2(165, F32(height / scale) / 2 - 10), scale, width, height),
   }
 }
 
@@ -59,9 +59,11 @@ pub fn Camera.resize(edit self, width: F64, height: F64) {
 // Pans and zooms, without losing the town. `border` is how far the quilt reaches around it.
 pub fn Camera.follow(edit self, motion: Motion, border: F32) {
   (low, high) = (Vec2.zero() - border, vec2(map.width, map.height) + border)
-  farthest_scale = min(@scale_to_fit(high - low) * 0.7, @placement.scale)
+  farthest_scale = min(@scale_to_fit(high - low) * 0.8, @placement.scale)
   @placement.follow(motion, min_scale: farthest_scale, max_scale: closest_scale)
-  @placement = centered(@middle().max(low).min(high), @placement.scale, @width, @height)
+  inset = (@shown().size * 0.25).min((high - low) / 2)
+  @placement =
+    centered(@middle().max(low + inset).min(high - inset), @placement.scale, @width, @height)
   @goal = none
 }
 

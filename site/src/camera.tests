@@ -9,7 +9,7 @@ test "zooming keeps the place under the pointer where it is" {
 test "no drag can lose the town" {
   var camera = Camera(1000.0, 600.0)
   camera.follow(Motion { x: 0.0, y: 0.0, dx: 90_000.0, dy: -90_000.0 }, 20)
-  expect (camera.middle() - vec2(-20, 280)).length() < 0.01
+  expect (camera.to_town(250.0, 450.0) - vec2(-20, 280)).length() < 0.01
 }
 
 test "it glides until a rectangle just fits, and a resize keeps its middle" {

@@ -2,9 +2,11 @@
 // of the world in step with it, to learn where things should be.
 import shading { Rgb, Vec2, vec3 }
 import test_tabs { BrowserTab, TestColor, css, open_blank_tab, wait }
+import extra/gestures { Motion }
 import ./calendar
 import ./camera { Camera }
 import ./play
+import ./quilt
 import ./world { World }
 
 const width = 1100
@@ -37,6 +39,17 @@ pub fn Visit.look(edit self) {
 
 pub fn Visit.wait_until(edit self, time_of_year: F64) {
   while (calendar.time_of_year(@twin.clock) - time_of_year).abs() > 0.13 { @next_frame() }
+}
+
+// Presses the right and down arrows, each of which moves a tenth of the window, until a place
+// shows.
+pub fn Visit.pan_to(edit self, at: Vec2) {
+  while not @shows(at) {
+    is_right = @camera.to_window(at).0 > width - 30
+    @tab.press_in(css("canvas"), if is_right { "right" } else { "down" })
+    (dx, dy) = if is_right { (width / -10.0, 0.0) } else { (0.0, height / -10.0) }
+    @camera.follow(Motion { x: 0.0, y: 0.0, dx, dy }, quilt.reach(@twin.town.quilt.size))
+  }
 }
 
 pub fn Visit.shows(self, at: Vec2) -> Bool {

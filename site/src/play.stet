@@ -1,6 +1,7 @@
 // The page's state, and what the viewer's gestures do to it.
 import extra/gestures
 import ./camera { Camera }
+import ./quilt
 import ./world { World }
 
 pub const seed = 1
@@ -19,7 +20,9 @@ pub fn step(seconds: F64, width: F64, height: F64) {
   @camera.step(seconds)
 }
 
-pub fn move_camera(motion: gestures.Motion) { @camera.follow(motion, 20) }
+pub fn move_camera(motion: gestures.Motion) {
+  @camera.follow(motion, quilt.reach(@world.town.quilt.size))
+}
 
 pub fn press(event: PointerEvent) { @pointers.press(event) }
 

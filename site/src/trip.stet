@@ -51,7 +51,7 @@ pub fn Trip.spot(self, time: F32) -> Spot {
   hop = sin(progress * math.pi) * min((@to.at - @from.at).length() * 0.2, 8)
   Spot {
     at: @from.at.mix(@to.at, progress) - vec2(0, hop),
-    scale: mix(@from.scale, @to.scale, progress),
+    scale: mix(@from.scale, @to.scale, progress) + hop * 0.12,
   }
 }
 

@@ -51,9 +51,12 @@ fn lay_field(edit layers: Layers, at: Vec2, strip: F32, weather: Weather) {
   covered = smoothstep(-0.04, 0.04, weather.snow * 1.1 - 0.05 - drifts)
   color = greens[shade]
     .mix(straws[shade], weather.turned)
-    .mix(snow * (0.8 + feature(look, 2) * 0.2), covered)
+    .mix(snow * (0.95 + feature(look, 2) * 0.55), covered)
   layers.tint(1, color * (0.86 + 0.14 * smoothstep(0, 1.2, from_seam)))
-  layers.tint(cloth.print(at / 2.2, feature(look, 1), layers.pixel / 2.2) * 0.14, cream)
+  layers.tint(
+    cloth.print(at / 2.2, feature(look, 1), layers.pixel / 2.2) * 0.14,
+    cream.mix(snow * 3.4, covered),
+  )
   layers.lay(stitches(at.y, from_seam - 0.6, 1.2), color.mix(cream, 0.6))
 }
 
@@ -75,7 +78,7 @@ fn lay_river(edit layers: Layers, at: Vec2, weather: Weather) {
 fn lay_lane(edit layers: Layers, at: Vec2, from_river: F32, weather: Weather) {
   edge = abs(at.y) - lane_half_width
   layers.shadow(abs(at.y - 0.2) - lane_half_width, 0.35)
-  layers.lay(edge, linen.mix(snow, weather.snow * 0.7))
+  layers.lay(edge, linen * (1 - weather.snow * 0.25))
   layers.lay(stitches(at.x, edge + 0.35, 1.1), linen * 0.6)
 
   bridge = max(edge, abs(from_river) - 7.5)

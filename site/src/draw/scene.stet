@@ -8,8 +8,10 @@ import ../world { World }
 import ./children { Doll }
 import ./coats { Garment }
 import ./cutout
+import ./flurry { Flake }
 import ./ground
 import ./houses { Cottage }
+import ./squares { Square }
 import ./trees { FeltTree }
 import ./weather { Weather }
 
@@ -19,8 +21,10 @@ pub type Scene {
   pub readonly revision: Int,
   trees: Buffer<FeltTree>,
   cottages: Buffer<Cottage>,
+  squares: Buffer<Square>,
   dolls: Buffer<Doll>,
   garments: Buffer<Garment>,
+  flakes: Buffer<Flake>,
 }
 
 pub fn Scene.new(world: World) -> Scene {
@@ -28,8 +32,10 @@ pub fn Scene.new(world: World) -> Scene {
     revision: world.revision,
     trees: Buffer.of(trees.far_to_near(world.layout)),
     cottages: Buffer.of(houses.cottages(world)),
+    squares: Buffer.of(squares.all(world)),
     dolls: Buffer.of(children.dolls(world)),
     garments: Buffer.of(coats.garments(world)),
+    flakes: flurry.flakes(),
   }
 }
 
@@ -45,8 +51,10 @@ pub fn Scene.draw(self, canvas: HTMLCanvasElement, clock: F64, camera: Camera) {
 
 fn Scene.draw_town(self, edit pass: g.RenderPass, weather: Weather) {
   pass.fill(pixel => ground.color_at(pixel.position_2d(), weather))
+  cutout.draw(edit pass, @squares, weather)
   cutout.draw(edit pass, @trees, weather)
   cutout.draw(edit pass, @cottages, weather)
   cutout.draw(edit pass, @dolls, weather)
   cutout.draw(edit pass, @garments, weather)
+  cutout.draw(edit pass, @flakes, weather)
 }

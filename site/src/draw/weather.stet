@@ -28,12 +28,12 @@ pub fn Weather.new(clock: F64, pixel: F32) -> Weather {
     bare: max(smoothstep(28, 33.5, day), smoothstep(3.5, 0.5, day)),
     snow: max(smoothstep(31.5, 36, day), smoothstep(3, 0, day)),
     dusk,
-    light: white.mix(rgb(1.03, 0.97, 0.88), turned).mix(rgb(0.3, 0.38, 0.62), dusk),
+    light: white.mix(rgb(1.03, 0.97, 0.88), turned).mix(rgb(0.2, 0.27, 0.5), dusk),
   }
 }
 
 // Children and coats are kept brighter than the town, so that their colors show after dark.
-pub fn Weather.lamplight(self) -> Rgb { @light.mix(white, 0.7) }
+pub fn Weather.lamplight(self) -> Rgb { @light.mix(white, 0.85) }
 
 test "snow lies only in winter, and the year has no jump where it wraps around" {
   expect Weather(38.0, 1).snow == 1 and Weather(10.0, 1).snow == 0 and Weather(25.0, 1).snow == 0
