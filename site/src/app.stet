@@ -4,6 +4,7 @@ import gpu
 import graphics
 import extra/gestures
 import ./draw/scene { Scene }
+import ./panels/toolbar { Toolbar }
 import ./play
 
 var screen: HTMLCanvasElement? = none
@@ -53,8 +54,9 @@ fn open(canvas: HTMLCanvasElement) {
 }
 
 view Page() {
-  <main>
+  <main class="light">
     <canvas
+      class="tool-{play.tool.name}"
       role="img"
       aria-label="A town sewn from cloth, where coats travel from house to house along ties of red yarn."
       tabindex="0"
@@ -63,6 +65,7 @@ view Page() {
       on.pointermove={play.move(event)}
       on.pointerup={play.lift(event)}
       on.pointercancel={play.cancel(event)}
+      on.contextmenu={event.prevent_default()}
       on.wheel.prevent={play.move_camera(gestures.wheel(event, always_zooms: true))}
       on.keydown={
         if gestures.key(event, play.camera.width, play.camera.height) is some(motion) {
@@ -70,6 +73,10 @@ view Page() {
         }
       }
     ></canvas>
-    if @has_gpu == false { <p class="no-gpu">"This page needs WebGPU."</p> }
+    if @has_gpu == false {
+      <p class="label no-gpu">"This page needs WebGPU."</p>
+    } else {
+      <Toolbar/>
+    }
   </main>
 }

@@ -6,10 +6,12 @@ import ./draw/flurry { Flake }
 import ./draw/houses
 import ./draw/trees
 import ./draw/weather { Weather }
+import ./draw/yarn
 import ./looking { Visit }
 import ./map
 import ./quilt
 import ./rules/coat { Place }
+import ./stage
 import ./trip { Spot }
 
 with test_tabs
@@ -18,21 +20,26 @@ test "a browser with no GPU is told what's missing" {
   expect open_tab("/").is_visible("This page needs WebGPU.")
 }
 
-test "the river, the houses and the trees are where the map puts them" {
+test "the river, the houses, the trees and the ties are where the map puts them" {
   set_time_limit(3m)
   var visit = Visit()
   visit.look()
   expect visit.has_hue(vec2(map.river_x(26), 26), shading.srgb(0x4f8fb0))
 
   layout = visit.twin.layout
-  for house in layout.houses.filter(one => visit.shows(one.at))[..3] {
+  for house in layout.houses.filter(one => visit.is_clear_of_yarn(one.middle()))[..3] {
     expect visit.has_color(house.middle() + vec2(2.4, 0.45), houses.wall_color(house))
     expect visit.has_color(house.middle() - vec2(0, 2.3), houses.attic)
   }
 
-  for tree in layout.trees.filter(one => visit.shows(one.at) and not one.is_fir)[..3] {
+  for tree in layout.trees.filter(
+    one => not one.is_fir and visit.is_clear_of_yarn(one.at - vec2(0, one.height))
+  )[..3] {
     expect visit.has_color(tree.at + vec2(0.06, -0.9) * tree.height, trees.autumn_color(tree))
   }
+
+  on_yarn = visit.twin.ties.pairs().map(((a, b)) => stage.strand_between(layout, a, b).point(0.4))
+  for at in on_yarn.filter(one => visit.shows(one))[..3] { expect visit.has_hue(at, yarn.red) }
 }
 
 fn spot_of(visit: Visit, id: Size) -> Spot {

@@ -44,3 +44,12 @@ pub fn chores_between(from: F64, to: F64) -> List<(F64, Chore)> {
 
 expect chores_between(15.5, 45.0) == [(22.0, Chore.send), (44.5, Chore.mend)]
 expect chores_between(15.0, 15.5) == [(15.5, Chore.offer)] and chores_between(9.0, 9.0).is_empty()
+
+// Offers can be reshuffled until the coats are sent. After that, and until spring, a child who
+// still has none is sent one as soon as a new tie allows.
+pub type Swap = closed | offering | sending
+
+pub fn swap_at(clock: F64) -> Swap {
+  time = time_of_year(clock)
+  if time < Chore.offer.at { :closed } else if time < Chore.send.at { :offering } else { :sending }
+}

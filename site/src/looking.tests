@@ -7,6 +7,7 @@ import ./calendar
 import ./camera { Camera }
 import ./play
 import ./quilt
+import ./stage
 import ./world { World }
 
 const width = 1100
@@ -55,6 +56,36 @@ pub fn Visit.pan_to(edit self, at: Vec2) {
 pub fn Visit.shows(self, at: Vec2) -> Bool {
   (x, y) = @camera.to_window(at)
   30.0 < x < width - 30 and 10.0 < y < height - 30
+}
+
+pub fn Visit.is_clear_of_yarn(self, at: Vec2) -> Bool {
+  if not @shows(at) { return false }
+  for (a, b) in @twin.ties.pairs() {
+    strand = stage.strand_between(@twin.layout, a, b)
+    for step in 0..=30 {
+      if (strand.point(F32(step) / 30) - at).length() < 4 { return false }
+    }
+  }
+
+  true
+}
+
+// Whether a place is clear of the panels.
+pub fn Visit.can_reach(self, at: Vec2) -> Bool {
+  (x, y) = @camera.to_window(at)
+  310.0 < x < width - 310 and 10.0 < y < height - 130
+}
+
+pub fn Visit.point_at(self, at: Vec2) {
+  (x, y) = @camera.to_window(at)
+  @tab.point_at(css("canvas"), x, y)
+}
+
+pub fn Visit.drag(self, from: Vec2, to: Vec2) {
+  @point_at(from)
+  @tab.pointer_down()
+  @point_at(to)
+  @tab.pointer_up()
 }
 
 pub fn Visit.color(self, at: Vec2) -> TestColor {

@@ -1,35 +1,90 @@
 // The page's state, and what the viewer's gestures do to it.
+import shading { Vec2, vec2 }
 import extra/gestures
 import ./camera { Camera }
+import ./hand { Drag, Outcome, Tool }
+import ./map
 import ./quilt
 import ./world { World }
 
 pub const seed = 1
+const hurried_pace = 4.0
 
 pub var world = World(seed)
 pub var camera = Camera(1.0, 1.0)
+pub var tool = Tool.tie
+pub var drag: Drag? = none
+pub var is_paused = false
+pub var is_hurried = false
+
+// What the latest drag did, for a few seconds after it ends.
+pub var outcome: Outcome? = none
 
 var pointers = gestures.Pointers.new()
 
-pub fn open_camera(width: F64, height: F64) { @camera = Camera(width, height) }
-
 // Moves everything on by one frame, in a window of this size.
 pub fn step(seconds: F64, width: F64, height: F64) {
-  @world.step(seconds)
+  if not @is_paused {
+    @world.step(if @is_hurried { seconds * hurried_pace } else { seconds })
+  }
+
   @camera.resize(width, height)
   @camera.step(seconds)
 }
 
-pub fn move_camera(motion: gestures.Motion) {
-  @camera.follow(motion, quilt.reach(@world.town.quilt.size))
+pub fn choose(chosen: Tool) { (@tool, @outcome) = (chosen, none) }
+
+pub fn toggle_pause() { @is_paused = not @is_paused }
+
+pub fn toggle_hurry() { (@is_hurried, @is_paused) = (not @is_hurried, false) }
+
+// ## The camera
+
+pub fn open_camera(width: F64, height: F64) { @camera = Camera(width, height) }
+
+fn border() -> F32 { quilt.reach(@world.town.quilt.size) }
+
+pub fn move_camera(motion: gestures.Motion) { @camera.follow(motion, border()) }
+
+pub fn show_whole_town() {
+  margin = border() + 8
+  @camera.frame(Vec2.zero() - margin, vec2(map.width, map.height) + margin)
 }
 
-pub fn press(event: PointerEvent) { @pointers.press(event) }
+// ## The pointer
+
+// A second finger or another button always moves the camera, whatever the tool.
+pub fn press(event: PointerEvent) {
+  @pointers.press(event)
+  is_plain = event.button == 0 and @pointers.count() == 1
+  @drag = if is_plain { Drag.start(@tool, @camera.to_town(event.x, event.y), @world) } else { none }
+}
 
 pub fn move(event: PointerEvent) {
-  if @pointers.move(event) is some(motion) { move_camera(motion) }
+  motion = @pointers.move(event) else return
+  if edit @drag is some(drag) {
+    drag.move_to(@camera.to_town(event.x, event.y), edit @world)
+  } else {
+    move_camera(motion)
+  }
 }
 
-pub fn lift(event: PointerEvent) { @pointers.lift(event) }
+pub fn lift(event: PointerEvent) {
+  @pointers.lift(event)
+  var ended = @drag.take() else return
+  ended.finish(edit @world)
+  if ended.outcome != Outcome {} { report(ended.outcome) }
+}
 
-pub fn cancel(event: PointerEvent) { @pointers.cancel(event) }
+pub fn cancel(event: PointerEvent) {
+  @pointers.cancel(event)
+  @drag = none
+}
+
+action report(latest: Outcome) {
+  restart if running
+
+  @outcome = latest
+  await sleep(5s)
+  @outcome = none
+}

@@ -9,11 +9,12 @@ pub data Spot { at: Vec2, scale: F32 }
 // A length of yarn between two roofs.
 pub data Strand { from: Vec2, to: Vec2 }
 
+pub fn Strand.length(self) -> F32 { (@to - @from).length() }
+
 // From the middle of the straight line to the middle of the yarn, which hangs below it.
 pub fn Strand.sag(self) -> Vec2 {
-  length = (@to - @from).length()
   sideways = (@to - @from).normalize_or_zero().perpendicular()
-  sideways * (sign(sideways.y) * min(length * 0.11, 3 + length * 0.04))
+  sideways * (sign(sideways.y) * min(@length() * 0.11, 3 + @length() * 0.04))
 }
 
 pub fn Strand.point(self, along: F32) -> Vec2 {

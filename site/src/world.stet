@@ -17,6 +17,7 @@ const opening_time = 24.5
 pub type World {
   pub readonly layout: Layout,
   pub readonly ties: Ties,
+  pub readonly tied_at: Map<(Size, Size), F64> = Map(),
   pub readonly town: Town,
   pub readonly households: List<List<Size>>,
   pub readonly stage: Stage,
@@ -73,6 +74,41 @@ fn World.do_chore(edit self, chore: Chore) {
   }
 
   @restage(3.5)
+}
+
+// Ties two houses, and returns how many more children that clothes this year. It returns none if
+// they're the same house, or were tied already.
+pub fn World.tie(edit self, a: Size, b: Size) -> Int? {
+  if not @ties.tie(a, b) { return none }
+  @tied_at[(min(a, b), max(a, b))] = @clock
+  before = @provided_for()
+  @match_again()
+  @provided_for() - before
+}
+
+// A coat that's already on its way along the tie still arrives.
+pub fn World.snip(edit self, a: Size, b: Size) {
+  @ties.snip(a, b)
+  @match_again()
+}
+
+fn World.match_again(edit self) {
+  match calendar.swap_at(@clock) {
+    :closed => {}
+    :offering => @make_offers()
+    :sending => @send_coats()
+  }
+
+  @restage(1)
+}
+
+// Whether the child has a coat, or one that's on its way or on offer.
+pub fn World.is_provided_for(self, child: Size) -> Bool {
+  @town.coat_of[child] is not none or @offers.get(child) is some(some(_))
+}
+
+pub fn World.provided_for(self) -> Int {
+  @households.sum(household => household.count(child => @is_provided_for(child)))
 }
 
 fn World.make_offers(edit self) { @offers = swap.make_offers(@town, @ties, @offers).plan }

@@ -43,3 +43,50 @@ test "each winter, every coat is shown where the town says that it is" {
     }
   }
 }
+
+// A child who has no coat coming, a spare coat of their size, and the house that has it.
+fn unmet_need(world: World) -> (Size, Size, Size) {
+  for child, one in world.town.children {
+    if world.is_provided_for(child) { continue }
+    for id, coat in world.town.coats {
+      :attic(house) = coat.place else continue
+      if coat.size == one.size() and not world.offers.has(id) { return (child, id, house) }
+    }
+  }
+
+  panic("every child is provided for")
+}
+
+test "a tie that's drawn in winter sends coats at once, and they arrive though it's snipped" {
+  var world = World(1)
+  skip_to(edit world, 34.0)
+  (child, coat, house) = unmet_need(world)
+  (home, worn) = (world.town.children[child].home, world.town.census().worn)
+  clothed = world.tie(home, house) else 0
+  expect clothed > 0 and world.town.coats[coat].place == :on_the_way(house, child)
+  expect world.tie(house, home) is none
+  world.snip(home, house)
+  world.step(9.0)
+  expect world.town.is_warm(child) and world.town.census().worn == worn + clothed
+}
+
+test "while offers are open, a tie adds to them and a snip withdraws them" {
+  var world = World(1)
+  skip_to(edit world, 18.0)
+  (child, _, house) = unmet_need(world)
+  (home, before) = (world.town.children[child].home, world.provided_for())
+  expect world.tie(home, house) is some(1..=12)
+  expect world.offers[child] is not none and world.town.census().on_the_way == 0
+  world.snip(home, house)
+  expect world.provided_for() == before
+  skip_to(edit world, 40.0)
+  expect world.town.census().worn == before
+}
+
+test "a tie that's drawn in spring waits for autumn" {
+  var world = World(1)
+  skip_to(edit world, 3.0)
+  (child, _, house) = unmet_need(world)
+  expect world.tie(world.town.children[child].home, house) == 0
+  expect world.town.census().on_the_way == 0
+}

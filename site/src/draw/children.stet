@@ -111,9 +111,5 @@ fn lay_head(edit layers: Layers, at: Vec2, look: u32, skin: Rgb, cold: F32) {
   layers.tint(coverage(disk(folded - vec2(0.33, 0.2), 0.1), layers.pixel) * 0.3, rgb(1, 0.15, 0.15))
   layers.lay(disk(folded - vec2(0.19, 0.04), 0.055), ink)
   smile = at.y - 0.3 + at.x * at.x * (3 - cold * 6)
-  layers.tint(
-    coverage(max(abs(smile) - 0.02, folded.x - 0.13), layers.pixel)
-      * cloth.detail(0.4, layers.pixel),
-    ink,
-  )
+  layers.lay_fine(max(abs(smile) - 0.02, folded.x - 0.13), 0.4, ink)
 }

@@ -14,6 +14,11 @@ pub data Layers { pixel: F32, color: Rgba = transparent }
 
 pub fn Layers.lay(edit self, shape: F32, color: Rgb) { @tint(coverage(shape, @pixel), color) }
 
+// Lays a detail of this size, which fades away when it's too small to see.
+pub fn Layers.lay_fine(edit self, shape: F32, size: F32, color: Rgb) {
+  @tint(coverage(shape, @pixel) * detail(size, @pixel), color)
+}
+
 pub fn Layers.tint(edit self, amount: F32, color: Rgb) {
   @color = @color.mix(color.opaque(), amount)
 }

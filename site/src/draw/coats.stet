@@ -85,20 +85,13 @@ pub fn lay_coat(edit layers: Layers, at: Vec2, fabric: Fabric) {
   layers.lay(min(sleeve, body) - 0.035, seam)
   layers.lay(sleeve, color * 0.72)
   layers.lay(body, color)
-  layers.tint(
-    cloth.coverage(max(body, folded.x - 0.012), layers.pixel) * cloth.detail(0.25, layers.pixel),
-    seam,
-  )
+  layers.lay_fine(max(body, folded.x - 0.012), 0.25, seam)
   for patch in 0..9 {
     fabric.lay_patch(edit layers, u32(patch), at - patch_places[patch], 0.14)
   }
 
   button = (at.y / 0.28).round().clamp(-1, 1) * 0.28
-  layers.tint(
-    cloth.coverage(disk(at - vec2(0, button), 0.05), layers.pixel)
-      * cloth.detail(0.4, layers.pixel),
-    cream,
-  )
+  layers.lay_fine(disk(at - vec2(0, button), 0.05), 0.4, cream)
   layers.lay(
     stroke(folded, vec2(0.07, -0.55), vec2(0.27, -0.66), 0.085),
     cream.mix(fabric.dye(), 0.2),

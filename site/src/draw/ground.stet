@@ -14,6 +14,7 @@ const straws: [Rgb; 5] = [
 ]
 
 const linen = srgb(0xeadcc0)
+const trodden_snow = srgb(0xd2c4d2)
 const water = srgb(0x4f8fb0)
 const ice = srgb(0xa9d3e6)
 const timber = srgb(0x8a6248)
@@ -78,7 +79,7 @@ fn lay_river(edit layers: Layers, at: Vec2, weather: Weather) {
 fn lay_lane(edit layers: Layers, at: Vec2, from_river: F32, weather: Weather) {
   edge = abs(at.y) - lane_half_width
   layers.shadow(abs(at.y - 0.2) - lane_half_width, 0.35)
-  layers.lay(edge, linen * (1 - weather.snow * 0.25))
+  layers.lay(edge, linen.mix(trodden_snow, weather.snow))
   layers.lay(stitches(at.x, edge + 0.35, 1.1), linen * 0.6)
 
   bridge = max(edge, abs(from_river) - 7.5)

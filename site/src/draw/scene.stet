@@ -14,6 +14,7 @@ import ./houses { Cottage }
 import ./squares { Square }
 import ./trees { FeltTree }
 import ./weather { Weather }
+import ./yarn { Yarn }
 
 // The world as the GPU has it. Shaders work out each thing's motion from the time, so a Scene only
 // has to be made again when the world's `revision` changes.
@@ -23,6 +24,7 @@ pub type Scene {
   cottages: Buffer<Cottage>,
   squares: Buffer<Square>,
   dolls: Buffer<Doll>,
+  ties: Buffer<Yarn>,
   garments: Buffer<Garment>,
   flakes: Buffer<Flake>,
 }
@@ -34,6 +36,7 @@ pub fn Scene.new(world: World) -> Scene {
     cottages: Buffer.of(houses.cottages(world)),
     squares: Buffer.of(squares.all(world)),
     dolls: Buffer.of(children.dolls(world)),
+    ties: Buffer.of(yarn.all(world)),
     garments: Buffer.of(coats.garments(world)),
     flakes: flurry.flakes(),
   }
@@ -55,6 +58,7 @@ fn Scene.draw_town(self, edit pass: g.RenderPass, weather: Weather) {
   cutout.draw(edit pass, @trees, weather)
   cutout.draw(edit pass, @cottages, weather)
   cutout.draw(edit pass, @dolls, weather)
+  cutout.draw(edit pass, @ties, weather)
   cutout.draw(edit pass, @garments, weather)
   cutout.draw(edit pass, @flakes, weather)
 }

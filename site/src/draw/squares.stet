@@ -39,7 +39,7 @@ pub Square is Cutout {
 
     // The wadding puffs each square up, and the seams pull its edges down.
     edge = box(at, vec2(1, 1), 0.1)
-    layers.lay(stitches(at.x + at.y, edge + 0.13, 0.25), cream)
+    layers.lay_fine(stitches(at.x + at.y, edge + 0.13, 0.25), 0.25, cream)
     puff = (0.5 + 0.5 * smoothstep(0.04, -0.2, edge)) * (0.94 - (at.x + at.y * 2) * 0.05)
     layers.light(weather.lamplight() * (puff * cloth.weave(place, weather.pixel)))
     layers.color

@@ -1,0 +1,93 @@
+// What a drag does, with each of the viewer's tools.
+import shading { Vec2 }
+import ./draw/cloth
+import ./stage
+import ./trip { Strand }
+import ./world { World }
+
+pub table Tool | title: Str | hint: Str {
+  tie          | "Tie"      | "Drag from one house to another to make them cousins. Touch any coat to see its journey."
+  weave        | "Weave"    | "Sweep across the town to tie every house that you pass."
+  snip         | "Snip"     | "Drag across the yarn to cut it."
+  move         | "Move"     | "Drag to look around. Scroll or pinch to zoom."
+}
+
+// What a drag has done so far. `clothed` is how many more children its ties have clothed.
+pub data Outcome { tied: Int = 0, clothed: Int = 0, snipped: Int = 0 }
+
+// `at` is where the pointer is in the town, and `holding` is the house that the yarn runs back to.
+pub type Drag {
+  pub readonly tool: Tool,
+  pub readonly at: Vec2,
+  pub readonly holding: Size?,
+  pub readonly outcome: Outcome = Outcome {},
+}
+
+pub const house_reach: F32 = 5.2
+
+// Letting go is more forgiving than taking hold, since a miss has no other meaning.
+pub const drop_reach: F32 = 9
+
+// Returns none if the drag should move the camera instead.
+pub fn Drag.start(tool: Tool, at: Vec2, world: World) -> Drag? {
+  house = world.layout.house_near(at, house_reach)
+  match tool {
+    :tie => Drag { tool, at, holding: try house }
+    :weave => Drag { tool, at, holding: house }
+    :snip => Drag { tool, at, holding: none }
+    :move => none
+  }
+}
+
+// A quick pointer jumps, so this acts on all that lies between where it was and where it is.
+pub fn Drag.move_to(edit self, to: Vec2, edit world: World) {
+  match @tool {
+    :weave => @weave_to(to, edit world)
+    :snip => @snip_to(to, edit world)
+    :tie | :move => {}
+  }
+
+  @at = to
+}
+
+pub fn Drag.finish(edit self, edit world: World) {
+  if @tool == :tie and world.layout.house_near(@at, drop_reach) is some(house) {
+    @tie_to(house, edit world)
+  }
+}
+
+fn Drag.tie_to(edit self, house: Size, edit world: World) {
+  if @holding is some(held) and world.tie(held, house) is some(clothed) {
+    @outcome.tied += 1
+    @outcome.clothed += clothed
+  }
+
+  @holding = house
+}
+
+fn Drag.weave_to(edit self, to: Vec2, edit world: World) {
+  steps = (to - @at).length().to_int_clamped(1, 1000)
+  for step in 1..=steps {
+    passed = @at.mix(to, F32(step) / F32(steps))
+    if world.layout.house_near(passed, house_reach) is some(house) { @tie_to(house, edit world) }
+  }
+}
+
+fn Drag.snip_to(edit self, to: Vec2, edit world: World) {
+  for (a, b) in world.ties.pairs() {
+    if crosses(stage.strand_between(world.layout, a, b), @at, to) {
+      world.snip(a, b)
+      @outcome.snipped += 1
+    }
+  }
+}
+
+// Tries points about one unit apart along the strand, with a blade that's a little wider than that.
+fn crosses(strand: Strand, from: Vec2, to: Vec2) -> Bool {
+  steps = strand.length().to_int_clamped(1, 1000)
+  for step in 0..=steps {
+    if cloth.stroke(strand.point(F32(step) / F32(steps)), from, to, 0.65) < 0 { return true }
+  }
+
+  false
+}

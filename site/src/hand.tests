@@ -1,0 +1,46 @@
+import shading { vec2 }
+
+fn drag_between(edit world: World, tool: Tool, from: Vec2, to: Vec2) -> Outcome {
+  var drag = Drag.start(tool, from, world) else panic("the drag moved the camera")
+  drag.move_to(to, edit world)
+  drag.finish(edit world)
+  drag.outcome
+}
+
+fn untied_world() -> World {
+  var world = World(1)
+  for (a, b) in world.ties.pairs() { world.snip(a, b) }
+  world
+}
+
+// Houses 0 to 3 stand side by side on the first lane.
+fn house(world: World, id: Size) -> Vec2 { world.layout.houses[id].middle() }
+
+test "tying joins only the two ends of a drag, and weaving joins each house on the way" {
+  (tool, expected) =
+    each((Tool.tie, [(0, 3)].list()), (Tool.weave, [(0, 1), (1, 2), (2, 3)].list()))
+  var world = untied_world()
+  (from, to) = (house(world, 0), house(world, 3))
+  expect drag_between(edit world, tool, from, to).tied == expected.size
+  expect world.ties.pairs().map(((a, b)) => (Int(a), Int(b))) == expected
+}
+
+test "yarn that's dropped outside the town, or on its own house, ties nothing" {
+  var world = untied_world()
+  from = house(world, 0)
+  expect drag_between(edit world, :tie, from, each(from + 1, vec2(-30, -30))) == Outcome {}
+}
+
+test "a drag moves the camera if it starts on no house, or with the tool for that" {
+  world = World(1)
+  expect Drag.start(:tie, vec2(-9, -9), world) is none
+  expect Drag.start(:move, house(world, 0), world) is none
+}
+
+test "the scissors cut only the yarn that they cross" {
+  var world = untied_world()
+  for (a, b) in [(0, 1), (1, 2), (0, 3)] { _ = world.tie(a, b) }
+  between = house(world, 1).mix(house(world, 2), 0.5)
+  expect drag_between(edit world, :snip, between - vec2(0, 20), between + vec2(0, 20)).snipped == 2
+  expect world.ties.pairs() == [(0, 1)]
+}

@@ -1,0 +1,78 @@
+// The tools, and the line of help above them.
+import icons { Icon }
+import widgets/tooltips
+import ../calendar { Swap }
+import ../hand { Outcome, Tool }
+import ../play
+
+table icon_of(tool: Tool) -> icons.Drawing {
+  :tie   => icons.spline
+  :weave => icons.spool
+  :snip  => icons.scissors
+  :move  => icons.hand
+}
+
+fn describe(outcome: Outcome, swap: Swap) -> Text {
+  ties = outcome.tied.with_noun("new tie", "new ties")
+  if outcome.snipped > 0 { return "{outcome.snipped.with_noun("tie", "ties")} snipped." }
+  if outcome.clothed > 0 {
+    return "{ties}, and {outcome.clothed.with_noun("more child gets a coat", "more children get coats")}."
+  }
+
+  if swap == :closed {
+    "{ties}, ready for autumn."
+  } else {
+    "{ties}. Nothing fits just now, but children grow."
+  }
+}
+
+expect describe(Outcome { tied: 1, clothed: 1 }, :sending)
+  == "1 new tie, and 1 more child gets a coat."
+
+expect describe(Outcome { tied: 3 }, :closed) == "3 new ties, ready for autumn."
+
+expect describe(Outcome { tied: 2 }, :offering)
+  == "2 new ties. Nothing fits just now, but children grow."
+
+pub view Toolbar() {
+  live swap = calendar.swap_at(play.world.clock)
+
+  <footer class="toolbar">
+    <p role="status" class.news={play.outcome is not none}>
+      if play.outcome is some(outcome) { {describe(outcome, @swap)} } else { {play.tool.hint} }
+    </p>
+    <div class="label buttons">
+      for tool in Tool.all {
+        <button aria-pressed={play.tool == tool} on.click={play.choose(tool)}>
+          <Icon name={icon_of(tool)}/>
+          {tool.title}
+        </button>
+      }
+      <hr/>
+      <button
+        aria-label="Pause"
+        data-tip="Pause"
+        aria-pressed={play.is_paused}
+        on.click={play.toggle_pause()}
+      >
+        <Icon name={icons.pause}/>
+      </button>
+      <button
+        aria-label="Hurry"
+        data-tip="Hurry the years along"
+        aria-pressed={play.is_hurried}
+        on.click={play.toggle_hurry()}
+      >
+        <Icon name={icons.fast_forward}/>
+      </button>
+      <button
+        aria-label="Whole town"
+        data-tip="See the whole town"
+        on.click={play.show_whole_town()}
+      >
+        <Icon name={icons.maximize}/>
+      </button>
+    </div>
+    <tooltips.Tooltips/>
+  </footer>
+}
