@@ -39,7 +39,7 @@ task animate {
     play.step(seconds, width, height)
     graphics.resize_to_display(canvas)
     if shown.revision != play.world.revision { shown = Scene(play.world) }
-    shown.draw(canvas, play.world.clock, play.camera)
+    shown.draw(canvas, play.world, play.camera, play.drag)
   }
 }
 

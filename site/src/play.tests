@@ -1,6 +1,8 @@
 import test_tabs { css, role, wait }
+import ./draw/dragging
 import ./draw/yarn
 import ./looking { Visit }
+import ./prospects
 import ./stage
 
 with test_tabs
@@ -39,4 +41,21 @@ test "a drag ties two houses with yarn and says how many it clothes, and the sci
   expect visit.tab.texts(role(:status)) == ["1 tie snipped."]
   visit.look()
   expect not visit.has_hue(on_yarn, yarn.red)
+}
+
+test "a drag shows its loose yarn, and hearts over just the houses that it would help" {
+  set_time_limit(3m)
+  var visit = Visit()
+  (a, b) = strangers(visit)
+  layout = copy visit.twin.layout
+  visit.point_at(layout.houses[a].middle())
+  visit.tab.pointer_down()
+  visit.point_at(layout.houses[b].middle())
+  visit.look()
+  expect visit.has_hue(stage.strand_between(layout, a, b).point(0.6), yarn.red)
+  for house, gain in prospects.gains(visit.twin, a) {
+    over_roof = layout.houses[house].knot() - vec2(0, 1.8)
+    if gain > 1 or not visit.is_clear_of_yarn(over_roof) { continue }
+    expect visit.has_color(over_roof, dragging.pink) == (gain == 1)
+  }
 }

@@ -4,10 +4,12 @@ import gpu { Buffer }
 import graphics as g
 import shading { black }
 import ../camera { Camera }
+import ../hand { Drag }
 import ../world { World }
 import ./children { Doll }
 import ./coats { Garment }
 import ./cutout
+import ./dragging
 import ./flurry { Flake }
 import ./ground
 import ./houses { Cottage }
@@ -42,13 +44,14 @@ pub fn Scene.new(world: World) -> Scene {
   }
 }
 
-pub fn Scene.draw(self, canvas: HTMLCanvasElement, clock: F64, camera: Camera) {
+pub fn Scene.draw(self, canvas: HTMLCanvasElement, world: World, camera: Camera, drag: Drag?) {
   frame = g.Frame.new(canvas)
   shown = camera.shown()
-  weather = Weather(clock, shown.size.y / F32(frame.height))
+  weather = Weather(world.clock, shown.size.y / F32(frame.height))
   frame.render_to_screen(black, (edit pass) => {
     pass.camera = shown
     @draw_town(edit pass, weather)
+    if drag is some(held) { dragging.draw(edit pass, held, world, weather) }
   })
 }
 
