@@ -1,6 +1,7 @@
 import shading { vec2 }
 import test_tabs { css, open_tab }
 import ./draw/children
+import ./draw/cloth
 import ./draw/coats
 import ./draw/flurry { Flake }
 import ./draw/houses
@@ -148,5 +149,23 @@ test "snow falls in winter, and in spring the worn-out coats are sewn into the q
   for square in sewn - 2..sewn + 3 {
     dye = coats.fabric_of(visit.twin, visit.twin.town.quilt[square]).dye()
     expect visit.has_hue(quilt.center(square) + beside_motif, dye)
+  }
+}
+
+test "an offer waits over its child as a letter, which is gold if it was reshuffled" {
+  set_time_limit(4m)
+  var visit = Visit(pixel_ratio: 2.0)
+  visit.wait_until(21.5)
+  visit.look()
+  waiting = visit.twin.post.letters.filter(
+    letter => letter.ends is none
+      and letter.trip.arrives < F32(visit.twin.clock)
+      and visit.shows(letter.trip.to.at)
+  )
+  for (is_reshuffled, paper) in [(false, shading.white), (true, cloth.gold)] {
+    letter =
+      waiting.first_where(one => one.is_reshuffled == is_reshuffled) else panic("none in view")
+    expect visit.has_color(letter.trip.to.at + vec2(0.42, 0.1), paper)
+    expect visit.has_hue(letter.trip.to.at, coats.fabric_of(visit.twin, letter.offer.coat).dye())
   }
 }

@@ -3,6 +3,7 @@ import random { Rng }
 import ./calendar { Chore }
 import ./founding
 import ./map { Layout }
+import ./post { Post }
 import ./rules/sewing
 import ./rules/swap
 import ./rules/ties { Ties }
@@ -22,6 +23,7 @@ pub type World {
   pub readonly households: List<List<Size>>,
   pub readonly stage: Stage,
   pub readonly offers: List<Size?> = [],
+  pub readonly post: Post = Post(),
   pub readonly clock: F64 = Chore.mend.at,
   pub readonly revision: Int = 0,
   parcels: List<Size> = [],
@@ -66,10 +68,13 @@ fn World.pass_time(edit self, until: F64) {
 
 fn World.do_chore(edit self, chore: Chore) {
   match chore {
-    :mend => @town.end_winter()
+    :mend => {
+      @town.end_winter()
+      @post = Post()
+    }
     :grow => @town.grow(edit @rng)
     :sew => sewing.replace_worn_out(edit @town, edit @rng)
-    :offer => @make_offers()
+    :offer => @make_offers(3)
     :send => @send_coats()
   }
 
@@ -95,7 +100,7 @@ pub fn World.snip(edit self, a: Size, b: Size) {
 fn World.match_again(edit self) {
   match calendar.swap_at(@clock) {
     :closed => {}
-    :offering => @make_offers()
+    :offering => @make_offers(0.6)
     :sending => @send_coats()
   }
 
@@ -111,7 +116,12 @@ pub fn World.provided_for(self) -> Int {
   @households.sum(household => household.count(child => @is_provided_for(child)))
 }
 
-fn World.make_offers(edit self) { @offers = swap.make_offers(@town, @ties, @offers).plan }
+// The letters go out over `spread` seconds.
+fn World.make_offers(edit self, spread: F32) {
+  matching = swap.make_offers(@town, @ties, @offers)
+  @post.announce(matching, @town, @layout, @stage, F32(@clock), spread)
+  @offers = matching.plan
+}
 
 fn World.send_coats(edit self) {
   for offer in swap.send_coats(edit @town, @ties, @offers) {

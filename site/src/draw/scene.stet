@@ -10,6 +10,7 @@ import ./children { Doll }
 import ./coats { Garment }
 import ./cutout
 import ./dragging
+import ./envelopes { Envelope }
 import ./flurry { Flake }
 import ./ground
 import ./houses { Cottage }
@@ -28,6 +29,7 @@ pub type Scene {
   dolls: Buffer<Doll>,
   ties: Buffer<Yarn>,
   garments: Buffer<Garment>,
+  letters: Buffer<Envelope>,
   flakes: Buffer<Flake>,
 }
 
@@ -40,6 +42,7 @@ pub fn Scene.new(world: World) -> Scene {
     dolls: Buffer.of(children.dolls(world)),
     ties: Buffer.of(yarn.all(world)),
     garments: Buffer.of(coats.garments(world)),
+    letters: Buffer.of(envelopes.all(world)),
     flakes: flurry.flakes(),
   }
 }
@@ -63,5 +66,6 @@ fn Scene.draw_town(self, edit pass: g.RenderPass, weather: Weather) {
   cutout.draw(edit pass, @dolls, weather)
   cutout.draw(edit pass, @ties, weather)
   cutout.draw(edit pass, @garments, weather)
+  cutout.draw(edit pass, @letters, weather)
   cutout.draw(edit pass, @flakes, weather)
 }
