@@ -39,7 +39,7 @@ task animate {
     play.step(seconds, width, height)
     graphics.resize_to_display(canvas)
     if shown.revision != play.world.revision { shown = Scene(play.world) }
-    shown.draw(canvas, play.world, play.camera, play.drag)
+    shown.draw(canvas, play.world, play.camera, play.drag, play.lit)
   }
 }
 
@@ -54,7 +54,7 @@ fn open(canvas: HTMLCanvasElement) {
 }
 
 view Page() {
-  <main class="light">
+  <main class="light" on.keydown.escape={play.light_up(none)}>
     <canvas
       class="tool-{play.tool.name}"
       role="img"

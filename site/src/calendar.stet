@@ -19,13 +19,13 @@ pub fn season(clock: F64) -> Season {
 expect season(0.0) == :spring and season(14.9) == :summer and season(15.0) == :autumn
 expect season(year_seconds * 3.0 - 0.1) == :winter and season(year_seconds * 3.0) == :spring
 
-// What happens each year, and when.
-pub table Chore | at: F64 {
-  mend          | 0.5
-  grow          | 9.0
-  sew           | 12.5
-  offer         | 15.5
-  send          | 22.0
+// What happens each year, and when. What it sets moving leaves over the next `spread` seconds.
+pub table Chore | at: F64 | spread: F32 {
+  mend          | 0.5     | 3
+  grow          | 9.0     | 0
+  sew           | 12.5    | 0
+  offer         | 15.5    | 3
+  send          | 22.0    | 3.5
 }
 
 // The chores that fall after one time and up to another, in order.

@@ -73,6 +73,16 @@ pub fn Camera.frame(edit self, low: Vec2, high: Vec2) {
   @goal = centered((low + high) / 2, scale, @width, @height)
 }
 
+// Starts gliding until a rectangle is clear of the panels, unless it's clear already.
+pub fn Camera.bring_into_view(edit self, low: Vec2, high: Vec2) {
+  has_side_panels = @width > 900.0
+  clear = if has_side_panels { vec2(F32(1.0 - 640.0 / @width), 0.6) } else { vec2(0.75, 0.3) }
+  slack = (@shown().size * clear - (high - low)) / 2 - ((low + high) / 2 - @middle()).abs()
+  if slack.x >= 0 and slack.y >= 0 { return }
+  half = ((high - low) / clear).max(@shown().size) / 2
+  @frame((low + high) / 2 - half, (low + high) / 2 + half)
+}
+
 pub fn Camera.step(edit self, seconds: F64) {
   goal = @goal else return
   share = 1.0 - (seconds * -4.0).exp()

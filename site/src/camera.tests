@@ -20,3 +20,17 @@ test "it glides until a rectangle just fits, and a resize keeps its middle" {
   camera.resize(400.0, 800.0)
   expect (camera.to_town(200.0, 400.0) - vec2(200, 120)).length() < 0.01
 }
+
+test "it moves only for what isn't in view, and never zooms in for that" {
+  var camera = Camera(1200.0, 700.0)
+  (middle, pixel) = (camera.middle(), camera.pixel())
+  camera.bring_into_view(middle, middle + 5)
+  expect camera.goal is none
+  camera.bring_into_view(vec2(400, 200), vec2(402, 202))
+  camera.step(9.0)
+  expect (camera.middle() - vec2(401, 201)).length() < 0.01
+    and (camera.pixel() - pixel).abs() < 0.001
+  camera.bring_into_view(vec2(0, 100), vec2(440, 110))
+  camera.step(9.0)
+  expect (camera.to_window(vec2(0, 100)).0 - 320.0).abs() < 1.0
+}

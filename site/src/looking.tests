@@ -30,6 +30,7 @@ pub fn Visit.new(pixel_ratio: F64 = 1.0) -> Visit {
 pub fn Visit.next_frame(edit self) {
   wait(1s / frames_per_second)
   @twin.step(1.0 / frames_per_second)
+  @camera.step(1.0 / frames_per_second)
 }
 
 pub fn Visit.look(edit self) {

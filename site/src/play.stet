@@ -2,7 +2,9 @@
 import shading { Vec2, vec2 }
 import extra/gestures
 import ./camera { Camera }
+import ./draw/spotlight { Spotlight }
 import ./hand { Drag, Outcome, Tool }
+import ./journey
 import ./map
 import ./quilt
 import ./world { World }
@@ -14,6 +16,7 @@ pub var world = World(seed)
 pub var camera = Camera(1.0, 1.0)
 pub var tool = Tool.tie
 pub var drag: Drag? = none
+pub var lit: Spotlight? = none
 pub var is_paused = false
 pub var is_hurried = false
 
@@ -30,6 +33,7 @@ pub fn step(seconds: F64, width: F64, height: F64) {
 
   @camera.resize(width, height)
   @camera.step(seconds)
+  if edit @lit is some(lit) { lit.age += F32(seconds) }
 }
 
 pub fn choose(chosen: Tool) { (@tool, @outcome) = (chosen, none) }
@@ -51,6 +55,14 @@ pub fn show_whole_town() {
   @camera.frame(Vec2.zero() - margin, vec2(map.width, map.height) + margin)
 }
 
+// ## Journeys
+
+pub fn light_up(coat: Size?) {
+  @lit = coat.map(id => Spotlight { coat: id })
+  (low, high) = journey.bounds(@world, coat else return)
+  @camera.bring_into_view(low, high)
+}
+
 // ## The pointer
 
 // A second finger or another button always moves the camera, whatever the tool.
@@ -70,7 +82,11 @@ pub fn move(event: PointerEvent) {
 }
 
 pub fn lift(event: PointerEvent) {
-  @pointers.lift(event)
+  if @pointers.lift(event) {
+    @drag = none
+    light_up(journey.coat_near(@world, @camera.to_town(event.x, event.y), 10 * @camera.pixel()))
+  }
+
   var ended = @drag.take() else return
   ended.finish(edit @world)
   if ended.outcome != Outcome {} { report(ended.outcome) }

@@ -1,6 +1,9 @@
 import test_tabs { css, role, wait }
+import ./draw/coats
 import ./draw/dragging
+import ./draw/spotlight
 import ./draw/yarn
+import ./journey
 import ./looking { Visit }
 import ./prospects
 import ./stage
@@ -58,4 +61,48 @@ test "a drag shows its loose yarn, and hearts over just the houses that it would
     if gain > 1 or not visit.is_clear_of_yarn(over_roof) { continue }
     expect visit.has_color(over_roof, dragging.pink) == (gain == 1)
   }
+}
+
+// Touches a coat that's been in several houses, and waits for its journey to be sewn.
+fn touch_a_traveled_coat(edit visit: Visit) -> Size {
+  id = List.filled_by(visit.twin.town.coats.size, k => Size(k)).first_where(k => {
+    visit.twin.town.coats[k].place is :worn(_)
+      and visit.can_reach(visit.twin.stage.coats[k].to.at)
+      and Set.of(journey.houses(visit.twin, k)).size >= 3
+  }) else panic("no coat in view has traveled")
+
+  visit.point_at(visit.twin.stage.coats[id].to.at)
+  visit.tab.pointer_down()
+  visit.tab.pointer_up()
+  (low, high) = journey.bounds(visit.twin, id)
+  visit.camera.bring_into_view(low, high)
+  visit.wait_until(27.0)
+  id
+}
+
+test "touching a coat lights its houses, threads them together and darkens the rest" {
+  set_time_limit(3m)
+  var visit = Visit()
+  id = touch_a_traveled_coat(edit visit)
+  visit.look()
+  route = journey.houses(visit.twin, id)
+  for home, house in visit.twin.layout.houses {
+    wall = house.middle() + vec2(0, 0.5)
+    if route.has(home) { expect visit.color(wall).r > 150 }
+    if not route.has(home) and visit.is_clear_of_yarn(wall) and not visit.can_reach(wall) {
+      expect visit.color(wall).r < 110
+    }
+  }
+
+  for strand in journey.strands(visit.twin, id) { expect visit.color(strand.point(0.5)).r > 245 }
+  in_hoop =
+    visit.twin.stage.coats[id].to.at + vec2(4, spotlight.hoop_drop - 5) * visit.camera.pixel()
+  expect visit.has_hue(in_hoop, coats.fabric_of(visit.twin, id).dye())
+
+  stranger = visit.twin.layout.house_near(visit.camera.to_town(120.0, 500.0), 20) else never
+  far_wall = visit.twin.layout.houses[stranger].middle() + vec2(0, 0.5)
+  expect visit.color(far_wall).r < 110
+  visit.tab.press("escape")
+  visit.look()
+  expect visit.color(far_wall).r > 150
 }

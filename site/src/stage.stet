@@ -40,7 +40,10 @@ pub fn Stage.follow(edit self, town: Town, layout: Layout, now: F32, spread: F32
   for id, to in coat_spots(town, layout, standing) {
     if id == @coats.size { @coats.push(Trip.resting(Spot { ..to, scale: 0 })) }
     if @coats[id].to == to { continue }
-    short = Trip { from: @coats[id].spot(now), to, leaves: now, arrives: now + growing_seconds }
+
+    // The coats that stay in an attic close up only once the others have left their hooks.
+    leaves = now + spread
+    short = Trip { from: @coats[id].spot(now), to, leaves, arrives: leaves + growing_seconds }
     @coats[id] = coat_trip(short, town.coats[id], town, layout, now + random(id) * spread)
   }
 }

@@ -74,11 +74,11 @@ fn World.do_chore(edit self, chore: Chore) {
     }
     :grow => @town.grow(edit @rng)
     :sew => sewing.replace_worn_out(edit @town, edit @rng)
-    :offer => @make_offers(3)
+    :offer => @make_offers(chore.spread)
     :send => @send_coats()
   }
 
-  @restage(3.5)
+  @restage(chore.spread)
 }
 
 // Ties two houses, and returns how many more children that clothes this year. It returns none if

@@ -14,6 +14,7 @@ import ./envelopes { Envelope }
 import ./flurry { Flake }
 import ./ground
 import ./houses { Cottage }
+import ./spotlight { Spotlight }
 import ./squares { Square }
 import ./trees { FeltTree }
 import ./weather { Weather }
@@ -47,13 +48,25 @@ pub fn Scene.new(world: World) -> Scene {
   }
 }
 
-pub fn Scene.draw(self, canvas: HTMLCanvasElement, world: World, camera: Camera, drag: Drag?) {
-  frame = g.Frame.new(canvas)
+pub fn Scene.draw(
+  self,
+  canvas: HTMLCanvasElement,
+  world: World,
+  camera: Camera,
+  drag: Drag?,
+  spotlight: Spotlight?,
+) {
+  var frame = g.Frame.new(canvas)
   shown = camera.shown()
   weather = Weather(world.clock, shown.size.y / F32(frame.height))
+  pools = if spotlight is some(lit) { lit.pools(edit frame, shown, world) } else { none }
   frame.render_to_screen(black, (edit pass) => {
     pass.camera = shown
     @draw_town(edit pass, weather)
+    if (spotlight, pools) is (some(lit), some(light)) {
+      lit.draw(edit pass, light, world, camera.pixel(), weather)
+    }
+
     if drag is some(held) { dragging.draw(edit pass, held, world, weather) }
   })
 }

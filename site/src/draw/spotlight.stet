@@ -1,0 +1,120 @@
+// Lights up one coat's journey. The town goes dark but for the houses that the coat has known, a
+// golden thread is sewn through them, and the coat itself is shown large in an embroidery hoop.
+import gpu { Buffer }
+import graphics { Frame, RenderPass, Texture }
+import math
+import shading { Camera2d, Quad, Rgba, Vec2, exp, smoothstep, srgb, transparent, vec2, white }
+import ../journey
+import ../trip { Strand }
+import ../world { World }
+import ./cloth { Layers, cream, disk, gold, stroke }
+import ./coats
+import ./cutout { Cutout }
+import ./fabric { Fabric }
+import ./weather { Weather }
+import ./yarn
+
+const night = srgb(0x14162b)
+const wood = srgb(0xc8924e)
+const sewing_seconds: F32 = 1.5
+
+// These are in the window's pixels, so that the hoop can be read from any distance.
+const hoop_radius: F32 = 54
+pub const hoop_drop: F32 = 86
+
+// `age` is how long ago the coat was touched, in the viewer's own seconds, which never pause.
+pub data Spotlight { coat: Size, age: F32 = 0 }
+
+// A small picture of where the light falls, in its alpha.
+pub fn Spotlight.pools(self, edit frame: Frame, shown: Camera2d, world: World) -> Texture {
+  centers = journey.houses(world, @coat)
+      .map(house => world.layout.houses[house].middle() + vec2(0, 1))
+    + [world.stage.coats[@coat].spot(F32(world.clock)).at]
+  frame.render_to_texture(512, 512, transparent, (edit pass) => {
+    pass.camera = shown
+    pass.draw_quads(
+      Buffer.of(centers),
+      :max,
+      center => Quad.square(center, 11),
+      (pixel, center) => {
+        white.with_alpha(smoothstep(11, 4.5, (pixel.position_2d() - center).length()).powi(2))
+      },
+    )
+  })
+}
+
+// `dot` is the size of one of the window's pixels in the town.
+pub fn Spotlight.draw(
+  self,
+  edit pass: RenderPass,
+  pools: Texture,
+  world: World,
+  dot: F32,
+  weather: Weather,
+) {
+  darkness = smoothstep(0, 0.4, @age) * (0.9 - weather.dusk * 0.12)
+  pass.fill_with_alpha(
+    :alpha,
+    pixel => night.with_alpha(darkness * (1 - pixel.sample(pools, pixel.uv).a)),
+  )
+  cutout.draw(edit pass, Buffer.of(@threads(world, dot)), weather)
+  coat_at = world.stage.coats[@coat].spot(weather.time).at
+  cutout.draw(
+    edit pass,
+    Buffer.of([Hoop { coat_at, fabric: coats.fabric_of(world, @coat), dot }]),
+    weather,
+  )
+}
+
+// `sewn` is how far along the strand the needle has got.
+data Thread { strand: Strand, sewn: F32, age: F32, dot: F32 }
+
+fn Spotlight.threads(self, world: World, dot: F32) -> List<Thread> {
+  strands = journey.strands(world, @coat)
+  var sewn = math.sum_of(strands, strand => strand.length()) * @age / sewing_seconds
+  var threads = List<Thread>()
+  for strand in strands {
+    if sewn > 0 {
+      threads.push(Thread { strand, sewn: min(sewn, strand.length()), age: @age, dot })
+    }
+
+    sewn -= strand.length()
+  }
+
+  threads
+}
+
+Thread is Cutout {
+  fn quad(self, _: Weather) -> Quad { yarn.quad_around(@strand, 20 * @dot) }
+
+  // Its stitches run in the direction that the coat went.
+  fn color_at(self, place: Vec2, weather: Weather) -> Rgba {
+    at = yarn.straighten(@strand, place) / @dot
+    shape = stroke(at, Vec2.zero(), vec2(@sewn / @dot, 0), 2)
+    var layers = Layers { pixel: weather.pixel / @dot }
+    layers.glow(gold * (0.4 * exp(shape * -0.25) * smoothstep(16, 8, shape)))
+    layers.lay(shape, gold)
+    layers.lay(max(shape, cloth.stitches(at.x - @age * 30, at.y, 16)), white)
+    layers.color
+  }
+}
+
+data Hoop { coat_at: Vec2, fabric: Fabric, dot: F32 }
+
+Hoop is Cutout {
+  fn quad(self, _: Weather) -> Quad {
+    Quad.square(@coat_at + vec2(0, hoop_drop * @dot), hoop_drop * @dot)
+  }
+
+  fn color_at(self, place: Vec2, weather: Weather) -> Rgba {
+    at = ((place - @coat_at) / @dot - vec2(0, hoop_drop)) * (1.25 / hoop_radius)
+    var layers = Layers { pixel: weather.pixel / @dot * (1.25 / hoop_radius) }
+    layers.shadow(disk(at, 1.3), 0.2)
+    layers.lay(max(at.x.abs() * 0.9 - (at.y + 1.75) * 0.4, at.y), gold)
+    layers.lay(disk(at, 1.25), wood)
+    layers.lay(disk(at, 1.17), wood * 0.55)
+    layers.lay(disk(at, 1.13), cream * cloth.weave(at * 3, layers.pixel * 3))
+    coats.lay_coat(edit layers, at, @fabric)
+    layers.color
+  }
+}

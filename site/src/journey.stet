@@ -1,0 +1,63 @@
+// A coat's way through the town, from the attic where it was sewn to where it is now.
+import shading { Vec2 }
+import ./stage
+import ./trip { Strand }
+import ./world { World }
+
+const meters_per_unit = 5
+
+// The nearest coat, wherever it is, unless its edge is more than `reach` away.
+pub fn coat_near(world: World, at: Vec2, reach: F32) -> Size? {
+  var nearest: Size? = none, least: F32 = 1e9
+  for id, trip in world.stage.coats {
+    spot = trip.spot(F32(world.clock))
+    distance = (spot.at - at).length()
+    if distance < least and distance < spot.scale * 1.5 + reach {
+      (nearest, least) = (id, distance)
+    }
+  }
+
+  nearest
+}
+
+// The houses that the coat has been in, in order, and then any that it's on its way to.
+pub fn houses(world: World, id: Size) -> List<Size> {
+  coat = world.town.coats[id]
+  var route: List<Size> = [coat.sewn_at]
+  for stop in coat.journey { move_on(edit route, stop.house) }
+  if coat.owner() is some(child) { move_on(edit route, world.town.children[child].home) }
+  route
+}
+
+fn move_on(edit route: List<Size>, house: Size) {
+  if route.last() != house { route.push(house) }
+}
+
+fn strands_between_houses(world: World, id: Size) -> List<Strand> {
+  route = houses(world, id)
+  List.filled_by(route.size - 1, k => stage.strand_between(world.layout, route[k], route[k + 1]))
+}
+
+// The last strand leads from a roof to where the coat comes to rest.
+pub fn strands(world: World, id: Size) -> List<Strand> {
+  last = houses(world, id).last() else never
+  strands_between_houses(world, id)
+    + [Strand { from: world.layout.houses[last].knot(), to: world.stage.coats[id].to.at }]
+}
+
+// How far it has gone from house to house, as the crow flies.
+pub fn meters(world: World, id: Size) -> Int {
+  strands_between_houses(world, id)
+    .sum(strand => (strand.length() * meters_per_unit).to_int_clamped())
+}
+
+pub fn farthest_traveled(world: World) -> Size? {
+  List.filled_by(world.town.coats.size, id => Size(id)).max_by(id => meters(world, id))
+}
+
+// The corners of a rectangle around the whole journey.
+pub fn bounds(world: World, id: Size) -> (Vec2, Vec2) {
+  var low = world.stage.coats[id].to.at, high = low
+  for strand in strands(world, id) { (low, high) = (low.min(strand.from), high.max(strand.from)) }
+  (low, high)
+}
