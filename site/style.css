@@ -46,6 +46,41 @@ canvas.tool-move { cursor: grab; }
 .toolbar button:hover { background: #efe0c2; }
 .toolbar button[aria-pressed="true"] { color: var(--linen); background: var(--yarn); }
 
+.story {
+  position: fixed;
+  inset: 12px 12px auto auto;
+  width: 290px;
+  max-height: calc(100dvh - 140px);
+  padding: 16px 18px;
+  overflow: auto;
+}
+.story button { float: right; margin: -4px -6px 0 0; }
+.story h2 { margin: 0; font-size: 1.1rem; }
+.story p { margin: 0; }
+.story .totals { margin: 2px 0 10px; color: var(--yarn); }
+.story .ending { font-style: italic; }
+.story ol { margin: 6px 0; padding-left: 1.6em; }
+.story li { margin: 0; }
+.story li::marker { color: #96650a; font-weight: bold; }
+.story small { float: right; color: var(--faded-ink); }
+
+.marker {
+  position: fixed;
+  translate: -50% -70%;
+  min-width: 20px;
+  padding: 0 6px;
+  border-radius: 10px;
+  font-weight: bold;
+  line-height: 20px;
+  text-align: center;
+  white-space: nowrap;
+  word-spacing: 2px;
+  background: var(--gold);
+  box-shadow: 0 1px 5px #000a;
+  pointer-events: none;
+}
+
 @media (max-width: 720px) {
+  .story { inset: 8px 8px auto; width: auto; max-height: 30dvh; }
   .toolbar button { flex-direction: column; gap: 0; min-width: 0; padding-inline: 9px; font-size: 0.8rem; }
 }

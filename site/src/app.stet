@@ -4,6 +4,7 @@ import gpu
 import graphics
 import extra/gestures
 import ./draw/scene { Scene }
+import ./panels/coat_card { CoatCard }
 import ./panels/toolbar { Toolbar }
 import ./play
 
@@ -76,6 +77,7 @@ view Page() {
     if @has_gpu == false {
       <p class="label no-gpu">"This page needs WebGPU."</p>
     } else {
+      if play.lit is some(lit) { <CoatCard coat={lit.coat}/> }
       <Toolbar/>
     }
   </main>

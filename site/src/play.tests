@@ -5,6 +5,8 @@ import ./draw/spotlight
 import ./draw/yarn
 import ./journey
 import ./looking { Visit }
+import ./map
+import ./names
 import ./prospects
 import ./stage
 
@@ -105,4 +107,29 @@ test "touching a coat lights its houses, threads them together and darkens the r
   visit.tab.press("escape")
   visit.look()
   expect visit.color(far_wall).r > 150
+}
+
+test "the card names each child who wore the coat, until a touch on bare ground puts it away" {
+  set_time_limit(3m)
+  var visit = Visit()
+  id = touch_a_traveled_coat(edit visit)
+  coat = visit.twin.town.coats[id]
+  wearers = coat.journey.map(stop => "{names.full(stop.wearer, stop.house)} year {stop.year}")
+  expect visit.tab.texts(css(".story li")) == wearers
+  expect visit.tab.has_text(
+    css(".totals"),
+    "Size {coat.size} · {wearers.size} children · {coat.scuffs / 4} patch",
+  )
+
+  first = visit.tab.bounding_boxes(css(".marker"))[0]
+  (x, y) = visit.camera.to_window(visit.twin.layout.houses[coat.journey[0].house].knot())
+  expect first.x < x < first.x + first.width and first.y < y < first.y + first.height
+
+  bare = List
+    .filled_by(200, k => vec2(map.river_x(F32(k)), F32(k)))
+    .first_where(at => visit.can_reach(at) and journey.coat_near(visit.twin, at, 5) is none)
+  visit.point_at(bare else panic("the river is out of view"))
+  visit.tab.pointer_down()
+  visit.tab.pointer_up()
+  expect visit.tab.count(css(".story")) == 0
 }

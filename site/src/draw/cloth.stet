@@ -65,6 +65,8 @@ pub fn weave(at: Vec2, pixel: F32) -> F32 {
   1 + threads * 0.07 + slubs * 0.09
 }
 
+pub const print_names = ["dotted", "striped", "gingham", "zigzag", "cross-stitch"]
+
 // How much of a printed pattern is at this place. `style` chooses dots, stripes, gingham, zigzags
 // or crosses, and each repeats once to a unit.
 pub fn print(at: Vec2, style: F32, pixel: F32) -> F32 {

@@ -7,9 +7,16 @@ const dyes: [Rgb; 10] = [
   srgb(0x1f7fd0), srgb(0x3347a8), srgb(0x8444b0), srgb(0xe0508f), srgb(0xa02348),
 ]
 
+const dye_names = "red orange yellow green teal blue navy purple pink crimson".words().list()
+
 pub data Fabric { coat: u32, patches: u32 }
 
 pub fn Fabric.dye(self) -> Rgb { dyes[choose(@coat, 0, 10)] }
+
+// For example, "red gingham".
+pub fn Fabric.description(self) -> Text {
+  "{dye_names[choose(@coat, 0, 10)]} {cloth.print_names[choose(@coat, 1, 5)]}"
+}
 
 // The print repeats once to a unit of `at`.
 pub fn Fabric.color_at(self, at: Vec2, pixel: F32) -> Rgb {

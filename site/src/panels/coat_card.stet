@@ -1,0 +1,29 @@
+// The story of the coat that's lit up, and the numbers that tie it to the roofs.
+import icons { Icon }
+import ../play
+import ../story { Story }
+
+pub view CoatCard(coat: Size) {
+  live told = Story(play.world, coat)
+
+  <div aria-hidden="true">
+    for marker in @told.markers {
+      (x, y) = play.camera.to_window(marker.at)
+      <span class="marker" style.left="{x}px" style.top="{y}px">{marker.label}</span>
+    }
+  </div>
+  <aside class="label story" aria-label="The coat's journey">
+    <button class="ghost icon small" aria-label="Close" on.click={play.light_up(none)}>
+      <Icon name={icons.x}/>
+    </button>
+    <h2>{@told.title}</h2>
+    <p class="totals">{@told.totals}</p>
+    <p>{@told.beginning}</p>
+    <ol>
+      for turn, wearer in @told.wearers key turn {
+        <li>{wearer.name} <small>"year {wearer.year}"</small></li>
+      }
+    </ol>
+    <p class="ending">{@told.ending}</p>
+  </aside>
+}

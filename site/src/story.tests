@@ -1,0 +1,20 @@
+import ./rules/child { Child }
+
+expect distance(999) == "999 m" and distance(1260) == "1.3 km"
+
+test "each kind of place has its sentence" {
+  town = Town(1, 3, [Child { home: 2, name: 1, height: 900 }])
+  expect whereabouts(:worn(0), town) == "Now it's keeping Amir warm."
+  expect whereabouts(:attic(1), town) == "Now it's waiting in the Birchburys' attic."
+  expect whereabouts(:on_the_way(1, 0), town) == "Now it's on its way to Amir Bramcombe."
+  expect whereabouts(:quilt(999), town) == "Worn out, it's now square 1,000 of the quilt."
+}
+
+test "each wearer's number is on their own roof" {
+  world = World(1)
+  for turn, stop in world.town.coats[world.town.quilt[0]].journey {
+    found = markers(world, world.town.quilt[0])
+      .filter(marker => marker.label.words().list().has("{turn + 1}"))
+    expect found.map(marker => marker.at) == [world.layout.houses[stop.house].knot()]
+  }
+}
