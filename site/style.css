@@ -46,6 +46,28 @@ canvas.tool-move { cursor: grab; }
 .toolbar button:hover { background: #efe0c2; }
 .toolbar button[aria-pressed="true"] { color: var(--linen); background: var(--yarn); }
 
+.tally { position: fixed; inset: 12px auto auto 12px; display: grid; gap: 5px; width: 262px; padding: 14px 18px 16px; }
+.tally h1 { margin: 0; color: var(--yarn); font-size: 1.55rem; font-style: italic; line-height: 1.1; }
+.tally p { margin: 0; line-height: 1.3; }
+.tally .date { display: flex; align-items: center; gap: 4px; font-weight: bold; }
+.tally .date span { flex: 1; }
+.tally .date i { width: 11px; height: 11px; border-radius: 50%; opacity: 0.3; transition: 0.6s; }
+.tally .date i.now { opacity: 1; scale: 1.25; }
+.season-spring { background: #e58aa6; }
+.season-summer { background: #5d9452; }
+.season-autumn { background: #dd8a2e; }
+.season-winter { background: #6684c9; }
+.tally .happening { min-height: 2.6em; color: var(--faded-ink); }
+.tally .warm strong { font-size: 1.35rem; }
+.tally .winters { display: flex; align-items: end; gap: 2px; height: 30px; background: #efe3c8; }
+.tally .winters i { flex: 0 1 16px; background: #d5a35c; }
+.tally .winters i:last-child { background: var(--yarn); }
+.tally dl { display: flex; justify-content: space-between; gap: 4px; margin: 2px 0; line-height: 1.2; }
+.tally dl div { display: flex; flex-direction: column-reverse; }
+.tally dt { color: var(--faded-ink); font-size: 0.8rem; font-weight: normal; }
+.tally dd { margin: 0; font-weight: bold; }
+.tally button { color: inherit; background: #fffaf0; border-color: #c4a987; }
+
 .story {
   position: fixed;
   inset: 12px 12px auto auto;
@@ -80,7 +102,16 @@ canvas.tool-move { cursor: grab; }
   pointer-events: none;
 }
 
-@media (max-width: 720px) {
+@media (max-width: 900px), (max-height: 480px) {
+  .tally :is(.happening, .winters), .tally.behind { display: none; }
+}
+
+@media (max-width: 600px) {
+  .tally { inset: 8px 8px auto; grid-template-columns: 1fr 1fr; align-items: center; gap: 2px 10px; width: auto; font-size: 0.8rem; }
+  .tally h1 { font-size: 1.2rem; }
+  .tally dl { grid-column: 1 / -1; order: 1; }
+  .tally dl div { flex-direction: row-reverse; gap: 4px; }
+  .tally .warm strong { font-size: 1rem; }
   .story { inset: 8px 8px auto; width: auto; max-height: 30dvh; }
   .toolbar button { flex-direction: column; gap: 0; min-width: 0; padding-inline: 9px; font-size: 0.8rem; }
 }

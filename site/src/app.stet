@@ -5,6 +5,7 @@ import graphics
 import extra/gestures
 import ./draw/scene { Scene }
 import ./panels/coat_card { CoatCard }
+import ./panels/tally { Tally }
 import ./panels/toolbar { Toolbar }
 import ./play
 
@@ -78,6 +79,7 @@ view Page() {
       <p class="label no-gpu">"This page needs WebGPU."</p>
     } else {
       if play.lit is some(lit) { <CoatCard coat={lit.coat}/> }
+      <Tally/>
       <Toolbar/>
     }
   </main>

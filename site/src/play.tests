@@ -133,3 +133,56 @@ test "the card names each child who wore the coat, until a touch on bare ground 
   visit.tab.pointer_up()
   expect visit.tab.count(css(".story")) == 0
 }
+
+fn expect_tally(visit: Visit, date: Str) {
+  town = visit.twin.town
+  worn = town.coats.count(coat => coat.place is :worn(_))
+  spare = town.coats.count(coat => coat.place is :attic(_))
+  moving = town.coats.size - worn - spare - town.quilt.size
+  expect visit.tab.texts(css(".date")) == [date]
+  expect visit.tab.texts(css(".warm")) == ["{worn.with_commas()} of 2,165 children in coats"]
+  expect visit.tab.texts(css(".tally dt")) == ["in attics", "on the way", "in the quilt"]
+  expect visit.tab.texts(css(".tally dd"))
+    == [spare, moving, town.quilt.size].map(n => n.with_commas())
+}
+
+test "the tally accounts for every coat, and the years can be paused or hurried" {
+  set_time_limit(3m)
+  var visit = Visit()
+  visit.tab.click("Pause")
+  wait(3s)
+  expect_tally(visit, "Autumn, year 21")
+
+  visit.tab.click("Hurry")
+  wait(6s)
+  visit.twin.step(24.0)
+  expect_tally(visit, "Spring, year 22")
+  expect visit.tab.count(css(".winters i")) == 2
+}
+
+test "the tally's button finds the farthest-traveled coat, and the whole town can be seen" {
+  set_time_limit(3m)
+  var visit = Visit()
+  visit.tab.click("Farthest-traveled coat")
+  record = journey.meters(visit.twin, journey.farthest_traveled(visit.twin) else 0)
+  expect visit.tab.has_text(css(".totals"), " {(F64(record) / 1000.0).to_fixed(1)} km")
+
+  visit.tab.click("Close")
+  visit.tab.click("Whole town")
+  visit.camera.frame(vec2(-28, -28), vec2(468, 288))
+  visit.wait_until(28.0)
+  visit.look()
+  expect visit.has_hue(vec2(map.river_x(255), 255), shading.srgb(0x4f8fb0))
+}
+
+test "the tally and the town outlast a lost GPU" {
+  set_time_limit(3m)
+  var visit = Visit()
+  visit.wait_until(34.0)
+  visit.tab.click("Pause")
+  visit.tab.lose_gpu(missing_for: 1s)
+  wait(3s)
+  expect_tally(visit, "Winter, year 21")
+  visit.look()
+  expect visit.has_hue(vec2(map.river_x(26), 26), shading.srgb(0x4f7fb0))
+}

@@ -14,7 +14,8 @@ import ./stage { Stage }
 const opening_time = 24.5
 
 // `offers` is this autumn's plan until the coats are sent, and `parcels` are the coats on their
-// way. `revision` goes up whenever the picture has to be worked out again.
+// way. `winters` has how many children were warm in each. `revision` goes up whenever the picture
+// has to be worked out again.
 pub type World {
   pub readonly layout: Layout,
   pub readonly ties: Ties,
@@ -24,6 +25,7 @@ pub type World {
   pub readonly stage: Stage,
   pub readonly offers: List<Size?> = [],
   pub readonly post: Post = Post(),
+  pub readonly winters: List<Int> = [],
   pub readonly clock: F64 = Chore.mend.at,
   pub readonly revision: Int = 0,
   parcels: List<Size> = [],
@@ -69,6 +71,7 @@ fn World.pass_time(edit self, until: F64) {
 fn World.do_chore(edit self, chore: Chore) {
   match chore {
     :mend => {
+      @winters.push(@town.census().worn)
       @town.end_winter()
       @post = Post()
     }
