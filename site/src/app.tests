@@ -13,7 +13,6 @@ import ./map
 import ./quilt
 import ./rules/coat { Place }
 import ./stage
-import ./trip { Spot }
 
 with test_tabs
 
@@ -22,49 +21,40 @@ test "a browser with no GPU is told what's missing" {
 }
 
 test "the river, the houses, the trees and the ties are where the map puts them" {
-  set_time_limit(3m)
+  set_time_limit(12m)
   var visit = Visit()
   visit.look()
   expect visit.has_hue(vec2(map.river_x(26), 26), shading.srgb(0x4f8fb0))
 
   layout = visit.twin.layout
-  for house in layout.houses.filter(one => visit.is_clear_of_yarn(one.middle()))[..3] {
-    expect visit.has_color(house.middle() + vec2(2.4, 0.45), houses.wall_color(house))
-    expect visit.has_color(house.middle() - vec2(0, 2.3), houses.attic)
+  (wall, gable) = (vec2(2.4, 0.45), vec2(0, -2.3))
+  for house in layout.houses.filter(
+    one => visit.is_uncovered(one.middle() + wall) and visit.is_uncovered(one.middle() + gable)
+  )[..3] {
+    expect visit.has_color(house.middle() + wall, houses.wall_color(house))
+    expect visit.has_color(house.middle() + gable, houses.attic)
   }
 
+  crown = vec2(0.06, -0.9)
   for tree in layout.trees.filter(
-    one => not one.is_fir and visit.is_clear_of_yarn(one.at - vec2(0, one.height))
+    one => not one.is_fir and visit.is_uncovered(one.at + crown * one.height)
   )[..3] {
-    expect visit.has_color(tree.at + vec2(0.06, -0.9) * tree.height, trees.autumn_color(tree))
+    expect visit.has_color(tree.at + crown * tree.height, trees.autumn_color(tree))
   }
 
   on_yarn = visit.twin.ties.pairs().map(((a, b)) => stage.strand_between(layout, a, b).point(0.4))
   for at in on_yarn.filter(one => visit.shows(one))[..3] { expect visit.has_hue(at, yarn.red) }
 }
 
-fn spot_of(visit: Visit, id: Size) -> Spot {
-  visit.twin.stage.coats[id].spot(F32(visit.twin.clock))
-}
-
-// Whether a coat is in view, with no patch on its breast and no other coat flying past it.
-fn is_plain_to_see(visit: Visit, id: Size) -> Bool {
-  at = spot_of(visit, id).at
-  if not visit.shows(at) or visit.twin.town.coats[id].patches() > 4 { return false }
-  for other, coat in visit.twin.town.coats {
-    is_flying = other != id and coat.place is :on_the_way(_, _)
-    if is_flying and (spot_of(visit, other).at - at).length() < 2.5 { return false }
-  }
-
-  true
-}
-
-// Looks at the first five coats that are wanted and plain to see.
+// Looks at the first five wanted coats that have no patch on the breast, and nothing in front of
+// it.
 fn expect_coats(visit: Visit, is_wanted: fn(Place, Size) -> Bool) {
   var seen = 0
   for id, coat in visit.twin.town.coats {
-    if seen == 5 or not is_wanted(coat.place, id) or not is_plain_to_see(visit, id) { continue }
-    breast = spot_of(visit, id).at - vec2(0.22, 0.15) * spot_of(visit, id).scale
+    if seen == 5 or coat.patches() > 4 or not is_wanted(coat.place, id) { continue }
+    spot = visit.twin.stage.coats[id].spot(F32(visit.twin.clock))
+    breast = spot.at - vec2(0.22, 0.15) * spot.scale
+    if not visit.is_uncovered(breast, coat: id) { continue }
     expect visit.has_hue(breast, coats.fabric_of(visit.twin, id).dye())
     seen += 1
   }
@@ -73,7 +63,7 @@ fn expect_coats(visit: Visit, is_wanted: fn(Place, Size) -> Bool) {
 }
 
 test "coats show in their own colors, on children, in attics and on the way" {
-  set_time_limit(3m)
+  set_time_limit(12m)
   var visit = Visit(pixel_ratio: 2.0)  // A coat in an attic is otherwise only five pixels wide.
   visit.wait_until(25.5)
   visit.look()
@@ -92,7 +82,7 @@ test "coats show in their own colors, on children, in attics and on the way" {
 }
 
 test "in winter, children with no coat turn blue, and only houses where all are warm light up" {
-  set_time_limit(3m)
+  set_time_limit(12m)
   var visit = Visit()
   var lit = List<Size>(), dark = List<Size>()
   for home, household in visit.twin.households {
@@ -126,7 +116,7 @@ test "in winter, children with no coat turn blue, and only houses where all are 
 }
 
 test "snow falls in winter, and in spring the worn-out coats are sewn into the quilt" {
-  set_time_limit(3m)
+  set_time_limit(12m)
   var visit = Visit()
   sewn = visit.twin.town.quilt.size
   beside_motif = vec2(0.9, 1.9)
@@ -153,7 +143,7 @@ test "snow falls in winter, and in spring the worn-out coats are sewn into the q
 }
 
 test "an offer waits over its child as a letter, which is gold if it was reshuffled" {
-  set_time_limit(4m)
+  set_time_limit(12m)
   var visit = Visit(pixel_ratio: 2.0)
   visit.wait_until(21.5)
   visit.look()

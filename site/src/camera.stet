@@ -19,7 +19,12 @@ pub fn Camera.new(width: F64, height: F64) -> Camera {
   Camera {
     width,
     height,
-    placement: centered(vec2(165, F32(height / scale) / 2 - 10), scale, width, height),
+    placement: centered(
+      vec2(map.old_quarter.x, F32(height / scale) / 2 - 10),
+      scale,
+      width,
+      height,
+    ),
   }
 }
 

@@ -10,7 +10,7 @@ import ./rules/ties { Ties }
 import ./rules/town { Town }
 
 const years_before_opening = 20
-const family_count = 9
+const family_count = 11
 const ties_per_family = 15
 
 pub fn settle(layout: Layout, ties: Ties, edit rng: Rng) -> Town {
@@ -49,8 +49,15 @@ fn first_children(house_count: Size, edit rng: Rng) -> List<Child> {
 // A few old families wind through the town. The other ties are left for the viewer to draw.
 pub fn old_ties(layout: Layout, edit rng: Rng) -> Ties {
   var ties = Ties(layout.houses.size)
-  for _ in 0..family_count {
-    var house: Size = rng.below(layout.houses.size), heading = F32(rng.float() * 6.3)
+  for family in 0..family_count {
+    var heading = F32(family) * 2.3 + 0.3
+    var house: Size = rng.below(layout.houses.size)
+
+    // The first two cross the old quarter, so that there's plenty to see when the page opens.
+    if family < 2 {
+      house = layout.house_near(map.old_quarter - direction(heading) * 25, 20) else house
+    }
+
     for _ in 0..ties_per_family {
       cousin = wander(layout, house, edit heading, edit rng)
       ties.tie(house, cousin)
@@ -65,7 +72,7 @@ pub fn old_ties(layout: Layout, edit rng: Rng) -> Ties {
 fn wander(layout: Layout, from: Size, edit heading: F32, edit rng: Rng) -> Size {
   loop {
     heading += F32(rng.normal()) * 0.6
-    ahead = layout.houses[from].at + direction(heading) * F32(22 + rng.below(26))
+    ahead = layout.houses[from].at + direction(heading) * F32(22 + rng.below(40))
     if layout.house_near(ahead, 12) is some(house) { return house }
   }
 }

@@ -8,6 +8,7 @@ import ./camera { Camera }
 import ./play
 import ./quilt
 import ./stage
+import ./trip { Strand }
 import ./world { World }
 
 const width = 1100
@@ -43,14 +44,19 @@ pub fn Visit.wait_until(edit self, time_of_year: F64) {
   while (calendar.time_of_year(@twin.clock) - time_of_year).abs() > 0.13 { @next_frame() }
 }
 
-// Presses the right and down arrows, each of which moves a tenth of the window, until a place
-// shows.
+// Presses the arrows, each of which moves a tenth of the window, to bring a place toward its
+// middle.
 pub fn Visit.pan_to(edit self, at: Vec2) {
-  while not @shows(at) {
-    is_right = @camera.to_window(at).0 > width - 30
-    @tab.press_in(css("canvas"), if is_right { "right" } else { "down" })
-    (dx, dy) = if is_right { (width / -10.0, 0.0) } else { (0.0, height / -10.0) }
-    @camera.follow(Motion { x: 0.0, y: 0.0, dx, dy }, quilt.reach(@twin.town.quilt.size))
+  for (key, across, down) in [
+    ("left", -1.0, 0.0), ("right", 1.0, 0.0), ("up", 0.0, -1.0), ("down", 0.0, 1.0),
+  ] {
+    (x, y) = @camera.to_window(at)
+    tenths = ((x / width - 0.5) * across + (y / height - 0.5) * down) * 10.0
+    motion = Motion { x: 0.0, y: 0.0, dx: across * width / -10.0, dy: down * height / -10.0 }
+    for _ in 0..tenths.to_int_clamped(0, 99) {
+      @tab.press_in(css("canvas"), key)
+      @camera.follow(motion, quilt.reach(@twin.town.quilt.size))
+    }
   }
 }
 
@@ -59,12 +65,30 @@ pub fn Visit.shows(self, at: Vec2) -> Bool {
   30.0 < x < width - 30 and 10.0 < y < height - 30
 }
 
-pub fn Visit.is_clear_of_yarn(self, at: Vec2) -> Bool {
-  if not @shows(at) { return false }
-  for (a, b) in @twin.ties.pairs() {
-    strand = stage.strand_between(@twin.layout, a, b)
-    for step in 0..=30 {
-      if (strand.point(F32(step) / 30) - at).length() < 4 { return false }
+// Whether a place is in view, with no yarn, letter or flying coat in front of it, other than
+// `coat`.
+pub fn Visit.is_uncovered(self, at: Vec2, coat: Size? = none) -> Bool {
+  // Coats are drawn over the yarn.
+  if not @is_clear_of_yarn(at, if coat is none { 0.7 } else { 0 }) { return false }
+  now = F32(@twin.clock)
+  for id, trip in @twin.stage.coats {
+    if id != coat and now < trip.arrives and (trip.spot(now).at - at).length() < 2.2 {
+      return false
+    }
+  }
+
+  @twin.post.letters.all(letter => (letter.trip.spot(now).at - at).length() > 1.2)
+}
+
+pub fn Visit.is_clear_of_yarn(self, at: Vec2, margin: F32) -> Bool {
+  strands = @twin.ties.pairs().map(((a, b)) => stage.strand_between(@twin.layout, a, b))
+  @shows(at) and is_clear_of(strands, at, margin)
+}
+
+pub fn is_clear_of(strands: [Strand], at: Vec2, margin: F32) -> Bool {
+  for strand in strands {
+    for step in 0..=150 {
+      if (strand.point(F32(step) / 150) - at).length() < margin { return false }
     }
   }
 

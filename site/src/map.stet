@@ -9,6 +9,9 @@ pub const lane_count = 16
 pub const lane_spacing: F32 = 15.4
 pub const first_lane: F32 = 19
 
+// The oldest part of town, where the page opens.
+pub const old_quarter = vec2(165, 40)
+
 // `at` is the middle of the doorstep, and `look` is a seed for its colors.
 pub data House { at: Vec2, half_width: F32, wall_height: F32, roof_height: F32, look: u32 }
 

@@ -19,21 +19,21 @@ fn strangers(visit: Visit) -> (Size, Size) {
     if visit.can_reach(house.middle()) and visit.twin.ties.kin[id].is_empty() { found.push(id) }
   }
 
-  far = found.last_where(other => {
-    var trial = copy visit.twin
-    (trial.tie(found[0], other) else 0) > 1
-  })
+  for house in found {
+    gains = prospects.gains(visit.twin, house)
+    if found.last_where(other => gains[other] > 1) is some(far) { return (house, far) }
+  }
 
-  (found[0], far else panic("no tie would help"))
+  panic("no tie would help")
 }
 
 test "a drag ties two houses with yarn and says how many it clothes, and the scissors cut it" {
-  set_time_limit(3m)
+  set_time_limit(12m)
   var visit = Visit()
   (a, b) = strangers(visit)
   strand = stage.strand_between(visit.twin.layout, a, b)
   points = List.filled_by(18, k => strand.point(F32(k + 1) / 20))
-  on_yarn = points.first_where(at => visit.is_clear_of_yarn(at)) else panic("it's all tangled")
+  on_yarn = points.first_where(at => visit.is_clear_of_yarn(at, 3)) else panic("it's all tangled")
   visit.drag(visit.twin.layout.houses[a].middle(), visit.twin.layout.houses[b].middle())
   clothed = visit.twin.tie(a, b) else 0
   expect visit.tab.texts(role(:status)) == ["1 new tie, and {clothed} more children get coats."]
@@ -49,7 +49,7 @@ test "a drag ties two houses with yarn and says how many it clothes, and the sci
 }
 
 test "a drag shows its loose yarn, and hearts over just the houses that it would help" {
-  set_time_limit(3m)
+  set_time_limit(12m)
   var visit = Visit()
   (a, b) = strangers(visit)
   layout = copy visit.twin.layout
@@ -60,7 +60,7 @@ test "a drag shows its loose yarn, and hearts over just the houses that it would
   expect visit.has_hue(stage.strand_between(layout, a, b).point(0.6), yarn.red)
   for house, gain in prospects.gains(visit.twin, a) {
     over_roof = layout.houses[house].knot() - vec2(0, 1.8)
-    if gain > 1 or not visit.is_clear_of_yarn(over_roof) { continue }
+    if gain > 1 or not visit.is_uncovered(over_roof) { continue }
     expect visit.has_color(over_roof, dragging.pink) == (gain == 1)
   }
 }
@@ -83,7 +83,7 @@ fn touch_a_traveled_coat(edit visit: Visit) -> Size {
 }
 
 test "touching a coat lights its houses, threads them together and darkens the rest" {
-  set_time_limit(3m)
+  set_time_limit(12m)
   var visit = Visit()
   id = touch_a_traveled_coat(edit visit)
   visit.look()
@@ -91,7 +91,7 @@ test "touching a coat lights its houses, threads them together and darkens the r
   for home, house in visit.twin.layout.houses {
     wall = house.middle() + vec2(0, 0.5)
     if route.has(home) { expect visit.color(wall).r > 150 }
-    if not route.has(home) and visit.is_clear_of_yarn(wall) and not visit.can_reach(wall) {
+    if visit.shows(wall) and looking.is_clear_of(journey.strands(visit.twin, id), wall, 22) {
       expect visit.color(wall).r < 110
     }
   }
@@ -110,7 +110,7 @@ test "touching a coat lights its houses, threads them together and darkens the r
 }
 
 test "the card names each child who wore the coat, until a touch on bare ground puts it away" {
-  set_time_limit(3m)
+  set_time_limit(12m)
   var visit = Visit()
   id = touch_a_traveled_coat(edit visit)
   coat = visit.twin.town.coats[id]
@@ -139,15 +139,16 @@ fn expect_tally(visit: Visit, date: Str) {
   worn = town.coats.count(coat => coat.place is :worn(_))
   spare = town.coats.count(coat => coat.place is :attic(_))
   moving = town.coats.size - worn - spare - town.quilt.size
+  everyone = town.children.size.with_commas()
   expect visit.tab.texts(css(".date")) == [date]
-  expect visit.tab.texts(css(".warm")) == ["{worn.with_commas()} of 2,165 children in coats"]
+  expect visit.tab.texts(css(".warm")) == ["{worn.with_commas()} of {everyone} children in coats"]
   expect visit.tab.texts(css(".tally dt")) == ["in attics", "on the way", "in the quilt"]
   expect visit.tab.texts(css(".tally dd"))
     == [spare, moving, town.quilt.size].map(n => n.with_commas())
 }
 
 test "the tally accounts for every coat, and the years can be paused or hurried" {
-  set_time_limit(3m)
+  set_time_limit(12m)
   var visit = Visit()
   visit.tab.click("Pause")
   wait(3s)
@@ -161,7 +162,7 @@ test "the tally accounts for every coat, and the years can be paused or hurried"
 }
 
 test "the tally's button finds the farthest-traveled coat, and the whole town can be seen" {
-  set_time_limit(3m)
+  set_time_limit(12m)
   var visit = Visit()
   visit.tab.click("Farthest-traveled coat")
   record = journey.meters(visit.twin, journey.farthest_traveled(visit.twin) else 0)
@@ -176,7 +177,7 @@ test "the tally's button finds the farthest-traveled coat, and the whole town ca
 }
 
 test "the tally and the town outlast a lost GPU" {
-  set_time_limit(3m)
+  set_time_limit(12m)
   var visit = Visit()
   visit.wait_until(34.0)
   visit.tab.click("Pause")

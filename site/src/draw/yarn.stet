@@ -48,7 +48,7 @@ pub Yarn is Cutout {
     (length, age) = (max(@strand.length(), 0.01), min(weather.time - @tied_at, 9))
     var at = straighten(@strand, place)
     at.y += sin(saturate(at.x / length) * tau) * sin(age * 22) * exp(age * -3)
-    radius = max(0.19, weather.pixel * 0.6)
+    radius = max(0.16, weather.pixel * 0.6)
     shape = cloth.stroke(at, Vec2.zero(), vec2(length, 0), radius)
     twist = sin((at.x + at.y * 1.6) * 9) * cloth.detail(0.7, weather.pixel)
 

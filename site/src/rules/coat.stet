@@ -28,6 +28,10 @@ pub fn Coat.patches(self) -> Int { @scuffs / scuffs_per_patch }
 
 pub fn Coat.is_worn_out(self) -> Bool { @scuffs >= @strength }
 
+pub fn Coat.has_been_in(self, house: Size) -> Bool {
+  @sewn_at == house or @journey.any(stop => stop.house == house)
+}
+
 // The child who's wearing it, or waiting for it.
 pub fn Coat.owner(self) -> Size? {
   match @place {

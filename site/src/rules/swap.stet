@@ -45,7 +45,8 @@ pub fn make_offers(town: Town, ties: Ties, earlier: [Size?]) -> Matching {
   matching.best(choices, earlier)
 }
 
-// The newest tie comes first and the child's own attic last, so that coats tend to travel.
+// Coats that are new to the house come first, and among those the ones from the newest tie. So
+// coats tend to travel onward, and not back and forth.
 fn choices_for(child: Size, town: Town, ties: Ties, attics: [List<Size>]) -> List<Size> {
   proved require child < town.children.size and ties.kin.size == town.house_count
   proved require town.has_attics(attics)
@@ -71,6 +72,7 @@ fn choices_for(child: Size, town: Town, ties: Ties, attics: [List<Size>]) -> Lis
     add_fitting(edit choices, attics[house], size, town)
   }
 
+  choices.sort_by(id => town.coats[id].has_been_in(home))
   choices
 }
 

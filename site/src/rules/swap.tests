@@ -38,6 +38,21 @@ test "a new tie reshuffles an earlier offer to clothe one more" {
   expect make_offers(town, ties_of([(0, 1), (1, 2)]), earlier).plan == [0, 1]
 }
 
+test "a coat that's new to the house is offered before one that has been there" {
+  var town = Town(2000, houses, [
+    Child { home: 0, height: 930, growth: 70 },
+    Child { home: 1, height: 1070 },
+  ])
+  var rng = random.new(1)
+  ties = ties_of([(0, 2), (0, 1)])
+  town.sew(0, 2, 9)
+  expect send_coats(edit town, ties, []) == [none, 0]
+  town.deliver(0)
+  town.grow(edit rng)
+  town.sew(2, 2, 9)
+  expect send_coats(edit town, ties, []) == [1, none]
+}
+
 test "an offer lapses if its tie is snipped" {
   var town = town_of([(0, 2)], [(1, 2)])
   expect send_coats(edit town, ties_of([]), [0]) == [none]
