@@ -21,7 +21,7 @@ expect season(year_seconds * 3.0 - 0.1) == :winter and season(year_seconds * 3.0
 
 // What happens each year, and when. What it sets moving leaves over the next `spread` seconds.
 pub table Chore | at: F64 | spread: F32 {
-  mend          | 0.5     | 3
+  mend          | 0.0     | 3
   grow          | 9.0     | 0
   sew           | 12.5    | 0
   offer         | 15.5    | 3
@@ -42,7 +42,7 @@ pub fn chores_between(from: F64, to: F64) -> List<(F64, Chore)> {
   due
 }
 
-expect chores_between(15.5, 45.0) == [(22.0, Chore.send), (44.5, Chore.mend)]
+expect chores_between(15.5, 45.0) == [(22.0, Chore.send), (44.0, Chore.mend)]
 expect chores_between(15.0, 15.5) == [(15.5, Chore.offer)] and chores_between(9.0, 9.0).is_empty()
 
 // Offers can be reshuffled until the coats are sent. After that, and until spring, a child who

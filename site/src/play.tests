@@ -158,7 +158,7 @@ test "the tally accounts for every coat, and the years can be paused or hurried"
   wait(6s)
   visit.twin.step(24.0)
   expect_tally(visit, "Spring, year 22")
-  expect visit.tab.count(css(".winters i")) == 2
+  expect visit.tab.count(css(".winters i")) == 22
 }
 
 test "the tally's button finds the farthest-traveled coat, and the whole town can be seen" {

@@ -14,7 +14,7 @@ import ./stage { Stage }
 const opening_time = 24.5
 
 // `offers` is this autumn's plan until the coats are sent, and `parcels` are the coats on their
-// way. `winters` has how many children were warm in each. `revision` goes up whenever the picture
+// way. `revision` goes up whenever the picture
 // has to be worked out again.
 pub type World {
   pub readonly layout: Layout,
@@ -25,8 +25,7 @@ pub type World {
   pub readonly stage: Stage,
   pub readonly offers: List<Size?> = [],
   pub readonly post: Post = Post(),
-  pub readonly winters: List<Int> = [],
-  pub readonly clock: F64 = Chore.mend.at,
+  pub readonly clock: F64 = 0.0,
   pub readonly revision: Int = 0,
   parcels: List<Size> = [],
   rng: Rng,
@@ -46,7 +45,7 @@ pub fn World.new(seed: Int) -> World {
     rng,
   }
 
-  world.step(opening_time - world.clock)
+  world.step(opening_time)
   world
 }
 
@@ -71,7 +70,6 @@ fn World.pass_time(edit self, until: F64) {
 fn World.do_chore(edit self, chore: Chore) {
   match chore {
     :mend => {
-      @winters.push(@town.census().worn)
       @town.end_winter()
       @post = Post()
     }

@@ -29,7 +29,7 @@ pub view Tally() {
   live children = play.world.town.children.size
   live season = calendar.season(play.world.clock)
   live winters =
-    play.world.winters[max(play.world.winters.size - winters_shown, 0)..] + [@census.worn]
+    play.world.town.winters[max(play.world.town.winters.size - winters_shown, 0)..] + [@census.worn]
 
   <header class="label tally" class.behind={play.lit is not none}>
     <h1>"Hand Me Down"</h1>

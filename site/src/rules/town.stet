@@ -6,7 +6,7 @@ import ./coat { Coat, Stop }
 import ./ties { Ties }
 
 // `coat_of` has the coat that each child is wearing or waiting for, and `quilt` has the coat that
-// each square was cut from.
+// each square was cut from. `winters` has how many children were warm in each that has ended.
 pub type Town {
   pub readonly year: Int,
   pub readonly house_count: Size,
@@ -14,6 +14,7 @@ pub type Town {
   pub readonly coat_of: List<Size?>,
   pub readonly coats: List<Coat> = [],
   pub readonly quilt: List<Size> = [],
+  pub readonly winters: List<Int> = [],
 }
   claim @coat_of.size == @children.size
   claim every child in @children { child.home < @house_count }
@@ -81,6 +82,7 @@ pub fn Town.deliver(edit self, id: Size) {
 pub fn Town.end_winter(edit self) {
   claim @coats.size == old @coats.size
 
+  @winters.push(@census().worn)
   @year += 1
   for child in 0..@children.size { @scuff_coat(child) }
 }

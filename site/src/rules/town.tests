@@ -44,6 +44,8 @@ test "a coat gathers patches until it's worn out, and then becomes a square of t
   town.end_winter()
   expect town.quilt == [0] and town.coat_of == [none] and town.year == 2004
   expect town.census() == Census { in_quilt: 1 }
+  town.end_winter()
+  expect town.winters == [1, 1, 1, 1, 0]
 }
 
 test "a coat isn't scuffed in an attic or on its way" {
