@@ -80,6 +80,7 @@ canvas.tool-move { cursor: grab; }
 .story h2 { margin: 0; font-size: 1.1rem; }
 .story p { margin: 0; }
 .story .totals { margin: 2px 0 10px; color: var(--yarn); }
+.story .advice { margin-top: 8px; color: var(--yarn); }
 .story .ending { font-style: italic; }
 .story ol { margin: 6px 0; padding-left: 1.6em; }
 .story li { margin: 0; }

@@ -57,6 +57,7 @@ test "a drag shows its loose yarn, and hearts over just the houses that it would
   visit.tab.pointer_down()
   visit.point_at(layout.houses[b].middle())
   visit.look()
+  expect visit.tab.is_visible("Each heart is a child that the tie would clothe.")
   expect visit.has_hue(stage.strand_between(layout, a, b).point(0.6), yarn.red)
   for house, gain in prospects.gains(visit.twin, a) {
     over_roof = layout.houses[house].knot() - vec2(0, 1.8)

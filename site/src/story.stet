@@ -19,6 +19,7 @@ pub data Story {
   wearers: List<Wearer>,
   ending: Text,
   markers: List<Marker>,
+  is_stranded: Bool,
 }
 
 pub fn Story.new(world: World, id: Size) -> Story {
@@ -36,7 +37,14 @@ pub fn Story.new(world: World, id: Size) -> Story {
     }),
     ending: whereabouts(coat.place, world.town),
     markers: markers(world, id),
+    is_stranded: is_stranded(world, id),
   }
+}
+
+// Whether the coat could still travel, but is in a house that has no ties.
+fn is_stranded(world: World, id: Size) -> Bool {
+  house = journey.houses(world, id).last() else never
+  world.town.coats[id].place is not :quilt(_) and world.ties.kin[house].is_empty()
 }
 
 fn distance(meters: Int) -> Text {

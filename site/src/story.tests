@@ -18,3 +18,14 @@ test "each wearer's number is on their own roof" {
     expect found.map(marker => marker.at) == [world.layout.houses[stop.house].knot()]
   }
 }
+
+test "a coat is stranded until its house has a tie, unless it's in the quilt" {
+  var world = World(1)
+  expect world.town.quilt.all(id => not is_stranded(world, id))
+  id = world.town.coats.find_where(
+    coat => coat.place is :attic(house) and world.ties.kin[house].is_empty()
+  ) else never
+  expect Story(world, id).is_stranded
+  _ = world.tie(world.town.coats[id].sewn_at, 0)
+  expect not Story(world, id).is_stranded
+}

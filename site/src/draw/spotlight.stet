@@ -14,7 +14,7 @@ import ./fabric { Fabric }
 import ./weather { Weather }
 import ./yarn
 
-const night = srgb(0x14162b)
+const night = srgb(0x161d4a)
 const wood = srgb(0xc8924e)
 const sewing_seconds: F32 = 1.5
 
@@ -52,7 +52,7 @@ pub fn Spotlight.draw(
   dot: F32,
   weather: Weather,
 ) {
-  darkness = smoothstep(0, 0.4, @age) * (0.9 - weather.dusk * 0.12)
+  darkness = smoothstep(0, 0.4, @age) * (0.91 - weather.dusk * 0.1)
   pass.fill_with_alpha(
     :alpha,
     pixel => night.with_alpha(darkness * (1 - pixel.sample(pools, pixel.uv).a)),
@@ -73,9 +73,11 @@ fn Spotlight.threads(self, world: World, dot: F32) -> List<Thread> {
   strands = journey.strands(world, @coat)
   var sewn = math.sum_of(strands, strand => strand.length()) * @age / sewing_seconds
   var threads = List<Thread>()
-  for strand in strands {
+  for at, strand in strands {
+    // The last one stops short, so that it doesn't hide the coat.
+    length = strand.length() - if at == strands.size - 1 { 1.5 } else { 0 }
     if sewn > 0 {
-      threads.push(Thread { strand, sewn: min(sewn, strand.length()), age: @age, dot })
+      threads.push(Thread { strand, sewn: min(sewn, length), age: @age, dot })
     }
 
     sewn -= strand.length()

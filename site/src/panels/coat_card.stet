@@ -25,5 +25,8 @@ pub view CoatCard(coat: Size) {
       }
     </ol>
     <p class="ending">{@told.ending}</p>
+    if @told.is_stranded {
+      <p class="advice">"Tie this house to another, and see how far it can go."</p>
+    }
   </aside>
 }

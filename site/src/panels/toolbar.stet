@@ -36,10 +36,17 @@ expect describe(Outcome { tied: 2 }, :offering)
 
 pub view Toolbar() {
   live swap = calendar.swap_at(play.world.clock)
+  live shows_hearts = play.drag?.tool == :tie and @swap != :closed
 
   <footer class="toolbar">
     <p role="status" class.news={play.outcome is not none}>
-      if play.outcome is some(outcome) { {describe(outcome, @swap)} } else { {play.tool.hint} }
+      if @shows_hearts {
+        "Each heart is a child that the tie would clothe."
+      } else if play.outcome is some(outcome) {
+        {describe(outcome, @swap)}
+      } else {
+        {play.tool.hint}
+      }
     </p>
     <div class="label buttons">
       for tool in Tool.all {
