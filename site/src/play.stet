@@ -50,8 +50,9 @@ fn border() -> F32 { quilt.reach(@world.town.quilt.size) }
 
 pub fn move_camera(motion: gestures.Motion) { @camera.follow(motion, border()) }
 
+// The quilt grows without end, so this shows only its inner rings.
 pub fn show_whole_town() {
-  margin = border() + 8
+  margin = min(border() + 8, 45)
   @camera.frame(Vec2.zero() - margin, vec2(map.width, map.height) + margin)
 }
 

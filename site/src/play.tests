@@ -188,3 +188,18 @@ test "the tally and the town outlast a lost GPU" {
   visit.look()
   expect visit.has_hue(vec2(map.river_x(26), 26), shading.srgb(0x4f7fb0))
 }
+
+test "a second finger turns a drag into a pinch, which ties nothing" {
+  set_time_limit(12m)
+  var visit = Visit()
+  (a, b) = strangers(visit)
+  (x, y) = visit.camera.to_window(visit.twin.layout.houses[a].middle())
+  (far_x, far_y) = visit.camera.to_window(visit.twin.layout.houses[b].middle())
+  for finger_count in [2, 1] {
+    visit.tab.finger_down(css("canvas"), x, y)
+    visit.tab.finger_move(css("canvas"), far_x, far_y)
+    if finger_count == 2 { visit.tab.finger_down(css("canvas"), x, y, finger: 2) }
+    for finger in 1..=finger_count { visit.tab.finger_up(finger) }
+    expect visit.tab.has_text(role(:status), "1 new tie") == (finger_count == 1)
+  }
+}

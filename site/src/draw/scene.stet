@@ -76,8 +76,8 @@ fn Scene.draw_town(self, edit pass: g.RenderPass, weather: Weather) {
   cutout.draw(edit pass, @squares, weather)
   cutout.draw(edit pass, @trees, weather)
   cutout.draw(edit pass, @cottages, weather)
-  cutout.draw(edit pass, @dolls, weather)
   cutout.draw(edit pass, @ties, weather)
+  cutout.draw(edit pass, @dolls, weather)
   cutout.draw(edit pass, @garments, weather)
   cutout.draw(edit pass, @letters, weather)
   cutout.draw(edit pass, @flakes, weather)

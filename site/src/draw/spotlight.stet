@@ -14,7 +14,7 @@ import ./fabric { Fabric }
 import ./weather { Weather }
 import ./yarn
 
-const night = srgb(0x161d4a)
+const night = srgb(0x10163a)
 const wood = srgb(0xc8924e)
 const sewing_seconds: F32 = 1.5
 
@@ -52,7 +52,7 @@ pub fn Spotlight.draw(
   dot: F32,
   weather: Weather,
 ) {
-  darkness = smoothstep(0, 0.4, @age) * (0.91 - weather.dusk * 0.1)
+  darkness = smoothstep(0, 0.4, @age) * (0.93 - weather.dusk * 0.1)
   pass.fill_with_alpha(
     :alpha,
     pixel => night.with_alpha(darkness * (1 - pixel.sample(pools, pixel.uv).a)),
