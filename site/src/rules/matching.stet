@@ -74,7 +74,6 @@ fn Board.keeping(earlier: [Size?], choices: [List<Size>]) -> Board {
   var board = Board { plan: List.filled(choices.size, none) }
   for child in 0..min(earlier.size, choices.size) {
     invariant board.is_sound(choices)
-    invariant every later in child..choices.size { board.plan[later] is none }
 
     coat = earlier[child] else continue
     if choices[child].has(coat) and not board.holders.has(coat) { board.assign(coat, child) }

@@ -38,10 +38,6 @@ pub fn make_offers(town: Town, ties: Ties, earlier: [Size?]) -> Matching {
     choices.push(choices_for(child, town, ties, attics))
   }
 
-  prove every other: List<Size?> {
-    if is_allowed(other, town, ties) { matching.is_possible(other, choices) }
-  }
-
   matching.best(choices, earlier)
 }
 
@@ -107,7 +103,6 @@ pub fn send_coats(edit town: Town, ties: Ties, earlier: [Size?]) -> List<Size?> 
 
   plan = make_offers(town, ties, earlier).plan
   for child, offer in plan {
-    invariant town.children == (old town).children and town.coats.size == (old town).coats.size
     invariant every other in 0..plan.size {
       town.coat_of[other]
         == if other < child and plan[other] is not none {

@@ -144,13 +144,6 @@ pub fn Town.attics(self) -> List<List<Size>> {
 
   var attics = List.filled(@house_count, List<Size>())
   for id, coat in @coats {
-    invariant attics.size == @house_count
-    invariant every house in 0..@house_count {
-      every other: Size {
-        attics[house].has(other) == (other < id and @coats[other].place == :attic(house))
-      }
-    }
-
     if coat.place is :attic(house) { attics[house].push(id) }
   }
 

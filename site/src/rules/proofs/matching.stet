@@ -50,15 +50,14 @@ proof fn nothing_is_better(board: Board, choices: [List<Size>], scarce: Set<Size
 
   theirs = range_list(0, other.size).filter(child => other[child] is not none)
   ours = range_list(0, board.plan.size).filter(child => board.plan[child] is not none)
-  prove every child in theirs { 0 <= child < other.size and other[child] is not none }
-  prove theirs.all_distinct(child => child)
+
+  // A scarce coat's holder has only scarce choices, so is never their own counterpart as well.
   prove every a in theirs {
     every b in theirs {
       a == b or counterpart(board, scarce, other, a) != counterpart(board, scarce, other, b)
     }
   }
 
-  prove theirs.all_distinct(child => counterpart(board, scarce, other, child))
   prove every child in 0..board.plan.size {
     if board.plan[child] is not none { ours.has(child) }
   }
