@@ -1,5 +1,5 @@
 import shading { vec2 }
-import test_tabs { css, open_tab }
+import test_tabs { open_tab }
 import ./draw/children
 import ./draw/cloth
 import ./draw/coats

@@ -14,8 +14,7 @@ import ./stage { Stage }
 const opening_time = 24.5
 
 // `offers` is this autumn's plan until the coats are sent, and `parcels` are the coats on their
-// way. `revision` goes up whenever the picture
-// has to be worked out again.
+// way. `revision` goes up whenever the picture has to be worked out again.
 pub type World {
   pub readonly layout: Layout,
   pub readonly ties: Ties,

@@ -1,5 +1,5 @@
 // The quilt's squares. Each is a traditional block, pieced from one coat and some plain cloth.
-import shading { Quad, Rgba, Vec2, direction, smoothstep, vec2 }
+import shading { Quad, Rgba, Vec2, smoothstep, vec2 }
 import ../quilt
 import ../world { World }
 import ./cloth { Layers, box, cream, disk, feature, stitches }

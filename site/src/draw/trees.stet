@@ -1,7 +1,7 @@
 // Felt trees, which blossom, turn and drop their leaves. The firs only gather snow.
 import shading { Quad, Rgb, Rgba, Vec2, abs, direction, sin, smoothstep, srgb, vec2 }
 import ../map { Layout, Tree }
-import ./cloth { Layers, choose, coverage, disk, feature, stroke }
+import ./cloth { Layers, choose, disk, feature, stroke }
 import ./cutout { Cutout }
 import ./ground
 import ./weather { Weather }
