@@ -90,3 +90,30 @@ test "a tie that's drawn in spring waits for autumn" {
   expect world.tie(world.town.children[child].home, house) == 0
   expect world.town.census().on_the_way == 0
 }
+
+fn expect_no_cold_child_near_a_spare_coat(world: World) {
+  attics = world.town.attics()
+  for id, child in world.town.children {
+    if world.town.coat_of[id] is not none { continue }
+    for house in world.ties.kin[child.home] + [child.home] {
+      expect attics[house].all(coat => world.town.coats[coat].size != child.size())
+    }
+  }
+}
+
+test "whenever ties come and go, no coat is wasted in winter or still on its way in summer" {
+  var world = World(1), rng = random.new(each(1, 2, 3))
+  for _ in 0..300 {
+    world.step(rng.float() * 1.5)
+    (a, b) = (rng.below(world.town.house_count), rng.below(world.town.house_count))
+    if rng.chance(0.3) and world.ties.kin[a].last() is some(cousin) {
+      world.snip(a, cousin)
+    } else {
+      _ = world.tie(a, b)
+    }
+
+    time = calendar.time_of_year(world.clock)
+    if time > Chore.send.at { expect_no_cold_child_near_a_spare_coat(world) }
+    if 8.1 < time < Chore.send.at { expect world.town.census().on_the_way == 0 }
+  }
+}
