@@ -98,8 +98,9 @@ test "touching a coat lights its houses, threads them together and darkens the r
   }
 
   for strand in journey.strands(visit.twin, id) { expect visit.color(strand.point(0.5)).r > 245 }
-  in_hoop =
-    visit.twin.stage.coats[id].to.at + vec2(4, spotlight.hoop_drop - 5) * visit.camera.pixel()
+  toward = spotlight.hoop_direction(visit.twin, id, visit.camera.pixel())
+  in_hoop = visit.twin.stage.coats[id].to.at
+    + (toward * spotlight.hoop_drop + vec2(4, -5)) * visit.camera.pixel()
   expect visit.has_hue(in_hoop, coats.fabric_of(visit.twin, id).dye())
 
   stranger = visit.twin.layout.house_near(visit.camera.to_town(120.0, 500.0), 20) else never

@@ -61,7 +61,14 @@ pub fn Spotlight.draw(
   coat_at = world.stage.coats[@coat].spot(weather.time).at
   cutout.draw(
     edit pass,
-    Buffer.of([Hoop { coat_at, fabric: coats.fabric_of(world, @coat), dot }]),
+    Buffer.of([
+      Hoop {
+        coat_at,
+        toward: hoop_direction(world, @coat, dot),
+        fabric: coats.fabric_of(world, @coat),
+        dot,
+      },
+    ]),
     weather,
   )
 }
@@ -101,18 +108,37 @@ Thread is Cutout {
   }
 }
 
-data Hoop { coat_at: Vec2, fabric: Fabric, dot: F32 }
+// `toward` is the direction from the coat to its hoop.
+data Hoop { coat_at: Vec2, toward: Vec2, fabric: Fabric, dot: F32 }
+
+// The hoop goes on whichever side of the coat leaves it farthest from the thread.
+pub fn hoop_direction(world: World, coat: Size, dot: F32) -> Vec2 {
+  strands = journey.strands(world, coat)
+  var best = vec2(0, 1), most_room: F32 = 0
+  for eighth in 0..8 {
+    toward = shading.direction(F32(eighth) * math.tau / 8)
+    center = world.stage.coats[coat].to.at + toward * (hoop_drop * dot)
+    var room: F32 = 1e9
+    for strand in strands { room = min(room, stroke(center, strand.from, strand.to, 0)) }
+
+    // A near tie goes to the earlier side, so that the hoop doesn't flicker during a zoom.
+    if room > most_room * 1.05 { (best, most_room) = (toward, room) }
+  }
+
+  best
+}
 
 Hoop is Cutout {
   fn quad(self, _: Weather) -> Quad {
-    Quad.square(@coat_at + vec2(0, hoop_drop * @dot), hoop_drop * @dot)
+    Quad.square(@coat_at + @toward * (hoop_drop * @dot), hoop_drop * @dot)
   }
 
   fn color_at(self, place: Vec2, weather: Weather) -> Rgba {
-    at = ((place - @coat_at) / @dot - vec2(0, hoop_drop)) * (1.25 / hoop_radius)
+    at = ((place - @coat_at) / @dot - @toward * hoop_drop) * (1.25 / hoop_radius)
     var layers = Layers { pixel: weather.pixel / @dot * (1.25 / hoop_radius) }
     layers.shadow(disk(at, 1.3), 0.2)
-    layers.lay(max(at.x.abs() * 0.9 - (at.y + 1.75) * 0.4, at.y), gold)
+    (along, across) = (at.dot(@toward), at.cross(@toward).abs())
+    layers.lay(max(across * 0.9 - (along + 1.75) * 0.4, along), gold)
     layers.lay(disk(at, 1.25), wood)
     layers.lay(disk(at, 1.17), wood * 0.55)
     layers.lay(disk(at, 1.13), cream * cloth.weave(at * 3, layers.pixel * 3))
