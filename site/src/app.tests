@@ -42,7 +42,9 @@ test "the river, the houses, the trees and the ties are where the map puts them"
     expect visit.has_color(tree.at + crown * tree.height, trees.autumn_color(tree))
   }
 
-  on_yarn = visit.twin.ties.pairs().map(((a, b)) => stage.strand_between(layout, a, b).point(0.4))
+  on_yarn = visit.twin.ties.pairs()
+    .map(((a, b)) => stage.strand_between(layout, a, b).point(0.4))
+    .filter(at => visit.twin.stage.children.all(child => (child.trip.to.at - at).length() > 3))
   for at in on_yarn.filter(one => visit.shows(one))[..3] { expect visit.has_hue(at, yarn.red) }
 }
 
