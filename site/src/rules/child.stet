@@ -15,7 +15,7 @@ pub type CoatSize = Int where 1 <= it <= size_count
 pub data Child { home: Size, name: Size = 0, height: Height, growth: u8 = 65, roughness: u8 = 2 }
 
 pub fn Child.toddler(home: Size, edit rng: Rng) -> Child {
-  claim result.home == home
+  claim result.home == home and result.size() == 1
 
   Child {
     home,
@@ -35,8 +35,16 @@ pub fn Child.size(self) -> CoatSize {
 // The child a year later. One who outgrows the largest size leaves, and the household has a toddler
 // in their place.
 pub fn Child.a_year_on(self, edit rng: Rng) -> Child {
-  claim result.home == @home
+  claim result.home == @home and result.is_a_year_on_from(self)
 
   height = Height.of(@height + @growth) else return Child.toddler(@home, edit rng)
   Child { ..self, height }
+}
+
+pub spec fn Child.is_a_year_on_from(self, earlier: Child) -> Bool {
+  if earlier.height + earlier.growth < grown_up {
+    @height == earlier.height + earlier.growth and self == Child { ..earlier, height: @height }
+  } else {
+    @home == earlier.home and @size() == 1
+  }
 }

@@ -39,3 +39,16 @@ pub fn Coat.owner(self) -> Size? {
     :attic(_) | :quilt(_) => none
   }
 }
+
+// It's the same coat, with all of its wear and its journey so far. Once it's in the quilt, nothing
+// about it changes.
+pub spec fn Coat.remembers(self, earlier: Coat) -> Bool {
+  if earlier.place is :quilt(_) { return self == earlier }
+  @size == earlier.size
+    and @sewn_in == earlier.sewn_in
+    and @sewn_at == earlier.sewn_at
+    and @strength == earlier.strength
+    and @scuffs >= earlier.scuffs
+    and @journey.size >= earlier.journey.size
+    and every turn, stop in earlier.journey { @journey[turn] == stop }
+}

@@ -39,9 +39,28 @@ pub type Town {
   claim every coat in @coats {
     if coat.place is :quilt(_) { coat.scuffs >= coat.strength }
   }
+  // Whoever is wearing a coat is the last stop on its journey.
+  claim every coat in @coats {
+    if coat.place is :worn(child) {
+      coat.journey.last() is some(stop)
+        and stop.house == @children[child].home
+        and stop.wearer == @children[child].name
+    }
+  }
+  claim every pub method { @remembers(old self) }
+
+// The past is never rewritten: no coat is lost, no square is unpicked, and nobody moves house.
+pub spec fn Town.remembers(self, earlier: Town) -> Bool {
+  @house_count == earlier.house_count
+    and @children.size == earlier.children.size
+    and (every id, child in earlier.children { @children[id].home == child.home })
+    and @coats.size >= earlier.coats.size
+    and every id, coat in earlier.coats { @coats[id].remembers(coat) }
+}
 
 pub fn Town.new(year: Int, house_count: Size, take children: List<Child>) -> Town {
   require children.all(child => child.home < house_count)
+  claim result.house_count == house_count and result.coats.is_empty()
 
   Town { year, house_count, coat_of: List.filled(children.size, none), children }
 }
@@ -50,6 +69,9 @@ pub fn Town.new(year: Int, house_count: Size, take children: List<Child>) -> Tow
 pub fn Town.sew(edit self, house: Size, size: CoatSize, strength: Int) {
   require house < @house_count
   claim @coats.size == old @coats.size + 1 and @coats[..old @coats.size] == old @coats
+  claim @coats.last()
+    == Coat { size, sewn_in: @year, sewn_at: house, strength, place: :attic(house) }
+  claim @children == old @children and @coat_of == old @coat_of and @quilt == old @quilt
 
   @coats.push(Coat { size, sewn_in: @year, sewn_at: house, strength, place: :attic(house) })
 }
@@ -60,7 +82,16 @@ pub fn Town.send(edit self, id: Size, child: Size, ties: Ties) {
   proved require id < @coats.size and @coats[id].size == @children[child].size()
   proved require @coats[id].place is :attic(from)
     and (from == @children[child].home or ties.has(@children[child].home, from))
-  claim @coats.size == old @coats.size
+  claim @coats.size == old @coats.size and @children == old @children
+  claim @coat_of == (old @coat_of).with_item_at(child, id)
+  claim every other, coat in old @coats {
+    @coats[other]
+      == if other == id and coat.place is :attic(from) {
+        Coat { ..coat, place: :on_the_way(from, child) }
+      } else {
+        coat
+      }
+  }
 
   :attic(house) = @coats[id].place else never
   @coats[id].place = :on_the_way(house, child)
@@ -71,6 +102,16 @@ pub fn Town.send(edit self, id: Size, child: Size, ties: Ties) {
 pub fn Town.deliver(edit self, id: Size) {
   require id < @coats.size
   claim @coats.size == old @coats.size and @coat_of == old @coat_of
+  claim @children == old @children
+  claim every other, coat in old @coats {
+    if other == id and coat.place is :on_the_way(_, to) {
+      stop = Stop { year: @year, house: @children[to].home, wearer: @children[to].name }
+      @coats[id].journey == coat.journey + [stop]
+        and @coats[id] == Coat { ..coat, place: :worn(to), journey: @coats[id].journey }
+    } else {
+      @coats[other] == coat
+    }
+  }
 
   :on_the_way(_, to) = @coats[id].place else return
   child = @children[to]
@@ -80,11 +121,36 @@ pub fn Town.deliver(edit self, id: Size) {
 
 // Begins a new year. Each coat that was worn is scuffed, and those past patching go to the quilt.
 pub fn Town.end_winter(edit self) {
-  claim @coats.size == old @coats.size
+  claim @coats.size == old @coats.size and @children == old @children
+  claim @year == old @year + 1
+  claim @winters == old @winters + [(old @coats).count(coat => coat.place is :worn(_))]
+  claim every id, coat in old @coats { has_wintered(coat, @coats[id], @children) }
 
   @winters.push(@census().worn)
   @year += 1
-  for child in 0..@children.size { @scuff_coat(child) }
+  for child in 0..@children.size {
+    invariant every id, coat in old @coats {
+      if coat.owner() is some(owner) and owner < child {
+        has_wintered(coat, @coats[id], @children)
+      } else {
+        @coats[id] == coat
+      }
+    }
+
+    @scuff_coat(child)
+  }
+}
+
+// A winter only changes a coat that's worn. That stays on its child unless it's worn out.
+spec fn has_wintered(before: Coat, after: Coat, children: [Child]) -> Bool {
+  :worn(child) = before.place else return after == before
+  after == Coat { ..before, scuffs: after.scuffs, place: after.place }
+    and after.scuffs == before.scuffs + children[child].roughness
+    and if after.scuffs < after.strength {
+      after.place == before.place
+    } else {
+      after.place is :quilt(_)
+    }
 }
 
 fn Town.scuff_coat(edit self, child: Size) {
@@ -102,9 +168,36 @@ fn Town.scuff_coat(edit self, child: Size) {
 
 // Every child grows by a year, and each coat that no longer fits goes up to its owner's attic.
 pub fn Town.grow(edit self, edit rng: Rng) {
-  claim @coats.size == old @coats.size
+  claim @coats.size == old @coats.size and @quilt == old @quilt
+  claim every id, child in old @children { @children[id].is_a_year_on_from(child) }
+  claim every id, coat in old @coats { @coats[id] == tried_on(coat, @children) }
 
-  for child in 0..@children.size { @grow_child(child, edit rng) }
+  for child in 0..@children.size {
+    invariant every id, before in old @children {
+      if id < child { @children[id].is_a_year_on_from(before) } else { @children[id] == before }
+    }
+
+    invariant every id, coat in old @coats {
+      @coats[id]
+        == if coat.owner() is some(owner) and owner < child {
+          tried_on(coat, @children)
+        } else {
+          coat
+        }
+    }
+
+    @grow_child(child, edit rng)
+  }
+}
+
+// A coat that still fits stays as it is, and so does one that's nobody's.
+spec fn tried_on(coat: Coat, children: [Child]) -> Coat {
+  owner = coat.owner() else return coat
+  if children[owner].size() == coat.size {
+    coat
+  } else {
+    Coat { ..coat, place: :attic(children[owner].home) }
+  }
 }
 
 fn Town.grow_child(edit self, child: Size, edit rng: Rng) {
@@ -155,6 +248,10 @@ pub data Census { worn: Int = 0, in_attics: Int = 0, on_the_way: Int = 0, in_qui
 
 pub fn Town.census(self) -> Census {
   claim result.worn + result.in_attics + result.on_the_way + result.in_quilt == @coats.size
+  claim result.worn == @coats.count(coat => coat.place is :worn(_))
+  claim result.in_attics == @coats.count(coat => coat.place is :attic(_))
+  claim result.on_the_way == @coats.count(coat => coat.place is :on_the_way(_, _))
+  claim result.in_quilt == @coats.count(coat => coat.place is :quilt(_))
 
   var census = Census {}
   for coat in @coats {
