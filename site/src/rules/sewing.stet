@@ -1,6 +1,8 @@
 // The town sews one new coat for each that goes to the quilt, and no more. So the only way to
 // clothe more children is to get the spare coats out of the attics.
 import random { Rng }
+import ./coat { Coat }
+import ./routes
 import ./town { Town }
 
 const coats_per_hundred_children = 135
@@ -9,6 +11,17 @@ pub fn supply(town: Town) -> Int { town.children.size * coats_per_hundred_childr
 
 // Each is sewn at the home of a child who has no coat, in that child's size.
 pub fn replace_worn_out(edit town: Town, edit rng: Rng) {
+  claim town.remembers(old town) and town.has_routes_of(old town)
+  claim town.coat_of == (old town).coat_of and town.quilt == (old town).quilt
+  claim every id, coat in town.coats {
+    if id < (old town).coats.size { coat == (old town).coats[id] } else { is_new(coat) }
+  }
+
+  claim if routes.are_unbroken(old town) { routes.are_unbroken(town) }
+
+  // It never sews more than the supply is short of.
+  claim town.coats.size <= max((old town).coats.size, town.quilt.size + supply(town))
+
   var coatless = List<Size>()
   for child, held in town.coat_of {
     if held is none { coatless.push(child) }
@@ -20,4 +33,11 @@ pub fn replace_worn_out(edit town: Town, edit rng: Rng) {
     child = town.children[id]
     town.sew(child.home, child.size(), 16 + rng.below(20))
   }
+}
+
+spec fn is_new(coat: Coat) -> Bool {
+  coat.place == :attic(coat.sewn_at)
+    and coat.journey.is_empty()
+    and coat.scuffs == 0
+    and coat.strength > 0
 }

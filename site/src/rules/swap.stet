@@ -1,5 +1,7 @@
 // The autumn swap, in which spare coats are offered and then sent to the children who have none.
+import ./coat { Coat }
 import ./matching { Matching, clothed_by, offers_no_coat_twice }
+import ./routes
 import ./ties { Ties }
 import ./town { Town }
 
@@ -101,6 +103,13 @@ pub fn send_coats(edit town: Town, ties: Ties, earlier: [Size?]) -> List<Size?> 
   // Nobody has a coat taken from them.
   claim every child, held in (old town).coat_of { held is none or town.coat_of[child] == held }
 
+  // The coats in the plan set off along the ties, and all the others stay as they are.
+  claim every id, coat in (old town).coats { is_sent_by(result, id, coat, town.coats[id]) }
+  claim town.remembers(old town)
+  claim if routes.are_unbroken(old town) {
+    routes.are_unbroken(town) and routes.keep_to(ties, old town, town)
+  }
+
   plan = make_offers(town, ties, earlier).plan
   for child, offer in plan {
     invariant every other in 0..plan.size {
@@ -116,8 +125,21 @@ pub fn send_coats(edit town: Town, ties: Ties, earlier: [Size?]) -> List<Size?> 
       if plan[later] is some(id) { town.coats[id] == (old town).coats[id] }
     }
 
+    invariant every id, coat in (old town).coats {
+      is_sent_by(plan[..child], id, coat, town.coats[id])
+    }
+
     if offer is some(id) { town.send(id, child, ties) }
   }
 
   plan
+}
+
+pub spec fn is_sent_by(plan: [Size?], id: Size, before: Coat, after: Coat) -> Bool {
+  if not plan.has(id) { return after == before }
+  after.place is :on_the_way(from, to)
+    and before.place == :attic(from)
+    and to < plan.size
+    and plan[to] == id
+    and after == Coat { ..before, place: after.place }
 }

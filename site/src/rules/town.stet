@@ -3,6 +3,7 @@
 import random { Rng }
 import ./child { Child, CoatSize }
 import ./coat { Coat, Stop }
+import ./routes { route }
 import ./ties { Ties }
 
 // `coat_of` has the coat that each child is wearing or waiting for, and `quilt` has the coat that
@@ -48,6 +49,22 @@ pub type Town {
     }
   }
   claim every pub method { @remembers(old self) }
+  // Only sending a coat takes it anywhere new. One that's outgrown on its way would end up in a
+  // house that its journey doesn't list, so coats have to be delivered before the children grow.
+  claim every pub method except [send, grow] { @has_routes_of(old self) }
+  claim every pub method except [grow] {
+    if routes.are_unbroken(old self) { routes.are_unbroken(self) }
+  }
+
+pub spec fn Town.has_routes_of(self, earlier: Town) -> Bool {
+  @coats.size >= earlier.coats.size and every id, coat in @coats {
+    route(self, id) == if id < earlier.coats.size { route(earlier, id) } else { [coat.sewn_at] }
+  }
+}
+
+pub spec fn Town.is_at_rest(self) -> Bool {
+  every coat in @coats { coat.place is not :on_the_way(_, _) }
+}
 
 // The past is never rewritten: no coat is lost, no square is unpicked, and nobody moves house.
 pub spec fn Town.remembers(self, earlier: Town) -> Bool {
@@ -171,6 +188,8 @@ pub fn Town.grow(edit self, edit rng: Rng) {
   claim @coats.size == old @coats.size and @quilt == old @quilt
   claim every id, child in old @children { @children[id].is_a_year_on_from(child) }
   claim every id, coat in old @coats { @coats[id] == tried_on(coat, @children) }
+  claim if (old self).is_at_rest() { @is_at_rest() and @has_routes_of(old self) }
+  claim if (old self).is_at_rest() and routes.are_unbroken(old self) { routes.are_unbroken(self) }
 
   for child in 0..@children.size {
     invariant every id, before in old @children {
