@@ -4,6 +4,7 @@ import random { Rng }
 import shading { direction }
 import ./map { Layout }
 import ./rules/child { Child }
+import ./rules/routes
 import ./rules/sewing
 import ./rules/swap
 import ./rules/ties { Ties }
@@ -14,6 +15,8 @@ const family_count = 11
 const ties_per_family = 15
 
 pub fn settle(layout: Layout, ties: Ties, edit rng: Rng) -> Town {
+  claim routes.are_unbroken(result) and routes.all_follow(ties, result) and result.is_at_rest()
+
   var town = Town(1, layout.houses.size, first_children(layout.houses.size, edit rng))
   for _ in 0..years_before_opening {
     live_to_winter(edit town, ties, edit rng)
@@ -25,11 +28,14 @@ pub fn settle(layout: Layout, ties: Ties, edit rng: Rng) -> Town {
 
 // A summer and an autumn at once, with no time spent on the way.
 pub fn live_to_winter(edit town: Town, ties: Ties, edit rng: Rng) {
+  proved require routes.are_unbroken(town) and town.is_at_rest()
+  claim routes.are_unbroken(town) and town.is_at_rest()
+  claim town.remembers(old town) and routes.keep_to(ties, old town, town)
+
   town.grow(edit rng)
   sewing.replace_worn_out(edit town, edit rng)
-  for offer in swap.send_coats(edit town, ties, []) {
-    if offer is some(id) { town.deliver(id) }
-  }
+  _ = swap.send_coats(edit town, ties, [])
+  town.deliver_all()
 }
 
 // They're shuffled because offers are made in this order, and no street should always come first.

@@ -4,6 +4,7 @@ import ./calendar { Chore }
 import ./founding
 import ./map { Layout }
 import ./post { Post }
+import ./rules/routes
 import ./rules/sewing
 import ./rules/swap
 import ./rules/ties { Ties }
@@ -29,8 +30,19 @@ pub type World {
   parcels: List<Size> = [],
   rng: Rng,
 }
+  claim routes.are_unbroken(@town)
+  // No coat that's on its way is forgotten.
+  claim every id, coat in @town.coats {
+    if coat.place is :on_the_way(_, _) { @parcels.has(id) }
+  }
+  // Whatever the page does, coats keep their pasts, and only cross ties that stand at the time.
+  claim every method { @town.remembers(old @town) }
+  claim every method { routes.keep_to(@ties, old @town, @town) }
+  claim every method except [tie, snip] { @ties == old @ties }
 
 pub fn World.new(seed: Int) -> World {
+  claim routes.all_follow(result.ties, result.town)
+
   var rng = random.new(seed)
   layout = Layout(edit rng)
   ties = founding.old_ties(layout, edit rng)
@@ -72,7 +84,12 @@ fn World.do_chore(edit self, chore: Chore) {
       @town.end_winter()
       @post = Post()
     }
-    :grow => @town.grow(edit @rng)
+    :grow => {
+      // A coat that's sent as winter ends lands only a second before this. If trips were ever made
+      // longer, it could be outgrown on its way, and its journey would be broken.
+      @town.deliver_all()
+      @town.grow(edit @rng)
+    }
     :sew => sewing.replace_worn_out(edit @town, edit @rng)
     :offer => @make_offers(chore.spread)
     :send => @send_coats()
@@ -124,7 +141,13 @@ fn World.make_offers(edit self, spread: F32) {
 }
 
 fn World.send_coats(edit self) {
-  for offer in swap.send_coats(edit @town, @ties, @offers) {
+  plan = swap.send_coats(edit @town, @ties, @offers)
+  for child, offer in plan {
+    invariant every id in old @parcels { @parcels.has(id) }
+    invariant every done in 0..child {
+      if plan[done] is some(id) { @parcels.has(id) }
+    }
+
     if offer is some(id) { @parcels.push(id) }
   }
 

@@ -70,6 +70,23 @@ test "a tie that's drawn in winter sends coats at once, and they arrive though i
   expect world.town.is_warm(child) and world.town.census().worn == worn + clothed
 }
 
+test "a coat that's sent across town as winter ends lands before the children grow" {
+  var world = World(1)
+  skip_to(edit world, 43.99)
+  for house in 0..120 { _ = world.tie(house, world.town.house_count - 1 - house) }
+  expect world.town.census().on_the_way > 40
+  skip_to(edit world, Chore.grow.at - 0.01)
+  expect world.town.census().on_the_way == 0
+}
+
+test "a coat that's late is handed over before its child grows" {
+  var world = World(1)
+  late = world.parcels.map(id => (id, world.town.coats[id].journey.size))
+  world.do_chore(:grow)
+  expect late.size > 100
+  for (id, stops) in late { expect world.town.coats[id].journey.size == stops + 1 }
+}
+
 test "while offers are open, a tie adds to them and a snip withdraws them" {
   var world = World(1)
   skip_to(edit world, 18.0)

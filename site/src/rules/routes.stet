@@ -29,6 +29,11 @@ pub spec fn keep_to(ties: Ties, before: Town, after: Town) -> Bool {
   }
 }
 
+// The same is true of each whole route, from the attic where it began.
+pub spec fn all_follow(ties: Ties, town: Town) -> Bool {
+  every id, coat in town.coats { goes_on([coat.sewn_at], route(town, id), ties) }
+}
+
 pub spec fn goes_on(so_far: [Size], houses: [Size], ties: Ties) -> Bool {
   1 <= so_far.size <= houses.size and every at, house in houses {
     if at < so_far.size {

@@ -136,6 +136,12 @@ pub fn Town.deliver(edit self, id: Size) {
   @coats[id].journey.push(Stop { year: @year, house: child.home, wearer: child.name })
 }
 
+pub fn Town.deliver_all(edit self) {
+  claim @is_at_rest() and @coat_of == old @coat_of
+
+  for id in 0..@coats.size { @deliver(id) }
+}
+
 // Begins a new year. Each coat that was worn is scuffed, and those past patching go to the quilt.
 pub fn Town.end_winter(edit self) {
   claim @coats.size == old @coats.size and @children == old @children
