@@ -7,7 +7,7 @@ import ./post { Post }
 import ./rules/routes
 import ./rules/sewing
 import ./rules/swap
-import ./rules/ties { Ties }
+import ./rules/ties { Ties, is_pair }
 import ./rules/town { Town }
 import ./stage { Stage }
 
@@ -62,6 +62,16 @@ pub fn World.new(seed: Int) -> World {
 
 // A long step does just what many short ones would.
 pub fn World.step(edit self, seconds: F64) {
+  spec due = calendar.chores_between(old @clock, old @clock + seconds)
+
+  // It does just the chores that the calendar lists, in their order.
+  claim World.do_chore.calls.size == due.size
+  claim before World.do_chore(_, chore) {
+    due.get(World.do_chore.calls.size) is some((_, next)) and next == chore
+  }
+
+  claim identical(@clock, old @clock + seconds)
+
   end = @clock + seconds
   for (time, chore) in calendar.chores_between(@clock, end) {
     @pass_time(time)
@@ -72,6 +82,8 @@ pub fn World.step(edit self, seconds: F64) {
 }
 
 fn World.pass_time(edit self, until: F64) {
+  claim identical(@clock, until) and @town.coat_of == (old @town).coat_of
+
   @clock = until
   for id in replace(edit @parcels, []) {
     if @stage.coats[id].arrives <= F32(until) { @town.deliver(id) } else { @parcels.push(id) }
@@ -79,6 +91,9 @@ fn World.pass_time(edit self, until: F64) {
 }
 
 fn World.do_chore(edit self, chore: Chore) {
+  claim if chore == :offer { swap.is_best(@offers, @town, @ties) }
+  claim if chore == :send { swap.sends_the_most(@ties, old @town, @town) }
+
   match chore {
     :mend => {
       @town.end_winter()
@@ -101,6 +116,19 @@ fn World.do_chore(edit self, chore: Chore) {
 // Ties two houses, and returns how many more children that clothes this year. It returns none if
 // they're the same house, or were tied already.
 pub fn World.tie(edit self, a: Size, b: Size) -> Int? {
+  claim (result is none) == (a == b or (old @ties).has(a, b))
+  claim if result is none {
+    @town == old @town and @offers == old @offers
+  } else {
+    @has_matched_again(old @town)
+  }
+
+  claim every x: Size {
+    every y: Size {
+      @ties.has(x, y) == ((old @ties).has(x, y) or (a != b and is_pair(x, y, a, b)))
+    }
+  }
+
   if not @ties.tie(a, b) { return none }
   @tied_at[(min(a, b), max(a, b))] = @clock
   before = @provided_for()
@@ -110,11 +138,29 @@ pub fn World.tie(edit self, a: Size, b: Size) -> Int? {
 
 // A coat that's already on its way along the tie still arrives.
 pub fn World.snip(edit self, a: Size, b: Size) {
+  claim @has_matched_again(old @town)
+  claim every x: Size {
+    every y: Size {
+      @ties.has(x, y) == ((old @ties).has(x, y) and not is_pair(x, y, a, b))
+    }
+  }
+
   @ties.snip(a, b)
   @match_again()
 }
 
+// While the swap is on, it has clothed as many as the ties now allow.
+pub spec fn World.has_matched_again(self, before: Town) -> Bool {
+  match calendar.swap_at(@clock) {
+    :closed => @town == before
+    :offering => @town == before and swap.is_best(@offers, @town, @ties)
+    :sending => swap.sends_the_most(@ties, before, @town)
+  }
+}
+
 fn World.match_again(edit self) {
+  claim @has_matched_again(old @town)
+
   match calendar.swap_at(@clock) {
     :closed => {}
     :offering => @make_offers(0.6)
@@ -141,6 +187,8 @@ fn World.make_offers(edit self, spread: F32) {
 }
 
 fn World.send_coats(edit self) {
+  claim swap.sends_the_most(@ties, old @town, @town)
+
   plan = swap.send_coats(edit @town, @ties, @offers)
   for child, offer in plan {
     invariant every id in old @parcels { @parcels.has(id) }
@@ -155,6 +203,8 @@ fn World.send_coats(edit self) {
 }
 
 fn World.restage(edit self, spread: F32) {
+  claim identical(@town, old @town) and identical(@ties, old @ties)
+
   @stage.follow(@town, @layout, F32(@clock), spread)
   @revision += 1
 }

@@ -1,3 +1,4 @@
+import ./meddling
 import ./quilt
 
 pub fn skip_to(edit world: World, time_of_year: F64) {
@@ -122,15 +123,86 @@ test "whenever ties come and go, no coat is wasted in winter or still on its way
   var world = World(1), rng = random.new(each(1, 2, 3))
   for _ in 0..300 {
     world.step(rng.float() * 1.5)
-    (a, b) = (rng.below(world.town.house_count), rng.below(world.town.house_count))
-    if rng.chance(0.3) and world.ties.kin[a].last() is some(cousin) {
-      world.snip(a, cousin)
-    } else {
-      _ = world.tie(a, b)
-    }
-
+    _ = meddling.tie_or_snip(edit world, edit rng)
     time = calendar.time_of_year(world.clock)
     if time > Chore.send.at { expect_no_cold_child_near_a_spare_coat(world) }
     if 8.1 < time < Chore.send.at { expect world.town.census().on_the_way == 0 }
   }
+}
+
+// A plain model of the swap, which shares no code with it. `reach` has the spare coats that each
+// child could have.
+fn finds_a_coat(
+  child: Size,
+  reach: [List<Size>],
+  edit holders: Map<Size, Size>,
+  edit tried: Set<Size>,
+) -> Bool {
+  for coat in reach[child] {
+    if tried.has(coat) { continue }
+    tried.add(coat)
+    if copy holders.get(coat) is some(holder)
+        and not finds_a_coat(holder, reach, edit holders, edit tried) {
+      continue
+    }
+
+    holders[coat] = child
+    return true
+  }
+
+  false
+}
+
+fn with_coats(town: Town) -> Int { town.coat_of.count(held => held is not none) }
+
+// How many children would have coats, if the attics were shared out as well as they could be.
+fn most_with_coats(town: Town, ties: Ties) -> Int {
+  var spare = Map<(Size, Int), List<Size>>()
+  for id, coat in town.coats {
+    if coat.place is :attic(house) { spare.get_or_insert((house, coat.size), []).push(id) }
+  }
+
+  var reach = List<List<Size>>(), holders = Map<Size, Size>()
+  for id, child in town.children {
+    if town.coat_of[id] is not none { continue }
+    houses = ties.kin[child.home] + [child.home]
+    reach.push(houses.flat_map(house => spare.get((house, child.size())) else []))
+    var tried = Set<Size>()
+    _ = finds_a_coat(reach.size - 1, reach, edit holders, edit tried)
+  }
+
+  with_coats(town) + holders.size
+}
+
+test "whenever ties come and go, each autumn clothes as many as a plain model can" {
+  var world = World(1), rng = random.new(each(1, 2, 3)), reshuffling_ties = 0
+  for _ in 0..200 {
+    (was, promised) = (calendar.time_of_year(world.clock), world.provided_for())
+
+    // It lingers while the letters are out, since few ties lead to a reshuffle.
+    world.step(rng.float() * if 15.5 <= was < 22.0 { 0.3 } else { 2.5 })
+    time = calendar.time_of_year(world.clock)
+    if time >= 15.5 {
+      expect world.provided_for() == most_with_coats(world.town, world.ties)
+    }
+
+    if was < 22.0 <= time { expect with_coats(world.town) == promised }
+
+    before = copy world
+    clothed = meddling.tie_or_snip(edit world, edit rng)
+    most = if time < 15.5 {
+      with_coats(before.town)
+    } else {
+      most_with_coats(before.town, world.ties)
+    }
+
+    expect world.provided_for() == most
+    expect with_coats(world.town) == if time < 22.0 { with_coats(before.town) } else { most }
+    if clothed is some(more) {
+      expect more == most - before.provided_for()
+      if world.post.reshuffles() > before.post.reshuffles() { reshuffling_ties += 1 }
+    }
+  }
+
+  expect reshuffling_ties > 0
 }

@@ -21,6 +21,20 @@ pub spec fn is_allowed(plan: [Size?], town: Town, ties: Ties) -> Bool {
   }
 }
 
+pub spec fn is_best(plan: [Size?], town: Town, ties: Ties) -> Bool {
+  is_allowed(plan, town, ties) and every other: List<Size?> {
+    if is_allowed(other, town, ties) { clothed_by(other) <= clothed_by(plan) }
+  }
+}
+
+// The coats of a best plan have set off, and no other coat has changed.
+pub spec fn sends_the_most(ties: Ties, before: Town, after: Town) -> Bool {
+  after.coats.size == before.coats.size and any plan: List<Size?> {
+    is_best(plan, before, ties)
+      and every id, coat in before.coats { is_sent_by(plan, id, coat, after.coats[id]) }
+  }
+}
+
 // Offers coats to as many children as the ties allow, starting from the `earlier` offers.
 pub fn make_offers(town: Town, ties: Ties, earlier: [Size?]) -> Matching {
   require ties.kin.size == town.house_count

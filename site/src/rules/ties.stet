@@ -11,9 +11,13 @@ pub type Ties { pub readonly kin: List<List<Size>> }
 
 pub fn Ties.new(house_count: Size) -> Ties { Ties { kin: List.filled(house_count, List<Size>()) } }
 
-pub fn Ties.has(self, a: Size, b: Size) -> Bool { a < @kin.size and @kin[a].has(b) }
+pub fn Ties.has(self, a: Size, b: Size) -> Bool {
+  claim result == (b < @kin.size and @kin[b].has(a))
 
-spec fn is_pair(x: Size, y: Size, a: Size, b: Size) -> Bool {
+  a < @kin.size and @kin[a].has(b)
+}
+
+pub spec fn is_pair(x: Size, y: Size, a: Size, b: Size) -> Bool {
   (x == a and y == b) or (x == b and y == a)
 }
 

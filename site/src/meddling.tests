@@ -1,0 +1,14 @@
+// A viewer who ties and snips at random, for tests of the rules that have to survive that.
+import random { Rng }
+import ./world { World }
+
+// If it made a new tie, it returns how many more children the world says that clothes.
+pub fn tie_or_snip(edit world: World, edit rng: Rng) -> Int? {
+  (a, b) = (rng.below(world.town.house_count), rng.below(world.town.house_count))
+  if rng.chance(0.3) and world.ties.kin[a].last() is some(cousin) {
+    world.snip(a, cousin)
+    return none
+  }
+
+  world.tie(a, b)
+}
