@@ -1,5 +1,6 @@
 // A coat's way through the town, from the attic where it was sewn to where it is now.
 import shading { Vec2 }
+import ./rules/routes
 import ./stage
 import ./trip { Strand }
 import ./world { World }
@@ -22,11 +23,35 @@ pub fn coat_near(world: World, at: Vec2, reach: F32) -> Size? {
 
 // The houses that the coat has been in, in order, and then any that it's on its way to.
 pub fn houses(world: World, id: Size) -> List<Size> {
+  claim result == without_repeats(routes.route(world.town, id))
+
+  // It leaves out no wearer's house, and ends at the house that the coat is in or is bound for.
+  claim every stop in world.town.coats[id].journey { result.has(stop.house) }
+  claim match world.town.coats[id].place {
+    :attic(house) => result.last() == house
+    :worn(child) | :on_the_way(_, child) => result.last() == world.town.children[child].home
+    :quilt(_) => not result.is_empty()
+  }
+
   coat = world.town.coats[id]
   var route: List<Size> = [coat.sewn_at]
-  for stop in coat.journey { move_on(edit route, stop.house) }
+  for turn, stop in coat.journey {
+    invariant route == without_repeats(routes.route(world.town, id)[..turn + 1])
+
+    move_on(edit route, stop.house)
+  }
+
   if coat.owner() is some(child) { move_on(edit route, world.town.children[child].home) }
   route
+}
+
+// Turns that follow each other under one roof count as a single visit.
+pub spec fn without_repeats(route: [Size]) -> [Size] {
+  claim result.last() == route.last()
+
+  last = route.last() else return []
+  earlier = route[..route.size - 1]
+  if earlier.last() == last { without_repeats(earlier) } else { without_repeats(earlier) + [last] }
 }
 
 fn move_on(edit route: List<Size>, house: Size) {
