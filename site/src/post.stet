@@ -26,15 +26,17 @@ pub fn Post.announce(
   now: F32,
   spread: F32,
 ) {
+  // Lapsed offers are withdrawn first, so that offering their coats again isn't taken for a
+  // reshuffle.
+  for coat, at in copy @standing {
+    if matching.kept[@letters[at].offer.child] == coat { continue }
+    @letters[at].ends = now
+    _ = @standing.swap_remove(coat)
+  }
+
   for turn, offer in matching.offers {
     leaves = now + spread * F32(turn) / F32(matching.offers.size)
     @add(Letter { offer, trip: first_trip(offer, town, layout, on, leaves) })
-  }
-
-  for coat, at in copy @standing {
-    if matching.plan[@letters[at].offer.child] == coat { continue }
-    @letters[at].ends = now
-    _ = @standing.swap_remove(coat)
   }
 }
 

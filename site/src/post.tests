@@ -1,3 +1,7 @@
+import random
+import ./rules/child { Child }
+import ./rules/swap
+import ./rules/ties { Ties }
 import ./world { World }
 
 fn expect_one_letter_for_each_offer(world: World) {
@@ -29,4 +33,41 @@ test "a reshuffled letter sets off from where the coat's last letter ends" {
       expect last.trip.to == letter.trip.from and last.ends == letter.trip.leaves
     }
   }
+}
+
+// Children 0 and 1 live in houses 2 and 3, and coats 0 and 1 are in the attics of houses 0 and 1.
+// Offers are made once for each set of ties.
+fn post_after(rounds: [List<(Size, Size)>]) -> Post {
+  var rng = random.new(1)
+  layout = Layout(edit rng)
+  var town = Town(1, 4, [Child { home: 2, height: 900 }, Child { home: 3, height: 900 }])
+  for house in 0..2 { town.sew(house, 1, 9) }
+
+  var post = Post(), offers = List<Size?>()
+  for round, pairs in rounds {
+    var ties = Ties(4)
+    for (a, b) in pairs { ties.tie(a, b) }
+    matching = swap.make_offers(town, ties, offers)
+    post.announce(matching, town, layout, Stage(town, layout), F32(round * 3), 0)
+    offers = matching.plan
+  }
+
+  post
+}
+
+// Each letter's child and coat, whether it's gold, and when it ends.
+fn summary(post: Post) -> List<(Size, Size, Bool, F32?)> {
+  post.letters.map(one => (one.offer.child, one.offer.coat, one.is_reshuffled, one.ends))
+}
+
+test "an offer that's passed on to clothe one more is one gold letter, and one reshuffle" {
+  post = post_after([[(0, 2), (0, 3)], [(0, 2), (0, 3), (1, 2)]])
+  expect summary(post) == [(0, 0, false, 3), (0, 1, false, none), (1, 0, true, none)]
+  expect post.reshuffles() == 1
+}
+
+test "a coat that a snip frees is offered afresh, which isn't a reshuffle" {
+  post = post_after([[(0, 2), (0, 3)], [(0, 3)]])
+  expect summary(post) == [(0, 0, false, 3), (1, 0, false, none)]
+  expect post.reshuffles() == 0
 }

@@ -6,9 +6,9 @@ part proofs/matching
 
 pub data Offer { child: Size, coat: Size }
 
-// `offers` has each offer in the order that it was made. A coat comes up again there whenever a
-// reshuffle passes it to another child.
-pub data Matching { plan: List<Size?>, offers: List<Offer> }
+// `kept` is the plan that it started from, and `offers` has each offer since then, in the order
+// that it was made. A coat comes up again there whenever a reshuffle passes it to another child.
+pub data Matching { plan: List<Size?>, kept: List<Size?>, offers: List<Offer> }
 
 pub spec fn offers_no_coat_twice(plan: [Size?]) -> Bool {
   every a in 0..plan.size {
@@ -35,6 +35,7 @@ pub fn best(choices: [List<Size>], earlier: [Size?]) -> Matching {
   }
 
   var board = Board.keeping(earlier, choices)
+  kept = copy board.plan
 
   // No reshuffle can free these coats, so later searches pass them by.
   var scarce = Set<Size>()
@@ -56,7 +57,7 @@ pub fn best(choices: [List<Size>], earlier: [Size?]) -> Matching {
     nothing_is_better(board, choices, scarce, other)
   }
 
-  Matching { plan: board.plan, offers: board.offers }
+  Matching { plan: board.plan, kept, offers: board.offers }
 }
 
 fn add_all(edit coats: Set<Size>, more: Set<Size>) {
