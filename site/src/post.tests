@@ -1,4 +1,5 @@
 import random
+import ./meddling
 import ./rules/child { Child }
 import ./rules/swap
 import ./rules/ties { Ties }
@@ -70,4 +71,30 @@ test "a coat that a snip frees is offered afresh, which isn't a reshuffle" {
   post = post_after([[(0, 2), (0, 3)], [(0, 3)]])
   expect summary(post) == [(0, 0, false, 3), (1, 0, false, none)]
   expect post.reshuffles() == 0
+}
+
+test "as ties come and go, letters only go out to clothe more, and the coats follow the letters" {
+  var world = World(1), rng = random.new(each(1, 2))
+  world.step(37.0)
+  for _ in 0..150 {
+    before = copy world
+    _ = meddling.tie_or_snip(edit world, edit rng)
+    var lapsed = 0
+    for child, offer in before.offers {
+      :attic(house) = world.town.coats[offer else continue].place else panic("it has left")
+      home = world.town.children[child].home
+      if house != home and not world.ties.has(home, house) { lapsed += 1 }
+    }
+
+    // Each child more takes one fresh offer, and however many gold ones are needed to free a coat.
+    more = world.provided_for() - (before.provided_for() - lapsed)
+    sent = world.post.letters[before.post.letters.size..]
+    expect sent.count(letter => not letter.is_reshuffled) == more and sent.is_empty() == (more == 0)
+    expect_one_letter_for_each_offer(world)
+  }
+
+  promised = copy world.offers
+  world.step(4.5)
+  expect world.town.census().on_the_way == promised.count(offer => offer is not none)
+  for child, offer in promised { expect offer is none or world.town.coat_of[child] == offer }
 }

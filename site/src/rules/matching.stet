@@ -26,6 +26,25 @@ pub spec fn clothed_by(plan: [Size?]) -> Int {
   range_list(0, plan.size).count(child => plan[child] is not none)
 }
 
+// Of a plan that offered no coat twice, just those offers are kept that are still among the
+// choices.
+pub spec fn keeps_what_stands(kept: [Size?], earlier: [Size?], choices: [List<Size>]) -> Bool {
+  if not offers_no_coat_twice(earlier) { return kept.size == choices.size }
+  kept.size == choices.size and every child, offer in kept {
+    offer
+      == if earlier.get(child) is some(some(coat)) and choices[child].has(coat) {
+        some(coat)
+      } else {
+        none
+      }
+  }
+}
+
+pub spec fn clothes_another(plan: [Size?], kept: [Size?]) -> Bool {
+  plan.size == kept.size
+    and any child in 0..plan.size { kept[child] is none and plan[child] is not none }
+}
+
 // Starts from whichever of the `earlier` offers are still possible, so that a small change to the
 // choices makes only a small change to the plan.
 pub fn best(choices: [List<Size>], earlier: [Size?]) -> Matching {
@@ -33,6 +52,12 @@ pub fn best(choices: [List<Size>], earlier: [Size?]) -> Matching {
   claim every other: List<Size?> {
     if is_possible(other, choices) { clothed_by(other) <= clothed_by(result.plan) }
   }
+
+  // Offers that still stand are only reshuffled to clothe more, and leave nobody out who had one.
+  claim keeps_what_stands(result.kept, earlier, choices)
+  claim every child, coat in result.kept { coat is none or result.plan[child] is not none }
+  claim (result.plan == result.kept and result.offers.is_empty())
+    or clothes_another(result.plan, result.kept)
 
   var board = Board.keeping(earlier, choices)
   kept = copy board.plan
@@ -45,6 +70,9 @@ pub fn best(choices: [List<Size>], earlier: [Size?]) -> Matching {
     invariant every before in 0..child {
       board.plan[before] is not none or are_among(choices[before], scarce, scarce)
     }
+
+    invariant every other, coat in kept { coat is none or board.plan[other] is not none }
+    invariant (board.plan == kept and board.offers.is_empty()) or clothes_another(board.plan, kept)
 
     if board.plan[child] is not none { continue }
     var asked = Set<Size>()
@@ -70,7 +98,8 @@ fn add_all(edit coats: Set<Size>, more: Set<Size>) {
 type Board { plan: List<Size?>, holders: Map<Size, Size> = Map(), offers: List<Offer> = [] }
 
 fn Board.keeping(earlier: [Size?], choices: [List<Size>]) -> Board {
-  claim result.is_sound(choices)
+  claim result.is_sound(choices) and result.offers.is_empty()
+  claim keeps_what_stands(result.plan, earlier, choices)
 
   var board = Board { plan: List.filled(choices.size, none) }
   for child in 0..min(earlier.size, choices.size) {
@@ -109,6 +138,7 @@ fn Board.find_coat(
 
   // Nobody loses a coat in a reshuffle, and one that comes to nothing is undone.
   claim result == (@plan[child] is not none)
+  claim result or (@plan == old @plan and @offers == old @offers)
   claim every other in 0..choices.size {
     other == child or (@plan[other] is none) == ((old @plan)[other] is none)
   }
