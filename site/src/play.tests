@@ -147,6 +147,36 @@ fn expect_tally(visit: Visit, date: Str) {
   expect visit.tab.texts(css(".tally dt")) == ["in attics", "on the way", "in the quilt"]
   expect visit.tab.texts(css(".tally dd"))
     == [spare, moving, town.quilt.size].map(n => n.with_commas())
+
+  full = visit.tab.bounding_box(css(".winters")).height
+  bars = visit.tab.bounding_boxes(css(".winters i"))
+  expect bars.map(bar => (bar.height * 100.0 / full).round().to_int_clamped())
+    == (town.winters + [worn]).map(warm => warm * 100 / town.children.size)
+}
+
+test "the tally tells each season's news, and how many offers were reshuffled" {
+  set_time_limit(12m)
+  var visit = Visit()
+
+  // Each of a coat's letters after its first is a reshuffle.
+  offered = visit.twin.post.letters.map(letter => letter.offer.coat)
+  reshuffled = offered.size - Set.of(offered).size
+  expect reshuffled > 1
+  expect visit.tab.texts(css(".happening"))
+    == ["The coats set off, after {reshuffled} reshuffled offers."]
+
+  visit.tab.click("Hurry")
+  for (seconds, date, news) in [
+    (3, "Winter, year 21", "A house lights up if all its children are warm."),
+    (2, "Spring, year 22", "Coats are patched, and worn-out ones go to the quilt."),
+    (3, "Summer, year 22", "Children grow, and outgrown coats go up to the attics."),
+    (1, "Autumn, year 22", "Offers go out."),
+  ] {
+    wait(1s * seconds)
+    visit.twin.step(F64(seconds * 4))
+    expect_tally(visit, date)
+    expect visit.tab.has_text(css(".happening"), news)
+  }
 }
 
 test "the tally accounts for every coat, and the years can be paused or hurried" {

@@ -206,3 +206,33 @@ test "whenever ties come and go, each autumn clothes as many as a plain model ca
 
   expect reshuffling_ties > 0
 }
+
+test "each year's winter is recorded, its children grow, and a coat is sewn for each new square" {
+  var world = World(1)
+  for _ in 0..5 {
+    skip_to(edit world, 43.5)
+    before = copy world.town
+    skip_to(edit world, 14.0)
+    town = world.town
+    warm = List.filled_by(before.children.size, child => before.is_warm(child))
+    expect town.winters == before.winters + [warm.count(is_warm => is_warm)]
+    for id, child in before.children {
+      height = child.height + child.growth
+      expect if height < 1560 {
+        town.children[id].height == height
+      } else {
+        town.children[id].size() == 1
+      }
+    }
+
+    squares = town.quilt.size - before.quilt.size
+    expect squares > 0 and town.coats.size == before.coats.size + squares
+    for coat in town.coats[before.coats.size..] {
+      expect world.households[coat.sewn_at].any(
+        id => town.coat_of[id] is none and town.children[id].size() == coat.size
+      )
+    }
+  }
+
+  expect Set.of(world.town.children.map(child => child.growth)).size > 20
+}

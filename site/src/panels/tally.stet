@@ -1,11 +1,10 @@
 // The date, how many children are warm, and where all of the coats are.
 import icons { Icon }
 import ../calendar { Season }
+import ../chart
 import ../journey
 import ../play
 import ../world { World }
-
-const winters_shown = 23
 
 fn news(world: World) -> Text {
   match calendar.season(world.clock) {
@@ -28,8 +27,7 @@ pub view Tally() {
   live census = play.world.town.census()
   live children = play.world.town.children.size
   live season = calendar.season(play.world.clock)
-  live winters =
-    play.world.town.winters[max(play.world.town.winters.size - winters_shown, 0)..] + [@census.worn]
+  live bars = chart.bars(play.world.town)
 
   <header class="label tally" class.behind={play.lit is not none}>
     <h1>"Hand Me Down"</h1>
@@ -45,7 +43,7 @@ pub view Tally() {
       " of {@children.with_commas()} children in coats"
     </p>
     <div class="winters" role="img" aria-label="How many were warm in each winter, and are now">
-      for at, warm in @winters key at { <i style.height="{warm * 100 / @children}%"></i> }
+      for at, percent in @bars key at { <i style.height="{percent}%"></i> }
     </div>
     <dl>
       <Count label="in attics" coats={@census.in_attics}/>
