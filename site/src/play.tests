@@ -1,6 +1,8 @@
 import test_tabs { css, role, wait }
+import ./draw/cloth { Layers }
 import ./draw/coats
 import ./draw/dragging
+import ./draw/fabric { Fabric }
 import ./draw/spotlight
 import ./draw/yarn
 import ./journey
@@ -109,6 +111,33 @@ test "touching a coat lights its houses, threads them together and darkens the r
   visit.tab.press("escape")
   visit.look()
   expect visit.color(far_wall).r > 150
+}
+
+const hoop_scale = spotlight.hoop_radius / 1.25
+
+fn coat_color(id: Size, patches: Int, at: Vec2) -> shading.Rgb {
+  var layers = Layers { pixel: 1 / hoop_scale }
+  coats.lay_coat(edit layers, at, Fabric { coat: u32(id), patches: u32(patches) })
+  layers.color.rgb()
+}
+
+test "the coat in the hoop shows the patches that it has gathered, and no others" {
+  set_time_limit(12m)
+  var visit = Visit()
+  id = touch_a_traveled_coat(edit visit)
+  visit.look()
+  (patches, dot) = (visit.twin.town.coats[id].scuffs / 4, visit.camera.pixel())
+  middle = visit.twin.stage.coats[id].to.at
+    + spotlight.hoop_direction(visit.twin, id, dot) * (spotlight.hoop_drop * dot)
+  expect 0 < patches < coats.patch_places.size
+  for patch, place in coats.patch_places {
+    // A print has sharp edges, so this goes by the very middle of a pixel.
+    (x, y) = visit.camera.to_window(middle + place * (hoop_scale * dot))
+    at = visit.camera.to_town(x.floor() + 0.5, y.floor() + 0.5)
+    on_coat = (at - middle) / (hoop_scale * dot)
+    expect visit.has_color(at, coat_color(id, patches, on_coat))
+    expect visit.has_color(at, coat_color(id, 0, on_coat)) == (patch >= patches)
+  }
 }
 
 test "the card names each child who wore the coat, until a touch on bare ground puts it away" {

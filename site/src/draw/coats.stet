@@ -18,6 +18,8 @@ pub data Garment {
 }
 
 pub fn fabric_of(world: World, id: Size) -> Fabric {
+  claim result.coat == id and result.patches == world.town.coats[id].scuffs / 4
+
   Fabric { coat: u32(id), patches: u32(world.town.coats[id].patches()) }
 }
 
@@ -69,7 +71,7 @@ fn Garment.spot(self, weather: Weather) -> Spot {
 }
 
 // Hems and elbows wear through first.
-const patch_places: [Vec2; 9] = [
+pub const patch_places: [Vec2; 9] = [
   vec2(-0.3, 0.46), vec2(0.56, -0.08), vec2(0.29, 0.24), vec2(-0.56, -0.06), vec2(-0.24, -0.24),
   vec2(0.36, 0.53), vec2(0.26, -0.3), vec2(-0.25, 0.13), vec2(0.02, 0.54),
 ]

@@ -19,7 +19,7 @@ const wood = srgb(0xc8924e)
 const sewing_seconds: F32 = 1.5
 
 // These are in the window's pixels, so that the hoop can be read from any distance.
-const hoop_radius: F32 = 54
+pub const hoop_radius: F32 = 54
 pub const hoop_drop: F32 = 86
 
 // `age` is how long ago the coat was touched, in the viewer's own seconds, which never pause.
