@@ -44,3 +44,10 @@ test "the scissors cut only the yarn that they cross" {
   expect drag_between(edit world, :snip, between - vec2(0, 20), between + vec2(0, 20)).snipped == 2
   expect world.ties.pairs() == [(0, 1)]
 }
+
+test "a weave reports all the children that its ties clothe" {
+  var world = untied_world()
+  (from, to, before) = (house(world, 0), house(world, 9), world.town.census().on_the_way)
+  outcome = drag_between(edit world, :weave, from, to)
+  expect outcome.clothed == world.town.census().on_the_way - before and outcome.clothed > 3
+}

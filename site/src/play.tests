@@ -152,6 +152,11 @@ test "the card names each child who wore the coat, until a touch on bare ground 
     "Size {coat.size} · {wearers.size} children · {coat.scuffs / 4} patch",
   )
 
+  expect visit.tab.is_visible("Sewn by the {names.surname(coat.sewn_at)}s in year {coat.sewn_in}.")
+  latest = coat.journey.last() else never
+  expect visit.tab.texts(css(".ending")) == ["Now it's keeping {names.given(latest.wearer)} warm."]
+  expect visit.tab.count(css(".story p")) == 3  // It isn't stranded, so there's no advice.
+
   first = visit.tab.bounding_boxes(css(".marker"))[0]
   (x, y) = visit.camera.to_window(visit.twin.layout.houses[coat.journey[0].house].knot())
   expect first.x < x < first.x + first.width and first.y < y < first.y + first.height

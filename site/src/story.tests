@@ -29,3 +29,17 @@ test "a coat is stranded until its house has a tie, unless it's in the quilt" {
   _ = world.tie(world.town.coats[id].sewn_at, 0)
   expect not Story(world, id).is_stranded
 }
+
+test "a card tells the whole of one coat's story" {
+  world = World(1)
+  id = world.town.coats.find_where(
+    coat => coat.journey.map(stop => stop.year) == [1, 4, 11, 14, 20]
+      and names.given(coat.journey[0].wearer) == "Hana"
+  ) else panic("the opening town has changed")
+  told = Story(world, id)
+  expect told.title == "The crimson zigzag coat"
+  expect told.totals == "Size 3 · 5 children · 5 patches · 794 m"
+  expect told.beginning == "Sewn by the Woolridges in year 1."
+  expect told.ending == "Now it's keeping Femi warm."
+  expect told.markers.map(marker => marker.label) == ["1 3", "2", "4 5"]
+}

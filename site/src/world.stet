@@ -30,6 +30,7 @@ pub type World {
   parcels: List<Size> = [],
   rng: Rng,
 }
+  claim @town.has_households(@households)
   claim routes.are_unbroken(@town)
   // No coat that's on its way is forgotten.
   claim every id, coat in @town.coats {

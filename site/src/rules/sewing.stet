@@ -19,16 +19,22 @@ pub fn replace_worn_out(edit town: Town, edit rng: Rng) {
 
   claim if routes.are_unbroken(old town) { routes.are_unbroken(town) }
 
-  // It never sews more than the supply is short of.
-  claim town.coats.size <= max((old town).coats.size, town.quilt.size + supply(town))
+  // It makes up the supply, as far as there are children with no coat.
+  spec shortfall = max(supply(old town) - ((old town).coats.size - (old town).quilt.size), 0)
+  claim town.coats.size
+    == (old town).coats.size + min(shortfall, town.coat_of.count(held => held is none))
 
   var coatless = List<Size>()
   for child, held in town.coat_of {
+    invariant coatless.size == town.coat_of[..child].count(coat => coat is none)
+
     if held is none { coatless.push(child) }
   }
 
   rng.shuffle(edit coatless)
-  for id in coatless {
+  for sewn, id in coatless {
+    invariant town.coats.size == (old town).coats.size + sewn and sewn <= shortfall
+
     if town.coats.size - town.quilt.size >= supply(town) { return }
     child = town.children[id]
     town.sew(child.home, child.size(), 16 + rng.below(20))

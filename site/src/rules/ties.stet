@@ -51,9 +51,24 @@ pub fn Ties.snip(edit self, a: Size, b: Size) {
 
 // Each tie once, with the lower-numbered house first.
 pub fn Ties.pairs(self) -> List<(Size, Size)> {
+  claim every a: Size {
+    every b: Size { result.has((a, b)) == (a < b and @has(a, b)) }
+  }
+
   var pairs = List<(Size, Size)>()
   for house, others in @kin {
-    for other in others {
+    invariant every a: Size {
+      every b: Size { pairs.has((a, b)) == (a < b and a < house and @has(a, b)) }
+    }
+
+    for at, other in others {
+      invariant every a: Size {
+        every b: Size {
+          pairs.has((a, b))
+            == (a < b and if a == house { others[..at].has(b) } else { a < house and @has(a, b) })
+        }
+      }
+
       if house < other { pairs.push((house, other)) }
     }
   }

@@ -241,8 +241,18 @@ pub fn Town.is_warm(self, child: Size) -> Bool {
   @coat_of[child] is some(id) and @coats[id].place is :worn(_)
 }
 
+pub spec fn Town.has_households(self, households: [List<Size>]) -> Bool {
+  households.size == @house_count and every house in 0..@house_count {
+    every id: Size {
+      households[house].has(id) == (id < @children.size and @children[id].home == house)
+    }
+  }
+}
+
 // The children of each house. A toddler takes a grown child's number, so these never change.
 pub fn Town.households(self) -> List<List<Size>> {
+  claim @has_households(result)
+
   var households = List.filled(@house_count, List<Size>())
   for id, child in @children { households[child.home].push(id) }
   households
