@@ -3,6 +3,7 @@ import ./meddling
 import ./rules/child { Child }
 import ./rules/swap
 import ./rules/ties { Ties }
+import ./trip { Strand }
 import ./world { World }
 
 fn expect_one_letter_for_each_offer(world: World) {
@@ -33,6 +34,23 @@ test "a reshuffled letter sets off from where the coat's last letter ends" {
     if earlier is some(last) {
       expect last.trip.to == letter.trip.from and last.ends == letter.trip.leaves
     }
+  }
+}
+
+test "a letter ends over its child, and a coat's first one leaves its attic by the yarn" {
+  var world = World(1)
+  world.step(37.0)
+  for letter in world.post.letters {
+    (child, coat) = (letter.offer.child, letter.offer.coat)
+    above = world.stage.children[child].trip.to.at - letter.trip.to.at
+    expect above.x == 0 and 1 < above.y < 4
+    if letter.is_reshuffled { continue }
+
+    :attic(house) = world.town.coats[coat].place else panic("it isn't spare")
+    (from, to) = (world.layout.houses[house], world.layout.houses[world.town.children[child].home])
+    expect letter.trip.from.at == world.stage.coats[coat].to.at
+    expect letter.trip.strand
+      == if from == to { none } else { Strand { from: from.knot(), to: to.knot() } }
   }
 }
 

@@ -53,6 +53,7 @@ test "there are no hints in spring, and none that promise too much while offers 
   world.step(22.0)
   expect gains(world, 100).sum() == 0
   world.step(15.0)
+  expect gains(world, 100)[..60].sum() > 0
   for other, hint in gains(world, 100)[..60] {
     var trial = copy world
     expect (trial.tie(100, other) else 0) >= hint

@@ -30,6 +30,19 @@ test "a coat is stranded until its house has a tie, unless it's in the quilt" {
   expect not Story(world, id).is_stranded
 }
 
+test "a coat that has traveled is stranded by the ties of the house that it's in now" {
+  var world = World(1)
+  id = world.town.coats.find_where(
+    coat => coat.place is :attic(house)
+      and house != coat.sewn_at
+      and not world.ties.has(house, coat.sewn_at)
+  ) else never
+  :attic(house) = copy world.town.coats[id].place else never
+  expect not is_stranded(world, id)
+  for cousin in copy world.ties.kin[house] { world.snip(house, cousin) }
+  expect is_stranded(world, id)
+}
+
 test "a card tells the whole of one coat's story" {
   world = World(1)
   id = world.town.coats.find_where(

@@ -79,3 +79,19 @@ test "nothing that a scene is made from changes without a new revision" {
 
   expect reused > 50
 }
+
+test "only new yarn twangs, whichever end it was tied from" {
+  var world = World(1)
+  (a, b) = each((0, 300), (300, 0))
+  _ = world.tie(a, b)
+  expect yarn.all(world).map(one => one.tied_at).filter(time => time > 0) == [24.5]
+}
+
+test "children who grow up are seen going indoors, and are then let go" {
+  var world = World(1)
+  grown = world.town.children.filter(child => child.height + child.growth >= 1560)
+  world.step(29.0)
+  expect grown.size > 0 and world.stage.leavers.map(one => one.name) == grown.map(one => one.name)
+  world.step(4.0)
+  expect children.dolls(world).size == world.town.children.size
+}

@@ -53,6 +53,32 @@ test "a coat that's new to the house is offered before one that has been there" 
   expect send_coats(edit town, ties, []) == [1, none]
 }
 
+test "a coat that was worn in a house isn't new to it, though it was sewn elsewhere" {
+  // The children are size 2 one after another, in houses 0, 1 and 0 again.
+  var town = Town(2000, houses, [
+    Child { home: 0, height: 1070 },
+    Child { home: 1, height: 950, growth: 100 },
+    Child { home: 0, height: 850 },
+  ])
+  var rng = random.new(1)
+  ties = ties_of([(0, 2), (0, 1)])
+  town.sew(1, 2, 9)
+  for wearer in 0..2 {
+    expect send_coats(edit town, ties, [])[wearer] == 0
+    town.deliver(0)
+    town.grow(edit rng)
+  }
+
+  town.sew(2, 2, 9)
+  expect send_coats(edit town, ties, []) == [none, none, 1]
+}
+
+test "among coats that are new to the house, the newest tie's is offered first" {
+  town = town_of([(0, 2)], [(1, 2), (2, 2)])
+  expect make_offers(town, ties_of([(0, 1), (0, 2)]), []).plan == [1]
+  expect make_offers(town, ties_of([(0, 2), (0, 1)]), []).plan == [0]
+}
+
 test "an offer lapses if its tie is snipped" {
   var town = town_of([(0, 2)], [(1, 2)])
   expect send_coats(edit town, ties_of([]), [0]) == [none]

@@ -71,6 +71,8 @@ pub spec fn Town.remembers(self, earlier: Town) -> Bool {
   @house_count == earlier.house_count
     and @children.size == earlier.children.size
     and (every id, child in earlier.children { @children[id].home == child.home })
+    and @winters.size >= earlier.winters.size
+    and (every at, warm in earlier.winters { @winters[at] == warm })
     and @coats.size >= earlier.coats.size
     and every id, coat in earlier.coats { @coats[id].remembers(coat) }
 }
