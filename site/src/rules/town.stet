@@ -49,6 +49,14 @@ pub type Town {
     }
   }
   claim every pub method { @remembers(old self) }
+  // Nothing takes a coat off a child while it fits and has wear in it.
+  claim every pub method {
+    every id, coat in old @coats {
+      if coat.place is :worn(child) and @coats[id].place != coat.place {
+        coat.size != @children[child].size() or @coats[id].scuffs >= coat.strength
+      }
+    }
+  }
   // Only sending a coat takes it anywhere new. One that's outgrown on its way would end up in a
   // house that its journey doesn't list, so coats have to be delivered before the children grow.
   claim every pub method except [send, grow] { @has_routes_of(old self) }
