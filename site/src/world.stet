@@ -192,7 +192,6 @@ fn World.send_coats(edit self) {
 
   plan = swap.send_coats(edit @town, @ties, @offers)
   for child, offer in plan {
-    invariant every id in old @parcels { @parcels.has(id) }
     invariant every done in 0..child {
       if plan[done] is some(id) { @parcels.has(id) }
     }

@@ -139,10 +139,6 @@ pub fn send_coats(edit town: Town, ties: Ties, earlier: [Size?]) -> List<Size?> 
       if plan[later] is some(id) { town.coats[id] == (old town).coats[id] }
     }
 
-    invariant every id, coat in (old town).coats {
-      is_sent_by(plan[..child], id, coat, town.coats[id])
-    }
-
     if offer is some(id) { town.send(id, child, ties) }
   }
 

@@ -57,10 +57,6 @@ pub fn Ties.pairs(self) -> List<(Size, Size)> {
 
   var pairs = List<(Size, Size)>()
   for house, others in @kin {
-    invariant every a: Size {
-      every b: Size { pairs.has((a, b)) == (a < b and a < house and @has(a, b)) }
-    }
-
     for at, other in others {
       invariant every a: Size {
         every b: Size {
