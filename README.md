@@ -17,24 +17,50 @@ It's written in Stet, and needs a browser that has WebGPU. Nothing is saved, so 
 
 ## Its rules
 
-These are proved, of any town and any ties, in site/src/rules.
+### Proved
+
+These hold of any town and any ties. They're in site/src/rules.
 
 - **Every coat is in exactly one place:** on one child, in one attic, on the way to one child, or in one square of the quilt. No child has two, none is ever lost, and none is cut up before it's worn out (town.stet).
 - **Nobody wears or is sent the wrong size,** even if they grow while a coat is on its way (town.stet).
+- **A coat stays on its child until it's outgrown or worn out.** An outgrown one goes to that child's own attic. Winter only scuffs the coats that are worn, and sends those that wear out to the quilt (town.stet).
+- **A coat keeps its past.** Its size never changes, its wear and its journey are only added to, and whoever is wearing it is that journey's last stop. A square stays in the quilt for good (town.stet).
 - **A matching clothes as many children as the direct ties allow.** A child can only be sent a coat from their own attic, or from one that's tied directly to their house. No other way of sharing out those attics would clothe more, and nobody has a coat taken from them to do it (swap.stet). It's the search itself that's proved, and not a check of its answer (matching.stet).
+- **Matching again only disturbs the offers that still stand if it clothes more,** and everyone who had one still has one (matching.stet).
+- **Children grow at their own rates** (town.stet), and **new coats make up the town's supply,** but are never more than the children who have none (sewing.stet).
 - **A tie runs both ways,** and tying or snipping one changes no other (ties.stet).
 
-The proofs are about calls that return. That they do return, without a panic, is only tested. So are these:
+These hold of the World that the page runs, however time passes and whatever is tied or snipped.
 
-- The page runs the matching each autumn with the ties as they stand, and every coat that's sent arrives.
-- Offers are only reshuffled when that clothes one more, and a coat that's new to a house is offered before one that has been there.
-- Children grow, coats gather patches, and one new coat is sewn for each that goes to the quilt.
-- A journey lists everyone who wore the coat, and the hearts never promise too much.
-- The picture and the panels agree with the town. Tests read pixels for the river, houses, trees, children, coats, letters, yarn, hearts, snow, quilt and a lit journey. They haven't been run on a real GPU.
+- **A coat only changes house along a tie** that stands when it sets off, and its journey has no gaps. That includes the years before the page opens (world.stet, founding.stet).
+- **The offers, and then the coats that set off, are the most that the ties allow** as they stand. That's so again after each new tie or snip while the swap is on (world.stet).
+- **The houses of a journey** are the one where the coat was sewn, then each wearer's in order, and then any that it's on its way to (journey.stet).
+- **The numbers behind the picture:** the tally's four counts (rules/town.stet), the chart's percentages (chart.stet), and a patch for every four scuffs (draw/coats.stet).
+
+### Where the proofs stop
+
+- They're about calls that return. That they do return, without a panic, is only tested. A few conditions are checked at run time, such as that a tie's houses exist.
+- They take the calendar's word for when each chore is due and when the swap is on. World is proved to do just the chores that the calendar lists, in order, but the calendar is only tested.
+- They end at the lists and numbers above. None says what's drawn, or what a panel shows.
+
+### Only tested
+
+Those marked † are tested through years in which ties come and go at random.
+
+- Each autumn has its swap, which clothes as many as a plain model does, and a tie reports how many more it clothed.†
+- Every coat that's sent lands before the children grow.† It's proved that none is forgotten on its way, but not when it lands.
+- Each year the children grow, the winter is recorded, and one coat is sewn for each that goes to the quilt, at the home of a child who needs it.
+- Each offer has a letter, gold ones only go out to clothe more, and the coats that set off are the ones that the letters promised.†
+- A coat that's new to a house is offered before one that has been there, and the hearts never promise too much.
+- The path and the length of a journey.†
+- What the GPU is given to draw: all of the yarn, children, lamps and letters,† and each coat once, with its patches.
+- The panels agree with the town. Tests read back the tally's counts, chart and news, and a coat's card.
+- The picture agrees with it too. Tests read pixels for the river, houses, trees, children, coats, patches, letters, yarn, hearts, snow, quilt and a lit journey. They haven't been run on a real GPU.
 
 ## Where the brief is silent
 
 - A tie that's drawn while the letters are out can still reshuffle them. One that's drawn after the coats have set off, and before spring, starts another matching among the children and coats that are left.
+- A snip withdraws the offers that needed its tie. Offering those coats to other children isn't a reshuffle, so their new letters aren't gold.
 - A coat that's already on its way arrives even if its tie is snipped.
 - A child who outgrows the largest of the six sizes leaves, and the household has a toddler in their place.
 
