@@ -41,6 +41,7 @@ These hold of the World that the page runs, however time passes and whatever is 
 
 - They're about calls that return. That they do return, without a panic, is only tested. A few conditions are checked at run time, such as that a tie's houses exist.
 - They take the calendar's word for when each chore is due and when the swap is on. World is proved to do just the chores that the calendar lists, in order, but the calendar is only tested.
+- That World starts each matching from the offers it has already made is only tested, and so is the size of the town's supply of coats.
 - They end at the lists and numbers above. None says what's drawn, or what a panel shows.
 
 ### Only tested
