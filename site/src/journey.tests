@@ -14,6 +14,15 @@ test "any coat can be touched, whether it's on a child, in an attic, on the way 
   expect coat_near(world, vec2(-60, -60), 2) is none
 }
 
+test "a touch on the front coat of a full attic finds that coat, and not one behind it" {
+  var world = World(1)
+  world.step(35.0)
+  fullest = world.town.attics().max_by(attic => attic.size) else never
+  front = fullest.last() else never
+  hook = world.stage.coats[front].to
+  expect coat_near(world, hook.at - vec2(0.35, 0) * hook.scale, 0) == front
+}
+
 test "a journey is unbroken, keeps to the ties, and calls on everyone who wore the coat" {
   world = World(1)
   for id, coat in world.town.coats {
