@@ -1,5 +1,10 @@
 // A coat's way through the town, from the attic where it was sewn to where it is now.
 import shading { Vec2 }
+import ./draw/coats
+import ./draw/cutout
+import ./draw/fabric { Fabric }
+import ./draw/squares
+import ./draw/weather { Weather }
 import ./rules/routes
 import ./stage
 import ./trip { Strand }
@@ -7,8 +12,10 @@ import ./world { World }
 
 const meters_per_unit = 5
 
-// The nearest coat, wherever it is, unless its edge is more than `reach` away.
+// The coat that shows at a place. Failing that it's the nearest, unless its edge is more than
+// `reach` away.
 pub fn coat_near(world: World, at: Vec2, reach: F32) -> Size? {
+  if cloth_at(world, at) is some(fabric) { return Size(fabric.coat) }
   var nearest: Size? = none, least: F32 = 1e9
   for id, trip in world.stage.coats {
     spot = trip.spot(F32(world.clock))
@@ -19,6 +26,13 @@ pub fn coat_near(world: World, at: Vec2, reach: F32) -> Size? {
   }
 
   nearest
+}
+
+// Coats overlap in attics and pass in front of each other, so this goes by what's drawn.
+fn cloth_at(world: World, at: Vec2) -> Fabric? {
+  weather = Weather(world.clock, 0.01)
+  if cutout.front_at(coats.garments(world), at, weather) is some(garment) { return garment.fabric }
+  cutout.front_at(squares.all(world), at, weather)?.fabric
 }
 
 // The houses that the coat has been in, in order, and then any that it's on its way to.

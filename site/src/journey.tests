@@ -8,9 +8,12 @@ import ./quilt
 import ./rules/coat { Place }
 
 test "any coat can be touched, whether it's on a child, in an attic, on the way or in the quilt" {
+  set_time_limit(120s)
   world = World(1)
   for id, trip in world.stage.coats {
-    expect coat_near(world, trip.spot(F32(world.clock)).at, 0) == id
+    middle = trip.spot(F32(world.clock)).at
+    is_hidden = paint_at(world, middle).last() is some((front, _)) and Size(front) != id
+    if not is_hidden { expect coat_near(world, middle, 0) == id }
   }
 
   expect coat_near(world, quilt.center(40) + vec2(2.4, -2.4), 0) == world.town.quilt[40]
@@ -24,6 +27,26 @@ test "a touch on the front coat of a full attic finds that coat, and not one beh
   front = fullest.last() else never
   hook = world.stage.coats[front].to
   expect coat_near(world, hook.at - vec2(0.35, 0) * hook.scale, 0) == front
+}
+
+test "however full an attic gets, some of each coat can be touched" {
+  set_time_limit(120s)
+  var world = World(1), rng = random.new(1)
+  world.step(22.0)
+  for _ in 0..2000 {
+    _ = world.tie(rng.below(world.town.house_count), rng.below(world.town.house_count))
+  }
+
+  // Spare coats pile up over the years, where there are many ties.
+  world.step(44.0 * 50.0 + 13.0)
+  fullest = world.town.attics().max_by(attic => attic.size) else never
+  expect fullest.size > 20
+  for id in fullest {
+    // These are the pixels across the coat, at the closest zoom.
+    hook = world.stage.coats[id].to.at
+    across = List.filled_by(72, pixel => hook + vec2(F32(pixel - 36) / 40, 0))
+    expect across.any(at => coat_near(world, at, 0.25) == id)
+  }
 }
 
 // Each coat that's painted at a place, from the back to the front, and its color there.

@@ -23,7 +23,8 @@ pub fn fabric_of(world: World, id: Size) -> Fabric {
   Fabric { coat: u32(id), patches: u32(world.town.coats[id].patches()) }
 }
 
-// Those on a long trip come last, so that they pass in front of the rest.
+// They overlap from left to right. Those on a long trip come last, so that they pass in front of
+// the rest.
 pub fn garments(world: World) -> List<Garment> {
   var resting = List<Garment>(), traveling = List<Garment>()
   for id, coat in world.town.coats {
@@ -42,6 +43,7 @@ pub fn garments(world: World) -> List<Garment> {
     }
   }
 
+  resting.sort_by(garment => garment.trip.to.at.x)
   resting + traveling
 }
 

@@ -18,3 +18,14 @@ pub fn draw<T: Cutout + Plain>(edit pass: RenderPass, cutouts: Buffer<T>, weathe
     (pixel, cutout) => cutout.color_at(pixel.position_2d(), weather),
   )
 }
+
+// The cutout that `draw` would leave showing at a place. Its quad has to be a rectangle.
+pub fn front_at<T: Cutout + Plain>(cutouts: [T], place: Vec2, weather: Weather) -> T? {
+  cutouts.last_where(
+    cutout => is_inside(cutout.quad(weather), place) and cutout.color_at(place, weather).a > 0.5
+  )
+}
+
+fn is_inside(quad: Quad, place: Vec2) -> Bool {
+  [quad.across, quad.down].all(half => (place - quad.center).dot(half).abs() < half.length_squared())
+}
