@@ -50,6 +50,18 @@ test "a drag ties two houses with yarn and says how many it clothes, and the sci
   expect not visit.has_hue(on_yarn, yarn.red)
 }
 
+test "a tie from late summer isn't said to fit nobody, just as its offers go out" {
+  set_time_limit(12m)
+  var visit = Visit()
+  visit.wait_until(13.5)
+  var in_autumn = copy visit.twin
+  in_autumn.step(3.0)
+  (a, b) = strangers(Visit { ..visit, twin: in_autumn })
+  visit.drag(visit.twin.layout.houses[a].middle(), visit.twin.layout.houses[b].middle())
+  visit.wait_until(16.5)
+  expect visit.tab.texts(role(:status)) == ["1 new tie, ready for autumn."]
+}
+
 test "a drag shows its loose yarn, and hearts over just the houses that it would help" {
   set_time_limit(12m)
   var visit = Visit()
