@@ -1,4 +1,5 @@
 import test_tabs { css, role, wait }
+import ./calendar
 import ./draw/cloth { Layers }
 import ./draw/coats
 import ./draw/dragging
@@ -60,6 +61,30 @@ test "a tie from late summer isn't said to fit nobody, just as its offers go out
   visit.drag(visit.twin.layout.houses[a].middle(), visit.twin.layout.houses[b].middle())
   visit.wait_until(16.5)
   expect visit.tab.texts(role(:status)) == ["1 new tie, ready for autumn."]
+}
+
+test "what's said of a drag stays as it was, across each turn of the swap" {
+  set_time_limit(12m)
+  var visit = Visit()
+  houses = copy visit.twin.layout.houses
+  loners = List
+    .filled_by(houses.size, id => Size(id))
+    .filter(id => visit.can_reach(houses[id].middle()) and visit.twin.ties.kin[id].is_empty())
+  for turn, (time, said) in [
+    (43.0, "1 new tie. Nothing fits just now, but children grow."),
+    (14.5, "1 new tie, ready for autumn."),
+    (21.0, "1 new tie. Nothing fits just now, but children grow."),
+  ] {
+    visit.wait_until(time)
+    (a, gains) = (loners[turn], prospects.gains(visit.twin, loners[turn]))
+    b = loners[3..].first_where(id => gains[id] == 0) else panic("every tie would help")
+    visit.drag(houses[a].middle(), houses[b].middle())
+    expect visit.twin.tie(a, b) == 0
+    for _ in 0..4 {
+      expect visit.tab.texts(role(:status)) == [said]
+      visit.wait_until(calendar.time_of_year(visit.twin.clock + 1.25))
+    }
+  }
 }
 
 test "a drag shows its loose yarn, and hearts over just the houses that it would help" {
