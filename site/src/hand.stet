@@ -1,5 +1,6 @@
 // What a drag does, with each of the viewer's tools.
 import shading { Vec2 }
+import ./calendar
 import ./draw/cloth
 import ./stage
 import ./trip { Strand }
@@ -12,8 +13,9 @@ pub table Tool | title: Str | hint: Str {
   move         | "Move"     | "Drag to look around. Scroll or pinch to zoom."
 }
 
-// What a drag has done so far. `clothed` is how many more children its ties have clothed.
-pub data Outcome { tied: Int = 0, clothed: Int = 0, snipped: Int = 0 }
+// What a drag has done so far. `clothed` is how many more children its ties have clothed, and it
+// `awaits_autumn` if any of them was tied while the swap was closed.
+pub data Outcome { tied: Int = 0, clothed: Int = 0, snipped: Int = 0, awaits_autumn: Bool = false }
 
 // `at` is where the pointer is in the town, and `holding` is the house that the yarn runs back to.
 pub type Drag {
@@ -60,6 +62,7 @@ fn Drag.tie_to(edit self, house: Size, edit world: World) {
   if @holding is some(held) and world.tie(held, house) is some(clothed) {
     @outcome.tied += 1
     @outcome.clothed += clothed
+    if calendar.swap_at(world.clock) == :closed { @outcome.awaits_autumn = true }
   }
 
   @holding = house

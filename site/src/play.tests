@@ -15,8 +15,9 @@ import ./stage
 
 with test_tabs
 
-// Two houses that are far apart and have no ties, but could clothe several children between them.
-fn strangers(visit: Visit) -> (Size, Size) {
+// Two houses that are far apart and have no ties. They could clothe several children between them,
+// or else none.
+fn strangers(visit: Visit, would_help: Bool = true) -> (Size, Size) {
   var found = List<Size>()
   for id, house in visit.twin.layout.houses {
     if visit.can_reach(house.middle()) and visit.twin.ties.kin[id].is_empty() { found.push(id) }
@@ -24,10 +25,13 @@ fn strangers(visit: Visit) -> (Size, Size) {
 
   for house in found {
     gains = prospects.gains(visit.twin, house)
-    if found.last_where(other => gains[other] > 1) is some(far) { return (house, far) }
+    partner = found.last_where(
+      other => other != house and if would_help { gains[other] > 1 } else { gains[other] == 0 }
+    )
+    if partner is some(far) { return (house, far) }
   }
 
-  panic("no tie would help")
+  panic("there are no such houses in view")
 }
 
 test "a drag ties two houses with yarn and says how many it clothes, and the scissors cut it" {
@@ -67,17 +71,13 @@ test "what's said of a drag stays as it was, across each turn of the swap" {
   set_time_limit(12m)
   var visit = Visit()
   houses = copy visit.twin.layout.houses
-  loners = List
-    .filled_by(houses.size, id => Size(id))
-    .filter(id => visit.can_reach(houses[id].middle()) and visit.twin.ties.kin[id].is_empty())
-  for turn, (time, said) in [
+  for (time, said) in [
     (43.0, "1 new tie. Nothing fits just now, but children grow."),
     (14.5, "1 new tie, ready for autumn."),
     (21.0, "1 new tie. Nothing fits just now, but children grow."),
   ] {
     visit.wait_until(time)
-    (a, gains) = (loners[turn], prospects.gains(visit.twin, loners[turn]))
-    b = loners[3..].first_where(id => gains[id] == 0) else panic("every tie would help")
+    (a, b) = strangers(visit, would_help: false)
     visit.drag(houses[a].middle(), houses[b].middle())
     expect visit.twin.tie(a, b) == 0
     for _ in 0..4 {

@@ -1,7 +1,7 @@
 // The tools, and the line of help above them.
 import icons { Icon }
 import widgets/tooltips
-import ../calendar { Swap }
+import ../calendar
 import ../hand { Outcome, Tool }
 import ../play
 
@@ -12,27 +12,25 @@ table icon_of(tool: Tool) -> icons.Drawing {
   :move  => icons.hand
 }
 
-fn describe(outcome: Outcome, swap: Swap) -> Text {
+fn describe(outcome: Outcome) -> Text {
   ties = outcome.tied.with_noun("new tie", "new ties")
   if outcome.snipped > 0 { return "{outcome.snipped.with_noun("tie", "ties")} snipped." }
   if outcome.clothed > 0 {
     return "{ties}, and {outcome.clothed.with_noun("more child gets a coat", "more children get coats")}."
   }
 
-  if swap == :closed {
+  if outcome.awaits_autumn {
     "{ties}, ready for autumn."
   } else {
     "{ties}. Nothing fits just now, but children grow."
   }
 }
 
-expect describe(Outcome { tied: 1, clothed: 1 }, :sending)
-  == "1 new tie, and 1 more child gets a coat."
+expect describe(Outcome { tied: 1, clothed: 1 }) == "1 new tie, and 1 more child gets a coat."
 
-expect describe(Outcome { tied: 3 }, :closed) == "3 new ties, ready for autumn."
+expect describe(Outcome { tied: 3, awaits_autumn: true }) == "3 new ties, ready for autumn."
 
-expect describe(Outcome { tied: 2 }, :offering)
-  == "2 new ties. Nothing fits just now, but children grow."
+expect describe(Outcome { tied: 2 }) == "2 new ties. Nothing fits just now, but children grow."
 
 pub view Toolbar() {
   live swap = calendar.swap_at(play.world.clock)
@@ -43,7 +41,7 @@ pub view Toolbar() {
       if @shows_hearts {
         "Each heart is a child that the tie would clothe."
       } else if play.outcome is some(outcome) {
-        {describe(outcome, @swap)}
+        {describe(outcome)}
       } else {
         {play.tool.hint}
       }
