@@ -87,6 +87,20 @@ test "what's said of a drag stays as it was, across each turn of the swap" {
   }
 }
 
+test "yarn is tied to the house under the pointer, though the town has moved since the pointer did" {
+  set_time_limit(12m)
+  var visit = Visit()
+  (a, b) = strangers(visit)
+  one_arrow = vec2(visit.camera.shown().size.x / 10, 0)
+  visit.point_at(visit.twin.layout.houses[a].middle())
+  visit.tab.pointer_down()
+  visit.point_at(visit.twin.layout.houses[b].middle() + one_arrow)
+  visit.tab.press("right")
+  visit.tab.pointer_up()
+  clothed = visit.twin.tie(a, b) else 0
+  expect visit.tab.texts(role(:status)) == ["1 new tie, and {clothed} more children get coats."]
+}
+
 test "a drag shows its loose yarn, and hearts over just the houses that it would help" {
   set_time_limit(12m)
   var visit = Visit()
