@@ -101,6 +101,27 @@ test "yarn is tied to the house under the pointer, though the town has moved sin
   expect visit.tab.texts(role(:status)) == ["1 new tie, and {clothed} more children get coats."]
 }
 
+test "only the pointer's own motion weaves or snips, however the camera moves under it" {
+  set_time_limit(12m)
+  visit = Visit()
+  for tool in [Tool.snip, Tool.weave] {
+    visit.tab.click(tool.title)
+    for there_and_back in [["down", "up"], ["+", "-"]] {
+      // It starts over the quilt, where there's nothing to tie or to cut.
+      visit.tab.point_at(css("canvas"), 700.0, 20.0)
+      visit.tab.pointer_down()
+      visit.tab.point_at(css("canvas"), 720.0, 20.0)
+      for twitch, key in there_and_back {
+        for _ in 0..4 { visit.tab.press(key) }
+        visit.tab.point_at(css("canvas"), 721.0 + F64(twitch), 20.0)
+      }
+
+      visit.tab.pointer_up()
+      expect visit.tab.texts(role(:status)) == [tool.hint]
+    }
+  }
+}
+
 test "a drag shows its loose yarn, and hearts over just the houses that it would help" {
   set_time_limit(12m)
   var visit = Visit()
