@@ -1,6 +1,7 @@
 // What a drag does, with each of the viewer's tools.
 import shading { Vec2 }
 import ./calendar
+import ./camera { Camera }
 import ./draw/cloth
 import ./stage
 import ./trip { Strand }
@@ -17,10 +18,11 @@ pub table Tool | title: Str | hint: Str {
 // `awaits_autumn` if any of them was tied while the swap was closed.
 pub data Outcome { tied: Int = 0, clothed: Int = 0, snipped: Int = 0, awaits_autumn: Bool = false }
 
-// `at` is where the pointer is in the town, and `holding` is the house that the yarn runs back to.
+// `pointer` is a place in the window, since the town can move under it. `holding` is the house that
+// the yarn runs back to.
 pub type Drag {
   pub readonly tool: Tool,
-  pub readonly at: Vec2,
+  pointer: (F64, F64),
   pub readonly holding: Size?,
   pub readonly outcome: Outcome = Outcome {},
 }
@@ -31,29 +33,31 @@ pub const house_reach: F32 = 5.2
 pub const drop_reach: F32 = 9
 
 // Returns none if the drag should move the camera instead.
-pub fn Drag.start(tool: Tool, at: Vec2, world: World) -> Drag? {
-  house = world.layout.house_near(at, house_reach)
+pub fn Drag.start(tool: Tool, pointer: (F64, F64), camera: Camera, world: World) -> Drag? {
+  house = world.layout.house_near(camera.to_town(pointer.0, pointer.1), house_reach)
   match tool {
-    :tie => Drag { tool, at, holding: try house }
-    :weave => Drag { tool, at, holding: house }
-    :snip => Drag { tool, at, holding: none }
+    :tie => Drag { tool, pointer, holding: try house }
+    :weave => Drag { tool, pointer, holding: house }
+    :snip => Drag { tool, pointer, holding: none }
     :move => none
   }
 }
 
+pub fn Drag.at(self, camera: Camera) -> Vec2 { camera.to_town(@pointer.0, @pointer.1) }
+
 // A quick pointer jumps, so this acts on all that lies between where it was and where it is.
-pub fn Drag.move_to(edit self, to: Vec2, edit world: World) {
+pub fn Drag.move_to(edit self, pointer: (F64, F64), camera: Camera, edit world: World) {
+  from = @at(camera)
+  @pointer = pointer
   match @tool {
-    :weave => @weave_to(to, edit world)
-    :snip => @snip_to(to, edit world)
+    :weave => @weave_to(from, @at(camera), edit world)
+    :snip => @snip_to(from, @at(camera), edit world)
     :tie | :move => {}
   }
-
-  @at = to
 }
 
-pub fn Drag.finish(edit self, edit world: World) {
-  if @tool == :tie and world.layout.house_near(@at, drop_reach) is some(house) {
+pub fn Drag.finish(edit self, camera: Camera, edit world: World) {
+  if @tool == :tie and world.layout.house_near(@at(camera), drop_reach) is some(house) {
     @tie_to(house, edit world)
   }
 }
@@ -68,17 +72,17 @@ fn Drag.tie_to(edit self, house: Size, edit world: World) {
   @holding = house
 }
 
-fn Drag.weave_to(edit self, to: Vec2, edit world: World) {
-  steps = (to - @at).length().to_int_clamped(1, 1000)
+fn Drag.weave_to(edit self, from: Vec2, to: Vec2, edit world: World) {
+  steps = (to - from).length().to_int_clamped(1, 1000)
   for step in 1..=steps {
-    passed = @at.mix(to, F32(step) / F32(steps))
+    passed = from.mix(to, F32(step) / F32(steps))
     if world.layout.house_near(passed, house_reach) is some(house) { @tie_to(house, edit world) }
   }
 }
 
-fn Drag.snip_to(edit self, to: Vec2, edit world: World) {
+fn Drag.snip_to(edit self, from: Vec2, to: Vec2, edit world: World) {
   for (a, b) in world.ties.pairs() {
-    if crosses(stage.strand_between(world.layout, a, b), @at, to) {
+    if crosses(stage.strand_between(world.layout, a, b), from, to) {
       world.snip(a, b)
       @outcome.snipped += 1
     }

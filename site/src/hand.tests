@@ -1,9 +1,12 @@
 import shading { vec2 }
 
+const opening_view = Camera(1000.0, 600.0)
+
 fn drag_between(edit world: World, tool: Tool, from: Vec2, to: Vec2) -> Outcome {
-  var drag = Drag.start(tool, from, world) else panic("the drag moved the camera")
-  drag.move_to(to, edit world)
-  drag.finish(edit world)
+  var drag = Drag.start(tool, opening_view.to_window(from), opening_view, world)
+    else panic("the drag moved the camera")
+  drag.move_to(opening_view.to_window(to), opening_view, edit world)
+  drag.finish(opening_view, edit world)
   drag.outcome
 }
 
@@ -33,8 +36,8 @@ test "yarn that's dropped outside the town, or on its own house, ties nothing" {
 
 test "a drag moves the camera if it starts on no house, or with the tool for that" {
   world = World(1)
-  expect Drag.start(:tie, vec2(-9, -9), world) is none
-  expect Drag.start(:move, house(world, 0), world) is none
+  expect Drag.start(:tie, opening_view.to_window(vec2(-9, -9)), opening_view, world) is none
+  expect Drag.start(:move, opening_view.to_window(house(world, 0)), opening_view, world) is none
 }
 
 test "the scissors cut only the yarn that they cross" {

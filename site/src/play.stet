@@ -70,13 +70,13 @@ pub fn light_up(coat: Size?) {
 pub fn press(event: PointerEvent) {
   @pointers.press(event)
   is_plain = event.button == 0 and @pointers.count() == 1
-  @drag = if is_plain { Drag.start(@tool, @camera.to_town(event.x, event.y), @world) } else { none }
+  @drag = if is_plain { Drag.start(@tool, (event.x, event.y), @camera, @world) } else { none }
 }
 
 pub fn move(event: PointerEvent) {
   motion = @pointers.move(event) else return
   if edit @drag is some(drag) {
-    drag.move_to(@camera.to_town(event.x, event.y), edit @world)
+    drag.move_to((event.x, event.y), @camera, edit @world)
   } else {
     move_camera(motion)
   }
@@ -89,7 +89,7 @@ pub fn lift(event: PointerEvent) {
   }
 
   var ended = @drag.take() else return
-  ended.finish(edit @world)
+  ended.finish(@camera, edit @world)
   if ended.outcome != Outcome {} { report(ended.outcome) }
 }
 

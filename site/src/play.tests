@@ -94,7 +94,7 @@ test "yarn is tied to the house under the pointer, though the town has moved sin
   one_arrow = vec2(visit.camera.shown().size.x / 10, 0)
   visit.point_at(visit.twin.layout.houses[a].middle())
   visit.tab.pointer_down()
-  visit.point_at(visit.twin.layout.houses[b].middle() + one_arrow)
+  visit.point_at(visit.twin.layout.houses[b].middle() - one_arrow)
   visit.tab.press("right")
   visit.tab.pointer_up()
   clothed = visit.twin.tie(a, b) else 0

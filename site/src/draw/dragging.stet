@@ -3,6 +3,7 @@
 import gpu { Buffer }
 import graphics { RenderPass }
 import shading { Quad, Rgba, Vec2, abs, vec2 }
+import ../camera { Camera }
 import ../hand { Drag }
 import ../prospects
 import ../trip { Strand }
@@ -14,13 +15,13 @@ import ./yarn { Yarn }
 
 pub const pink = shading.srgb(0xf03a6e)
 
-pub fn draw(edit pass: RenderPass, drag: Drag, world: World, weather: Weather) {
+pub fn draw(edit pass: RenderPass, drag: Drag, camera: Camera, world: World, weather: Weather) {
   held = drag.holding else return
   houses = world.layout.houses
-  target = world.layout.house_near(drag.at, hand.drop_reach)
+  target = world.layout.house_near(drag.at(camera), hand.drop_reach)
   if target == held { return }
 
-  var strand = Strand { from: houses[held].knot(), to: drag.at }
+  var strand = Strand { from: houses[held].knot(), to: drag.at(camera) }
   if drag.tool == :tie {
     cutout.draw(edit pass, Buffer.of(hearts(world, held)), weather)
     if target is some(house) { strand.to = houses[house].knot() }

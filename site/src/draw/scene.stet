@@ -67,7 +67,7 @@ pub fn Scene.draw(
       lit.draw(edit pass, light, world, camera.pixel(), weather)
     }
 
-    if drag is some(held) { dragging.draw(edit pass, held, world, weather) }
+    if drag is some(held) { dragging.draw(edit pass, held, camera, world, weather) }
   })
 }
 
