@@ -48,6 +48,15 @@ test "the scissors cut only the yarn that they cross" {
   expect world.ties.pairs() == [(0, 1)]
 }
 
+test "the scissors spare yarn that they stop short of" {
+  var world = untied_world()
+  _ = world.tie(0, 1)
+
+  // This gap is 20 pixels at the closest zoom.
+  above = stage.strand_between(world.layout, 0, 1).point(0.5) - vec2(0, 0.5)
+  expect drag_between(edit world, :snip, above - vec2(0, 5), above) == Outcome {}
+}
+
 test "a weave reports all the children that its ties clothe" {
   var world = untied_world()
   (from, to, before) = (house(world, 0), house(world, 9), world.town.census().on_the_way)
