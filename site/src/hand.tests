@@ -1,3 +1,4 @@
+import random
 import shading { vec2 }
 
 const opening_view = Camera(1000.0, 600.0)
@@ -55,6 +56,30 @@ test "the scissors spare yarn that they stop short of" {
   // This gap is 20 pixels at the closest zoom.
   above = stage.strand_between(world.layout, 0, 1).point(0.5) - vec2(0, 0.5)
   expect drag_between(edit world, :snip, above - vec2(0, 5), above) == Outcome {}
+}
+
+test "any stroke cuts the yarn that it crosses, and spares what it's clear of" {
+  layout = World(1).layout
+  var rng = random.new(1), cut = 0, spared = 0
+  for _ in 0..500 {
+    a = rng.below(layout.houses.size - 1)
+    b = if rng.chance(0.5) { a + 1 } else { a + 1 + rng.below(layout.houses.size - 1 - a) }
+    strand = stage.strand_between(layout, a, b)
+    from = strand.point(F32(rng.float())) + vec2(F32(rng.normal()), F32(rng.normal()))
+    to = from + vec2(F32(rng.normal()), F32(rng.normal())) * F32(rng.below(4))
+
+    var gap: F32 = 99
+    for step in 0..=5000 {
+      gap = min(gap, cloth.stroke(strand.point(F32(step) / 5000), from, to, 0))
+    }
+
+    // Yarn is drawn 0.16 to either side, and a stroke that grazes its edge may go either way.
+    if 0.1 <= gap <= 0.25 { continue }
+    expect crosses(strand, from, to) == (gap < 0.1)
+    if gap < 0.1 { cut += 1 } else { spared += 1 }
+  }
+
+  expect cut > 50 and spared > 50
 }
 
 test "a weave reports all the children that its ties clothe" {
