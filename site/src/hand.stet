@@ -89,11 +89,14 @@ fn Drag.snip_to(edit self, from: Vec2, to: Vec2, edit world: World) {
   }
 }
 
-// Tries points about one unit apart along the strand, with a blade that's a little wider than that.
+// Walks along the strand, looking for a point that the blade touches. Each step is too short to
+// pass the blade, even where the yarn's sag makes it a tenth longer.
 fn crosses(strand: Strand, from: Vec2, to: Vec2) -> Bool {
-  steps = strand.length().to_int_clamped(1, 1000)
-  for step in 0..=steps {
-    if cloth.stroke(strand.point(F32(step) / F32(steps)), from, to, 0.65) < 0 { return true }
+  var along: F32 = 0
+  while along <= 1 {
+    gap = cloth.stroke(strand.point(along), from, to, 0.2)
+    if gap < 0 { return true }
+    along += (gap + 0.1) / (strand.length() * 1.1)
   }
 
   false
