@@ -34,3 +34,20 @@ test "it moves only for what isn't in view, and never zooms in for that" {
   camera.step(9.0)
   expect (camera.to_window(vec2(0, 100)).0 - 320.0).abs() < 1.0
 }
+
+test "on a phone that's held sideways, a wide journey stops short of the coat's card" {
+  var camera = Camera(844.0, 390.0)
+  camera.bring_into_view(vec2(100, 100), vec2(300, 110))
+  camera.step(9.0)
+  expect camera.to_window(vec2(300, 110)).0 < 844.0 - 302.0
+}
+
+test "a journey that's in view stays there, though the camera was gliding to another" {
+  var camera = Camera(1200.0, 700.0)
+  camera.bring_into_view(vec2(400, 200), vec2(402, 202))
+  camera.step(0.1)
+  touched = camera.middle()
+  camera.bring_into_view(touched - 1, touched + 1)
+  camera.step(9.0)
+  expect (camera.middle() - touched).length() < 0.01
+}
