@@ -1,4 +1,5 @@
-import test_tabs { css, role, wait }
+import random
+import test_tabs { BoundingBox, css, role, wait }
 import ./calendar
 import ./draw/cloth { Layers }
 import ./draw/coats
@@ -312,6 +313,35 @@ test "the tally's button finds the farthest-traveled coat, and the whole town ca
   visit.wait_until(28.0)
   visit.look()
   expect visit.has_hue(vec2(map.river_x(255), 255), shading.srgb(0x4f8fb0))
+}
+
+test "in any window, a journey comes to rest in view and clear of the panels" {
+  set_time_limit(12m)
+  var visit = Visit(), rng = random.new(1)
+  visit.tab.click("Farthest-traveled coat")
+  for (width, height) in [
+    (320, 568), (390, 800), (600, 900), (568, 320), (601, 900), (844, 390), (900, 700), (901, 700),
+    (932, 430), (1000, 481), (1920, 1080),
+  ] {
+    visit.tab.resize(width, height)
+    panels = visit.tab.bounding_boxes(css(".tally, .story, .toolbar p, .buttons"))
+    expect panels.size >= 3
+
+    var eye = Camera(F64(width), F64(height))
+    for _ in 0..100 {
+      // The camera is partway through a glide when the coat is touched.
+      eye.frame(vec2(0, 0), vec2(F32(20 + rng.below(420)), F32(20 + rng.below(240))))
+      eye.step(rng.float())
+      (low, high) = journey.bounds(visit.twin, rng.below(visit.twin.town.coats.size))
+      eye.bring_into_view(low, high)
+      eye.step(9.0)
+
+      ((x, y), (right, bottom)) = (eye.to_window(low), eye.to_window(high))
+      expect 0.0 < x and right < F64(width) and 0.0 < y and bottom < F64(height)
+      around = BoundingBox { x, y, width: right - x, height: bottom - y }
+      expect not panels.any(panel => panel.overlaps(around))
+    }
+  }
 }
 
 test "the tally and the town outlast a lost GPU" {
