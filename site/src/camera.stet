@@ -78,14 +78,34 @@ pub fn Camera.frame(edit self, low: Vec2, high: Vec2) {
   @goal = centered((low + high) / 2, scale, @width, @height)
 }
 
-// Starts gliding until a rectangle is clear of the panels, unless it's clear already.
+// The corners of the part of the window that style.css leaves clear while a coat's card shows.
+fn Camera.clearing(self) -> (Vec2, Vec2) {
+  (width, height) = (F32(@width), F32(@height))
+  above_toolbar = height - max(height * 0.2, 130)
+  if width <= 600 {
+    return (vec2(40, height * 0.3 + 40), vec2(width - 40, above_toolbar))
+  }
+
+  has_tally = width > 900 and height > 480
+  (if has_tally { vec2(320, height * 0.2) } else { vec2(40, 40) }, vec2(width - 320, above_toolbar))
+}
+
+// Starts gliding until a rectangle is clear of the panels, or stops if it's clear already.
 pub fn Camera.bring_into_view(edit self, low: Vec2, high: Vec2) {
-  has_side_panels = @width > 900.0
-  clear = if has_side_panels { vec2(F32(1.0 - 640.0 / @width), 0.6) } else { vec2(0.75, 0.3) }
-  slack = (@shown().size * clear - (high - low)) / 2 - ((low + high) / 2 - @middle()).abs()
-  if slack.x >= 0 and slack.y >= 0 { return }
-  half = ((high - low) / clear).max(@shown().size) / 2
-  @frame((low + high) / 2 - half, (low + high) / 2 + half)
+  (near, far) = @clearing()
+
+  // In a tiny window, the panels leave no room at all.
+  (room, middle) = ((far - near).max(vec2(20, 20)), (near + far) / 2)
+  off_center = (low + high) / 2 - @to_town(F64(middle.x), F64(middle.y))
+  slack = (room * @pixel() - (high - low)) / 2 - off_center.abs()
+  if slack.x >= 0 and slack.y >= 0 {
+    @goal = none
+    return
+  }
+
+  pixel = max(((high - low) / room).max_abs_component(), @pixel())
+  origin = middle - (low + high) / 2 / pixel
+  @goal = Placement { x: F64(origin.x), y: F64(origin.y), scale: F64(1 / pixel) }
 }
 
 pub fn Camera.step(edit self, seconds: F64) {
