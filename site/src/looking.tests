@@ -113,6 +113,35 @@ pub fn Visit.drag(self, from: Vec2, to: Vec2) {
   @tab.pointer_up()
 }
 
+pub fn Visit.tab_to_town(self) {
+  for _ in 0..20 {
+    @tab.press("shift+tab")
+    if @tab.is_focused(css("canvas")) { return }
+  }
+
+  panic("Tab doesn't reach the town")
+}
+
+// Holds and then taps the arrows, until the keyboard's needle is within two pixels of a place.
+pub fn Visit.steer_to(self, at: Vec2) {
+  ((x, y), needle) = (@camera.to_window(at), @tab.bounding_box(css(".needle")))
+  @tab.key_down("shift")
+  for (pixels, back, forward) in [
+    (x - needle.x - needle.width / 2.0, "left", "right"),
+    (y - needle.y - needle.height / 2.0, "up", "down"),
+  ] {
+    key = if pixels < 0.0 { back } else { forward }
+    taps = (pixels.abs() / 3.0).round().to_int_clamped()
+    if taps == 0 { continue }
+    @tab.key_down(key)
+    for _ in 0..(taps - 1) / 4 { @tab.key_repeat(key) }
+    @tab.key_up(key)
+    for _ in 0..(taps - 1) % 4 { @tab.press(key) }
+  }
+
+  @tab.key_up("shift")
+}
+
 pub fn Visit.color(self, at: Vec2) -> TestColor {
   (x, y) = @camera.to_window(at)
   @tab.color_at(css("canvas"), x, y)

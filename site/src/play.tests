@@ -370,3 +370,17 @@ test "a second finger turns a drag into a pinch, which ties nothing" {
     expect visit.tab.has_text(role(:status), "1 new tie") == (finger_count == 1)
   }
 }
+
+test "two houses can be tied with only a keyboard" {
+  set_time_limit(12m)
+  var visit = Visit()
+  (a, b) = strangers(visit)
+  visit.tab.focus("Tie")
+  visit.tab_to_town()
+  visit.steer_to(visit.twin.layout.houses[a].middle())
+  visit.tab.press("space")
+  visit.steer_to(visit.twin.layout.houses[b].middle())
+  visit.tab.press("space")
+  clothed = visit.twin.tie(a, b) else 0
+  expect visit.tab.texts(role(:status)) == ["1 new tie, and {clothed} more children get coats."]
+}
