@@ -384,3 +384,48 @@ test "two houses can be tied with only a keyboard" {
   clothed = visit.twin.tie(a, b) else 0
   expect visit.tab.texts(role(:status)) == ["1 new tie, and {clothed} more children get coats."]
 }
+
+// Strokes across the town with each tool, then touches a coat, and returns what the panels said.
+fn try_everything(by_keyboard: Bool) -> List<Text> {
+  var visit = Visit(), said = List<Text>()
+  (a, b) = strangers(visit)
+  (from, to) = (visit.twin.layout.houses[a].middle(), visit.twin.layout.houses[b].middle())
+
+  // The arrows do Move's job.
+  for tool in Tool.all.filter(one => one != :move) {
+    visit.tab.press_in(tool.title, "enter")
+    if by_keyboard {
+      visit.tab_to_town()
+      for end in [from, to] {
+        visit.steer_to(end)
+        visit.tab.press("space")
+      }
+    } else {
+      visit.drag(from, to)
+    }
+
+    expect visit.tab.count(css(".news")) == 1
+    said.append(visit.tab.texts(css(".news, .tally dd")))
+  }
+
+  worn = visit.twin.town.coats.find_where(
+    coat => coat.place is :worn(child)
+      and visit.can_reach(visit.twin.stage.children[child].trip.to.at)
+  ) else panic("nobody in view has a coat")
+  if by_keyboard {
+    visit.steer_to(visit.twin.stage.coats[worn].to.at)
+    visit.tab.press("enter")
+  } else {
+    visit.point_at(visit.twin.stage.coats[worn].to.at)
+    visit.tab.pointer_down()
+    visit.tab.pointer_up()
+  }
+
+  expect visit.tab.count(css(".story")) == 1
+  said + visit.tab.texts(css(".story"))
+}
+
+test "the keyboard does just what the pointer does, with every tool and to a coat" {
+  set_time_limit(12m)
+  expect try_everything(false) == try_everything(true)
+}
