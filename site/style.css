@@ -17,6 +17,19 @@ html, body { margin: 0; height: 100%; overflow: hidden; color: var(--ink); backg
 canvas { position: fixed; inset: 0; width: 100%; height: 100%; touch-action: none; cursor: crosshair; }
 canvas.tool-move { cursor: grab; }
 
+/* The keyboard's pointer, as the eye of a needle. */
+.needle {
+  position: fixed;
+  translate: -50% -50%;
+  width: 24px;
+  height: 24px;
+  border: 3px solid var(--linen);
+  border-radius: 50%;
+  box-shadow: 0 0 0 2px var(--ink), inset 0 0 0 2px var(--ink);
+  pointer-events: none;
+}
+.needle.down { width: 18px; height: 18px; border-color: var(--gold); }
+
 /* Each panel is a cloth label, sewn on. */
 .label {
   color: var(--ink);

@@ -69,12 +69,14 @@ view Page() {
       on.pointercancel={play.cancel(event)}
       on.contextmenu={event.prevent_default()}
       on.wheel.prevent={play.move_camera(gestures.wheel(event, always_zooms: true))}
-      on.keydown={
-        if gestures.key(event, play.camera.width, play.camera.height) is some(motion) {
-          play.move_camera(motion)
-        }
-      }
+      on.keydown={play.press_key(event)}
+      on.keyup={if event.key == "Tab" { play.show_needle() }}
+      on.blur={play.put_needle_away()}
     ></canvas>
+    if play.has_needle {
+      (x, y) = play.needle
+      <i class="needle" class.down={play.drag is not none} style.left="{x}px" style.top="{y}px"></i>
+    }
     if @has_gpu == false {
       <p class="label no-gpu">"This page needs WebGPU."</p>
     } else {

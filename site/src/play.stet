@@ -23,6 +23,10 @@ pub var is_hurried = false
 // What the latest drag did, for a few seconds after it ends.
 pub var outcome: Outcome? = none
 
+// The needle stands in for the pointer, for someone who's using the keyboard.
+pub var has_needle = false
+var needle_from_middle = (0.0, 0.0)
+
 var pointers = gestures.Pointers.new()
 
 // Moves everything on by one frame, in a window of this size.
@@ -64,11 +68,17 @@ pub fn light_up(coat: Size?) {
   @camera.bring_into_view(low, high)
 }
 
+fn touch(x: F64, y: F64) {
+  @drag = none
+  light_up(journey.coat_near(@world, @camera.to_town(x, y), 10 * @camera.pixel()))
+}
+
 // ## The pointer
 
 // A second finger or another button always moves the camera, whatever the tool.
 pub fn press(event: PointerEvent) {
   @pointers.press(event)
+  @has_needle = false
   is_plain = event.button == 0 and @pointers.count() == 1
   @drag = if is_plain { Drag.start(@tool, (event.x, event.y), @camera, @world) } else { none }
 }
@@ -83,11 +93,10 @@ pub fn move(event: PointerEvent) {
 }
 
 pub fn lift(event: PointerEvent) {
-  if @pointers.lift(event) {
-    @drag = none
-    light_up(journey.coat_near(@world, @camera.to_town(event.x, event.y), 10 * @camera.pixel()))
-  }
+  if @pointers.lift(event) { touch(event.x, event.y) } else { let_go() }
+}
 
+fn let_go() {
   var ended = @drag.take() else return
   ended.finish(@camera, edit @world)
   if ended.outcome != Outcome {} { report(ended.outcome) }
@@ -104,4 +113,54 @@ action report(latest: Outcome) {
   @outcome = latest
   await sleep(5s)
   @outcome = none
+}
+
+// ## The keyboard
+
+// Where the needle is in the window.
+pub live needle = (
+  (@camera.width / 2.0 + @needle_from_middle.0).clamp(0.0, @camera.width),
+  (@camera.height / 2.0 + @needle_from_middle.1).clamp(0.0, @camera.height),
+)
+
+pub fn show_needle() { @has_needle = true }
+
+pub fn put_needle_away() {
+  if @has_needle { (@has_needle, @drag) = (false, none) }
+}
+
+pub fn press_key(event: KeyEvent) {
+  is_plain = not (event.ctrl or event.alt or event.meta) and @pointers.count() == 0
+  if is_plain and use_needle(event) {
+    show_needle()
+    event.prevent_default()
+  } else if gestures.key(event, @camera.width, @camera.height) is some(motion) {
+    move_camera(motion)
+  }
+}
+
+// Returns whether the key is one of the needle's.
+fn use_needle(event: KeyEvent) -> Bool {
+  stride = if event.repeat { 12.0 } else { 3.0 }
+  match event.key {
+    "ArrowLeft" if event.shift => move_needle(-stride, 0.0)
+    "ArrowRight" if event.shift => move_needle(stride, 0.0)
+    "ArrowUp" if event.shift => move_needle(0.0, -stride)
+    "ArrowDown" if event.shift => move_needle(0.0, stride)
+    " " | "Enter" if event.repeat => {}
+    " " | "Enter" if @drag is not none => let_go()
+    " " => @drag = Drag.start(@tool, @needle, @camera, @world)
+    "Enter" => touch(@needle.0, @needle.1)
+    "Escape" if @drag is not none => @drag = none
+    else => return false
+  }
+
+  true
+}
+
+fn move_needle(across: F64, down: F64) {
+  (x, y) = @needle
+  @needle_from_middle = (x + across - @camera.width / 2.0, y + down - @camera.height / 2.0)
+  to = @needle
+  if edit @drag is some(drag) { drag.move_to(to, @camera, edit @world) }
 }

@@ -401,7 +401,11 @@ fn try_everything(by_keyboard: Bool) -> List<Text> {
         visit.tab.press("space")
       }
     } else {
-      visit.drag(from, to)
+      // The needle goes across and then down, so the pointer does too.
+      visit.point_at(from)
+      visit.tab.pointer_down()
+      for at in [vec2(to.x, from.y), to] { visit.point_at(at) }
+      visit.tab.pointer_up()
     }
 
     expect visit.tab.count(css(".news")) == 1
@@ -428,4 +432,26 @@ fn try_everything(by_keyboard: Bool) -> List<Text> {
 test "the keyboard does just what the pointer does, with every tool and to a coat" {
   set_time_limit(12m)
   expect try_everything(false) == try_everything(true)
+}
+
+test "the needle stays in the window, and drops its yarn at Escape or when Tab leaves the town" {
+  set_time_limit(12m)
+  visit = Visit()
+  expect visit.tab.count(css(".needle")) == 0
+  visit.tab.focus("Tie")
+  visit.tab_to_town()
+  visit.steer_to(visit.twin.layout.houses[strangers(visit).0].middle())
+  for key in ["escape", "tab"] {
+    visit.tab.press("space")
+    expect visit.tab.has_text(role(:status), "Each heart")
+    visit.tab.press(key)
+    expect not visit.tab.has_text(role(:status), "Each heart")
+  }
+
+  expect visit.tab.count(css(".needle")) == 0
+  visit.tab_to_town()
+  visit.steer_to(visit.camera.to_town(550.0, -60.0))
+  visit.tab.press("shift+down")
+  ring = visit.tab.bounding_box(css(".needle"))
+  expect ring.y + ring.height / 2.0 == 3.0
 }

@@ -42,6 +42,8 @@ pub view Toolbar() {
         "Each heart is a child that the tie would clothe."
       } else if play.outcome is some(outcome) {
         {describe(outcome)}
+      } else if play.has_needle {
+        "Shift and the arrows move the needle. Space starts or ends a drag, and Enter touches a coat."
       } else {
         {play.tool.hint}
       }
