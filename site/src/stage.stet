@@ -97,7 +97,8 @@ fn child_spots(town: Town, layout: Layout) -> List<Spot> {
 
 // A coat that's on its way has the spot where it will land.
 fn coat_spots(town: Town, layout: Layout, standing: [Spot]) -> List<Spot> {
-  // An attic's coats hang from the largest to the smallest, so that none wholly hides the one before.
+  // An attic's coats hang from the largest to the smallest, so that none wholly hides the one
+  // before.
   attics = town.attics().map(attic => attic.sorted_by(id => -town.coats[id].size))
   List.filled_by(town.coats.size, id => match town.coats[id].place {
     :worn(child) | :on_the_way(_, child) => standing[child]

@@ -4,6 +4,7 @@ import ./calendar { Chore }
 import ./founding
 import ./map { Layout }
 import ./post { Post }
+import ./rules/matching { offers_no_coat_twice }
 import ./rules/routes
 import ./rules/sewing
 import ./rules/swap
@@ -40,6 +41,15 @@ pub type World {
   claim every method { @town.remembers(old @town) }
   claim every method { routes.keep_to(@ties, old @town, @town) }
   claim every method except [tie, snip] { @ties == old @ties }
+  // A child who's offered a coat is sent one, unless the tie that the offer needs is snipped.
+  claim offers_no_coat_twice(@offers)
+  claim every method except [step, do_chore] { @keeps_promises_of(old self) }
+
+pub spec fn World.keeps_promises_of(self, earlier: World) -> Bool {
+  every child in 0..earlier.town.children.size {
+    if swap.is_promised(child, earlier.offers, earlier.town, @ties) { @is_provided_for(child) }
+  }
+}
 
 pub fn World.new(seed: Int) -> World {
   claim routes.all_follow(result.ties, result.town)
@@ -94,6 +104,7 @@ fn World.pass_time(edit self, until: F64) {
 fn World.do_chore(edit self, chore: Chore) {
   claim if chore == :offer { swap.is_best(@offers, @town, @ties) }
   claim if chore == :send { swap.sends_the_most(@ties, old @town, @town) }
+  claim if chore == :send { @keeps_promises_of(old self) and @offers.is_empty() }
 
   match chore {
     :mend => {

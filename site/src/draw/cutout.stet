@@ -27,5 +27,7 @@ pub fn front_at<T: Cutout + Plain>(cutouts: [T], place: Vec2, weather: Weather) 
 }
 
 fn is_inside(quad: Quad, place: Vec2) -> Bool {
-  [quad.across, quad.down].all(half => (place - quad.center).dot(half).abs() < half.length_squared())
+  [quad.across, quad.down].all(
+    half => (place - quad.center).dot(half).abs() < half.length_squared()
+  )
 }

@@ -35,12 +35,23 @@ pub spec fn sends_the_most(ties: Ties, before: Town, after: Town) -> Bool {
   }
 }
 
+// The child was offered a coat that they could still be sent.
+pub spec fn is_promised(child: Size, offers: [Size?], town: Town, ties: Ties) -> Bool {
+  offers_no_coat_twice(offers)
+    and offers.get(child) is some(some(id))
+    and may_have(town, ties, child, id)
+}
+
 // Offers coats to as many children as the ties allow, starting from the `earlier` offers.
 pub fn make_offers(town: Town, ties: Ties, earlier: [Size?]) -> Matching {
   require ties.kin.size == town.house_count
   claim is_allowed(result.plan, town, ties)
   claim every other: List<Size?> {
     if is_allowed(other, town, ties) { clothed_by(other) <= clothed_by(result.plan) }
+  }
+
+  claim every child, offer in result.plan {
+    if is_promised(child, earlier, town, ties) { offer is not none }
   }
 
   attics = town.attics()
@@ -116,6 +127,11 @@ pub fn send_coats(edit town: Town, ties: Ties, earlier: [Size?]) -> List<Size?> 
 
   // Nobody has a coat taken from them.
   claim every child, held in (old town).coat_of { held is none or town.coat_of[child] == held }
+
+  // Nobody who was promised a coat goes without.
+  claim every child, held in town.coat_of {
+    if is_promised(child, earlier, old town, ties) { held is not none }
+  }
 
   // The coats in the plan set off along the ties, and all the others stay as they are.
   claim every id, coat in (old town).coats { is_sent_by(result, id, coat, town.coats[id]) }
