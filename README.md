@@ -2,18 +2,29 @@
 
 A town sewn from cloth, where more than two thousand children keep outgrowing their coats. Each summer the outgrown coats go up to the attics. Each autumn they're offered to other children by letter, and then travel along the red yarn between cousins' roofs. A gold letter is an offer that was reshuffled to clothe one more. In winter the children with no coat shiver, and a house lights up if everyone in it is warm. In spring the coats are patched, and the worn-out ones join the quilt that grows around the town.
 
-The town has enough coats for everyone, but too few ties.
+The town has more coats than children, but too few ties.
 
-- **Tie** two houses by dragging from one to the other. Hearts show how many children each tie would clothe.
+- **Tie** two houses by dragging from one to the other. Each heart over a roof is a child that the tie would clothe, and a reshuffle may clothe more.
 - **Weave** through every house that you sweep past, or **snip** the yarn.
 - **Touch any coat,** on a child, in an attic, on the yarn or in the quilt, to light up its whole journey. A button finds the one that has gone farthest.
 - Scroll or pinch to zoom, and drag the ground or use the arrow keys to look around. A year takes 44 seconds, and can be paused or hurried.
+- **With a keyboard,** Tab to the town, and a needle stands in for the pointer. Shift and the arrows move it, Space starts or ends a drag, Escape drops the yarn, and Enter touches a coat. + and - zoom.
 
 It's written in Stet, and needs a browser that has WebGPU. Nothing is saved, so each visit opens on the same town, in its 21st year.
 
     stet run      # serves the page
     stet prove    # proves the claims
     stet test     # runs the tests, which takes a few minutes with a GPU that's drawn in software
+
+## Questions for the owner
+
+1. **Should a late tie be able to call coats back?** Offers become final 7 seconds into autumn's 18, and the page opens just after that. A later tie only shares out what's left, so that autumn can clothe fewer than its ties would have. Tying the first 201 houses in a row clothes 178 more just before then, and 146 just after. Coats could instead be turned around until they land.
+2. **Should a snip stop a coat that's been sent?** It arrives anyway, even if it was still on its hook, where it can wait for 3.5 seconds. So a coat can be seen setting off where there's no yarn. It could stay in its attic instead.
+3. **Should the swap close before winter ends?** A coat that's sent in the last 8 seconds may land in spring. The page says that the child gets a coat, and its card lists them, but the chart counts them as cold that winter.
+4. **Should the hearts count reshuffles?** While the letters are out, they can promise too little. With 400 more ties they did for one tie in six, mostly by showing none. Exact hearts would take a search for each house.
+5. **Should ties outlast a reload?** They're all lost, with no warning, and a snip has no undo. They could be kept in the browser.
+6. **Should attics have a limit?** With eight more ties for each house, one attic had 117 coats after an hour. Past about 140, some show less than a pixel and can't be touched. Idle coats also count toward the supply, so about one year in three had too few coats of some size.
+7. **Will it be left running for hours?** Every coat is kept, so it slows down. In a native build, a tie took 6 ms at first, 7 ms after an hour and 49 ms after eight. The town could start afresh every so often.
 
 ## Its rules
 
@@ -32,8 +43,9 @@ These hold of any town and any ties. They're in site/src/rules.
 
 These hold of the World that the page runs, however time passes and whatever is tied or snipped.
 
-- **A coat only changes house along a tie** that stands when it sets off, and its journey has no gaps. That includes the years before the page opens (world.stet, founding.stet).
-- **The offers, and then the coats that set off, are the most that the ties allow** as they stand. That's so again after each new tie or snip while the swap is on (world.stet).
+- **A coat only changes house along a tie** that stands when it's sent, which can be a few seconds before it's seen to leave. Its journey has no gaps. That includes the years before the page opens (world.stet, founding.stet).
+- **The offers, and then the coats that set off, are the most that the ties allow** as they stand. The offers are so again after each new tie or snip. Once the coats have been sent, a tie only clothes the most that it can with those that are left (world.stet).
+- **A child who's offered a coat is sent one,** unless the tie that their offer needs is snipped (world.stet).
 - **The houses of a journey** are the one where the coat was sewn, then each wearer's in order, and then any that it's on its way to (journey.stet).
 - **The numbers behind the picture:** the tally's four counts (rules/town.stet), the chart's percentages (chart.stet), and a patch for every four scuffs (draw/coats.stet).
 
@@ -41,19 +53,22 @@ These hold of the World that the page runs, however time passes and whatever is 
 
 - They're about calls that return. That they do return, without a panic, is only tested. A few conditions are checked at run time, such as that a tie's houses exist.
 - They take the calendar's word for when each chore is due and when the swap is on. World is proved to do just the chores that the calendar lists, in order, but the calendar is only tested.
-- That World starts each matching from the offers it has already made is only tested, and so is the size of the town's supply of coats.
+- It's only tested that a child is sent the very coat that their letter promised, and that World never reshuffles for nothing. So are the size of the town's supply of coats, and the number that a tie reports.
 - They end at the lists and numbers above. None says what's drawn, or what a panel shows.
 
 ### Only tested
 
 Those marked † are tested through years in which ties come and go at random.
 
+- In any year, each chore is due once and in order, and the swap is on from the offers until spring.
 - Each autumn has its swap, which clothes as many as a plain model does, and a tie reports how many more it clothed.†
 - Every coat that's sent lands before the children grow.† It's proved that none is forgotten on its way, but not when it lands.
 - Each year the children grow, the winter is recorded, and one coat is sewn for each that goes to the quilt, at the home of a child who needs it.
 - Each offer has a letter, gold ones only go out to clothe more, and the coats that set off are the ones that the letters promised.†
 - A coat that's new to a house is offered before one that has been there, and the hearts never promise too much.
-- The path and the length of a journey.†
+- The path and the length of a journey,† and that the camera brings it clear of the panels in windows of many sizes.
+- A touch finds the coat that's drawn there.†
+- The scissors cut just the yarn that they touch, moving the camera is never taken for a stroke, and the keyboard does what the pointer does.
 - What the GPU is given to draw: all of the yarn, children, lamps and letters,† and each coat once, with its patches.
 - The panels agree with the town. Tests read back the tally's counts, chart and news, and a coat's card.
 - The picture agrees with it too. Tests read pixels for the river, houses, trees, children, coats, patches, letters, yarn, hearts, snow, quilt and a lit journey. They haven't been run on a real GPU.
