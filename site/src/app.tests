@@ -74,12 +74,16 @@ test "coats show in their own colors, on children, in attics and on the way" {
   expect_coats(visit, (place, id) => place is :worn(_) and visit.twin.stage.coats[id].arrives < 22)
   expect_coats(
     visit,
-    (place, _) => place is :attic(house) and visit.twin.town.attics()[house].size < 4,
-  )
-  expect_coats(
-    visit,
     (_, id) => visit.twin.stage.coats[id].strand is not none
       and visit.twin.stage.coats[id].aloft(25.75) == 1,
+  )
+
+  // Few attics are still until the coats that were sent have left them.
+  visit.wait_until(30.5)
+  visit.look()
+  expect_coats(
+    visit,
+    (place, _) => place is :attic(house) and visit.twin.town.attics()[house].size < 4,
   )
 }
 
