@@ -1,5 +1,7 @@
 import ./meddling
+import ./names
 import ./quilt
+import ./story { Story, Wearer }
 
 pub fn skip_to(edit world: World, time_of_year: F64) {
   ahead = time_of_year - calendar.time_of_year(world.clock)
@@ -69,6 +71,31 @@ test "a tie that's drawn in winter sends coats at once, and they arrive though i
   world.snip(home, house)
   world.step(9.0)
   expect world.town.is_warm(child) and world.town.census().worn == worn + clothed
+}
+
+test "coats that are sent a second before spring warm their children that winter" {
+  var world = World(1)
+  world.step(18.5)
+  expect world.tie(100, 6) == 3
+  sent = world.parcels.sorted_by(id => -world.town.coats[id].scuffs)
+  wearers = sent.map(id => world.town.children[world.town.coats[id].owner() else never])
+  expect sent.map(id => world.town.coats[id].scuffs) == [22, 12, 11]
+
+  world.step(1.25)
+  expect world.town.winters[20..] == [1446] and world.town.census().on_the_way == 0
+  expect sent.map(id => world.town.coats[id].scuffs) == [24, 15, 14]
+  for at, child in wearers {
+    expect Story(world, sent[at]).wearers.last()
+      == Wearer { name: names.full(child.name, child.home), year: 21 }
+  }
+}
+
+test "a town that's left alone always has the same winters" {
+  var world = World(1)
+  world.step(19.25)
+  expect world.town.census() == town.Census { worn: 1443, in_attics: 1490, in_quilt: 1035 }
+  world.step(0.5 + 4.0 * calendar.year_seconds)
+  expect world.town.winters[20..] == [1443, 1447, 1459, 1446, 1417]
 }
 
 test "a coat that's sent across town as winter ends lands before the children grow" {
