@@ -4,6 +4,7 @@ import ./calendar { Chore }
 import ./founding
 import ./map { Layout }
 import ./post { Post }
+import ./rules/coat { Stop }
 import ./rules/matching { offers_no_coat_twice }
 import ./rules/routes
 import ./rules/sewing
@@ -102,6 +103,10 @@ fn World.pass_time(edit self, until: F64) {
 }
 
 fn World.do_chore(edit self, chore: Chore) {
+  claim if chore == :mend {
+    @town.is_at_rest() and @has_counted_every_coat_sent(old @town)
+  }
+
   claim if chore == :offer { swap.is_best(@offers, @town, @ties) }
   claim if chore == :send { swap.sends_the_most(@ties, old @town, @town) }
   claim if chore == :send { @keeps_promises_of(old self) and @offers.is_empty() }
@@ -123,6 +128,20 @@ fn World.do_chore(edit self, chore: Chore) {
   }
 
   @restage(chore.spread)
+}
+
+// The winter counts every coat that had a child. One that was still on its way has that year on its
+// journey, and the winter's scuffs.
+spec fn World.has_counted_every_coat_sent(self, before: Town) -> Bool {
+  @town.winters == before.winters + [before.coats.count(coat => coat.owner() is not none)]
+    and every id, coat in before.coats {
+      if coat.place is :on_the_way(_, to) {
+        child = before.children[to]
+        @town.coats[id].scuffs == coat.scuffs + child.roughness
+          and @town.coats[id].journey.last()
+            == Stop { year: before.year, house: child.home, wearer: child.name }
+      }
+    }
 }
 
 // Ties two houses, and returns how many more children that clothes this year. It returns none if

@@ -157,6 +157,40 @@ test "whenever ties come and go, no coat is wasted in winter or still on its way
   }
 }
 
+test "whoever a tie is said to clothe is seen to get the coat by spring, and is counted warm" {
+  var world = World(1), rng = random.new(each(1, 2, 3)), last_second = 0
+  for year in 1..=3 {
+    skip_to(edit world, if year == 1 { 25.0 } else { 16.0 })
+    spring = F64(year) * calendar.year_seconds
+    var promised = world.provided_for()
+
+    // The ties come ever closer to spring, until an F32 can't tell them from it.
+    while spring - world.clock > 1e-7 {
+      clothed = meddling.tie_or_snip(edit world, edit rng)
+      promised += clothed else 0
+      if spring - world.clock < 1.0 { last_second += clothed else 0 }
+
+      // A snip may withdraw offers.
+      if clothed is none and calendar.swap_at(world.clock) == :offering {
+        promised = world.provided_for()
+      }
+
+      world.step((spring - world.clock) * rng.float() * 0.4)
+    }
+
+    for id in world.town.coat_of.filter_map(held => held) {
+      trip = world.stage.coats[id]
+      expect trip.arrives <= F32(spring) and trip.aloft(F32(spring)) == 0
+      expect (trip.spot(F32(spring)).at - trip.to.at).length() < 0.001
+    }
+
+    world.step(spring - world.clock)
+    expect world.town.winters[19 + year..] == [promised] and world.town.census().on_the_way == 0
+  }
+
+  expect last_second > 30
+}
+
 // A plain model of the swap, which shares no code with it. `reach` has the spare coats that each
 // child could have.
 fn finds_a_coat(
