@@ -46,6 +46,7 @@ These hold of the World that the page runs, however time passes and whatever is 
 - **A coat only changes house along a tie** that stands when it's sent, which can be a few seconds before it's seen to leave. Its journey has no gaps. That includes the years before the page opens (world.stet, founding.stet).
 - **The offers, and then the coats that set off, are the most that the ties allow** as they stand. The offers are so again after each new tie or snip. Once the coats have been sent, a tie only clothes the most that it can with those that are left (world.stet).
 - **A child who's offered a coat is sent one,** unless the tie that their offer needs is snipped (world.stet).
+- **Each winter counts every coat that was sent,** and ends with none on its way. Even the latest has that year on its journey, and that winter's scuffs (world.stet).
 - **The houses of a journey** are the one where the coat was sewn, then each wearer's in order, and then any that it's on its way to (journey.stet).
 - **The numbers behind the picture:** the tally's four counts (rules/town.stet), the chart's percentages (chart.stet), and a patch for every four scuffs (draw/coats.stet).
 
@@ -62,7 +63,7 @@ Those marked † are tested through years in which ties come and go at random.
 
 - In any year, each chore is due once and in order, and the swap is on from the offers until spring.
 - Each autumn has its swap, which clothes as many as a plain model does, and a tie reports how many more it clothed.†
-- Every coat that's sent lands before the children grow.† It's proved that none is forgotten on its way, but not when it lands.
+- Every coat that's sent is seen to land by spring, and the winter counts all the children that ties were said to clothe.† A coat only hurries if it has to.
 - Each year the children grow, the winter is recorded, and one coat is sewn for each that goes to the quilt, at the home of a child who needs it.
 - Each offer has a letter, gold ones only go out to clothe more, and the coats that set off are the ones that the letters promised.†
 - A coat that's new to a house is offered before one that has been there, and the hearts never promise too much.
@@ -76,6 +77,7 @@ Those marked † are tested through years in which ties come and go at random.
 ## Where the brief is silent
 
 - A tie that's drawn while the letters are out can still reshuffle them. One that's drawn after the coats have set off, and before spring, starts another matching among the children and coats that are left.
+- A coat that's sent late in winter hurries, so that it lands before that winter is counted.
 - A snip withdraws the offers that needed its tie. Offering those coats to other children isn't a reshuffle, so their new letters aren't gold.
 - A coat that's already on its way arrives even if its tie is snipped.
 - A child who outgrows the largest of the six sizes leaves, and the household has a toddler in their place.

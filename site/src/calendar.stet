@@ -12,6 +12,10 @@ pub table Season | title: Str | starts: F64 | ends: F64 {
 // `clock` counts seconds over all the years.
 pub fn time_of_year(clock: F64) -> F64 { clock - (clock / year_seconds).floor() * year_seconds }
 
+pub fn next_spring(clock: F64) -> F64 { ((clock / year_seconds).floor() + 1.0) * year_seconds }
+
+expect next_spring(43.9) == 44.0 and next_spring(44.0) == 88.0
+
 pub fn season(clock: F64) -> Season {
   Season.all.first_where(one => time_of_year(clock) < one.ends) else :winter
 }

@@ -115,6 +115,12 @@ fn watch(world: World, edit notes: List<Sightings>) {
 
     edit seen = notes[id]
     if seen.place == coat.place { continue }
+
+    // A late coat can land and be worn out between two looks.
+    if (seen.place, coat.place) is (:on_the_way(_, to), :quilt(_)) {
+      seen.wearers.push(world.town.children[to].name)
+    }
+
     seen.place = coat.place
     if coat.place is :worn(child) { seen.wearers.push(world.town.children[child].name) }
     house = match coat.place {

@@ -1,6 +1,7 @@
 // Gives each child and coat a spot in the picture. The town changes in an instant, and the stage
 // follows it by starting a trip for whatever is now in the wrong spot.
 import shading { random, vec2 }
+import ./calendar
 import ./map { Layout }
 import ./quilt
 import ./rules/child { Child }
@@ -31,8 +32,10 @@ pub fn Stage.new(town: Town, layout: Layout) -> Stage {
   }
 }
 
-// Long trips set off at different times, over the next `spread` seconds.
-pub fn Stage.follow(edit self, town: Town, layout: Layout, now: F32, spread: F32) {
+// Long trips set off at different times, over the next `spread` seconds. Each coat that's sent
+// lands by spring.
+pub fn Stage.follow(edit self, town: Town, layout: Layout, clock: F64, spread: F32) {
+  (now, spring) = (F32(clock), F32(calendar.next_spring(clock)))
   standing = child_spots(town, layout)
   @leavers.retain(leaver => leaver.trip.arrives > now)
   for id, child in town.children { @move_child(id, child, standing[id], layout, now) }
@@ -45,6 +48,7 @@ pub fn Stage.follow(edit self, town: Town, layout: Layout, now: F32, spread: F32
     leaves = now + spread
     short = Trip { from: @coats[id].spot(now), to, leaves, arrives: leaves + growing_seconds }
     @coats[id] = coat_trip(short, town.coats[id], town, layout, now + random(id) * spread)
+    if town.coats[id].place is :on_the_way(_, _) { @coats[id] = @coats[id].arriving_by(spring, now) }
   }
 }
 

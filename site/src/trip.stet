@@ -21,29 +21,44 @@ pub fn Strand.point(self, along: F32) -> Vec2 {
   @from.mix(@to, along) + @sag() * (4 * along * (1 - along))
 }
 
-// A trip goes by way of `strand` if it has one, and otherwise in a hop.
+// A trip goes by way of `strand` if it has one, and otherwise in a hop. Each part of it goes
+// `haste` times as fast as usual.
 pub data Trip {
   from: Spot,
   to: Spot,
   leaves: F32 = -99,
   arrives: F32 = -98,
   strand: Strand? = none,
+  haste: F32 = 1,
 }
 
 pub fn Trip.resting(spot: Spot) -> Trip { Trip { from: spot, to: spot } }
+
+// The same trip, with all that's left of it sped up if it would otherwise miss the deadline. It
+// then leaves a fifth of the time to spare, so that it's seen to have arrived.
+pub fn Trip.arriving_by(self, deadline: F32, now: F32) -> Trip {
+  if @arrives <= deadline { return self }
+  arrives = deadline - (deadline - now) / 5
+
+  // At the very last moment it's taken to be under way already, since a trip has to take some time.
+  start = min(now, arrives - 0.1)
+  haste = (@arrives - start) / (arrives - start)
+  Trip { ..self, leaves: start + (@leaves - start) / haste, arrives, haste }
+}
 
 // A coat hangs this far below the yarn, and is drawn larger there so that it's easy to follow.
 const hanging = Spot { at: vec2(0, 1.35), scale: 1.85 }
 
 // It rises from 0 to 1 as the thing sets off, and falls again as it lands.
 pub fn Trip.aloft(self, time: F32) -> F32 {
-  smoothstep(@leaves, @leaves + 0.6, time) * smoothstep(@arrives, @arrives - 0.8, time)
+  smoothstep(0, 0.6, (time - @leaves) * @haste) * smoothstep(0, 0.8, (@arrives - time) * @haste)
 }
 
 pub fn Trip.spot(self, time: F32) -> Spot {
   progress = smoothstep(@leaves, @arrives, time)
   if @strand is some(strand) {
-    on_yarn = strand.point(smoothstep(@leaves + 0.3, @arrives - 0.5, time)) + hanging.at
+    (so_far, whole) = ((time - @leaves) * @haste, (@arrives - @leaves) * @haste)
+    on_yarn = strand.point(smoothstep(0.3, whole - 0.5, so_far)) + hanging.at
     end = if progress < 0.5 { @from } else { @to }
     aloft = @aloft(time)
     return Spot { at: end.at.mix(on_yarn, aloft), scale: mix(end.scale, hanging.scale, aloft) }
@@ -68,6 +83,26 @@ test "a trip along a strand starts and ends at its spots, and hangs from the yar
 
   expect trip.spot(9) == from and trip.spot(14) == to
   expect (trip.spot(11.9).at - vec2(10, 2.2 + 1.35)).length() < 0.01
+}
+
+test "a trip only hurries if it's late, and then takes the same path" {
+  trip = Trip {
+    from: Spot { at: vec2(1, 3), scale: 0.5 },
+    to: Spot { at: vec2(22, 9), scale: 1 },
+    leaves: 11,
+    arrives: 14,
+    strand: each(none, Strand { from: vec2(0, 0), to: vec2(20, 0) }),
+  }
+
+  expect trip.arriving_by(14, 10) == trip and trip.arriving_by(44, 10) == trip
+  seconds_left: F32 = each(3.9, 1, 0.2)
+  hurried = trip.arriving_by(10 + seconds_left, 10)
+  for step in 0..=120 {
+    share = F32(step) / 100
+    expect (
+      hurried.spot(10 + seconds_left * 0.8 * share).at - trip.spot(10 + 4 * share).at
+    ).length() < 0.01
+  }
 }
 
 test "a strand hangs the same way from either end" {

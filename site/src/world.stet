@@ -111,14 +111,15 @@ fn World.do_chore(edit self, chore: Chore) {
   claim if chore == :send { swap.sends_the_most(@ties, old @town, @town) }
   claim if chore == :send { @keeps_promises_of(old self) and @offers.is_empty() }
 
+  // The stage lands every coat by spring. The chores that need that make sure of it, so that the
+  // town's rules don't rest on the picture's timing.
   match chore {
     :mend => {
+      @town.deliver_all()
       @town.end_winter()
       @post = Post()
     }
     :grow => {
-      // A coat that's sent as winter ends lands only a second before this. If trips were ever made
-      // longer, it could be outgrown on its way, and its journey would be broken.
       @town.deliver_all()
       @town.grow(edit @rng)
     }
@@ -235,6 +236,6 @@ fn World.send_coats(edit self) {
 fn World.restage(edit self, spread: F32) {
   claim identical(@town, old @town) and identical(@ties, old @ties)
 
-  @stage.follow(@town, @layout, F32(@clock), spread)
+  @stage.follow(@town, @layout, @clock, spread)
   @revision += 1
 }

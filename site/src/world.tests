@@ -98,13 +98,36 @@ test "a town that's left alone always has the same winters" {
   expect world.town.winters[20..] == [1443, 1447, 1459, 1446, 1417]
 }
 
-test "a coat that's sent across town as winter ends lands before the children grow" {
+test "a coat that's sent across town as winter ends lands by spring" {
   var world = World(1)
   skip_to(edit world, 43.99)
   for house in 0..120 { _ = world.tie(house, world.town.house_count - 1 - house) }
   expect world.town.census().on_the_way > 40
-  skip_to(edit world, Chore.grow.at - 0.01)
+  skip_to(edit world, 0.0)
   expect world.town.census().on_the_way == 0
+}
+
+test "a coat that lands in time keeps its pace, however near spring is" {
+  var early = World(1), late = World(1), kept = 0, hurried = 0
+  skip_to(edit early, 33.0)
+  skip_to(edit late, 40.0)
+  for house in 0..60 {
+    expect early.tie(house, house + 1) == late.tie(house, house + 1)
+  }
+
+  for id in late.parcels {
+    (usual, trip) = (early.stage.coats[id], late.stage.coats[id])
+    if usual.arrives + 7 > 44 {
+      expect 43 < trip.arrives < 44
+      hurried += 1
+    } else {
+      expect (trip.leaves - usual.leaves - 7).abs() < 0.001
+      expect (trip.arrives - usual.arrives - 7).abs() < 0.001 and trip.haste == 1
+      kept += 1
+    }
+  }
+
+  expect kept > 5 and hurried > 5
 }
 
 test "a coat that's late is handed over before its child grows" {
@@ -146,14 +169,14 @@ fn expect_no_cold_child_near_a_spare_coat(world: World) {
   }
 }
 
-test "whenever ties come and go, no coat is wasted in winter or still on its way in summer" {
+test "whenever ties come and go, no coat is wasted in winter or still on its way in spring" {
   var world = World(1), rng = random.new(each(1, 2, 3))
   for _ in 0..300 {
     world.step(rng.float() * 1.5)
     _ = meddling.tie_or_snip(edit world, edit rng)
     time = calendar.time_of_year(world.clock)
     if time > Chore.send.at { expect_no_cold_child_near_a_spare_coat(world) }
-    if 8.1 < time < Chore.send.at { expect world.town.census().on_the_way == 0 }
+    if time < Chore.send.at { expect world.town.census().on_the_way == 0 }
   }
 }
 

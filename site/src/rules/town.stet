@@ -148,6 +148,16 @@ pub fn Town.deliver(edit self, id: Size) {
 
 pub fn Town.deliver_all(edit self) {
   claim @is_at_rest() and @coat_of == old @coat_of
+  claim @coats.count(coat => coat.place is :worn(_))
+    == (old @coats).count(coat => coat.owner() is not none)
+  claim every id, coat in old @coats {
+    if coat.place is :on_the_way(_, to) {
+      stop = Stop { year: @year, house: @children[to].home, wearer: @children[to].name }
+      @coats[id].place == :worn(to)
+        and @coats[id].scuffs == coat.scuffs
+        and @coats[id].journey.last() == stop
+    }
+  }
 
   for id in 0..@coats.size { @deliver(id) }
 }
