@@ -4,7 +4,7 @@ A town sewn from cloth, where more than two thousand children keep outgrowing th
 
 The town has more coats than children, but too few ties.
 
-- **Tie** two houses by dragging from one to the other. Each heart over a roof is a child that the tie would clothe, and a reshuffle may clothe more.
+- **Tie** two houses by dragging from one to the other. A roof shows hearts if that tie would clothe somebody, even by a reshuffle. Each heart is a child, and reshuffles may clothe still more.
 - **Weave** through every house that you sweep past, or **snip** the yarn.
 - **Touch any coat,** on a child, in an attic, on the yarn or in the quilt, to light up its whole journey. A button finds the one that has gone farthest.
 - Scroll or pinch to zoom, and drag the ground or use the arrow keys to look around. A year takes 44 seconds, and can be paused or hurried.
@@ -66,7 +66,8 @@ Those marked † are tested through years in which ties come and go at random.
 - Every coat that's sent is seen to land by spring, and the winter counts all the children that ties were said to clothe.† A coat only hurries if it has to.
 - Each year the children grow, the winter is recorded, and one coat is sewn for each that goes to the quilt, at the home of a child who needs it.
 - Each offer has a letter, gold ones only go out to clothe more, and the coats that set off are the ones that the letters promised.†
-- A coat that's new to a house is offered before one that has been there, and the hearts never promise too much.
+- A coat that's new to a house is offered before one that has been there.
+- A roof has a heart exactly when that tie would clothe somebody.† It has no more than the tie would clothe, and no fewer than it would without reshuffling.
 - The path and the length of a journey,† and that the camera brings it clear of the panels in windows of many sizes.
 - A touch finds the coat that's drawn there.†
 - The scissors cut just the yarn that they touch, moving the camera is never taken for a stroke, and the keyboard does what the pointer does.

@@ -1,41 +1,83 @@
 // Hints at which ties are worth drawing.
 import ./calendar
 import ./rules/child { size_count }
+import ./rules/ties { Ties }
 import ./world { World }
 
-// How many coats of each size a household still needs, and how many it has that nobody's been
-// offered.
-data Wardrobe {
-  needed: [Int; size_count] = [0; size_count],
-  spare: [Int; size_count] = [0; size_count],
-}
+// A number of coats for each size, from the smallest up.
+type BySize = [Int; size_count]
 
-// For each house, how many more children a tie from this one would clothe just now. A reshuffle may
-// do better still.
+// An offer, as one of its two houses sees it.
+data Offer { size: Int, other_house: Size }
+
+// For each house, at least how many more children a tie from this one would clothe just now. It's 0
+// only if the tie would clothe nobody.
+//
+// The offers are already the best that the ties allow, so a new tie helps just if it joins a house
+// that could use a coat to one that could spare it. Sizes never compete, so their gains add up.
 pub fn gains(world: World, house: Size) -> List<Int> {
   if calendar.swap_at(world.clock) == :closed { return List.filled(world.town.house_count, 0) }
-  all = wardrobes(world)
-  all.map(other => handed_down(all[house], other) + handed_down(other, all[house]))
+  (needed, spare) = needed_and_spare(world)
+  List.filled_by(
+    world.town.house_count,
+    other => handed_down(spare[house], needed[other]) + handed_down(spare[other], needed[house]),
+  )
 }
 
-fn handed_down(from: Wardrobe, to: Wardrobe) -> Int {
+fn handed_down(spare: BySize, needed: BySize) -> Int {
   var total = 0
-  for size, spare in from.spare { total += min(spare, to.needed[size]) }
+  for at, count in spare { total += min(count, needed[at]) }
   total
 }
 
-fn wardrobes(world: World) -> List<Wardrobe> {
-  var all = List.filled(world.town.house_count, Wardrobe {})
-  for id, one in world.town.children {
-    if not world.is_provided_for(id) { all[one.home].needed[one.size() - 1] += 1 }
+// How many more coats each house could use, and how many it could give away.
+fn needed_and_spare(world: World) -> (List<BySize>, List<BySize>) {
+  town = world.town
+  var needed = List.filled(town.house_count, [0; size_count]), spare = copy needed
+  var offered_to = Map<Size, Size>()
+  for id, one in town.children {
+    if not world.is_provided_for(id) { needed[one.home][one.size() - 1] += 1 }
+    if world.offers.get(id) is some(some(coat)) { offered_to[coat] = one.home }
   }
 
-  offered = Set.of(world.offers.filter_map(offer => offer))
-  for id, coat in world.town.coats {
-    if coat.place is :attic(house) and not offered.has(id) { all[house].spare[coat.size - 1] += 1 }
+  var made = List.filled(town.house_count, List<Offer>()), received = copy made
+  for id, coat in town.coats {
+    :attic(house) = coat.place else continue
+    if offered_to.get(id) is some(home) {
+      made[house].push(Offer { size: coat.size, other_house: home })
+      received[home].push(Offer { size: coat.size, other_house: house })
+    } else {
+      spare[house][coat.size - 1] += 1
+    }
   }
 
-  all
+  // A child who needs a coat could take one that a cousin has offered to someone else, who'd then
+  // need one instead. A spare coat could go to a cousin who has an offer, and free that coat
+  // instead.
+  pass_on(edit needed, made, world.ties)
+  pass_on(edit spare, received, world.ties)
+  (needed, spare)
+}
+
+// Gives a count of one to each house that a chain of reshuffles could pass one to. Each step
+// crosses a tie or stays at home, and then follows one of the `offers` there.
+fn pass_on(edit counts: List<BySize>, offers: [List<Offer>], ties: Ties) {
+  for size in 1..=size_count {
+    var reached = List<Size>()
+    for house, count in counts {
+      if count[size - 1] > 0 { reached.push(house) }
+    }
+
+    while reached.pop() is some(house) {
+      for cousin in ties.kin[house] + [house] {
+        for offer in offers[cousin] {
+          if offer.size != size or counts[offer.other_house][size - 1] > 0 { continue }
+          counts[offer.other_house][size - 1] = 1
+          reached.push(offer.other_house)
+        }
+      }
+    }
+  }
 }
 
 test "once the coats have been sent, a tie clothes just as many as its hint says" {

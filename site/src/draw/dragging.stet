@@ -1,5 +1,5 @@
 // What shows during a drag: the loose end of the yarn, and hearts over the houses that it could go
-// to, one for each child that the tie would clothe.
+// to. Each is a child that the tie would clothe.
 import gpu { Buffer }
 import graphics { RenderPass }
 import shading { Quad, Rgba, Vec2, abs, vec2 }
