@@ -1,3 +1,6 @@
+import random
+import ../meddling
+
 fn between_6_and_100(world: World) -> List<Yarn> {
   all(world).filter(one => one.strand == stage.strand_between(world.layout, 6, 100))
 }
@@ -9,4 +12,42 @@ test "cut yarn stays until the coats that were sent along it have landed" {
   expect world.ties.pairs().size == 159 and between_6_and_100(world).size == 1
   world.step(12.0)
   expect between_6_and_100(world).is_empty() and world.town.census().worn == 1446
+}
+
+fn is_same_either_way(a: Strand, b: Strand) -> Bool {
+  a == b or a == Strand { from: b.to, to: b.from }
+}
+
+// The two houses of each coat that's on its way from one to another, and the coat.
+fn crossings(world: World) -> List<(Size, Size, Size)> {
+  var found = List<(Size, Size, Size)>()
+  for id, coat in world.town.coats {
+    :on_the_way(from, child) = coat.place else continue
+    home = world.town.children[child].home
+    if from != home { found.push((from, home, id)) }
+  }
+
+  found
+}
+
+test "whatever is snipped, a coat that's between two houses has yarn to hang from" {
+  var world = World(1), rng = random.new(each(1, 2)), untied = 0
+  for _ in 0..200 {
+    _ = meddling.tie_or_snip(edit world, edit rng)
+    busy = crossings(world)
+    if not busy.is_empty() and rng.chance(0.5) {
+      (a, b, _) = busy[rng.below(busy.size)]
+      if world.ties.has(a, b) { world.snip(a, b) } else { _ = world.tie(a, b) }
+    }
+
+    world.step(rng.float())
+    drawn = all(world)
+    for (a, b, coat) in crossings(world) {
+      path = world.stage.coats[coat].strand else panic("it isn't following a strand")
+      expect drawn.count(one => is_same_either_way(one.strand, path)) == 1
+      if not world.ties.has(a, b) { untied += 1 }
+    }
+  }
+
+  expect untied > 100
 }
