@@ -44,6 +44,7 @@ These hold of any town and any ties. They're in site/src/rules.
 These hold of the World that the page runs, however time passes and whatever is tied or snipped.
 
 - **A coat only changes house along a tie** that stands when it's sent, which can be a few seconds before it's seen to leave. Its journey has no gaps. That includes the years before the page opens (world.stet, founding.stet).
+- **A coat that's between two houses has a tie or cut yarn there,** and there's only cut yarn where a coat is on its way with no tie (world.stet).
 - **The offers, and then the coats that set off, are the most that the ties allow** as they stand. The offers are so again after each new tie or snip. Once the coats have been sent, a tie only clothes the most that it can with those that are left (world.stet).
 - **A child who's offered a coat is sent one,** unless the tie that their offer needs is snipped (world.stet).
 - **Each winter counts every coat that was sent,** and ends with none on its way. Even the latest has that year on its journey, and that winter's scuffs (world.stet).
@@ -71,7 +72,7 @@ Those marked † are tested through years in which ties come and go at random.
 - The path and the length of a journey,† and that the camera brings it clear of the panels in windows of many sizes.
 - A touch finds the coat that's drawn there.†
 - The scissors cut just the yarn that they touch, moving the camera is never taken for a stroke, and the keyboard does what the pointer does.
-- What the GPU is given to draw: all of the yarn, children, lamps and letters,† and each coat once, with its patches.
+- What the GPU is given to draw: all of the yarn, cut or not, and the children, lamps and letters,† and each coat once, with its patches.
 - The panels agree with the town. Tests read back the tally's counts, chart and news, and a coat's card.
 - The picture agrees with it too. Tests read pixels for the river, houses, trees, children, coats, patches, letters, yarn, hearts, snow, quilt and a lit journey. They haven't been run on a real GPU.
 
@@ -80,7 +81,7 @@ Those marked † are tested through years in which ties come and go at random.
 - A tie that's drawn while the letters are out can still reshuffle them. One that's drawn after the coats have set off, and before spring, starts another matching among the children and coats that are left.
 - A coat that's sent late in winter hurries, so that it lands before that winter is counted.
 - A snip withdraws the offers that needed its tie. Offering those coats to other children isn't a reshuffle, so their new letters aren't gold.
-- A coat that's already on its way arrives even if its tie is snipped.
+- A coat that's been sent arrives even if its tie is snipped. The cut yarn stays, faded, until its last coat lands, and goes at once if it carries none. Nothing new goes along it, and it can't be snipped again. Tying its houses makes it an ordinary tie.
 - A child who outgrows the largest of the six sizes leaves, and the household has a toddler in their place.
 
 ## The code

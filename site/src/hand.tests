@@ -49,6 +49,17 @@ test "the scissors cut only the yarn that they cross" {
   expect world.ties.pairs() == [(0, 1)]
 }
 
+test "yarn can't be snipped twice, though it still carries coats" {
+  var world = untied_world()
+  expect world.tie(100, 6) == 3
+  middle = stage.strand_between(world.layout, 100, 6).point(0.5)
+  for snipped in [1, 0] {
+    expect drag_between(edit world, :snip, middle - vec2(0, 1), middle + vec2(0, 1))
+      == Outcome { snipped }
+    expect world.cut_ties().has((6, 100))
+  }
+}
+
 test "the scissors spare yarn that they stop short of" {
   var world = untied_world()
   _ = world.tie(0, 1)

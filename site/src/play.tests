@@ -54,6 +54,16 @@ test "a drag ties two houses with yarn and says how many it clothes, and the sci
   expect visit.tab.texts(role(:status)) == ["1 tie snipped."]
   visit.look()
   expect not visit.has_hue(on_yarn, yarn.red)
+
+  // It stays, faded, until its coats have landed.
+  visit.twin.snip(a, b)
+  along = List.filled_by(100, k => strand.point(F32(k) / 100)).filter(at => visit.is_uncovered(at))
+  pale = along.filter(at => visit.has_color(at, yarn.faded))
+  expect pale.size > along.size / 2
+  visit.wait_until(32.5)
+  visit.look()
+  expect visit.twin.cut_ties().is_empty()
+  expect pale.count(at => visit.has_color(at, yarn.faded)) < pale.size / 4
 }
 
 test "a tie from late summer isn't said to fit nobody, just as its offers go out" {

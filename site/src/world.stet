@@ -97,9 +97,12 @@ fn World.pass_time(edit self, until: F64) {
   claim identical(@clock, until) and @town.coat_of == (old @town).coat_of
 
   @clock = until
+  cut_before = @cut_ties().size
   for id in replace(edit @parcels, []) {
     if @stage.coats[id].arrives <= F32(until) { @town.deliver(id) } else { @parcels.push(id) }
   }
+
+  if @cut_ties().size != cut_before { @revision += 1 }
 }
 
 fn World.do_chore(edit self, chore: Chore) {
@@ -179,6 +182,34 @@ pub fn World.snip(edit self, a: Size, b: Size) {
 
   @ties.snip(a, b)
   @match_again()
+}
+
+// The ties that have been snipped but still carry a coat, each with its lower-numbered house first.
+pub fn World.cut_ties(self) -> Set<(Size, Size)> {
+  claim every (a, b) in result { a < b and not @ties.has(a, b) and @is_carrying(a, b) }
+
+  // No coat is between two houses with neither a tie nor a cut one to carry it.
+  claim every coat in @town.coats {
+    if coat.place is :on_the_way(from, child) {
+      to = @town.children[child].home
+      from == to or @ties.has(from, to) or result.has((from, to)) or result.has((to, from))
+    }
+  }
+
+  var cut = Set<(Size, Size)>()
+  for id in @parcels {
+    :on_the_way(from, child) = @town.coats[id].place else continue
+    to = @town.children[child].home
+    if from != to and not @ties.has(from, to) { cut.add((min(from, to), max(from, to))) }
+  }
+
+  cut
+}
+
+pub spec fn World.is_carrying(self, a: Size, b: Size) -> Bool {
+  any coat in @town.coats {
+    coat.place is :on_the_way(from, child) and is_pair(from, @town.children[child].home, a, b)
+  }
 }
 
 // While the swap is on, it has clothed as many as the ties now allow.

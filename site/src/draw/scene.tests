@@ -6,7 +6,7 @@ import ../meddling
 import ../trip { Strand }
 
 fn expect_yarn_on_each_tie(world: World) {
-  strands = yarn.all(world).map(one => one.strand)
+  strands = yarn.all(world).filter(one => not one.is_cut).map(one => one.strand)
   expect strands.size * 2 == world.ties.kin.sum(others => others.size)
   for a, others in world.ties.kin {
     for b in others.filter(other => a < other) {

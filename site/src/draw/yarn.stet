@@ -9,12 +9,19 @@ import ./cutout { Cutout }
 import ./weather { Weather }
 
 pub const red = srgb(0xc9263c)
+pub const faded = srgb(0xeadfdc)
 
-// New yarn twangs for a moment after it's `tied_at`.
-pub data Yarn { strand: Strand, tied_at: F32 = -99 }
+// New yarn twangs for a moment after it's `tied_at`. Yarn that `is_cut` only stays for the coats
+// that were sent along it.
+pub data Yarn { strand: Strand, tied_at: F32 = -99, is_cut: Bool = false }
 
 pub fn all(world: World) -> List<Yarn> {
-  world.ties.pairs().map(((a, b)) => Yarn {
+  var cut = List<Yarn>()
+  for (a, b) in world.cut_ties() {
+    cut.push(Yarn { strand: stage.strand_between(world.layout, a, b), is_cut: true })
+  }
+
+  cut + world.ties.pairs().map(((a, b)) => Yarn {
     strand: stage.strand_between(world.layout, a, b),
     tied_at: F32(world.tied_at.get((a, b)) else -99.0),
   })
@@ -54,6 +61,13 @@ pub Yarn is Cutout {
 
     var layers = Layers { pixel: weather.pixel }
     layers.shadow(shape, 0.25)
+
+    // Cut yarn has lost its dye and its buttons. Its gray bands show against pale cloth.
+    if @is_cut {
+      layers.lay(shape, faded * if sin(at.x * 2.5) > 0.3 { 0.25 } else { 1 })
+      return layers.color
+    }
+
     layers.lay(shape, red * (1 + twist * 0.35 + weather.dusk * 0.5))
     lay_button(
       edit layers,

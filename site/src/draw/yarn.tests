@@ -10,8 +10,29 @@ test "cut yarn stays until the coats that were sent along it have landed" {
   expect world.tie(100, 6) == 3
   world.snip(100, 6)
   expect world.ties.pairs().size == 159 and between_6_and_100(world).size == 1
-  world.step(12.0)
+  for _ in 0..12 * 16 {
+    is_busy = crossings(world).any(((a, b, _)) => min(a, b) == 6 and max(a, b) == 100)
+    expect between_6_and_100(world).map(one => one.is_cut)
+      == if is_busy { [true].list() } else { [] }
+    world.step(1.0 / 16.0)
+  }
+
   expect between_6_and_100(world).is_empty() and world.town.census().worn == 1446
+}
+
+test "cut yarn that's tied again is an ordinary tie" {
+  var world = World(1)
+  _ = world.tie(100, 6)
+  world.snip(100, 6)
+  expect world.tie(100, 6) == 0 and world.ties.pairs().size == 160
+  for seconds in [0.0, 12.0] {
+    world.step(seconds)
+    expect between_6_and_100(world).map(one => one.is_cut) == [false]
+  }
+
+  // It carries nothing by now, so it goes at once.
+  world.snip(100, 6)
+  expect between_6_and_100(world).is_empty()
 }
 
 fn is_same_either_way(a: Strand, b: Strand) -> Bool {
@@ -40,12 +61,22 @@ test "whatever is snipped, a coat that's between two houses has yarn to hang fro
       if world.ties.has(a, b) { world.snip(a, b) } else { _ = world.tie(a, b) }
     }
 
+    // As on the page, the yarn is only worked out again if the revision changes.
+    (revision, earlier) = (world.revision, all(world))
     world.step(rng.float())
-    drawn = all(world)
+    drawn = if world.revision == revision { earlier } else { all(world) }
     for (a, b, coat) in crossings(world) {
       path = world.stage.coats[coat].strand else panic("it isn't following a strand")
       expect drawn.count(one => is_same_either_way(one.strand, path)) == 1
       if not world.ties.has(a, b) { untied += 1 }
+    }
+
+    // Yarn is faded just where it carries a coat and isn't tied.
+    loose = crossings(world)
+      .filter(((a, b, _)) => not world.ties.has(a, b))
+      .map(((a, b, _)) => stage.strand_between(world.layout, a, b))
+    for one in drawn {
+      expect one.is_cut == loose.any(strand => is_same_either_way(one.strand, strand))
     }
   }
 
