@@ -1,5 +1,6 @@
 import random
 import shading { vec2 }
+import ./map
 
 const opening_view = Camera(1000.0, 600.0)
 
@@ -39,6 +40,25 @@ test "a drag moves the camera if it starts on no house, or with the tool for tha
   world = World(1)
   expect Drag.start(:tie, opening_view.to_window(vec2(-9, -9)), opening_view, world) is none
   expect Drag.start(:move, opening_view.to_window(house(world, 0)), opening_view, world) is none
+}
+
+test "a drag from just inside either bottom corner of a house ties it" {
+  var world = untied_world()
+  side: F32 = each(-1, 1)
+  for id, one in copy world.layout.houses {
+    corner = one.at + vec2((one.half_width - 0.05) * side, 0.25)
+    other = (id + 7) % world.town.house_count
+    to = house(world, other)
+    expect drag_between(edit world, :tie, corner, to).tied == 1 and world.ties.has(id, other)
+  }
+}
+
+test "a drag from the middle of the river moves the camera" {
+  world = World(1)
+  for y in 0..=map.height {
+    midstream = opening_view.to_window(vec2(map.river_x(F32(y)), F32(y)))
+    expect Drag.start(:tie, midstream, opening_view, world) is none
+  }
 }
 
 test "the scissors cut only the yarn that they cross" {
