@@ -1,5 +1,7 @@
 import random
 import shading { vec2 }
+import ./draw/houses
+import ./draw/weather { Weather }
 import ./map
 
 const opening_view = Camera(1000.0, 600.0)
@@ -51,6 +53,30 @@ test "a drag from just inside either bottom corner of a house ties it" {
     to = house(world, other)
     expect drag_between(edit world, :tie, corner, to).tied == 1 and world.ties.has(id, other)
   }
+}
+
+test "Tie and Weave take hold of a house wherever it's drawn, even under snow" {
+  var world = World(1), rng = random.new(1), tried = 0
+  weather = Weather(each(10.0, 38.0), 0.01)
+  for id, cottage in houses.cottages(world) {
+    for _ in 0..100 {
+      at = cottage.house.middle() + (vec2(F32(rng.float()), F32(rng.float())) - 0.5) * 14
+
+      // Only its cloth is opaque, once the chimney's smoke is left out.
+      if cottage.color_at(at, Weather { ..weather, turned: 0 }).a < 0.99 { continue }
+      pointer = opening_view.to_window(at)
+      for tool in [Tool.tie, Tool.weave] {
+        expect Drag.start(tool, pointer, opening_view, world)?.holding == id
+      }
+
+      var passing = Drag { tool: :weave, pointer, holding: none }
+      passing.move_to(pointer, opening_view, edit world)
+      expect passing.holding == id
+      tried += 1
+    }
+  }
+
+  expect tried > 10_000
 }
 
 test "a drag from the middle of the river moves the camera" {
