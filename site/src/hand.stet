@@ -3,6 +3,8 @@ import shading { Vec2 }
 import ./calendar
 import ./camera { Camera }
 import ./draw/cloth
+import ./draw/houses
+import ./map { Layout }
 import ./stage
 import ./trip { Strand }
 import ./world { World }
@@ -32,9 +34,16 @@ pub const house_reach: F32 = 5.2
 // Letting go is more forgiving than taking hold, since a miss has no other meaning.
 pub const drop_reach: F32 = 9
 
+// The house that's drawn at a place, or whose middle is within reach of it.
+fn house_at(layout: Layout, at: Vec2) -> Size? {
+  id = try layout.house_near(at, drop_reach)
+  house = layout.houses[id]
+  if houses.covers(house, at) or (house.middle() - at).length() < house_reach { id } else { none }
+}
+
 // Returns none if the drag should move the camera instead.
 pub fn Drag.start(tool: Tool, pointer: (F64, F64), camera: Camera, world: World) -> Drag? {
-  house = world.layout.house_near(camera.to_town(pointer.0, pointer.1), house_reach)
+  house = house_at(world.layout, camera.to_town(pointer.0, pointer.1))
   match tool {
     :tie => Drag { tool, pointer, holding: try house }
     :weave => Drag { tool, pointer, holding: house }
@@ -76,7 +85,7 @@ fn Drag.weave_to(edit self, from: Vec2, to: Vec2, edit world: World) {
   steps = (to - from).length().to_int_clamped(1, 1000)
   for step in 1..=steps {
     passed = from.mix(to, F32(step) / F32(steps))
-    if world.layout.house_near(passed, house_reach) is some(house) { @tie_to(house, edit world) }
+    if house_at(world.layout, passed) is some(house) { @tie_to(house, edit world) }
   }
 }
 

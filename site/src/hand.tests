@@ -1,8 +1,6 @@
 import random
 import shading { vec2 }
-import ./draw/houses
 import ./draw/weather { Weather }
-import ./map
 
 const opening_view = Camera(1000.0, 600.0)
 

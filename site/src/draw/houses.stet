@@ -16,6 +16,7 @@ const roofs: [Rgb; 4] = [srgb(0x56657c), srgb(0x8d6350), srgb(0x54746c), srgb(0x
 pub const attic = srgb(0x45363a)
 const dark_pane = srgb(0x6d8799)
 pub const lit_pane = srgb(0xffcf66)
+const snow_depth: F32 = 0.5
 
 // `warm_from` is when the last of its children gets a coat.
 pub data Cottage { house: House, warm_from: F32 }
@@ -63,6 +64,16 @@ fn outline(house: House, at: Vec2) -> F32 {
   max(max(abs(at.x) - house.half_width, at.y - 0.3), above_roof(house, at))
 }
 
+fn rafters(house: House, at: Vec2, radius: F32 = 0.52) -> F32 {
+  folded = vec2(abs(at.x), at.y + house.wall_height)
+  stroke(folded, vec2(0, -house.roof_height), vec2(house.half_width + 0.5, 0), radius)
+}
+
+// Whether a place in the town is on the walls or the roof, or as near them as the snow lies.
+pub fn covers(house: House, place: Vec2) -> Bool {
+  min(outline(house, place - house.at), rafters(house, place - house.at)) < snow_depth
+}
+
 fn window(house: House, at: Vec2) -> Vec2 {
   vec2(abs(at.x) - house.half_width * 0.58, at.y + house.wall_height * 0.56)
 }
@@ -89,13 +100,11 @@ fn lay_walls(edit layers: Layers, house: House, at: Vec2) {
 }
 
 fn lay_roof(edit layers: Layers, house: House, at: Vec2, weather: Weather) {
-  folded = vec2(abs(at.x), at.y + house.wall_height)
-  (peak, eave) = (vec2(0, -house.roof_height), vec2(house.half_width + 0.5, 0))
-  rafter = stroke(folded, peak, eave, 0.52)
+  rafter = rafters(house, at)
   layers.lay(rafter, roofs[choose(house.look, 1, 4)])
   layers.lay(max(rafter + 0.2, stitches(at.y * 1.3, above_roof(house, at), 0.8)), cream * 0.8)
 
-  drift = stroke(folded + vec2(0, 0.5), peak, eave, weather.snow * (0.46 + sin(at.x * 3) * 0.06))
+  drift = rafters(house, at + vec2(0, snow_depth), weather.snow * (0.46 + sin(at.x * 3) * 0.06))
   layers.tint(coverage(drift, layers.pixel) * smoothstep(0, 0.3, weather.snow), ground.snow * 1.5)
 }
 
