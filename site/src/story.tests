@@ -56,3 +56,11 @@ test "a card tells the whole of one coat's story" {
   expect told.ending == "Now it's keeping Femi warm."
   expect told.markers.map(marker => marker.label) == ["1 3", "2", "4 5"]
 }
+
+test "a roof's numbers are separated by commas" {
+  var world = World(1)
+  world.step(9.0)
+  expect Story(world, journey.farthest_traveled(world) else never).markers
+      .map(marker => marker.label)
+    == ["1, 3", "2, 4, 10", "5, 9, 11", "6, 7, 8"]
+}
