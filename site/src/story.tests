@@ -12,10 +12,12 @@ test "each kind of place has its sentence" {
 
 test "each wearer's number is on their own roof" {
   world = World(1)
-  for turn, stop in world.town.coats[world.town.quilt[0]].journey {
-    found = markers(world, world.town.quilt[0])
-      .filter(marker => marker.label.words().list().has("{turn + 1}"))
-    expect found.map(marker => marker.at) == [world.layout.houses[stop.house].knot()]
+  for id, coat in world.town.coats {
+    for turn, stop in coat.journey {
+      found =
+        markers(world, id).filter(marker => marker.label.split_text(", ").list().has("{turn + 1}"))
+      expect found.map(marker => marker.at) == [world.layout.houses[stop.house].knot()]
+    }
   }
 }
 
