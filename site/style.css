@@ -110,7 +110,6 @@ canvas.tool-move { cursor: grab; }
   line-height: 20px;
   text-align: center;
   white-space: nowrap;
-  word-spacing: 2px;
   background: var(--gold);
   box-shadow: 0 1px 5px #000a;
   pointer-events: none;

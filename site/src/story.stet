@@ -70,6 +70,6 @@ fn markers(world: World, id: Size) -> List<Marker> {
   numbers.map((house, turns) => Marker {
     house,
     at: world.layout.houses[house].knot(),
-    label: turns.join(" "),
+    label: turns.join(", "),
   })
 }

@@ -56,7 +56,7 @@ test "a card tells the whole of one coat's story" {
   expect told.totals == "Size 3 · 5 children · 5 patches · 794 m"
   expect told.beginning == "Sewn by the Woolridges in year 1."
   expect told.ending == "Now it's keeping Femi warm."
-  expect told.markers.map(marker => marker.label) == ["1 3", "2", "4 5"]
+  expect told.markers.map(marker => marker.label) == ["1, 3", "2", "4, 5"]
 }
 
 test "a roof's numbers are separated by commas" {
