@@ -15,6 +15,12 @@ const width = 1100
 const height = 700
 const frames_per_second = 4
 
+// Phones, tablets and desktops, on both sides of each size at which style.css changes the panels.
+pub const windows: List<(Int, Int)> = [
+  (320, 568), (390, 800), (600, 900), (568, 320), (601, 900), (844, 390), (900, 700), (901, 700),
+  (932, 430), (1000, 481), (1920, 1080), (390, 760), (1280, 760), (1024, 1366),
+]
+
 pub data Visit { tab: BrowserTab, twin: World, camera: Camera }
 
 // The tab only draws during `look`, since its GPU is slow.

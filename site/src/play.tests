@@ -329,10 +329,7 @@ test "in any window, a journey comes to rest in view and clear of the panels" {
   set_time_limit(12m)
   var visit = Visit(), rng = random.new(1)
   visit.tab.click("Farthest-traveled coat")
-  for (width, height) in [
-    (320, 568), (390, 800), (600, 900), (568, 320), (601, 900), (844, 390), (900, 700), (901, 700),
-    (932, 430), (1000, 481), (1920, 1080),
-  ] {
+  for (width, height) in looking.windows {
     visit.tab.resize(width, height)
     panels = visit.tab.bounding_boxes(css(".tally, .story, .toolbar p, .buttons"))
     expect panels.size >= 3

@@ -1,4 +1,4 @@
-import test_tabs { BoundingBox, css }
+import test_tabs { BoundingBox, BrowserTab, css }
 import ../looking { Visit }
 
 with test_tabs
@@ -24,4 +24,51 @@ test "on a phone, a long card says where its coat is now without being scrolled"
   expect visit.tab.texts(css(".marker")) == ["1, 3", "2, 4, 10", "5, 9, 11", "6, 7, 8"]
   ending = visit.tab.bounding_box(css(".ending", text: "Now it's keeping Sana warm."))
   expect is_inside(ending, visit.tab.bounding_box(css(".story")), border)
+}
+
+// Scrolls down the card a little at a time, until each of its lines has been wholly in view.
+fn expect_to_read_it_all(tab: BrowserTab) {
+  (card, lines) = (tab.bounding_box(css(".story")), css(".story :is(li, p):not(.ending)"))
+  var seen = Set<Size>()
+  tab.scroll_by(css(".ending"), 0.0, -9999.0)
+  for _ in 0..150 {
+    parts = tab.bounding_boxes(css(".story > *, .story :is(h2, button, .ending)"))
+    expect parts.all(part => is_inside(part, card, border))
+    covers = tab.bounding_boxes(css(".story :is(h2, .ending)"))
+    for at, line in tab.bounding_boxes(lines) {
+      if parts.any(part => is_inside(line, part, -1.0))
+          and not covers.any(cover => cover.overlaps(line)) {
+        seen.add(at)
+      }
+    }
+
+    if seen.size == tab.count(lines) { return }
+    tab.scroll_by(css(".ending"), 0.0, 4.0)
+  }
+
+  panic("only {seen.size} lines of a card that's {card.width} by {card.height} could be read")
+}
+
+test "in any window, all of a card can be read inside its border, and its two ends stay in view" {
+  set_time_limit(12m)
+  visit = Visit()
+  town = visit.twin.town
+  stranded = town.coats.find_where(
+    coat => coat.place is :worn(child)
+      and visit.twin.ties.kin[town.children[child].home].is_empty()
+      and visit.can_reach(visit.twin.stage.children[child].trip.to.at)
+  ) else panic("no coat in view is stranded")
+  visit.tab.click("Pause")
+  if each(true, false) {
+    visit.tab.click("Farthest-traveled coat")
+  } else {
+    at = visit.twin.stage.coats[stranded].to.at
+    visit.drag(at, at)
+    expect visit.tab.count(css(".advice")) == 1
+  }
+
+  for (width, height) in looking.windows {
+    visit.tab.resize(width, height)
+    expect_to_read_it_all(visit.tab)
+  }
 }
