@@ -84,17 +84,19 @@ canvas.tool-move { cursor: grab; }
 .story {
   position: fixed;
   inset: 12px 12px auto auto;
+  display: grid;
+  grid-template: "title close" auto "past past" minmax(0, 1fr) / 1fr auto;
   width: 290px;
   max-height: calc(100dvh - 140px);
   padding: 16px 18px;
-  overflow: auto;
 }
-.story button { float: right; margin: -4px -6px 0 0; }
-.story h2 { margin: 0; font-size: 1.1rem; }
+.story button { grid-area: close; margin: -4px -6px 0 0; }
+.story h2 { grid-area: title; margin: 0; font-size: 1.1rem; }
+.story section { grid-area: past; margin-right: -8px; padding-right: 8px; overflow: auto; scrollbar-width: thin; }
 .story p { margin: 0; }
 .story .totals { margin: 2px 0 10px; color: var(--yarn); }
 .story .advice { margin-top: 8px; color: var(--yarn); }
-.story .ending { font-style: italic; }
+.story .ending { position: sticky; inset-block: 0; font-style: italic; background: var(--linen); }
 .story ol { margin: 6px 0; padding-left: 1.6em; }
 .story li { margin: 0; }
 .story li::marker { color: #96650a; font-weight: bold; }
@@ -125,6 +127,6 @@ canvas.tool-move { cursor: grab; }
   .tally dl { grid-column: 1 / -1; order: 1; }
   .tally dl div { flex-direction: row-reverse; gap: 4px; }
   .tally .warm strong { font-size: 1rem; }
-  .story { inset: 8px 8px auto; width: auto; max-height: 30dvh; }
+  .story { inset: 8px 8px auto; width: auto; max-height: 30dvh; padding-block: 12px; }
   .toolbar button { flex-direction: column; gap: 0; min-width: 0; padding-inline: 9px; font-size: 0.8rem; }
 }

@@ -17,16 +17,18 @@ pub view CoatCard(coat: Size) {
       <Icon name={icons.x}/>
     </button>
     <h2>{@told.title}</h2>
-    <p class="totals">{@told.totals}</p>
-    <p>{@told.beginning}</p>
-    <ol>
-      for turn, wearer in @told.wearers key turn {
-        <li>{wearer.name} <small>"year {wearer.year}"</small></li>
+    <section key={coat} tabindex="0" aria-label="Who has worn it">
+      <p class="totals">{@told.totals}</p>
+      <p>{@told.beginning}</p>
+      <ol>
+        for turn, wearer in @told.wearers key turn {
+          <li>{wearer.name} <small>"year {wearer.year}"</small></li>
+        }
+      </ol>
+      <p class="ending">{@told.ending}</p>
+      if @told.is_stranded {
+        <p class="advice">"Tie this house to another, and see how far it can go."</p>
       }
-    </ol>
-    <p class="ending">{@told.ending}</p>
-    if @told.is_stranded {
-      <p class="advice">"Tie this house to another, and see how far it can go."</p>
-    }
+    </section>
   </aside>
 }
