@@ -73,7 +73,7 @@ Those marked † are tested through years in which ties come and go at random.
 - A touch finds the coat that's drawn there,† and Tie and Weave take hold of a house anywhere on its walls or roof.
 - The scissors cut just the yarn that they touch, moving the camera is never taken for a stroke, and the keyboard does what the pointer does.
 - What the GPU is given to draw: all of the yarn, cut or not, and the children, lamps and letters,† and each coat once, with its patches.
-- The panels agree with the town. Tests read back the tally's counts, chart and news, and a coat's card.
+- The panels agree with the town. Tests read back the tally's counts, news, chart and its labels, and a coat's card.
 - In windows of many sizes, a card scrolls inside its border, and keeps its title, its close button and where the coat is now in view.
 - The picture agrees with it too. Tests read pixels for the river, houses, trees, children, coats, patches, letters, yarn, hearts, snow, quilt and a lit journey. They haven't been run on a real GPU.
 

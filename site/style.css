@@ -72,14 +72,37 @@ canvas.tool-move { cursor: grab; }
 .season-winter { background: #6684c9; }
 .tally .happening { min-height: 2.6em; color: var(--faded-ink); }
 .tally .warm strong { font-size: 1.35rem; }
-.tally .winters { display: flex; align-items: end; gap: 2px; height: 30px; background: #efe3c8; }
-.tally .winters i { flex: 0 1 16px; background: #d5a35c; }
-.tally .winters i:last-child { background: var(--yarn); }
 .tally dl { display: flex; justify-content: space-between; gap: 4px; margin: 2px 0; line-height: 1.2; }
 .tally dl div { display: flex; flex-direction: column-reverse; }
 .tally dt { color: var(--faded-ink); font-size: 0.8rem; font-weight: normal; }
 .tally dd { margin: 0; font-weight: bold; }
 .tally button { color: inherit; background: #fffaf0; border-color: #c4a987; }
+
+/* The last bar isn't a winter, so it stands apart, on a ground of its own. */
+.chart {
+  --last-bar: 22px;
+  --apart: 10px;
+  display: grid;
+  grid-template: "caption caption caption" "full bars bars" 34px ". first last" / auto 1fr var(--last-bar);
+  margin: 0;
+  color: var(--faded-ink);
+  font-size: 0.75rem;
+  line-height: 1.2;
+}
+.chart figcaption { grid-area: caption; margin: 0 0 8px; color: inherit; font: inherit; }
+.chart .full { grid-area: full; align-self: start; padding-right: 4px; translate: 0 -50%; }
+.chart .first { grid-area: first; }
+.chart .last { grid-area: last; justify-self: center; color: var(--yarn); }
+.winters {
+  grid-area: bars;
+  display: flex;
+  align-items: end;
+  gap: 1px;
+  background: linear-gradient(to left, #efe3c8 var(--last-bar), transparent 0 calc(var(--last-bar) + var(--apart)), #efe3c8 0);
+  box-shadow: 0 -1px #c4a987;
+}
+.winters i { flex: 1; background: #d5a35c; }
+.winters i:last-child { flex: 0 0 var(--last-bar); margin-left: var(--apart); background: var(--yarn); }
 
 .story {
   position: fixed;
@@ -118,7 +141,7 @@ canvas.tool-move { cursor: grab; }
 }
 
 @media (max-width: 900px), (max-height: 480px) {
-  .tally :is(.happening, .winters), .tally.behind { display: none; }
+  .tally :is(.happening, .chart), .tally.behind { display: none; }
 }
 
 @media (max-width: 600px) {

@@ -18,3 +18,6 @@ pub fn bars(town: Town) -> List<Int> {
   recent = town.winters[max(town.winters.size - winters_shown, 0)..]
   (recent + [town.census().worn]).map(warm => warm * 100 / town.children.size)
 }
+
+// The year of the first bar's winter. The last bar is this year's.
+pub fn first_year(town: Town) -> Int { town.year - min(town.winters.size, winters_shown) }

@@ -12,7 +12,7 @@ test "the bars rise as children get coats, and the oldest winters drop off the c
     town.deliver_all()
   }
 
-  expect bars(town) == [0, 20, 40, 60, 80]
+  expect bars(town) == [0, 20, 40, 60, 80] and first_year(town) == 1
   for _ in 0..21 { town.end_winter() }
-  expect bars(town) == [40, 60] + List.filled(22, 80)
+  expect bars(town) == [40, 60] + List.filled(22, 80) and first_year(town) == 3
 }

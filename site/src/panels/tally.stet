@@ -42,9 +42,15 @@ pub view Tally() {
       <strong>{@census.worn.with_commas()}</strong>
       " of {@children.with_commas()} children in coats"
     </p>
-    <div class="winters" role="img" aria-label="How many were warm in each winter, and are now">
-      for at, percent in @bars key at { <i style.height="{percent}%"></i> }
-    </div>
+    <figure class="chart">
+      <figcaption>"Share of children who were warm each winter"</figcaption>
+      <span class="full">"100%"</span>
+      <div class="winters" role="img" aria-label="How many were warm in each winter, and are now">
+        for at, percent in @bars key at { <i style.height="{percent}%"></i> }
+      </div>
+      <span class="first">"year {chart.first_year(play.world.town)}"</span>
+      <span class="last">"now"</span>
+    </figure>
     <dl>
       <Count label="in attics" coats={@census.in_attics}/>
       <Count label="on the way" coats={@census.on_the_way}/>
