@@ -45,3 +45,14 @@ test "Whole town leaves no house under the tally, the line of help or the toolba
   across = find_houses(visit).map(house => house.x)
   expect (across.max() else never) - (across.min() else never) > F64(width) * 0.6
 }
+
+test "in any window, Whole town brings every house clear of the panels, with a card or without" {
+  set_time_limit(12m)
+  visit = Visit()
+  visit.tab.click("Pause")
+  for (width, height) in looking.windows {
+    // The first leaves a card open for the second.
+    for _ in 0..2 { expect_whole_town(visit, width, height) }
+    visit.tab.click("Close")
+  }
+}
