@@ -70,6 +70,7 @@ Those marked † are tested through years in which ties come and go at random.
 - A coat that's new to a house is offered before one that has been there.
 - A roof has a heart exactly when that tie would clothe somebody.† It has no more than the tie would clothe, and no fewer than it would without reshuffling.
 - The path and the length of a journey,† and that the camera brings it clear of the panels in windows of many sizes.
+- "Whole town" brings every house clear of the panels in windows of many sizes, with a card open or without.
 - A touch finds the coat that's drawn there,† and Tie and Weave take hold of a house anywhere on its walls or roof.
 - The scissors cut just the yarn that they touch, moving the camera is never taken for a stroke, and the keyboard does what the pointer does.
 - What the GPU is given to draw: all of the yarn, cut or not, and the children, lamps and letters,† and each coat once, with its patches.

@@ -5,6 +5,9 @@ import ./map
 
 const closest_scale = 40.0
 
+// This counts the line of help.
+const toolbar_height: F32 = 130
+
 // `goal` is a placement that it's gliding to.
 pub type Camera {
   pub readonly width: F64,
@@ -65,47 +68,82 @@ pub fn Camera.resize(edit self, width: F64, height: F64) {
 pub fn Camera.follow(edit self, motion: Motion, border: F32) {
   (low, high) = (Vec2.zero() - border, vec2(map.width, map.height) + border)
   farthest_scale = min(@scale_to_fit(high - low) * 0.8, @placement.scale)
+
+  // A glide may have gone some pixels past the limits to clear the panels, and mustn't snap back.
+  past = (@middle() - @middle_within(low, high)).abs() / @pixel()
   @placement.follow(motion, min_scale: farthest_scale, max_scale: closest_scale)
-  inset = (@shown().size * 0.25).min((high - low) / 2)
-  @placement =
-    centered(@middle().max(low + inset).min(high - inset), @placement.scale, @width, @height)
+  (within, leeway) = (@middle_within(low, high), past * @pixel())
+  middle = @middle().max(within - leeway).min(within + leeway)
+  @placement = centered(middle, @placement.scale, @width, @height)
   @goal = none
 }
 
-// Starts gliding to where the window just holds this rectangle.
-pub fn Camera.frame(edit self, low: Vec2, high: Vec2) {
-  scale = min(@scale_to_fit(high - low), closest_scale)
-  @goal = centered((low + high) / 2, scale, @width, @height)
+// The nearest middle from which plenty of this rectangle would show.
+fn Camera.middle_within(self, low: Vec2, high: Vec2) -> Vec2 {
+  inset = (@shown().size * 0.25).min((high - low) / 2)
+  @middle().max(low + inset).min(high - inset)
 }
 
-// The corners of the part of the window that style.css leaves clear while a coat's card shows.
-fn Camera.clearing(self) -> (Vec2, Vec2) {
-  (width, height) = (F32(@width), F32(@height))
-  above_toolbar = height - max(height * 0.2, 130)
-  if width <= 600 {
-    return (vec2(40, height * 0.3 + 40), vec2(width - 40, above_toolbar))
+// A part of the window that style.css leaves clear of the panels.
+data Clearing { middle: Vec2, room: Vec2 }
+
+// In a tiny window, the panels leave no room at all.
+fn Clearing.new(near: Vec2, far: Vec2) -> Clearing {
+  Clearing { middle: (near + far) / 2, room: (far - near).max(vec2(20, 20)) }
+}
+
+fn Clearing.pixel_to_fit(self, size: Vec2) -> F32 { (size / @room).max_abs_component() }
+
+fn Clearing.centered_on(self, at: Vec2, pixel: F32) -> Placement {
+  origin = @middle - at / pixel
+  Placement { x: F64(origin.x), y: F64(origin.y), scale: F64(1 / pixel) }
+}
+
+// Beside the tally or below it, whichever shows something of this size larger.
+fn Camera.clear_of_tally(self, size: Vec2) -> Clearing {
+  tally = if @width <= 600.0 {
+    vec2(F32(@width), if @width < 390.0 { 150 } else { 116 })
+  } else {
+    vec2(286, if @has_full_tally() { 330 } else { 210 })
   }
 
-  has_tally = width > 900 and height > 480
-  (if has_tally { vec2(320, height * 0.2) } else { vec2(40, 40) }, vec2(width - 320, above_toolbar))
+  far = vec2(F32(@width), F32(@height) - toolbar_height)
+  (beside, below) = (Clearing(vec2(tally.x, 0), far), Clearing(vec2(0, tally.y), far))
+  if beside.pixel_to_fit(size) < below.pixel_to_fit(size) { beside } else { below }
+}
+
+fn Camera.has_full_tally(self) -> Bool { @width > 900.0 and @height > 480.0 }
+
+// A coat's card hides any tally but the full one.
+fn Camera.clear_of_card(self) -> Clearing {
+  (width, height) = (F32(@width), F32(@height))
+  above_toolbar = height - max(height * 0.2, toolbar_height)
+  if width <= 600 {
+    return Clearing(vec2(40, height * 0.3 + 40), vec2(width - 40, above_toolbar))
+  }
+
+  near = if @has_full_tally() { vec2(320, height * 0.2) } else { vec2(40, 40) }
+  Clearing(near, vec2(width - 320, above_toolbar))
+}
+
+// Starts gliding until a rectangle just fits clear of the panels.
+pub fn Camera.frame(edit self, low: Vec2, high: Vec2, has_card: Bool = false) {
+  clear = if has_card { @clear_of_card() } else { @clear_of_tally(high - low) }
+  pixel = max(clear.pixel_to_fit(high - low), F32(1.0 / closest_scale))
+  @goal = clear.centered_on((low + high) / 2, pixel)
 }
 
 // Starts gliding until a rectangle is clear of the panels, or stops if it's clear already.
 pub fn Camera.bring_into_view(edit self, low: Vec2, high: Vec2) {
-  (near, far) = @clearing()
-
-  // In a tiny window, the panels leave no room at all.
-  (room, middle) = ((far - near).max(vec2(20, 20)), (near + far) / 2)
-  off_center = (low + high) / 2 - @to_town(F64(middle.x), F64(middle.y))
-  slack = (room * @pixel() - (high - low)) / 2 - off_center.abs()
+  clear = @clear_of_card()
+  off_center = (low + high) / 2 - @to_town(F64(clear.middle.x), F64(clear.middle.y))
+  slack = (clear.room * @pixel() - (high - low)) / 2 - off_center.abs()
   if slack.x >= 0 and slack.y >= 0 {
     @goal = none
     return
   }
 
-  pixel = max(((high - low) / room).max_abs_component(), @pixel())
-  origin = middle - (low + high) / 2 / pixel
-  @goal = Placement { x: F64(origin.x), y: F64(origin.y), scale: F64(1 / pixel) }
+  @goal = clear.centered_on((low + high) / 2, max(clear.pixel_to_fit(high - low), @pixel()))
 }
 
 pub fn Camera.step(edit self, seconds: F64) {

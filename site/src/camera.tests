@@ -12,13 +12,15 @@ test "no drag can lose the town" {
   expect (camera.to_town(250.0, 450.0) - vec2(-20, 280)).length() < 0.01
 }
 
-test "it glides until a rectangle just fits, and a resize keeps its middle" {
+test "it glides until a rectangle just fits beside the tally, and a resize keeps its middle" {
   var camera = Camera(1000.0, 600.0)
   camera.frame(vec2(100, 100), vec2(300, 140))
   for _ in 0..300 { camera.step(1.0 / 60.0) }
-  expect (camera.to_town(0.0, 300.0) - vec2(100, 120)).length() < 0.01
+  expect (camera.to_town(286.0, 235.0) - vec2(100, 120)).length() < 0.01
+  expect (camera.to_town(1000.0, 235.0) - vec2(300, 120)).length() < 0.01
+  middle = camera.to_town(500.0, 300.0)
   camera.resize(400.0, 800.0)
-  expect (camera.to_town(200.0, 400.0) - vec2(200, 120)).length() < 0.01
+  expect (camera.to_town(200.0, 400.0) - middle).length() < 0.01
 }
 
 test "it moves only for what isn't in view, and never zooms in for that" {
@@ -50,4 +52,15 @@ test "a journey that's in view stays there, though the camera was gliding to ano
   camera.bring_into_view(touched - 1, touched + 1)
   camera.step(9.0)
   expect (camera.middle() - touched).length() < 0.01
+}
+
+test "the town doesn't jump when it's dragged from beside the panels" {
+  (width, height) = each((1280.0, 760.0), (390.0, 760.0), (844.0, 390.0), (1024.0, 1366.0))
+  var camera = Camera(width, height)
+  camera.frame(vec2(-28, -28), vec2(468, 288), has_card: each(false, true))
+  camera.step(9.0)
+  (x, y) = camera.to_window(Vec2.zero())
+  camera.follow(Motion { x: 0.0, y: 0.0, dx: each(-1.0, 1.0), dy: each(-1.0, 1.0) }, 20)
+  (moved_x, moved_y) = camera.to_window(Vec2.zero())
+  expect (moved_x - x).abs() < 1.01 and (moved_y - y).abs() < 1.01
 }
