@@ -57,7 +57,11 @@ pub fn move_camera(motion: gestures.Motion) { @camera.follow(motion, border()) }
 // The quilt grows without end, so this shows only its inner rings.
 pub fn show_whole_town() {
   margin = min(border() + 8, 45)
-  @camera.frame(Vec2.zero() - margin, vec2(map.width, map.height) + margin, has_card: @lit is not none)
+  @camera.frame(
+    Vec2.zero() - margin,
+    vec2(map.width, map.height) + margin,
+    has_card: @lit is not none,
+  )
 }
 
 // ## Journeys

@@ -133,6 +133,14 @@ test "only the pointer's own motion weaves or snips, however the camera moves un
   }
 }
 
+fn expect_hearts(visit: Visit, held: Size) {
+  for house, gain in prospects.gains(visit.twin, held) {
+    over_roof = visit.twin.layout.houses[house].knot() - vec2(0, 1.8)
+    if gain > 1 or not visit.is_uncovered(over_roof) { continue }
+    expect visit.has_color(over_roof, dragging.pink) == (gain == 1)
+  }
+}
+
 test "a drag shows its loose yarn, and hearts over just the houses that it would help" {
   set_time_limit(12m)
   var visit = Visit()
@@ -144,11 +152,18 @@ test "a drag shows its loose yarn, and hearts over just the houses that it would
   visit.look()
   expect visit.tab.is_visible("Each heart is a child that the tie would clothe.")
   expect visit.has_hue(stage.strand_between(layout, a, b).point(0.6), yarn.red)
-  for house, gain in prospects.gains(visit.twin, a) {
-    over_roof = layout.houses[house].knot() - vec2(0, 1.8)
-    if gain > 1 or not visit.is_uncovered(over_roof) { continue }
-    expect visit.has_color(over_roof, dragging.pink) == (gain == 1)
-  }
+  expect_hearts(visit, a)
+}
+
+test "the hearts show once a house is held, though the pointer hasn't left it" {
+  set_time_limit(12m)
+  var visit = Visit()
+  visit.wait_until(20.0)
+  (held, _) = strangers(visit)
+  visit.point_at(visit.twin.layout.houses[held].middle())
+  visit.tab.pointer_down()
+  visit.look()
+  expect_hearts(visit, held)
 }
 
 // Touches a coat that's been in several houses, and waits for its journey to be sewn.
