@@ -21,12 +21,13 @@ pub table Tool | title: Str | hint: Str {
 pub data Outcome { tied: Int = 0, clothed: Int = 0, snipped: Int = 0, awaits_autumn: Bool = false }
 
 // `pointer` is a place in the window, since the town can move under it. `holding` is the house that
-// the yarn runs back to.
+// the yarn runs back to, and `age` is in the viewer's own seconds.
 pub type Drag {
   pub readonly tool: Tool,
   pointer: (F64, F64),
   pub readonly holding: Size?,
   pub readonly outcome: Outcome = Outcome {},
+  pub age: F64 = 0.0,
 }
 
 pub const house_reach: F32 = 5.2

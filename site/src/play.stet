@@ -37,6 +37,7 @@ pub fn step(seconds: F64, width: F64, height: F64) {
 
   @camera.resize(width, height)
   @camera.step(seconds)
+  if edit @drag is some(drag) { drag.age += seconds }
   if edit @lit is some(lit) { lit.age += F32(seconds) }
 }
 

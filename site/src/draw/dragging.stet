@@ -15,18 +15,20 @@ import ./yarn { Yarn }
 
 pub const pink = shading.srgb(0xf03a6e)
 
+// Touching a coat in an attic holds its house for about this long, which shouldn't flash the hearts.
+const touch_seconds = 0.15
+
 pub fn draw(edit pass: RenderPass, drag: Drag, camera: Camera, world: World, weather: Weather) {
   held = drag.holding else return
   houses = world.layout.houses
   target = world.layout.house_near(drag.at(camera), hand.drop_reach)
-  if target == held { return }
-
-  var strand = Strand { from: houses[held].knot(), to: drag.at(camera) }
-  if drag.tool == :tie {
+  if drag.tool == :tie and (target != held or drag.age > touch_seconds) {
     cutout.draw(edit pass, Buffer.of(hearts(world, held)), weather)
-    if target is some(house) { strand.to = houses[house].knot() }
   }
 
+  if target == held { return }
+  var strand = Strand { from: houses[held].knot(), to: drag.at(camera) }
+  if drag.tool == :tie and target is some(house) { strand.to = houses[house].knot() }
   cutout.draw(edit pass, Buffer.of([Yarn { strand }]), weather)
 }
 
