@@ -16,16 +16,6 @@ It's written in Stet, and needs a browser that has WebGPU. Nothing is saved, so 
     stet prove    # proves the claims
     stet test     # runs the tests, which takes a few minutes with a GPU that's drawn in software
 
-## Questions for the owner
-
-1. **Should a late tie be able to call coats back?** Offers become final 7 seconds into autumn's 18, and the page opens just after that. A later tie only shares out what's left, so that autumn can clothe fewer than its ties would have. Tying the first 201 houses in a row clothes 178 more just before then, and 146 just after. Coats could instead be turned around until they land.
-2. **Should a snip stop a coat that's been sent?** It arrives anyway, even if it was still on its hook, where it can wait for 3.5 seconds. So a coat can be seen setting off where there's no yarn. It could stay in its attic instead.
-3. **Should the swap close before winter ends?** A coat that's sent in the last 8 seconds may land in spring. The page says that the child gets a coat, and its card lists them, but the chart counts them as cold that winter.
-4. **Should the hearts count reshuffles?** While the letters are out, they can promise too little. With 400 more ties they did for one tie in six, mostly by showing none. Exact hearts would take a search for each house.
-5. **Should ties outlast a reload?** They're all lost, with no warning, and a snip has no undo. They could be kept in the browser.
-6. **Should attics have a limit?** With eight more ties for each house, one attic had 117 coats after an hour. Past about 140, some show less than a pixel and can't be touched. Idle coats also count toward the supply, so about one year in three had too few coats of some size.
-7. **Will it be left running for hours?** Every coat is kept, so it slows down. In a native build, a tie took 6 ms at first, 7 ms after an hour and 49 ms after eight. The town could start afresh every so often.
-
 ## Its rules
 
 ### Proved
@@ -55,7 +45,7 @@ These hold of the World that the page runs, however time passes and whatever is 
 
 - They're about calls that return. That they do return, without a panic, is only tested. A few conditions are checked at run time, such as that a tie's houses exist.
 - They take the calendar's word for when each chore is due and when the swap is on. World is proved to do just the chores that the calendar lists, in order, but the calendar is only tested.
-- It's only tested that a child is sent the very coat that their letter promised, and that World never reshuffles for nothing. So are the size of the town's supply of coats, and the number that a tie reports.
+- It's only tested that a child is sent the very coat that their letter promised, and that World never reshuffles for nothing. So are the size of the town's supply of coats, the number that a tie reports, and the hearts.
 - They end at the lists and numbers above. None says what's drawn, or what a panel shows.
 
 ### Only tested
@@ -80,11 +70,18 @@ Those marked † are tested through years in which ties come and go at random.
 
 ## Where the brief is silent
 
-- A tie that's drawn while the letters are out can still reshuffle them. One that's drawn after the coats have set off, and before spring, starts another matching among the children and coats that are left.
+- A tie that's drawn while the letters are out can still reshuffle them. One that's drawn after the coats have set off, and before spring, never calls a coat back. It clothes the most that it can with those that are left, which may be fewer than if it had been drawn sooner.
 - A coat that's sent late in winter hurries, so that it lands before that winter is counted.
 - A snip withdraws the offers that needed its tie. Offering those coats to other children isn't a reshuffle, so their new letters aren't gold.
 - A coat that's been sent arrives even if its tie is snipped. The cut yarn stays, faded, until its last coat lands, and goes at once if it carries none. Nothing new goes along it, and it can't be snipped again. Tying its houses makes it an ordinary tie.
 - A child who outgrows the largest of the six sizes leaves, and the household has a toddler in their place.
+
+## Limits
+
+- **A reload loses the ties,** and a snip has no undo, for now.
+- **Attics have no limit,** so with many ties they get crowded. With eight more ties for each house, one attic had 117 coats after an hour. Past about 140, some show less than a pixel and can't be touched. Idle coats also count toward the supply, so about one year in three had too few coats of some size.
+- **The town never starts afresh by itself.** Every coat is kept, so it slows down over hours. In a native build, a tie took 6 ms at first, 7 ms after an hour and 49 ms after eight.
+- The chart is left out of a window that's 900 pixels wide or less, or 480 high or less.
 
 ## The code
 
