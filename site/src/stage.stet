@@ -48,7 +48,9 @@ pub fn Stage.follow(edit self, town: Town, layout: Layout, clock: F64, spread: F
     leaves = now + spread
     short = Trip { from: @coats[id].spot(now), to, leaves, arrives: leaves + growing_seconds }
     @coats[id] = coat_trip(short, town.coats[id], town, layout, now + random(id) * spread)
-    if town.coats[id].place is :on_the_way(_, _) { @coats[id] = @coats[id].arriving_by(spring, now) }
+    if town.coats[id].place is :on_the_way(_, _) {
+      @coats[id] = @coats[id].arriving_by(spring, now)
+    }
   }
 }
 

@@ -15,7 +15,8 @@ import ./yarn { Yarn }
 
 pub const pink = shading.srgb(0xf03a6e)
 
-// Touching a coat in an attic holds its house for about this long, which shouldn't flash the hearts.
+// Touching a coat in an attic holds its house for about this long, which shouldn't flash the
+// hearts.
 const touch_seconds = 0.15
 
 pub fn draw(edit pass: RenderPass, drag: Drag, camera: Camera, world: World, weather: Weather) {
