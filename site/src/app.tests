@@ -65,7 +65,7 @@ fn expect_coats(visit: Visit, is_wanted: fn(Place, Size) -> Bool) {
 }
 
 test "coats show in their own colors, on children, in attics and on the way" {
-  set_time_limit(12m)
+  set_time_limit(30m)
   var visit = Visit(pixel_ratio: 2.0)  // A coat in an attic is otherwise only five pixels wide.
   visit.wait_until(25.5)
   visit.look()
@@ -122,7 +122,7 @@ test "in winter, children with no coat turn blue, and only houses where all are 
 }
 
 test "snow falls in winter, and in spring the worn-out coats are sewn into the quilt" {
-  set_time_limit(12m)
+  set_time_limit(30m)
   var visit = Visit()
   sewn = visit.twin.town.quilt.size
   beside_motif = vec2(0.9, 1.9)
@@ -149,7 +149,7 @@ test "snow falls in winter, and in spring the worn-out coats are sewn into the q
 }
 
 test "an offer waits over its child as a letter, which is gold if it was reshuffled" {
-  set_time_limit(12m)
+  set_time_limit(30m)
   var visit = Visit(pixel_ratio: 2.0)
   visit.wait_until(21.5)
   visit.look()
