@@ -98,7 +98,11 @@ fn World.pass_time(edit self, until: F64) {
 
   @clock = until
   cut_before = @cut_ties().size
-  for id in replace(edit @parcels, []) {
+  for at, id in replace(edit @parcels, []) {
+    invariant every other, coat in @town.coats {
+      if coat.place is :on_the_way(_, _) { @parcels.has(other) or (old @parcels)[at..].has(other) }
+    }
+
     if @stage.coats[id].arrives <= F32(until) { @town.deliver(id) } else { @parcels.push(id) }
   }
 
