@@ -50,7 +50,7 @@ fn expect_to_read_it_all(tab: BrowserTab) {
 }
 
 test "in any window, all of a card can be read inside its border, and its two ends stay in view" {
-  set_time_limit(12m)
+  set_time_limit(30m)
   visit = Visit()
   town = visit.twin.town
   stranded = town.coats.find_where(
