@@ -6,8 +6,9 @@ The town has more coats than children, but too few ties.
 
 - **Tie** two houses by dragging from one to the other. A roof shows hearts if that tie would clothe somebody, even by a reshuffle. Each heart is a child, and reshuffles may clothe still more.
 - **Weave** through every house that you sweep past, or **snip** the yarn.
-- **Touch any coat,** on a child, in an attic, on the yarn or in the quilt, to light up its whole journey. A button finds the one that has gone farthest.
-- Scroll or pinch to zoom, and drag the ground or use the arrow keys to look around. A year takes 44 seconds, and can be paused or hurried.
+- **Touch any coat,** on a child, in an attic, on the yarn or in the quilt, to light up its whole journey. Trips between the same two houses fan out. A button finds the one that has gone farthest.
+- **Follow** a coat from its card, and steer it across town. It wears a ribbon, and goes first in the swap. Signposts show which ties would take it onward, and **Skip ahead** jumps to the next autumn in which it can be steered.
+- Scroll or pinch to zoom, and drag the ground or use the arrow keys to look around. From far away in autumn, each child with no coat is a blue dot. A year takes 44 seconds, and can be paused or hurried.
 - **With a keyboard,** Tab to the town, and a needle stands in for the pointer. Shift and the arrows move it, Space starts or ends a drag, Escape drops the yarn, and Enter touches a coat. + and - zoom.
 
 It's written in Stet, and needs a browser that has WebGPU. Nothing is saved, so each visit opens on the same town, in its 21st year.
@@ -15,6 +16,15 @@ It's written in Stet, and needs a browser that has WebGPU. Nothing is saved, so 
     stet run      # serves the page
     stet prove    # proves the claims
     stet test     # runs the tests, which takes a few minutes with a GPU that's drawn in software
+
+## Following a coat
+
+- **One coat is followed at a time,** until you stop, follow another, or it joins the quilt. A button on the tally reopens its card. If no coat is ever followed, none of this changes the town.
+- **It goes first.** While the swap is on, a followed coat in an attic is offered or sent whenever a child in reach needs its size. The matching still clothes as many as the ties allow, and every child whose letter still stands keeps a letter, though it may be for another coat.
+- **Among the children that this leaves possible,** it goes to a house that it has never been in before one that it has, then to the farthest from its attic in the card's whole meters, then to the lower-numbered house, and there to the tallest child.
+- **While the letters are out,** it's chosen for again at each follow, tie or snip. Letters that change just for this aren't gold, and aren't counted as reshuffles. Stopping changes no offer. Once the coats have set off, a tie sends it first of those that are left.
+- **From the start of autumn until spring,** while it's in an attic, its card names the child who'll get it, or says that nobody in reach needs it. A roof has a signpost exactly when a new tie from the coat's house would send it there.
+- **Skip ahead** always moves time on, to the next start of autumn at which the coat is in an attic or the quilt, and pauses there. The town ends up just as if you had waited.
 
 ## Its rules
 
