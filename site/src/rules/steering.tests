@@ -1,0 +1,84 @@
+import random
+
+// The matching for coat 0, with its queue in this order.
+fn steered(choices: [List<Size>], earlier: [Size?], queue: [Size]) -> Matching {
+  put_first(0, queue, choices, matching.best(choices, earlier))
+}
+
+fn summary(offers: [Offer]) -> List<(Size, Size)> { offers.map(offer => (offer.child, offer.coat)) }
+
+test "a coat that nobody was offered takes the place of another" {
+  after = steered([[1, 0]], [1], [0])
+  expect after.plan == [0] and after.kept == [none] and summary(after.offers) == [(0, 0)]
+}
+
+test "a child is passed over if their having the coat would clothe one fewer" {
+  expect steered([[0], [0], [1, 0]], [], [2, 1, 0]).plan == [none, 0, 1]
+}
+
+test "a child is passed over if their having the coat would take away somebody's only offer" {
+  expect steered([[0], [0]], [], [1, 0]).plan == [none, 0]
+  expect steered([[0], [0]], [0], [1, 0]).plan == [0, none]
+}
+
+test "a child who had no offer can be left out, so that one who had can have another coat" {
+  expect steered([[0, 1], [1], [0]], [0], [2, 0]).plan == [1, none, 0]
+}
+
+test "a reshuffle that steering makes needless is never offered" {
+  choices: List<List<Size>> = [[1, 0], [1], [0]]
+  expect summary(matching.best(choices, [1]).offers) == [(0, 0), (1, 1)]
+  after = steered(choices, [1], [2, 0])
+  expect after.plan == [1, none, 0] and after.kept == [1, none, none]
+  expect summary(after.offers) == [(2, 0)]
+}
+
+// Every way of giving each child one of their choices, or none.
+pub fn all_plans(choices: [List<Size>]) -> List<List<Size?>> {
+  var plans: List<List<Size?>> = [[]]
+  for coats in choices {
+    offers: List<Size?> = coats.map(coat => some(coat)) + [none]
+    plans = plans.flat_map(
+      plan => offers.filter(one => one is none or not plan.has(one)).map(one => plan + [one])
+    )
+  }
+
+  plans
+}
+
+test "the coat goes to the child that trying every plan finds, and the offers lead to that plan" {
+  var rng = random.new(each(0..10)), passed_over = 0
+  coats: List<Size> = [0, 1, 2, 3]
+  for _ in 0..200 {
+    choices = List.filled_by(6, _ => coats.filter(_ => rng.chance(0.35)))
+    plans = all_plans(choices)
+    earlier = plans[rng.below(plans.size)]
+    var queue = List.filled_by(6, child => Size(child)).filter(child => choices[child].has(0))
+    rng.shuffle(edit queue)
+
+    most = plans.map(plan => plan.count(offer => offer is not none)).max()
+    fair = plans.filter(
+      plan => plan.count(offer => offer is not none) == most
+        and every child in 0..6 { earlier[child] is none or plan[child] is not none }
+    )
+    best = queue.first_where(child => fair.any(plan => plan[child] == 0))
+    after = steered(choices, earlier, queue)
+    expect fair.has(after.plan) and after.plan.find(0) == best
+    if best != queue.first() { passed_over += 1 }
+
+    var holders = Map<Size, Size>()
+    for child, offer in after.kept {
+      if offer is some(coat) { holders[coat] = child }
+      expect offer is none or offer == earlier[child]
+    }
+
+    for offer in after.offers { holders[offer.coat] = offer.child }
+    expect holders.size == most and holders.all((coat, child) => after.plan[child] == coat)
+
+    // Choosing again changes nothing.
+    again = steered(choices, after.plan, queue)
+    expect again.plan == after.plan and again.kept == after.plan and again.offers.is_empty()
+  }
+
+  expect passed_over > 10
+}
