@@ -1,7 +1,9 @@
 // The autumn swap, in which spare coats are offered and then sent to the children who have none.
 import ./coat { Coat }
+import ./followed { Followed }
 import ./matching { Matching, clothed_by, offers_no_coat_twice }
 import ./routes
+import ./steering
 import ./ties { Ties }
 import ./town { Town }
 
@@ -42,8 +44,42 @@ pub spec fn is_promised(child: Size, offers: [Size?], town: Town, ties: Ties) ->
     and may_have(town, ties, child, id)
 }
 
+// The plan clothes as many as the ties allow, and everyone whose earlier offer still stands.
+pub spec fn is_fair(plan: [Size?], earlier: [Size?], town: Town, ties: Ties) -> Bool {
+  is_best(plan, town, ties) and every child, offer in plan {
+    if is_promised(child, earlier, town, ties) { offer is not none }
+  }
+}
+
+// If any child may have the followed coat, the plan gives it to one. No fair plan gives it to a
+// child whom it prefers.
+pub spec fn puts_first(
+  plan: [Size?],
+  followed: Followed?,
+  earlier: [Size?],
+  town: Town,
+  ties: Ties,
+) -> Bool {
+  first = followed else return true
+  (every child in 0..town.children.size { not may_have(town, ties, child, first.coat) })
+    or any child in 0..plan.size {
+      plan[child] == first.coat and every other: List<Size?> {
+        if is_fair(other, earlier, town, ties) {
+          every rival, offer in other {
+            offer != first.coat or not first.prefers(rival, child, town)
+          }
+        }
+      }
+    }
+}
+
 // Offers coats to as many children as the ties allow, starting from the `earlier` offers.
-pub fn make_offers(town: Town, ties: Ties, earlier: [Size?]) -> Matching {
+pub fn make_offers(
+  town: Town,
+  ties: Ties,
+  earlier: [Size?],
+  followed: Followed? = none,
+) -> Matching {
   require ties.kin.size == town.house_count
   claim is_allowed(result.plan, town, ties)
   claim every other: List<Size?> {
@@ -53,6 +89,8 @@ pub fn make_offers(town: Town, ties: Ties, earlier: [Size?]) -> Matching {
   claim every child, offer in result.plan {
     if is_promised(child, earlier, town, ties) { offer is not none }
   }
+
+  claim if offers_no_coat_twice(earlier) { puts_first(result.plan, followed, earlier, town, ties) }
 
   attics = town.attics()
   var choices = List<List<Size>>()
@@ -65,7 +103,9 @@ pub fn make_offers(town: Town, ties: Ties, earlier: [Size?]) -> Matching {
     choices.push(choices_for(child, town, ties, attics))
   }
 
-  matching.best(choices, earlier)
+  usual = matching.best(choices, earlier)
+  first = followed else return usual
+  steering.put_first(first.coat, first.queue(choices, town), choices, usual)
 }
 
 // Coats that are new to the house come first, and among those the ones from the newest tie. So
@@ -111,7 +151,12 @@ fn add_fitting(edit choices: List<Size>, attic: [Size], size: Int, town: Town) {
 }
 
 // Settles the offers, starts each coat on its way, and returns the plan that it followed.
-pub fn send_coats(edit town: Town, ties: Ties, earlier: [Size?]) -> List<Size?> {
+pub fn send_coats(
+  edit town: Town,
+  ties: Ties,
+  earlier: [Size?],
+  followed: Followed? = none,
+) -> List<Size?> {
   require ties.kin.size == town.house_count
   claim is_allowed(result, old town, ties)
   claim town.children == (old town).children and town.coats.size == (old town).coats.size
@@ -133,6 +178,8 @@ pub fn send_coats(edit town: Town, ties: Ties, earlier: [Size?]) -> List<Size?> 
     if is_promised(child, earlier, old town, ties) { held is not none }
   }
 
+  claim if offers_no_coat_twice(earlier) { puts_first(result, followed, earlier, old town, ties) }
+
   // The coats in the plan set off along the ties, and all the others stay as they are.
   claim every id, coat in (old town).coats { is_sent_by(result, id, coat, town.coats[id]) }
   claim town.remembers(old town)
@@ -140,7 +187,7 @@ pub fn send_coats(edit town: Town, ties: Ties, earlier: [Size?]) -> List<Size?> 
     routes.are_unbroken(town) and routes.keep_to(ties, old town, town)
   }
 
-  plan = make_offers(town, ties, earlier).plan
+  plan = make_offers(town, ties, earlier, followed).plan
   for child, offer in plan {
     invariant every other in 0..plan.size {
       town.coat_of[other]

@@ -109,3 +109,26 @@ test "year after year, nobody is left cold while a coat that fits is within reac
     town.grow(edit rng)
   }
 }
+
+// Coat 0 was sewn in house 0, and is in house 1's attic. It's of size 2, and so are these children,
+// each of whom is a house and a height. Returns the one of them who's sent it.
+fn sent_to(children: [(House, Int)], meters: List<Int>) -> Int? {
+  waiting = children.map(((home, height)) => Child { home, height, growth: 0 })
+  var town = Town(2000, houses, waiting + [Child { home: 1, height: 1070 }]), rng = random.new(1)
+  ties = ties_of([(1, 0), (1, 2), (1, 3)])
+  town.sew(0, 2, 9)
+  town.send(0, children.size, ties)
+  town.deliver(0)
+  town.grow(edit rng)
+  send_coats(edit town, ties, [], Followed { coat: 0, meters }).find(0)
+}
+
+test "a followed coat goes to a new house, then the farthest, then the lowest, and to its tallest" {
+  expect sent_to([(1, 1070), (0, 1070), (2, 960)], [90, 0, 10, 20]) == 2
+  expect sent_to([(1, 1070), (0, 960)], [90, 0, 10, 20]) == 1
+  expect sent_to([(2, 1070), (3, 960)], [90, 0, 10, 20]) == 1
+  expect sent_to([(3, 1070), (2, 960)], [90, 0, 20, 20]) == 1
+  expect sent_to([(3, 960), (3, 1000), (3, 999)], [90, 0, 10, 20]) == 1
+  expect sent_to([(1, 1000)], [90, 0, 10, 20]) == 0
+  expect sent_to([(3, 900)], [90, 0, 10, 20]) is none
+}
