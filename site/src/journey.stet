@@ -10,8 +10,6 @@ import ./stage
 import ./trip { Strand }
 import ./world { World }
 
-const meters_per_unit = 5
-
 // The coat that shows at a place. Failing that it's the nearest, unless its edge is more than
 // `reach` away.
 pub fn coat_near(world: World, at: Vec2, reach: F32) -> Size? {
@@ -86,8 +84,8 @@ pub fn strands(world: World, id: Size) -> List<Strand> {
 
 // How far it has gone from house to house, as the crow flies.
 pub fn meters(world: World, id: Size) -> Int {
-  strands_between_houses(world, id)
-    .sum(strand => (strand.length() * meters_per_unit).to_int_clamped())
+  route = houses(world, id)
+  List.filled_by(route.size - 1, k => world.layout.meters_between(route[k], route[k + 1])).sum()
 }
 
 pub fn farthest_traveled(world: World) -> Size? {

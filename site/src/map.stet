@@ -9,6 +9,8 @@ pub const lane_count = 16
 pub const lane_spacing: F32 = 15.4
 pub const first_lane: F32 = 19
 
+const meters_per_unit = 5
+
 // The oldest part of town, where the page opens.
 pub const old_quarter = vec2(165, 40)
 
@@ -77,6 +79,11 @@ pub fn House.hook(self, rank: Int, count: Int) -> Vec2 {
 // Where the `rank`th of `count` children stands in the lane.
 pub fn House.foothold(self, rank: Int, count: Int) -> Vec2 {
   @at + vec2((F32(rank) - F32(count - 1) / 2) * 1.72, 2.35 + F32(rank % 2) * 0.3)
+}
+
+// From roof to roof, as the crow flies.
+pub fn Layout.meters_between(self, from: Size, to: Size) -> Int {
+  ((@houses[to].knot() - @houses[from].knot()).length() * meters_per_unit).to_int_clamped()
 }
 
 pub fn Layout.house_near(self, at: Vec2, reach: F32) -> Size? {

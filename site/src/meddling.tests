@@ -12,3 +12,15 @@ pub fn tie_or_snip(edit world: World, edit rng: Rng) -> Int? {
 
   world.tie(a, b)
 }
+
+// Follows a coat that's in an attic. It's often one that's on offer, since those are contested.
+pub fn follow_a_spare_coat(edit world: World, edit rng: Rng) {
+  offered = world.offers.filter_map(offer => offer)
+  spare = if offered.is_empty() or rng.chance(0.3) {
+    world.town.attics().flat_map(attic => attic)
+  } else {
+    offered
+  }
+
+  world.follow(spare[rng.below(spare.size)])
+}

@@ -116,3 +116,34 @@ test "as ties come and go, letters only go out to clothe more, and the coats fol
   expect world.town.census().on_the_way == promised.count(offer => offer is not none)
   for child, offer in promised { expect offer is none or world.town.coat_of[child] == offer }
 }
+
+test "letters keep up with a followed coat, only turn gold to clothe more, and are then followed" {
+  changes = each(0, 900)
+  var world = World(1), rng = random.new(changes), redirected = 0
+  world.step(22.0)
+  for _ in 0..changes { _ = meddling.tie_or_snip(edit world, edit rng) }
+  world.step(15.0)
+  for _ in 0..250 {
+    before = copy world
+    meddling.follow_a_spare_coat(edit world, edit rng)
+    expect world.post.reshuffles() == before.post.reshuffles()
+    expect_one_letter_for_each_offer(world)
+
+    // Only the children whose offers changed are written to.
+    sent = world.post.letters[before.post.letters.size..]
+    expect sent.all(letter => before.offers[letter.offer.child] != letter.offer.coat)
+    redirected += sent.size
+
+    :attic(house) = copy world.town.coats[world.followed else never].place else never
+    if (world.tie(house, rng.below(world.town.house_count)) else 0) == 0 {
+      expect world.post.reshuffles() == before.post.reshuffles()
+    }
+
+    expect_one_letter_for_each_offer(world)
+  }
+
+  promised = copy world.offers
+  world.step(4.5)
+  for child, offer in promised { expect offer is none or world.town.coat_of[child] == offer }
+  expect redirected > 20
+}

@@ -5,6 +5,7 @@ import ./founding
 import ./map { Layout }
 import ./post { Post }
 import ./rules/coat { Stop }
+import ./rules/followed { Followed }
 import ./rules/matching { offers_no_coat_twice }
 import ./rules/routes
 import ./rules/sewing
@@ -17,7 +18,8 @@ import ./stage { Stage }
 const opening_time = 24.5
 
 // `offers` is this autumn's plan until the coats are sent, and `parcels` are the coats on their
-// way. `revision` goes up whenever the picture has to be worked out again.
+// way. `followed` is the coat that goes first. `revision` goes up whenever the picture has to be
+// worked out again.
 pub type World {
   pub readonly layout: Layout,
   pub readonly ties: Ties,
@@ -27,6 +29,7 @@ pub type World {
   pub readonly stage: Stage,
   pub readonly offers: List<Size?> = [],
   pub readonly post: Post = Post(),
+  pub readonly followed: Size? = none,
   pub readonly clock: F64 = 0.0,
   pub readonly revision: Int = 0,
   parcels: List<Size> = [],
@@ -45,6 +48,14 @@ pub type World {
   // A child who's offered a coat is sent one, unless the tie that the offer needs is snipped.
   claim offers_no_coat_twice(@offers)
   claim every method except [step, do_chore] { @keeps_promises_of(old self) }
+  // A coat is followed until the viewer says otherwise, or it joins the quilt.
+  claim if @followed is some(id) {
+    id < @town.coats.size and @town.coats[id].place is not :quilt(_)
+  }
+  claim every method except [follow, stop_following] {
+    @followed == old @followed
+      or (@followed is none and old @followed is some(id) and @town.coats[id].place is :quilt(_))
+  }
 
 pub spec fn World.keeps_promises_of(self, earlier: World) -> Bool {
   every child in 0..earlier.town.children.size {
@@ -117,6 +128,8 @@ fn World.do_chore(edit self, chore: Chore) {
   claim if chore == :offer { swap.is_best(@offers, @town, @ties) }
   claim if chore == :send { swap.sends_the_most(@ties, old @town, @town) }
   claim if chore == :send { @keeps_promises_of(old self) and @offers.is_empty() }
+  claim if chore == :offer { (old self).puts_followed_first(@offers, @ties, @followed) }
+  claim if chore == :send { @has_sent_followed_first(old self) }
 
   // The stage lands every coat by spring. The chores that need that make sure of it, so that the
   // town's rules don't rest on the picture's timing.
@@ -125,6 +138,7 @@ fn World.do_chore(edit self, chore: Chore) {
       @town.deliver_all()
       @town.end_winter()
       @post = Post()
+      if @followed is some(id) and @town.coats[id].place is :quilt(_) { @followed = none }
     }
     :grow => {
       @town.deliver_all()
@@ -159,7 +173,7 @@ pub fn World.tie(edit self, a: Size, b: Size) -> Int? {
   claim if result is none {
     @town == old @town and @offers == old @offers
   } else {
-    @has_matched_again(old @town)
+    @has_matched_again(old self)
   }
 
   claim every x: Size {
@@ -177,7 +191,7 @@ pub fn World.tie(edit self, a: Size, b: Size) -> Int? {
 
 // A coat that's already on its way along the tie still arrives.
 pub fn World.snip(edit self, a: Size, b: Size) {
-  claim @has_matched_again(old @town)
+  claim @has_matched_again(old self)
   claim every x: Size {
     every y: Size {
       @ties.has(x, y) == ((old @ties).has(x, y) and not is_pair(x, y, a, b))
@@ -186,6 +200,52 @@ pub fn World.snip(edit self, a: Size, b: Size) {
 
   @ties.snip(a, b)
   @match_again()
+}
+
+// Follows a coat in place of any other, unless it's in the quilt.
+pub fn World.follow(edit self, id: Size) {
+  require id < @town.coats.size
+  claim if (old @town).coats[id].place is :quilt(_) {
+    identical(self, old self)
+  } else {
+    @followed == id and @has_matched_again(old self)
+  }
+
+  if @town.coats[id].place is :quilt(_) { return }
+  @followed = id
+  @match_again()
+}
+
+pub fn World.stop_following(edit self) {
+  claim identical(self, World { ..old self, followed: none, revision: @revision })
+
+  @followed = none
+  @revision += 1
+}
+
+// The followed coat, while it's in an attic.
+pub fn World.first_in_line(self) -> Followed? { waiting(@followed, @town, @layout) }
+
+fn waiting(followed: Size?, town: Town, layout: Layout) -> Followed? {
+  coat = try followed
+  :attic(house) = town.coats[coat].place else return none
+  Followed {
+    coat,
+    meters: List.filled_by(town.house_count, to => layout.meters_between(house, to)),
+  }
+}
+
+// Of the fair ways to go on from this world's offers, the plan is the best for the followed coat.
+pub spec fn World.puts_followed_first(self, plan: [Size?], ties: Ties, followed: Size?) -> Bool {
+  swap.puts_first(plan, waiting(followed, @town, @layout), @offers, @town, ties)
+}
+
+pub spec fn World.has_sent_followed_first(self, earlier: World) -> Bool {
+  any plan: List<Size?> {
+    earlier.puts_followed_first(plan, @ties, @followed)
+      and swap.is_fair(plan, earlier.offers, earlier.town, @ties)
+      and every child, offer in plan { offer is none or @town.coat_of[child] == offer }
+  }
 }
 
 // The ties that have been snipped but still carry a coat, each with its lower-numbered house first.
@@ -216,17 +276,20 @@ pub spec fn World.is_carrying(self, a: Size, b: Size) -> Bool {
   }
 }
 
-// While the swap is on, it has clothed as many as the ties now allow.
-pub spec fn World.has_matched_again(self, before: Town) -> Bool {
+// While the swap is on, it has clothed as many as the ties now allow, and the followed coat first.
+pub spec fn World.has_matched_again(self, earlier: World) -> Bool {
   match calendar.swap_at(@clock) {
-    :closed => @town == before
-    :offering => @town == before and swap.is_best(@offers, @town, @ties)
-    :sending => swap.sends_the_most(@ties, before, @town)
+    :closed => @town == earlier.town
+    :offering => @town == earlier.town
+      and swap.is_best(@offers, @town, @ties)
+      and earlier.puts_followed_first(@offers, @ties, @followed)
+    :sending =>
+      swap.sends_the_most(@ties, earlier.town, @town) and @has_sent_followed_first(earlier)
   }
 }
 
 fn World.match_again(edit self) {
-  claim @has_matched_again(old @town)
+  claim @has_matched_again(old self)
 
   match calendar.swap_at(@clock) {
     :closed => {}
@@ -248,15 +311,16 @@ pub fn World.provided_for(self) -> Int {
 
 // The letters go out over `spread` seconds.
 fn World.make_offers(edit self, spread: F32) {
-  matching = swap.make_offers(@town, @ties, @offers)
+  matching = swap.make_offers(@town, @ties, @offers, @first_in_line())
   @post.announce(matching, @town, @layout, @stage, F32(@clock), spread)
   @offers = matching.plan
 }
 
 fn World.send_coats(edit self) {
-  claim swap.sends_the_most(@ties, old @town, @town)
+  claim swap.sends_the_most(@ties, old @town, @town) and @has_sent_followed_first(old self)
 
-  plan = swap.send_coats(edit @town, @ties, @offers)
+  first = @first_in_line()
+  plan = swap.send_coats(edit @town, @ties, @offers, first)
   for child, offer in plan {
     invariant every done in 0..child {
       if plan[done] is some(id) { @parcels.has(id) }

@@ -1,3 +1,4 @@
+import ./journey
 import ./meddling
 import ./names
 import ./quilt
@@ -319,4 +320,167 @@ test "each year's winter is recorded, its children grow, and a coat is sewn for 
   }
 
   expect Set.of(world.town.children.map(child => child.growth)).size > 20
+}
+
+// ## Following
+
+// The town as it is this long after the page opens, with a coat that's followed from then on.
+pub fn following(coat: Size, seconds: F64) -> World {
+  var world = World(1)
+  world.step(seconds)
+  world.follow(coat)
+  world
+}
+
+pub fn name_of(child: Int?, world: World) -> Text {
+  one = world.town.children[child else return "nobody"]
+  names.full(one.name, one.home)
+}
+
+fn offered_to(coat: Size, world: World) -> Text { name_of(world.offers.find(coat), world) }
+
+test "a late tie sends the followed coat, and not the one that it otherwise would" {
+  var world = following(1663, 0.0), usual = World(1)
+  expect world.town == usual.town
+  expect world.tie(100, 161) == 1 and usual.tie(100, 161) == 1
+  expect Story(world, 1663).ending == "Now it's on its way to Suki Hawby."
+  expect world.town.coats[891].place == :attic(100)
+  expect Story(usual, 891).ending == "Now it's on its way to Suki Hawby."
+}
+
+test "a followed coat passes over the farthest house, if going there would clothe one fewer" {
+  var world = following(3763, 34.5), usual = World(1)
+  expect [397, 432].map(house => world.layout.meters_between(464, house)) == [167, 143]
+  world.step(0.5)
+  usual.step(35.0)
+  expect offered_to(3763, world) == "Nadia Penton" and offered_to(3763, usual) == "Idris Penton"
+  world.step(29.0)
+  expect world.town.winters[21..] == [1447]
+  expect Story(world, 3763).wearers.last() == Wearer { name: "Nadia Penton", year: 22 }
+}
+
+test "following changes a letter at once, without a reshuffle, and stopping changes none" {
+  var world = World(1)
+  world.step(37.5)
+  before = copy world
+  expect offered_to(683, world) == "nobody" and world.town.coats[683].place == :attic(177)
+  world.follow(683)
+  expect offered_to(683, world) == "Edie Oakford"
+  expect [145, 221].map(house => world.layout.meters_between(177, house)) == [134, 170]
+  expect world.offers.map(offer => offer is none) == before.offers.map(offer => offer is none)
+  expect world.offers.count(offer => offer is not none) == 856
+  expect world.post.reshuffles() == 23 and before.post.reshuffles() == 23
+  expect world.post.letters[before.post.letters.size..].map(one => one.is_reshuffled) == [false]
+
+  world.stop_following()
+  world.step(15.0)
+  expect Story(world, 683).wearers.last() == Wearer { name: "Edie Oakford", year: 22 }
+}
+
+test "a followed coat's letter goes out first, and a snip hands it back to the next best" {
+  var world = following(175, 34.5)
+  _ = world.tie(12, 11)
+  world.step(3.0)
+  expect offered_to(175, world) == "Nadia Marling"
+  letters = world.post.letters.filter(letter => letter.offer.coat == 175)
+  expect letters.size == 1 and letters[0].trip.arrives < F32(world.clock)
+  world.snip(12, 11)
+  expect offered_to(175, world) == "Malik Mossley"
+}
+
+test "a followed coat stays with a child who would have no letter without it" {
+  var world = following(175, 37.5)
+  _ = world.tie(12, 11)
+  expect offered_to(175, world) == "Malik Mossley"
+  world.step(20.0)
+  expect Story(world, 175).ending == "Now it's keeping Malik warm."
+}
+
+test "a coat is followed until it joins the quilt, and can't be after that" {
+  var world = following(1059, 0.0)
+  while world.town.coats[1059].place is not :quilt(_) {
+    expect world.followed == 1059
+    world.step(0.5)
+  }
+
+  expect world.followed is none
+  world.follow(891)
+  world.follow(1059)
+  expect world.followed == 891
+}
+
+// A plain model of whom the followed coat should go to, as the swap goes on from `before`. It tries
+// each child in turn, and matches the others afresh, beginning with those whose letters stand.
+fn best_child_for(coat: Size, before: World, ties: Ties) -> Size? {
+  town = before.town
+  :attic(attic) = town.coats[coat].place else return none
+  attics = town.attics()
+  reach = List.filled_by(town.children.size, id => {
+    child = town.children[id]
+    (ties.kin[child.home] + [child.home])
+      .flat_map(house => attics[house])
+      .filter(one => town.coat_of[id] is none and town.coats[one].size == child.size())
+  })
+
+  everyone = List.filled_by(reach.size, id => Size(id))
+  has_letter = everyone.map(id => before.offers.get(id) is some(some(one)) and reach[id].has(one))
+  visited = journey.houses(before, coat)
+  wishes = everyone.filter(id => reach[id].has(coat)).sorted_by(id => {
+    home = town.children[id].home
+    meters = (stage.strand_between(before.layout, attic, home).length() * 5).to_int_clamped()
+    (visited.has(home), -meters, home, 9999 - town.children[id].height)
+  })
+
+  wishes.first_where(wish => {
+    left = everyone.map(id => reach[id].filter(one => (one == coat) == (id == wish)))
+    var holders = Map<Size, Size>()
+    for id in everyone.sorted_by(one => (one != wish, not has_letter[one])) {
+      var tried = Set<Size>()
+      if not finds_a_coat(id, left, edit holders, edit tried) and has_letter[id] { return false }
+    }
+
+    with_coats(town) + holders.size == most_with_coats(town, ties)
+  })
+}
+
+// Follows another coat, or ties or snips at the house of the one that's followed.
+fn steer_at_random(edit world: World, edit rng: Rng) {
+  if world.followed is some(id)
+      and copy world.town.coats[id].place is :attic(house)
+      and rng.chance(0.8) {
+    if rng.chance(0.2) and world.ties.kin[house].last() is some(cousin) {
+      world.snip(house, cousin)
+    } else {
+      _ = world.tie(house, rng.below(world.town.house_count))
+    }
+  } else {
+    meddling.follow_a_spare_coat(edit world, edit rng)
+  }
+}
+
+test "however a coat is steered, it goes where a plain model says, and nobody is the worse off" {
+  set_time_limit(4m)
+  changes = each(0, 300, 1500)
+  var world = World(1), rng = random.new(changes), steered = 0
+  world.step(22.0)
+  for _ in 0..changes { _ = meddling.tie_or_snip(edit world, edit rng) }
+  skip_to(edit world, 15.5)
+  for _ in 0..400 {
+    world.step(rng.float() * 0.045)
+    before = copy world
+    steer_at_random(edit world, edit rng)
+    coat = world.followed else never
+    expect world.provided_for() == most_with_coats(before.town, world.ties)
+    for child, offer in before.offers {
+      :attic(house) = before.town.coats[offer else continue].place else never
+      home = world.town.children[child].home
+      if house == home or world.ties.has(house, home) { expect world.is_provided_for(child) }
+    }
+
+    child = world.offers.find(coat) else world.town.coats[coat].owner() else -1
+    expect child == (best_child_for(coat, before, world.ties) else -1)
+    if child >= 0 and before.offers.get(child) != some(some(coat)) { steered += 1 }
+  }
+
+  expect steered > 15 and calendar.swap_at(world.clock) == :sending
 }
