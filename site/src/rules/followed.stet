@@ -12,7 +12,10 @@ pub fn Followed.rank(self, house: Size, town: Town) -> (Bool, Int, Size) {
 // Whether it should go to one child sooner than to another.
 pub spec fn Followed.prefers(self, one: Size, other: Size, town: Town) -> Bool {
   (a, b) = (town.children[one].home, town.children[other].home)
-  if a == b { return town.children[one].height > town.children[other].height }
+  if a == b {
+    return town.children[one].height > town.children[other].height
+  }
+
   if @is_new_to(a, town) != @is_new_to(b, town) { return @is_new_to(a, town) }
   if @meters[a] != @meters[b] { @meters[a] > @meters[b] } else { a < b }
 }

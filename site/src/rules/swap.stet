@@ -78,7 +78,7 @@ pub fn make_offers(
   town: Town,
   ties: Ties,
   earlier: [Size?],
-  followed: Followed? = none,
+  followed: read Followed? = none,
 ) -> Matching {
   require ties.kin.size == town.house_count
   claim is_allowed(result.plan, town, ties)
@@ -155,7 +155,7 @@ pub fn send_coats(
   edit town: Town,
   ties: Ties,
   earlier: [Size?],
-  followed: Followed? = none,
+  followed: read Followed? = none,
 ) -> List<Size?> {
   require ties.kin.size == town.house_count
   claim is_allowed(result, old town, ties)

@@ -1,0 +1,32 @@
+// Where the followed coat will go this year, and where a new tie could send it.
+import ./calendar { Season }
+import ./rules/signposts
+import ./rules/swap
+import ./world { World }
+
+// `child` will get the coat as things stand. `signposts` are the houses that a new tie from its own
+// would send it to.
+pub data Outlook { child: Size?, signposts: List<Size> }
+
+// There's only an outlook from the start of autumn until spring, while the coat is in an attic.
+pub fn of(world: World) -> Outlook? {
+  if not is_in_season(world) { return none }
+  followed = try world.first_in_line()
+
+  // Nothing changes between the start of autumn and the offers, so those can be made ahead of time.
+  offers = if calendar.swap_at(world.clock) == :closed {
+    swap.make_offers(world.town, world.ties, [], followed).plan
+  } else {
+    world.offers
+  }
+
+  Outlook {
+    child: offers.find(followed.coat).map(child => Size(child)),
+    signposts: signposts.find(followed, world.town, world.ties, world.offers),
+  }
+}
+
+fn is_in_season(world: World) -> Bool { calendar.time_of_year(world.clock) >= Season.autumn.starts }
+
+// An outlook takes a while to work out, and stays true for as long as this stays the same.
+pub fn version(world: World) -> (Int, Bool) { (world.revision, is_in_season(world)) }

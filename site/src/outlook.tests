@@ -1,0 +1,90 @@
+import random
+import ./meddling
+import ./world { following, name_of }
+
+fn seen(world: World) -> Outlook { of(world) else panic("there's no outlook") }
+
+test "after the coats have set off, the signposts show who still needs a coat that nobody near does" {
+  var world = following(1663, 0.0)
+  expect world.town.attics()[100].count(id => world.town.coats[id].size == 6) == 3
+  Outlook { child, signposts: roofs } = seen(world)
+  expect child is none and roofs.size == 83 and roofs.has(161) and not roofs.has(6)
+  _ = world.tie(100, 161)
+  expect of(world) is none
+}
+
+test "the outlook names the child before the letters go out" {
+  world = following(3763, 34.5)
+  expect world.offers.is_empty()
+  expect name_of(seen(world).child, world) == "Nadia Penton" and seen(world).signposts.size == 105
+}
+
+test "the outlook keeps up with a tie and a snip" {
+  var world = following(175, 34.5)
+  expect name_of(seen(world).child, world) == "Malik Mossley"
+  expect seen(world).signposts.size == 183 and seen(world).signposts.has(11)
+  _ = world.tie(12, 11)
+  expect name_of(seen(world).child, world) == "Nadia Marling" and not seen(world).signposts.has(11)
+  world.step(3.0)
+  expect name_of(seen(world).child, world) == "Nadia Marling"
+  world.snip(12, 11)
+  expect name_of(seen(world).child, world) == "Malik Mossley"
+}
+
+test "there's no signpost where a tie would have to take away a child's only letter" {
+  world = following(175, 37.5)
+  expect name_of(seen(world).child, world) == "Malik Mossley"
+  expect seen(world).signposts.size == 97 and not seen(world).signposts.has(11)
+}
+
+test "there's an outlook from the start of autumn until spring, for a followed coat in an attic" {
+  var world = following(1663, 0.0)
+  expect of(World(1)) is none and of(following(1059, 0.0)) is none
+  for _ in 0..200 {
+    before = copy world
+    world.step(0.25)
+    is_waiting = world.town.coats[1663].place is :attic(_)
+    expect (of(world) is not none)
+      == (is_waiting and calendar.season(world.clock) is :autumn | :winter)
+    if version(world) == version(before) { expect of(world) == of(before) }
+  }
+
+  before = copy world
+  world.stop_following()
+  expect of(world) is none and version(world) != version(before)
+}
+
+// Who gets the coat this year, if the town is left alone from now on.
+fn wearer(take world: World, coat: Size) -> Size? {
+  world.step(max(calendar.Chore.send.at - calendar.time_of_year(world.clock), 0.0))
+  world.town.coats[coat].owner()
+}
+
+test "whatever the ties, the outlook tells the truth about the coat and about every roof" {
+  set_time_limit(6m)
+  changes = each(0, 300, 1500)
+  var world = World(1), rng = random.new(changes)
+  world.step(22.0)
+  for _ in 0..changes { _ = meddling.tie_or_snip(edit world, edit rng) }
+
+  // It looks twice before the letters, three times while they're out, and once in winter.
+  for seconds in [12.5, 0.25, 0.25, 2.0, 2.0, 15.0] {
+    world.step(seconds)
+    meddling.follow_a_spare_coat(edit world, edit rng)
+    coat = world.followed else never
+    :attic(home) = copy world.town.coats[coat].place else never
+    if calendar.swap_at(world.clock) != :sending {
+      for _ in 0..3 { _ = world.tie(home, rng.below(world.town.house_count)) }
+    }
+
+    told = seen(world)
+    expect told.child == wearer(world, coat)
+    for house in 0..world.town.house_count {
+      var trial = copy world
+      goes_there = trial.tie(home, house) is not none
+        and wearer(trial, coat) is some(child)
+        and world.town.children[child].home == house
+      expect told.signposts.has(house) == goes_there
+    }
+  }
+}
