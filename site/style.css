@@ -11,6 +11,7 @@
   --yarn: #b3233a;
   --gold: #ffc94d;
   --night: #2b2f45;
+  --ribbon: #8a2be2;
 }
 
 html, body { margin: 0; height: 100%; overflow: hidden; color: var(--ink); background: var(--night); }
@@ -76,7 +77,8 @@ canvas.tool-move { cursor: grab; }
 .tally dl div { display: flex; flex-direction: column-reverse; }
 .tally dt { color: var(--faded-ink); font-size: 0.8rem; font-weight: normal; }
 .tally dd { margin: 0; font-weight: bold; }
-.tally button { color: inherit; background: #fffaf0; border-color: #c4a987; }
+.tally button, .story footer button { color: inherit; background: #fffaf0; border-color: #c4a987; }
+.tally .followed svg { color: var(--ribbon); }
 
 /* The last bar isn't a winter, so it stands apart, on a ground of its own. */
 .chart {
@@ -108,18 +110,21 @@ canvas.tool-move { cursor: grab; }
   position: fixed;
   inset: 12px 12px auto auto;
   display: grid;
-  grid-template: "title close" auto "past past" minmax(0, 1fr) / 1fr auto;
+  grid-template: "title close" auto "past past" minmax(0, 1fr) "forecast forecast" auto "buttons buttons" auto / 1fr auto;
   width: 290px;
   max-height: calc(100dvh - 140px);
   padding: 16px 18px;
 }
-.story button { grid-area: close; margin: -4px -6px 0 0; }
+.story > button { grid-area: close; margin: -4px -6px 0 0; }
 .story h2 { grid-area: title; margin: 0; font-size: 1.1rem; }
 .story section { grid-area: past; margin-right: -8px; padding-right: 8px; overflow: auto; scrollbar-width: thin; }
 .story p { margin: 0; }
 .story .totals { margin: 2px 0 10px; color: var(--yarn); }
 .story .advice { margin-top: 8px; color: var(--yarn); }
 .story .ending { position: sticky; inset-block: 0; font-style: italic; background: var(--linen); }
+.story .forecast { grid-area: forecast; color: #6a1fb0; font-weight: bold; line-height: 1.3; }
+.story footer { grid-area: buttons; display: flex; gap: 6px; margin-top: 6px; }
+.story footer button { flex: 1; white-space: nowrap; }
 .story ol { margin: 6px 0; padding-left: 1.6em; }
 .story li { margin: 0; }
 .story li::marker { color: #96650a; font-weight: bold; }
@@ -148,8 +153,23 @@ canvas.tool-move { cursor: grab; }
   .tally { inset: 8px 8px auto; grid-template-columns: 1fr 1fr; align-items: center; gap: 2px 10px; width: auto; font-size: 0.8rem; }
   .tally h1 { font-size: 1.2rem; }
   .tally dl { grid-column: 1 / -1; order: 1; }
+  .tally .followed { grid-column: 1 / -1; order: 2; }
   .tally dl div { flex-direction: row-reverse; gap: 4px; }
   .tally .warm strong { font-size: 1rem; }
-  .story { inset: 8px 8px auto; width: auto; max-height: 30dvh; padding-block: 12px; }
+  .story { inset: 8px 8px auto; width: auto; max-height: max(30dvh + 40px, 220px); padding-block: 12px; }
   .toolbar button { flex-direction: column; gap: 0; min-width: 0; padding-inline: 9px; font-size: 0.8rem; }
+}
+
+/* A card has to fit its buttons, its forecast and some of its wearers in very little room. */
+@media (max-width: 360px), (max-height: 480px) {
+  .story { padding-block: 12px; font-size: 0.875rem; line-height: 1.35; }
+  .story h2 { font-size: 1rem; }
+}
+
+@media (max-width: 600px) and (max-height: 480px) {
+  .story {
+    grid-template: "title buttons close" auto "past past past" minmax(0, 1fr) "forecast forecast forecast" auto / 1fr auto auto;
+    max-height: calc(30dvh + 24px);
+  }
+  .story footer { margin: -4px 6px 0; }
 }

@@ -8,6 +8,9 @@ const closest_scale = 40.0
 // This counts the line of help.
 const toolbar_height: F32 = 130
 
+// The tally is this much taller while it has a button for the followed coat.
+const followed_button_height: F32 = 36
+
 // `goal` is a placement that it's gliding to.
 pub type Camera {
   pub readonly width: F64,
@@ -100,13 +103,14 @@ fn Clearing.centered_on(self, at: Vec2, pixel: F32) -> Placement {
 }
 
 // Beside the tally or below it, whichever shows something of this size larger.
-fn Camera.clear_of_tally(self, size: Vec2) -> Clearing {
-  tally = if @width <= 600.0 {
+fn Camera.clear_of_tally(self, size: Vec2, is_following: Bool) -> Clearing {
+  var tally = if @width <= 600.0 {
     vec2(F32(@width), if @width < 390.0 { 150 } else { 116 })
   } else {
     vec2(286, if @has_full_tally() { 330 } else { 210 })
   }
 
+  if is_following { tally.y += followed_button_height }
   far = vec2(F32(@width), F32(@height) - toolbar_height)
   (beside, below) = (Clearing(vec2(tally.x, 0), far), Clearing(vec2(0, tally.y), far))
   if beside.pixel_to_fit(size) < below.pixel_to_fit(size) { beside } else { below }
@@ -119,7 +123,8 @@ fn Camera.clear_of_card(self) -> Clearing {
   (width, height) = (F32(@width), F32(@height))
   above_toolbar = height - max(height * 0.2, toolbar_height)
   if width <= 600 {
-    return Clearing(vec2(40, height * 0.3 + 40), vec2(width - 40, above_toolbar))
+    card = if height <= 480 { height * 0.3 + 16 } else { max(height * 0.3 + 40, 220) }
+    return Clearing(vec2(40, card + 40), vec2(width - 40, above_toolbar))
   }
 
   near = if @has_full_tally() { vec2(320, height * 0.2) } else { vec2(40, 40) }
@@ -127,8 +132,14 @@ fn Camera.clear_of_card(self) -> Clearing {
 }
 
 // Starts gliding until a rectangle just fits clear of the panels.
-pub fn Camera.frame(edit self, low: Vec2, high: Vec2, has_card: Bool = false) {
-  clear = if has_card { @clear_of_card() } else { @clear_of_tally(high - low) }
+pub fn Camera.frame(
+  edit self,
+  low: Vec2,
+  high: Vec2,
+  has_card: Bool = false,
+  is_following: Bool = false,
+) {
+  clear = if has_card { @clear_of_card() } else { @clear_of_tally(high - low, is_following) }
   pixel = max(clear.pixel_to_fit(high - low), F32(1.0 / closest_scale))
   @goal = clear.centered_on((low + high) / 2, pixel)
 }

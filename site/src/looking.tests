@@ -1,10 +1,12 @@
 // Helpers for tests that look at the page. It always opens on the same town, so a test keeps a twin
 // of the world in step with it, to learn where things should be.
-import shading { Rgb, Vec2, vec3 }
+import shading { Rgb, Vec2, vec2, vec3 }
 import test_tabs { BrowserTab, TestColor, css, open_blank_tab, wait }
 import extra/gestures { Motion }
 import ./calendar
 import ./camera { Camera }
+import ./journey
+import ./map
 import ./play
 import ./quilt
 import ./stage
@@ -21,7 +23,7 @@ pub const windows: List<(Int, Int)> = [
   (932, 430), (1000, 481), (1920, 1080), (390, 760), (1280, 760), (1024, 1366),
 ]
 
-pub data Visit { tab: BrowserTab, twin: World, camera: Camera }
+pub data Visit { tab: BrowserTab, twin: World, camera: Camera, is_paused: Bool = false }
 
 // The tab only draws during `look`, since its GPU is slow.
 pub fn Visit.new(pixel_ratio: F64 = 1.0) -> Visit {
@@ -36,8 +38,59 @@ pub fn Visit.new(pixel_ratio: F64 = 1.0) -> Visit {
 
 pub fn Visit.next_frame(edit self) {
   wait(1s / frames_per_second)
-  @twin.step(1.0 / frames_per_second)
+  if not @is_paused { @twin.step(1.0 / frames_per_second) }
   @camera.step(1.0 / frames_per_second)
+}
+
+pub fn Visit.toggle_pause(edit self) {
+  @tab.click("Pause")
+  @is_paused = not @is_paused
+}
+
+pub fn Visit.resize(edit self, across: Int, down: Int) {
+  @tab.resize(across, down)
+  @camera.resize(F64(across), F64(down))
+  @next_frame()
+}
+
+// Waits for the camera to glide, and for a journey to be sewn.
+pub fn Visit.settle(edit self) {
+  for _ in 0..3 * frames_per_second { @next_frame() }
+}
+
+pub fn Visit.show_whole_town(edit self) {
+  @tab.click("Whole town")
+  margin = min(quilt.reach(@twin.town.quilt.size) + 8, 45)
+  @camera.frame(
+    Vec2.zero() - margin,
+    vec2(map.width, map.height) + margin,
+    has_card: @tab.count(css(".story")) == 1,
+    is_following: @twin.followed is not none,
+  )
+
+  @settle()
+}
+
+// Opens a coat's card, by a touch on a part of it that shows.
+pub fn Visit.touch_coat(edit self, id: Size) {
+  middle = @twin.stage.coats[id].spot(F32(@twin.clock)).at
+  @pan_to(middle)
+  across = List.filled_by(41, k => middle + vec2(F32(k - 20) / 30, 0))
+    .filter(at => journey.coat_near(@twin, at, 0) == id)
+  @drag(across[across.size / 2], across[across.size / 2])
+  @bring_journey_into_view(id)
+}
+
+pub fn Visit.bring_journey_into_view(edit self, id: Size) {
+  (low, high) = journey.bounds(@twin, id)
+  @camera.bring_into_view(low, high)
+  @settle()
+}
+
+pub fn Visit.follow(edit self, id: Size) {
+  @touch_coat(id)
+  @tab.click("Follow")
+  @twin.follow(id)
 }
 
 pub fn Visit.look(edit self) {
@@ -57,8 +110,9 @@ pub fn Visit.pan_to(edit self, at: Vec2) {
     ("left", -1.0, 0.0), ("right", 1.0, 0.0), ("up", 0.0, -1.0), ("down", 0.0, 1.0),
   ] {
     (x, y) = @camera.to_window(at)
-    tenths = ((x / width - 0.5) * across + (y / height - 0.5) * down) * 10.0
-    motion = Motion { x: 0.0, y: 0.0, dx: across * width / -10.0, dy: down * height / -10.0 }
+    (wide, tall) = (@camera.width, @camera.height)
+    tenths = ((x / wide - 0.5) * across + (y / tall - 0.5) * down) * 10.0
+    motion = Motion { x: 0.0, y: 0.0, dx: across * wide / -10.0, dy: down * tall / -10.0 }
     for _ in 0..tenths.to_int_clamped(0, 99) {
       @tab.press_in(css("canvas"), key)
       @camera.follow(motion, quilt.reach(@twin.town.quilt.size))
@@ -117,6 +171,18 @@ pub fn Visit.drag(self, from: Vec2, to: Vec2) {
   @tab.pointer_down()
   @point_at(to)
   @tab.pointer_up()
+}
+
+// Drags from one house to another, and pans to each in turn, since they may be far apart.
+pub fn Visit.tie(edit self, a: Size, b: Size) {
+  (from, to) = (@twin.layout.houses[a].middle(), @twin.layout.houses[b].middle())
+  @pan_to(from)
+  @point_at(from)
+  @tab.pointer_down()
+  @pan_to(to)
+  @point_at(to)
+  @tab.pointer_up()
+  _ = @twin.tie(a, b)
 }
 
 pub fn Visit.tab_to_town(self) {

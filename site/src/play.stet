@@ -6,6 +6,7 @@ import ./draw/spotlight { Spotlight }
 import ./hand { Drag, Outcome, Tool }
 import ./journey
 import ./map
+import ./outlook { Outlook }
 import ./quilt
 import ./world { World }
 
@@ -19,6 +20,10 @@ pub var drag: Drag? = none
 pub var lit: Spotlight? = none
 pub var is_paused = false
 pub var is_hurried = false
+
+// The followed coat's outlook, and the version of the world that it was worked out for.
+pub var ahead: Outlook? = none
+var ahead_version = outlook.version(@world)
 
 // What the latest drag did, for a few seconds after it ends.
 pub var outcome: Outcome? = none
@@ -35,6 +40,7 @@ pub fn step(seconds: F64, width: F64, height: F64) {
     @world.step(if @is_hurried { seconds * hurried_pace } else { seconds })
   }
 
+  look_ahead()
   @camera.resize(width, height)
   @camera.step(seconds)
   if edit @drag is some(drag) { drag.age += seconds }
@@ -62,6 +68,7 @@ pub fn show_whole_town() {
     Vec2.zero() - margin,
     vec2(map.width, map.height) + margin,
     has_card: @lit is not none,
+    is_following: @world.followed is not none,
   )
 }
 
@@ -76,6 +83,24 @@ pub fn light_up(coat: Size?) {
 fn touch(x: F64, y: F64) {
   @drag = none
   light_up(journey.coat_near(@world, @camera.to_town(x, y), 10 * @camera.pixel()))
+}
+
+// ## Following
+
+pub fn follow(coat: Size) {
+  @world.follow(coat)
+  look_ahead()
+}
+
+pub fn stop_following() {
+  @world.stop_following()
+  look_ahead()
+}
+
+// A weave makes many ties between two frames, so this isn't done for each.
+fn look_ahead() {
+  version = outlook.version(@world)
+  if version != @ahead_version { (@ahead, @ahead_version) = (outlook.of(@world), version) }
 }
 
 // ## The pointer
@@ -104,6 +129,7 @@ pub fn lift(event: PointerEvent) {
 fn let_go() {
   var ended = @drag.take() else return
   ended.finish(@camera, edit @world)
+  look_ahead()
   if ended.outcome != Outcome {} { report(ended.outcome) }
 }
 

@@ -3,6 +3,7 @@ import shading { Vec2 }
 import ./draw/coats
 import ./journey
 import ./names
+import ./outlook { Outlook }
 import ./rules/coat { Place }
 import ./rules/town { Town }
 import ./world { World }
@@ -20,6 +21,7 @@ pub data Story {
   ending: Text,
   markers: List<Marker>,
   is_stranded: Bool,
+  can_be_followed: Bool,
 }
 
 pub fn Story.new(world: World, id: Size) -> Story {
@@ -38,6 +40,7 @@ pub fn Story.new(world: World, id: Size) -> Story {
     ending: whereabouts(coat.place, world.town),
     markers: markers(world, id),
     is_stranded: is_stranded(world, id),
+    can_be_followed: coat.place is not :quilt(_),
   }
 }
 
@@ -59,6 +62,11 @@ fn whereabouts(place: Place, town: Town) -> Text {
       "Now it's on its way to {names.full(town.children[to].name, town.children[to].home)}."
     :quilt(square) => "Worn out, it's now square {(square + 1).with_commas()} of the quilt."
   }
+}
+
+pub fn forecast(ahead: Outlook, town: Town) -> Text {
+  child = town.children[ahead.child else return "Nobody in reach needs it."]
+  "As things stand, {names.full(child.name, child.home)} will get it."
 }
 
 fn markers(world: World, id: Size) -> List<Marker> {

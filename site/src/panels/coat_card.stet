@@ -5,6 +5,7 @@ import ../story { Story }
 
 pub view CoatCard(coat: Size) {
   live told = Story(play.world, coat)
+  live is_followed = play.world.followed == coat
 
   <div aria-hidden="true">
     for marker in @told.markers {
@@ -12,7 +13,7 @@ pub view CoatCard(coat: Size) {
       <span class="marker" style.left="{x}px" style.top="{y}px">{marker.label}</span>
     }
   </div>
-  <aside class="label story" aria-label="The coat's journey">
+  <aside class="label story" aria-label="The coat's journey" tabindex="-1">
     <button class="ghost icon small" aria-label="Close" on.click={play.light_up(none)}>
       <Icon name={icons.x}/>
     </button>
@@ -30,5 +31,18 @@ pub view CoatCard(coat: Size) {
         <p class="advice">"Tie this house to another, and see how far it can go."</p>
       }
     </section>
+    if @is_followed and play.ahead is some(ahead) {
+      <p class="forecast" aria-live="polite">{story.forecast(ahead, play.world.town)}</p>
+    }
+    if @told.can_be_followed {
+      <footer>
+        <button
+          class="small"
+          on.click={if @is_followed { play.stop_following() } else { play.follow(coat) }}
+        >
+          if @is_followed { "Stop following" } else { "Follow" }
+        </button>
+      </footer>
+    }
   </aside>
 }

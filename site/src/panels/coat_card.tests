@@ -28,15 +28,18 @@ test "on a phone, a long card says where its coat is now without being scrolled"
 
 // Scrolls down the card a little at a time, until each of its lines has been wholly in view.
 fn expect_to_read_it_all(tab: BrowserTab) {
-  (card, lines) = (tab.bounding_box(css(".story")), css(".story :is(li, p):not(.ending)"))
+  (card, lines) = (tab.bounding_box(css(".story")), css(".story section :is(li, p):not(.ending)"))
   var seen = Set<Size>()
   tab.scroll_by(css(".ending"), 0.0, -9999.0)
   for _ in 0..150 {
     parts = tab.bounding_boxes(css(".story > *, .story :is(h2, button, .ending)"))
     expect parts.all(part => is_inside(part, card, border))
-    covers = tab.bounding_boxes(css(".story :is(h2, .ending)"))
+    (covers, scroller) = (
+      tab.bounding_boxes(css(".story :is(h2, .ending, button)")),
+      tab.bounding_box(css(".story section")),
+    )
     for at, line in tab.bounding_boxes(lines) {
-      if parts.any(part => is_inside(line, part, -1.0))
+      if is_inside(line, scroller, -1.0)
           and not covers.any(cover => cover.overlaps(line)) {
         seen.add(at)
       }
@@ -70,5 +73,19 @@ test "in any window, all of a card can be read inside its border, and its two en
   for (width, height) in looking.windows {
     visit.tab.resize(width, height)
     expect_to_read_it_all(visit.tab)
+  }
+}
+
+test "in any window, a followed coat's card keeps its forecast and its buttons in view" {
+  set_time_limit(30m)
+  var visit = Visit()
+  visit.toggle_pause()
+  visit.follow(1663)
+  for (width, height) in looking.windows {
+    visit.tab.resize(width, height)
+    expect visit.tab.is_visible("Nobody in reach needs it.")
+    expect_to_read_it_all(visit.tab)
+    toolbar = visit.tab.bounding_boxes(css(".toolbar p, .buttons"))
+    expect not toolbar.any(part => part.overlaps(visit.tab.bounding_box(css(".story"))))
   }
 }

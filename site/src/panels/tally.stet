@@ -60,6 +60,12 @@ pub view Tally() {
       <Icon name={icons.route}/>
       "Farthest-traveled coat"
     </button>
+    if play.world.followed is some(coat) {
+      <button class="small followed" on.click={play.light_up(coat)}>
+        <Icon name={icons.award}/>
+        "Followed coat"
+      </button>
+    }
   </header>
 }
 
