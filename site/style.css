@@ -12,6 +12,7 @@
   --gold: #ffc94d;
   --night: #2b2f45;
   --ribbon: #8a2be2;
+  --ribbon-ink: #6a2a9e;
 }
 
 html, body { margin: 0; height: 100%; overflow: hidden; color: var(--ink); background: var(--night); }
@@ -77,7 +78,7 @@ canvas.tool-move { cursor: grab; }
 .tally dl div { display: flex; flex-direction: column-reverse; }
 .tally dt { color: var(--faded-ink); font-size: 0.8rem; font-weight: normal; }
 .tally dd { margin: 0; font-weight: bold; }
-.tally button, .story footer button { color: inherit; background: #fffaf0; border-color: #c4a987; }
+.tally button { color: inherit; background: #fffaf0; border-color: #c4a987; }
 .tally .followed svg { color: var(--ribbon); }
 
 /* The last bar isn't a winter, so it stands apart, on a ground of its own. */
@@ -122,9 +123,10 @@ canvas.tool-move { cursor: grab; }
 .story .totals { margin: 2px 0 10px; color: var(--yarn); }
 .story .advice { margin-top: 8px; color: var(--yarn); }
 .story .ending { position: sticky; inset-block: 0; font-style: italic; background: var(--linen); }
-.story .forecast { grid-area: forecast; color: #6a1fb0; font-weight: bold; line-height: 1.3; }
+.story .forecast { grid-area: forecast; margin-top: 2px; color: var(--ribbon-ink); font-weight: bold; line-height: 1.3; }
 .story footer { grid-area: buttons; display: flex; gap: 6px; margin-top: 6px; }
-.story footer button { flex: 1; white-space: nowrap; }
+.story footer button { flex: 1; border: 0; color: var(--linen); background: var(--ribbon-ink); white-space: nowrap; }
+.story footer button:hover { background: var(--ribbon); }
 .story ol { margin: 6px 0; padding-left: 1.6em; }
 .story li { margin: 0; }
 .story li::marker { color: #96650a; font-weight: bold; }
@@ -144,6 +146,7 @@ canvas.tool-move { cursor: grab; }
   box-shadow: 0 1px 5px #000a;
   pointer-events: none;
 }
+.marker.raised { translate: -50% calc(-100% - 2px); }
 
 @media (max-width: 900px), (max-height: 480px) {
   .tally :is(.happening, .chart), .tally.behind { display: none; }
@@ -162,7 +165,7 @@ canvas.tool-move { cursor: grab; }
 
 /* A card has to fit its buttons, its forecast and some of its wearers in very little room. */
 @media (max-width: 360px), (max-height: 480px) {
-  .story { padding-block: 12px; font-size: 0.875rem; line-height: 1.35; }
+  .story { padding-block: 12px; line-height: 1.35; }
   .story h2 { font-size: 1rem; }
 }
 

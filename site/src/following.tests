@@ -1,6 +1,12 @@
 // Follows coats on the page.
-import test_tabs { css, role }
+import shading { Vec2, vec2 }
+import test_tabs { BoundingBox, css, role }
+import ./draw/fingerposts
+import ./draw/ribbon
 import ./looking { Visit }
+import ./outlook
+import ./story { Story }
+import ./world { World }
 
 with test_tabs
 
@@ -16,15 +22,47 @@ fn forecast(visit: Visit) -> List<Text> { visit.tab.texts(css(".forecast")) }
 
 fn card_buttons(visit: Visit) -> List<Text> { visit.tab.texts(css(".story footer button")) }
 
+fn is_in_window(visit: Visit, at: Vec2) -> Bool {
+  (x, y) = visit.camera.to_window(at)
+  0.0 < x < visit.camera.width and 0.0 < y < visit.camera.height
+}
+
+// The houses that have a signpost's green on their roofs.
+fn signposts_in_view(visit: Visit) -> List<Size> {
+  var found = List<Size>()
+  for id, house in visit.twin.layout.houses {
+    if is_in_window(visit, house.knot()) and visit.has_color(house.knot(), fingerposts.green) {
+      found.push(id)
+    }
+  }
+
+  found
+}
+
+// Whether most of a rosette shows, where this coat's would be.
+fn has_ribbon(visit: Visit, coat: Size) -> Bool {
+  var world: World = copy visit.twin
+  world.follow(coat)
+  dot = visit.camera.pixel()
+  middle = (ribbon.of(world, dot) else never).at
+  ring = List.filled_by(12, hour => middle + shading.direction(F32(hour) * 0.524) * (dot * 7.5))
+  ring.count(at => visit.has_color(at, ribbon.violet)) > 8
+}
+
 test "a coat that nobody near needs is followed, and a tie sends it on its way" {
   set_time_limit(12m)
   var visit = paused_at(0.0)
   visit.follow(1663)
   expect forecast(visit) == ["Nobody in reach needs it."]
+  expect visit.tab.has_text(role(:status), "signpost")
   visit.tie(100, 161)
   expect visit.tab.texts(role(:status)) == ["1 new tie, and 1 more child gets a coat."]
   expect visit.tab.texts(css(".ending")) == ["Now it's on its way to Suki Hawby."]
   expect forecast(visit).is_empty()
+  visit.look()
+  expect signposts_in_view(visit).is_empty()
+  visit.settle()
+  expect not visit.tab.has_text(role(:status), "signpost")
 }
 
 test "the card names who'll get the coat before the letters go out, and keeps up with a tie" {
@@ -71,4 +109,56 @@ test "a coat in the quilt can't be followed" {
   visit.touch_coat(visit.twin.town.quilt[0])
   expect visit.tab.has_text(css(".ending"), "square 1 of the quilt")
   expect card_buttons(visit).is_empty()
+}
+
+test "the ribbon and just the right signposts show across the whole town, with a card or without" {
+  set_time_limit(30m)
+  (width, height) = each((1280, 760), (390, 760))
+  var visit = paused_at(0.0)
+  visit.follow(1663)
+  roofs = (outlook.of(visit.twin) else never).signposts
+  visit.resize(width, height)
+  visit.tab.click("Close")
+  visit.show_whole_town()
+  visit.look()
+  expect has_ribbon(visit, 1663) and signposts_in_view(visit) == roofs
+
+  visit.tab.click("Followed coat")
+  visit.bring_journey_into_view(1663)
+  visit.look()
+  expect has_ribbon(visit, 1663)
+  expect signposts_in_view(visit)
+    == roofs.filter(house => is_in_window(visit, visit.twin.layout.houses[house].knot()))
+
+  // The roof's marker leaves the rosette in sight.
+  (x, y) = visit.camera.to_window((ribbon.of(visit.twin, visit.camera.pixel()) else never).at)
+  rosette = BoundingBox { x: x - 8.0, y: y - 8.0, width: 16.0, height: 16.0 }
+  expect not visit.tab.bounding_box(css(".marker")).overlaps(rosette)
+}
+
+test "only the coat that's followed has a ribbon" {
+  set_time_limit(30m)
+  var visit = paused_at(0.0)
+  visit.follow(1663)
+  visit.look()
+  expect has_ribbon(visit, 1663) and not has_ribbon(visit, 891)
+  visit.follow(891)
+  visit.look()
+  expect has_ribbon(visit, 891) and not has_ribbon(visit, 1663)
+  visit.tab.click("Stop following")
+  visit.look()
+  expect not has_ribbon(visit, 891) and signposts_in_view(visit).is_empty()
+}
+
+test "a wearer's number stands on top of a signpost on the same roof" {
+  set_time_limit(12m)
+  var visit = paused_at(0.0)
+  visit.follow(209)
+  roofs = (outlook.of(visit.twin) else never).signposts
+  markers = Story(visit.twin, 209).markers
+  expect markers.any(marker => roofs.has(marker.house))
+  for at, box in visit.tab.bounding_boxes(css(".marker")) {
+    (_, peak) = visit.camera.to_window(markers[at].at)
+    expect (box.y + box.height < peak - 4.0) == roofs.has(markers[at].house)
+  }
 }

@@ -75,7 +75,8 @@ pub fn Visit.show_whole_town(edit self) {
 pub fn Visit.touch_coat(edit self, id: Size) {
   middle = @twin.stage.coats[id].spot(F32(@twin.clock)).at
   @pan_to(middle)
-  across = List.filled_by(41, k => middle + vec2(F32(k - 20) / 30, 0))
+  across = List
+    .filled_by(41, k => middle + vec2(F32(k - 20) / 30, 0))
     .filter(at => journey.coat_near(@twin, at, 0) == id)
   @drag(across[across.size / 2], across[across.size / 2])
   @bring_journey_into_view(id)

@@ -5,15 +5,18 @@ import graphics as g
 import shading { black }
 import ../camera { Camera }
 import ../hand { Drag }
+import ../outlook { Outlook }
 import ../world { World }
 import ./children { Doll }
 import ./coats { Garment }
 import ./cutout
 import ./dragging
 import ./envelopes { Envelope }
+import ./fingerposts
 import ./flurry { Flake }
 import ./ground
 import ./houses { Cottage }
+import ./ribbon
 import ./spotlight { Spotlight }
 import ./squares { Square }
 import ./trees { FeltTree }
@@ -55,6 +58,7 @@ pub fn Scene.draw(
   camera: Camera,
   drag: Drag?,
   spotlight: Spotlight?,
+  outlook: read Outlook?,
 ) {
   var frame = g.Frame.new(canvas)
   shown = camera.shown()
@@ -65,6 +69,11 @@ pub fn Scene.draw(
     @draw_town(edit pass, weather)
     if (spotlight, pools) is (some(lit), some(light)) {
       lit.draw(edit pass, light, world, camera.pixel(), weather)
+    }
+
+    ribbon.draw(edit pass, world, camera.pixel(), weather)
+    if outlook is some(ahead) {
+      fingerposts.draw(edit pass, ahead, world, camera.pixel(), weather)
     }
 
     if drag is some(held) { dragging.draw(edit pass, held, camera, world, weather) }

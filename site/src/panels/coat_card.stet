@@ -1,7 +1,21 @@
 // The story of the coat that's lit up, and the numbers that tie it to the roofs.
 import icons { Icon }
+import shading { Vec2, vec2 }
+import ../draw/fingerposts
+import ../draw/ribbon
 import ../play
-import ../story { Story }
+import ../story { Marker, Story }
+
+// A marker that would hide a signpost or the ribbon stands on top of it.
+fn raised_to(marker: Marker) -> Vec2? {
+  dot = play.camera.pixel()
+  if ribbon.of(play.world, dot) is some(worn) and (worn.at - marker.at).length() < dot * 20 {
+    return vec2(marker.at.x, worn.top().y)
+  }
+
+  if not (try play.ahead).signposts.has(marker.house) { return none }
+  fingerposts.top(play.world.layout.houses[marker.house], dot)
+}
 
 pub view CoatCard(coat: Size) {
   live told = Story(play.world, coat)
@@ -9,8 +23,11 @@ pub view CoatCard(coat: Size) {
 
   <div aria-hidden="true">
     for marker in @told.markers {
-      (x, y) = play.camera.to_window(marker.at)
-      <span class="marker" style.left="{x}px" style.top="{y}px">{marker.label}</span>
+      raised = raised_to(marker)
+      (x, y) = play.camera.to_window(raised else marker.at)
+      <span class="marker" class.raised={raised is not none} style.left="{x}px" style.top="{y}px">
+        {marker.label}
+      </span>
     }
   </div>
   <aside class="label story" aria-label="The coat's journey" tabindex="-1">

@@ -39,8 +39,7 @@ fn expect_to_read_it_all(tab: BrowserTab) {
       tab.bounding_box(css(".story section")),
     )
     for at, line in tab.bounding_boxes(lines) {
-      if is_inside(line, scroller, -1.0)
-          and not covers.any(cover => cover.overlaps(line)) {
+      if is_inside(line, scroller, -1.0) and not covers.any(cover => cover.overlaps(line)) {
         seen.add(at)
       }
     }

@@ -35,6 +35,7 @@ expect describe(Outcome { tied: 2 }) == "2 new ties. Nothing fits just now, but 
 pub view Toolbar() {
   live swap = calendar.swap_at(play.world.clock)
   live shows_hearts = play.drag?.tool == :tie and @swap != :closed
+  live shows_signposts = play.ahead is some(ahead) and not ahead.signposts.is_empty()
 
   <footer class="toolbar">
     <p role="status" class.news={play.outcome is not none}>
@@ -44,8 +45,13 @@ pub view Toolbar() {
         {describe(outcome)}
       } else if play.has_needle {
         "Shift and the arrows move the needle. Space starts or ends a drag, and Enter touches a coat."
+      } else if play.tool == :tie and @shows_signposts {
+        "Drag from one house to another to tie them."
       } else {
         {play.tool.hint}
+      }
+      if @shows_signposts and (@shows_hearts or play.outcome is none) {
+        " A tie from the followed coat's house to a signpost sends it there."
       }
     </p>
     <div class="label buttons">
