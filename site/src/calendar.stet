@@ -16,6 +16,14 @@ pub fn next_spring(clock: F64) -> F64 { ((clock / year_seconds).floor() + 1.0) *
 
 expect next_spring(43.9) == 44.0 and next_spring(44.0) == 88.0
 
+// The next start of autumn, which is a whole year away if autumn has just started.
+pub fn next_autumn(clock: F64) -> F64 {
+  this_year = next_spring(clock) - year_seconds + Season.autumn.starts
+  if this_year > clock { this_year } else { this_year + year_seconds }
+}
+
+expect next_autumn(14.9) == 15.0 and next_autumn(15.0) == 59.0 and next_autumn(44.0) == 59.0
+
 pub fn season(clock: F64) -> Season {
   Season.all.first_where(one => time_of_year(clock) < one.ends) else :winter
 }

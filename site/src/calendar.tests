@@ -23,3 +23,12 @@ test "in any year, each chore is due once, and the swap is on from the offers un
 
   expect done == [:grow, :sew, :offer, :send, :mend]
 }
+
+test "a step to the next autumn lands on its very start, whatever is rounded on the way" (
+  year: u8,
+  share: u32,
+) {
+  clock = F64(year) * 44.0 + F64(share) * 44.0 / 4294967311.0
+  landed = clock + (next_autumn(clock) - clock)
+  expect time_of_year(landed) == 15.0 and clock < landed <= clock + 44.0
+}

@@ -5,8 +5,8 @@ import ./draw/fingerposts
 import ./draw/ribbon
 import ./looking { Visit }
 import ./outlook
+import ./skipping
 import ./story { Story }
-import ./world { World }
 
 with test_tabs
 
@@ -41,15 +41,27 @@ fn signposts_in_view(visit: Visit) -> List<Size> {
 
 // Whether most of a rosette shows, where this coat's would be.
 fn has_ribbon(visit: Visit, coat: Size) -> Bool {
-  var world: World = copy visit.twin
-  world.follow(coat)
   dot = visit.camera.pixel()
-  middle = (ribbon.of(world, dot) else never).at
+  middle = ribbon.on(coat, visit.twin, dot).at
   ring = List.filled_by(12, hour => middle + shading.direction(F32(hour) * 0.524) * (dot * 7.5))
   ring.count(at => visit.has_color(at, ribbon.violet)) > 8
 }
 
-test "a coat that nobody near needs is followed, and a tie sends it on its way" {
+// Presses the button, and expects the town to be paused with the journey in view.
+fn skip_ahead(edit visit: Visit, coat: Size) {
+  visit.tab.press_in("Skip ahead", "enter")
+  skipping.skip_ahead(edit visit.twin, coat)
+  visit.is_paused = true
+  visit.bring_journey_into_view(coat)
+  expect visit.tab.attribute("Pause", "aria-pressed") == "true"
+  markers = Story(visit.twin, coat).markers
+  for at, box in visit.tab.bounding_boxes(css(".marker")) {
+    (x, _) = visit.camera.to_window(markers[at].at)
+    expect (box.x + box.width / 2.0 - x).abs() < 1.0 and is_in_window(visit, markers[at].at)
+  }
+}
+
+test "a coat that nobody near needs is followed, sent on its way by a tie, and skipped ahead" {
   set_time_limit(12m)
   var visit = paused_at(0.0)
   visit.follow(1663)
@@ -63,6 +75,34 @@ test "a coat that nobody near needs is followed, and a tie sends it on its way" 
   expect signposts_in_view(visit).is_empty()
   visit.settle()
   expect not visit.tab.has_text(role(:status), "signpost")
+
+  visit.toggle_pause()
+  skip_ahead(edit visit, 1663)
+  expect visit.tab.texts(css(".date")) == ["Autumn, year 24"]
+  expect visit.tab.texts(css(".ending")) == ["Now it's waiting in the Hawbys' attic."]
+  expect visit.tab.texts(css(".story li")).last() == "Suki Hawby year 21"
+  expect visit.tab.has_text(css(".totals"), " 1.8 km")
+  expect card_buttons(visit) == ["Stop following", "Skip ahead"] and forecast(visit).size == 1
+  visit.look()
+  expect has_ribbon(visit, 1663)
+}
+
+test "a coat that's skipped into the quilt has no ribbon, and no buttons" {
+  set_time_limit(12m)
+  var visit = paused_at(0.0)
+  visit.tab.click("Farthest-traveled coat")
+  visit.bring_journey_into_view(1059)
+  visit.tab.press_in("Follow", "enter")
+  visit.twin.follow(1059)
+  visit.look()
+  expect has_ribbon(visit, 1059) and signposts_in_view(visit).is_empty()
+
+  skip_ahead(edit visit, 1059)
+  expect visit.tab.texts(css(".date")) == ["Autumn, year 23"]
+  expect visit.tab.has_text(css(".ending"), "of the quilt") and card_buttons(visit).is_empty()
+  expect visit.tab.is_focused(css(".story")) and not visit.tab.is_visible("Followed coat")
+  visit.look()
+  expect not has_ribbon(visit, 1059)
 }
 
 test "the card names who'll get the coat before the letters go out, and keeps up with a tie" {
@@ -131,7 +171,7 @@ test "the ribbon and just the right signposts show across the whole town, with a
     == roofs.filter(house => is_in_window(visit, visit.twin.layout.houses[house].knot()))
 
   // The roof's marker leaves the rosette in sight.
-  (x, y) = visit.camera.to_window((ribbon.of(visit.twin, visit.camera.pixel()) else never).at)
+  (x, y) = visit.camera.to_window(ribbon.on(1663, visit.twin, visit.camera.pixel()).at)
   rosette = BoundingBox { x: x - 8.0, y: y - 8.0, width: 16.0, height: 16.0 }
   expect not visit.tab.bounding_box(css(".marker")).overlaps(rosette)
 }

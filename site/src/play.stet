@@ -8,6 +8,7 @@ import ./journey
 import ./map
 import ./outlook { Outlook }
 import ./quilt
+import ./skipping
 import ./world { World }
 
 pub const seed = 1
@@ -95,6 +96,14 @@ pub fn follow(coat: Size) {
 pub fn stop_following() {
   @world.stop_following()
   look_ahead()
+}
+
+pub fn skip_ahead() {
+  coat = @world.followed else return
+  skipping.skip_ahead(edit @world, coat)
+  (@is_paused, @outcome) = (true, none)
+  look_ahead()
+  light_up(coat)
 }
 
 // A weave makes many ties between two frames, so this isn't done for each.

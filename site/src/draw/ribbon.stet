@@ -17,15 +17,16 @@ pub data Ribbon { at: Vec2, dot: F32 }
 
 // It hangs from the hem, so as not to hide the coat. From far away it hides the whole house, and
 // then stays over that, so that a drag from the ribbon takes hold of the right one.
-pub fn of(world: World, dot: F32) -> Ribbon? {
-  coat = world.stage.coats[try world.followed].spot(F32(world.clock))
+pub fn on(id: Size, world: World, dot: F32) -> Ribbon {
+  coat = world.stage.coats[id].spot(F32(world.clock))
   Ribbon { at: coat.at + vec2(0, coat.scale * 0.55 + min((radius + 2) * dot, 2)), dot }
 }
 
 pub fn Ribbon.top(self) -> Vec2 { @at - vec2(0, radius * @dot) }
 
 pub fn draw(edit pass: RenderPass, world: World, dot: F32, weather: Weather) {
-  if of(world, dot) is some(ribbon) { cutout.draw(edit pass, Buffer.of([ribbon]), weather) }
+  coat = world.followed else return
+  cutout.draw(edit pass, Buffer.of([on(coat, world, dot)]), weather)
 }
 
 Ribbon is Cutout {

@@ -9,10 +9,8 @@ import ../story { Marker, Story }
 // A marker that would hide a signpost or the ribbon stands on top of it.
 fn raised_to(marker: Marker) -> Vec2? {
   dot = play.camera.pixel()
-  if ribbon.of(play.world, dot) is some(worn) and (worn.at - marker.at).length() < dot * 20 {
-    return vec2(marker.at.x, worn.top().y)
-  }
-
+  worn = ribbon.on(try play.world.followed, play.world, dot)
+  if (worn.at - marker.at).length() < dot * 20 { return vec2(marker.at.x, worn.top().y) }
   if not (try play.ahead).signposts.has(marker.house) { return none }
   fingerposts.top(play.world.layout.houses[marker.house], dot)
 }
@@ -59,6 +57,9 @@ pub view CoatCard(coat: Size) {
         >
           if @is_followed { "Stop following" } else { "Follow" }
         </button>
+        if @is_followed {
+          <button class="small" on.click={play.skip_ahead()}>"Skip ahead"</button>
+        }
       </footer>
     }
   </aside>

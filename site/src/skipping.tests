@@ -1,0 +1,58 @@
+import random
+import ./meddling
+import ./story { Story, Wearer }
+import ./world { following }
+
+test "a coat that was steered is skipped to the autumn after it's outgrown" {
+  var world = following(1663, 0.0)
+  _ = world.tie(100, 161)
+  skip_ahead(edit world, 1663)
+  expect world.clock == 24.5 + 122.5 and world.town.year == 24 and world.followed == 1663
+  expect world.town.coats[1663].scuffs == 15 and world.town.winters[20] == 1444
+  told = Story(world, 1663)
+  expect told.ending == "Now it's waiting in the Hawbys' attic." and told.totals.ends_with("1.8 km")
+  expect told.wearers.last() == Wearer { name: "Suki Hawby", year: 21 }
+}
+
+test "a coat that wears out is skipped to the next autumn, and is no longer followed" {
+  var world = following(1059, 0.0)
+  skip_ahead(edit world, 1059)
+  expect world.clock == 24.5 + 78.5 and world.town.winters[20..] == [1443, 1447]
+  expect world.town.coats[1059].place is :quilt(_) and world.followed is none
+}
+
+test "from the very start of autumn, a coat that nobody needs is skipped a whole year" {
+  var world = World(1)
+  world.step(34.5)
+  town = copy world.town
+  idle = town.coats.find_where(
+    coat => coat.place is :attic(house)
+      and world.ties.kin[house].is_empty()
+      and world.households[house].all(child => town.children[child].size() != coat.size)
+  ) else never
+  world.follow(idle)
+  skip_ahead(edit world, idle)
+  expect world.clock == 24.5 + 78.5
+}
+
+test "from any moment, skipping ahead does just what waiting would" {
+  var world = World(1), rng = random.new(each(1, 2))
+  for _ in 0..8 {
+    world.step(rng.float() * 44.0)
+    meddling.follow_a_spare_coat(edit world, edit rng)
+    coat = world.followed else never
+    :attic(house) = copy world.town.coats[coat].place else never
+    for _ in 0..5 { _ = world.tie(house, rng.below(world.town.house_count)) }
+
+    var waited = copy world
+    loop {
+      waited.step((waited.clock * 4.0 + 1.0).floor() / 4.0 - waited.clock)
+      is_spare = waited.town.coats[coat].place is :attic(_) | :quilt(_)
+      if calendar.time_of_year(waited.clock) == 15.0 and is_spare { break }
+    }
+
+    skip_ahead(edit world, coat)
+    expect world.clock == waited.clock and world.town == waited.town
+    expect world.stage == waited.stage and world.followed == waited.followed
+  }
+}
