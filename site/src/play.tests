@@ -13,6 +13,7 @@ import ./map
 import ./names
 import ./prospects
 import ./stage
+import ./trip { Strand }
 
 with test_tabs
 
@@ -476,4 +477,21 @@ test "the needle stays in the window, and drops its yarn at Escape or when Tab l
   visit.tab.press("shift+down")
   ring = visit.tab.bounding_box(css(".needle"))
   expect ring.y + ring.height / 2.0 == 3.0
+}
+
+test "each of the farthest-traveled coat's nine trips has a thread of its own" {
+  set_time_limit(12m)
+  var visit = Visit()
+  visit.toggle_pause()
+  visit.tab.click("Farthest-traveled coat")
+  visit.bring_journey_into_view(1059)
+  visit.look()
+  dot = visit.camera.pixel()
+  trips = spotlight.fanned_out(journey.strands(visit.twin, 1059), dot)[..9].list()
+  expect journey.houses(visit.twin, 1059).size == 10
+  for trip in trips {
+    expect visit.color(trip.point(0.5)).r > 245
+    beside = Strand { ..trip, slack: trip.slack + 8 * dot }
+    expect visit.color(beside.point(0.5)).r < 200
+  }
 }

@@ -6,15 +6,15 @@ import shading { Vec2, mix, sign, sin, smoothstep, vec2 }
 // The middle of a coat or of the child in it, and how large it's drawn.
 pub data Spot { at: Vec2, scale: F32 }
 
-// A length of yarn between two roofs.
-pub data Strand { from: Vec2, to: Vec2 }
+// A length of yarn between two roofs. Its middle hangs lower than usual by its `slack`.
+pub data Strand { from: Vec2, to: Vec2, slack: F32 = 0 }
 
 pub fn Strand.length(self) -> F32 { (@to - @from).length() }
 
 // From the middle of the straight line to the middle of the yarn, which hangs below it.
 pub fn Strand.sag(self) -> Vec2 {
   sideways = (@to - @from).normalize_or_zero().perpendicular()
-  sideways * (sign(sideways.y) * min(@length() * 0.11, 3 + @length() * 0.04))
+  sideways * (sign(sideways.y) * (min(@length() * 0.11, 3 + @length() * 0.04) + @slack))
 }
 
 pub fn Strand.point(self, along: F32) -> Vec2 {

@@ -22,6 +22,9 @@ const sewing_seconds: F32 = 1.5
 pub const hoop_radius: F32 = 54
 pub const hoop_drop: F32 = 86
 
+// So is the gap between two trips along the same leg of a journey.
+const fan_gap: F32 = 16
+
 // `age` is how long ago the coat was touched, in the viewer's own seconds, which never pause.
 pub data Spotlight { coat: Size, age: F32 = 0 }
 
@@ -76,8 +79,21 @@ pub fn Spotlight.draw(
 // `sewn` is how far along the strand the needle has got.
 data Thread { strand: Strand, sewn: F32, age: F32, dot: F32 }
 
+// Of the trips between two houses, the latest lies along the yarn, since the coat may be there now.
+// The others bow out to either side of it.
+pub fn fanned_out(strands: [Strand], dot: F32) -> List<Strand> {
+  List.filled_by(strands.size, at => {
+    Strand { from, to, .. } = strands[at]
+    later = strands[at + 1..].count(
+      other => other == Strand { from, to } or other == Strand { from: to, to: from }
+    )
+    side: F32 = if later % 2 == 0 { 1 } else { -1 }
+    Strand { from, to, slack: side * F32((later + 1) / 2) * fan_gap * dot }
+  })
+}
+
 fn Spotlight.threads(self, world: World, dot: F32) -> List<Thread> {
-  strands = journey.strands(world, @coat)
+  strands = fanned_out(journey.strands(world, @coat), dot)
   var sewn = math.sum_of(strands, strand => strand.length()) * @age / sewing_seconds
   var threads = List<Thread>()
   for at, strand in strands {
