@@ -1,10 +1,11 @@
 import shading { vec2 }
-import test_tabs { open_tab }
+import test_tabs { open_tab, role }
 import ./draw/children
 import ./draw/cloth
 import ./draw/coats
 import ./draw/flurry { Flake }
 import ./draw/houses
+import ./draw/pins
 import ./draw/trees
 import ./draw/weather { Weather }
 import ./draw/yarn
@@ -164,4 +165,34 @@ test "an offer waits over its child as a letter, which is gold if it was reshuff
     expect visit.has_color(letter.trip.to.at + vec2(0.42, 0.1), paper)
     expect visit.has_hue(letter.trip.to.at, coats.fabric_of(visit.twin, letter.offer.coat).dye())
   }
+}
+
+test "across the whole town in autumn, just the children with no coat are marked in blue" {
+  set_time_limit(30m)
+  var visit = Visit()
+  visit.toggle_pause()
+  expect not visit.tab.has_text(role(:status), "Blue dots")
+  visit.show_whole_town()
+  visit.look()
+  expect visit.tab.has_text(role(:status), "Blue dots are children with no coat.")
+
+  // A dot overlaps its neighbors, so this looks where the children of a house are all alike.
+  var seen = Map<Text, Int>()
+  for household in visit.twin.households {
+    town = visit.twin.town
+    at = visit.twin.stage.children[household[1]].trip.to.at
+    if household.all(child => town.coat_of[child] is none) {
+      expect visit.has_color(at, pins.blue)
+      seen.get_or_insert("cold", 0) += 1
+    } else if household.all(child => town.is_warm(child)) {
+      expect not visit.has_color(at, pins.blue)
+      seen.get_or_insert("warm", 0) += 1
+    }
+  }
+
+  expect seen.size == 2
+
+  // The houses still show.
+  walls = visit.twin.layout.houses.map(house => house.middle() + vec2(0, 0.5))
+  expect not walls.any(at => visit.has_color(at, pins.blue))
 }

@@ -16,6 +16,7 @@ import ./fingerposts
 import ./flurry { Flake }
 import ./ground
 import ./houses { Cottage }
+import ./pins
 import ./ribbon
 import ./spotlight { Spotlight }
 import ./squares { Square }
@@ -67,6 +68,11 @@ pub fn Scene.draw(
   frame.render_to_screen(black, (edit pass) => {
     pass.camera = shown
     @draw_town(edit pass, weather)
+    pinned = pins.strength(world.clock, camera)
+    if pinned > 0 {
+      pins.draw(edit pass, @dolls, pinned, camera.pixel(), weather)
+    }
+
     if (spotlight, pools) is (some(lit), some(light)) {
       lit.draw(edit pass, light, world, camera.pixel(), weather)
     }

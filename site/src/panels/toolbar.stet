@@ -2,6 +2,7 @@
 import icons { Icon }
 import widgets/tooltips
 import ../calendar
+import ../draw/pins
 import ../hand { Outcome, Tool }
 import ../play
 
@@ -36,6 +37,7 @@ pub view Toolbar() {
   live swap = calendar.swap_at(play.world.clock)
   live shows_hearts = play.drag?.tool == :tie and @swap != :closed
   live shows_signposts = play.ahead is some(ahead) and not ahead.signposts.is_empty()
+  live shows_pins = play.lit is none and pins.strength(play.world.clock, play.camera) > 0.5
 
   <footer class="toolbar">
     <p role="status" class.news={play.outcome is not none}>
@@ -52,6 +54,8 @@ pub view Toolbar() {
       }
       if @shows_signposts and (@shows_hearts or play.outcome is none) {
         " A tie from the followed coat's house to a signpost sends it there."
+      } else if @shows_pins and play.outcome is none {
+        " Blue dots are children with no coat."
       }
     </p>
     <div class="label buttons">
