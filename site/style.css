@@ -122,7 +122,11 @@ canvas.tool-move { cursor: grab; }
 .story p { margin: 0; }
 .story .totals { margin: 2px 0 10px; color: var(--yarn); }
 .story .advice { margin-top: 8px; color: var(--yarn); }
-.story .ending { position: sticky; inset-block: 0; font-style: italic; background: var(--linen); }
+.story .pinned { position: sticky; inset-block: 0; display: flex; align-items: start; gap: 6px; background: var(--linen); }
+.story .pinned.covering { box-shadow: 0 -6px 6px var(--linen); }
+.story .ending { flex: 1; font-style: italic; }
+.story .more { display: flex; align-items: center; padding: 0 4px 0 8px; border-radius: 9px; font-size: 0.8rem; font-weight: bold; line-height: 18px; background: var(--gold); }
+.story .last-line { position: relative; top: -4px; }
 .story .forecast { grid-area: forecast; margin-top: 2px; color: var(--ribbon-ink); font-weight: bold; line-height: 1.3; }
 .story footer { grid-area: buttons; display: flex; gap: 6px; margin-top: 6px; }
 .story footer button { flex: 1; border: 0; color: var(--linen); background: var(--ribbon-ink); white-space: nowrap; }

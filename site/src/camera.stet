@@ -123,7 +123,7 @@ fn Camera.clear_of_card(self) -> Clearing {
   (width, height) = (F32(@width), F32(@height))
   above_toolbar = height - max(height * 0.2, toolbar_height)
   if width <= 600 {
-    card = if height <= 480 { height * 0.3 + 16 } else { max(height * 0.3 + 40, 220) }
+    card = if height <= 480 { height * 0.3 + 24 } else { max(height * 0.3 + 40, 220) }
     return Clearing(vec2(40, card + 40), vec2(width - 40, above_toolbar))
   }
 

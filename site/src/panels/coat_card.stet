@@ -1,4 +1,5 @@
 // The story of the coat that's lit up, and the numbers that tie it to the roofs.
+import browser
 import icons { Icon }
 import shading { Vec2, vec2 }
 import ../draw/fingerposts
@@ -18,6 +19,13 @@ fn raised_to(marker: Marker) -> Vec2? {
 pub view CoatCard(coat: Size) {
   live told = Story(play.world, coat)
   live is_followed = play.world.followed == coat
+  var has_more_below = false
+
+  fn watch_for(end: HTMLElement) {
+    IntersectionObserver(sightings => {
+      if sightings.last() is some(latest) { @has_more_below = not latest.is_intersecting }
+    }).observe(end)
+  }
 
   <div aria-hidden="true">
     for marker in @told.markers {
@@ -41,10 +49,16 @@ pub view CoatCard(coat: Size) {
           <li>{wearer.name} <small>"year {wearer.year}"</small></li>
         }
       </ol>
-      <p class="ending">{@told.ending}</p>
+      <div class="pinned" class.covering={@has_more_below}>
+        <p class="ending">{@told.ending}</p>
+        if @has_more_below {
+          <span class="more" aria-hidden="true">"more" <Icon name={icons.chevrons_down}/></span>
+        }
+      </div>
       if @told.is_stranded {
         <p class="advice">"Tie this house to another, and see how far it can go."</p>
       }
+      <div class="last-line" on.mount={watch_for(element)}></div>
     </section>
     if @is_followed and play.ahead is some(ahead) {
       <p class="forecast" aria-live="polite">{story.forecast(ahead, play.world.town)}</p>

@@ -1,4 +1,4 @@
-import test_tabs { BoundingBox, BrowserTab, css }
+import test_tabs { BoundingBox, BrowserTab, becomes_true, css }
 import ../looking { Visit }
 
 with test_tabs
@@ -87,4 +87,22 @@ test "in any window, a followed coat's card keeps its forecast and its buttons i
     toolbar = visit.tab.bounding_boxes(css(".toolbar p, .buttons"))
     expect not toolbar.any(part => part.overlaps(visit.tab.bounding_box(css(".story"))))
   }
+}
+
+test "a card says that there's more just while there's more to scroll down to" {
+  set_time_limit(12m)
+  tab = Visit().tab
+  tab.click("Pause")
+  tab.click("Farthest-traveled coat")
+  expect not tab.is_visible(css(".more"))
+  tab.resize(390, 760)
+  expect becomes_true(5s, () => tab.is_visible(css(".more")))
+  expect is_inside(tab.bounding_box(css(".more")), tab.bounding_box(css(".story")), border)
+  for (down, has_more) in [(9999.0, false), (-30.0, true)] {
+    tab.scroll_by(css(".ending"), 0.0, down)
+    expect becomes_true(5s, () => tab.is_visible(css(".more")) == has_more)
+  }
+
+  tab.resize(1280, 760)
+  expect becomes_true(5s, () => not tab.is_visible(css(".more")))
 }

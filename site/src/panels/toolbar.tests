@@ -56,3 +56,28 @@ test "in any window, Whole town brings every house clear of the panels, with a c
     visit.tab.click("Close")
   }
 }
+
+test "in any window, Whole town also clears the followed coat's button, card and longer help" {
+  set_time_limit(30m)
+  var visit = Visit()
+  visit.toggle_pause()
+  visit.follow(1663)
+  for (width, height) in looking.windows {
+    visit.resize(width, height)
+    for button in ["Close", "Followed coat"] {
+      visit.tab.click(button)
+      visit.show_whole_town()
+      panels = visit.tab.bounding_boxes(css(".tally, .story, .toolbar p, .buttons"))
+      for house in visit.twin.layout.houses {
+        (x, y) = visit.camera.to_window(house.knot())
+        (_, doorstep) = visit.camera.to_window(house.at)
+        expect not panels.any(panel => panel.overlaps(BoundingBox {
+          x,
+          y,
+          width: 1.0,
+          height: doorstep - y,
+        }))
+      }
+    }
+  }
+}
