@@ -4,6 +4,10 @@ import ./town { Town }
 // `meters` has how far each house is from the attic that the coat is in.
 pub data Followed { coat: Size, meters: List<Int> }
 
+pub spec fn Followed.belongs_to(self, town: Town) -> Bool {
+  @coat < town.coats.size and @meters.size == town.house_count
+}
+
 // The coat goes to the house with the lowest rank.
 pub fn Followed.rank(self, house: Size, town: Town) -> (Bool, Int, Size) {
   (town.coats[@coat].has_been_in(house), -@meters[house], house)
@@ -27,6 +31,7 @@ pub spec fn Followed.is_new_to(self, house: Size, town: Town) -> Bool {
 
 // The children who have the coat among their choices, in the order that it prefers them.
 pub fn Followed.queue(self, choices: [List<Size>], town: Town) -> List<Size> {
+  proved require @belongs_to(town) and choices.size == town.children.size
   claim every child: Size {
     result.has(child) == (child < choices.size and choices[child].has(@coat))
   }

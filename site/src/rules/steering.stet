@@ -2,6 +2,8 @@
 // are only numbers here.
 import ./matching { Matching, Offer, clothed_by, is_possible }
 
+part proofs/steering
+
 // The plan clothes as many as `most` does, and everyone who has an offer in `kept`.
 pub spec fn is_fair(plan: [Size?], choices: [List<Size>], kept: [Size?], most: [Size?]) -> Bool {
   is_possible(plan, choices) and clothed_by(plan) >= clothed_by(most) and looks_after(plan, kept)
@@ -97,7 +99,13 @@ fn fair_plan(choices: [List<Size>], usual: Matching) -> List<Size?>? {
 
   first = matching.best(theirs, usual.plan).plan
   for child, offer in usual.kept {
-    if offer is not none and first[child] is none { return none }
+    if offer is not none and first[child] is none {
+      prove every other: List<Size?> { not is_fair(other, choices, usual.kept, usual.plan) } by {
+        someone_is_left_out(child, first, theirs, choices, usual.kept, other)
+      }
+
+      return none
+    }
   }
 
   plan = matching.best(choices, filled_in(first, usual.plan)).plan

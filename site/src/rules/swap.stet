@@ -61,6 +61,7 @@ pub spec fn puts_first(
   ties: Ties,
 ) -> Bool {
   first = followed else return true
+  if not first.belongs_to(town) or not is_allowed(plan, town, ties) { return false }
   (every child in 0..town.children.size { not may_have(town, ties, child, first.coat) })
     or any child in 0..plan.size {
       plan[child] == first.coat and every other: List<Size?> {
@@ -81,6 +82,7 @@ pub fn make_offers(
   followed: read Followed? = none,
 ) -> Matching {
   require ties.kin.size == town.house_count
+  proved require if followed is some(first) { first.belongs_to(town) }
   claim is_allowed(result.plan, town, ties)
   claim every other: List<Size?> {
     if is_allowed(other, town, ties) { clothed_by(other) <= clothed_by(result.plan) }
@@ -158,6 +160,7 @@ pub fn send_coats(
   followed: read Followed? = none,
 ) -> List<Size?> {
   require ties.kin.size == town.house_count
+  proved require if followed is some(first) { first.belongs_to(town) }
   claim is_allowed(result, old town, ties)
   claim town.children == (old town).children and town.coats.size == (old town).coats.size
   claim every child in 0..result.size {
