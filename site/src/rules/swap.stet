@@ -97,7 +97,6 @@ pub fn make_offers(
   attics = town.attics()
   var choices = List<List<Size>>()
   for child in 0..town.children.size {
-    invariant choices.size == child
     invariant every done in 0..child {
       every id: Size { choices[done].has(id) == may_have(town, ties, done, id) }
     }

@@ -26,6 +26,8 @@ proof fn someone_is_left_out(
   if not (is_possible(other, choices) and looks_after(other, kept)) { return }
   better =
     range_list(0, kept.size).map(child => if kept[child] is none { none } else { other[child] })
+
+  // It's a plan for just those children, which clothes all that `first` does and one more.
   prove is_possible(better, theirs)
   prove every child in 0..kept.size { first[child] is none or better[child] is not none }
   prove clothed_by(first) < clothed_by(better)
