@@ -169,7 +169,7 @@ canvas.tool-move { cursor: grab; }
 
 /* A card has to fit its buttons, its forecast and some of its wearers in very little room. */
 @media (max-width: 360px), (max-height: 480px) {
-  .story { padding-block: 12px; line-height: 1.35; }
+  .story { padding-block: 12px; font-size: 0.875rem; line-height: 1.35; }
   .story h2 { font-size: 1rem; }
 }
 

@@ -8,8 +8,8 @@ const closest_scale = 40.0
 // This counts the line of help.
 const toolbar_height: F32 = 130
 
-// The tally is this much taller while it has a button for the followed coat.
-const followed_button_height: F32 = 36
+// The tally is this much taller on a touch screen, while it has a button for the followed coat.
+const followed_button_height: F32 = 42
 
 // `goal` is a placement that it's gliding to.
 pub type Camera {

@@ -26,9 +26,10 @@ pub const windows: List<(Int, Int)> = [
 pub data Visit { tab: BrowserTab, twin: World, camera: Camera, is_paused: Bool = false }
 
 // The tab only draws during `look`, since its GPU is slow.
-pub fn Visit.new(pixel_ratio: F64 = 1.0) -> Visit {
+pub fn Visit.new(pixel_ratio: F64 = 1.0, has_touch_screen: Bool = false) -> Visit {
   tab = open_blank_tab()
   tab.add_gpu()
+  if has_touch_screen { tab.add_touch_screen() }
   tab.resize(width, height, pixel_ratio)
   tab.set_frame_rate(frames_per_second)
   tab.visit("/")

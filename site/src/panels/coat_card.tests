@@ -77,12 +77,19 @@ test "in any window, all of a card can be read inside its border, and its two en
 
 test "in any window, a followed coat's card keeps its forecast and its buttons in view" {
   set_time_limit(30m)
-  var visit = Visit()
+
+  // A touch screen has larger text and buttons, and is given the longer forecast.
+  (has_touch_screen, time, coat, forecast) = each(
+    (false, 24.5, 1663, "Nobody in reach needs it."),
+    (true, 15.0, 3763, "As things stand, Nadia Penton will get it."),
+  )
+  var visit = Visit(has_touch_screen: has_touch_screen)
+  visit.wait_until(time)
   visit.toggle_pause()
-  visit.follow(1663)
+  visit.follow(coat)
   for (width, height) in looking.windows {
     visit.tab.resize(width, height)
-    expect visit.tab.is_visible("Nobody in reach needs it.")
+    expect visit.tab.is_visible(forecast)
     expect_to_read_it_all(visit.tab)
     toolbar = visit.tab.bounding_boxes(css(".toolbar p, .buttons"))
     expect not toolbar.any(part => part.overlaps(visit.tab.bounding_box(css(".story"))))
