@@ -8,7 +8,7 @@ The town has more coats than children, but too few ties.
 - **Weave** through every house that you sweep past, or **snip** the yarn.
 - **Touch any coat,** on a child, in an attic, on the yarn or in the quilt, to light up its whole journey. Trips between the same two houses fan out. A button finds the one that has gone farthest.
 - **Follow** a coat from its card, and steer it across town. It wears a ribbon, and goes first in the swap. Signposts show which ties would take it onward, and **Skip ahead** jumps to the next autumn in which it can be steered.
-- Scroll or pinch to zoom, and drag the ground or use the arrow keys to look around. From far away in autumn, each child with no coat is a blue dot. A year takes 44 seconds, and can be paused or hurried.
+- Scroll or pinch to zoom, and drag the ground or use the arrow keys to look around. From far away in autumn, each child with no coat is a blue dot, which has a white middle if one is on its way. A year takes 44 seconds, and can be paused or hurried.
 - **With a keyboard,** Tab to the town, and a needle stands in for the pointer. Shift and the arrows move it, Space starts or ends a drag, Escape drops the yarn, and Enter touches a coat. + and - zoom.
 
 It's written in Stet, and needs a browser that has WebGPU. Nothing is saved, so each visit opens on the same town, in its 21st year.
@@ -37,7 +37,9 @@ These hold of any town and any ties. They're in site/src/rules.
 - **A coat stays on its child until it's outgrown or worn out.** An outgrown one goes to that child's own attic. Winter only scuffs the coats that are worn, and sends those that wear out to the quilt (town.stet).
 - **A coat keeps its past.** Its size never changes, its wear and its journey are only added to, and whoever is wearing it is that journey's last stop. A square stays in the quilt for good (town.stet).
 - **A matching clothes as many children as the direct ties allow.** A child can only be sent a coat from their own attic, or from one that's tied directly to their house. No other way of sharing out those attics would clothe more, and nobody has a coat taken from them to do it (swap.stet). It's the search itself that's proved, and not a check of its answer (matching.stet).
-- **Matching again only disturbs the offers that still stand if it clothes more,** and everyone who had one still has one (matching.stet).
+- **Matching again only disturbs the offers that still stand if it clothes more,** or to put the followed coat first, and everyone who had one still has one (matching.stet, steering.stet).
+- **Putting a coat first costs nobody.** The matching still clothes the most that the ties allow, and every child whose offer stands still has one (swap.stet).
+- **The coat that's put first goes to a child whenever one in reach needs it,** and no matching that keeps those two rules gives it to a better child: by new house, then distance, then house number, then height (swap.stet, followed.stet).
 - **Children grow at their own rates** (town.stet), and **new coats make up the town's supply,** but are never more than the children who have none (sewing.stet).
 - **A tie runs both ways,** and tying or snipping one changes no other (ties.stet).
 
@@ -45,8 +47,11 @@ These hold of the World that the page runs, however time passes and whatever is 
 
 - **A coat only changes house along a tie** that stands when it's sent, which can be a few seconds before it's seen to leave. Its journey has no gaps. That includes the years before the page opens (world.stet, founding.stet).
 - **A coat that's between two houses has a tie or cut yarn there,** and there's only cut yarn where a coat is on its way with no tie (world.stet).
-- **The offers, and then the coats that set off, are the most that the ties allow** as they stand. The offers are so again after each new tie or snip. Once the coats have been sent, a tie only clothes the most that it can with those that are left (world.stet).
+- **The offers, and then the coats that set off, are the most that the ties allow** as they stand. The offers are so again after each new tie, snip or follow. Once the coats have been sent, a tie only clothes the most that it can with those that are left (world.stet).
 - **A child who's offered a coat is sent one,** unless the tie that their offer needs is snipped (world.stet).
+- **The followed coat is put first** in the offers, in the sending, and again at each new tie, snip or follow while the swap is on. Stopping changes no offer and no coat (world.stet).
+- **A coat stays followed** until you stop, follow another, or it joins the quilt, and none in the quilt is followed (world.stet).
+- **Skip ahead stops with the coat in an attic or the quilt** (skipping.stet). When it stops is only tested.
 - **Each winter counts every coat that was sent,** and ends with none on its way. Even the latest has that year on its journey, and that winter's scuffs (world.stet).
 - **The houses of a journey** are the one where the coat was sewn, then each wearer's in order, and then any that it's on its way to (journey.stet).
 - **The numbers behind the picture:** the tally's four counts (rules/town.stet), the chart's percentages (chart.stet), and a patch for every four scuffs (draw/coats.stet).
@@ -56,6 +61,7 @@ These hold of the World that the page runs, however time passes and whatever is 
 - They're about calls that return. That they do return, without a panic, is only tested. A few conditions are checked at run time, such as that a tie's houses exist.
 - They take the calendar's word for when each chore is due and when the swap is on. World is proved to do just the chores that the calendar lists, in order, but the calendar is only tested.
 - It's only tested that a child is sent the very coat that their letter promised, and that World never reshuffles for nothing. So are the size of the town's supply of coats, the number that a tie reports, and the hearts.
+- The followed coat's distances are taken as given. It's only tested that they're the card's meters from its attic, and that the card's forecast and the signposts are true.
 - They end at the lists and numbers above. None says what's drawn, or what a panel shows.
 
 ### Only tested
@@ -69,14 +75,17 @@ Those marked † are tested through years in which ties come and go at random.
 - Each offer has a letter, gold ones only go out to clothe more, and the coats that set off are the ones that the letters promised.†
 - A coat that's new to a house is offered before one that has been there.
 - A roof has a heart exactly when that tie would clothe somebody.† It has no more than the tie would clothe, and no fewer than it would without reshuffling.
-- The path and the length of a journey,† and that the camera brings it clear of the panels in windows of many sizes.
+- A followed coat goes to the child whom a plain model picks,† and in small matchings to the one that trying every plan finds. Its changed letters aren't gold, and choosing again with nothing changed moves no letter.
+- The forecast names the child who gets the coat, and a roof has a signpost exactly when a real tie sends it there.† That's tried for every roof, before the letters, while they're out and in winter, and in 10,000 small towns.
+- Skip ahead lands on the very start of the right autumn, with the same town as waiting gives. A town in which no coat is followed has the winters that it always had.
+- The path and the length of a journey,† that its repeated trips lie apart, and that the camera brings it clear of the panels in windows of many sizes.
 - "Whole town" brings every house clear of the panels in windows of many sizes, with a card open or without.
 - A touch finds the coat that's drawn there,† and Tie and Weave take hold of a house anywhere on its walls or roof.
 - The scissors cut just the yarn that they touch, moving the camera is never taken for a stroke, and the keyboard does what the pointer does.
 - What the GPU is given to draw: all of the yarn, cut or not, and the children, lamps and letters,† and each coat once, with its patches.
 - The panels agree with the town. Tests read back the tally's counts, news, chart and its labels, and a coat's card.
-- In windows of many sizes, a card scrolls inside its border, and keeps its title, its close button and where the coat is now in view.
-- The picture agrees with it too. Tests read pixels for the river, houses, trees, children, coats, patches, letters, yarn, hearts, snow, quilt and a lit journey. They haven't been run on a real GPU.
+- In windows of many sizes, a card scrolls inside its border, and keeps its title, its buttons, its forecast and where the coat is now in view. It says "more" while there's more to scroll down to.
+- The picture agrees with it too. Tests read pixels for the river, houses, trees, children, coats, patches, letters, yarn, hearts, signposts, the ribbon, blue dots, snow, quilt and a lit journey. They haven't been run on a real GPU.
 
 ## Where the brief is silent
 
@@ -84,17 +93,19 @@ Those marked † are tested through years in which ties come and go at random.
 - A coat that's sent late in winter hurries, so that it lands before that winter is counted.
 - A snip withdraws the offers that needed its tie. Offering those coats to other children isn't a reshuffle, so their new letters aren't gold.
 - A coat that's been sent arrives even if its tie is snipped. The cut yarn stays, faded, until its last coat lands, and goes at once if it carries none. Nothing new goes along it, and it can't be snipped again. Tying its houses makes it an ordinary tie.
+- The followed coat's letter goes out before the others. A reshuffle that steering makes needless is never sent or counted, so following a coat before the letters go out can lower the year's count.
+- A child counts as having a letter from the moment that the offers are made, though it may be three seconds before it's seen to leave.
 - A child who outgrows the largest of the six sizes leaves, and the household has a toddler in their place.
 
 ## Limits
 
-- **A reload loses the ties,** and a snip has no undo, for now.
+- **A reload loses the ties** and forgets the followed coat, and a snip has no undo, for now.
 - **Attics have no limit,** so with many ties they get crowded. With eight more ties for each house, one attic had 117 coats after an hour. Past about 140, some show less than a pixel and can't be touched. Idle coats also count toward the supply, so about one year in three had too few coats of some size.
 - **The town never starts afresh by itself.** Every coat is kept, so it slows down over hours. In a native build, a tie took 6 ms at first, 7 ms after an hour and 49 ms after eight.
 - The chart is left out of a window that's 900 pixels wide or less, or 480 high or less.
 
 ## The code
 
-It's all in site/src. rules/ has whole numbers only, and knows nothing of the picture. world.stet takes the town through its calendar, and stage.stet gives each child and coat a trip to where it belongs. draw/ has the shaders, starting from scene.stet, and panels/ has the text. play.stet has the page's state and its gestures.
+It's all in site/src. rules/ has whole numbers only, and knows nothing of the picture. world.stet takes the town through its calendar, and stage.stet gives each child and coat a trip to where it belongs. outlook.stet looks ahead for the followed coat. draw/ has the shaders, starting from scene.stet, and panels/ has the text. play.stet has the page's state and its gestures.
 
 The page uses Stet's look, icons, tooltips and extra/gestures. It leaves out extra/zoomable, which scales a finished picture and takes every drag, where this one is redrawn at each zoom and is dragged on to tie yarn. It also leaves out dialog, since a coat's card mustn't block the town, and toasts, since a run of quick ties reads better on one line than as a stack of notices.
