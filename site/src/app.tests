@@ -1,5 +1,5 @@
 import shading { vec2 }
-import test_tabs { open_tab, role }
+import test_tabs { css, open_tab }
 import ./draw/children
 import ./draw/cloth
 import ./draw/coats
@@ -171,10 +171,10 @@ test "across the whole town in autumn, just the children with no coat are marked
   set_time_limit(30m)
   var visit = Visit()
   visit.toggle_pause()
-  expect not visit.tab.has_text(role(:status), "Blue dots")
+  expect not visit.tab.has_text(css(".toolbar p"), "Blue dots")
   visit.show_whole_town()
   visit.look()
-  expect visit.tab.has_text(role(:status), "Blue dots are children with no coat.")
+  expect visit.tab.has_text(css(".toolbar p"), "Blue dots are children with no coat.")
 
   // A dot overlaps its neighbors, so this looks where the children of a house are all alike.
   var seen = Map<Text, Int>()

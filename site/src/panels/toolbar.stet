@@ -40,21 +40,24 @@ pub view Toolbar() {
   live shows_pins = play.lit is none and pins.strength(play.world.clock, play.camera) > 0.5
 
   <footer class="toolbar">
-    <p role="status" class.news={play.outcome is not none}>
-      if @shows_hearts {
-        "Each heart is a child that the tie would clothe."
-      } else if play.outcome is some(outcome) {
-        {describe(outcome)}
-      } else if play.has_needle {
-        "Shift and the arrows move the needle. Space starts or ends a drag, and Enter touches a coat."
-      } else if play.tool == :tie and @shows_signposts {
-        "Drag from one house to another to tie them."
-      } else {
-        {play.tool.hint}
-      }
-      if @shows_signposts and (@shows_hearts or play.outcome is none) {
-        " A tie from the followed coat's house to a signpost sends it there."
-      } else if @shows_pins and play.outcome is none {
+    <p class.news={play.outcome is not none}>
+      <span role="status">
+        if @shows_hearts {
+          "Each heart is a child that the tie would clothe."
+        } else if play.outcome is some(outcome) {
+          {describe(outcome)}
+        } else if play.has_needle {
+          "Shift and the arrows move the needle. Space starts or ends a drag, and Enter touches a coat."
+        } else if play.tool == :tie and @shows_signposts {
+          "Drag from one house to another to tie them."
+        } else {
+          {play.tool.hint}
+        }
+        if @shows_signposts and (@shows_hearts or play.outcome is none) {
+          " A tie from the followed coat's house to a signpost sends it there."
+        }
+      </span>
+      if @shows_pins and not @shows_signposts and play.outcome is none {
         " Blue dots are children with no coat."
       }
     </p>
