@@ -37,7 +37,7 @@ These hold of any town and any ties. They're in site/src/rules.
 - **A coat stays on its child until it's outgrown or worn out.** An outgrown one goes to that child's own attic. Winter only scuffs the coats that are worn, and sends those that wear out to the quilt (town.stet).
 - **A coat keeps its past.** Its size never changes, its wear and its journey are only added to, and whoever is wearing it is that journey's last stop. A square stays in the quilt for good (town.stet).
 - **A matching clothes as many children as the direct ties allow.** A child can only be sent a coat from their own attic, or from one that's tied directly to their house. No other way of sharing out those attics would clothe more, and nobody has a coat taken from them to do it (swap.stet). It's the search itself that's proved, and not a check of its answer (matching.stet).
-- **Matching again only disturbs the offers that still stand if it clothes more,** or to put the followed coat first, and everyone who had one still has one (matching.stet, steering.stet).
+- **Matching again only disturbs the offers that still stand if it clothes more,** and everyone who had one still has one (matching.stet). A followed coat is put first after that, which may disturb more.
 - **Putting a coat first costs nobody.** The matching still clothes the most that the ties allow, and every child whose offer stands still has one (swap.stet).
 - **The coat that's put first goes to a child whenever one in reach needs it,** and no matching that keeps those two rules gives it to a better child: by new house, then distance, then house number, then height (swap.stet, followed.stet).
 - **Children grow at their own rates** (town.stet), and **new coats make up the town's supply,** but are never more than the children who have none (sewing.stet).
