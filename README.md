@@ -7,7 +7,7 @@ The town has more coats than children, but too few ties.
 - **Tie** two houses by dragging from one to the other. A roof shows hearts if that tie would clothe somebody, even by a reshuffle. Each heart is a child, and reshuffles may clothe still more.
 - **Weave** through every house that you sweep past, or **snip** the yarn.
 - **Touch any coat,** on a child, in an attic, on the yarn or in the quilt, to light up its whole journey. Trips between the same two houses fan out. A button finds the one that has gone farthest.
-- **Follow** a coat from its card, and steer it across town. It wears a ribbon, and goes first in the swap. Signposts show which ties would take it onward, and **Skip ahead** jumps to the next autumn in which it can be steered.
+- **Follow** a coat from its card, and steer it across town. It wears a ribbon, and goes first in the swap. Signposts show which ties would take it onward, and **Skip ahead** jumps to the next autumn in which it can be steered. **Onward only** has it wait for a new house.
 - Scroll or pinch to zoom, and drag the ground or use the arrow keys to look around. From far away in autumn, each child with no coat is a blue dot, which has a white middle if one is on its way. A year takes 44 seconds, and can be paused or hurried.
 - **With a keyboard,** Tab to the town, and a needle stands in for the pointer. Shift and the arrows move it, Space starts or ends a drag, Escape drops the yarn, and Enter touches a coat. + and - zoom.
 
@@ -20,11 +20,13 @@ It's written in Stet, and needs a browser that has WebGPU. Nothing is saved, so 
 ## Following a coat
 
 - **One coat is followed at a time,** until you stop, follow another, or it joins the quilt. A button on the tally reopens its card. If no coat is ever followed, none of this changes the town.
-- **It goes first.** While the swap is on, a followed coat in an attic is offered or sent whenever a child in reach needs its size. The matching still clothes as many as the ties allow, and every child whose letter still stands keeps a letter, though it may be for another coat.
+- **It goes first.** While the swap is on, a followed coat in an attic is offered or sent whenever a child in reach needs its size, unless it's waiting for a new house. The matching still clothes as many as the ties allow, and every child whose letter still stands keeps a letter, though it may be for another coat.
 - **Among the children that this leaves possible,** it goes to a house that it has never been in before one that it has, then to the farthest from its attic in the card's whole meters, then to the lower-numbered house, and there to the tallest child.
-- **While the letters are out,** it's chosen for again at each follow, tie or snip. Letters that change just for this aren't gold, and aren't counted as reshuffles. Stopping changes no offer. Once the coats have set off, a tie sends it first of those that are left.
-- **From the start of autumn until spring,** while it's in an attic, its card names the child who'll get it, or says that nobody in reach needs it. A roof has a signpost exactly when a new tie from the coat's house would send it there.
-- **Skip ahead** always moves time on, to the next start of autumn at which the coat is in an attic or the quilt, and pauses there. The town ends up just as if you had waited.
+- **With "Onward only" on,** it waits in its attic if it has been in the house of every child in reach who needs it, counting the house that it's in now. Another spare coat goes in its place, by a chain of changed offers if need be. Among new houses it chooses as usual. The switch is off whenever you start following a coat, and never calls back one that has set off.
+- **It never waits at a child's expense.** If no other coat can go in its place, it goes back to a house that it has been in, just as with the switch off, and its card names the child. The brief's rule that each matching clothes as many as the ties allow comes before the switch.
+- **While the letters are out,** it's chosen for again at each follow, tie, snip or turn of the switch. Letters that change just for this aren't gold, and aren't counted as reshuffles. Stopping changes no offer. Once the coats have set off, a tie sends it first of those that are left.
+- **From the start of autumn until spring,** while it's in an attic, its card names the child who'll get it, or says that nobody in reach needs it, or else that it's waiting for a new house. Once another coat has set off in its place, nobody needs it. A roof has a signpost exactly when a new tie from the coat's house would send it there.
+- **Skip ahead** always moves time on, to the next start of autumn at which the coat is in an attic or the quilt, and pauses there. The town ends up just as if you had waited, and the switch stays as it is.
 
 ## Its rules
 
@@ -89,6 +91,7 @@ Those marked † are tested through years in which ties come and go at random.
 
 ## Where the brief is silent
 
+- A tie that's drawn in spring or summer is "ready for autumn", and one from the start of autumn until the letters go out is "in time for this autumn's letters". A weave that spans both goes by the latest of those ties.
 - A tie that's drawn while the letters are out can still reshuffle them. One that's drawn after the coats have set off, and before spring, never calls a coat back. It clothes the most that it can with those that are left, which may be fewer than if it had been drawn sooner.
 - A coat that's sent late in winter hurries, so that it lands before that winter is counted.
 - A snip withdraws the offers that needed its tie. Offering those coats to other children isn't a reshuffle, so their new letters aren't gold.
