@@ -1,6 +1,6 @@
 // What a drag does, with each of the viewer's tools.
 import shading { Vec2 }
-import ./calendar
+import ./calendar { Season }
 import ./camera { Camera }
 import ./draw/cloth
 import ./draw/houses
@@ -16,9 +16,9 @@ pub table Tool | title: Str | hint: Str {
   move         | "Move"     | "Drag to look around. Scroll or pinch to zoom."
 }
 
-// What a drag has done so far. `clothed` is how many more children its ties have clothed, and it
-// `awaits_autumn` if any of them was tied while the swap was closed.
-pub data Outcome { tied: Int = 0, clothed: Int = 0, snipped: Int = 0, awaits_autumn: Bool = false }
+// What a drag has done so far. `clothed` is how many more children its ties have clothed, and
+// `early_in` is the season of the latest that was tied while the swap was closed.
+pub data Outcome { tied: Int = 0, clothed: Int = 0, snipped: Int = 0, early_in: Season? = none }
 
 // `pointer` is a place in the window, since the town can move under it. `holding` is the house that
 // the yarn runs back to, and `age` is in the viewer's own seconds.
@@ -76,7 +76,7 @@ fn Drag.tie_to(edit self, house: Size, edit world: World) {
   if @holding is some(held) and world.tie(held, house) is some(clothed) {
     @outcome.tied += 1
     @outcome.clothed += clothed
-    if calendar.swap_at(world.clock) == :closed { @outcome.awaits_autumn = true }
+    if calendar.swap_at(world.clock) == :closed { @outcome.early_in = calendar.season(world.clock) }
   }
 
   @holding = house

@@ -1,6 +1,7 @@
 import random
 import shading { vec2 }
 import ./draw/weather { Weather }
+import ./world { skip_to }
 
 const opening_view = Camera(1000.0, 600.0)
 
@@ -142,4 +143,30 @@ test "a weave reports all the children that its ties clothe" {
   (from, to, before) = (house(world, 0), house(world, 9), world.town.census().on_the_way)
   outcome = drag_between(edit world, :weave, from, to)
   expect outcome.clothed == world.town.census().on_the_way - before and outcome.clothed > 3
+}
+
+test "a tie is early from the start of spring until the letters go out" {
+  var world = untied_world()
+  times: List<(F64, Season?)> = [
+    (43.75, none), (0.0, :spring), (14.75, :summer), (15.0, :autumn), (15.25, :autumn),
+    (15.5, none),
+  ]
+
+  for at, (time, season) in times {
+    skip_to(edit world, time)
+    (from, to) = (house(world, at), house(world, at + 1))
+    outcome = drag_between(edit world, :tie, from, to)
+    expect outcome.tied == 1 and outcome.early_in == season
+  }
+}
+
+test "a weave that goes on into autumn is early by the latest tie before the letters" {
+  var world = untied_world()
+  var drag =
+    Drag.start(:weave, opening_view.to_window(house(world, 0)), opening_view, world) else never
+  for at, (time, season) in [(14.75, Season.summer), (15.25, :autumn), (16.0, :autumn)] {
+    skip_to(edit world, time)
+    drag.move_to(opening_view.to_window(house(world, at + 1)), opening_view, edit world)
+    expect drag.outcome.tied == at + 1 and drag.outcome.early_in == season
+  }
 }

@@ -20,16 +20,19 @@ fn describe(outcome: Outcome) -> Text {
     return "{ties}, and {outcome.clothed.with_noun("more child gets a coat", "more children get coats")}."
   }
 
-  if outcome.awaits_autumn {
-    "{ties}, ready for autumn."
-  } else {
-    "{ties}. Nothing fits just now, but children grow."
+  match outcome.early_in {
+    some(:autumn) => "{ties}, in time for this autumn's letters."
+    some(_) => "{ties}, ready for autumn."
+    none => "{ties}. Nothing fits just now, but children grow."
   }
 }
 
 expect describe(Outcome { tied: 1, clothed: 1 }) == "1 new tie, and 1 more child gets a coat."
 
-expect describe(Outcome { tied: 3, awaits_autumn: true }) == "3 new ties, ready for autumn."
+expect describe(Outcome { tied: 3, early_in: :spring }) == "3 new ties, ready for autumn."
+
+expect describe(Outcome { tied: 2, early_in: :autumn })
+  == "2 new ties, in time for this autumn's letters."
 
 expect describe(Outcome { tied: 2 }) == "2 new ties. Nothing fits just now, but children grow."
 
