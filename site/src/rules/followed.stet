@@ -1,8 +1,9 @@
 // The coat that the viewer follows, and whom it should go to.
 import ./town { Town }
 
-// `meters` has how far each house is from the attic that the coat is in.
-pub data Followed { coat: Size, meters: List<Int> }
+// `meters` has how far each house is from the attic that the coat is in. If it `is_onward_only`, it
+// would sooner wait there than go back to a house.
+pub data Followed { coat: Size, meters: List<Int>, is_onward_only: Bool = false }
 
 pub spec fn Followed.belongs_to(self, town: Town) -> Bool {
   @coat < town.coats.size and @meters.size == town.house_count
@@ -11,6 +12,11 @@ pub spec fn Followed.belongs_to(self, town: Town) -> Bool {
 // The coat goes to the house with the lowest rank.
 pub fn Followed.rank(self, house: Size, town: Town) -> (Bool, Int, Size) {
   (town.coats[@coat].has_been_in(house), -@meters[house], house)
+}
+
+// Whether it should only go to this house if no other coat can go in its place.
+pub fn Followed.avoids(self, house: Size, town: Town) -> Bool {
+  @is_onward_only and town.coats[@coat].has_been_in(house)
 }
 
 // Whether it should go to one child sooner than to another.

@@ -1,5 +1,5 @@
-// Puts one coat first in a matching, at no cost to anyone. As in matching.stet, children and coats
-// are only numbers here.
+// Puts one coat first in a matching, or holds it back, at no cost to anyone. As in matching.stet,
+// children and coats are only numbers here.
 import ./matching { Matching, Offer, clothed_by, is_possible }
 
 part proofs/steering
@@ -47,6 +47,19 @@ pub fn put_first(coat: Size, queue: [Size], choices: [List<Size>], usual: Matchi
   // Either that child has the coat already, or nobody does.
   plan[queue[high]] = coat
   redirected(usual, plan, coat)
+}
+
+// A fair matching that leaves the coat where it is, if there is one.
+pub fn hold_back(coat: Size, choices: [List<Size>], usual: Matching) -> Matching? {
+  proved require is_fair(usual.plan, choices, usual.kept, usual.plan)
+  claim match result {
+    some(held) => is_fair(held.plan, choices, usual.kept, usual.plan) and not held.plan.has(coat)
+    none => every other: List<Size?> {
+      if is_fair(other, choices, usual.kept, usual.plan) { other.has(coat) }
+    }
+  }
+
+  redirected(usual, try fair_plan(keeping_for([], coat, choices), usual), coat)
 }
 
 // No fair plan gives the coat to any of these children.

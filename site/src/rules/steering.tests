@@ -33,6 +33,27 @@ test "a reshuffle that steering makes needless is never offered" {
   expect summary(after.offers) == [(2, 0)]
 }
 
+// The matching that leaves coat 0 out.
+fn held(choices: [List<Size>], earlier: [Size?]) -> Matching? {
+  hold_back(0, choices, matching.best(choices, earlier))
+}
+
+test "another coat takes the place of one that's held back, by a chain of offers if need be" {
+  after = held([[0, 1], [1, 2]], [0, 1]) else panic("it wasn't held back")
+  expect after.plan == [1, 2] and after.kept == [none, none]
+  expect summary(after.offers) == [(0, 1), (1, 2)]
+}
+
+test "a coat isn't held back if that would clothe one fewer" {
+  expect held([[0]], []) is none and held([[0, 1], [1]], [0]) is none
+}
+
+test "a reshuffle that clothes one more is still offered, though the coat is held back" {
+  after = held([[1, 0, 2], [1]], [1]) else panic("it wasn't held back")
+  expect after.plan == [2, 1] and after.kept == [1, none]
+  expect summary(after.offers) == [(0, 2), (1, 1)]
+}
+
 // Every way of giving each child one of their choices, or none.
 pub fn all_plans(choices: [List<Size>]) -> List<List<Size?>> {
   var plans: List<List<Size?>> = [[]]
@@ -66,14 +87,8 @@ test "the coat goes to the child that trying every plan finds, and the offers le
     expect fair.has(after.plan) and after.plan.find(0) == best
     if best != queue.first() { passed_over += 1 }
 
-    var holders = Map<Size, Size>()
-    for child, offer in after.kept {
-      if offer is some(coat) { holders[coat] = child }
-      expect offer is none or offer == earlier[child]
-    }
-
-    for offer in after.offers { holders[offer.coat] = offer.child }
-    expect holders.size == most and holders.all((coat, child) => after.plan[child] == coat)
+    for child, offer in after.kept { expect offer is none or offer == earlier[child] }
+    expect_offers_to_lead_to_plan(after)
 
     // Choosing again changes nothing.
     again = steered(choices, after.plan, queue)
@@ -81,4 +96,43 @@ test "the coat goes to the child that trying every plan finds, and the offers le
   }
 
   expect passed_over > 10
+}
+
+test "a coat is held back just when some plan clothes as many without it, and nobody loses out" {
+  var rng = random.new(each(0..10)), replaced = 0, needed = 0
+  coats: List<Size> = [0, 1, 2, 3, 4]
+  for _ in 0..200 {
+    choices = List.filled_by(4, _ => coats.filter(_ => rng.chance(0.4)))
+    plans = all_plans(choices)
+    usual = matching.best(choices, plans[rng.below(plans.size)])
+    most = plans.map(plan => plan.count(offer => offer is not none)).max()
+    without =
+      plans.filter(plan => plan.count(offer => offer is not none) == most and not plan.has(0))
+    after = hold_back(0, choices, usual) else {
+      expect without.is_empty()
+      needed += 1
+      continue
+    }
+
+    expect without.has(after.plan)
+    expect after.plan.map(offer => offer is none) == usual.plan.map(offer => offer is none)
+    if usual.plan.has(0) { replaced += 1 } else { expect after == usual }
+    expect_offers_to_lead_to_plan(after)
+
+    // Choosing again changes nothing.
+    expect held(choices, after.plan) == Matching { plan: after.plan, kept: after.plan, offers: [] }
+  }
+
+  expect replaced > 10 and needed > 10
+}
+
+fn expect_offers_to_lead_to_plan(after: Matching) {
+  var holders = Map<Size, Size>()
+  for child, offer in after.kept {
+    if offer is some(coat) { holders[coat] = child }
+  }
+
+  for offer in after.offers { holders[offer.coat] = offer.child }
+  expect holders.size == after.plan.count(offer => offer is not none)
+  expect holders.all((coat, child) => after.plan[child] == coat)
 }

@@ -51,8 +51,19 @@ pub spec fn is_fair(plan: [Size?], earlier: [Size?], town: Town, ties: Ties) -> 
   }
 }
 
-// If any child may have the followed coat, the plan gives it to one. No fair plan gives it to a
-// child whom it prefers.
+// The coat is to go onward only, no child in a new house may have it, and a fair plan does without.
+pub spec fn should_wait(first: Followed, earlier: [Size?], town: Town, ties: Ties) -> Bool {
+  first.is_onward_only
+    and (every child, one in town.children {
+      not (may_have(town, ties, child, first.coat) and first.is_new_to(one.home, town))
+    })
+    and any other: List<Size?> {
+      is_fair(other, earlier, town, ties) and not other.has(first.coat)
+    }
+}
+
+// If any child may have the followed coat, the plan gives it to one, unless it should wait. No fair
+// plan gives it to a child whom it prefers.
 pub spec fn puts_first(
   plan: [Size?],
   followed: Followed?,
@@ -62,6 +73,7 @@ pub spec fn puts_first(
 ) -> Bool {
   first = followed else return true
   if not first.belongs_to(town) or not is_allowed(plan, town, ties) { return false }
+  if should_wait(first, earlier, town, ties) { return not plan.has(first.coat) }
   (every child in 0..town.children.size { not may_have(town, ties, child, first.coat) })
     or any child in 0..plan.size {
       plan[child] == first.coat and every other: List<Size?> {
@@ -106,7 +118,14 @@ pub fn make_offers(
 
   usual = matching.best(choices, earlier)
   first = followed else return usual
-  steering.put_first(first.coat, first.queue(choices, town), choices, usual)
+  queue = first.queue(choices, town)
+  if not queue.is_empty()
+      and queue.all(child => first.avoids(town.children[child].home, town))
+      and steering.hold_back(first.coat, choices, usual) is some(held) {
+    return held
+  }
+
+  steering.put_first(first.coat, queue, choices, usual)
 }
 
 // Coats that are new to the house come first, and among those the ones from the newest tie. So

@@ -111,8 +111,14 @@ test "year after year, nobody is left cold while a coat that fits is within reac
 }
 
 // Coat 0 was sewn in house 0, and is in house 1's attic. It's of size 2, and so are these children,
-// each of whom is a house and a height. Returns the one of them who's sent it.
-fn sent_to(children: [(House, Int)], meters: List<Int>) -> Int? {
+// each of whom is a house and a height. Returns the one of them who's sent it. There's another
+// coat of that size in each of the `spares` attics.
+fn sent_to(
+  children: [(House, Int)],
+  meters: List<Int>,
+  is_onward_only: Bool = false,
+  spares: [House] = [],
+) -> Int? {
   waiting = children.map(((home, height)) => Child { home, height, growth: 0 })
   var town = Town(2000, houses, waiting + [Child { home: 1, height: 1070 }]), rng = random.new(1)
   ties = ties_of([(1, 0), (1, 2), (1, 3)])
@@ -120,7 +126,8 @@ fn sent_to(children: [(House, Int)], meters: List<Int>) -> Int? {
   town.send(0, children.size, ties)
   town.deliver(0)
   town.grow(edit rng)
-  send_coats(edit town, ties, [], Followed { coat: 0, meters }).find(0)
+  for house in spares { town.sew(house, 2, 9) }
+  send_coats(edit town, ties, [], Followed { coat: 0, meters, is_onward_only }).find(0)
 }
 
 test "a followed coat goes to a new house, then the farthest, then the lowest, and to its tallest" {
@@ -131,4 +138,27 @@ test "a followed coat goes to a new house, then the farthest, then the lowest, a
   expect sent_to([(3, 960), (3, 1000), (3, 999)], [90, 0, 10, 20]) == 1
   expect sent_to([(1, 1000)], [90, 0, 10, 20]) == 0
   expect sent_to([(3, 900)], [90, 0, 10, 20]) is none
+}
+
+fn sent_onward_to(children: [(House, Int)], spares: [House]) -> Int? {
+  sent_to(children, [90, 0, 10, 20], is_onward_only: true, spares: spares)
+}
+
+test "a coat that's to go onward lets another go to its own house, or to one that it has left" {
+  home: House = each(0, 1)
+  expect sent_to([(home, 1000)], [90, 0, 10, 20], spares: [1]) == 0
+  expect sent_onward_to([(home, 1000)], [1]) is none
+}
+
+test "a coat that's to go onward chooses among new houses as any followed coat does" {
+  expect sent_onward_to([(0, 1070), (2, 1070), (3, 960), (3, 1000)], [1, 1, 1, 1]) == 3
+}
+
+test "a coat that's to go onward goes back, and to the best child, if no other can go instead" {
+  expect sent_onward_to([(0, 1000)], []) == 0
+  expect sent_onward_to([(0, 1000)], [2]) == 0
+  expect sent_onward_to([(1, 1070), (0, 960)], [1]) == 1
+
+  // The child in the new house has a coat at home, which can't reach the other.
+  expect sent_onward_to([(2, 1000), (0, 1000)], [2]) == 1
 }
