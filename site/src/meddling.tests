@@ -24,3 +24,15 @@ pub fn follow_a_spare_coat(edit world: World, edit rng: Rng) {
 
   world.follow(spare[rng.below(spare.size)])
 }
+
+// Follows a coat that's on offer to a house where it has been, and turns its switch on.
+pub fn hold_back_a_returning_coat(edit world: World, edit rng: Rng) {
+  var returning = List<Size>()
+  for child, offer in world.offers {
+    coat = offer else continue
+    if world.town.coats[coat].has_been_in(world.town.children[child].home) { returning.push(coat) }
+  }
+
+  world.follow(returning[rng.below(returning.size)])
+  world.set_onward_only(true)
+}

@@ -147,3 +147,31 @@ test "letters keep up with a followed coat, only turn gold to clothe more, and a
   for child, offer in promised { expect offer is none or world.town.coat_of[child] == offer }
   expect redirected > 20
 }
+
+test "letters keep up with a coat that's held back, and turning its switch makes none gold" {
+  changes = each(0, 900)
+  var world = World(1), rng = random.new(changes), held = 0
+  world.step(22.0)
+  for _ in 0..changes { _ = meddling.tie_or_snip(edit world, edit rng) }
+  world.step(15.0)
+  reshuffles = world.post.reshuffles()
+  for _ in 0..100 {
+    meddling.hold_back_a_returning_coat(edit world, edit rng)
+    for is_on in [true, false, true] {
+      before = copy world
+      world.set_onward_only(is_on)
+      expect world.post.reshuffles() == reshuffles
+      expect_one_letter_for_each_offer(world)
+      sent = world.post.letters[before.post.letters.size..]
+      expect sent.all(letter => before.offers[letter.offer.child] != letter.offer.coat)
+      if is_on == before.is_onward_only { expect sent.is_empty() }
+    }
+
+    if not world.offers.has(world.followed) { held += 1 }
+  }
+
+  promised = copy world.offers
+  world.step(4.5)
+  for child, offer in promised { expect offer is none or world.town.coat_of[child] == offer }
+  expect held > 10
+}

@@ -56,3 +56,14 @@ test "from any moment, skipping ahead does just what waiting would" {
     expect world.stage == waited.stage and world.followed == waited.followed
   }
 }
+
+test "the switch stays on through a skip, and keeps the coat from coming back" {
+  var world = following(1663, 0.0)
+  world.set_onward_only(true)
+  _ = world.tie(100, 161)
+  for seconds in [122.5, 166.5] {
+    skip_ahead(edit world, 1663)
+    expect world.clock == 24.5 + seconds and world.followed == 1663 and world.is_onward_only
+    expect world.town.coats[1663].place == :attic(161) and world.town.coats[1663].scuffs == 15
+  }
+}

@@ -18,8 +18,8 @@ import ./stage { Stage }
 const opening_time = 24.5
 
 // `offers` is this autumn's plan until the coats are sent, and `parcels` are the coats on their
-// way. `followed` is the coat that goes first. `revision` goes up whenever the picture has to be
-// worked out again.
+// way. `followed` is the coat that goes first, and `is_onward_only` is its switch. `revision` goes
+// up whenever the picture has to be worked out again.
 pub type World {
   pub readonly layout: Layout,
   pub readonly ties: Ties,
@@ -30,6 +30,7 @@ pub type World {
   pub readonly offers: List<Size?> = [],
   pub readonly post: Post = Post(),
   pub readonly followed: Size? = none,
+  pub readonly is_onward_only: Bool = false,
   pub readonly clock: F64 = 0.0,
   pub readonly revision: Int = 0,
   parcels: List<Size> = [],
@@ -56,6 +57,7 @@ pub type World {
     @followed == old @followed
       or (@followed is none and old @followed is some(id) and @town.coats[id].place is :quilt(_))
   }
+  claim every method except [follow, set_onward_only] { @is_onward_only == old @is_onward_only }
 
 pub spec fn World.keeps_promises_of(self, earlier: World) -> Bool {
   every child in 0..earlier.town.children.size {
@@ -128,7 +130,7 @@ fn World.do_chore(edit self, chore: Chore) {
   claim if chore == :offer { swap.is_best(@offers, @town, @ties) }
   claim if chore == :send { swap.sends_the_most(@ties, old @town, @town) }
   claim if chore == :send { @keeps_promises_of(old self) and @offers.is_empty() }
-  claim if chore == :offer { (old self).puts_followed_first(@offers, @ties, @followed) }
+  claim if chore == :offer { @puts_followed_first(@offers, old self) }
   claim if chore == :send { @has_sent_followed_first(old self) }
 
   // The stage lands every coat by spring. The chores that need that make sure of it, so that the
@@ -208,11 +210,19 @@ pub fn World.follow(edit self, id: Size) {
   claim if (old @town).coats[id].place is :quilt(_) {
     identical(self, old self)
   } else {
-    @followed == id and @has_matched_again(old self)
+    @followed == id and not @is_onward_only and @has_matched_again(old self)
   }
 
   if @town.coats[id].place is :quilt(_) { return }
-  @followed = id
+  (@followed, @is_onward_only) = (id, false)
+  @match_again()
+}
+
+// Sets whether the followed coat waits for a new house.
+pub fn World.set_onward_only(edit self, is_on: Bool) {
+  claim @is_onward_only == is_on and @has_matched_again(old self)
+
+  @is_onward_only = is_on
   @match_again()
 }
 
@@ -224,25 +234,29 @@ pub fn World.stop_following(edit self) {
 }
 
 // The followed coat, while it's in an attic.
-pub fn World.first_in_line(self) -> Followed? { waiting(@followed, @town, @layout) }
+pub fn World.first_in_line(self) -> Followed? {
+  waiting(@followed, @is_onward_only, @town, @layout)
+}
 
-fn waiting(followed: Size?, town: Town, layout: Layout) -> Followed? {
+fn waiting(followed: Size?, is_onward_only: Bool, town: Town, layout: Layout) -> Followed? {
   coat = try followed
   :attic(house) = town.coats[coat].place else return none
   Followed {
     coat,
     meters: List.filled_by(town.house_count, to => layout.meters_between(house, to)),
+    is_onward_only,
   }
 }
 
-// Of the fair ways to go on from this world's offers, the plan is the best for the followed coat.
-pub spec fn World.puts_followed_first(self, plan: [Size?], ties: Ties, followed: Size?) -> Bool {
-  swap.puts_first(plan, waiting(followed, @town, @layout), @offers, @town, ties)
+// Of the fair ways to go on from the earlier offers, the plan is the best for the followed coat.
+pub spec fn World.puts_followed_first(self, plan: [Size?], earlier: World) -> Bool {
+  first = waiting(@followed, @is_onward_only, earlier.town, earlier.layout)
+  swap.puts_first(plan, first, earlier.offers, earlier.town, @ties)
 }
 
 pub spec fn World.has_sent_followed_first(self, earlier: World) -> Bool {
   any plan: List<Size?> {
-    earlier.puts_followed_first(plan, @ties, @followed)
+    @puts_followed_first(plan, earlier)
       and swap.is_fair(plan, earlier.offers, earlier.town, @ties)
       and every child, offer in plan { offer is none or @town.coat_of[child] == offer }
   }
@@ -282,7 +296,7 @@ pub spec fn World.has_matched_again(self, earlier: World) -> Bool {
     :closed => @town == earlier.town
     :offering => @town == earlier.town
       and swap.is_best(@offers, @town, @ties)
-      and earlier.puts_followed_first(@offers, @ties, @followed)
+      and @puts_followed_first(@offers, earlier)
     :sending =>
       swap.sends_the_most(@ties, earlier.town, @town) and @has_sent_followed_first(earlier)
   }

@@ -2,6 +2,7 @@ import ./journey
 import ./meddling
 import ./names
 import ./quilt
+import ./skipping
 import ./story { Story, Wearer }
 
 pub fn skip_to(edit world: World, time_of_year: F64) {
@@ -411,7 +412,9 @@ test "a coat is followed until it joins the quilt, and can't be after that" {
 
 // A plain model of whom the followed coat should go to, as the swap goes on from `before`. It tries
 // each child in turn, and matches the others afresh, beginning with those whose letters stand.
-fn best_child_for(coat: Size, before: World, ties: Ties) -> Size? {
+// A coat that's to go onward tries the new houses, then going to nobody, and only then the old
+// ones.
+fn best_child_for(coat: Size, before: World, ties: Ties, is_onward_only: Bool = false) -> Size? {
   town = before.town
   :attic(attic) = town.coats[coat].place else return none
   attics = town.attics()
@@ -431,7 +434,12 @@ fn best_child_for(coat: Size, before: World, ties: Ties) -> Size? {
     (visited.has(home), -meters, home, 9999 - town.children[id].height)
   })
 
-  wishes.first_where(wish => {
+  var turns: List<Size?> = wishes.map(id => some(id))
+  if is_onward_only {
+    turns.insert(wishes.count(id => not visited.has(town.children[id].home)), none)
+  }
+
+  try turns.first_where(wish => {
     left = everyone.map(id => reach[id].filter(one => (one == coat) == (id == wish)))
     var holders = Map<Size, Size>()
     for id in everyone.sorted_by(one => (one != wish, not has_letter[one])) {
@@ -458,6 +466,15 @@ fn steer_at_random(edit world: World, edit rng: Rng) {
   }
 }
 
+fn expect_nobody_worse_off(world: World, before: World) {
+  expect world.provided_for() == most_with_coats(before.town, world.ties)
+  for child, offer in before.offers {
+    :attic(house) = before.town.coats[offer else continue].place else never
+    home = world.town.children[child].home
+    if house == home or world.ties.has(house, home) { expect world.is_provided_for(child) }
+  }
+}
+
 test "however a coat is steered, it goes where a plain model says, and nobody is the worse off" {
   set_time_limit(4m)
   changes = each(0, 300, 1500)
@@ -470,17 +487,134 @@ test "however a coat is steered, it goes where a plain model says, and nobody is
     before = copy world
     steer_at_random(edit world, edit rng)
     coat = world.followed else never
-    expect world.provided_for() == most_with_coats(before.town, world.ties)
-    for child, offer in before.offers {
-      :attic(house) = before.town.coats[offer else continue].place else never
-      home = world.town.children[child].home
-      if house == home or world.ties.has(house, home) { expect world.is_provided_for(child) }
-    }
-
+    expect_nobody_worse_off(world, before)
     child = world.offers.find(coat) else world.town.coats[coat].owner() else -1
     expect child == (best_child_for(coat, before, world.ties) else -1)
     if child >= 0 and before.offers.get(child) != some(some(coat)) { steered += 1 }
   }
 
   expect steered > 15 and calendar.swap_at(world.clock) == :sending
+}
+
+// ## Onward only
+
+// Coat 1663 has been sent across town, and has just been outgrown there.
+pub fn about_to_come_back() -> World {
+  var world = following(1663, 0.0)
+  _ = world.tie(100, 161)
+  skipping.skip_ahead(edit world, 1663)
+  world
+}
+
+fn coat_worn_by(name: Str, house: Size, world: World) -> Size {
+  child = world.households[house].first_where(id => name_of(id, world) == name) else never
+  expect world.town.is_warm(child)
+  world.town.coat_of[child] else never
+}
+
+test "a coat that would come straight back waits in its attic, and another goes in its place" {
+  var world = about_to_come_back(), usual = copy world
+  world.set_onward_only(true)
+  world.step(25.0)
+  usual.step(25.0)
+  expect world.clock == 24.5 + 147.5 and coat_worn_by("Noor Mossgate", 100, usual) == 1663
+  expect [891, 1198, 4230].has(coat_worn_by("Noor Mossgate", 100, world))
+  expect world.followed == 1663 and world.is_onward_only
+  expect world.town.coats[1663].place == :attic(161) and world.town.coats[1663].scuffs == 15
+  expect world.town.census().worn == usual.town.census().worn
+}
+
+test "the switch changes a letter at once, without a reshuffle, and stopping changes none" {
+  var world = following(3954, 37.5)
+  tariq = world.offers.find(3954) else never
+  expect name_of(tariq, world) == "Tariq Woolby" and world.town.children[tariq].home == 460
+  expect world.town.coats[3954].place == :attic(430) and world.town.coats[3954].sewn_at == 460
+  for (is_on, coat) in [(true, 3688), (false, 3954), (true, 3688)] {
+    before = copy world
+    world.set_onward_only(is_on)
+    expect world.offers[tariq] == coat and world.offers.has(3954) != is_on
+    sent = world.post.letters[before.post.letters.size..]
+    expect sent.map(one => (one.offer.child, one.offer.coat, one.is_reshuffled))
+      == [(tariq, coat, false)]
+    expect world.post.reshuffles() == 23
+  }
+
+  world.stop_following()
+  world.step(20.0)
+  expect coat_worn_by("Tariq Woolby", 460, world) == 3688
+}
+
+test "the house that a coat is in isn't new to it" {
+  var world = following(3, 34.5)
+  others = world.town.attics()[3].filter(id => id != 3 and world.town.coats[id].size == 1)
+  world.set_onward_only(true)
+  world.step(25.0)
+  expect others.size == 3 and others.has(coat_worn_by("Finn Cobcott", 3, world))
+  expect world.town.coats[3].place == :attic(3)
+}
+
+test "the switch changes nothing for a coat that's bound for a new house, and is off for the next" {
+  var world = following(683, 37.5)
+  before = copy world
+  world.set_onward_only(true)
+  expect offered_to(683, world) == "Edie Oakford"
+  expect world.offers == before.offers and world.post == before.post
+  world.follow(3954)
+  expect not world.is_onward_only and offered_to(3954, world) == "Tariq Woolby"
+
+  world.set_onward_only(true)
+  world.stop_following()
+  world.follow(3954)
+  expect not world.is_onward_only and offered_to(3954, world) == "Tariq Woolby"
+}
+
+test "the switch doesn't call back a coat that has set off" {
+  var world = following(1059, 0.0)
+  before = copy world
+  world.set_onward_only(true)
+  expect world.town == before.town and world.stage == before.stage
+  world.step(15.0)
+  expect name_of(world.town.coats[1059].owner(), world) == "Sana Yarstead"
+  expect world.town.coats[1059].place is :worn(_)
+}
+
+test "however the switch is turned, the coat goes where a plain model says, at nobody's expense" {
+  set_time_limit(4m)
+  changes = each(0, 300, 1500)
+  var world = World(1), rng = random.new(changes), waited = 0, went_back = 0, went_on = 0
+  world.step(22.0)
+  for _ in 0..changes { _ = meddling.tie_or_snip(edit world, edit rng) }
+  skip_to(edit world, 15.5)
+  for _ in 0..400 {
+    world.step(rng.float() * 0.04)
+    before = copy world
+    if not world.offers.is_empty() and rng.chance(0.25) {
+      meddling.hold_back_a_returning_coat(edit world, edit rng)
+    } else if world.followed is not none and rng.chance(0.3) {
+      world.set_onward_only(not world.is_onward_only)
+    } else {
+      steer_at_random(edit world, edit rng)
+    }
+
+    coat = world.followed else never
+    expect_nobody_worse_off(world, before)
+    if before.town.coats[coat].owner() is some(owner) {
+      expect world.town.coats[coat].owner() == owner
+      continue
+    }
+
+    child = world.offers.find(coat) else world.town.coats[coat].owner() else -1
+    expect child == (best_child_for(coat, before, world.ties, world.is_onward_only) else -1)
+    if not world.is_onward_only { continue }
+    if child < 0 {
+      if before.offers.has(coat) { waited += 1 }
+    } else if before.town.coats[coat].has_been_in(world.town.children[child].home) {
+      went_back += 1
+    } else {
+      went_on += 1
+    }
+  }
+
+  expect waited > 5 and went_back > 5 and went_on > 5
+  expect calendar.swap_at(world.clock) == :sending
 }
