@@ -4,9 +4,9 @@ import ./rules/signposts
 import ./rules/swap
 import ./world { World }
 
-// `child` will get the coat as things stand. `signposts` are the houses that a new tie from its own
-// would send it to.
-pub data Outlook { child: Size?, signposts: List<Size> }
+// `child` will get the coat as things stand. It `is_needed` if any child in reach needs its size.
+// `signposts` are the houses that a new tie from its own would send it to.
+pub data Outlook { child: Size?, is_needed: Bool, signposts: List<Size> }
 
 // There's only an outlook from the start of autumn until spring, while the coat is in an attic.
 pub fn of(world: World) -> Outlook? {
@@ -22,6 +22,7 @@ pub fn of(world: World) -> Outlook? {
 
   Outlook {
     child: offers.find(followed.coat).map(child => Size(child)),
+    is_needed: swap.is_needed(followed.coat, world.town, world.ties),
     signposts: signposts.find(followed, world.town, world.ties, world.offers),
   }
 }

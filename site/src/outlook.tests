@@ -1,14 +1,17 @@
 import random
+import ./journey
 import ./meddling
-import ./world { following, name_of }
+import ./story
+import ./world { about_to_come_back, following, name_of }
 
 fn seen(world: World) -> Outlook { of(world) else panic("there's no outlook") }
 
 test "after the coats have set off, the signposts show who still needs a coat that nobody near does" {
   var world = following(1663, 0.0)
   expect world.town.attics()[100].count(id => world.town.coats[id].size == 6) == 3
-  Outlook { child, signposts: roofs } = seen(world)
-  expect child is none and roofs.size == 83 and roofs.has(161) and not roofs.has(6)
+  Outlook { child, is_needed, signposts: roofs } = seen(world)
+  expect child is none and not is_needed
+  expect roofs.size == 83 and roofs.has(161) and not roofs.has(6)
   _ = world.tie(100, 161)
   expect of(world) is none
 }
@@ -60,6 +63,24 @@ fn wearer(take world: World, coat: Size) -> Size? {
   world.town.coats[coat].owner()
 }
 
+fn expect_the_truth(world: World) {
+  (told, coat) = (seen(world), world.followed else never)
+  :attic(home) = world.town.coats[coat].place else never
+  expect told.child == wearer(world, coat)
+
+  // It's needed just if it would go with the switch off.
+  var switched_off = copy world
+  switched_off.set_onward_only(false)
+  expect told.is_needed == (wearer(switched_off, coat) is not none)
+  for house in 0..world.town.house_count {
+    var trial = copy world
+    goes_there = trial.tie(home, house) is not none
+      and wearer(trial, coat) is some(child)
+      and world.town.children[child].home == house
+    expect told.signposts.has(house) == goes_there
+  }
+}
+
 test "whatever the ties, the outlook tells the truth about the coat and about every roof" {
   set_time_limit(6m)
   changes = each(0, 300, 1500)
@@ -77,14 +98,77 @@ test "whatever the ties, the outlook tells the truth about the coat and about ev
       for _ in 0..3 { _ = world.tie(home, rng.below(world.town.house_count)) }
     }
 
-    told = seen(world)
-    expect told.child == wearer(world, coat)
-    for house in 0..world.town.house_count {
-      var trial = copy world
-      goes_there = trial.tie(home, house) is not none
-        and wearer(trial, coat) is some(child)
-        and world.town.children[child].home == house
-      expect told.signposts.has(house) == goes_there
-    }
+    expect_the_truth(world)
+  }
+}
+
+// ## Onward only
+
+fn forecast(world: World) -> Text { story.forecast(seen(world), world.town) }
+
+test "a coat is said to wait for a new house until another has set off in its place" {
+  var world = about_to_come_back()
+  roofs = seen(world).signposts
+  expect forecast(world) == "As things stand, Noor Mossgate will get it."
+  before = version(world)
+  world.set_onward_only(true)
+  expect version(world) != before and seen(world).signposts == roofs and roofs.size == 215
+  for _ in 0..14 {
+    expect forecast(world) == "It's waiting for a new house."
+    world.step(0.5)
+  }
+
+  expect forecast(world) == "Nobody in reach needs it."
+}
+
+test "a tie to a signpost ends the wait" {
+  var world = about_to_come_back()
+  world.set_onward_only(true)
+  expect seen(world).signposts.has(426)
+  _ = world.tie(161, 426)
+  expect forecast(world) == "As things stand, Malik Hazelley will get it."
+  world.step(25.0)
+  told = story.Story(world, 1663)
+  expect told.ending == "Now it's keeping Malik warm." and told.totals.ends_with(" 4.0 km")
+}
+
+test "a coat waits for a house other than its own, and one that nobody needs still says so" {
+  var world = following(3, 34.5), unwanted = following(1663, 0.0)
+  expect forecast(world) == "As things stand, Finn Cobcott will get it."
+  world.set_onward_only(true)
+  unwanted.set_onward_only(true)
+  expect forecast(world) == "It's waiting for a new house."
+  expect forecast(unwanted) == "Nobody in reach needs it."
+}
+
+test "a house that the coat has left loses its signpost, if another coat could go there" {
+  var world = about_to_come_back()
+  world.snip(100, 161)
+  expect seen(world).signposts.has(100)
+  world.set_onward_only(true)
+  expect not seen(world).signposts.has(100)
+}
+
+test "whatever the ties, the outlook tells the truth about a coat that's to go onward" {
+  set_time_limit(6m)
+  changes = each(0, 300, 1500)
+  var world = World(1), rng = random.new(changes)
+  world.step(22.0)
+  for _ in 0..changes { _ = meddling.tie_or_snip(edit world, edit rng) }
+  world.step(12.5)
+
+  // It looks before the letters, twice while they're out, and in winter. The coat's way back is
+  // snipped, so that a new tie could lead there.
+  for seconds in [0.0, 0.5, 3.0, 15.0] {
+    world.step(seconds)
+    traveled = world.town.attics()
+      .flat_map(attic => attic)
+      .filter(id => Set.of(journey.houses(world, id)).size > 2)
+    coat = traveled[rng.below(traveled.size)]
+    route = journey.houses(world, coat)
+    world.snip(route[route.size - 2], route[route.size - 1])
+    world.follow(coat)
+    world.set_onward_only(true)
+    expect_the_truth(world)
   }
 }

@@ -65,7 +65,8 @@ fn whereabouts(place: Place, town: Town) -> Text {
 }
 
 pub fn forecast(ahead: Outlook, town: Town) -> Text {
-  child = town.children[ahead.child else return "Nobody in reach needs it."]
+  if not ahead.is_needed { return "Nobody in reach needs it." }
+  child = town.children[ahead.child else return "It's waiting for a new house."]
   "As things stand, {names.full(child.name, child.home)} will get it."
 }
 

@@ -2,8 +2,8 @@
 //
 // Running the swap for each tie would be far too slow. So this shares out just the other coats of
 // that size, and sees which houses are left short. The followed coat has to go to one of those if
-// it can, and can otherwise go anywhere. Children of one size and one house have the same choices,
-// so it needn't tell them apart.
+// it can, and can otherwise go anywhere, or wait. Children of one size and one house have the same
+// choices, so it needn't tell them apart.
 import ./followed { Followed }
 import ./ties { Ties }
 import ./town { Town }
@@ -23,7 +23,7 @@ pub fn find(followed: Followed, town: Town, ties: Ties, offers: [Size?]) -> List
     is_short = others.short_if_tied(home, house)
     best = if is_short[house] {
       rivals.first_where(rival => is_short[rival])
-    } else if rivals.any(rival => is_short[rival]) {
+    } else if rivals.any(rival => is_short[rival]) or followed.avoids(house, town) {
       continue
     } else {
       rivals.first()

@@ -17,6 +17,22 @@ pub spec fn may_have(town: Town, ties: Ties, child: Size, id: Size) -> Bool {
     and (house == home or ties.has(home, house))
 }
 
+// Whether any child in reach needs the coat.
+pub fn is_needed(id: Size, town: Town, ties: Ties) -> Bool {
+  require id < town.coats.size
+  claim result == any child in 0..town.children.size { may_have(town, ties, child, id) }
+
+  :attic(house) = town.coats[id].place else return false
+  for at, child in town.children {
+    is_in_reach = child.home == house or ties.has(child.home, house)
+    if is_in_reach and town.coat_of[at] is none and child.size() == town.coats[id].size {
+      return true
+    }
+  }
+
+  false
+}
+
 pub spec fn is_allowed(plan: [Size?], town: Town, ties: Ties) -> Bool {
   plan.size == town.children.size and offers_no_coat_twice(plan) and every child in 0..plan.size {
     if plan[child] is some(id) { may_have(town, ties, child, id) }
