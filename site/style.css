@@ -111,7 +111,7 @@ canvas.tool-move { cursor: grab; }
   position: fixed;
   inset: 12px 12px auto auto;
   display: grid;
-  grid-template: "title close" auto "past past" minmax(0, 1fr) "forecast forecast" auto "buttons buttons" auto / 1fr auto;
+  grid-template: "title close" auto "past past" minmax(0, 1fr) "forecast forecast" auto "buttons buttons" auto "switch switch" auto / 1fr auto;
   width: 290px;
   max-height: calc(100dvh - 140px);
   padding: 16px 18px;
@@ -131,6 +131,9 @@ canvas.tool-move { cursor: grab; }
 .story footer { grid-area: buttons; display: flex; gap: 6px; margin-top: 6px; }
 .story footer button { flex: 1; border: 0; color: var(--linen); background: var(--ribbon-ink); white-space: nowrap; }
 .story footer button:hover { background: var(--ribbon); }
+.story > label { grid-area: switch; display: flex; align-items: center; gap: 8px; margin: 0 0 -4px; padding: 6px 0 4px; color: var(--ribbon-ink); white-space: nowrap; }
+.story > label input { margin: 0; }
+.story > label input:checked { border-color: var(--ribbon-ink); background-color: var(--ribbon-ink); }
 .story ol { margin: 6px 0; padding-left: 1.6em; }
 .story li { margin: 0; }
 .story li::marker { color: #96650a; font-weight: bold; }
@@ -151,6 +154,11 @@ canvas.tool-move { cursor: grab; }
   pointer-events: none;
 }
 .marker.raised { translate: -50% calc(-100% - 2px); }
+
+/* A forecast takes one line or two here, and mustn't move the switch from under the pointer. */
+@media (min-width: 601px) and (min-height: 481px) {
+  .story .forecast { min-height: 2.6em; align-content: center; }
+}
 
 @media (max-width: 900px), (max-height: 480px) {
   .tally :is(.happening, .chart), .tally.behind { display: none; }
@@ -179,4 +187,6 @@ canvas.tool-move { cursor: grab; }
     max-height: calc(30dvh + 24px);
   }
   .story footer { margin: -4px 6px 0; }
+  .story .forecast { margin-right: 130px; }
+  .story > label { grid-area: forecast; place-self: center end; margin-bottom: -6px; padding-block: 0 6px; line-height: 18px; }
 }

@@ -202,3 +202,109 @@ test "a wearer's number stands on top of a signpost on the same roof" {
     expect (box.y + box.height < peak - 4.0) == roofs.has(markers[at].house)
   }
 }
+
+// ## Onward only
+
+fn is_switch_on(visit: Visit) -> Bool { visit.tab.is_checked("Onward only") }
+
+// Lets the town run on until this long after the page opened.
+fn run_until(edit visit: Visit, seconds: F64) {
+  visit.toggle_pause()
+  while visit.twin.clock < 24.5 + seconds { visit.next_frame() }
+  visit.toggle_pause()
+}
+
+// Coat 1663 has been sent across town and outgrown, and its switch keeps it from coming back.
+fn waiting_at_the_hawbys() -> Visit {
+  var visit = paused_at(0.0)
+  visit.follow(1663)
+  visit.tie(100, 161)
+  skip_ahead(edit visit, 1663)
+  expect forecast(visit) == ["As things stand, Noor Mossgate will get it."]
+  expect not is_switch_on(visit)
+  before = visit.tab.bounding_box(css(".story label"))
+  visit.turn_switch()
+  expect forecast(visit) == ["It's waiting for a new house."]
+  expect (visit.tab.bounding_box(css(".story label")).y - before.y).abs() < 1.0
+  visit
+}
+
+test "a coat waits for a new house through the winter, and its switch stays on through a skip" {
+  set_time_limit(30m)
+  var visit = waiting_at_the_hawbys()
+  visit.show_whole_town()
+  visit.look()
+  expect signposts_in_view(visit).size == 215
+
+  run_until(edit visit, 147.5)
+  expect visit.tab.texts(css(".date")) == ["Winter, year 24"] and is_switch_on(visit)
+  expect visit.tab.texts(css(".ending")) == ["Now it's waiting in the Hawbys' attic."]
+  expect forecast(visit) == ["Nobody in reach needs it."]
+  skip_ahead(edit visit, 1663)
+  expect visit.tab.texts(css(".date")) == ["Autumn, year 25"] and is_switch_on(visit)
+}
+
+test "a tie where Skip ahead pauses is in time for the letters, and takes a waiting coat onward" {
+  set_time_limit(12m)
+  var visit = waiting_at_the_hawbys()
+  visit.tie(161, 426)
+  expect visit.tab.texts(role(:status)) == ["1 new tie, in time for this autumn's letters."]
+  expect forecast(visit) == ["As things stand, Malik Hazelley will get it."]
+  run_until(edit visit, 147.5)
+  expect visit.tab.texts(css(".ending")) == ["Now it's keeping Malik warm."]
+  expect visit.tab.has_text(css(".totals"), " 4.0 km")
+}
+
+test "a tap on the switch chooses again at once, and it's off for the next coat that's followed" {
+  set_time_limit(12m)
+  var visit = Visit(has_touch_screen: true)
+  visit.wait_until(18.0)
+  visit.toggle_pause()
+  visit.follow(683)
+  visit.turn_switch()
+  expect is_switch_on(visit) and forecast(visit) == ["As things stand, Edie Oakford will get it."]
+
+  visit.follow(3954)
+  visit.resize(390, 760)
+  for is_on in [false, true, false] {
+    expect is_switch_on(visit) == is_on
+    expect forecast(visit) == [
+      if is_on {
+        "It's waiting for a new house."
+      } else {
+        "As things stand, Tariq Woolby will get it."
+      },
+    ]
+    visit.tab.tap("Onward only")
+  }
+
+  expect is_switch_on(visit)
+  visit.tab.click("Stop following")
+  expect not visit.tab.is_visible("Onward only")
+  visit.tab.click("Follow")
+  expect not is_switch_on(visit)
+}
+
+test "the switch is turned from the keyboard, outlasts its card, and is on no other coat's" {
+  set_time_limit(12m)
+  (width, height) = each((1280, 760), (390, 760))
+  var visit = paused_at(0.0)
+  visit.follow(1663)
+  visit.resize(width, height)
+  visit.tab.focus("Skip ahead")
+  visit.tab.press("tab")
+  visit.tab.press("space")
+  expect is_switch_on(visit) and visit.tab.is_focused("Onward only")
+  expect forecast(visit) == ["Nobody in reach needs it."]
+  card = visit.tab.bounding_box(css(".story"))
+  parts = visit.tab.bounding_boxes(css(".forecast, .story label, .story footer button"))
+  expect parts.size == 4 and card.y + card.height < F64(height)
+  expect parts.all(part => card.y < part.y and part.y + part.height < card.y + card.height)
+
+  visit.tab.click("Close")
+  visit.tab.click("Followed coat")
+  expect is_switch_on(visit)
+  visit.bring_journey_into_view(1663)
+  visit.touch_coat(891)
+  expect card_buttons(visit) == ["Follow"] and not visit.tab.is_visible("Onward only")
+}

@@ -95,6 +95,11 @@ pub fn Visit.follow(edit self, id: Size) {
   @twin.follow(id)
 }
 
+pub fn Visit.turn_switch(edit self) {
+  @tab.click("Onward only")
+  @twin.set_onward_only(not @twin.is_onward_only)
+}
+
 pub fn Visit.look(edit self) {
   @tab.set_gpu_drawing(true)
   @next_frame()

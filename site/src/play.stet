@@ -98,6 +98,11 @@ pub fn stop_following() {
   look_ahead()
 }
 
+pub fn set_onward_only(is_on: Bool) {
+  @world.set_onward_only(is_on)
+  look_ahead()
+}
+
 pub fn skip_ahead() {
   coat = @world.followed else return
   skipping.skip_ahead(edit @world, coat)

@@ -76,5 +76,16 @@ pub view CoatCard(coat: Size) {
         }
       </footer>
     }
+    if @is_followed {
+      <label>
+        <input
+          type="checkbox"
+          role="switch"
+          checked={play.world.is_onward_only}
+          on.change={play.set_onward_only(checked)}
+        />
+        "Onward only"
+      </label>
+    }
   </aside>
 }

@@ -35,7 +35,7 @@ fn expect_to_read_it_all(tab: BrowserTab) {
     parts = tab.bounding_boxes(css(".story > *, .story :is(h2, button, .ending)"))
     expect parts.all(part => is_inside(part, card, border))
     (covers, scroller) = (
-      tab.bounding_boxes(css(".story :is(h2, .ending, button)")),
+      tab.bounding_boxes(css(".story :is(h2, .ending, button, label)")),
       tab.bounding_box(css(".story section")),
     )
     for at, line in tab.bounding_boxes(lines) {
@@ -75,7 +75,7 @@ test "in any window, all of a card can be read inside its border, and its two en
   }
 }
 
-test "in any window, a followed coat's card keeps its forecast and its buttons in view" {
+test "in any window, a followed coat's card keeps its forecast, buttons and switch in view" {
   set_time_limit(30m)
 
   // A touch screen has larger text and buttons, and is given the longer forecast.
@@ -90,6 +90,9 @@ test "in any window, a followed coat's card keeps its forecast and its buttons i
   for (width, height) in looking.windows {
     visit.tab.resize(width, height)
     expect visit.tab.is_visible(forecast)
+    switch = visit.tab.bounding_box(css(".story label"))
+    others = visit.tab.bounding_boxes(css(".story :is(h2, section, button, .forecast)"))
+    expect switch.height >= 24.0 and not others.any(part => part.overlaps(switch))
     expect_to_read_it_all(visit.tab)
     toolbar = visit.tab.bounding_boxes(css(".toolbar p, .buttons"))
     expect not toolbar.any(part => part.overlaps(visit.tab.bounding_box(css(".story"))))
