@@ -16,6 +16,9 @@ pub fn Followed.rank(self, house: Size, town: Town) -> (Bool, Int, Size) {
 
 // Whether it should only go to this house if no other coat can go in its place.
 pub fn Followed.avoids(self, house: Size, town: Town) -> Bool {
+  require @coat < town.coats.size
+  claim result == (@is_onward_only and not @is_new_to(house, town))
+
   @is_onward_only and town.coats[@coat].has_been_in(house)
 }
 

@@ -102,6 +102,38 @@ pub spec fn puts_first(
     }
 }
 
+// A coat that's to go onward never spends its wear in an old house, if a fair plan does without it.
+pub proof fn only_goes_back_if_it_must(
+  plan: [Size?],
+  first: Followed,
+  earlier: [Size?],
+  town: Town,
+  ties: Ties,
+  without: [Size?],
+) {
+  require first.is_onward_only and puts_first(plan, first, earlier, town, ties)
+  require is_fair(without, earlier, town, ties) and not without.has(first.coat)
+  claim every child, offer in plan {
+    offer != first.coat or first.is_new_to(town.children[child].home, town)
+  }
+
+  // Either it waits, or some child in a new house could have it in place of their own offer.
+  rival = range_list(0, town.children.size).first_where(
+    child => may_have(town, ties, child, first.coat)
+      and first.is_new_to(town.children[child].home, town)
+  ) else {
+    prove should_wait(first, earlier, town, ties)
+    return
+  }
+
+  onward = without.with_item_at(rival, first.coat)
+  prove is_allowed(onward, town, ties)
+  prove every child in 0..without.size { without[child] is none or onward[child] is not none }
+  prove clothed_by(without) <= clothed_by(onward)
+  prove is_fair(onward, earlier, town, ties) and onward[rival] == first.coat
+  prove not should_wait(first, earlier, town, ties)
+}
+
 // Offers coats to as many children as the ties allow, starting from the `earlier` offers.
 pub fn make_offers(
   town: Town,
@@ -135,10 +167,23 @@ pub fn make_offers(
   usual = matching.best(choices, earlier)
   first = followed else return usual
   queue = first.queue(choices, town)
+  avoids_them_all = queue.all(child => first.avoids(town.children[child].home, town))
+  prove if offers_no_coat_twice(earlier) {
+    every other: List<Size?> {
+      is_fair(other, earlier, town, ties)
+        == steering.is_fair(other, choices, usual.kept, usual.plan)
+    }
+  }
+
   if not queue.is_empty()
-      and queue.all(child => first.avoids(town.children[child].home, town))
+      and avoids_them_all
       and steering.hold_back(first.coat, choices, usual) is some(held) {
+    prove if offers_no_coat_twice(earlier) { should_wait(first, earlier, town, ties) }
     return held
+  }
+
+  prove if offers_no_coat_twice(earlier) and not queue.is_empty() {
+    not should_wait(first, earlier, town, ties)
   }
 
   steering.put_first(first.coat, queue, choices, usual)
