@@ -618,3 +618,43 @@ test "however the switch is turned, the coat goes where a plain model says, at n
   expect waited > 5 and went_back > 5 and went_on > 5
   expect calendar.swap_at(world.clock) == :sending
 }
+
+// The number was taken from the program as it was before it had the switch.
+test "with the switch off, every coat in a steered town goes where it always has" {
+  var world = World(1), rng = random.new(1), digest = 0
+  for _ in 0..600 {
+    world.step(rng.float() * if calendar.swap_at(world.clock) == :offering { 0.2 } else { 1.0 })
+    steer_at_random(edit world, edit rng)
+    for coat in world.offers + world.town.coat_of {
+      digest = (digest * 31 + (coat else -1) + 1) % 1_000_000_007
+    }
+  }
+
+  expect world.town.year > 24
+  expect digest == 388_960_445
+}
+
+test "a late tie to an old house only sends the coat back if no other can go instead" {
+  var world = World(1), waited = 0, went_back = 0
+  skip_to(edit world, 3.0)
+  for (a, b) in world.ties.pairs() { world.snip(a, b) }
+  skip_to(edit world, 34.0)
+  town = world.town
+  for id, coat in town.coats {
+    :attic(attic) = coat.place else continue
+    cold = world.households[coat.sewn_at].count(
+      child => town.coat_of[child] is none and town.children[child].size() == coat.size
+    )
+    if cold == 0 { continue }
+
+    spare = town.attics()[attic].count(other => town.coats[other].size == coat.size)
+    var trial = copy world, usual = copy world
+    trial.follow(id)
+    trial.set_onward_only(true)
+    expect trial.tie(attic, coat.sewn_at) == usual.tie(attic, coat.sewn_at)
+    expect (trial.town.coats[id].place == :attic(attic)) == (spare > cold)
+    if spare > cold { waited += 1 } else { went_back += 1 }
+  }
+
+  expect waited > 5 and went_back > 5
+}
