@@ -239,6 +239,10 @@ pub fn World.first_in_line(self) -> Followed? {
 }
 
 fn waiting(followed: Size?, is_onward_only: Bool, town: Town, layout: Layout) -> Followed? {
+  claim if result is some(first) {
+    first.coat == followed and first.is_onward_only == is_onward_only
+  }
+
   coat = try followed
   :attic(house) = town.coats[coat].place else return none
   Followed {

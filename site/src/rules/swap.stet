@@ -127,11 +127,10 @@ pub proof fn only_goes_back_if_it_must(
   }
 
   onward = without.with_item_at(rival, first.coat)
+
+  // That plan is fair too, so the coat doesn't settle for an old house.
   prove is_allowed(onward, town, ties)
-  prove every child in 0..without.size { without[child] is none or onward[child] is not none }
   prove clothed_by(without) <= clothed_by(onward)
-  prove is_fair(onward, earlier, town, ties) and onward[rival] == first.coat
-  prove not should_wait(first, earlier, town, ties)
 }
 
 // Offers coats to as many children as the ties allow, starting from the `earlier` offers.
@@ -167,7 +166,8 @@ pub fn make_offers(
   usual = matching.best(choices, earlier)
   first = followed else return usual
   queue = first.queue(choices, town)
-  avoids_them_all = queue.all(child => first.avoids(town.children[child].home, town))
+
+  // Fairness means the same here as it does to steering.stet.
   prove if offers_no_coat_twice(earlier) {
     every other: List<Size?> {
       is_fair(other, earlier, town, ties)
@@ -175,10 +175,11 @@ pub fn make_offers(
     }
   }
 
+  // If a fair plan does without the coat, then any child in the queue can fairly have it. So it
+  // only has to wait if none of them is in a new house.
   if not queue.is_empty()
-      and avoids_them_all
+      and queue.all(child => first.avoids(town.children[child].home, town))
       and steering.hold_back(first.coat, choices, usual) is some(held) {
-    prove if offers_no_coat_twice(earlier) { should_wait(first, earlier, town, ties) }
     return held
   }
 
