@@ -23,7 +23,7 @@ It's written in Stet, and needs a browser that has WebGPU. Nothing is saved, so 
 - **It goes first.** While the swap is on, a followed coat in an attic is offered or sent whenever a child in reach needs its size, unless it's waiting for a new house. The matching still clothes as many as the ties allow, and every child whose letter still stands keeps a letter, though it may be for another coat.
 - **Among the children that this leaves possible,** it goes to a house that it has never been in before one that it has, then to the farthest from its attic in the card's whole meters, then to the lower-numbered house, and there to the tallest child.
 - **With "Onward only" on,** it waits in its attic if it has been in the house of every child in reach who needs it, counting the house that it's in now. Another spare coat goes in its place, by a chain of changed offers if need be. Among new houses it chooses as usual. The switch is off whenever you start following a coat, and never calls back one that has set off.
-- **It never waits at a child's expense.** If no other coat can go in its place, it goes back to a house that it has been in, just as with the switch off, and its card names the child. The brief's rule that each matching clothes as many as the ties allow comes before the switch.
+- **It never waits at a child's expense.** If no other coat can go in its place, it goes back to a house that it has been in, just as with the switch off, and its card names the child. The brief's rule that each matching clothes as many as the ties allow comes before the switch. That's common while ties are few: in the autumn of year 22, it's so of 510 of the 1,042 coats that would go to an old house if they were followed.
 - **While the letters are out,** it's chosen for again at each follow, tie, snip or turn of the switch. Letters that change just for this aren't gold, and aren't counted as reshuffles. Stopping changes no offer. Once the coats have set off, a tie sends it first of those that are left.
 - **From the start of autumn until spring,** while it's in an attic, its card names the child who'll get it, or says that nobody in reach needs it, or else that it's waiting for a new house. Once another coat has set off in its place, nobody needs it. A roof has a signpost exactly when a new tie from the coat's house would send it there.
 - **Skip ahead** always moves time on, to the next start of autumn at which the coat is in an attic or the quilt, and pauses there. The town ends up just as if you had waited, and the switch stays as it is.
@@ -39,9 +39,10 @@ These hold of any town and any ties. They're in site/src/rules.
 - **A coat stays on its child until it's outgrown or worn out.** An outgrown one goes to that child's own attic. Winter only scuffs the coats that are worn, and sends those that wear out to the quilt (town.stet).
 - **A coat keeps its past.** Its size never changes, its wear and its journey are only added to, and whoever is wearing it is that journey's last stop. A square stays in the quilt for good (town.stet).
 - **A matching clothes as many children as the direct ties allow.** A child can only be sent a coat from their own attic, or from one that's tied directly to their house. No other way of sharing out those attics would clothe more, and nobody has a coat taken from them to do it (swap.stet). It's the search itself that's proved, and not a check of its answer (matching.stet).
-- **Matching again only disturbs the offers that still stand if it clothes more,** and everyone who had one still has one (matching.stet). A followed coat is put first after that, which may disturb more.
-- **Putting a coat first costs nobody.** The matching still clothes the most that the ties allow, and every child whose offer stands still has one (swap.stet).
-- **The coat that's put first goes to a child whenever one in reach needs it,** and no matching that keeps those two rules gives it to a better child: by new house, then distance, then house number, then height (swap.stet, followed.stet).
+- **Matching again only disturbs the offers that still stand if it clothes more,** and everyone who had one still has one (matching.stet). A followed coat is put first or held back after that, which may disturb more.
+- **Putting a coat first costs nobody, and nor does its waiting.** The matching still clothes the most that the ties allow, and every child whose offer stands still has one (swap.stet).
+- **The coat that's put first goes to a child whenever one in reach needs it,** unless it waits, and no matching that keeps those two rules gives it to a better child: by new house, then distance, then house number, then height (swap.stet, followed.stet).
+- **With the switch on, it waits just when** no child in a new house needs it, and some matching that keeps those two rules does without it. It only goes back to an old house if no such matching does. With the switch off, it never waits (swap.stet).
 - **Children grow at their own rates** (town.stet), and **new coats make up the town's supply,** but are never more than the children who have none (sewing.stet).
 - **A tie runs both ways,** and tying or snipping one changes no other (ties.stet).
 
@@ -49,10 +50,11 @@ These hold of the World that the page runs, however time passes and whatever is 
 
 - **A coat only changes house along a tie** that stands when it's sent, which can be a few seconds before it's seen to leave. Its journey has no gaps. That includes the years before the page opens (world.stet, founding.stet).
 - **A coat that's between two houses has a tie or cut yarn there,** and there's only cut yarn where a coat is on its way with no tie (world.stet).
-- **The offers, and then the coats that set off, are the most that the ties allow** as they stand. The offers are so again after each new tie, snip or follow. Once the coats have been sent, a tie only clothes the most that it can with those that are left (world.stet).
+- **The offers, and then the coats that set off, are the most that the ties allow** as they stand. The offers are so again after each new tie, snip, follow or turn of the switch. Once the coats have been sent, a tie only clothes the most that it can with those that are left (world.stet).
 - **A child who's offered a coat is sent one,** unless the tie that their offer needs is snipped (world.stet).
-- **The followed coat is put first** in the offers, in the sending, and again at each new tie, snip or follow while the swap is on. Stopping changes no offer and no coat (world.stet).
+- **The followed coat is put first, or waits,** by those rules in the offers, in the sending, and again at each new tie, snip, follow or turn of the switch while the swap is on. Stopping changes no offer and no coat (world.stet).
 - **A coat stays followed** until you stop, follow another, or it joins the quilt, and none in the quilt is followed (world.stet).
+- **The switch is off when a coat is first followed,** and then only changes when it's turned. Turning it only moves coats that are in attics (world.stet).
 - **Skip ahead stops with the coat in an attic or the quilt** (skipping.stet). When it stops is only tested.
 - **Each winter counts every coat that was sent,** and ends with none on its way. Even the latest has that year on its journey, and that winter's scuffs (world.stet).
 - **The houses of a journey** are the one where the coat was sewn, then each wearer's in order, and then any that it's on its way to (journey.stet).
@@ -77,16 +79,17 @@ Those marked † are tested through years in which ties come and go at random.
 - Each offer has a letter, gold ones only go out to clothe more, and the coats that set off are the ones that the letters promised.†
 - A coat that's new to a house is offered before one that has been there.
 - A roof has a heart exactly when that tie would clothe somebody.† It has no more than the tie would clothe, and no fewer than it would without reshuffling.
-- A followed coat goes to the child whom a plain model picks,† and in small matchings to the one that trying every plan finds. Its changed letters aren't gold, and choosing again with nothing changed moves no letter.
-- The forecast names the child who gets the coat, and a roof has a signpost exactly when a real tie sends it there.† That's tried for every roof, before the letters, while they're out and in winter, and in 10,000 small towns.
-- Skip ahead lands on the very start of the right autumn, with the same town as waiting gives. A town in which no coat is followed has the winters that it always had.
+- A followed coat goes to the child whom a plain model picks,† and in small matchings to the one that trying every plan finds. That's with the switch on or off. Its changed letters aren't gold, and choosing again with nothing changed moves no letter.
+- The forecast names the child who gets the coat, and a roof has a signpost exactly when a real tie sends it there.† That's tried for every roof, before the letters, while they're out and in winter, and in 10,000 small towns, with the switch off and with it on. The card says that the coat is waiting just when it would go with the switch off.
+- Skip ahead lands on the very start of the right autumn, with the same town as waiting gives. A town in which no coat is followed has the winters that it always had, and one that's steered with the switch off has the offers and coats that it had before there was a switch.
 - The path and the length of a journey,† that its repeated trips lie apart, and that the camera brings it clear of the panels in windows of many sizes.
 - "Whole town" brings every house clear of the panels in windows of many sizes, with a card open or without.
 - A touch finds the coat that's drawn there,† and Tie and Weave take hold of a house anywhere on its walls or roof.
 - The scissors cut just the yarn that they touch, moving the camera is never taken for a stroke, and the keyboard does what the pointer does.
 - What the GPU is given to draw: all of the yarn, cut or not, and the children, lamps and letters,† and each coat once, with its patches.
+- The switch works by pointer, keyboard and touch, and a tie's words suit its season.
 - The panels agree with the town. Tests read back the tally's counts, news, chart and its labels, and a coat's card.
-- In windows of many sizes, a card scrolls inside its border, and keeps its title, its buttons, its forecast and where the coat is now in view. It says "more" while there's more to scroll down to.
+- In windows of many sizes, a card scrolls inside its border, and keeps its title, its buttons, its switch, its forecast and where the coat is now in view. It says "more" while there's more to scroll down to.
 - The picture agrees with it too. Tests read pixels for the river, houses, trees, children, coats, patches, letters, yarn, hearts, signposts, the ribbon, blue dots, snow, quilt and a lit journey. They haven't been run on a real GPU.
 
 ## Where the brief is silent
