@@ -39,22 +39,22 @@ These hold of any town and any ties. They're in site/src/rules.
 - **A coat stays on its child until it's outgrown or worn out.** An outgrown one goes to that child's own attic. Winter only scuffs the coats that are worn, and sends those that wear out to the quilt (town.stet).
 - **A coat keeps its past.** Its size never changes, its wear and its journey are only added to, and whoever is wearing it is that journey's last stop. A square stays in the quilt for good (town.stet).
 - **A matching clothes as many children as the direct ties allow.** A child can only be sent a coat from their own attic, or from one that's tied directly to their house. No other way of sharing out those attics would clothe more, and nobody has a coat taken from them to do it (swap.stet). It's the search itself that's proved, and not a check of its answer (matching.stet).
-- **Matching again only disturbs the offers that still stand if it clothes more,** and everyone who had one still has one (matching.stet). A followed coat is put first or held back after that, which may disturb more.
-- **Putting a coat first costs nobody, and nor does its waiting.** The matching still clothes the most that the ties allow, and every child whose offer stands still has one (swap.stet).
-- **The coat that's put first goes to a child whenever one in reach needs it,** unless it waits, and no matching that keeps those two rules gives it to a better child: by new house, then distance, then house number, then height (swap.stet, followed.stet).
-- **With the switch on, it waits just when** no child in a new house needs it, and some matching that keeps those two rules does without it. It only goes back to an old house if no such matching does. With the switch off, it never waits (swap.stet).
+- **Matching again changes no offer that still stands, unless that clothes more,** and everyone who had one still has one (matching.stet). Following a coat may then change more offers, and nothing proves that it changes as few as it could.
+- **Following a coat keeps the matching fair,** with "Onward only" on or off: it still clothes the most that the ties allow, and every child whose offer stands still has one (swap.stet). Among children who have no offer yet, it can change who gets a coat.
+- **The followed coat goes to a child whenever one in reach needs it,** unless it waits. It goes to the best child that a fair matching allows: by new house, then distance, then house number, then height (swap.stet, followed.stet).
+- **With "Onward only" on, it waits just when** no child in a new house needs it, and a fair matching can do without it. It may still go back to an old house, but only if every fair matching needs it. With the switch off, it never waits (swap.stet).
 - **Children grow at their own rates** (town.stet), and **new coats make up the town's supply,** but are never more than the children who have none (sewing.stet).
 - **A tie runs both ways,** and tying or snipping one changes no other (ties.stet).
 
-These hold of the World that the page runs, however time passes and whatever is tied or snipped.
+These hold of the town as the page takes it through its years, whatever is tied or snipped.
 
 - **A coat only changes house along a tie** that stands when it's sent, which can be a few seconds before it's seen to leave. Its journey has no gaps. That includes the years before the page opens (world.stet, founding.stet).
 - **A coat that's between two houses has a tie or cut yarn there,** and there's only cut yarn where a coat is on its way with no tie (world.stet).
-- **The offers, and then the coats that set off, are the most that the ties allow** as they stand. The offers are so again after each new tie, snip, follow or turn of the switch. Once the coats have been sent, a tie only clothes the most that it can with those that are left (world.stet).
-- **A child who's offered a coat is sent one,** unless the tie that their offer needs is snipped (world.stet).
-- **The followed coat is put first, or waits,** by those rules in the offers, in the sending, and again at each new tie, snip, follow or turn of the switch while the swap is on. Stopping changes no offer and no coat (world.stet).
+- **The offers clothe the most that the ties allow, and so do the coats that set off.** That's so again after each new tie, snip, follow or turn of the switch. Once the coats have been sent, a tie only clothes the most that it can with those that are left (world.stet).
+- **A child who's offered a coat is sent one,** unless the tie that their offer needs is snipped. It's proved that nothing else that you do takes the offer away, and that the sending honors it (world.stet). That the offers last while time passes is only tested.
+- **The followed coat goes first, or waits, in every matching:** for the offers, for the sending, and at each new tie, snip, follow or turn of the switch while the swap is on. Stopping changes no offer and no coat (world.stet). That rests on finding the coat in its attic and measuring from there, which is only tested.
 - **A coat stays followed** until you stop, follow another, or it joins the quilt, and none in the quilt is followed (world.stet).
-- **The switch is off when a coat is first followed,** and then only changes when it's turned. Turning it only moves coats that are in attics (world.stet).
+- **"Onward only" is off when a coat is first followed,** and then only changes when it's turned. Turning it only moves coats that are in attics (world.stet).
 - **Skip ahead stops with the coat in an attic or the quilt** (skipping.stet). When it stops is only tested.
 - **Each winter counts every coat that was sent,** and ends with none on its way. Even the latest has that year on its journey, and that winter's scuffs (world.stet).
 - **The houses of a journey** are the one where the coat was sewn, then each wearer's in order, and then any that it's on its way to (journey.stet).
@@ -65,8 +65,7 @@ These hold of the World that the page runs, however time passes and whatever is 
 - They're about calls that return. That they do return, without a panic, is only tested. A few conditions are checked at run time, such as that a tie's houses exist.
 - They take the calendar's word for when each chore is due and when the swap is on. World is proved to do just the chores that the calendar lists, in order, but the calendar is only tested.
 - It's only tested that a child is sent the very coat that their letter promised, and that World never reshuffles for nothing. So are the size of the town's supply of coats, the number that a tie reports, and the hearts.
-- The followed coat's distances are taken as given. It's only tested that they're the card's meters from its attic, and that the card's forecast and the signposts are true.
-- They end at the lists and numbers above. None says what's drawn, or what a panel shows.
+- They end at the lists and numbers above. None says what's drawn, what a panel shows, or which house or coat a gesture picks. So the card's forecast, the signposts and the gold letters are only tested.
 
 ### Only tested
 
