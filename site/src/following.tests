@@ -3,20 +3,12 @@ import shading { Vec2, vec2 }
 import test_tabs { BoundingBox, css, role }
 import ./draw/fingerposts
 import ./draw/ribbon
-import ./looking { Visit }
+import ./looking { Visit, paused_at }
 import ./outlook
 import ./skipping
 import ./story { Story }
 
 with test_tabs
-
-// The page, paused this long after it opens.
-fn paused_at(seconds: F64) -> Visit {
-  var visit = Visit()
-  while visit.twin.clock < 24.5 + seconds { visit.next_frame() }
-  visit.toggle_pause()
-  visit
-}
 
 fn forecast(visit: Visit) -> List<Text> { visit.tab.texts(css(".forecast")) }
 

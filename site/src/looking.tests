@@ -26,15 +26,27 @@ pub const windows: List<(Int, Int)> = [
 pub data Visit { tab: BrowserTab, twin: World, camera: Camera, is_paused: Bool = false }
 
 // The tab only draws during `look`, since its GPU is slow.
-pub fn Visit.new(pixel_ratio: F64 = 1.0, has_touch_screen: Bool = false) -> Visit {
+pub fn Visit.new(
+  pixel_ratio: F64 = 1.0,
+  has_touch_screen: Bool = false,
+  window: (Int, Int) = (width, height),
+) -> Visit {
   tab = open_blank_tab()
   tab.add_gpu()
   if has_touch_screen { tab.add_touch_screen() }
-  tab.resize(width, height, pixel_ratio)
+  tab.resize(window.0, window.1, pixel_ratio)
   tab.set_frame_rate(frames_per_second)
   tab.visit("/")
   tab.set_gpu_drawing(false)
-  Visit { tab, twin: World(play.seed), camera: Camera(width, height) }
+  Visit { tab, twin: World(play.seed), camera: Camera(F64(window.0), F64(window.1)) }
+}
+
+// The page, paused this long after it opens.
+pub fn paused_at(seconds: F64, window: (Int, Int) = (width, height)) -> Visit {
+  var visit = Visit(window: window)
+  while visit.twin.clock < 24.5 + seconds { visit.next_frame() }
+  visit.toggle_pause()
+  visit
 }
 
 pub fn Visit.next_frame(edit self) {
