@@ -3,8 +3,8 @@ import test_tabs { BoundingBox, css, role, wait }
 import ./calendar
 import ./draw/cloth { Layers }
 import ./draw/coats
-import ./draw/dragging
 import ./draw/fabric { Fabric }
+import ./draw/hearts
 import ./draw/spotlight
 import ./draw/yarn
 import ./journey
@@ -138,7 +138,7 @@ fn expect_hearts(visit: Visit, held: Size) {
   for house, gain in prospects.gains(visit.twin, held) {
     over_roof = visit.twin.layout.houses[house].knot() - vec2(0, 1.8)
     if gain > 1 or not visit.is_uncovered(over_roof) { continue }
-    expect visit.has_color(over_roof, dragging.pink) == (gain == 1)
+    expect visit.has_color(over_roof, hearts.pink) == (gain == 1)
   }
 }
 

@@ -1,15 +1,15 @@
 import ../map { House }
 
-fn count_over(house: House, all: [Heart]) -> Int {
-  all.count(heart => heart.at.y == house.knot().y - 1.9 and abs(heart.at.x - house.at.x) < 5)
+fn count_over(house: House, hearts: [Heart]) -> Int {
+  hearts.count(heart => heart.at.y == house.knot().y - 1.9 and abs(heart.at.x - house.at.x) < 5)
 }
 
 test "each roof has a heart for each child that a tie to it would clothe" {
   world = World(1)
-  all = hearts(world, 100)
+  hearts = all(world, 100)
   var most = 0
   for other, house in world.layout.houses[..60] {
-    over_roof = count_over(house, all)
+    over_roof = count_over(house, hearts)
     var trial = copy world
     expect over_roof == (trial.tie(100, other) else 0)
     most = max(most, over_roof)
@@ -21,8 +21,8 @@ test "each roof has a heart for each child that a tie to it would clothe" {
 test "a tie that would only clothe a child by a reshuffle has a heart" {
   var world = World(1)
   world.step(37.5)
-  all = hearts(world, 100)
-  counts = world.layout.houses.map(house => count_over(house, all))
+  hearts = all(world, 100)
+  counts = world.layout.houses.map(house => count_over(house, hearts))
   expect counts[80] == 1 and counts[5] == 0 and counts.count(count => count > 0) == 361
   expect world.tie(100, 80) == 1
 }
