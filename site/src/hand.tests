@@ -1,7 +1,11 @@
-import random
+import random { Rng }
 import shading { vec2 }
+import extra/gestures
+import ./draw/fingerposts { Fingerpost }
+import ./draw/hearts { Heart }
 import ./draw/weather { Weather }
-import ./world { skip_to }
+import ./outlook
+import ./world { following, skip_to }
 
 const opening_view = Camera(1000.0, 600.0)
 
@@ -169,4 +173,70 @@ test "a weave that goes on into autumn is early by the latest tie before the let
     drag.move_to(opening_view.to_window(house(world, at + 1)), opening_view, edit world)
     expect drag.outcome.tied == at + 1 and drag.outcome.early_in == season
   }
+}
+
+// ## Aiming
+
+// A camera in which each of the window's pixels is this wide in the town.
+fn zoomed(dot: F32) -> Camera {
+  var camera = Camera(1000.0, 600.0)
+  motion = gestures.Motion { x: 0.0, y: 0.0, scale: F64(camera.pixel() / dot) }
+  camera.follow(motion, 999)
+  expect (camera.pixel() / dot - 1).abs() < 0.001
+  camera
+}
+
+// From the closest zoom to a phone's view of the whole town.
+const dots: List<F32> = [0.025, 0.12, 0.5, 1.3]
+
+fn somewhere_near(at: Vec2, reach: F32, edit rng: Rng) -> Vec2 {
+  at + (vec2(F32(rng.float()), F32(rng.float())) - 0.5) * (reach * 2)
+}
+
+// The house that a drag from `held` gets tied to, if it's let go at a place.
+fn tied_by_drop(held: Size, at: Vec2, camera: Camera, take world: World) -> Size? {
+  var drag = Drag { tool: :tie, pointer: camera.to_window(at), holding: held }
+  drag.finish(camera, edit world)
+  if drag.outcome.tied == 0 { none } else { world.ties.kin[held].last() }
+}
+
+// The roof whose heart or signpost shows at a place, going by their shaders alone. It's none at a
+// soft edge, which may go either way.
+fn marked_roof(at: Vec2, posts: [Fingerpost], shown: [Heart], world: World) -> Size? {
+  weather = Weather(world.clock, 0.01)
+  layers = posts.map(post => (post.at, post.color_at(at, weather).a))
+    + shown.map(heart => (heart.at + vec2(0, 1.9), heart.color_at(at, weather).a))
+  (peak, alpha) = try layers.last_where(layer => layer.1 > 0)
+  if alpha < 1 { return none }
+  world.layout.houses
+    .map(house => ((house.knot() - peak) * vec2(1, 1000)).length())
+    .find_where(off => off < 5)
+    .map(id => Size(id))
+}
+
+test "at any zoom, yarn that's let go on any part of a heart or a signpost ties that roof's house" {
+  set_time_limit(4m)
+  (coat, seconds, held) = each((1663, 0.0, 100), (175, 37.5, 12))
+  (world, camera) = (following(coat, seconds), zoomed(dots[each(0..dots.size)]))
+  posts = fingerposts.all(outlook.of(world) else never, world, camera.pixel())
+  shown = hearts.all(world, held)
+
+  // Where the nearest house is the right one, little can go wrong, so few of those are tried.
+  var rng = random.new(1), far_off = 0
+  for (middle, reach) in posts.map(post => (post.at, post.size * 1.4))
+      + shown.map(heart => (heart.at, F32(1.2))) {
+    for _ in 0..3 {
+      at = somewhere_near(middle, reach, edit rng)
+      roof = marked_roof(at, posts, shown, world) else continue
+      if world.layout.house_near(at, 9) != roof {
+        far_off += 1
+      } else if rng.chance(0.97) {
+        continue
+      }
+
+      expect tied_by_drop(held, at, camera, world) == roof
+    }
+  }
+
+  expect far_off > 3
 }

@@ -34,7 +34,7 @@ pub fn draw(edit pass: RenderPass, ahead: Outlook, world: World, dot: F32, weath
   cutout.draw(edit pass, Buffer.of(all(ahead, world, dot)), weather)
 }
 
-Fingerpost is Cutout {
+pub Fingerpost is Cutout {
   fn quad(self, _: Weather) -> Quad { Quad.square(@at, @size * 1.6 + @dot * 3) }
 
   fn color_at(self, place: Vec2, weather: Weather) -> Rgba {
