@@ -1,10 +1,13 @@
 // What a drag does, with each of the viewer's tools.
 import shading { Vec2 }
+import ./aim
 import ./calendar { Season }
 import ./camera { Camera }
 import ./draw/cloth
+import ./draw/hearts { Heart }
 import ./draw/houses
 import ./map { Layout }
+import ./outlook { Outlook }
 import ./stage
 import ./trip { Strand }
 import ./world { World }
@@ -33,7 +36,7 @@ pub type Drag {
 pub const house_reach: F32 = 5.2
 
 // Letting go is more forgiving than taking hold, since a miss has no other meaning.
-pub const drop_reach: F32 = 9
+const drop_reach: F32 = 9
 
 // The house that's drawn at a place, or whose middle is within reach of it.
 fn house_at(layout: Layout, at: Vec2) -> Size? {
@@ -66,8 +69,30 @@ pub fn Drag.move_to(edit self, pointer: (F64, F64), camera: Camera, edit world: 
   }
 }
 
-pub fn Drag.finish(edit self, camera: Camera, edit world: World) {
-  if @tool == :tie and world.layout.house_near(@at(camera), drop_reach) is some(house) {
+// Only Tie has hearts.
+pub fn Drag.hearts(self, world: World) -> List<Heart> {
+  if @tool == :tie and @holding is some(held) { hearts.all(world, held) } else { [] }
+}
+
+// The house that the pointer is aimed at. The drag's hearts are passed in as `shown`, since they
+// take a while to work out.
+pub fn Drag.target(
+  self,
+  shown: [Heart],
+  camera: Camera,
+  world: World,
+  ahead: read Outlook?,
+) -> Size? {
+  at = @at(camera)
+  if @tool == :tie and aim.roof_at(at, shown, ahead, world, camera.pixel()) is some(house) {
+    return house
+  }
+
+  world.layout.house_near(at, drop_reach)
+}
+
+pub fn Drag.finish(edit self, camera: Camera, edit world: World, ahead: read Outlook? = none) {
+  if @tool == :tie and @target(@hearts(world), camera, world, ahead) is some(house) {
     @tie_to(house, edit world)
   }
 }

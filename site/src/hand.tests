@@ -194,9 +194,9 @@ fn somewhere_near(at: Vec2, reach: F32, edit rng: Rng) -> Vec2 {
 }
 
 // The house that a drag from `held` gets tied to, if it's let go at a place.
-fn tied_by_drop(held: Size, at: Vec2, camera: Camera, take world: World) -> Size? {
+fn tied_by_drop(held: Size, at: Vec2, camera: Camera, take world: World, ahead: Outlook) -> Size? {
   var drag = Drag { tool: :tie, pointer: camera.to_window(at), holding: held }
-  drag.finish(camera, edit world)
+  drag.finish(camera, edit world, ahead: ahead)
   if drag.outcome.tied == 0 { none } else { world.ties.kin[held].last() }
 }
 
@@ -218,7 +218,8 @@ test "at any zoom, yarn that's let go on any part of a heart or a signpost ties 
   set_time_limit(4m)
   (coat, seconds, held) = each((1663, 0.0, 100), (175, 37.5, 12))
   (world, camera) = (following(coat, seconds), zoomed(dots[each(0..dots.size)]))
-  posts = fingerposts.all(outlook.of(world) else never, world, camera.pixel())
+  ahead = outlook.of(world) else never
+  posts = fingerposts.all(ahead, world, camera.pixel())
   shown = hearts.all(world, held)
 
   // Where the nearest house is the right one, little can go wrong, so few of those are tried.
@@ -234,7 +235,7 @@ test "at any zoom, yarn that's let go on any part of a heart or a signpost ties 
         continue
       }
 
-      expect tied_by_drop(held, at, camera, world) == roof
+      expect tied_by_drop(held, at, camera, world, ahead) == roof
     }
   }
 

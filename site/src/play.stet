@@ -142,7 +142,7 @@ pub fn lift(event: PointerEvent) {
 
 fn let_go() {
   var ended = @drag.take() else return
-  ended.finish(@camera, edit @world)
+  ended.finish(@camera, edit @world, ahead: @ahead)
   look_ahead()
   if ended.outcome != Outcome {} { report(ended.outcome) }
 }

@@ -4,10 +4,10 @@ import gpu { Buffer }
 import graphics { RenderPass }
 import ../camera { Camera }
 import ../hand { Drag }
+import ../outlook { Outlook }
 import ../trip { Strand }
 import ../world { World }
 import ./cutout
-import ./hearts
 import ./weather { Weather }
 import ./yarn { Yarn }
 
@@ -15,12 +15,13 @@ import ./yarn { Yarn }
 // hearts.
 const touch_seconds = 0.15
 
-pub fn draw(edit pass: RenderPass, drag: Drag, camera: Camera, world: World, weather: Weather) {
+pub fn draw(edit pass: RenderPass, drag: Drag, camera: Camera, world: World, ahead: read Outlook?, weather: Weather) {
   held = drag.holding else return
   houses = world.layout.houses
-  target = world.layout.house_near(drag.at(camera), hand.drop_reach)
+  hearts = drag.hearts(world)
+  target = drag.target(hearts, camera, world, ahead)
   if drag.tool == :tie and (target != held or drag.age > touch_seconds) {
-    cutout.draw(edit pass, Buffer.of(hearts.all(world, held)), weather)
+    cutout.draw(edit pass, Buffer.of(hearts), weather)
   }
 
   if target == held { return }

@@ -13,7 +13,7 @@ pub const green = srgb(0x00a85a)
 
 // `at` is the middle of the board, which reaches `size` to either side. It points left or right,
 // as `heading` is -1 or 1. `dot` is the size of one of the window's pixels in the town.
-pub data Fingerpost { at: Vec2, size: F32, heading: F32, dot: F32 }
+pub data Fingerpost { house: u32, at: Vec2, size: F32, heading: F32, dot: F32 }
 
 // From far away it's drawn larger, though only on a phone does it get wider than a house's plot.
 fn size_at(dot: F32) -> F32 { (dot * 9).clamp(1.8, max(4.6, dot * 5)) }
@@ -26,7 +26,8 @@ pub fn all(ahead: Outlook, world: World, dot: F32) -> List<Fingerpost> {
   coat = world.stage.coats[world.followed else return []].to.at
   ahead.signposts.map(house => {
     at = world.layout.houses[house].knot()
-    Fingerpost { at, size: size_at(dot), heading: if at.x < coat.x { -1 } else { 1 }, dot }
+    heading: F32 = if at.x < coat.x { -1 } else { 1 }
+    Fingerpost { house: u32(house), at, size: size_at(dot), heading, dot }
   })
 }
 

@@ -82,7 +82,7 @@ pub fn Scene.draw(
       fingerposts.draw(edit pass, ahead, world, camera.pixel(), weather)
     }
 
-    if drag is some(held) { dragging.draw(edit pass, held, camera, world, weather) }
+    if drag is some(held) { dragging.draw(edit pass, held, camera, world, outlook, weather) }
   })
 }
 
