@@ -1,6 +1,8 @@
 // Aims at what's drawn over the town: hearts, signposts, the hoop and the ribbon.
 import shading { Vec2, vec2 }
 import test_tabs { css, role }
+import ./draw/ribbon
+import ./draw/spotlight
 import ./draw/yarn
 import ./looking { Visit, paused_at }
 import ./prospects
@@ -9,6 +11,7 @@ import ./stage
 with test_tabs
 
 const desktop = (1280, 760)
+const phone = (390, 760)
 
 fn status(visit: Visit) -> List<Text> { visit.tab.texts(role(:status)) }
 
@@ -69,4 +72,81 @@ test "close up, yarn on the one heart over 123 ties that house" {
   visit.drag(middle_of(125, visit), heart(visit, 125, 123, 0))
   expect status(visit) == ["1 new tie, and 1 more child gets a coat."]
   expect were_tied(125, 123, edit visit)
+}
+
+// ## The hoop and the ribbon
+
+const crimson = "The crimson striped coat"
+
+fn card_title(visit: Visit) -> List<Text> { visit.tab.texts(css(".story h2")) }
+
+fn roof_of(house: Size, visit: Visit) -> Vec2 { visit.twin.layout.houses[house].knot() }
+
+// A place that's this many of the window's pixels from the middle of a coat's hoop.
+fn in_hoop(coat: Size, visit: Visit, off: Vec2 = Vec2.zero()) -> Vec2 {
+  dot = visit.camera.pixel()
+  toward = spotlight.hoop_direction(visit.twin, coat, dot)
+  visit.twin.stage.coats[coat].spot(F32(visit.twin.clock)).at
+    + (toward * spotlight.hoop_drop + off) * dot
+}
+
+fn on_ribbon(coat: Size, visit: Visit, across: F32) -> Vec2 {
+  ribbon.on(coat, visit.twin, visit.camera.pixel()).at + vec2(across * visit.camera.pixel(), 0)
+}
+
+test "a touch on the hoop leaves its coat's card open" {
+  set_time_limit(12m)
+  var visit = paused_at(0.0, window: desktop)
+  visit.touch_coat(1663)
+  for off in [vec2(0, 0), vec2(52, 0), vec2(0, 52), vec2(-52, 0), vec2(0, -52)] {
+    visit.drag(in_hoop(1663, visit, off: off), in_hoop(1663, visit, off: off))
+    expect card_title(visit) == [crimson]
+  }
+}
+
+test "a drag from the hoop ties its coat's house, and nothing once the coat is on its way" {
+  set_time_limit(12m)
+  var visit = paused_at(0.0, window: desktop)
+  visit.follow(1663)
+  visit.drag(in_hoop(1663, visit), roof_of(103, visit))
+  expect status(visit) == ["1 new tie, and 2 more children get coats."]
+  expect visit.tab.texts(css(".ending")) == ["Now it's on its way to Anya Reeding."]
+  expect visit.twin.tie(100, 103) == 2
+
+  visit.tab.click("Tie")
+  visit.show_whole_town()
+  visit.drag(in_hoop(1663, visit), middle_of(161, visit))
+  expect visit.tab.count(css(".news")) == 0 and card_title(visit) == [crimson]
+}
+
+// A phone's view of the whole town, with coat 1663 followed and its card closed.
+fn ribbon_from_afar() -> Visit {
+  var visit = paused_at(0.0, window: phone)
+  visit.follow(1663)
+  visit.tab.click("Close")
+  visit.show_whole_town()
+  visit
+}
+
+fn swipe(visit: Visit, from: Vec2, to: Vec2) {
+  ((x, y), (far_x, far_y)) = (visit.camera.to_window(from), visit.camera.to_window(to))
+  visit.tab.finger_down(css("canvas"), x, y)
+  if to != from { visit.tab.finger_move(css("canvas"), far_x, far_y) }
+  visit.tab.finger_up()
+}
+
+test "from far away, a finger's touch to one side of the ribbon's middle opens its coat's card" {
+  set_time_limit(12m)
+  visit = ribbon_from_afar()
+  at = on_ribbon(1663, visit, each(-4, 4))
+  swipe(visit, at, at)
+  expect card_title(visit) == [crimson]
+}
+
+test "from far away, a finger's drag from the side of the ribbon ties its coat's house" {
+  set_time_limit(12m)
+  var visit = ribbon_from_afar()
+  swipe(visit, on_ribbon(1663, visit, 6), roof_of(161, visit))
+  visit.tab.click("Followed coat")
+  expect visit.tab.texts(css(".ending")) == ["Now it's on its way to Suki Hawby."]
 }
