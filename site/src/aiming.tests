@@ -1,4 +1,5 @@
 // Aims at what's drawn over the town: hearts, signposts, the hoop and the ribbon.
+import random { Rng }
 import shading { Vec2, vec2 }
 import test_tabs { css, role }
 import ./draw/ribbon
@@ -149,4 +150,54 @@ test "from far away, a finger's drag from the side of the ribbon ties its coat's
   swipe(visit, on_ribbon(1663, visit, 6), roof_of(161, visit))
   visit.tab.click("Followed coat")
   expect visit.tab.texts(css(".ending")) == ["Now it's on its way to Suki Hawby."]
+}
+
+// Touches a place with the mouse, a finger or the needle.
+fn touch_somehow(visit: Visit, at: Vec2, turn: Int) {
+  match turn % 3 {
+    0 => visit.drag(at, at)
+    1 => swipe(visit, at, at)
+    else => {
+      visit.tab.press_in(css("canvas"), "shift+left")
+      visit.steer_to(at)
+      visit.tab.press("enter")
+    }
+  }
+}
+
+fn somewhere_within(radius: F32, edit rng: Rng) -> Vec2 {
+  shading.direction(F32(rng.float()) * 6.283) * (F32(rng.float().sqrt()) * radius)
+}
+
+test "near or far, and wherever a coat is, any touch on its hoop or its ribbon finds it" {
+  set_time_limit(30m)
+  var visit = paused_at(2.0, window: desktop), rng = random.new(1), turn = 0
+  town = copy visit.twin.town
+  in_flight = visit.twin.stage.coats.find_where(trip => trip.aloft(26.5) == 1) else never
+  worn = town.coats.find_where(coat => coat.place is :worn(_)) else never
+  coat = Size(each(1663, worn, in_flight, town.quilt[0]))
+  visit.touch_coat(coat)
+  can_be_followed = town.coats[coat].place is not :quilt(_)
+  if can_be_followed {
+    visit.tab.click("Follow")
+    visit.twin.follow(coat)
+  }
+
+  card = visit.tab.texts(css(".story :is(h2, .totals, .ending)"))
+  for is_far in [false, true] {
+    if is_far { visit.show_whole_town() }
+    for is_on_ribbon in [false, false, can_be_followed, can_be_followed] {
+      if is_on_ribbon { visit.tab.click("Close") }
+      at = if is_on_ribbon {
+        on_ribbon(coat, visit, 0) + somewhere_within(11, edit rng) * visit.camera.pixel()
+      } else {
+        in_hoop(coat, visit, off: somewhere_within(51, edit rng))
+      }
+
+      touch_somehow(visit, at, turn)
+      expect visit.tab.texts(css(".story :is(h2, .totals, .ending)")) == card
+      visit.bring_journey_into_view(coat)
+      turn += 1
+    }
+  }
 }

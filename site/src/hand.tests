@@ -3,8 +3,11 @@ import shading { vec2 }
 import extra/gestures
 import ./draw/fingerposts { Fingerpost }
 import ./draw/hearts { Heart }
+import ./draw/ribbon
+import ./draw/spotlight
 import ./draw/weather { Weather }
-import ./outlook
+import ./journey
+import ./outlook { Outlook }
 import ./world { following, skip_to }
 
 const opening_view = Camera(1000.0, 600.0)
@@ -240,4 +243,50 @@ test "at any zoom, yarn that's let go on any part of a heart or a signpost ties 
   }
 
   expect far_off > 3
+}
+
+// The house whose attic or child has the coat.
+fn keeper(coat: Size, world: World) -> Size? {
+  if world.town.coats[coat].place is :quilt(_) | :on_the_way(_, _) { return none }
+  journey.houses(world, coat).last()
+}
+
+test "at any zoom, Tie takes a hoop or a ribbon for its coat's house, at either end of a drag" {
+  set_time_limit(4m)
+  camera = zoomed(dots[each(0..dots.size)])
+  var world = World(1), rng = random.new(1), seen = Map<Text, Int>()
+  world.step(2.0)
+  (dot, weather) = (camera.pixel(), Weather(world.clock, 0.01))
+  for _ in 0..80 {
+    lit = rng.below(world.town.coats.size)
+    world.follow(if rng.chance(0.5) { lit } else { rng.below(world.town.coats.size) })
+    followed = world.followed else continue
+    rosette = ribbon.on(followed, world, dot)
+    hoop = world.stage.coats[lit].spot(weather.time).at
+      + spotlight.hoop_direction(world, lit, dot) * (spotlight.hoop_drop * dot)
+    ahead = outlook.of(world) else Outlook { child: none, is_needed: false, signposts: [] }
+    held = rng.below(world.town.house_count)
+    (posts, shown) = (fingerposts.all(ahead, world, dot), hearts.all(world, held))
+
+    for (middle, pixels) in [(hoop, F32(54)), (rosette.at, F32(30))] {
+      at = somewhere_near(middle, pixels * dot, edit rng)
+      on_ribbon = rosette.color_at(at, weather).a
+      if on_ribbon < 1 and (on_ribbon > 0 or (at - hoop).length() > 53 * dot) { continue }
+      house = keeper(if on_ribbon == 1 { followed } else { lit }, world)
+      pointer = camera.to_window(at)
+      expect Drag.start(:tie, pointer, camera, world)?.holding == house
+      expect Drag.start(:weave, pointer, camera, world)?.holding == house_at(world.layout, at)
+
+      roof = marked_roof(at, posts, shown, world)
+      is_unmarked = posts.all(post => post.color_at(at, weather).a == 0)
+        and shown.all(heart => heart.color_at(at, weather).a == 0)
+      if roof is none and not is_unmarked { continue }
+      var wanted = if roof is none { house } else { roof }
+      if wanted is some(other) and (other == held or world.ties.has(held, other)) { wanted = none }
+      expect tied_by_drop(held, at, camera, world, ahead) == wanted
+      seen.get_or_insert("{on_ribbon == 1} {house is none}", 0) += 1
+    }
+  }
+
+  expect seen.size == 4
 }

@@ -29,7 +29,7 @@ pub fn draw(edit pass: RenderPass, world: World, dot: F32, weather: Weather) {
   cutout.draw(edit pass, Buffer.of([on(coat, world, dot)]), weather)
 }
 
-Ribbon is Cutout {
+pub Ribbon is Cutout {
   fn quad(self, _: Weather) -> Quad { Quad.square(@at, radius * 3 * @dot) }
 
   fn color_at(self, place: Vec2, weather: Weather) -> Rgba {
