@@ -17,6 +17,15 @@ It's written in Stet, and needs a browser that has WebGPU. Nothing is saved, so 
     stet prove    # proves the claims
     stet test     # runs the tests, which takes a few minutes with a GPU that's drawn in software
 
+## What a gesture picks
+
+This is the same with a pointer, a finger or the needle, at any zoom.
+
+- **Yarn that's let go on a heart or a signpost** ties that roof's house, and the yarn's end shows so beforehand. Where they overlap, the one on top counts, and hearts are drawn over signposts.
+- **The whole of a coat's hoop or ribbon stands for that coat,** and a touch there opens its card or leaves it open. The ribbon is drawn over the hoop.
+- **With Tie, each stands for the house** whose attic or child has the coat, at either end of a drag, unless you let go on a heart or a signpost that's drawn over it. A coat that's on its way or in the quilt has no house, so nothing is tied, and a drag from there moves the view. Weave and Snip pay no heed to any of these.
+- **Letting go over a panel** ties the house under it. **To give up a drag,** let go where it began. If a heart or a signpost is drawn on that very spot, it still counts, so move off it until the loose yarn goes.
+
 ## Following a coat
 
 - **One coat is followed at a time,** until you stop, follow another, or it joins the quilt. A button on the tally reopens its card. If no coat is ever followed, none of this changes the town.
@@ -84,6 +93,7 @@ Those marked † are tested through years in which ties come and go at random.
 - The path and the length of a journey,† that its repeated trips lie apart, and that the camera brings it clear of the panels in windows of many sizes.
 - "Whole town" brings every house clear of the panels in windows of many sizes, with a card open or without.
 - A touch finds the coat that's drawn there,† and Tie and Weave take hold of a house anywhere on its walls or roof.
+- Yarn on any part of a heart or a signpost ties its house, and a hoop or a ribbon stands for its coat and that coat's house. That's tried at random places, from the closest zoom to a phone's view of the whole town.
 - The scissors cut just the yarn that they touch, moving the camera is never taken for a stroke, and the keyboard does what the pointer does.
 - What the GPU is given to draw: all of the yarn, cut or not, and the children, lamps and letters,† and each coat once, with its patches.
 - The switch works by pointer, keyboard and touch, and a tie's words suit its season.
@@ -111,6 +121,6 @@ Those marked † are tested through years in which ties come and go at random.
 
 ## The code
 
-It's all in site/src. rules/ has whole numbers only, and knows nothing of the picture. world.stet takes the town through its calendar, and stage.stet gives each child and coat a trip to where it belongs. outlook.stet looks ahead for the followed coat. draw/ has the shaders, starting from scene.stet, and panels/ has the text. play.stet has the page's state and its gestures.
+It's all in site/src. rules/ has whole numbers only, and knows nothing of the picture. world.stet takes the town through its calendar, and stage.stet gives each child and coat a trip to where it belongs. outlook.stet looks ahead for the followed coat. draw/ has the shaders, starting from scene.stet, and panels/ has the text. play.stet has the page's state and its gestures, and aim.stet finds what's drawn over the town under the pointer.
 
 The page uses Stet's look, icons, tooltips and extra/gestures. It leaves out extra/zoomable, which scales a finished picture and takes every drag, where this one is redrawn at each zoom and is dragged on to tie yarn. It also leaves out dialog, since a coat's card mustn't block the town, and toasts, since a run of quick ties reads better on one line than as a stack of notices.

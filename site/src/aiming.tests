@@ -2,10 +2,13 @@
 import random { Rng }
 import shading { Vec2, vec2 }
 import test_tabs { css, role }
+import ./draw/fingerposts
 import ./draw/ribbon
 import ./draw/spotlight
 import ./draw/yarn
+import ./journey
 import ./looking { Visit, paused_at }
+import ./outlook
 import ./prospects
 import ./stage
 
@@ -31,6 +34,11 @@ fn were_tied(a: Size, b: Size, edit visit: Visit) -> Bool {
   visit.tab.count(css(".news")) == 0
 }
 
+fn has_yarn(from: Size, to: Size, visit: Visit) -> Bool {
+  strand = stage.strand_between(visit.twin.layout, from, to)
+  List.filled_by(100, k => strand.point(F32(k) / 100)).count(at => visit.has_hue(at, yarn.red)) > 70
+}
+
 // The center of one of a roof's hearts, counting from the left.
 fn heart(visit: Visit, held: Size, house: Size, rank: F32) -> Vec2 {
   count = F32(prospects.gains(visit.twin, held)[house])
@@ -45,13 +53,7 @@ test "yarn on the middle heart over 123 ends on that roof, and ties it and not t
   visit.tab.pointer_down()
   visit.point_at(heart(visit, 100, 123, 1))
   visit.look()
-  for (house, has_yarn) in [(123, true), (93, false)] {
-    strand = stage.strand_between(visit.twin.layout, 100, house)
-    reds =
-      List.filled_by(100, k => strand.point(F32(k) / 100)).count(at => visit.has_hue(at, yarn.red))
-    expect (reds > 70) == has_yarn
-  }
-
+  expect has_yarn(100, 123, visit) and not has_yarn(100, 93, visit)
   visit.tab.pointer_up()
   expect status(visit) == ["1 new tie, and 3 more children get coats."]
   expect were_tied(100, 123, edit visit) and not were_tied(100, 93, edit visit)
@@ -120,6 +122,26 @@ test "a drag from the hoop ties its coat's house, and nothing once the coat is o
   expect visit.tab.count(css(".news")) == 0 and card_title(visit) == [crimson]
 }
 
+test "yarn on the hoop ends on the roof of its coat's house, unless that's where it began" {
+  set_time_limit(12m)
+  var visit = paused_at(0.0, window: desktop)
+  visit.touch_coat(1663)
+  for (from, news) in [(in_hoop(1663, visit), 0), (middle_of(103, visit), 1)] {
+    visit.point_at(from)
+    visit.tab.pointer_down()
+    for at in [middle_of(102, visit), in_hoop(1663, visit)] { visit.point_at(at) }
+    if news == 1 {
+      visit.look()
+      expect has_yarn(103, 100, visit)
+    }
+
+    visit.tab.pointer_up()
+    expect visit.tab.count(css(".news")) == news
+  }
+
+  expect were_tied(100, 103, edit visit)
+}
+
 // A phone's view of the whole town, with coat 1663 followed and its card closed.
 fn ribbon_from_afar() -> Visit {
   var visit = paused_at(0.0, window: phone)
@@ -148,6 +170,31 @@ test "from far away, a finger's drag from the side of the ribbon ties its coat's
   set_time_limit(12m)
   var visit = ribbon_from_afar()
   swipe(visit, on_ribbon(1663, visit, 6), roof_of(161, visit))
+  visit.tab.click("Followed coat")
+  expect visit.tab.texts(css(".ending")) == ["Now it's on its way to Suki Hawby."]
+}
+
+test "from far away, the needle carries yarn from the side of the ribbon to a signpost" {
+  set_time_limit(12m)
+  visit = ribbon_from_afar()
+  visit.tab.press_in(css("canvas"), "shift+left")
+  for at in [on_ribbon(1663, visit, 8), roof_of(161, visit)] {
+    visit.steer_to(at)
+    visit.tab.press("space")
+  }
+
+  visit.tab.click("Followed coat")
+  expect visit.tab.texts(css(".ending")) == ["Now it's on its way to Suki Hawby."]
+}
+
+test "yarn on the far corner of a signpost ties its house, though another is nearer" {
+  set_time_limit(12m)
+  visit = ribbon_from_afar()
+  posts = fingerposts.all(outlook.of(visit.twin) else never, visit.twin, visit.camera.pixel())
+  post = posts.first_where(one => one.house == 161) else never
+  corner = post.at - vec2(post.heading, 0.4) * post.size
+  expect visit.twin.layout.house_near(corner, 9) != 161
+  swipe(visit, on_ribbon(1663, visit, 0), corner)
   visit.tab.click("Followed coat")
   expect visit.tab.texts(css(".ending")) == ["Now it's on its way to Suki Hawby."]
 }
@@ -184,6 +231,7 @@ test "near or far, and wherever a coat is, any touch on its hoop or its ribbon f
   }
 
   card = visit.tab.texts(css(".story :is(h2, .totals, .ending)"))
+  (low, high) = journey.bounds(visit.twin, coat)
   for is_far in [false, true] {
     if is_far { visit.show_whole_town() }
     for is_on_ribbon in [false, false, can_be_followed, can_be_followed] {
@@ -196,7 +244,8 @@ test "near or far, and wherever a coat is, any touch on its hoop or its ribbon f
 
       touch_somehow(visit, at, turn)
       expect visit.tab.texts(css(".story :is(h2, .totals, .ending)")) == card
-      visit.bring_journey_into_view(coat)
+      visit.camera.bring_into_view(low, high)
+      visit.next_frame()
       turn += 1
     }
   }

@@ -6,8 +6,10 @@ import ./camera { Camera }
 import ./draw/cloth
 import ./draw/hearts { Heart }
 import ./draw/houses
+import ./draw/spotlight { Spotlight }
 import ./map { Layout }
 import ./outlook { Outlook }
+import ./rules/town { Town }
 import ./stage
 import ./trip { Strand }
 import ./world { World }
@@ -45,10 +47,31 @@ fn house_at(layout: Layout, at: Vec2) -> Size? {
   if houses.covers(house, at) or (house.middle() - at).length() < house_reach { id } else { none }
 }
 
+// The house whose attic or child has the coat.
+fn house_with(coat: Size, town: Town) -> Size? {
+  match town.coats[coat].place {
+    :attic(house) => house
+    :worn(child) => town.children[child].home
+    :on_the_way(_, _) | :quilt(_) => none
+  }
+}
+
 // Returns none if the drag should move the camera instead.
-pub fn Drag.start(tool: Tool, pointer: (F64, F64), camera: Camera, world: World) -> Drag? {
-  house = house_at(world.layout, camera.to_town(pointer.0, pointer.1))
+pub fn Drag.start(
+  tool: Tool,
+  pointer: (F64, F64),
+  camera: Camera,
+  world: World,
+  lit: Spotlight? = none,
+) -> Drag? {
+  at = camera.to_town(pointer.0, pointer.1)
+  house = house_at(world.layout, at)
   match tool {
+    :tie if aim.coat_at(at, lit, world, camera.pixel()) is some(coat) => Drag {
+      tool,
+      pointer,
+      holding: try house_with(coat, world.town),
+    }
     :tie => Drag { tool, pointer, holding: try house }
     :weave => Drag { tool, pointer, holding: house }
     :snip => Drag { tool, pointer, holding: none }
@@ -81,18 +104,26 @@ pub fn Drag.target(
   shown: [Heart],
   camera: Camera,
   world: World,
+  lit: Spotlight?,
   ahead: read Outlook?,
 ) -> Size? {
-  at = @at(camera)
-  if @tool == :tie and aim.roof_at(at, shown, ahead, world, camera.pixel()) is some(house) {
-    return house
+  (at, dot) = (@at(camera), camera.pixel())
+  if @tool == :tie {
+    if aim.roof_at(at, shown, ahead, world, dot) is some(house) { return house }
+    if aim.coat_at(at, lit, world, dot) is some(coat) { return house_with(coat, world.town) }
   }
 
   world.layout.house_near(at, drop_reach)
 }
 
-pub fn Drag.finish(edit self, camera: Camera, edit world: World, ahead: read Outlook? = none) {
-  if @tool == :tie and @target(@hearts(world), camera, world, ahead) is some(house) {
+pub fn Drag.finish(
+  edit self,
+  camera: Camera,
+  edit world: World,
+  lit: Spotlight? = none,
+  ahead: read Outlook? = none,
+) {
+  if @tool == :tie and @target(@hearts(world), camera, world, lit, ahead) is some(house) {
     @tie_to(house, edit world)
   }
 }

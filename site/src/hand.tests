@@ -197,9 +197,16 @@ fn somewhere_near(at: Vec2, reach: F32, edit rng: Rng) -> Vec2 {
 }
 
 // The house that a drag from `held` gets tied to, if it's let go at a place.
-fn tied_by_drop(held: Size, at: Vec2, camera: Camera, take world: World, ahead: Outlook) -> Size? {
+fn tied_by_drop(
+  held: Size,
+  at: Vec2,
+  camera: Camera,
+  take world: World,
+  ahead: Outlook,
+  lit: Spotlight? = none,
+) -> Size? {
   var drag = Drag { tool: :tie, pointer: camera.to_window(at), holding: held }
-  drag.finish(camera, edit world, ahead: ahead)
+  drag.finish(camera, edit world, lit: lit, ahead: ahead)
   if drag.outcome.tied == 0 { none } else { world.ties.kin[held].last() }
 }
 
@@ -273,9 +280,10 @@ test "at any zoom, Tie takes a hoop or a ribbon for its coat's house, at either 
       on_ribbon = rosette.color_at(at, weather).a
       if on_ribbon < 1 and (on_ribbon > 0 or (at - hoop).length() > 53 * dot) { continue }
       house = keeper(if on_ribbon == 1 { followed } else { lit }, world)
-      pointer = camera.to_window(at)
-      expect Drag.start(:tie, pointer, camera, world)?.holding == house
-      expect Drag.start(:weave, pointer, camera, world)?.holding == house_at(world.layout, at)
+      (pointer, light) = (camera.to_window(at), Spotlight { coat: lit })
+      expect Drag.start(:tie, pointer, camera, world, lit: light)?.holding == house
+      expect Drag.start(:weave, pointer, camera, world, lit: light)?.holding
+        == house_at(world.layout, at)
 
       roof = marked_roof(at, posts, shown, world)
       is_unmarked = posts.all(post => post.color_at(at, weather).a == 0)
@@ -283,7 +291,7 @@ test "at any zoom, Tie takes a hoop or a ribbon for its coat's house, at either 
       if roof is none and not is_unmarked { continue }
       var wanted = if roof is none { house } else { roof }
       if wanted is some(other) and (other == held or world.ties.has(held, other)) { wanted = none }
-      expect tied_by_drop(held, at, camera, world, ahead) == wanted
+      expect tied_by_drop(held, at, camera, world, ahead, lit: light) == wanted
       seen.get_or_insert("{on_ribbon == 1} {house is none}", 0) += 1
     }
   }

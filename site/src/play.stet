@@ -1,6 +1,7 @@
 // The page's state, and what the viewer's gestures do to it.
 import shading { Vec2, vec2 }
 import extra/gestures
+import ./aim
 import ./camera { Camera }
 import ./draw/spotlight { Spotlight }
 import ./hand { Drag, Outcome, Tool }
@@ -83,7 +84,8 @@ pub fn light_up(coat: Size?) {
 
 fn touch(x: F64, y: F64) {
   @drag = none
-  light_up(journey.coat_near(@world, @camera.to_town(x, y), 10 * @camera.pixel()))
+  (at, dot) = (@camera.to_town(x, y), @camera.pixel())
+  light_up(aim.coat_at(at, @lit, @world, dot) else journey.coat_near(@world, at, 10 * dot))
 }
 
 // ## Following
@@ -124,7 +126,11 @@ pub fn press(event: PointerEvent) {
   @pointers.press(event)
   @has_needle = false
   is_plain = event.button == 0 and @pointers.count() == 1
-  @drag = if is_plain { Drag.start(@tool, (event.x, event.y), @camera, @world) } else { none }
+  @drag = if is_plain { take_hold((event.x, event.y)) } else { none }
+}
+
+fn take_hold(pointer: (F64, F64)) -> Drag? {
+  Drag.start(@tool, pointer, @camera, @world, lit: @lit)
 }
 
 pub fn move(event: PointerEvent) {
@@ -142,7 +148,7 @@ pub fn lift(event: PointerEvent) {
 
 fn let_go() {
   var ended = @drag.take() else return
-  ended.finish(@camera, edit @world, ahead: @ahead)
+  ended.finish(@camera, edit @world, lit: @lit, ahead: @ahead)
   look_ahead()
   if ended.outcome != Outcome {} { report(ended.outcome) }
 }
@@ -194,7 +200,7 @@ fn use_needle(event: KeyEvent) -> Bool {
     "ArrowDown" if event.shift => move_needle(0.0, stride)
     " " | "Enter" if event.repeat => {}
     " " | "Enter" if @drag is not none => let_go()
-    " " => @drag = Drag.start(@tool, @needle, @camera, @world)
+    " " => @drag = take_hold(@needle)
     "Enter" => touch(@needle.0, @needle.1)
     "Escape" if @drag is not none => @drag = none
     else => return false

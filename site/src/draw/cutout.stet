@@ -21,9 +21,11 @@ pub fn draw<T: Cutout + Plain>(edit pass: RenderPass, cutouts: Buffer<T>, weathe
 
 // The cutout that `draw` would leave showing at a place. Its quad has to be a rectangle.
 pub fn front_at<T: Cutout + Plain>(cutouts: [T], place: Vec2, weather: Weather) -> T? {
-  cutouts.last_where(
-    cutout => is_inside(cutout.quad(weather), place) and cutout.color_at(place, weather).a > 0.5
-  )
+  cutouts.last_where(cutout => covers(cutout, place, weather))
+}
+
+pub fn covers<T: Cutout>(cutout: T, place: Vec2, weather: Weather) -> Bool {
+  is_inside(cutout.quad(weather), place) and cutout.color_at(place, weather).a > 0.5
 }
 
 fn is_inside(quad: Quad, place: Vec2) -> Bool {

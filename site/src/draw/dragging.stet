@@ -8,6 +8,7 @@ import ../outlook { Outlook }
 import ../trip { Strand }
 import ../world { World }
 import ./cutout
+import ./spotlight { Spotlight }
 import ./weather { Weather }
 import ./yarn { Yarn }
 
@@ -15,11 +16,19 @@ import ./yarn { Yarn }
 // hearts.
 const touch_seconds = 0.15
 
-pub fn draw(edit pass: RenderPass, drag: Drag, camera: Camera, world: World, ahead: read Outlook?, weather: Weather) {
+pub fn draw(
+  edit pass: RenderPass,
+  drag: Drag,
+  camera: Camera,
+  world: World,
+  lit: Spotlight?,
+  ahead: read Outlook?,
+  weather: Weather,
+) {
   held = drag.holding else return
   houses = world.layout.houses
   hearts = drag.hearts(world)
-  target = drag.target(hearts, camera, world, ahead)
+  target = drag.target(hearts, camera, world, lit, ahead)
   if drag.tool == :tie and (target != held or drag.age > touch_seconds) {
     cutout.draw(edit pass, Buffer.of(hearts), weather)
   }

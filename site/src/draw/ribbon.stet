@@ -16,7 +16,7 @@ const radius: F32 = 11
 pub data Ribbon { at: Vec2, dot: F32 }
 
 // It hangs from the hem, so as not to hide the coat. From far away it hides the whole house, and
-// then stays over that, so that a drag from the ribbon takes hold of the right one.
+// then stays over that.
 pub fn on(id: Size, world: World, dot: F32) -> Ribbon {
   coat = world.stage.coats[id].spot(F32(world.clock))
   Ribbon { at: coat.at + vec2(0, coat.scale * 0.55 + min((radius + 2) * dot, 2)), dot }

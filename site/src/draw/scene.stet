@@ -73,6 +73,7 @@ pub fn Scene.draw(
       pins.draw(edit pass, @dolls, pinned, camera.pixel(), weather)
     }
 
+    // aim.stet looks through the rest in the opposite order.
     if (spotlight, pools) is (some(lit), some(light)) {
       lit.draw(edit pass, light, world, camera.pixel(), weather)
     }
@@ -82,7 +83,9 @@ pub fn Scene.draw(
       fingerposts.draw(edit pass, ahead, world, camera.pixel(), weather)
     }
 
-    if drag is some(held) { dragging.draw(edit pass, held, camera, world, outlook, weather) }
+    if drag is some(held) {
+      dragging.draw(edit pass, held, camera, world, spotlight, outlook, weather)
+    }
   })
 }
 

@@ -61,19 +61,7 @@ pub fn Spotlight.draw(
     pixel => night.with_alpha(darkness * (1 - pixel.sample(pools, pixel.uv).a)),
   )
   cutout.draw(edit pass, Buffer.of(@threads(world, dot)), weather)
-  coat_at = world.stage.coats[@coat].spot(weather.time).at
-  cutout.draw(
-    edit pass,
-    Buffer.of([
-      Hoop {
-        coat_at,
-        toward: hoop_direction(world, @coat, dot),
-        fabric: coats.fabric_of(world, @coat),
-        dot,
-      },
-    ]),
-    weather,
-  )
+  cutout.draw(edit pass, Buffer.of([@hoop(world, dot)]), weather)
 }
 
 // `sewn` is how far along the strand the needle has got.
@@ -125,7 +113,16 @@ Thread is Cutout {
 }
 
 // `toward` is the direction from the coat to its hoop.
-data Hoop { coat_at: Vec2, toward: Vec2, fabric: Fabric, dot: F32 }
+pub data Hoop { coat_at: Vec2, toward: Vec2, fabric: Fabric, dot: F32 }
+
+pub fn Spotlight.hoop(self, world: World, dot: F32) -> Hoop {
+  Hoop {
+    coat_at: world.stage.coats[@coat].spot(F32(world.clock)).at,
+    toward: hoop_direction(world, @coat, dot),
+    fabric: coats.fabric_of(world, @coat),
+    dot,
+  }
+}
 
 // The hoop goes on whichever side of the coat leaves it farthest from the thread.
 pub fn hoop_direction(world: World, coat: Size, dot: F32) -> Vec2 {
@@ -144,7 +141,7 @@ pub fn hoop_direction(world: World, coat: Size, dot: F32) -> Vec2 {
   best
 }
 
-Hoop is Cutout {
+pub Hoop is Cutout {
   fn quad(self, _: Weather) -> Quad {
     Quad.square(@coat_at + @toward * (hoop_drop * @dot), hoop_drop * @dot)
   }
