@@ -7,15 +7,12 @@ import ./draw/ribbon
 import ./draw/spotlight
 import ./draw/yarn
 import ./journey
-import ./looking { Visit, paused_at }
+import ./looking { Visit, desktop, paused_at, phone }
 import ./outlook
 import ./prospects
 import ./stage
 
 with test_tabs
-
-const desktop = (1280, 760)
-const phone = (390, 760)
 
 fn status(visit: Visit) -> List<Text> { visit.tab.texts(role(:status)) }
 

@@ -3,7 +3,7 @@ import shading { Vec2, vec2 }
 import test_tabs { BoundingBox, css, role }
 import ./draw/fingerposts
 import ./draw/ribbon
-import ./looking { Visit, paused_at }
+import ./looking { Visit, desktop, paused_at }
 import ./outlook
 import ./skipping
 import ./story { Story }
@@ -299,4 +299,23 @@ test "the switch is turned from the keyboard, outlasts its card, and is on no ot
   visit.bring_journey_into_view(1663)
   visit.touch_coat(891)
   expect card_buttons(visit) == ["Follow"] and not visit.tab.is_visible("Onward only")
+}
+
+// ## What a tie is said to do
+
+const changes_course = "1 new tie, and the followed coat changes course."
+
+test "a tie that clothes no more, but steers the followed coat, says that it changes course" {
+  set_time_limit(12m)
+  (coat, is_on, from, to, after) = each(
+    (3954, true, 430, 398, "As things stand, Zola Bramford will get it."),
+    (175, false, 12, 3, "As things stand, Mei Cobcott will get it."),
+    (175, true, 12, 8, "It's waiting for a new house."),
+  )
+  var visit = paused_at(37.5, window: desktop)
+  visit.follow(coat)
+  if is_on { visit.turn_switch() }
+  expect forecast(visit) != [after]
+  visit.tie(from, to)
+  expect forecast(visit) == [after] and visit.tab.texts(role(:status)) == [changes_course]
 }

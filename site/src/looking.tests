@@ -23,6 +23,9 @@ pub const windows: List<(Int, Int)> = [
   (932, 430), (1000, 481), (1920, 1080), (390, 760), (1280, 760), (1024, 1366),
 ]
 
+pub const desktop = (1280, 760)
+pub const phone = (390, 760)
+
 pub data Visit { tab: BrowserTab, twin: World, camera: Camera, is_paused: Bool = false }
 
 // The tab only draws during `look`, since its GPU is slow.
