@@ -12,7 +12,7 @@ import ./world { following, skip_to }
 
 const opening_view = Camera(1000.0, 600.0)
 
-fn drag_between(edit world: World, tool: Tool, from: Vec2, to: Vec2) -> Outcome {
+pub fn drag_between(edit world: World, tool: Tool, from: Vec2, to: Vec2) -> Outcome {
   var drag = Drag.start(tool, opening_view.to_window(from), opening_view, world)
     else panic("the drag moved the camera")
   drag.move_to(opening_view.to_window(to), opening_view, edit world)

@@ -58,7 +58,7 @@ test "there's an outlook from the start of autumn until spring, for a followed c
 }
 
 // Who gets the coat this year, if the town is left alone from now on.
-fn wearer(take world: World, coat: Size) -> Size? {
+pub fn wearer(take world: World, coat: Size) -> Size? {
   world.step(max(calendar.Chore.send.at - calendar.time_of_year(world.clock), 0.0))
   world.town.coats[coat].owner()
 }

@@ -1,7 +1,12 @@
+import random
 import test_tabs { BoundingBox, css, wait }
+import ../hand { drag_between }
 import ../journey
 import ../looking { Visit }
+import ../meddling
+import ../outlook { wearer }
 import ../story { Story }
+import ../world { World }
 
 with test_tabs
 
@@ -80,4 +85,62 @@ test "in any window, Whole town also clears the followed coat's button, card and
       }
     }
   }
+}
+
+// Who'll really get the followed coat, and whether it's only the switch that keeps it at home.
+fn fate(world: World) -> (Size?, Bool) {
+  coat = world.followed else never
+  if wearer(world, coat) is some(child) { return (child, false) }
+  var switched_off = copy world
+  switched_off.set_onward_only(false)
+  (none, wearer(switched_off, coat) is not none)
+}
+
+// What should be said of the ties that were drawn since `replay`, going by what each really does.
+fn true_words(world: World, take replay: World) -> Text {
+  fresh = world.tied_at.keys()[replay.tied_at.size..].list()
+  var clothed = 0, has_steered = false
+  for (a, b) in fresh {
+    before = fate(replay)
+    more = replay.tie(a, b) else never
+    clothed += more
+    if more == 0 and fate(replay) != before { has_steered = true }
+  }
+
+  ties = if fresh.size == 1 { "1 new tie" } else { "{fresh.size} new ties" }
+  if has_steered { return "{ties}, and the followed coat changes course." }
+  match clothed {
+    0 => "{ties}. Nothing fits just now, but children grow."
+    1 => "{ties}, and 1 more child gets a coat."
+    else => "{ties}, and {clothed} more children get coats."
+  }
+}
+
+test "what's said of a tie or a weave agrees with what really becomes of the followed coat" {
+  set_time_limit(12m)
+  var start = World(1), rng = random.new(1), steered = Map<Tool, Int>()
+  start.step(37.5)
+  for turn in 0..120 {
+    var world = copy start
+    meddling.hold_back_a_returning_coat(edit world, edit rng)
+    coat = world.followed else never
+    :attic(home) = copy world.town.coats[coat].place else never
+    world.set_onward_only(rng.chance(0.5))
+
+    // Most ties change nothing, so these go back along its journey, or to a signpost.
+    route = journey.houses(world, coat)
+    back = route[rng.below(route.size)]
+    if rng.chance(0.5) { world.snip(home, back) }
+    goals = if turn % 3 == 0 { [back].list() } else { (outlook.of(world) else never).signposts }
+    houses = world.layout.houses
+    goal = goals.min_by(id => world.layout.meters_between(home, id)) else continue
+    (from, to) = (houses[home].middle(), houses[goal].middle())
+    (tool, before) = (if turn % 2 == 0 { Tool.tie } else { Tool.weave }, copy world)
+    outcome = drag_between(edit world, tool, from, to)
+    if outcome.tied == 0 { continue }
+    expect describe(outcome) == true_words(world, before)
+    if describe(outcome).contains("course") { steered.get_or_insert(tool, 0) += 1 }
+  }
+
+  expect steered.size == 2 and steered.all((_, count) => count > 3)
 }
