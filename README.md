@@ -35,6 +35,7 @@ This is the same with a pointer, a finger or the needle, at any zoom.
 - **It never waits at a child's expense.** If no other coat can go in its place, it goes back to a house that it has been in, just as with the switch off, and its card names the child. The brief's rule that each matching clothes as many as the ties allow comes before the switch. That's common while ties are few: in the autumn of year 22, it's so of 510 of the 1,042 coats that would go to an old house if they were followed.
 - **While the letters are out,** it's chosen for again at each follow, tie, snip or turn of the switch. Letters that change just for this aren't gold, and aren't counted as reshuffles. Stopping changes no offer. Once the coats have set off, a tie sends it first of those that are left.
 - **From the start of autumn until spring,** while it's in an attic, its card names the child who'll get it, or says that nobody in reach needs it, or else that it's waiting for a new house. Once another coat has set off in its place, nobody needs it. A roof has a signpost exactly when a new tie from the coat's house would send it there.
+- **A tie that steers it says so.** If one that's drawn while the letters are out clothes no more children, but changes who'll get the coat or whether it waits, the page says "1 new tie, and the followed coat changes course." A weave says so if any of its ties does, with its own count, even if others of them clothed more children.
 - **Skip ahead** always moves time on, to the next start of autumn at which the coat is in an attic or the quilt, and pauses there. The town ends up just as if you had waited, and the switch stays as it is.
 
 ## Its rules
@@ -97,6 +98,7 @@ Those marked † are tested through years in which ties come and go at random.
 - The scissors cut just the yarn that they touch, moving the camera is never taken for a stroke, and the keyboard does what the pointer does.
 - What the GPU is given to draw: all of the yarn, cut or not, and the children, lamps and letters,† and each coat once, with its patches.
 - The switch works by pointer, keyboard and touch, and a tie's words suit its season.
+- While the letters are out, what's said of a tie or a weave agrees with what then becomes of the followed coat.
 - The panels agree with the town. Tests read back the tally's counts, news, chart and its labels, and a coat's card.
 - In windows of many sizes, a card scrolls inside its border, and keeps its title, its buttons, its switch, its forecast and where the coat is now in view. It says "more" while there's more to scroll down to.
 - The picture agrees with it too. Tests read pixels for the river, houses, trees, children, coats, patches, letters, yarn, hearts, signposts, the ribbon, blue dots, snow, quilt and a lit journey. They haven't been run on a real GPU.

@@ -22,8 +22,15 @@ pub table Tool | title: Str | hint: Str {
 }
 
 // What a drag has done so far. `clothed` is how many more children its ties have clothed, and
-// `early_in` is the season of the latest that was tied while the swap was closed.
-pub data Outcome { tied: Int = 0, clothed: Int = 0, snipped: Int = 0, early_in: Season? = none }
+// `early_in` is the season of the latest that was tied while the swap was closed. It
+// `has_steered` if any of them clothed no more, but changed the followed coat's course.
+pub data Outcome {
+  tied: Int = 0,
+  clothed: Int = 0,
+  snipped: Int = 0,
+  early_in: Season? = none,
+  has_steered: Bool = false,
+}
 
 // `pointer` is a place in the window, since the town can move under it. `holding` is the house that
 // the yarn runs back to, and `age` is in the viewer's own seconds.
@@ -129,9 +136,11 @@ pub fn Drag.finish(
 }
 
 fn Drag.tie_to(edit self, house: Size, edit world: World) {
+  course = outlook.course(world)
   if @holding is some(held) and world.tie(held, house) is some(clothed) {
     @outcome.tied += 1
     @outcome.clothed += clothed
+    if clothed == 0 and outlook.course(world) != course { @outcome.has_steered = true }
     if calendar.swap_at(world.clock) == :closed { @outcome.early_in = calendar.season(world.clock) }
   }
 

@@ -178,6 +178,23 @@ test "a weave that goes on into autumn is early by the latest tie before the let
   }
 }
 
+test "a tie only steers the followed coat while the letters are out" {
+  (seconds, has_steered) = each((34.5, false), (37.5, true), (42.0, false))
+  var world = following(175, seconds)
+  outcome = drag_between(edit world, :tie, house(world, 12), house(world, 3))
+  expect outcome.tied == 1 and outcome.has_steered == has_steered
+}
+
+test "a tie steers a coat that nobody needed, if it only leaves it waiting for a new house" {
+  var world = following(3954, 37.5)
+  world.set_onward_only(true)
+  world.snip(430, 460)
+  expect outlook.of(world) is some(Outlook { child: none, is_needed: false, .. })
+  expect drag_between(edit world, :tie, house(world, 430), house(world, 460))
+    == Outcome { tied: 1, has_steered: true }
+  expect outlook.of(world) is some(Outlook { child: none, is_needed: true, .. })
+}
+
 // ## Aiming
 
 // A camera in which each of the window's pixels is this wide in the town.

@@ -27,6 +27,14 @@ pub fn of(world: World) -> Outlook? {
   }
 }
 
+// While the letters are out, this is the child who's offered the followed coat, and whether any in
+// reach needs it. One that's needed and isn't offered is waiting.
+pub fn course(world: World) -> (Int?, Bool)? {
+  if calendar.swap_at(world.clock) != :offering { return none }
+  coat = try world.followed
+  (world.offers.find(coat), swap.is_needed(coat, world.town, world.ties))
+}
+
 fn is_in_season(world: World) -> Bool { calendar.time_of_year(world.clock) >= Season.autumn.starts }
 
 // An outlook takes a while to work out, and stays true for as long as this stays the same.

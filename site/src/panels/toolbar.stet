@@ -16,6 +16,7 @@ table icon_of(tool: Tool) -> icons.Drawing {
 fn describe(outcome: Outcome) -> Text {
   ties = outcome.tied.with_noun("new tie", "new ties")
   if outcome.snipped > 0 { return "{outcome.snipped.with_noun("tie", "ties")} snipped." }
+  if outcome.has_steered { return "{ties}, and the followed coat changes course." }
   if outcome.clothed > 0 {
     return "{ties}, and {outcome.clothed.with_noun("more child gets a coat", "more children get coats")}."
   }
@@ -28,6 +29,9 @@ fn describe(outcome: Outcome) -> Text {
 }
 
 expect describe(Outcome { tied: 1, clothed: 1 }) == "1 new tie, and 1 more child gets a coat."
+
+expect describe(Outcome { tied: 4, clothed: 2, has_steered: true })
+  == "4 new ties, and the followed coat changes course."
 
 expect describe(Outcome { tied: 3, early_in: :spring }) == "3 new ties, ready for autumn."
 

@@ -119,18 +119,23 @@ fn true_words(world: World, take replay: World) -> Text {
 test "what's said of a tie or a weave agrees with what really becomes of the followed coat" {
   set_time_limit(12m)
   var start = World(1), rng = random.new(1), steered = Map<Tool, Int>()
-  start.step(37.5)
+  start.step(22.0)
+  for _ in 0..600 { _ = meddling.tie_or_snip(edit start, edit rng) }
+  start.step(15.5)
   for turn in 0..120 {
     var world = copy start
     meddling.hold_back_a_returning_coat(edit world, edit rng)
     coat = world.followed else never
     :attic(home) = copy world.town.coats[coat].place else never
-    world.set_onward_only(rng.chance(0.5))
+    world.set_onward_only(rng.chance(0.7))
 
-    // Most ties change nothing, so these go back along its journey, or to a signpost.
-    route = journey.houses(world, coat)
-    back = route[rng.below(route.size)]
-    if rng.chance(0.5) { world.snip(home, back) }
+    // Most ties change nothing, so these go to the old house that it was bound for, or to a
+    // signpost.
+    back = world.town.children[start.offers.find(coat) else never].home
+    for cousin in copy world.ties.kin[home] {
+      if rng.chance(0.7) { world.snip(home, cousin) }
+    }
+
     goals = if turn % 3 == 0 { [back].list() } else { (outlook.of(world) else never).signposts }
     houses = world.layout.houses
     goal = goals.min_by(id => world.layout.meters_between(home, id)) else continue
