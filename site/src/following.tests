@@ -3,7 +3,7 @@ import shading { Vec2, vec2 }
 import test_tabs { BoundingBox, css, role }
 import ./draw/fingerposts
 import ./draw/ribbon
-import ./looking { Visit, desktop, paused_at }
+import ./looking { Visit, desktop, paused_at, phone }
 import ./outlook
 import ./skipping
 import ./story { Story }
@@ -277,6 +277,13 @@ test "a tap on the switch chooses again at once, and it's off for the next coat 
   expect not is_switch_on(visit)
 }
 
+fn expect_controls_in_view(visit: Visit) {
+  card = visit.tab.bounding_box(css(".story"))
+  parts = visit.tab.bounding_boxes(css(".forecast, .story label, .story footer button"))
+  expect parts.size == 4 and card.y + card.height < visit.camera.height
+  expect parts.all(part => card.y < part.y and part.y + part.height < card.y + card.height)
+}
+
 test "the switch is turned from the keyboard, outlasts its card, and is on no other coat's" {
   set_time_limit(12m)
   (width, height) = each((1280, 760), (390, 760))
@@ -288,10 +295,7 @@ test "the switch is turned from the keyboard, outlasts its card, and is on no ot
   visit.tab.press("space")
   expect is_switch_on(visit) and visit.tab.is_focused("Onward only")
   expect forecast(visit) == ["Nobody in reach needs it."]
-  card = visit.tab.bounding_box(css(".story"))
-  parts = visit.tab.bounding_boxes(css(".forecast, .story label, .story footer button"))
-  expect parts.size == 4 and card.y + card.height < F64(height)
-  expect parts.all(part => card.y < part.y and part.y + part.height < card.y + card.height)
+  expect_controls_in_view(visit)
 
   visit.tab.click("Close")
   visit.tab.click("Followed coat")
@@ -299,6 +303,21 @@ test "the switch is turned from the keyboard, outlasts its card, and is on no ot
   visit.bring_journey_into_view(1663)
   visit.touch_coat(891)
   expect card_buttons(visit) == ["Follow"] and not visit.tab.is_visible("Onward only")
+}
+
+const cannot_wait = "It can't wait, or a child would go cold."
+
+test "a coat that can't wait says why while its switch is on, with nothing out of view" {
+  set_time_limit(12m)
+  var visit = paused_at(37.5, window: each(desktop, phone))
+  visit.follow(1397)
+  before = visit.tab.bounding_box(css(".story label"))
+  visit.turn_switch()
+  expect forecast(visit) == ["As things stand, Anya Oakford will get it. {cannot_wait}"]
+  expect (visit.tab.bounding_box(css(".story label")).y - before.y).abs() < 1.0
+  expect_controls_in_view(visit)
+  visit.turn_switch()
+  expect forecast(visit) == ["As things stand, Anya Oakford will get it."]
 }
 
 // ## What a tie is said to do
@@ -318,4 +337,16 @@ test "a tie that clothes no more, but steers the followed coat, says that it cha
   expect forecast(visit) != [after]
   visit.tie(from, to)
   expect forecast(visit) == [after] and visit.tab.texts(role(:status)) == [changes_course]
+}
+
+test "a tie that leaves a coat that can't wait as it was still says that nothing fits" {
+  set_time_limit(12m)
+  var visit = paused_at(37.5, window: desktop)
+  visit.follow(175)
+  visit.turn_switch()
+  told = "As things stand, Malik Mossley will get it. {cannot_wait}"
+  expect forecast(visit) == [told]
+  visit.tie(12, 11)
+  expect forecast(visit) == [told]
+  expect visit.tab.texts(role(:status)) == ["1 new tie. Nothing fits just now, but children grow."]
 }
