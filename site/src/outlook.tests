@@ -149,6 +149,28 @@ test "a house that the coat has left loses its signpost, if another coat could g
   expect not seen(world).signposts.has(100)
 }
 
+test "the card gives a reason just when the switch is on and the coat really goes to an old house" {
+  set_time_limit(6m)
+  var start = World(1), rng = random.new(1), went_back = 0, went_on = 0
+  start.step(22.0)
+  for _ in 0..each(0, 600) { _ = meddling.tie_or_snip(edit start, edit rng) }
+  start.step(each(12.5, 15.5))
+  for _ in 0..80 {
+    var world = copy start
+    meddling.follow_a_spare_coat(edit world, edit rng)
+    world.set_onward_only(rng.chance(0.8))
+    coat = world.followed else never
+    child = wearer(world, coat)
+    is_old = child is some(id) and journey.houses(world, coat).has(world.town.children[id].home)
+    expect forecast(world).ends_with(" will get it. It can't wait, or a child would go cold.")
+      == (is_old and world.is_onward_only)
+    if child is none or not world.is_onward_only { continue }
+    if is_old { went_back += 1 } else { went_on += 1 }
+  }
+
+  expect went_back > 0 and went_on > 0
+}
+
 test "whatever the ties, the outlook tells the truth about a coat that's to go onward" {
   set_time_limit(6m)
   changes = each(0, 300, 1500)

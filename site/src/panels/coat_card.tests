@@ -78,15 +78,17 @@ test "in any window, all of a card can be read inside its border, and its two en
 test "in any window, a followed coat's card keeps its forecast, buttons and switch in view" {
   set_time_limit(30m)
 
-  // A touch screen has larger text and buttons, and is given the longer forecast.
-  (has_touch_screen, time, coat, forecast) = each(
-    (false, 24.5, 1663, "Nobody in reach needs it."),
-    (true, 15.0, 3763, "As things stand, Nadia Penton will get it."),
+  // A touch screen has larger text and buttons, and is given the longer forecasts.
+  (has_touch_screen, time, coat, is_on, forecast) = each(
+    (false, 24.5, 1663, false, "Nobody in reach needs it."),
+    (true, 15.0, 3763, false, "As things stand, Nadia Penton will get it."),
+    (true, 18.0, 175, true, "As things stand, Malik Mossley will get it. It can't wait, or a child would go cold."),
   )
   var visit = Visit(has_touch_screen: has_touch_screen)
   visit.wait_until(time)
   visit.toggle_pause()
   visit.follow(coat)
+  if is_on { visit.turn_switch() }
   for (width, height) in looking.windows {
     visit.tab.resize(width, height)
     expect visit.tab.is_visible(forecast)
