@@ -32,7 +32,7 @@ This is the same with a pointer, a finger or the needle, at any zoom.
 - **It goes first.** While the swap is on, a followed coat in an attic is offered or sent whenever a child in reach needs its size, unless it's waiting for a new house. The matching still clothes as many as the ties allow, and every child whose letter still stands keeps a letter, though it may be for another coat.
 - **Among the children that this leaves possible,** it goes to a house that it has never been in before one that it has, then to the farthest from its attic in the card's whole meters, then to the lower-numbered house, and there to the tallest child.
 - **With "Onward only" on,** it waits in its attic if it has been in the house of every child in reach who needs it, counting the house that it's in now. Another spare coat goes in its place, by a chain of changed offers if need be. Among new houses it chooses as usual. The switch is off whenever you start following a coat, and never calls back one that has set off.
-- **It never waits at a child's expense.** If no other coat can go in its place, it goes back to a house that it has been in, just as with the switch off, and its card names the child. The brief's rule that each matching clothes as many as the ties allow comes before the switch. That's common while ties are few: in the autumn of year 22, it's so of 510 of the 1,042 coats that would go to an old house if they were followed.
+- **It never waits at a child's expense.** If no other coat can go in its place, it goes back to a house that it has been in, just as with the switch off. Its card then names the child, and adds "It can't wait, or a child would go cold." The brief's rule that each matching clothes as many as the ties allow comes before the switch. That's common while ties are few: in the autumn of year 22, it's so of 510 of the 1,042 coats that would go to an old house if they were followed.
 - **While the letters are out,** it's chosen for again at each follow, tie, snip or turn of the switch. Letters that change just for this aren't gold, and aren't counted as reshuffles. Stopping changes no offer. Once the coats have set off, a tie sends it first of those that are left.
 - **From the start of autumn until spring,** while it's in an attic, its card names the child who'll get it, or says that nobody in reach needs it, or else that it's waiting for a new house. Once another coat has set off in its place, nobody needs it. A roof has a signpost exactly when a new tie from the coat's house would send it there.
 - **A tie that steers it says so.** If one that's drawn while the letters are out clothes no more children, but changes who'll get the coat or whether it waits, the page says "1 new tie, and the followed coat changes course." A weave says so if any of its ties does, with its own count, even if others of them clothed more children.
@@ -89,7 +89,7 @@ Those marked † are tested through years in which ties come and go at random.
 - A coat that's new to a house is offered before one that has been there.
 - A roof has a heart exactly when that tie would clothe somebody.† It has no more than the tie would clothe, and no fewer than it would without reshuffling.
 - A followed coat goes to the child whom a plain model picks,† and in small matchings to the one that trying every plan finds. That's with the switch on or off. Its changed letters aren't gold, and choosing again with nothing changed moves no letter.
-- The forecast names the child who gets the coat, and a roof has a signpost exactly when a real tie sends it there.† That's tried for every roof, before the letters, while they're out and in winter, and in 10,000 small towns, with the switch off and with it on. The card says that the coat is waiting just when it would go with the switch off.
+- The forecast names the child who gets the coat, and a roof has a signpost exactly when a real tie sends it there.† That's tried for every roof, before the letters, while they're out and in winter, and in 10,000 small towns, with the switch off and with it on. The card says that the coat is waiting just when it would go with the switch off, and that it can't wait just when the switch is on and it goes to an old house.
 - Skip ahead lands on the very start of the right autumn, with the same town as waiting gives. A town in which no coat is followed has the winters that it always had, and one that's steered with the switch off has the offers and coats that it had before there was a switch.
 - The path and the length of a journey,† that its repeated trips lie apart, and that the camera brings it clear of the panels in windows of many sizes.
 - "Whole town" brings every house clear of the panels in windows of many sizes, with a card open or without.
@@ -100,7 +100,7 @@ Those marked † are tested through years in which ties come and go at random.
 - The switch works by pointer, keyboard and touch, and a tie's words suit its season.
 - While the letters are out, what's said of a tie or a weave agrees with what then becomes of the followed coat.
 - The panels agree with the town. Tests read back the tally's counts, news, chart and its labels, and a coat's card.
-- In windows of many sizes, a card scrolls inside its border, and keeps its title, its buttons, its switch, its forecast and where the coat is now in view. It says "more" while there's more to scroll down to.
+- In windows of many sizes, a card scrolls inside its border, and keeps its title, its buttons, its switch, its forecast and where the coat is now in view. The switch stays put as the forecast grows, and the card says "more" while there's more to scroll down to.
 - The picture agrees with it too. Tests read pixels for the river, houses, trees, children, coats, patches, letters, yarn, hearts, signposts, the ribbon, blue dots, snow, quilt and a lit journey. They haven't been run on a real GPU.
 
 ## Where the brief is silent

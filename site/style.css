@@ -155,9 +155,14 @@ canvas.tool-move { cursor: grab; }
 }
 .marker.raised { translate: -50% calc(-100% - 2px); }
 
-/* A forecast takes one line or two here, and mustn't move the switch from under the pointer. */
+/* A forecast takes up to three lines, and mustn't move the switch from under the pointer. So it has
+   room for them all, or else the card keeps its full height and the wearers give way. */
 @media (min-width: 601px) and (min-height: 481px) {
-  .story .forecast { min-height: 2.6em; align-content: center; }
+  .story .forecast { min-height: 3.9em; align-content: center; }
+}
+
+@media (max-width: 600px), (max-height: 480px) {
+  .story:has(.forecast) { height: 100dvh; }
 }
 
 @media (max-width: 900px), (max-height: 480px) {
@@ -181,12 +186,17 @@ canvas.tool-move { cursor: grab; }
   .story h2 { font-size: 1rem; }
 }
 
+@media (max-width: 600px) and (min-height: 481px) {
+  .story:has(.forecast) { max-height: max(30dvh + 40px, 240px); }
+}
+
 @media (max-width: 600px) and (max-height: 480px) {
   .story {
     grid-template: "title buttons close" auto "past past past" minmax(0, 1fr) "forecast forecast forecast" auto / 1fr auto auto;
     max-height: calc(30dvh + 24px);
   }
+  .story:has(.forecast.long) { max-height: calc(30dvh + 24px + 1.3em); }
   .story footer { margin: -4px 6px 0; }
   .story .forecast { margin-right: 130px; }
-  .story > label { grid-area: forecast; place-self: center end; margin-bottom: -6px; padding-block: 0 6px; line-height: 18px; }
+  .story > label { grid-area: forecast; place-self: start end; margin-block: 2px -6px; padding-block: 0 6px; line-height: 18px; }
 }

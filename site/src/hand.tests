@@ -288,7 +288,8 @@ test "at any zoom, Tie takes a hoop or a ribbon for its coat's house, at either 
     rosette = ribbon.on(followed, world, dot)
     hoop = world.stage.coats[lit].spot(weather.time).at
       + spotlight.hoop_direction(world, lit, dot) * (spotlight.hoop_drop * dot)
-    ahead = outlook.of(world) else Outlook { child: none, is_needed: false, signposts: [] }
+    ahead = outlook.of(world)
+      else Outlook { child: none, is_needed: false, must_go_back: false, signposts: [] }
     held = rng.below(world.town.house_count)
     (posts, shown) = (fingerposts.all(ahead, world, dot), hearts.all(world, held))
 

@@ -4,9 +4,10 @@ import ./rules/signposts
 import ./rules/swap
 import ./world { World }
 
-// `child` will get the coat as things stand. It `is_needed` if any child in reach needs its size.
-// `signposts` are the houses that a new tie from its own would send it to.
-pub data Outlook { child: Size?, is_needed: Bool, signposts: List<Size> }
+// `child` will get the coat as things stand. It `is_needed` if any child in reach needs its size,
+// and `must_go_back` if it's to go onward only, but has been in that child's house. `signposts` are
+// the houses that a new tie from its own would send it to.
+pub data Outlook { child: Size?, is_needed: Bool, must_go_back: Bool, signposts: List<Size> }
 
 // There's only an outlook from the start of autumn until spring, while the coat is in an attic.
 pub fn of(world: World) -> Outlook? {
@@ -20,9 +21,11 @@ pub fn of(world: World) -> Outlook? {
     world.offers
   }
 
+  child = offers.find(followed.coat).map(id => Size(id))
   Outlook {
-    child: offers.find(followed.coat).map(child => Size(child)),
+    child,
     is_needed: swap.is_needed(followed.coat, world.town, world.ties),
+    must_go_back: child is some(id) and followed.avoids(world.town.children[id].home, world.town),
     signposts: signposts.find(followed, world.town, world.ties, world.offers),
   }
 }

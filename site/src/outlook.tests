@@ -9,7 +9,7 @@ fn seen(world: World) -> Outlook { of(world) else panic("there's no outlook") }
 test "after the coats have set off, the signposts show who still needs a coat that nobody near does" {
   var world = following(1663, 0.0)
   expect world.town.attics()[100].count(id => world.town.coats[id].size == 6) == 3
-  Outlook { child, is_needed, signposts: roofs } = seen(world)
+  Outlook { child, is_needed, signposts: roofs, .. } = seen(world)
   expect child is none and not is_needed
   expect roofs.size == 83 and roofs.has(161) and not roofs.has(6)
   _ = world.tie(100, 161)

@@ -67,7 +67,8 @@ fn whereabouts(place: Place, town: Town) -> Text {
 pub fn forecast(ahead: Outlook, town: Town) -> Text {
   if not ahead.is_needed { return "Nobody in reach needs it." }
   child = town.children[ahead.child else return "It's waiting for a new house."]
-  "As things stand, {names.full(child.name, child.home)} will get it."
+  reason = if ahead.must_go_back { " It can't wait, or a child would go cold." } else { "" }
+  "As things stand, {names.full(child.name, child.home)} will get it.{reason}"
 }
 
 fn markers(world: World, id: Size) -> List<Marker> {

@@ -82,7 +82,13 @@ test "in any window, a followed coat's card keeps its forecast, buttons and swit
   (has_touch_screen, time, coat, is_on, forecast) = each(
     (false, 24.5, 1663, false, "Nobody in reach needs it."),
     (true, 15.0, 3763, false, "As things stand, Nadia Penton will get it."),
-    (true, 18.0, 175, true, "As things stand, Malik Mossley will get it. It can't wait, or a child would go cold."),
+    (
+      true,
+      18.0,
+      175,
+      true,
+      "As things stand, Malik Mossley will get it. It can't wait, or a child would go cold.",
+    ),
   )
   var visit = Visit(has_touch_screen: has_touch_screen)
   visit.wait_until(time)
@@ -98,6 +104,24 @@ test "in any window, a followed coat's card keeps its forecast, buttons and swit
     expect_to_read_it_all(visit.tab)
     toolbar = visit.tab.bounding_boxes(css(".toolbar p, .buttons"))
     expect not toolbar.any(part => part.overlaps(visit.tab.bounding_box(css(".story"))))
+  }
+}
+
+test "in any window, the switch stays under the pointer as the forecast gains its reason" {
+  set_time_limit(30m)
+  var visit = Visit()
+  visit.wait_until(18.0)
+  visit.toggle_pause()
+
+  // This coat's card is as short as any, and the coat can't wait.
+  visit.follow(4044)
+  for (width, height) in looking.windows {
+    visit.tab.resize(width, height)
+    before = visit.tab.bounding_box(css(".story label"))
+    visit.turn_switch()
+    expect visit.tab.has_text(css(".forecast"), "It can't wait")
+    expect (visit.tab.bounding_box(css(".story label")).y - before.y).abs() < 1.0
+    visit.turn_switch()
   }
 }
 
