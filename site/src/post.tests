@@ -4,7 +4,7 @@ import ./rules/child { Child }
 import ./rules/swap
 import ./rules/ties { Ties }
 import ./trip { Strand }
-import ./world { World }
+import ./world { World, name_of }
 
 fn expect_one_letter_for_each_offer(world: World) {
   standing = world.post.letters.filter(letter => letter.ends is none)
@@ -174,4 +174,26 @@ test "letters keep up with a coat that's held back, and turning its switch makes
   world.step(4.5)
   for child, offer in promised { expect offer is none or world.town.coat_of[child] == offer }
   expect held > 10
+}
+
+fn is_gold_for(name: Str, world: World) -> List<Bool> {
+  world.post.letters
+    .filter(letter => name_of(letter.offer.child, world) == name)
+    .map(letter => letter.is_reshuffled)
+}
+
+test "Lina's letter isn't gold, once following has left a coat of her size spare in her attic" {
+  var world = World(1)
+  world.step(210.5)
+  var usual = copy world
+  world.follow(2672)
+  world.step(1.0)
+  usual.step(1.0)
+  expect name_of(world.offers.find(2672), world) == "Rosa Birchley"
+  expect is_gold_for("Lina Woolcott", world) == [false] and world.post.reshuffles() == 22
+  expect is_gold_for("Lina Woolcott", usual) == [true] and usual.post.reshuffles() == 23
+  expect_one_letter_for_each_offer(world)
+  world.step(24.0)
+  usual.step(24.0)
+  expect world.town.census().worn == 1413 and usual.town.census().worn == 1413
 }
