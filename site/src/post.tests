@@ -1,4 +1,5 @@
 import random
+import ./calendar
 import ./meddling
 import ./rules/child { Child }
 import ./rules/swap
@@ -196,4 +197,38 @@ test "Lina's letter isn't gold, once following has left a coat of her size spare
   world.step(24.0)
   usual.step(24.0)
   expect world.town.census().worn == 1413 and usual.town.census().worn == 1413
+}
+
+// Whether the child could have a coat that's offered to nobody, other than one that's waiting.
+fn has_spare_in_reach(child: Size, world: World) -> Bool {
+  (one, attics) = (world.town.children[child], world.town.attics())
+  (world.ties.kin[one.home] + [one.home])
+    .flat_map(house => attics[house])
+    .any(
+      id => world.town.coats[id].size == one.size()
+        and not world.offers.has(id)
+        and not (id == world.followed and world.is_onward_only)
+    )
+}
+
+test "whichever coat is followed, no gold letter goes to a child with a spare coat in reach" {
+  set_time_limit(4m)
+  (changes, years) = each((0, 4.0), (0, 7.0), (300, 2.0))
+  var start = World(1), rng = random.new(1)
+  start.step(22.0)
+  for _ in 0..changes { _ = meddling.tie_or_snip(edit start, edit rng) }
+  start.step(12.5 + years * calendar.year_seconds)
+
+  // Following a coat that wouldn't have been offered is what leaves another one spare.
+  usual = swap.make_offers(start.town, start.ties, []).plan
+  for coat in 0..start.town.coats.size {
+    if usual.has(coat) or not swap.is_needed(coat, start.town, start.ties) { continue }
+    var world = copy start
+    world.follow(coat)
+    world.set_onward_only(rng.chance(0.3))
+    world.step(1.0)
+    gold = world.post.letters.filter(letter => letter.is_reshuffled)
+    expect gold.size > 10 and not gold.any(letter => has_spare_in_reach(letter.offer.child, world))
+    expect_one_letter_for_each_offer(world)
+  }
 }

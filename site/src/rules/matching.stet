@@ -10,6 +10,11 @@ pub data Offer { child: Size, coat: Size }
 // that it was made. A coat comes up again there whenever a reshuffle passes it to another child.
 pub data Matching { plan: List<Size?>, kept: List<Size?>, offers: List<Offer> }
 
+// The offer at this turn passes on a coat that had been offered already.
+pub spec fn is_reshuffle(turn: Int, offers: [Offer], kept: [Size?]) -> Bool {
+  kept.has(offers[turn].coat) or any before in 0..turn { offers[before].coat == offers[turn].coat }
+}
+
 pub spec fn offers_no_coat_twice(plan: [Size?]) -> Bool {
   every a in 0..plan.size {
     every b in 0..plan.size { a == b or plan[a] is none or plan[a] != plan[b] }

@@ -133,6 +133,26 @@ pub proof fn only_goes_back_if_it_must(
   prove clothed_by(without) <= clothed_by(onward)
 }
 
+// Nobody is given a coat by a reshuffle while another that they may have is offered to nobody,
+// unless that's the followed coat, and it's waiting.
+pub spec fn reshuffles_only_in_need(
+  made: Matching,
+  followed: Followed?,
+  town: Town,
+  ties: Ties,
+) -> Bool {
+  every turn, offer in made.offers {
+    offer.child < town.children.size
+      and if matching.is_reshuffle(turn, made.offers, made.kept) {
+        every id: Size {
+          not may_have(town, ties, offer.child, id)
+            or made.plan.has(id)
+            or (followed is some(first) and first.coat == id and first.is_onward_only)
+        }
+      }
+  }
+}
+
 // Offers coats to as many children as the ties allow, starting from the `earlier` offers.
 pub fn make_offers(
   town: Town,
@@ -152,6 +172,7 @@ pub fn make_offers(
   }
 
   claim if offers_no_coat_twice(earlier) { puts_first(result.plan, followed, earlier, town, ties) }
+  claim reshuffles_only_in_need(result, followed, town, ties)
 
   attics = town.attics()
   var choices = List<List<Size>>()
