@@ -50,6 +50,7 @@ These hold of any town and any ties. They're in site/src/rules.
 - **A coat keeps its past.** Its size never changes, its wear and its journey are only added to, and whoever is wearing it is that journey's last stop. A square stays in the quilt for good (town.stet).
 - **A matching clothes as many children as the direct ties allow.** A child can only be sent a coat from their own attic, or from one that's tied directly to their house. No other way of sharing out those attics would clothe more, and nobody has a coat taken from them to do it (swap.stet). It's the search itself that's proved, and not a check of its answer (matching.stet).
 - **Matching again changes no offer that still stands, unless that clothes more,** and everyone who had one still has one (matching.stet). Following a coat may then change more offers, and nothing proves that it changes as few as it could.
+- **No matching gives a child a coat by a reshuffle while another that they may have is offered to nobody,** unless that's the followed coat and it's waiting (swap.stet). That just the reshuffled offers get gold letters is only tested.
 - **Following a coat keeps the matching fair,** with "Onward only" on or off: it still clothes the most that the ties allow, and every child whose offer stands still has one (swap.stet). Among children who have no offer yet, it can change who gets a coat.
 - **The followed coat goes to a child whenever one in reach needs it,** unless it waits. It goes to the best child that a fair matching allows: by new house, then distance, then house number, then height (swap.stet, followed.stet).
 - **With "Onward only" on, it waits just when** no child in a new house needs it, and a fair matching can do without it. It may still go back to an old house, but only if every fair matching needs it. With the switch off, it never waits (swap.stet).
@@ -85,7 +86,7 @@ Those marked † are tested through years in which ties come and go at random.
 - Each autumn has its swap, which clothes as many as a plain model does, and a tie reports how many more it clothed.†
 - Every coat that's sent is seen to land by spring, and the winter counts all the children that ties were said to clothe.† A coat only hurries if it has to.
 - Each year the children grow, the winter is recorded, and one coat is sewn for each that goes to the quilt, at the home of a child who needs it.
-- Each offer has a letter, gold ones only go out to clothe more, and the coats that set off are the ones that the letters promised.†
+- Each offer has a letter, gold ones only go out to clothe more, and the coats that set off are the ones that the letters promised.† When the year's letters go out, none that's gold is for a child with a spare coat in reach, other than one that's waiting.
 - A coat that's new to a house is offered before one that has been there.
 - A roof has a heart exactly when that tie would clothe somebody.† It has no more than the tie would clothe, and no fewer than it would without reshuffling.
 - A followed coat goes to the child whom a plain model picks,† and in small matchings to the one that trying every plan finds. That's with the switch on or off. Its changed letters aren't gold, and choosing again with nothing changed moves no letter.
@@ -110,7 +111,7 @@ Those marked † are tested through years in which ties come and go at random.
 - A coat that's sent late in winter hurries, so that it lands before that winter is counted.
 - A snip withdraws the offers that needed its tie. Offering those coats to other children isn't a reshuffle, so their new letters aren't gold.
 - A coat that's been sent arrives even if its tie is snipped. The cut yarn stays, faded, until its last coat lands, and goes at once if it carries none. Nothing new goes along it, and it can't be snipped again. Tying its houses makes it an ordinary tie.
-- The followed coat's letter goes out before the others. A reshuffle that steering makes needless is never sent or counted, so following a coat before the letters go out can lower the year's count.
+- The followed coat's letter goes out before the others. If steering leaves a coat spare in a child's reach, a letter that then goes out to that child isn't gold or counted, though it's for the coat that they'd have had anyway. So following a coat before the letters go out can lower the year's count. Gold letters that went out before you steered stay counted.
 - A child counts as having a letter from the moment that the offers are made, though it may be three seconds before it's seen to leave.
 - A child who outgrows the largest of the six sizes leaves, and the household has a toddler in their place.
 

@@ -15,6 +15,17 @@ pub spec fn is_reshuffle(turn: Int, offers: [Offer], kept: [Size?]) -> Bool {
   kept.has(offers[turn].coat) or any before in 0..turn { offers[before].coat == offers[turn].coat }
 }
 
+// A child only gets a coat by a reshuffle if all of their choices are taken, but for one that's set
+// `aside`.
+pub spec fn Matching.only_reshuffles_in_need(self, choices: [List<Size>], aside: Size?) -> Bool {
+  every turn, offer in @offers {
+    offer.child < choices.size
+      and if is_reshuffle(turn, @offers, @kept) {
+        every coat in choices[offer.child] { coat == aside or @plan.has(coat) }
+      }
+  }
+}
+
 pub spec fn offers_no_coat_twice(plan: [Size?]) -> Bool {
   every a in 0..plan.size {
     every b in 0..plan.size { a == b or plan[a] is none or plan[a] != plan[b] }
@@ -63,6 +74,7 @@ pub fn best(choices: [List<Size>], earlier: [Size?]) -> Matching {
   claim every child, coat in result.kept { coat is none or result.plan[child] is not none }
   claim (result.plan == result.kept and result.offers.is_empty())
     or clothes_another(result.plan, result.kept)
+  claim result.only_reshuffles_in_need(choices, none)
 
   var board = Board.keeping(earlier, choices)
   kept = copy board.plan
@@ -78,6 +90,7 @@ pub fn best(choices: [List<Size>], earlier: [Size?]) -> Matching {
 
     invariant every other, coat in kept { coat is none or board.plan[other] is not none }
     invariant (board.plan == kept and board.offers.is_empty()) or clothes_another(board.plan, kept)
+    invariant board.has_reshuffled_in_need(choices, kept)
 
     if board.plan[child] is not none { continue }
     var asked = Set<Size>()
@@ -151,6 +164,23 @@ fn Board.find_coat(
   claim every coat: Size {
     if not result or scarce.has(coat) or (old asked).has(coat) {
       @holders.get(coat) == (old @holders).get(coat)
+    }
+  }
+
+  // A coat that's held stays held, and only the first new offer can be of one that wasn't.
+  claim every coat: Size {
+    if (old @holders).has(coat) { @holders.has(coat) }
+  }
+
+  claim @offers.size >= (old @offers).size
+  claim every turn, offer in @offers {
+    if turn < (old @offers).size {
+      offer == (old @offers)[turn]
+    } else {
+      @holders.has(offer.coat)
+        and offer.child < choices.size
+        and (@holds_all(choices[offer.child])
+          or (turn == (old @offers).size and not (old @holders).has(offer.coat)))
     }
   }
 

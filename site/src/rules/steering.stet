@@ -17,11 +17,13 @@ pub spec fn looks_after(plan: [Size?], kept: [Size?]) -> Bool {
 // fair plan gives it to.
 pub fn put_first(coat: Size, queue: [Size], choices: [List<Size>], usual: Matching) -> Matching {
   proved require is_fair(usual.plan, choices, usual.kept, usual.plan)
+  proved require usual.only_reshuffles_in_need(choices, none)
   proved require every child: Size {
     queue.has(child) == (child < choices.size and choices[child].has(coat))
   }
 
   claim is_fair(result.plan, choices, usual.kept, usual.plan)
+  claim result.only_reshuffles_in_need(choices, none)
   claim queue.is_empty() or any turn, child in queue {
     result.plan[child] == coat and must_pass_over(queue[..turn], coat, choices, usual)
   }
@@ -46,12 +48,14 @@ pub fn put_first(coat: Size, queue: [Size], choices: [List<Size>], usual: Matchi
 
   // Either that child has the coat already, or nobody does.
   plan[queue[high]] = coat
-  redirected(usual, plan, coat)
+  redirected(usual, plan, coat, choices)
 }
 
 // A fair matching that leaves the coat where it is, if there is one.
 pub fn hold_back(coat: Size, choices: [List<Size>], usual: Matching) -> Matching? {
   proved require is_fair(usual.plan, choices, usual.kept, usual.plan)
+  proved require usual.only_reshuffles_in_need(choices, none)
+  claim if result is some(held) { held.only_reshuffles_in_need(choices, coat) }
   claim match result {
     some(held) => is_fair(held.plan, choices, usual.kept, usual.plan) and not held.plan.has(coat)
     none => every other: List<Size?> {
@@ -59,7 +63,7 @@ pub fn hold_back(coat: Size, choices: [List<Size>], usual: Matching) -> Matching
     }
   }
 
-  redirected(usual, try fair_plan(keeping_for([], coat, choices), usual), coat)
+  redirected(usual, try fair_plan(keeping_for([], coat, choices), usual), coat, choices)
 }
 
 // No fair plan gives the coat to any of these children.
@@ -148,8 +152,14 @@ fn clothed(plan: [Size?]) -> Int {
 
 // The usual matching, as it would have gone if it had been making for this plan. A coat that ends
 // up elsewhere is offered straight to its new child, and isn't passed on as in a reshuffle.
-fn redirected(usual: Matching, take plan: List<Size?>, first: Size) -> Matching {
-  claim result.plan == plan
+fn redirected(
+  usual: Matching,
+  take plan: List<Size?>,
+  first: Size,
+  choices: [List<Size>],
+) -> Matching {
+  proved require plan.size == choices.size and usual.only_reshuffles_in_need(choices, none)
+  claim result.plan == plan and result.only_reshuffles_in_need(choices, first)
 
   var moved = Set<Size?>(), offers = List<Offer>()
   for child, offer in plan {
@@ -166,5 +176,33 @@ fn redirected(usual: Matching, take plan: List<Size?>, first: Size) -> Matching 
     if moved.has(offer) and plan[child] != offer { none } else { offer }
   })
 
-  Matching { plan, kept, offers }
+  straightened(Matching { plan, kept, offers }, choices, first)
+}
+
+// Steering can leave a coat spare, and a child who could have that one needs no reshuffle. Their
+// coat is offered straight to them, as if nobody had been offered it before.
+fn straightened(made: Matching, choices: [List<Size>], aside: Size) -> Matching {
+  proved require every offer in made.offers { offer.child < choices.size }
+  claim result.plan == made.plan and result.only_reshuffles_in_need(choices, aside)
+
+  taken = Set.of(made.plan)
+  var straight = Set<Size?>(), offers = List<Offer>()
+  for offer in reverse made.offers {
+    // These run from the last offer back. One whose child has a spare coat is its own coat's first.
+    invariant every at, later in offers {
+      later.child < choices.size
+        and ((every coat in choices[later.child] { coat == aside or taken.has(coat) })
+          or (straight.has(later.coat)
+            and every earlier in at + 1..offers.size { offers[earlier].coat != later.coat }))
+    }
+
+    if straight.has(offer.coat) { continue }
+    offers.push(offer)
+    if choices[offer.child].any(coat => coat != aside and not taken.has(coat)) {
+      straight.add(offer.coat)
+    }
+  }
+
+  kept = made.kept.map(offer => if straight.has(offer) { none } else { offer })
+  Matching { plan: made.plan, kept, offers: offers.reversed() }
 }

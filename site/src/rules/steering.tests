@@ -136,3 +136,14 @@ fn expect_offers_to_lead_to_plan(after: Matching) {
   expect holders.size == after.plan.count(offer => offer is not none)
   expect holders.all((coat, child) => after.plan[child] == coat)
 }
+
+test "a reshuffle is needless if steering leaves its child another coat, but not a waiting one" {
+  // Child 2 only gets coat 2 by a reshuffle, until coat 0 frees coat 1.
+  choices: List<List<Size>> = [[1, 0], [2, 3], [2, 1]]
+  expect summary(matching.best(choices, []).offers) == [(0, 1), (1, 2), (1, 3), (2, 2)]
+  expect summary(steered(choices, [], [0]).offers) == [(0, 0), (1, 3), (2, 2)]
+  expect steered(choices, [1, 2], [0]).kept == [none, none, none]
+
+  waiting = held([[0, 1], [2, 3], [2, 0]], []) else panic("it wasn't held back")
+  expect summary(waiting.offers) == [(0, 1), (1, 2), (1, 3), (2, 2)]
+}

@@ -10,6 +10,23 @@ spec fn Board.is_sound(self, choices: [List<Size>]) -> Bool {
     }
 }
 
+spec fn Board.holds_all(self, coats: [Size]) -> Bool {
+  every coat in coats { @holders.has(coat) }
+}
+
+// Each coat that has been offered is still held, and so are all the choices of a child who got one
+// by a reshuffle.
+spec fn Board.has_reshuffled_in_need(self, choices: [List<Size>], kept: [Size?]) -> Bool {
+  (every offer in kept {
+    if offer is some(coat) { @holders.has(coat) }
+  })
+    and every turn, offer in @offers {
+      @holders.has(offer.coat)
+        and offer.child < choices.size
+        and if is_reshuffle(turn, @offers, kept) { @holds_all(choices[offer.child]) }
+    }
+}
+
 spec fn are_among(coats: [Size], scarce: Set<Size>, asked: Set<Size>) -> Bool {
   every coat in coats { scarce.has(coat) or asked.has(coat) }
 }
