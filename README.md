@@ -33,7 +33,7 @@ This is the same with a pointer, a finger or the needle, at any zoom.
 - **Among the children that this leaves possible,** it goes to a house that it has never been in before one that it has, then to the farthest from its attic in the card's whole meters, then to the lower-numbered house, and there to the tallest child.
 - **With "Onward only" on,** it waits in its attic if it has been in the house of every child in reach who needs it, counting the house that it's in now. Another spare coat goes in its place, by a chain of changed offers if need be. Among new houses it chooses as usual. The switch is off whenever you start following a coat, and never calls back one that has set off.
 - **It never waits at a child's expense.** If no other coat can go in its place, it goes back to a house that it has been in, just as with the switch off. Its card then names the child, and adds "It can't wait, or a child would go cold." The brief's rule that each matching clothes as many as the ties allow comes before the switch. That's common while ties are few: in the autumn of year 22, it's so of 510 of the 1,042 coats that would go to an old house if they were followed.
-- **While the letters are out,** it's chosen for again at each follow, tie, snip or turn of the switch. Letters that change just for this aren't gold, and aren't counted as reshuffles. Stopping changes no offer. Once the coats have set off, a tie sends it first of those that are left.
+- **While the letters are out,** it's chosen for again at each follow, tie, snip or turn of the switch. Letters that change just for this aren't gold, and aren't counted as reshuffles. Turning the switch on and off needn't put other coats' letters back. Stopping changes no offer. Once the coats have set off, a tie sends it first of those that are left.
 - **From the start of autumn until spring,** while it's in an attic, its card names the child who'll get it, or says that nobody in reach needs it, or else that it's waiting for a new house. Once another coat has set off in its place, nobody needs it. A roof has a signpost exactly when a new tie from the coat's house would send it there.
 - **A tie that steers it says so.** If one that's drawn while the letters are out clothes no more children, but changes who'll get the coat or whether it waits, the page says "1 new tie, and the followed coat changes course." A weave says so if any of its ties does, with its own count, even if others of them clothed more children.
 - **Skip ahead** always moves time on, to the next start of autumn at which the coat is in an attic or the quilt, and pauses there. The town ends up just as if you had waited, and the switch stays as it is.
@@ -76,7 +76,7 @@ These hold of the town as the page takes it through its years, whatever is tied 
 - They're about calls that return. That they do return, without a panic, is only tested. A few conditions are checked at run time, such as that a tie's houses exist.
 - They take the calendar's word for when each chore is due and when the swap is on. World is proved to do just the chores that the calendar lists, in order, but the calendar is only tested.
 - It's only tested that a child is sent the very coat that their letter promised, and that World never reshuffles for nothing. So are the size of the town's supply of coats, the number that a tie reports, and the hearts.
-- They end at the lists and numbers above. None says what's drawn, what a panel shows, or which house or coat a gesture picks. So the card's forecast, the signposts and the gold letters are only tested.
+- They end at the lists and numbers above. None says what's drawn, what a panel shows, or which house or coat a gesture picks. So the card's forecast, a tie's words, the signposts and the letters' colors are only tested.
 
 ### Only tested
 
@@ -113,6 +113,7 @@ Those marked † are tested through years in which ties come and go at random.
 - A coat that's been sent arrives even if its tie is snipped. The cut yarn stays, faded, until its last coat lands, and goes at once if it carries none. Nothing new goes along it, and it can't be snipped again. Tying its houses makes it an ordinary tie.
 - The followed coat's letter goes out before the others. If steering leaves a coat spare in a child's reach, a letter that then goes out to that child isn't gold or counted, though it's for the coat that they'd have had anyway. So following a coat before the letters go out can lower the year's count. Gold letters that went out before you steered stay counted.
 - A child counts as having a letter from the moment that the offers are made, though it may be three seconds before it's seen to leave.
+- Two children of one house may share a name.
 - A child who outgrows the largest of the six sizes leaves, and the household has a toddler in their place.
 
 ## Limits

@@ -1,5 +1,7 @@
 # Reviews
 
+The bugs in both of these reviews have since been fixed, and the owner has settled their questions. README.md has the rules as they now stand.
+
 ## 2027-01-08, at 090021a
 
 Each input starts from the opening town. Houses and coats are numbered from 0, and times are seconds of town time after the page opens.
