@@ -136,6 +136,7 @@ pub fn Drag.finish(
 }
 
 fn Drag.tie_to(edit self, house: Size, edit world: World) {
+  if @holding == house { return }
   course = outlook.course(world)
   if @holding is some(held) and world.tie(held, house) is some(clothed) {
     @outcome.tied += 1
