@@ -1,7 +1,7 @@
 // Aims at what's drawn over the town: hearts, signposts, the hoop and the ribbon.
 import random { Rng }
 import shading { Vec2, vec2 }
-import test_tabs { css, role }
+import test_tabs { BoundingBox, css, role }
 import ./draw/fingerposts
 import ./draw/ribbon
 import ./draw/spotlight
@@ -246,4 +246,59 @@ test "near or far, and wherever a coat is, any touch on its hoop or its ribbon f
       turn += 1
     }
   }
+}
+
+// ## Panels, Escape and moving the view
+
+test "yarn that's let go on the tally ties the house under it" {
+  set_time_limit(12m)
+  var visit = paused_at(0.0, window: desktop)
+  (x, y) = visit.camera.to_window(middle_of(9, visit))
+  expect visit.tab.bounding_box(css(".tally"))
+    .overlaps(BoundingBox { x, y, width: 1.0, height: 1.0 })
+  visit.drag(middle_of(44, visit), middle_of(9, visit))
+  expect status(visit) == ["1 new tie, and 1 more child gets a coat."]
+  expect were_tied(44, 9, edit visit)
+}
+
+test "Escape during a drag with the mouse closes the card, and the yarn is still tied" {
+  set_time_limit(12m)
+  var visit = paused_at(0.0, window: desktop)
+  visit.touch_coat(1663)
+  visit.point_at(middle_of(100, visit))
+  visit.tab.pointer_down()
+  visit.point_at(middle_of(103, visit))
+  expect card_title(visit) == [crimson]
+  visit.tab.press("escape")
+  expect card_title(visit).is_empty()
+  visit.tab.pointer_up()
+  expect status(visit) == ["1 new tie, and 2 more children get coats."]
+}
+
+// Drags 60 pixels right and 40 down. The markers show that the town moves as far.
+fn expect_to_move_the_town(visit: Visit, from: Vec2) {
+  before = visit.tab.bounding_boxes(css(".marker"))
+  visit.drag(from, from + vec2(60, 40) * visit.camera.pixel())
+  for at, marker in visit.tab.bounding_boxes(css(".marker")) {
+    expect (marker.x - before[at].x - 60.0).abs() < 0.1
+    expect (marker.y - before[at].y - 40.0).abs() < 0.1
+  }
+
+  expect visit.tab.count(css(".news")) == 0
+}
+
+test "a drag from a house with Move takes the town and its markers along, and ties nothing" {
+  set_time_limit(12m)
+  var visit = paused_at(0.0, window: desktop)
+  visit.touch_coat(1663)
+  visit.tab.click("Move")
+  expect_to_move_the_town(visit, middle_of(100, visit))
+}
+
+test "so does a drag with Tie from the hoop of a coat that's on its way" {
+  set_time_limit(12m)
+  var visit = paused_at(0.0, window: desktop)
+  visit.touch_coat(1059)
+  expect visit.tab.texts(css(".ending")) == ["Now it's on its way to Sana Yarstead."]
+  expect_to_move_the_town(visit, in_hoop(1059, visit))
 }

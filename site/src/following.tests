@@ -1,8 +1,9 @@
 // Follows coats on the page.
 import shading { Vec2, vec2 }
-import test_tabs { BoundingBox, css, role }
+import test_tabs { BoundingBox, css, role, wait }
 import ./draw/fingerposts
 import ./draw/ribbon
+import ./stage
 import ./looking { Visit, desktop, paused_at, phone }
 import ./outlook
 import ./skipping
@@ -77,6 +78,18 @@ test "a coat that nobody near needs is followed, sent on its way by a tie, and s
   expect card_buttons(visit) == ["Stop following", "Skip ahead"] and forecast(visit).size == 1
   visit.look()
   expect has_ribbon(visit, 1663)
+}
+
+test "Skip ahead pauses a town that's hurried, which hurries on once it's unpaused" {
+  set_time_limit(12m)
+  var visit = paused_at(0.0, window: desktop)
+  visit.follow(1663)
+  for button in ["Hurry", "Skip ahead"] { visit.tab.click(button) }
+  expect visit.tab.texts(css(".date")) == ["Autumn, year 22"]
+  for button in ["Pause", "Hurry"] { expect visit.tab.attribute(button, "aria-pressed") == "true" }
+  visit.tab.click("Pause")
+  wait(5s)
+  expect visit.tab.texts(css(".date")) == ["Winter, year 22"]
 }
 
 test "a coat that's skipped into the quilt has no ribbon, and no buttons" {
@@ -349,4 +362,41 @@ test "a tie that leaves a coat that can't wait as it was still says that nothing
   visit.tie(12, 11)
   expect forecast(visit) == [told]
   expect visit.tab.texts(role(:status)) == ["1 new tie. Nothing fits just now, but children grow."]
+}
+
+// Lets the coats set off, and reads from the tally how many children have one or are sent one.
+fn provided_for(edit visit: Visit) -> Int {
+  run_until(edit visit, 42.0)
+  counts = visit.tab.texts(css(".warm strong, .tally dd"))
+  [worn, _, on_the_way, _] =
+    counts.map(count => count.replace(",", "").to_int() else never) else never
+  worn + on_the_way
+}
+
+test "a weave that steers the followed coat says so, though it also clothes two more" {
+  set_time_limit(12m)
+  var visit = paused_at(37.5, window: desktop)
+  before = visit.twin.provided_for()
+  visit.follow(3)
+  expect forecast(visit) == ["As things stand, Finn Cobcott will get it."]
+  visit.tab.click("Weave")
+  visit.drag(visit.twin.layout.houses[3].middle(), visit.twin.layout.houses[0].middle())
+  expect visit.tab.texts(role(:status)) == ["3 new ties, and the followed coat changes course."]
+  expect forecast(visit) == ["As things stand, Suki Bramcombe will get it."]
+  expect provided_for(edit visit) == before + 2
+}
+
+test "a snip leaves a waiting coat with nobody who needs it, and costs no child a letter" {
+  set_time_limit(12m)
+  var visit = paused_at(37.5, window: desktop)
+  visit.follow(3954)
+  visit.turn_switch()
+  expect forecast(visit) == ["It's waiting for a new house."]
+  visit.tab.click("Snip")
+  middle = stage.strand_between(visit.twin.layout, 430, 460).point(0.5)
+  visit.drag(middle - vec2(1, 1), middle + vec2(1, 1))
+  expect visit.tab.texts(role(:status)) == ["1 tie snipped."]
+  expect forecast(visit) == ["Nobody in reach needs it."]
+  expect provided_for(edit visit) == 1447
+  expect visit.tab.texts(css(".happening")) == ["The coats set off, after 23 reshuffled offers."]
 }

@@ -2,7 +2,7 @@ import random
 import test_tabs { BoundingBox, css, wait }
 import ../hand { drag_between }
 import ../journey
-import ../looking { Visit }
+import ../looking { Visit, desktop, paused_at }
 import ../meddling
 import ../outlook { wearer }
 import ../story { Story }
@@ -148,4 +148,49 @@ test "what's said of a tie or a weave agrees with what really becomes of the fol
   }
 
   expect steered.size == 2 and steered.all((_, count) => count > 3)
+}
+
+fn line_of_help(visit: Visit) -> List<Text> { visit.tab.texts(css(".toolbar p")) }
+
+test "the line of help tells of the signposts, and of the blue dots only when there are none" {
+  set_time_limit(12m)
+  signposts = "A tie from the followed coat's house to a signpost sends it there."
+  var visit = paused_at(0.0, window: desktop)
+  visit.follow(1663)
+  at_first = line_of_help(visit)
+  expect at_first == ["Drag from one house to another to tie them. {signposts}"]
+
+  house = visit.twin.layout.houses[100].middle()
+  visit.point_at(house)
+  visit.tab.pointer_down()
+  visit.point_at(visit.twin.layout.houses[102].middle())
+  expect line_of_help(visit) == ["Each heart is a child that the tie would clothe. {signposts}"]
+  visit.point_at(house)
+  visit.tab.pointer_up()
+  visit.tab.click("Snip")
+  expect line_of_help(visit) == ["Drag across the yarn to cut it. {signposts}"]
+
+  for button in ["Tie", "Close"] { visit.tab.click(button) }
+  visit.show_whole_town()
+  expect line_of_help(visit) == at_first
+
+  for button in ["Followed coat", "Stop following", "Close"] { visit.tab.click(button) }
+  visit.twin.stop_following()
+  visit.show_whole_town()
+  expect line_of_help(visit) == [
+    "Drag from one house to another to make them cousins. Touch any coat to see its journey. Blue dots are children with no coat.",
+  ]
+}
+
+test "a tie's news stays for five seconds of its own, though another's came just before" {
+  set_time_limit(12m)
+  var visit = paused_at(0.0, window: desktop)
+  visit.tie(100, 6)
+  expect line_of_help(visit) == ["1 new tie, and 3 more children get coats."]
+  wait(3s)
+  visit.tie(125, 123)
+  wait(4s)
+  expect line_of_help(visit) == ["1 new tie, and 1 more child gets a coat."]
+  wait(2s)
+  expect line_of_help(visit) == [Tool.tie.hint]
 }
