@@ -41,7 +41,7 @@ task animate {
     play.step(seconds, width, height)
     graphics.resize_to_display(canvas)
     if shown.revision != play.world.revision { shown = Scene(play.world) }
-    shown.draw(canvas, play.world, play.camera, play.drag, play.lit, play.ahead)
+    play.with_sight(sight => shown.draw(canvas, sight, play.drag))
   }
 }
 

@@ -1,15 +1,11 @@
 // What a drag does, with each of the viewer's tools.
 import shading { Vec2 }
-import ./aim
+import ./aim { Sight }
 import ./calendar { Season }
 import ./camera { Camera }
 import ./draw/cloth
 import ./draw/hearts { Heart }
-import ./draw/houses
-import ./draw/spotlight { Spotlight }
-import ./map { Layout }
-import ./outlook { Outlook }
-import ./rules/town { Town }
+import ./outlook
 import ./stage
 import ./trip { Strand }
 import ./world { World }
@@ -42,48 +38,20 @@ pub type Drag {
   pub age: F64 = 0.0,
 }
 
-pub const house_reach: F32 = 5.2
-
-// Letting go is more forgiving than taking hold, since a miss has no other meaning.
-const drop_reach: F32 = 9
-
-// The house that's drawn at a place, or whose middle is within reach of it.
-fn house_at(layout: Layout, at: Vec2) -> Size? {
-  id = try layout.house_near(at, drop_reach)
-  house = layout.houses[id]
-  if houses.covers(house, at) or (house.middle() - at).length() < house_reach { id } else { none }
-}
-
-// The house whose attic or child has the coat.
-fn house_with(coat: Size, town: Town) -> Size? {
-  match town.coats[coat].place {
-    :attic(house) => house
-    :worn(child) => town.children[child].home
-    :on_the_way(_, _) | :quilt(_) => none
-  }
-}
+// What a drag is aimed at. The `hearts` take a while to work out, so they come with the `house`
+// that they helped to pick.
+pub data Target { house: Size?, hearts: List<Heart> }
 
 // Returns none if the drag should move the camera instead.
-pub fn Drag.start(
-  tool: Tool,
-  pointer: (F64, F64),
-  camera: Camera,
-  world: World,
-  lit: Spotlight? = none,
-) -> Drag? {
-  at = camera.to_town(pointer.0, pointer.1)
-  house = house_at(world.layout, at)
-  match tool {
-    :tie if aim.coat_at(at, lit, world, camera.pixel()) is some(coat) => Drag {
-      tool,
-      pointer,
-      holding: try house_with(coat, world.town),
-    }
-    :tie => Drag { tool, pointer, holding: try house }
-    :weave => Drag { tool, pointer, holding: house }
-    :snip => Drag { tool, pointer, holding: none }
-    :move => none
+pub fn Drag.start(tool: Tool, pointer: (F64, F64), sight: Sight) -> Drag? {
+  holding: Size? = match tool {
+    :tie => try sight.house_to_tie_from(pointer)
+    :weave => aim.house_at(sight.world.layout, sight.camera.to_town(pointer.0, pointer.1))
+    :snip => none
+    :move => return none
   }
+
+  Drag { tool, pointer, holding }
 }
 
 pub fn Drag.at(self, camera: Camera) -> Vec2 { camera.to_town(@pointer.0, @pointer.1) }
@@ -99,40 +67,18 @@ pub fn Drag.move_to(edit self, pointer: (F64, F64), camera: Camera, edit world: 
   }
 }
 
-// Only Tie has hearts.
-pub fn Drag.hearts(self, world: World) -> List<Heart> {
-  if @tool == :tie and @holding is some(held) { hearts.all(world, held) } else { [] }
-}
-
-// The house that the pointer is aimed at. The drag's hearts are passed in as `shown`, since they
-// take a while to work out.
-pub fn Drag.target(
-  self,
-  shown: [Heart],
-  camera: Camera,
-  world: World,
-  lit: Spotlight?,
-  ahead: read Outlook?,
-) -> Size? {
-  (at, dot) = (@at(camera), camera.pixel())
-  if @tool == :tie {
-    if aim.roof_at(at, shown, ahead, world, dot) is some(house) { return house }
-    if aim.coat_at(at, lit, world, dot) is some(coat) { return house_with(coat, world.town) }
+// Only Tie has hearts, or pays any heed to what's drawn over the town.
+pub fn Drag.target(self, sight: Sight) -> Target {
+  if @tool == :tie and @holding is some(held) {
+    over_roofs = hearts.all(sight.world, held)
+    return Target { house: sight.house_to_tie_to(@pointer, over_roofs), hearts: over_roofs }
   }
 
-  world.layout.house_near(at, drop_reach)
+  Target { house: aim.nearest_house(sight.world.layout, @at(sight.camera)), hearts: [] }
 }
 
-pub fn Drag.finish(
-  edit self,
-  camera: Camera,
-  edit world: World,
-  lit: Spotlight? = none,
-  ahead: read Outlook? = none,
-) {
-  if @tool == :tie and @target(@hearts(world), camera, world, lit, ahead) is some(house) {
-    @tie_to(house, edit world)
-  }
+pub fn Drag.finish(edit self, target: Target, edit world: World) {
+  if @tool == :tie and target.house is some(house) { @tie_to(house, edit world) }
 }
 
 fn Drag.tie_to(edit self, house: Size, edit world: World) {
@@ -152,7 +98,7 @@ fn Drag.weave_to(edit self, from: Vec2, to: Vec2, edit world: World) {
   steps = (to - from).length().to_int_clamped(1, 1000)
   for step in 1..=steps {
     passed = from.mix(to, F32(step) / F32(steps))
-    if house_at(world.layout, passed) is some(house) { @tie_to(house, edit world) }
+    if aim.house_at(world.layout, passed) is some(house) { @tie_to(house, edit world) }
   }
 }
 

@@ -3,20 +3,28 @@ import shading { vec2 }
 import extra/gestures
 import ./draw/fingerposts { Fingerpost }
 import ./draw/hearts { Heart }
+import ./draw/houses
 import ./draw/ribbon
-import ./draw/spotlight
+import ./draw/spotlight { Spotlight }
 import ./draw/weather { Weather }
 import ./journey
+import ./map
 import ./outlook { Outlook }
 import ./world { following, skip_to }
 
 const opening_view = Camera(1000.0, 600.0)
 
+// The opening view, with no hoop or signposts over it.
+fn bare_sight(world: World) -> Sight {
+  Sight { world, camera: opening_view, lit: none, ahead: none }
+}
+
 pub fn drag_between(edit world: World, tool: Tool, from: Vec2, to: Vec2) -> Outcome {
-  var drag = Drag.start(tool, opening_view.to_window(from), opening_view, world)
+  var drag = Drag.start(tool, opening_view.to_window(from), bare_sight(world))
     else panic("the drag moved the camera")
   drag.move_to(opening_view.to_window(to), opening_view, edit world)
-  drag.finish(opening_view, edit world)
+  target = drag.target(bare_sight(world))
+  drag.finish(target, edit world)
   drag.outcome
 }
 
@@ -46,8 +54,8 @@ test "yarn that's dropped outside the town, or on its own house, ties nothing" {
 
 test "a drag moves the camera if it starts on no house, or with the tool for that" {
   world = World(1)
-  expect Drag.start(:tie, opening_view.to_window(vec2(-9, -9)), opening_view, world) is none
-  expect Drag.start(:move, opening_view.to_window(house(world, 0)), opening_view, world) is none
+  expect Drag.start(:tie, opening_view.to_window(vec2(-9, -9)), bare_sight(world)) is none
+  expect Drag.start(:move, opening_view.to_window(house(world, 0)), bare_sight(world)) is none
 }
 
 test "a drag from just inside either bottom corner of a house ties it" {
@@ -72,7 +80,7 @@ test "Tie and Weave take hold of a house wherever it's drawn, even under snow" {
       if cottage.color_at(at, Weather { ..weather, turned: 0 }).a < 0.99 { continue }
       pointer = opening_view.to_window(at)
       for tool in [Tool.tie, Tool.weave] {
-        expect Drag.start(tool, pointer, opening_view, world)?.holding == id
+        expect Drag.start(tool, pointer, bare_sight(world))?.holding == id
       }
 
       var passing = Drag { tool: :weave, pointer, holding: none }
@@ -89,7 +97,7 @@ test "a drag from the middle of the river moves the camera" {
   world = World(1)
   for y in 0..=map.height {
     midstream = opening_view.to_window(vec2(map.river_x(F32(y)), F32(y)))
-    expect Drag.start(:tie, midstream, opening_view, world) is none
+    expect Drag.start(:tie, midstream, bare_sight(world)) is none
   }
 }
 
@@ -170,7 +178,7 @@ test "a tie is early from the start of spring until the letters go out" {
 test "a weave that goes on into autumn is early by the latest tie before the letters" {
   var world = untied_world()
   var drag =
-    Drag.start(:weave, opening_view.to_window(house(world, 0)), opening_view, world) else never
+    Drag.start(:weave, opening_view.to_window(house(world, 0)), bare_sight(world)) else never
   for at, (time, season) in [(14.75, Season.summer), (15.25, :autumn), (16.0, :autumn)] {
     skip_to(edit world, time)
     drag.move_to(opening_view.to_window(house(world, at + 1)), opening_view, edit world)
@@ -214,16 +222,10 @@ fn somewhere_near(at: Vec2, reach: F32, edit rng: Rng) -> Vec2 {
 }
 
 // The house that a drag from `held` gets tied to, if it's let go at a place.
-fn tied_by_drop(
-  held: Size,
-  at: Vec2,
-  camera: Camera,
-  take world: World,
-  ahead: Outlook,
-  lit: Spotlight? = none,
-) -> Size? {
-  var drag = Drag { tool: :tie, pointer: camera.to_window(at), holding: held }
-  drag.finish(camera, edit world, lit: lit, ahead: ahead)
+fn tied_by_drop(held: Size, at: Vec2, sight: Sight) -> Size? {
+  var world = copy sight.world
+  var drag = Drag { tool: :tie, pointer: sight.camera.to_window(at), holding: held }
+  drag.finish(drag.target(sight), edit world)
   if drag.outcome.tied == 0 { none } else { world.ties.kin[held].last() }
 }
 
@@ -262,7 +264,7 @@ test "at any zoom, yarn that's let go on any part of a heart or a signpost ties 
         continue
       }
 
-      expect tied_by_drop(held, at, camera, world, ahead) == roof
+      expect tied_by_drop(held, at, Sight { world, camera, lit: none, ahead }) == roof
     }
   }
 
@@ -292,16 +294,16 @@ test "at any zoom, Tie takes a hoop or a ribbon for its coat's house, at either 
       else Outlook { child: none, is_needed: false, must_go_back: false, signposts: [] }
     held = rng.below(world.town.house_count)
     (posts, shown) = (fingerposts.all(ahead, world, dot), hearts.all(world, held))
+    sight = Sight { world, camera, lit: Spotlight { coat: lit }, ahead }
 
     for (middle, pixels) in [(hoop, F32(54)), (rosette.at, F32(30))] {
       at = somewhere_near(middle, pixels * dot, edit rng)
       on_ribbon = rosette.color_at(at, weather).a
       if on_ribbon < 1 and (on_ribbon > 0 or (at - hoop).length() > 53 * dot) { continue }
       house = keeper(if on_ribbon == 1 { followed } else { lit }, world)
-      (pointer, light) = (camera.to_window(at), Spotlight { coat: lit })
-      expect Drag.start(:tie, pointer, camera, world, lit: light)?.holding == house
-      expect Drag.start(:weave, pointer, camera, world, lit: light)?.holding
-        == house_at(world.layout, at)
+      pointer = camera.to_window(at)
+      expect Drag.start(:tie, pointer, sight)?.holding == house
+      expect Drag.start(:weave, pointer, sight)?.holding == aim.house_at(world.layout, at)
 
       roof = marked_roof(at, posts, shown, world)
       is_unmarked = posts.all(post => post.color_at(at, weather).a == 0)
@@ -309,7 +311,7 @@ test "at any zoom, Tie takes a hoop or a ribbon for its coat's house, at either 
       if roof is none and not is_unmarked { continue }
       var wanted = if roof is none { house } else { roof }
       if wanted is some(other) and (other == held or world.ties.has(held, other)) { wanted = none }
-      expect tied_by_drop(held, at, camera, world, ahead, lit: light) == wanted
+      expect tied_by_drop(held, at, sight) == wanted
       seen.get_or_insert("{on_ribbon == 1} {house is none}", 0) += 1
     }
   }

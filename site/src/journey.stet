@@ -1,37 +1,9 @@
 // A coat's way through the town, from the attic where it was sewn to where it is now.
 import shading { Vec2 }
-import ./draw/coats
-import ./draw/cutout
-import ./draw/fabric { Fabric }
-import ./draw/squares
-import ./draw/weather { Weather }
 import ./rules/routes
 import ./stage
 import ./trip { Strand }
 import ./world { World }
-
-// The coat that shows at a place. Failing that it's the nearest, unless its edge is more than
-// `reach` away.
-pub fn coat_near(world: World, at: Vec2, reach: F32) -> Size? {
-  if cloth_at(world, at) is some(fabric) { return Size(fabric.coat) }
-  var nearest: Size? = none, least: F32 = 1e9
-  for id, trip in world.stage.coats {
-    spot = trip.spot(F32(world.clock))
-    distance = (spot.at - at).length()
-    if distance < least and distance < spot.scale * 1.5 + reach {
-      (nearest, least) = (id, distance)
-    }
-  }
-
-  nearest
-}
-
-// Coats overlap in attics and pass in front of each other, so this goes by what's drawn.
-fn cloth_at(world: World, at: Vec2) -> Fabric? {
-  weather = Weather(world.clock, 0.01)
-  if cutout.front_at(coats.garments(world), at, weather) is some(garment) { return garment.fabric }
-  cutout.front_at(squares.all(world), at, weather)?.fabric
-}
 
 // The houses that the coat has been in, in order, and then any that it's on its way to.
 pub fn houses(world: World, id: Size) -> List<Size> {

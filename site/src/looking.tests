@@ -3,6 +3,7 @@
 import shading { Rgb, Vec2, vec2, vec3 }
 import test_tabs { BrowserTab, TestColor, css, open_blank_tab, wait }
 import extra/gestures { Motion }
+import ./aim
 import ./calendar
 import ./camera { Camera }
 import ./journey
@@ -93,7 +94,7 @@ pub fn Visit.touch_coat(edit self, id: Size) {
   @pan_to(middle)
   across = List
     .filled_by(41, k => middle + vec2(F32(k - 20) / 30, 0))
-    .filter(at => journey.coat_near(@twin, at, 0) == id)
+    .filter(at => aim.coat_in_town(@twin, at, 0) == id)
   @drag(across[across.size / 2], across[across.size / 2])
   @bring_journey_into_view(id)
 }

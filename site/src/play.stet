@@ -1,7 +1,7 @@
 // The page's state, and what the viewer's gestures do to it.
 import shading { Vec2, vec2 }
 import extra/gestures
-import ./aim
+import ./aim { Sight }
 import ./camera { Camera }
 import ./draw/spotlight { Spotlight }
 import ./hand { Drag, Outcome, Tool }
@@ -35,6 +35,11 @@ pub var has_needle = false
 var needle_from_middle = (0.0, 0.0)
 
 var pointers = gestures.Pointers.new()
+
+// A Sight borrows the world, so it can be lent but not returned.
+pub fn with_sight<T: Owned>(look: fn(Sight) -> T) -> T {
+  look(Sight { world: @world, camera: @camera, lit: @lit, ahead: @ahead })
+}
 
 // Moves everything on by one frame, in a window of this size.
 pub fn step(seconds: F64, width: F64, height: F64) {
@@ -84,8 +89,7 @@ pub fn light_up(coat: Size?) {
 
 fn touch(x: F64, y: F64) {
   @drag = none
-  (at, dot) = (@camera.to_town(x, y), @camera.pixel())
-  light_up(aim.coat_at(at, @lit, @world, dot) else journey.coat_near(@world, at, 10 * dot))
+  light_up(with_sight(sight => sight.touched_coat((x, y))))
 }
 
 // ## Following
@@ -130,7 +134,7 @@ pub fn press(event: PointerEvent) {
 }
 
 fn take_hold(pointer: (F64, F64)) -> Drag? {
-  Drag.start(@tool, pointer, @camera, @world, lit: @lit)
+  with_sight(sight => Drag.start(@tool, pointer, sight))
 }
 
 pub fn move(event: PointerEvent) {
@@ -148,7 +152,8 @@ pub fn lift(event: PointerEvent) {
 
 fn let_go() {
   var ended = @drag.take() else return
-  ended.finish(@camera, edit @world, lit: @lit, ahead: @ahead)
+  target = with_sight(sight => ended.target(sight))
+  ended.finish(target, edit @world)
   look_ahead()
   if ended.outcome != Outcome {} { report(ended.outcome) }
 }

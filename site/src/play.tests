@@ -1,5 +1,6 @@
 import random
 import test_tabs { BoundingBox, css, role, wait }
+import ./aim
 import ./calendar
 import ./draw/cloth { Layers }
 import ./draw/coats
@@ -262,7 +263,7 @@ test "the card names each child who wore the coat, until a touch on bare ground 
 
   bare = List
     .filled_by(200, k => vec2(map.river_x(F32(k)), F32(k)))
-    .first_where(at => visit.can_reach(at) and journey.coat_near(visit.twin, at, 5) is none)
+    .first_where(at => visit.can_reach(at) and aim.coat_in_town(visit.twin, at, 5) is none)
   visit.point_at(bare else panic("the river is out of view"))
   visit.tab.pointer_down()
   visit.tab.pointer_up()

@@ -2,13 +2,10 @@
 // to.
 import gpu { Buffer }
 import graphics { RenderPass }
-import ../camera { Camera }
+import ../aim { Sight }
 import ../hand { Drag }
-import ../outlook { Outlook }
 import ../trip { Strand }
-import ../world { World }
 import ./cutout
-import ./spotlight { Spotlight }
 import ./weather { Weather }
 import ./yarn { Yarn }
 
@@ -16,25 +13,16 @@ import ./yarn { Yarn }
 // hearts.
 const touch_seconds = 0.15
 
-pub fn draw(
-  edit pass: RenderPass,
-  drag: Drag,
-  camera: Camera,
-  world: World,
-  lit: Spotlight?,
-  ahead: read Outlook?,
-  weather: Weather,
-) {
+pub fn draw(edit pass: RenderPass, drag: Drag, sight: Sight, weather: Weather) {
   held = drag.holding else return
-  houses = world.layout.houses
-  hearts = drag.hearts(world)
-  target = drag.target(hearts, camera, world, lit, ahead)
-  if drag.tool == :tie and (target != held or drag.age > touch_seconds) {
-    cutout.draw(edit pass, Buffer.of(hearts), weather)
+  houses = sight.world.layout.houses
+  target = drag.target(sight)
+  if drag.tool == :tie and (target.house != held or drag.age > touch_seconds) {
+    cutout.draw(edit pass, Buffer.of(target.hearts), weather)
   }
 
-  if target == held { return }
-  var strand = Strand { from: houses[held].knot(), to: drag.at(camera) }
-  if drag.tool == :tie and target is some(house) { strand.to = houses[house].knot() }
+  if target.house == held { return }
+  var strand = Strand { from: houses[held].knot(), to: drag.at(sight.camera) }
+  if drag.tool == :tie and target.house is some(house) { strand.to = houses[house].knot() }
   cutout.draw(edit pass, Buffer.of([Yarn { strand }]), weather)
 }

@@ -3,9 +3,8 @@ import browser
 import gpu { Buffer }
 import graphics as g
 import shading { black }
-import ../camera { Camera }
+import ../aim { Sight }
 import ../hand { Drag }
-import ../outlook { Outlook }
 import ../world { World }
 import ./children { Doll }
 import ./coats { Garment }
@@ -18,7 +17,6 @@ import ./ground
 import ./houses { Cottage }
 import ./pins
 import ./ribbon
-import ./spotlight { Spotlight }
 import ./squares { Square }
 import ./trees { FeltTree }
 import ./weather { Weather }
@@ -52,19 +50,13 @@ pub fn Scene.new(world: World) -> Scene {
   }
 }
 
-pub fn Scene.draw(
-  self,
-  canvas: HTMLCanvasElement,
-  world: World,
-  camera: Camera,
-  drag: Drag?,
-  spotlight: Spotlight?,
-  outlook: read Outlook?,
-) {
+pub fn Scene.draw(self, canvas: HTMLCanvasElement, sight: Sight, drag: Drag?) {
+  world = sight.world
+  camera = sight.camera
   var frame = g.Frame.new(canvas)
   shown = camera.shown()
   weather = Weather(world.clock, shown.size.y / F32(frame.height))
-  pools = if spotlight is some(lit) { lit.pools(edit frame, shown, world) } else { none }
+  pools = if sight.lit is some(lit) { lit.pools(edit frame, shown, world) } else { none }
   frame.render_to_screen(black, (edit pass) => {
     pass.camera = shown
     @draw_town(edit pass, weather)
@@ -74,18 +66,16 @@ pub fn Scene.draw(
     }
 
     // aim.stet looks through the rest in the opposite order.
-    if (spotlight, pools) is (some(lit), some(light)) {
+    if (sight.lit, pools) is (some(lit), some(light)) {
       lit.draw(edit pass, light, world, camera.pixel(), weather)
     }
 
     ribbon.draw(edit pass, world, camera.pixel(), weather)
-    if outlook is some(ahead) {
+    if sight.ahead is some(ahead) {
       fingerposts.draw(edit pass, ahead, world, camera.pixel(), weather)
     }
 
-    if drag is some(held) {
-      dragging.draw(edit pass, held, camera, world, spotlight, outlook, weather)
-    }
+    if drag is some(held) { dragging.draw(edit pass, held, sight, weather) }
   })
 }
 
