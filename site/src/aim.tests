@@ -1,6 +1,6 @@
 import random
 import shading { Rgba, vec2 }
-import ./meddling
+import ./helpers/meddling
 import ./quilt
 
 test "any coat can be touched, whether it's on a child, in an attic, on the way or in the quilt" {

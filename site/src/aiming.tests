@@ -4,10 +4,9 @@ import shading { Vec2, vec2 }
 import test_tabs { BoundingBox, css, role }
 import ./draw/fingerposts
 import ./draw/ribbon
-import ./draw/spotlight
 import ./draw/yarn
+import ./helpers/visits { Visit, desktop, paused_at, phone }
 import ./journey
-import ./looking { Visit, desktop, paused_at, phone }
 import ./outlook
 import ./prospects
 import ./stage
@@ -82,14 +81,6 @@ fn card_title(visit: Visit) -> List<Text> { visit.tab.texts(css(".story h2")) }
 
 fn roof_of(house: Size, visit: Visit) -> Vec2 { visit.twin.layout.houses[house].knot() }
 
-// A place that's this many of the window's pixels from the middle of a coat's hoop.
-fn in_hoop(coat: Size, visit: Visit, off: Vec2 = Vec2.zero()) -> Vec2 {
-  dot = visit.camera.pixel()
-  toward = spotlight.hoop_direction(visit.twin, coat, dot)
-  visit.twin.stage.coats[coat].spot(F32(visit.twin.clock)).at
-    + (toward * spotlight.hoop_drop + off) * dot
-}
-
 fn on_ribbon(coat: Size, visit: Visit, across: F32) -> Vec2 {
   ribbon.on(coat, visit.twin, visit.camera.pixel()).at + vec2(across * visit.camera.pixel(), 0)
 }
@@ -99,7 +90,7 @@ test "a touch on the hoop leaves its coat's card open" {
   var visit = paused_at(0.0, window: desktop)
   visit.touch_coat(1663)
   for off in [vec2(0, 0), vec2(52, 0), vec2(0, 52), vec2(-52, 0), vec2(0, -52)] {
-    visit.drag(in_hoop(1663, visit, off: off), in_hoop(1663, visit, off: off))
+    visit.touch(visit.in_hoop(1663, off: off))
     expect card_title(visit) == [crimson]
   }
 }
@@ -108,14 +99,14 @@ test "a drag from the hoop ties its coat's house, and nothing once the coat is o
   set_time_limit(12m)
   var visit = paused_at(0.0, window: desktop)
   visit.follow(1663)
-  visit.drag(in_hoop(1663, visit), roof_of(103, visit))
+  visit.drag(visit.in_hoop(1663), roof_of(103, visit))
   expect status(visit) == ["1 new tie, and 2 more children get coats."]
   expect visit.tab.texts(css(".ending")) == ["Now it's on its way to Anya Reeding."]
   expect visit.twin.tie(100, 103) == 2
 
   visit.tab.click("Tie")
   visit.show_whole_town()
-  visit.drag(in_hoop(1663, visit), middle_of(161, visit))
+  visit.drag(visit.in_hoop(1663), middle_of(161, visit))
   expect visit.tab.count(css(".news")) == 0 and card_title(visit) == [crimson]
 }
 
@@ -123,10 +114,10 @@ test "yarn on the hoop ends on the roof of its coat's house, unless that's where
   set_time_limit(12m)
   var visit = paused_at(0.0, window: desktop)
   visit.touch_coat(1663)
-  for (from, news) in [(in_hoop(1663, visit), 0), (middle_of(103, visit), 1)] {
+  for (from, news) in [(visit.in_hoop(1663), 0), (middle_of(103, visit), 1)] {
     visit.point_at(from)
     visit.tab.pointer_down()
-    for at in [middle_of(102, visit), in_hoop(1663, visit)] { visit.point_at(at) }
+    for at in [middle_of(102, visit), visit.in_hoop(1663)] { visit.point_at(at) }
     if news == 1 {
       visit.look()
       expect has_yarn(103, 100, visit)
@@ -199,7 +190,7 @@ test "yarn on the far corner of a signpost ties its house, though another is nea
 // Touches a place with the mouse, a finger or the needle.
 fn touch_somehow(visit: Visit, at: Vec2, turn: Int) {
   match turn % 3 {
-    0 => visit.drag(at, at)
+    0 => visit.touch(at)
     1 => swipe(visit, at, at)
     else => {
       visit.tab.press_in(css("canvas"), "shift+left")
@@ -236,7 +227,7 @@ test "near or far, and wherever a coat is, any touch on its hoop or its ribbon f
       at = if is_on_ribbon {
         on_ribbon(coat, visit, 0) + somewhere_within(11, edit rng) * visit.camera.pixel()
       } else {
-        in_hoop(coat, visit, off: somewhere_within(51, edit rng))
+        visit.in_hoop(coat, off: somewhere_within(51, edit rng))
       }
 
       touch_somehow(visit, at, turn)
@@ -300,5 +291,5 @@ test "so does a drag with Tie from the hoop of a coat that's on its way" {
   var visit = paused_at(0.0, window: desktop)
   visit.touch_coat(1059)
   expect visit.tab.texts(css(".ending")) == ["Now it's on its way to Sana Yarstead."]
-  expect_to_move_the_town(visit, in_hoop(1059, visit))
+  expect_to_move_the_town(visit, visit.in_hoop(1059))
 }

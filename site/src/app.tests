@@ -9,7 +9,7 @@ import ./draw/pins
 import ./draw/trees
 import ./draw/weather { Weather }
 import ./draw/yarn
-import ./looking { Visit }
+import ./helpers/visits { Visit }
 import ./map
 import ./quilt
 import ./rules/coat { Place }

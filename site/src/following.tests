@@ -4,7 +4,7 @@ import test_tabs { BoundingBox, css, role, wait }
 import ./draw/fingerposts
 import ./draw/ribbon
 import ./stage
-import ./looking { Visit, desktop, paused_at, phone }
+import ./helpers/visits { Visit, desktop, paused_at, phone }
 import ./outlook
 import ./skipping
 import ./story { Story }
@@ -15,16 +15,11 @@ fn forecast(visit: Visit) -> List<Text> { visit.tab.texts(css(".forecast")) }
 
 fn card_buttons(visit: Visit) -> List<Text> { visit.tab.texts(css(".story footer button")) }
 
-fn is_in_window(visit: Visit, at: Vec2) -> Bool {
-  (x, y) = visit.camera.to_window(at)
-  0.0 < x < visit.camera.width and 0.0 < y < visit.camera.height
-}
-
 // The houses that have a signpost's green on their roofs.
 fn signposts_in_view(visit: Visit) -> List<Size> {
   var found = List<Size>()
   for id, house in visit.twin.layout.houses {
-    if is_in_window(visit, house.knot()) and visit.has_color(house.knot(), fingerposts.green) {
+    if visit.is_in_window(house.knot()) and visit.has_color(house.knot(), fingerposts.green) {
       found.push(id)
     }
   }
@@ -50,7 +45,7 @@ fn skip_ahead(edit visit: Visit, coat: Size) {
   markers = Story(visit.twin, coat).markers
   for at, box in visit.tab.bounding_boxes(css(".marker")) {
     (x, _) = visit.camera.to_window(markers[at].at)
-    expect (box.x + box.width / 2.0 - x).abs() < 1.0 and is_in_window(visit, markers[at].at)
+    expect (box.x + box.width / 2.0 - x).abs() < 1.0 and visit.is_in_window(markers[at].at)
   }
 }
 
@@ -173,7 +168,7 @@ test "the ribbon and just the right signposts show across the whole town, with a
   visit.look()
   expect has_ribbon(visit, 1663)
   expect signposts_in_view(visit)
-    == roofs.filter(house => is_in_window(visit, visit.twin.layout.houses[house].knot()))
+    == roofs.filter(house => visit.is_in_window(visit.twin.layout.houses[house].knot()))
 
   // The roof's marker leaves the rosette in sight.
   (x, y) = visit.camera.to_window(ribbon.on(1663, visit.twin, visit.camera.pixel()).at)

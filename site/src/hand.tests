@@ -7,26 +7,11 @@ import ./draw/houses
 import ./draw/ribbon
 import ./draw/spotlight { Spotlight }
 import ./draw/weather { Weather }
+import ./helpers/pointing { bare_sight, drag_between, hoop_middle, opening_view }
+import ./helpers/towns { following, skip_to }
 import ./journey
 import ./map
 import ./outlook { Outlook }
-import ./world { following, skip_to }
-
-const opening_view = Camera(1000.0, 600.0)
-
-// The opening view, with no hoop or signposts over it.
-fn bare_sight(world: World) -> Sight {
-  Sight { world, camera: opening_view, lit: none, ahead: none }
-}
-
-pub fn drag_between(edit world: World, tool: Tool, from: Vec2, to: Vec2) -> Outcome {
-  var drag = Drag.start(tool, opening_view.to_window(from), bare_sight(world))
-    else panic("the drag moved the camera")
-  drag.move_to(opening_view.to_window(to), opening_view, edit world)
-  target = drag.target(bare_sight(world))
-  drag.finish(target, edit world)
-  drag.outcome
-}
 
 fn untied_world() -> World {
   var world = World(1)
@@ -288,8 +273,7 @@ test "at any zoom, Tie takes a hoop or a ribbon for its coat's house, at either 
     world.follow(if rng.chance(0.5) { lit } else { rng.below(world.town.coats.size) })
     followed = world.followed else continue
     rosette = ribbon.on(followed, world, dot)
-    hoop = world.stage.coats[lit].spot(weather.time).at
-      + spotlight.hoop_direction(world, lit, dot) * (spotlight.hoop_drop * dot)
+    hoop = hoop_middle(lit, world, camera)
     ahead = outlook.of(world)
       else Outlook { child: none, is_needed: false, must_go_back: false, signposts: [] }
     held = rng.below(world.town.house_count)

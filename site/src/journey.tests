@@ -1,5 +1,5 @@
 import random
-import ./meddling
+import ./helpers/meddling
 import ./rules/coat { Place }
 
 test "a journey is unbroken, keeps to the ties, and calls on everyone who wore the coat" {

@@ -1,8 +1,8 @@
 import random
+import ./helpers/meddling
+import ./helpers/towns { about_to_come_back, following, name_of, wearer }
 import ./journey
-import ./meddling
 import ./story
-import ./world { about_to_come_back, following, name_of }
 
 fn seen(world: World) -> Outlook { of(world) else panic("there's no outlook") }
 
@@ -55,12 +55,6 @@ test "there's an outlook from the start of autumn until spring, for a followed c
   before = copy world
   world.stop_following()
   expect of(world) is none and version(world) != version(before)
-}
-
-// Who gets the coat this year, if the town is left alone from now on.
-pub fn wearer(take world: World, coat: Size) -> Size? {
-  world.step(max(calendar.Chore.send.at - calendar.time_of_year(world.clock), 0.0))
-  world.town.coats[coat].owner()
 }
 
 fn expect_the_truth(world: World) {

@@ -9,7 +9,7 @@ import ./draw/hearts
 import ./draw/spotlight
 import ./draw/yarn
 import ./journey
-import ./looking { Visit }
+import ./helpers/visits { Visit }
 import ./map
 import ./names
 import ./prospects
@@ -176,12 +176,7 @@ fn touch_a_traveled_coat(edit visit: Visit) -> Size {
       and Set.of(journey.houses(visit.twin, k)).size >= 3
   }) else panic("no coat in view has traveled")
 
-  visit.point_at(visit.twin.stage.coats[id].to.at)
-  visit.tab.pointer_down()
-  visit.tab.pointer_up()
-  (low, high) = journey.bounds(visit.twin, id)
-  visit.camera.bring_into_view(low, high)
-  visit.wait_until(27.0)
+  visit.touch_coat(id)
   id
 }
 
@@ -194,16 +189,13 @@ test "touching a coat lights its houses, threads them together and darkens the r
   for home, house in visit.twin.layout.houses {
     wall = house.middle() + vec2(0, 0.5)
     if route.has(home) { expect visit.color(wall).r > 150 }
-    if visit.shows(wall) and looking.is_clear_of(journey.strands(visit.twin, id), wall, 22) {
+    if visit.shows(wall) and visits.is_clear_of(journey.strands(visit.twin, id), wall, 22) {
       expect visit.color(wall).r < 110
     }
   }
 
   for strand in journey.strands(visit.twin, id) { expect visit.color(strand.point(0.5)).r > 245 }
-  toward = spotlight.hoop_direction(visit.twin, id, visit.camera.pixel())
-  in_hoop = visit.twin.stage.coats[id].to.at
-    + (toward * spotlight.hoop_drop + vec2(4, -5)) * visit.camera.pixel()
-  expect visit.has_hue(in_hoop, coats.fabric_of(visit.twin, id).dye())
+  expect visit.has_hue(visit.in_hoop(id, off: vec2(4, -5)), coats.fabric_of(visit.twin, id).dye())
 
   stranger = visit.twin.layout.house_near(visit.camera.to_town(120.0, 500.0), 20) else never
   far_wall = visit.twin.layout.houses[stranger].middle() + vec2(0, 0.5)
@@ -227,8 +219,7 @@ test "the coat in the hoop shows the patches that it has gathered, and no others
   id = touch_a_traveled_coat(edit visit)
   visit.look()
   (patches, dot) = (visit.twin.town.coats[id].scuffs / 4, visit.camera.pixel())
-  middle = visit.twin.stage.coats[id].to.at
-    + spotlight.hoop_direction(visit.twin, id, dot) * (spotlight.hoop_drop * dot)
+  middle = visit.in_hoop(id)
   expect 0 < patches < coats.patch_places.size
   for patch, place in coats.patch_places {
     // A print has sharp edges, so this goes by the very middle of a pixel.
@@ -264,9 +255,7 @@ test "the card names each child who wore the coat, until a touch on bare ground 
   bare = List
     .filled_by(200, k => vec2(map.river_x(F32(k)), F32(k)))
     .first_where(at => visit.can_reach(at) and aim.coat_in_town(visit.twin, at, 5) is none)
-  visit.point_at(bare else panic("the river is out of view"))
-  visit.tab.pointer_down()
-  visit.tab.pointer_up()
+  visit.touch(bare else panic("the river is out of view"))
   expect visit.tab.count(css(".story")) == 0
 }
 
@@ -346,7 +335,7 @@ test "in any window, a journey comes to rest in view and clear of the panels" {
   set_time_limit(12m)
   var visit = Visit(), rng = random.new(1)
   visit.tab.click("Farthest-traveled coat")
-  for (width, height) in looking.windows {
+  for (width, height) in visits.windows {
     visit.tab.resize(width, height)
     panels = visit.tab.bounding_boxes(css(".tally, .story, .toolbar p, .buttons"))
     expect panels.size >= 3
@@ -444,9 +433,7 @@ fn try_everything(by_keyboard: Bool) -> List<Text> {
     visit.steer_to(visit.twin.stage.coats[worn].to.at)
     visit.tab.press("enter")
   } else {
-    visit.point_at(visit.twin.stage.coats[worn].to.at)
-    visit.tab.pointer_down()
-    visit.tab.pointer_up()
+    visit.touch(visit.twin.stage.coats[worn].to.at)
   }
 
   expect visit.tab.count(css(".story")) == 1

@@ -1,11 +1,12 @@
 import random
 import ./calendar
-import ./meddling
+import ./helpers/meddling
+import ./helpers/towns { name_of }
 import ./rules/child { Child }
 import ./rules/swap
 import ./rules/ties { Ties }
 import ./trip { Strand }
-import ./world { World, name_of }
+import ./world { World }
 
 fn expect_one_letter_for_each_offer(world: World) {
   standing = world.post.letters.filter(letter => letter.ends is none)

@@ -1,5 +1,5 @@
 import random
-import ./meddling
+import ./helpers/meddling
 
 // How many of one house's children could simply be given a coat that another has offered nobody.
 fn clothed_without_reshuffling(world: World, from: Size, to: Size) -> Int {

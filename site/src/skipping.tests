@@ -1,7 +1,7 @@
 import random
-import ./meddling
+import ./helpers/meddling
+import ./helpers/towns { following }
 import ./story { Story, Wearer }
-import ./world { following }
 
 test "a coat that was steered is skipped to the autumn after it's outgrown" {
   var world = following(1663, 0.0)

@@ -1,14 +1,9 @@
+import ./helpers/meddling
+import ./helpers/towns { about_to_come_back, following, name_of, skip_to }
 import ./journey
-import ./meddling
 import ./names
 import ./quilt
-import ./skipping
 import ./story { Story, Wearer }
-
-pub fn skip_to(edit world: World, time_of_year: F64) {
-  ahead = time_of_year - calendar.time_of_year(world.clock)
-  world.step(if ahead > 0.0 { ahead } else { ahead + calendar.year_seconds })
-}
 
 test "coats are on their way as the page opens, and have all arrived by winter" {
   var world = World(1)
@@ -325,19 +320,6 @@ test "each year's winter is recorded, its children grow, and a coat is sewn for 
 
 // ## Following
 
-// The town as it is this long after the page opens, with a coat that's followed from then on.
-pub fn following(coat: Size, seconds: F64) -> World {
-  var world = World(1)
-  world.step(seconds)
-  world.follow(coat)
-  world
-}
-
-pub fn name_of(child: Int?, world: World) -> Text {
-  one = world.town.children[child else return "nobody"]
-  names.full(one.name, one.home)
-}
-
 fn offered_to(coat: Size, world: World) -> Text { name_of(world.offers.find(coat), world) }
 
 test "a late tie sends the followed coat, and not the one that it otherwise would" {
@@ -497,14 +479,6 @@ test "however a coat is steered, it goes where a plain model says, and nobody is
 }
 
 // ## Onward only
-
-// Coat 1663 has been sent across town, and has just been outgrown there.
-pub fn about_to_come_back() -> World {
-  var world = following(1663, 0.0)
-  _ = world.tie(100, 161)
-  skipping.skip_ahead(edit world, 1663)
-  world
-}
 
 fn coat_worn_by(name: Str, house: Size, world: World) -> Size {
   child = world.households[house].first_where(id => name_of(id, world) == name) else never

@@ -1,9 +1,9 @@
 import shading { vec2 }
-import ../looking
+import ../helpers/visits
 import ../map
 
 test "in any window, pins mark the whole town all autumn, but not the opening view or the summer" {
-  for (width, height) in looking.windows {
+  for (width, height) in visits.windows {
     var camera = Camera(F64(width), F64(height))
     expect strength(24.5, camera) == 0
     camera.frame(vec2(0, 0), vec2(map.width, map.height))

@@ -2,7 +2,7 @@
 // from, as ties come and go.
 import random
 import ../calendar
-import ../meddling
+import ../helpers/meddling
 import ../trip { Strand }
 
 fn expect_yarn_on_each_tie(world: World) {

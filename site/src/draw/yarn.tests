@@ -1,5 +1,5 @@
 import random
-import ../meddling
+import ../helpers/meddling
 
 fn between_6_and_100(world: World) -> List<Yarn> {
   all(world).filter(one => one.strand == stage.strand_between(world.layout, 6, 100))

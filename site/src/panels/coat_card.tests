@@ -1,5 +1,5 @@
 import test_tabs { BoundingBox, BrowserTab, becomes_true, css }
-import ../looking { Visit }
+import ../helpers/visits { Visit }
 
 with test_tabs
 
@@ -64,12 +64,11 @@ test "in any window, all of a card can be read inside its border, and its two en
   if each(true, false) {
     visit.tab.click("Farthest-traveled coat")
   } else {
-    at = visit.twin.stage.coats[stranded].to.at
-    visit.drag(at, at)
+    visit.touch(visit.twin.stage.coats[stranded].to.at)
     expect visit.tab.count(css(".advice")) == 1
   }
 
-  for (width, height) in looking.windows {
+  for (width, height) in visits.windows {
     visit.tab.resize(width, height)
     expect_to_read_it_all(visit.tab)
   }
@@ -95,7 +94,7 @@ test "in any window, a followed coat's card keeps its forecast, buttons and swit
   visit.toggle_pause()
   visit.follow(coat)
   if is_on { visit.turn_switch() }
-  for (width, height) in looking.windows {
+  for (width, height) in visits.windows {
     visit.tab.resize(width, height)
     expect visit.tab.is_visible(forecast)
     switch = visit.tab.bounding_box(css(".story label"))
@@ -115,7 +114,7 @@ test "in any window, the switch stays under the pointer as the forecast gains it
 
   // This coat's card is as short as any, and the coat can't wait.
   visit.follow(4044)
-  for (width, height) in looking.windows {
+  for (width, height) in visits.windows {
     visit.tab.resize(width, height)
     before = visit.tab.bounding_box(css(".story label"))
     visit.turn_switch()

@@ -1,5 +1,5 @@
 import test_tabs { BoundingBox, css, wait }
-import ../looking { Visit }
+import ../helpers/visits { Visit }
 
 with test_tabs
 

@@ -1,10 +1,11 @@
 import random
 import test_tabs { BoundingBox, css, wait }
-import ../hand { drag_between }
+import ../helpers/meddling
+import ../helpers/pointing { drag_between }
+import ../helpers/towns { wearer }
+import ../helpers/visits { Visit, desktop, paused_at }
 import ../journey
-import ../looking { Visit, desktop, paused_at }
-import ../meddling
-import ../outlook { wearer }
+import ../outlook
 import ../story { Story }
 import ../world { World }
 
@@ -55,7 +56,7 @@ test "in any window, Whole town brings every house clear of the panels, with a c
   set_time_limit(12m)
   visit = Visit()
   visit.tab.click("Pause")
-  for (width, height) in looking.windows {
+  for (width, height) in visits.windows {
     // The first leaves a card open for the second.
     for _ in 0..2 { expect_whole_town(visit, width, height) }
     visit.tab.click("Close")
@@ -67,7 +68,7 @@ test "in any window, Whole town also clears the followed coat's button, card and
   var visit = Visit()
   visit.toggle_pause()
   visit.follow(1663)
-  for (width, height) in looking.windows {
+  for (width, height) in visits.windows {
     visit.resize(width, height)
     for button in ["Close", "Followed coat"] {
       visit.tab.click(button)

@@ -3,19 +3,18 @@
 import shading { Rgb, Vec2, vec2, vec3 }
 import test_tabs { BrowserTab, TestColor, css, open_blank_tab, wait }
 import extra/gestures { Motion }
-import ./aim
-import ./calendar
-import ./camera { Camera }
-import ./journey
-import ./map
-import ./play
-import ./quilt
-import ./stage
-import ./trip { Strand }
-import ./world { World }
+import ../aim
+import ../calendar
+import ../camera { Camera }
+import ../journey
+import ../map
+import ../play
+import ../quilt
+import ../stage
+import ../trip { Strand }
+import ../world { World }
+import ./pointing
 
-const width = 1100
-const height = 700
 const frames_per_second = 4
 
 // Phones, tablets and desktops, on both sides of each size at which style.css changes the panels.
@@ -24,6 +23,7 @@ pub const windows: List<(Int, Int)> = [
   (932, 430), (1000, 481), (1920, 1080), (390, 760), (1280, 760), (1024, 1366),
 ]
 
+const usual_window = (1100, 700)
 pub const desktop = (1280, 760)
 pub const phone = (390, 760)
 
@@ -33,7 +33,7 @@ pub data Visit { tab: BrowserTab, twin: World, camera: Camera, is_paused: Bool =
 pub fn Visit.new(
   pixel_ratio: F64 = 1.0,
   has_touch_screen: Bool = false,
-  window: (Int, Int) = (width, height),
+  window: (Int, Int) = usual_window,
 ) -> Visit {
   tab = open_blank_tab()
   tab.add_gpu()
@@ -46,7 +46,7 @@ pub fn Visit.new(
 }
 
 // The page, paused this long after it opens.
-pub fn paused_at(seconds: F64, window: (Int, Int) = (width, height)) -> Visit {
+pub fn paused_at(seconds: F64, window: (Int, Int) = usual_window) -> Visit {
   var visit = Visit(window: window)
   while visit.twin.clock < 24.5 + seconds { visit.next_frame() }
   visit.toggle_pause()
@@ -95,7 +95,7 @@ pub fn Visit.touch_coat(edit self, id: Size) {
   across = List
     .filled_by(41, k => middle + vec2(F32(k - 20) / 30, 0))
     .filter(at => aim.coat_in_town(@twin, at, 0) == id)
-  @drag(across[across.size / 2], across[across.size / 2])
+  @touch(across[across.size / 2])
   @bring_journey_into_view(id)
 }
 
@@ -143,9 +143,26 @@ pub fn Visit.pan_to(edit self, at: Vec2) {
   }
 }
 
-pub fn Visit.shows(self, at: Vec2) -> Bool {
+// Whether a place is in the window, and at least this many pixels in from its edges.
+pub fn Visit.is_in_window(
+  self,
+  at: Vec2,
+  sides: F64 = 0.0,
+  top: F64 = 0.0,
+  bottom: F64 = 0.0,
+) -> Bool {
   (x, y) = @camera.to_window(at)
-  30.0 < x < width - 30 and 10.0 < y < height - 30
+  sides < x < @camera.width - sides and top < y < @camera.height - bottom
+}
+
+// Whether a place is far enough into the window to read the pixels around it.
+pub fn Visit.shows(self, at: Vec2) -> Bool {
+  @is_in_window(at, sides: 30.0, top: 10.0, bottom: 30.0)
+}
+
+// Whether a place is between the tally and the card, and above the toolbar. On a phone, none is.
+pub fn Visit.can_reach(self, at: Vec2) -> Bool {
+  @is_in_window(at, sides: 310.0, top: 10.0, bottom: 130.0)
 }
 
 // Whether a place is in view, with no yarn, letter or flying coat in front of it, other than
@@ -178,16 +195,17 @@ pub fn is_clear_of(strands: [Strand], at: Vec2, margin: F32) -> Bool {
   true
 }
 
-// Whether a place is clear of the panels.
-pub fn Visit.can_reach(self, at: Vec2) -> Bool {
-  (x, y) = @camera.to_window(at)
-  310.0 < x < width - 310 and 10.0 < y < height - 130
+// A place that's this many of the window's pixels from the middle of a coat's hoop.
+pub fn Visit.in_hoop(self, coat: Size, off: Vec2 = Vec2.zero()) -> Vec2 {
+  pointing.hoop_middle(coat, @twin, @camera) + off * @camera.pixel()
 }
 
 pub fn Visit.point_at(self, at: Vec2) {
   (x, y) = @camera.to_window(at)
   @tab.point_at(css("canvas"), x, y)
 }
+
+pub fn Visit.touch(self, at: Vec2) { @drag(at, at) }
 
 pub fn Visit.drag(self, from: Vec2, to: Vec2) {
   @point_at(from)

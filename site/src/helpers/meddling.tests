@@ -1,6 +1,6 @@
 // A viewer who ties and snips at random, for tests of the rules that have to survive that.
 import random { Rng }
-import ./world { World }
+import ../world { World }
 
 // If it made a new tie, it returns how many more children the world says that clothes.
 pub fn tie_or_snip(edit world: World, edit rng: Rng) -> Int? {
