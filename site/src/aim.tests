@@ -1,6 +1,8 @@
 import random
 import shading { Rgba, vec2 }
 import ./helpers/meddling
+import ./helpers/moments
+import ./helpers/towns { run_until, town_at }
 import ./quilt
 
 test "any coat can be touched, whether it's on a child, in an attic, on the way or in the quilt" {
@@ -17,8 +19,7 @@ test "any coat can be touched, whether it's on a child, in an attic, on the way 
 }
 
 test "a touch on the front coat of a full attic finds that coat, and not one behind it" {
-  var world = World(1)
-  world.step(35.0)
+  var world = town_at(moments.letters_go_out)
   fullest = world.town.attics().max_by(attic => attic.size) else never
   front = fullest.last() else never
   hook = world.stage.coats[front].to
@@ -27,14 +28,13 @@ test "a touch on the front coat of a full attic finds that coat, and not one beh
 
 test "however full an attic gets, some of each coat can be touched" {
   set_time_limit(120s)
-  var world = World(1), rng = random.new(1)
-  world.step(22.0)
+  var world = town_at(moments.spring + 2.5), rng = random.new(1)
   for _ in 0..2000 {
     _ = world.tie(rng.below(world.town.house_count), rng.below(world.town.house_count))
   }
 
   // Spare coats pile up over the years, where there are many ties.
-  world.step(44.0 * 50.0 + 13.0)
+  run_until(edit world, moments.letters_go_out + moments.years(50))
   fullest = world.town.attics().max_by(attic => attic.size) else never
   expect fullest.size > 20
   for id in fullest {

@@ -5,6 +5,7 @@ import test_tabs { BoundingBox, css, role }
 import ./draw/fingerposts
 import ./draw/ribbon
 import ./draw/yarn
+import ./helpers/moments
 import ./helpers/visits { Visit, desktop, paused_at, phone }
 import ./journey
 import ./outlook
@@ -43,7 +44,7 @@ fn heart(visit: Visit, held: Size, house: Size, rank: F32) -> Vec2 {
 
 test "yarn on the middle heart over 123 ends on that roof, and ties it and not the house behind" {
   set_time_limit(12m)
-  var visit = paused_at(0.0, window: desktop)
+  var visit = paused_at(moments.opening, window: desktop)
   visit.show_whole_town()
   visit.point_at(middle_of(100, visit))
   visit.tab.pointer_down()
@@ -57,7 +58,7 @@ test "yarn on the middle heart over 123 ends on that roof, and ties it and not t
 
 test "yarn on the right-hand heart over 215 clothes the two children that it shows" {
   set_time_limit(12m)
-  var visit = paused_at(0.0, window: desktop)
+  var visit = paused_at(moments.opening, window: desktop)
   visit.show_whole_town()
   visit.drag(middle_of(100, visit), heart(visit, 100, 215, 1))
   expect status(visit) == ["1 new tie, and 2 more children get coats."]
@@ -66,7 +67,7 @@ test "yarn on the right-hand heart over 215 clothes the two children that it sho
 
 test "close up, yarn on the one heart over 123 ties that house" {
   set_time_limit(12m)
-  var visit = paused_at(0.0, window: desktop)
+  var visit = paused_at(moments.opening, window: desktop)
   visit.pan_to(middle_of(125, visit))
   visit.drag(middle_of(125, visit), heart(visit, 125, 123, 0))
   expect status(visit) == ["1 new tie, and 1 more child gets a coat."]
@@ -87,7 +88,7 @@ fn on_ribbon(coat: Size, visit: Visit, across: F32) -> Vec2 {
 
 test "a touch on the hoop leaves its coat's card open" {
   set_time_limit(12m)
-  var visit = paused_at(0.0, window: desktop)
+  var visit = paused_at(moments.opening, window: desktop)
   visit.touch_coat(1663)
   for off in [vec2(0, 0), vec2(52, 0), vec2(0, 52), vec2(-52, 0), vec2(0, -52)] {
     visit.touch(visit.in_hoop(1663, off: off))
@@ -97,7 +98,7 @@ test "a touch on the hoop leaves its coat's card open" {
 
 test "a drag from the hoop ties its coat's house, and nothing once the coat is on its way" {
   set_time_limit(12m)
-  var visit = paused_at(0.0, window: desktop)
+  var visit = paused_at(moments.opening, window: desktop)
   visit.follow(1663)
   visit.drag(visit.in_hoop(1663), roof_of(103, visit))
   expect status(visit) == ["1 new tie, and 2 more children get coats."]
@@ -112,7 +113,7 @@ test "a drag from the hoop ties its coat's house, and nothing once the coat is o
 
 test "yarn on the hoop ends on the roof of its coat's house, unless that's where it began" {
   set_time_limit(12m)
-  var visit = paused_at(0.0, window: desktop)
+  var visit = paused_at(moments.opening, window: desktop)
   visit.touch_coat(1663)
   for (from, news) in [(visit.in_hoop(1663), 0), (middle_of(103, visit), 1)] {
     visit.point_at(from)
@@ -132,7 +133,7 @@ test "yarn on the hoop ends on the roof of its coat's house, unless that's where
 
 // A phone's view of the whole town, with coat 1663 followed and its card closed.
 fn ribbon_from_afar() -> Visit {
-  var visit = paused_at(0.0, window: phone)
+  var visit = paused_at(moments.opening, window: phone)
   visit.follow(1663)
   visit.tab.click("Close")
   visit.show_whole_town()
@@ -206,9 +207,10 @@ fn somewhere_within(radius: F32, edit rng: Rng) -> Vec2 {
 
 test "near or far, and wherever a coat is, any touch on its hoop or its ribbon finds it" {
   set_time_limit(30m)
-  var visit = paused_at(2.0, window: desktop), rng = random.new(1), turn = 0
+  var visit = paused_at(moments.opening + 2.0, window: desktop), rng = random.new(1), turn = 0
   town = copy visit.twin.town
-  in_flight = visit.twin.stage.coats.find_where(trip => trip.aloft(26.5) == 1) else never
+  in_flight =
+    visit.twin.stage.coats.find_where(trip => trip.aloft(F32(visit.twin.clock)) == 1) else never
   worn = town.coats.find_where(coat => coat.place is :worn(_)) else never
   coat = Size(each(1663, worn, in_flight, town.quilt[0]))
   visit.touch_coat(coat)
@@ -243,7 +245,7 @@ test "near or far, and wherever a coat is, any touch on its hoop or its ribbon f
 
 test "yarn that's let go on the tally ties the house under it" {
   set_time_limit(12m)
-  var visit = paused_at(0.0, window: desktop)
+  var visit = paused_at(moments.opening, window: desktop)
   (x, y) = visit.camera.to_window(middle_of(9, visit))
   expect visit.tab.bounding_box(css(".tally"))
     .overlaps(BoundingBox { x, y, width: 1.0, height: 1.0 })
@@ -254,7 +256,7 @@ test "yarn that's let go on the tally ties the house under it" {
 
 test "Escape during a drag with the mouse closes the card, and the yarn is still tied" {
   set_time_limit(12m)
-  var visit = paused_at(0.0, window: desktop)
+  var visit = paused_at(moments.opening, window: desktop)
   visit.touch_coat(1663)
   visit.point_at(middle_of(100, visit))
   visit.tab.pointer_down()
@@ -280,7 +282,7 @@ fn expect_to_move_the_town(visit: Visit, from: Vec2) {
 
 test "a drag from a house with Move takes the town and its markers along, and ties nothing" {
   set_time_limit(12m)
-  var visit = paused_at(0.0, window: desktop)
+  var visit = paused_at(moments.opening, window: desktop)
   visit.touch_coat(1663)
   visit.tab.click("Move")
   expect_to_move_the_town(visit, middle_of(100, visit))
@@ -288,7 +290,7 @@ test "a drag from a house with Move takes the town and its markers along, and ti
 
 test "so does a drag with Tie from the hoop of a coat that's on its way" {
   set_time_limit(12m)
-  var visit = paused_at(0.0, window: desktop)
+  var visit = paused_at(moments.opening, window: desktop)
   visit.touch_coat(1059)
   expect visit.tab.texts(css(".ending")) == ["Now it's on its way to Sana Yarstead."]
   expect_to_move_the_town(visit, visit.in_hoop(1059))

@@ -9,6 +9,7 @@ import ./draw/pins
 import ./draw/trees
 import ./draw/weather { Weather }
 import ./draw/yarn
+import ./helpers/moments
 import ./helpers/visits { Visit }
 import ./map
 import ./quilt
@@ -68,19 +69,23 @@ fn expect_coats(visit: Visit, is_wanted: fn(Place, Size) -> Bool) {
 test "coats show in their own colors, on children, in attics and on the way" {
   set_time_limit(30m)
   var visit = Visit(pixel_ratio: 2.0)  // A coat in an attic is otherwise only five pixels wide.
-  visit.wait_until(25.5)
+  visit.wait_until(moments.opening + 1.0)
   visit.look()
 
   // A child who got a coat this autumn may still be jumping for joy.
-  expect_coats(visit, (place, id) => place is :worn(_) and visit.twin.stage.coats[id].arrives < 22)
+  sending = F32(moments.clock_at(moments.coats_set_off - moments.years(1)))
+  expect_coats(
+    visit,
+    (place, id) => place is :worn(_) and visit.twin.stage.coats[id].arrives < sending,
+  )
   expect_coats(
     visit,
     (_, id) => visit.twin.stage.coats[id].strand is not none
-      and visit.twin.stage.coats[id].aloft(25.75) == 1,
+      and visit.twin.stage.coats[id].aloft(F32(visit.twin.clock)) == 1,
   )
 
   // Few attics are still until the coats that were sent have left them.
-  visit.wait_until(30.5)
+  visit.wait_until(moments.opening + 6.0)
   visit.look()
   expect_coats(
     visit,
@@ -111,7 +116,7 @@ test "in winter, children with no coat turn blue, and only houses where all are 
   expect visit.has_color(belly, children.vest)
   expect visit.has_color(brow, children.skin_color(u32(actor.name)))
 
-  visit.wait_until(38.0)
+  visit.wait_until(moments.winter + 5.0)
   visit.look()
   expect visit.has_hue(belly, shading.srgb(0x80b0f0))
   expect visit.has_hue(vec2(map.river_x(26) + 9, 26), shading.srgb(0x90a0c8))
@@ -127,7 +132,7 @@ test "snow falls in winter, and in spring the worn-out coats are sewn into the q
   var visit = Visit()
   sewn = visit.twin.town.quilt.size
   beside_motif = vec2(0.9, 1.9)
-  visit.wait_until(38.0)
+  visit.wait_until(moments.winter + 5.0)
   visit.look()
   weather = Weather(visit.twin.clock, 1)
   flakes = List.filled_by(2000, k => Flake { look: u32(k) })
@@ -141,7 +146,7 @@ test "snow falls in winter, and in spring the worn-out coats are sewn into the q
   visit.look()
   expect visit.has_color(quilt.center(sewn) + beside_motif, shading.srgb(0x2b2f45))
 
-  visit.wait_until(12.0)
+  visit.wait_until(moments.summer + 5.0)
   visit.look()
   for square in sewn - 2..sewn + 3 {
     dye = coats.fabric_of(visit.twin, visit.twin.town.quilt[square]).dye()
@@ -152,7 +157,7 @@ test "snow falls in winter, and in spring the worn-out coats are sewn into the q
 test "an offer waits over its child as a letter, which is gold if it was reshuffled" {
   set_time_limit(30m)
   var visit = Visit(pixel_ratio: 2.0)
-  visit.wait_until(21.5)
+  visit.wait_until(moments.coats_set_off - 0.5)
   visit.look()
   waiting = visit.twin.post.letters.filter(
     letter => letter.ends is none

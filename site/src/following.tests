@@ -3,10 +3,11 @@ import shading { Vec2, vec2 }
 import test_tabs { BoundingBox, css, role, wait }
 import ./draw/fingerposts
 import ./draw/ribbon
-import ./stage
+import ./helpers/moments
 import ./helpers/visits { Visit, desktop, paused_at, phone }
 import ./outlook
 import ./skipping
+import ./stage
 import ./story { Story }
 
 with test_tabs
@@ -51,7 +52,7 @@ fn skip_ahead(edit visit: Visit, coat: Size) {
 
 test "a coat that nobody near needs is followed, sent on its way by a tie, and skipped ahead" {
   set_time_limit(12m)
-  var visit = paused_at(0.0)
+  var visit = paused_at(moments.opening)
   visit.follow(1663)
   expect forecast(visit) == ["Nobody in reach needs it."]
   expect visit.tab.has_text(role(:status), "signpost")
@@ -77,7 +78,7 @@ test "a coat that nobody near needs is followed, sent on its way by a tie, and s
 
 test "Skip ahead pauses a town that's hurried, which hurries on once it's unpaused" {
   set_time_limit(12m)
-  var visit = paused_at(0.0, window: desktop)
+  var visit = paused_at(moments.opening, window: desktop)
   visit.follow(1663)
   for button in ["Hurry", "Skip ahead"] { visit.tab.click(button) }
   expect visit.tab.texts(css(".date")) == ["Autumn, year 22"]
@@ -89,7 +90,7 @@ test "Skip ahead pauses a town that's hurried, which hurries on once it's unpaus
 
 test "a coat that's skipped into the quilt has no ribbon, and no buttons" {
   set_time_limit(12m)
-  var visit = paused_at(0.0)
+  var visit = paused_at(moments.opening)
   visit.tab.click("Farthest-traveled coat")
   visit.bring_journey_into_view(1059)
   visit.tab.press_in("Follow", "enter")
@@ -107,7 +108,7 @@ test "a coat that's skipped into the quilt has no ribbon, and no buttons" {
 
 test "the card names who'll get the coat before the letters go out, and keeps up with a tie" {
   set_time_limit(12m)
-  var visit = paused_at(34.25)
+  var visit = paused_at(moments.autumn - 0.25)
   visit.follow(175)
   expect forecast(visit).is_empty()
   visit.toggle_pause()
@@ -122,7 +123,7 @@ test "the card names who'll get the coat before the letters go out, and keeps up
 
 test "one coat is followed at a time, and the tally's button reopens its card" {
   set_time_limit(12m)
-  var visit = paused_at(0.0)
+  var visit = paused_at(moments.opening)
   expect not visit.tab.is_visible("Followed coat")
   visit.follow(1663)
   first = visit.tab.texts(css(".story"))
@@ -145,7 +146,7 @@ test "one coat is followed at a time, and the tally's button reopens its card" {
 
 test "a coat in the quilt can't be followed" {
   set_time_limit(12m)
-  var visit = paused_at(0.0)
+  var visit = paused_at(moments.opening)
   visit.touch_coat(visit.twin.town.quilt[0])
   expect visit.tab.has_text(css(".ending"), "square 1 of the quilt")
   expect card_buttons(visit).is_empty()
@@ -154,7 +155,7 @@ test "a coat in the quilt can't be followed" {
 test "the ribbon and just the right signposts show across the whole town, with a card or without" {
   set_time_limit(30m)
   (width, height) = each((1280, 760), (390, 760))
-  var visit = paused_at(0.0)
+  var visit = paused_at(moments.opening)
   visit.follow(1663)
   roofs = (outlook.of(visit.twin) else never).signposts
   visit.resize(width, height)
@@ -178,7 +179,7 @@ test "the ribbon and just the right signposts show across the whole town, with a
 
 test "only the coat that's followed has a ribbon" {
   set_time_limit(30m)
-  var visit = paused_at(0.0)
+  var visit = paused_at(moments.opening)
   visit.follow(1663)
   visit.look()
   expect has_ribbon(visit, 1663) and not has_ribbon(visit, 891)
@@ -192,7 +193,7 @@ test "only the coat that's followed has a ribbon" {
 
 test "a wearer's number stands on top of a signpost on the same roof" {
   set_time_limit(12m)
-  var visit = paused_at(0.0)
+  var visit = paused_at(moments.opening)
   visit.follow(209)
   roofs = (outlook.of(visit.twin) else never).signposts
   markers = Story(visit.twin, 209).markers
@@ -207,16 +208,9 @@ test "a wearer's number stands on top of a signpost on the same roof" {
 
 fn is_switch_on(visit: Visit) -> Bool { visit.tab.is_checked("Onward only") }
 
-// Lets the town run on until this long after the page opened.
-fn run_until(edit visit: Visit, seconds: F64) {
-  visit.toggle_pause()
-  while visit.twin.clock < 24.5 + seconds { visit.next_frame() }
-  visit.toggle_pause()
-}
-
 // Coat 1663 has been sent across town and outgrown, and its switch keeps it from coming back.
 fn waiting_at_the_hawbys() -> Visit {
-  var visit = paused_at(0.0)
+  var visit = paused_at(moments.opening)
   visit.follow(1663)
   visit.tie(100, 161)
   skip_ahead(edit visit, 1663)
@@ -236,7 +230,7 @@ test "a coat waits for a new house through the winter, and its switch stays on t
   visit.look()
   expect signposts_in_view(visit).size == 215
 
-  run_until(edit visit, 147.5)
+  visit.run_until(moments.next_winter + moments.years(2) + 7.0)
   expect visit.tab.texts(css(".date")) == ["Winter, year 24"] and is_switch_on(visit)
   expect visit.tab.texts(css(".ending")) == ["Now it's waiting in the Hawbys' attic."]
   expect forecast(visit) == ["Nobody in reach needs it."]
@@ -250,7 +244,7 @@ test "a tie where Skip ahead pauses is in time for the letters, and takes a wait
   visit.tie(161, 426)
   expect visit.tab.texts(role(:status)) == ["1 new tie, in time for this autumn's letters."]
   expect forecast(visit) == ["As things stand, Malik Hazelley will get it."]
-  run_until(edit visit, 147.5)
+  visit.run_until(moments.next_winter + moments.years(2) + 7.0)
   expect visit.tab.texts(css(".ending")) == ["Now it's keeping Malik warm."]
   expect visit.tab.has_text(css(".totals"), " 4.0 km")
 }
@@ -258,7 +252,7 @@ test "a tie where Skip ahead pauses is in time for the letters, and takes a wait
 test "a tap on the switch chooses again at once, and it's off for the next coat that's followed" {
   set_time_limit(12m)
   var visit = Visit(has_touch_screen: true)
-  visit.wait_until(18.0)
+  visit.wait_until(moments.letters_are_out)
   visit.toggle_pause()
   visit.follow(683)
   visit.turn_switch()
@@ -295,7 +289,7 @@ fn expect_controls_in_view(visit: Visit) {
 test "the switch is turned from the keyboard, outlasts its card, and is on no other coat's" {
   set_time_limit(12m)
   (width, height) = each((1280, 760), (390, 760))
-  var visit = paused_at(0.0)
+  var visit = paused_at(moments.opening)
   visit.follow(1663)
   visit.resize(width, height)
   visit.tab.focus("Skip ahead")
@@ -317,7 +311,7 @@ const cannot_wait = "It can't wait, or a child would go cold."
 
 test "a coat that can't wait says why while its switch is on, with nothing out of view" {
   set_time_limit(12m)
-  var visit = paused_at(37.5, window: each(desktop, phone))
+  var visit = paused_at(moments.letters_are_out, window: each(desktop, phone))
   visit.follow(1397)
   before = visit.tab.bounding_box(css(".story label"))
   visit.turn_switch()
@@ -339,7 +333,7 @@ test "a tie that clothes no more, but steers the followed coat, says that it cha
     (175, false, 12, 3, "As things stand, Mei Cobcott will get it."),
     (175, true, 12, 8, "It's waiting for a new house."),
   )
-  var visit = paused_at(37.5, window: desktop)
+  var visit = paused_at(moments.letters_are_out, window: desktop)
   visit.follow(coat)
   if is_on { visit.turn_switch() }
   expect forecast(visit) != [after]
@@ -349,7 +343,7 @@ test "a tie that clothes no more, but steers the followed coat, says that it cha
 
 test "a tie that leaves a coat that can't wait as it was still says that nothing fits" {
   set_time_limit(12m)
-  var visit = paused_at(37.5, window: desktop)
+  var visit = paused_at(moments.letters_are_out, window: desktop)
   visit.follow(175)
   visit.turn_switch()
   told = "As things stand, Malik Mossley will get it. {cannot_wait}"
@@ -361,7 +355,7 @@ test "a tie that leaves a coat that can't wait as it was still says that nothing
 
 // Lets the coats set off, and reads from the tally how many children have one or are sent one.
 fn provided_for(edit visit: Visit) -> Int {
-  run_until(edit visit, 42.0)
+  visit.run_until(moments.coats_set_off + 0.5)
   counts = visit.tab.texts(css(".warm strong, .tally dd"))
   [worn, _, on_the_way, _] =
     counts.map(count => count.replace(",", "").to_int() else never) else never
@@ -370,7 +364,7 @@ fn provided_for(edit visit: Visit) -> Int {
 
 test "a weave that steers the followed coat says so, though it also clothes two more" {
   set_time_limit(12m)
-  var visit = paused_at(37.5, window: desktop)
+  var visit = paused_at(moments.letters_are_out, window: desktop)
   before = visit.twin.provided_for()
   visit.follow(3)
   expect forecast(visit) == ["As things stand, Finn Cobcott will get it."]
@@ -383,7 +377,7 @@ test "a weave that steers the followed coat says so, though it also clothes two 
 
 test "a snip leaves a waiting coat with nobody who needs it, and costs no child a letter" {
   set_time_limit(12m)
-  var visit = paused_at(37.5, window: desktop)
+  var visit = paused_at(moments.letters_are_out, window: desktop)
   visit.follow(3954)
   visit.turn_switch()
   expect forecast(visit) == ["It's waiting for a new house."]

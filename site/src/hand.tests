@@ -7,8 +7,9 @@ import ./draw/houses
 import ./draw/ribbon
 import ./draw/spotlight { Spotlight }
 import ./draw/weather { Weather }
+import ./helpers/moments
 import ./helpers/pointing { bare_sight, drag_between, hoop_middle, opening_view }
-import ./helpers/towns { following, skip_to }
+import ./helpers/towns { following, run_until, town_at }
 import ./journey
 import ./map
 import ./outlook { Outlook }
@@ -56,7 +57,7 @@ test "a drag from just inside either bottom corner of a house ties it" {
 
 test "Tie and Weave take hold of a house wherever it's drawn, even under snow" {
   var world = World(1), rng = random.new(1), tried = 0
-  weather = Weather(each(10.0, 38.0), 0.01)
+  weather = Weather(moments.clock_at(each(moments.summer + 3.0, moments.winter + 5.0)), 0.01)
   for id, cottage in houses.cottages(world) {
     for _ in 0..100 {
       at = cottage.house.middle() + (vec2(F32(rng.float()), F32(rng.float())) - 0.5) * 14
@@ -148,12 +149,16 @@ test "a weave reports all the children that its ties clothe" {
 test "a tie is early from the start of spring until the letters go out" {
   var world = untied_world()
   times: List<(F64, Season?)> = [
-    (43.75, none), (0.0, :spring), (14.75, :summer), (15.0, :autumn), (15.25, :autumn),
-    (15.5, none),
+    (moments.spring - 0.25, none),
+    (moments.spring, :spring),
+    (moments.autumn - 0.25, :summer),
+    (moments.autumn, :autumn),
+    (moments.autumn + 0.25, :autumn),
+    (moments.letters_go_out, none),
   ]
 
-  for at, (time, season) in times {
-    skip_to(edit world, time)
+  for at, (moment, season) in times {
+    run_until(edit world, moment)
     (from, to) = (house(world, at), house(world, at + 1))
     outcome = drag_between(edit world, :tie, from, to)
     expect outcome.tied == 1 and outcome.early_in == season
@@ -164,22 +169,30 @@ test "a weave that goes on into autumn is early by the latest tie before the let
   var world = untied_world()
   var drag =
     Drag.start(:weave, opening_view.to_window(house(world, 0)), bare_sight(world)) else never
-  for at, (time, season) in [(14.75, Season.summer), (15.25, :autumn), (16.0, :autumn)] {
-    skip_to(edit world, time)
+  for at, (moment, season) in [
+    (moments.autumn - 0.25, Season.summer),
+    (moments.autumn + 0.25, :autumn),
+    (moments.letters_go_out + 0.5, :autumn),
+  ] {
+    run_until(edit world, moment)
     drag.move_to(opening_view.to_window(house(world, at + 1)), opening_view, edit world)
     expect drag.outcome.tied == at + 1 and drag.outcome.early_in == season
   }
 }
 
 test "a tie only steers the followed coat while the letters are out" {
-  (seconds, has_steered) = each((34.5, false), (37.5, true), (42.0, false))
-  var world = following(175, seconds)
+  (moment, has_steered) = each(
+    (moments.autumn, false),
+    (moments.letters_are_out, true),
+    (moments.coats_set_off + 0.5, false),
+  )
+  var world = following(175, moment)
   outcome = drag_between(edit world, :tie, house(world, 12), house(world, 3))
   expect outcome.tied == 1 and outcome.has_steered == has_steered
 }
 
 test "a tie steers a coat that nobody needed, if it only leaves it waiting for a new house" {
-  var world = following(3954, 37.5)
+  var world = following(3954, moments.letters_are_out)
   world.set_onward_only(true)
   world.snip(430, 460)
   expect outlook.of(world) is some(Outlook { child: none, is_needed: false, .. })
@@ -230,8 +243,8 @@ fn marked_roof(at: Vec2, posts: [Fingerpost], shown: [Heart], world: World) -> S
 
 test "at any zoom, yarn that's let go on any part of a heart or a signpost ties that roof's house" {
   set_time_limit(4m)
-  (coat, seconds, held) = each((1663, 0.0, 100), (175, 37.5, 12))
-  (world, camera) = (following(coat, seconds), zoomed(dots[each(0..dots.size)]))
+  (coat, moment, held) = each((1663, moments.opening, 100), (175, moments.letters_are_out, 12))
+  (world, camera) = (following(coat, moment), zoomed(dots[each(0..dots.size)]))
   ahead = outlook.of(world) else never
   posts = fingerposts.all(ahead, world, camera.pixel())
   shown = hearts.all(world, held)
@@ -265,8 +278,7 @@ fn keeper(coat: Size, world: World) -> Size? {
 test "at any zoom, Tie takes a hoop or a ribbon for its coat's house, at either end of a drag" {
   set_time_limit(4m)
   camera = zoomed(dots[each(0..dots.size)])
-  var world = World(1), rng = random.new(1), seen = Map<Text, Int>()
-  world.step(2.0)
+  var world = town_at(moments.opening + 2.0), rng = random.new(1), seen = Map<Text, Int>()
   (dot, weather) = (camera.pixel(), Weather(world.clock, 0.01))
   for _ in 0..80 {
     lit = rng.below(world.town.coats.size)

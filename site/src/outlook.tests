@@ -1,13 +1,14 @@
 import random
 import ./helpers/meddling
-import ./helpers/towns { about_to_come_back, following, name_of, wearer }
+import ./helpers/moments
+import ./helpers/towns { about_to_come_back, following, name_of, run_until, wearer }
 import ./journey
 import ./story
 
 fn seen(world: World) -> Outlook { of(world) else panic("there's no outlook") }
 
 test "after the coats have set off, the signposts show who still needs a coat that nobody near does" {
-  var world = following(1663, 0.0)
+  var world = following(1663, moments.opening)
   expect world.town.attics()[100].count(id => world.town.coats[id].size == 6) == 3
   Outlook { child, is_needed, signposts: roofs, .. } = seen(world)
   expect child is none and not is_needed
@@ -17,32 +18,32 @@ test "after the coats have set off, the signposts show who still needs a coat th
 }
 
 test "the outlook names the child before the letters go out" {
-  world = following(3763, 34.5)
+  world = following(3763, moments.autumn)
   expect world.offers.is_empty()
   expect name_of(seen(world).child, world) == "Nadia Penton" and seen(world).signposts.size == 105
 }
 
 test "the outlook keeps up with a tie and a snip" {
-  var world = following(175, 34.5)
+  var world = following(175, moments.autumn)
   expect name_of(seen(world).child, world) == "Malik Mossley"
   expect seen(world).signposts.size == 183 and seen(world).signposts.has(11)
   _ = world.tie(12, 11)
   expect name_of(seen(world).child, world) == "Nadia Marling" and not seen(world).signposts.has(11)
-  world.step(3.0)
+  run_until(edit world, moments.letters_are_out)
   expect name_of(seen(world).child, world) == "Nadia Marling"
   world.snip(12, 11)
   expect name_of(seen(world).child, world) == "Malik Mossley"
 }
 
 test "there's no signpost where a tie would have to take away a child's only letter" {
-  world = following(175, 37.5)
+  world = following(175, moments.letters_are_out)
   expect name_of(seen(world).child, world) == "Malik Mossley"
   expect seen(world).signposts.size == 97 and not seen(world).signposts.has(11)
 }
 
 test "there's an outlook from the start of autumn until spring, for a followed coat in an attic" {
-  var world = following(1663, 0.0)
-  expect of(World(1)) is none and of(following(1059, 0.0)) is none
+  var world = following(1663, moments.opening)
+  expect of(World(1)) is none and of(following(1059, moments.opening)) is none
   for _ in 0..200 {
     before = copy world
     world.step(0.25)
@@ -78,12 +79,11 @@ fn expect_the_truth(world: World) {
 test "whatever the ties, the outlook tells the truth about the coat and about every roof" {
   set_time_limit(6m)
   changes = each(0, 300, 1500)
-  var world = World(1), rng = random.new(changes)
-  world.step(22.0)
-  for _ in 0..changes { _ = meddling.tie_or_snip(edit world, edit rng) }
+  var rng = random.new(changes)
+  var world = meddling.meddled_town(changes, moments.autumn, edit rng)
 
   // It looks twice before the letters, three times while they're out, and once in winter.
-  for seconds in [12.5, 0.25, 0.25, 2.0, 2.0, 15.0] {
+  for seconds in [0.0, 0.25, 0.25, 2.0, 2.0, 15.0] {
     world.step(seconds)
     meddling.follow_a_spare_coat(edit world, edit rng)
     coat = world.followed else never
@@ -127,7 +127,7 @@ test "a tie to a signpost ends the wait" {
 }
 
 test "a coat waits for a house other than its own, and one that nobody needs still says so" {
-  var world = following(3, 34.5), unwanted = following(1663, 0.0)
+  var world = following(3, moments.autumn), unwanted = following(1663, moments.opening)
   expect forecast(world) == "As things stand, Finn Cobcott will get it."
   world.set_onward_only(true)
   unwanted.set_onward_only(true)
@@ -145,10 +145,9 @@ test "a house that the coat has left loses its signpost, if another coat could g
 
 test "the card gives a reason just when the switch is on and the coat really goes to an old house" {
   set_time_limit(6m)
-  var start = World(1), rng = random.new(1), went_back = 0, went_on = 0
-  start.step(22.0)
-  for _ in 0..each(0, 600) { _ = meddling.tie_or_snip(edit start, edit rng) }
-  start.step(each(12.5, 15.5))
+  var rng = random.new(1), went_back = 0, went_on = 0
+  start =
+    meddling.meddled_town(each(0, 600), each(moments.autumn, moments.letters_are_out), edit rng)
   for _ in 0..80 {
     var world = copy start
     meddling.follow_a_spare_coat(edit world, edit rng)
@@ -168,10 +167,8 @@ test "the card gives a reason just when the switch is on and the coat really goe
 test "whatever the ties, the outlook tells the truth about a coat that's to go onward" {
   set_time_limit(6m)
   changes = each(0, 300, 1500)
-  var world = World(1), rng = random.new(changes)
-  world.step(22.0)
-  for _ in 0..changes { _ = meddling.tie_or_snip(edit world, edit rng) }
-  world.step(12.5)
+  var rng = random.new(changes)
+  var world = meddling.meddled_town(changes, moments.autumn, edit rng)
 
   // It looks before the letters, twice while they're out, and in winter. The coat's way back is
   // snipped, so that a new tie could lead there.

@@ -1,15 +1,15 @@
 import random
 import test_tabs { BoundingBox, css, role, wait }
 import ./aim
-import ./calendar
 import ./draw/cloth { Layers }
 import ./draw/coats
 import ./draw/fabric { Fabric }
 import ./draw/hearts
 import ./draw/spotlight
 import ./draw/yarn
-import ./journey
+import ./helpers/moments
 import ./helpers/visits { Visit }
+import ./journey
 import ./map
 import ./names
 import ./prospects
@@ -47,7 +47,7 @@ test "a drag ties two houses with yarn and says how many it clothes, and the sci
   visit.drag(visit.twin.layout.houses[a].middle(), visit.twin.layout.houses[b].middle())
   clothed = visit.twin.tie(a, b) else 0
   expect visit.tab.texts(role(:status)) == ["1 new tie, and {clothed} more children get coats."]
-  visit.wait_until(27.0)
+  visit.wait_until(moments.opening + 2.5)
   visit.look()
   expect visit.has_hue(on_yarn, yarn.red)
 
@@ -62,7 +62,7 @@ test "a drag ties two houses with yarn and says how many it clothes, and the sci
   along = List.filled_by(100, k => strand.point(F32(k) / 100)).filter(at => visit.is_uncovered(at))
   pale = along.filter(at => visit.has_color(at, yarn.faded))
   expect pale.size > along.size / 2
-  visit.wait_until(32.5)
+  visit.wait_until(moments.winter - 0.5)
   visit.look()
   expect visit.twin.cut_ties().is_empty()
   expect pale.count(at => visit.has_color(at, yarn.faded)) < pale.size / 4
@@ -71,12 +71,12 @@ test "a drag ties two houses with yarn and says how many it clothes, and the sci
 test "a tie from late summer isn't said to fit nobody, just as its offers go out" {
   set_time_limit(12m)
   var visit = Visit()
-  visit.wait_until(13.5)
+  visit.wait_until(moments.summer + 6.5)
   var in_autumn = copy visit.twin
   in_autumn.step(3.0)
   (a, b) = strangers(Visit { ..visit, twin: in_autumn })
   visit.drag(visit.twin.layout.houses[a].middle(), visit.twin.layout.houses[b].middle())
-  visit.wait_until(16.5)
+  visit.wait_until(moments.letters_go_out + 1.0)
   expect visit.tab.texts(role(:status)) == ["1 new tie, ready for autumn."]
 }
 
@@ -84,18 +84,18 @@ test "what's said of a drag stays as it was, across each turn of the swap" {
   set_time_limit(12m)
   var visit = Visit()
   houses = copy visit.twin.layout.houses
-  for (time, said) in [
-    (43.0, "1 new tie. Nothing fits just now, but children grow."),
-    (14.5, "1 new tie, ready for autumn."),
-    (21.0, "1 new tie. Nothing fits just now, but children grow."),
+  for (moment, said) in [
+    (moments.spring - 1.0, "1 new tie. Nothing fits just now, but children grow."),
+    (moments.autumn - 0.5, "1 new tie, ready for autumn."),
+    (moments.coats_set_off - 1.0, "1 new tie. Nothing fits just now, but children grow."),
   ] {
-    visit.wait_until(time)
+    visit.wait_until(moment)
     (a, b) = strangers(visit, would_help: false)
     visit.drag(houses[a].middle(), houses[b].middle())
     expect visit.twin.tie(a, b) == 0
     for _ in 0..4 {
       expect visit.tab.texts(role(:status)) == [said]
-      visit.wait_until(calendar.time_of_year(visit.twin.clock + 1.25))
+      visit.wait_until(moments.now(visit.twin) + 1.25)
     }
   }
 }
@@ -160,7 +160,7 @@ test "a drag shows its loose yarn, and hearts over just the houses that it would
 test "the hearts show once a house is held, though the pointer hasn't left it" {
   set_time_limit(12m)
   var visit = Visit()
-  visit.wait_until(20.0)
+  visit.wait_until(moments.letters_are_out + 2.0)
   (held, _) = strangers(visit)
   visit.point_at(visit.twin.layout.houses[held].middle())
   visit.tab.pointer_down()
@@ -326,7 +326,7 @@ test "the tally's button finds the farthest-traveled coat, and the whole town ca
   visit.tab.click("Close")
   visit.tab.click("Whole town")
   visit.camera.frame(vec2(-28, -28), vec2(468, 288))
-  visit.wait_until(28.0)
+  visit.wait_until(moments.opening + 3.5)
   visit.look()
   expect visit.has_hue(vec2(map.river_x(255), 255), shading.srgb(0x4f8fb0))
 }
@@ -360,7 +360,7 @@ test "in any window, a journey comes to rest in view and clear of the panels" {
 test "the tally and the town outlast a lost GPU" {
   set_time_limit(12m)
   var visit = Visit()
-  visit.wait_until(34.0)
+  visit.wait_until(moments.winter + 1.0)
   visit.tab.click("Pause")
   visit.tab.lose_gpu(missing_for: 1s)
   wait(3s)

@@ -1,7 +1,7 @@
 import random
-import ./calendar
 import ./helpers/meddling
-import ./helpers/towns { name_of }
+import ./helpers/moments
+import ./helpers/towns { name_of, run_until, town_at }
 import ./rules/child { Child }
 import ./rules/swap
 import ./rules/ties { Ties }
@@ -15,21 +15,19 @@ fn expect_one_letter_for_each_offer(world: World) {
 }
 
 test "the letters keep up with the offers as ties come and go, and are gone by spring" {
-  var world = World(1)
-  world.step(37.0)
+  var world = town_at(moments.letters_go_out + 2.0)
   expect world.post.reshuffles() > 0
   expect_one_letter_for_each_offer(world)
   for house in 0..100 { _ = world.tie(house, house + 2) }
   expect_one_letter_for_each_offer(world)
   for (a, b) in world.ties.pairs()[..60] { world.snip(a, b) }
   expect_one_letter_for_each_offer(world)
-  world.step(30.0)
+  run_until(edit world, moments.spring + moments.years(1) + 3.5)
   expect world.post.letters.is_empty()
 }
 
 test "a reshuffled letter sets off from where the coat's last letter ends" {
-  var world = World(1)
-  world.step(37.0)
+  var world = town_at(moments.letters_go_out + 2.0)
   for at, letter in world.post.letters {
     earlier = world.post.letters[..at].last_where(other => other.offer.coat == letter.offer.coat)
     expect letter.is_reshuffled == (earlier is not none)
@@ -40,8 +38,7 @@ test "a reshuffled letter sets off from where the coat's last letter ends" {
 }
 
 test "a letter ends over its child, and a coat's first one leaves its attic by the yarn" {
-  var world = World(1)
-  world.step(37.0)
+  var world = town_at(moments.letters_go_out + 2.0)
   for letter in world.post.letters {
     (child, coat) = (letter.offer.child, letter.offer.coat)
     above = world.stage.children[child].trip.to.at - letter.trip.to.at
@@ -94,8 +91,7 @@ test "a coat that a snip frees is offered afresh, which isn't a reshuffle" {
 }
 
 test "as ties come and go, letters only go out to clothe more, and the coats follow the letters" {
-  var world = World(1), rng = random.new(each(1, 2))
-  world.step(37.0)
+  var world = town_at(moments.letters_go_out + 2.0), rng = random.new(each(1, 2))
   for _ in 0..150 {
     before = copy world
     _ = meddling.tie_or_snip(edit world, edit rng)
@@ -114,17 +110,15 @@ test "as ties come and go, letters only go out to clothe more, and the coats fol
   }
 
   promised = copy world.offers
-  world.step(4.5)
+  run_until(edit world, moments.coats_set_off)
   expect world.town.census().on_the_way == promised.count(offer => offer is not none)
   for child, offer in promised { expect offer is none or world.town.coat_of[child] == offer }
 }
 
 test "letters keep up with a followed coat, only turn gold to clothe more, and are then followed" {
   changes = each(0, 900)
-  var world = World(1), rng = random.new(changes), redirected = 0
-  world.step(22.0)
-  for _ in 0..changes { _ = meddling.tie_or_snip(edit world, edit rng) }
-  world.step(15.0)
+  var rng = random.new(changes), redirected = 0
+  var world = meddling.meddled_town(changes, moments.letters_go_out + 2.0, edit rng)
   for _ in 0..250 {
     before = copy world
     meddling.follow_a_spare_coat(edit world, edit rng)
@@ -145,17 +139,15 @@ test "letters keep up with a followed coat, only turn gold to clothe more, and a
   }
 
   promised = copy world.offers
-  world.step(4.5)
+  run_until(edit world, moments.coats_set_off)
   for child, offer in promised { expect offer is none or world.town.coat_of[child] == offer }
   expect redirected > 20
 }
 
 test "letters keep up with a coat that's held back, and turning its switch makes none gold" {
   changes = each(0, 900)
-  var world = World(1), rng = random.new(changes), held = 0
-  world.step(22.0)
-  for _ in 0..changes { _ = meddling.tie_or_snip(edit world, edit rng) }
-  world.step(15.0)
+  var rng = random.new(changes), held = 0
+  var world = meddling.meddled_town(changes, moments.letters_go_out + 2.0, edit rng)
   reshuffles = world.post.reshuffles()
   for _ in 0..100 {
     meddling.hold_back_a_returning_coat(edit world, edit rng)
@@ -173,7 +165,7 @@ test "letters keep up with a coat that's held back, and turning its switch makes
   }
 
   promised = copy world.offers
-  world.step(4.5)
+  run_until(edit world, moments.coats_set_off)
   for child, offer in promised { expect offer is none or world.town.coat_of[child] == offer }
   expect held > 10
 }
@@ -185,8 +177,7 @@ fn is_gold_for(name: Str, world: World) -> List<Bool> {
 }
 
 test "Lina's letter isn't gold, once following has left a coat of her size spare in her attic" {
-  var world = World(1)
-  world.step(210.5)
+  var world = town_at(moments.autumn + moments.years(4))
   var usual = copy world
   world.follow(2672)
   world.step(1.0)
@@ -214,11 +205,9 @@ fn has_spare_in_reach(child: Size, world: World) -> Bool {
 
 test "whichever coat is followed, no gold letter goes to a child with a spare coat in reach" {
   set_time_limit(4m)
-  (changes, years) = each((0, 4.0), (0, 7.0), (300, 2.0))
-  var start = World(1), rng = random.new(1)
-  start.step(22.0)
-  for _ in 0..changes { _ = meddling.tie_or_snip(edit start, edit rng) }
-  start.step(12.5 + years * calendar.year_seconds)
+  (changes, years) = each((0, 4), (0, 7), (300, 2))
+  var rng = random.new(1)
+  start = meddling.meddled_town(changes, moments.autumn + moments.years(years), edit rng)
 
   // Following a coat that wouldn't have been offered is what leaves another one spare.
   usual = swap.make_offers(start.town, start.ties, []).plan

@@ -79,25 +79,3 @@ fn pass_on(edit counts: List<BySize>, offers: [List<Offer>], ties: Ties) {
     }
   }
 }
-
-test "once the coats have been sent, a tie clothes just as many as its hint says" {
-  world = World(1)
-  hints = gains(world, 100)
-  expect hints.has(0) and hints.has(3) and hints[100] == 0
-  for other in 0..60 {
-    var trial = copy world
-    expect (trial.tie(100, other) else 0) == hints[other]
-  }
-}
-
-test "there are no hints in spring, and none that promise too much while offers are open" {
-  var world = World(1)
-  world.step(22.0)
-  expect gains(world, 100).sum() == 0
-  world.step(15.0)
-  expect gains(world, 100)[..60].sum() > 0
-  for other, hint in gains(world, 100)[..60] {
-    var trial = copy world
-    expect (trial.tie(100, other) else 0) >= hint
-  }
-}

@@ -1,5 +1,7 @@
 import random
 import ./helpers/meddling
+import ./helpers/moments
+import ./helpers/towns { run_until, town_at }
 
 // How many of one house's children could simply be given a coat that another has offered nobody.
 fn clothed_without_reshuffling(world: World, from: Size, to: Size) -> Int {
@@ -16,9 +18,8 @@ fn clothed_without_reshuffling(world: World, from: Size, to: Size) -> Int {
 test "whatever the ties, there's a hint just where one more would help, and it's never too large" {
   set_time_limit(4m)
   changes = each(0, 300, 900)
-  var world = World(1), rng = random.new(changes), reshuffling_ties = 0
-  world.step(22.0)
-  for _ in 0..changes { _ = meddling.tie_or_snip(edit world, edit rng) }
+  var rng = random.new(changes), reshuffling_ties = 0
+  var world = meddling.meddled_town(changes, moments.spring + 2.5, edit rng)
   for _ in 0..40 {
     world.step(rng.float() * if calendar.swap_at(world.clock) == :offering { 0.8 } else { 9.0 })
     _ = meddling.tie_or_snip(edit world, edit rng)
@@ -38,4 +39,25 @@ test "whatever the ties, there's a hint just where one more would help, and it's
   }
 
   expect reshuffling_ties > 0
+}
+
+test "once the coats have been sent, a tie clothes just as many as its hint says" {
+  world = World(1)
+  hints = gains(world, 100)
+  expect hints.has(0) and hints.has(3) and hints[100] == 0
+  for other in 0..60 {
+    var trial = copy world
+    expect (trial.tie(100, other) else 0) == hints[other]
+  }
+}
+
+test "there are no hints in spring, and none that promise too much while offers are open" {
+  var world = town_at(moments.spring + 2.5)
+  expect gains(world, 100).sum() == 0
+  run_until(edit world, moments.letters_go_out + 2.0)
+  expect gains(world, 100)[..60].sum() > 0
+  for other, hint in gains(world, 100)[..60] {
+    var trial = copy world
+    expect (trial.tie(100, other) else 0) >= hint
+  }
 }

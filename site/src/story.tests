@@ -1,3 +1,5 @@
+import ./helpers/moments
+import ./helpers/towns { town_at }
 import ./rules/child { Child }
 
 expect distance(999) == "999 m" and distance(1260) == "1.3 km"
@@ -60,8 +62,7 @@ test "a card tells the whole of one coat's story" {
 }
 
 test "a roof's numbers are separated by commas" {
-  var world = World(1)
-  world.step(9.0)
+  var world = town_at(moments.winter + 0.5)
   expect Story(world, journey.farthest_traveled(world) else never).markers
       .map(marker => marker.label)
     == ["1, 3", "2, 4, 10", "5, 9, 11", "6, 7, 8"]

@@ -1,5 +1,6 @@
 import ./helpers/meddling
-import ./helpers/towns { about_to_come_back, following, name_of, skip_to }
+import ./helpers/moments
+import ./helpers/towns { about_to_come_back, following, name_of, run_until, town_at }
 import ./journey
 import ./names
 import ./quilt
@@ -9,7 +10,7 @@ test "coats are on their way as the page opens, and have all arrived by winter" 
   var world = World(1)
   before = world.town.census()
   expect before.on_the_way > 100
-  skip_to(edit world, calendar.Season.winter.starts)
+  run_until(edit world, moments.winter)
   expect world.town.census().worn == before.worn + before.on_the_way
 }
 
@@ -22,8 +23,8 @@ test "the town doesn't depend on the frame rate" {
 
 test "each winter, every coat is shown where the town says that it is" {
   var world = World(each(1, 2))
-  for _ in 0..12 {
-    skip_to(edit world, 40.0)
+  for year in 0..12 {
+    run_until(edit world, moments.winter + 7.0 + moments.years(year))
     for id, coat in world.town.coats {
       spot = world.stage.coats[id].spot(F32(world.clock))
       (expected, slack) = match coat.place {
@@ -58,8 +59,7 @@ fn unmet_need(world: World) -> (Size, Size, Size) {
 }
 
 test "a tie that's drawn in winter sends coats at once, and they arrive though it's snipped" {
-  var world = World(1)
-  skip_to(edit world, 34.0)
+  var world = town_at(moments.winter + 1.0)
   (child, coat, house) = unmet_need(world)
   (home, worn) = (world.town.children[child].home, world.town.census().worn)
   clothed = world.tie(home, house) else 0
@@ -71,14 +71,13 @@ test "a tie that's drawn in winter sends coats at once, and they arrive though i
 }
 
 test "coats that are sent a second before spring warm their children that winter" {
-  var world = World(1)
-  world.step(18.5)
+  var world = town_at(moments.spring - 1.0)
   expect world.tie(100, 6) == 3
   sent = world.parcels.sorted_by(id => -world.town.coats[id].scuffs)
   wearers = sent.map(id => world.town.children[world.town.coats[id].owner() else never])
   expect sent.map(id => world.town.coats[id].scuffs) == [22, 12, 11]
 
-  world.step(1.25)
+  run_until(edit world, moments.spring + 0.25)
   expect world.town.winters[20..] == [1446] and world.town.census().on_the_way == 0
   expect sent.map(id => world.town.coats[id].scuffs) == [24, 15, 14]
   for at, child in wearers {
@@ -88,34 +87,32 @@ test "coats that are sent a second before spring warm their children that winter
 }
 
 test "a town that's left alone always has the same winters" {
-  var world = World(1)
-  world.step(19.25)
+  var world = town_at(moments.spring - 0.25)
   expect world.town.census() == town.Census { worn: 1443, in_attics: 1490, in_quilt: 1035 }
-  world.step(0.5 + 4.0 * calendar.year_seconds)
+  run_until(edit world, moments.spring + moments.years(4) + 0.25)
   expect world.town.winters[20..] == [1443, 1447, 1459, 1446, 1417]
 }
 
 test "a coat that's sent across town as winter ends lands by spring" {
-  var world = World(1)
-  skip_to(edit world, 43.99)
+  var world = town_at(moments.spring - 0.01)
   for house in 0..120 { _ = world.tie(house, world.town.house_count - 1 - house) }
   expect world.town.census().on_the_way > 40
-  skip_to(edit world, 0.0)
+  run_until(edit world, moments.spring)
   expect world.town.census().on_the_way == 0
 }
 
 test "a coat that lands in time keeps its pace, however near spring is" {
-  var early = World(1), late = World(1), kept = 0, hurried = 0
-  skip_to(edit early, 33.0)
-  skip_to(edit late, 40.0)
+  var early = town_at(moments.winter), late = town_at(moments.winter + 7.0)
+  var kept = 0, hurried = 0
+  spring = F32(moments.clock_at(moments.spring))
   for house in 0..60 {
     expect early.tie(house, house + 1) == late.tie(house, house + 1)
   }
 
   for id in late.parcels {
     (usual, trip) = (early.stage.coats[id], late.stage.coats[id])
-    if usual.arrives + 7 > 44 {
-      expect 43 < trip.arrives < 44
+    if usual.arrives + 7 > spring {
+      expect spring - 1 < trip.arrives < spring
       hurried += 1
     } else {
       expect (trip.leaves - usual.leaves - 7).abs() < 0.001
@@ -136,21 +133,19 @@ test "a coat that's late is handed over before its child grows" {
 }
 
 test "while offers are open, a tie adds to them and a snip withdraws them" {
-  var world = World(1)
-  skip_to(edit world, 18.0)
+  var world = town_at(moments.letters_are_out)
   (child, _, house) = unmet_need(world)
   (home, before) = (world.town.children[child].home, world.provided_for())
   expect world.tie(home, house) is some(1..=12)
   expect world.offers[child] is not none and world.town.census().on_the_way == 0
   world.snip(home, house)
   expect world.provided_for() == before
-  skip_to(edit world, 40.0)
+  run_until(edit world, moments.next_winter + 7.0)
   expect world.town.census().worn == before
 }
 
 test "a tie that's drawn in spring waits for autumn" {
-  var world = World(1)
-  skip_to(edit world, 3.0)
+  var world = town_at(moments.spring + 3.0)
   (child, _, house) = unmet_need(world)
   expect world.tie(world.town.children[child].home, house) == 0
   expect world.town.census().on_the_way == 0
@@ -180,7 +175,13 @@ test "whenever ties come and go, no coat is wasted in winter or still on its way
 test "whoever a tie is said to clothe is seen to get the coat by spring, and is counted warm" {
   var world = World(1), rng = random.new(each(1, 2, 3)), last_second = 0
   for year in 1..=3 {
-    skip_to(edit world, if year == 1 { 25.0 } else { 16.0 })
+    swap_begins = if year == 1 {
+      moments.opening
+    } else {
+      moments.letters_go_out + moments.years(year - 2)
+    }
+
+    run_until(edit world, swap_begins + 0.5)
     spring = F64(year) * calendar.year_seconds
     var promised = world.provided_for()
 
@@ -261,24 +262,25 @@ test "whenever ties come and go, each autumn clothes as many as a plain model ca
     (was, promised) = (calendar.time_of_year(world.clock), world.provided_for())
 
     // It lingers while the letters are out, since few ties lead to a reshuffle.
-    world.step(rng.float() * if 15.5 <= was < 22.0 { 0.3 } else { 2.5 })
+    world.step(rng.float() * if Chore.offer.at <= was < Chore.send.at { 0.3 } else { 2.5 })
     time = calendar.time_of_year(world.clock)
-    if time >= 15.5 {
+    if time >= Chore.offer.at {
       expect world.provided_for() == most_with_coats(world.town, world.ties)
     }
 
-    if was < 22.0 <= time { expect with_coats(world.town) == promised }
+    if was < Chore.send.at <= time { expect with_coats(world.town) == promised }
 
     before = copy world
     clothed = meddling.tie_or_snip(edit world, edit rng)
-    most = if time < 15.5 {
+    most = if time < Chore.offer.at {
       with_coats(before.town)
     } else {
       most_with_coats(before.town, world.ties)
     }
 
     expect world.provided_for() == most
-    expect with_coats(world.town) == if time < 22.0 { with_coats(before.town) } else { most }
+    expect with_coats(world.town)
+      == if time < Chore.send.at { with_coats(before.town) } else { most }
     if clothed is some(more) {
       expect more == most - before.provided_for()
       if world.post.reshuffles() > before.post.reshuffles() { reshuffling_ties += 1 }
@@ -290,10 +292,10 @@ test "whenever ties come and go, each autumn clothes as many as a plain model ca
 
 test "each year's winter is recorded, its children grow, and a coat is sewn for each new square" {
   var world = World(1)
-  for _ in 0..5 {
-    skip_to(edit world, 43.5)
+  for year in 0..5 {
+    run_until(edit world, moments.spring - 0.5 + moments.years(year))
     before = copy world.town
-    skip_to(edit world, 14.0)
+    run_until(edit world, moments.autumn - 1.0 + moments.years(year))
     town = world.town
     warm = List.filled_by(before.children.size, child => before.is_warm(child))
     expect town.winters == before.winters + [warm.count(is_warm => is_warm)]
@@ -323,7 +325,7 @@ test "each year's winter is recorded, its children grow, and a coat is sewn for 
 fn offered_to(coat: Size, world: World) -> Text { name_of(world.offers.find(coat), world) }
 
 test "a late tie sends the followed coat, and not the one that it otherwise would" {
-  var world = following(1663, 0.0), usual = World(1)
+  var world = following(1663, moments.opening), usual = World(1)
   expect world.town == usual.town
   expect world.tie(100, 161) == 1 and usual.tie(100, 161) == 1
   expect Story(world, 1663).ending == "Now it's on its way to Suki Hawby."
@@ -332,19 +334,17 @@ test "a late tie sends the followed coat, and not the one that it otherwise woul
 }
 
 test "a followed coat passes over the farthest house, if going there would clothe one fewer" {
-  var world = following(3763, 34.5), usual = World(1)
+  var world = following(3763, moments.autumn), usual = town_at(moments.letters_go_out)
   expect [397, 432].map(house => world.layout.meters_between(464, house)) == [167, 143]
-  world.step(0.5)
-  usual.step(35.0)
+  run_until(edit world, moments.letters_go_out)
   expect offered_to(3763, world) == "Nadia Penton" and offered_to(3763, usual) == "Idris Penton"
-  world.step(29.0)
+  run_until(edit world, moments.spring + moments.years(1) + 0.5)
   expect world.town.winters[21..] == [1447]
   expect Story(world, 3763).wearers.last() == Wearer { name: "Nadia Penton", year: 22 }
 }
 
 test "following changes a letter at once, without a reshuffle, and stopping changes none" {
-  var world = World(1)
-  world.step(37.5)
+  var world = town_at(moments.letters_are_out)
   before = copy world
   expect offered_to(683, world) == "nobody" and world.town.coats[683].place == :attic(177)
   world.follow(683)
@@ -356,14 +356,14 @@ test "following changes a letter at once, without a reshuffle, and stopping chan
   expect world.post.letters[before.post.letters.size..].map(one => one.is_reshuffled) == [false]
 
   world.stop_following()
-  world.step(15.0)
+  run_until(edit world, moments.next_winter)
   expect Story(world, 683).wearers.last() == Wearer { name: "Edie Oakford", year: 22 }
 }
 
 test "a followed coat's letter goes out first, and a snip hands it back to the next best" {
-  var world = following(175, 34.5)
+  var world = following(175, moments.autumn)
   _ = world.tie(12, 11)
-  world.step(3.0)
+  run_until(edit world, moments.letters_are_out)
   expect offered_to(175, world) == "Nadia Marling"
   letters = world.post.letters.filter(letter => letter.offer.coat == 175)
   expect letters.size == 1 and letters[0].trip.arrives < F32(world.clock)
@@ -372,15 +372,15 @@ test "a followed coat's letter goes out first, and a snip hands it back to the n
 }
 
 test "a followed coat stays with a child who would have no letter without it" {
-  var world = following(175, 37.5)
+  var world = following(175, moments.letters_are_out)
   _ = world.tie(12, 11)
   expect offered_to(175, world) == "Malik Mossley"
-  world.step(20.0)
+  run_until(edit world, moments.next_winter + 5.0)
   expect Story(world, 175).ending == "Now it's keeping Malik warm."
 }
 
 test "a coat is followed until it joins the quilt, and can't be after that" {
-  var world = following(1059, 0.0)
+  var world = following(1059, moments.opening)
   while world.town.coats[1059].place is not :quilt(_) {
     expect world.followed == 1059
     world.step(0.5)
@@ -460,10 +460,8 @@ fn expect_nobody_worse_off(world: World, before: World) {
 test "however a coat is steered, it goes where a plain model says, and nobody is the worse off" {
   set_time_limit(4m)
   changes = each(0, 300, 1500)
-  var world = World(1), rng = random.new(changes), steered = 0
-  world.step(22.0)
-  for _ in 0..changes { _ = meddling.tie_or_snip(edit world, edit rng) }
-  skip_to(edit world, 15.5)
+  var rng = random.new(changes), steered = 0
+  var world = meddling.meddled_town(changes, moments.letters_go_out, edit rng)
   for _ in 0..400 {
     world.step(rng.float() * 0.045)
     before = copy world
@@ -491,7 +489,8 @@ test "a coat that would come straight back waits in its attic, and another goes 
   world.set_onward_only(true)
   world.step(25.0)
   usual.step(25.0)
-  expect world.clock == 24.5 + 147.5 and coat_worn_by("Noor Mossgate", 100, usual) == 1663
+  expect moments.now(world) == moments.next_winter + moments.years(2) + 7.0
+    and coat_worn_by("Noor Mossgate", 100, usual) == 1663
   expect [891, 1198, 4230].has(coat_worn_by("Noor Mossgate", 100, world))
   expect world.followed == 1663 and world.is_onward_only
   expect world.town.coats[1663].place == :attic(161) and world.town.coats[1663].scuffs == 15
@@ -499,7 +498,7 @@ test "a coat that would come straight back waits in its attic, and another goes 
 }
 
 test "the switch changes a letter at once, without a reshuffle, and stopping changes none" {
-  var world = following(3954, 37.5)
+  var world = following(3954, moments.letters_are_out)
   tariq = world.offers.find(3954) else never
   expect name_of(tariq, world) == "Tariq Woolby" and world.town.children[tariq].home == 460
   expect world.town.coats[3954].place == :attic(430) and world.town.coats[3954].sewn_at == 460
@@ -514,21 +513,21 @@ test "the switch changes a letter at once, without a reshuffle, and stopping cha
   }
 
   world.stop_following()
-  world.step(20.0)
+  run_until(edit world, moments.next_winter + 5.0)
   expect coat_worn_by("Tariq Woolby", 460, world) == 3688
 }
 
 test "the house that a coat is in isn't new to it" {
-  var world = following(3, 34.5)
+  var world = following(3, moments.autumn)
   others = world.town.attics()[3].filter(id => id != 3 and world.town.coats[id].size == 1)
   world.set_onward_only(true)
-  world.step(25.0)
+  run_until(edit world, moments.next_winter + 7.0)
   expect others.size == 3 and others.has(coat_worn_by("Finn Cobcott", 3, world))
   expect world.town.coats[3].place == :attic(3)
 }
 
 test "the switch changes nothing for a coat that's bound for a new house, and is off for the next" {
-  var world = following(683, 37.5)
+  var world = following(683, moments.letters_are_out)
   before = copy world
   world.set_onward_only(true)
   expect offered_to(683, world) == "Edie Oakford"
@@ -543,11 +542,11 @@ test "the switch changes nothing for a coat that's bound for a new house, and is
 }
 
 test "the switch doesn't call back a coat that has set off" {
-  var world = following(1059, 0.0)
+  var world = following(1059, moments.opening)
   before = copy world
   world.set_onward_only(true)
   expect world.town == before.town and world.stage == before.stage
-  world.step(15.0)
+  run_until(edit world, moments.winter + 6.5)
   expect name_of(world.town.coats[1059].owner(), world) == "Sana Yarstead"
   expect world.town.coats[1059].place is :worn(_)
 }
@@ -555,10 +554,8 @@ test "the switch doesn't call back a coat that has set off" {
 test "however the switch is turned, the coat goes where a plain model says, at nobody's expense" {
   set_time_limit(4m)
   changes = each(0, 300, 1500)
-  var world = World(1), rng = random.new(changes), waited = 0, went_back = 0, went_on = 0
-  world.step(22.0)
-  for _ in 0..changes { _ = meddling.tie_or_snip(edit world, edit rng) }
-  skip_to(edit world, 15.5)
+  var rng = random.new(changes), waited = 0, went_back = 0, went_on = 0
+  var world = meddling.meddled_town(changes, moments.letters_go_out, edit rng)
   for _ in 0..400 {
     world.step(rng.float() * 0.04)
     before = copy world
@@ -609,10 +606,9 @@ test "with the switch off, every coat in a steered town goes where it always has
 }
 
 test "a late tie to an old house only sends the coat back if no other can go instead" {
-  var world = World(1), waited = 0, went_back = 0
-  skip_to(edit world, 3.0)
+  var world = town_at(moments.spring + 3.0), waited = 0, went_back = 0
   for (a, b) in world.ties.pairs() { world.snip(a, b) }
-  skip_to(edit world, 34.0)
+  run_until(edit world, moments.next_winter + 1.0)
   town = world.town
   for id, coat in town.coats {
     :attic(attic) = coat.place else continue

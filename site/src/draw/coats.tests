@@ -1,8 +1,12 @@
+import ../helpers/moments
+import ../helpers/towns { town_at }
 import ./squares
+
+const summer_weather = Weather(moments.clock_at(moments.summer + 3.0), 0.01)
 
 fn garment_color(fabric: Fabric, at: Vec2) -> Rgba {
   garment = Garment { fabric, trip: Trip.resting(Spot { at: vec2(0, 0), scale: 1 }) }
-  garment.color_at(at, Weather(10.0, 0.01))
+  garment.color_at(at, summer_weather)
 }
 
 test "a coat is drawn with just as many patches as it has" {
@@ -42,8 +46,7 @@ test "all year, each coat is drawn once, as a garment or a square, with a patch 
 }
 
 test "a worn-out coat gives way to its square as it lands, though the scene isn't made again" {
-  var world = World(1)
-  world.step(20.0)
+  var world = town_at(moments.spring + 0.5)
   square = squares.all(world).last() else never
   garment = garments(world).first_where(one => one.fabric == square.fabric) else never
   (before, after) = (Weather(world.clock, 1), Weather(F64(square.arrives) + 0.1, 1))
@@ -54,6 +57,5 @@ test "a worn-out coat gives way to its square as it lands, though the scene isn'
 test "a square keeps one of its coat's patches" {
   square = squares.all(World(1))[each(0..5)]
   bare = squares.Square { ..square, fabric: Fabric { ..square.fabric, patches: 0 } }
-  weather = Weather(10.0, 0.01)
-  expect square.color_at(square.at, weather) != bare.color_at(square.at, weather)
+  expect square.color_at(square.at, summer_weather) != bare.color_at(square.at, summer_weather)
 }

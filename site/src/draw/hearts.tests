@@ -1,3 +1,5 @@
+import ../helpers/moments
+import ../helpers/towns { town_at }
 import ../map { House }
 
 fn count_over(house: House, hearts: [Heart]) -> Int {
@@ -19,8 +21,7 @@ test "each roof has a heart for each child that a tie to it would clothe" {
 }
 
 test "a tie that would only clothe a child by a reshuffle has a heart" {
-  var world = World(1)
-  world.step(37.5)
+  var world = town_at(moments.letters_are_out)
   hearts = all(world, 100)
   counts = world.layout.houses.map(house => count_over(house, hearts))
   expect counts[80] == 1 and counts[5] == 0 and counts.count(count => count > 0) == 361

@@ -3,6 +3,8 @@
 import random
 import ../calendar
 import ../helpers/meddling
+import ../helpers/moments
+import ../helpers/towns { run_until }
 import ../trip { Strand }
 
 fn expect_yarn_on_each_tie(world: World) {
@@ -20,7 +22,7 @@ fn expect_yarn_on_each_tie(world: World) {
 
 fn expect_only_the_warm_to_look_it(world: World) {
   // While the children grow, their coats are on short trips too. Neither cold nor lamps show then.
-  if 9.0 <= calendar.time_of_year(world.clock) < 11.0 {
+  if 0.0 <= calendar.time_of_year(world.clock) - calendar.Chore.grow.at < 2.0 {
     weather = Weather(world.clock, 1)
     expect weather.snow == 0 and weather.dusk == 0
     return
@@ -84,13 +86,14 @@ test "only new yarn twangs, whichever end it was tied from" {
   var world = World(1)
   (a, b) = each((0, 300), (300, 0))
   _ = world.tie(a, b)
-  expect yarn.all(world).map(one => one.tied_at).filter(time => time > 0) == [24.5]
+  expect yarn.all(world).map(one => one.tied_at).filter(time => time > 0)
+    == [F32(moments.clock_at(moments.opening))]
 }
 
 test "children who grow up are seen going indoors, and are then let go" {
   var world = World(1)
   grown = world.town.children.filter(child => child.height + child.growth >= 1560)
-  world.step(29.0)
+  run_until(edit world, moments.summer + 2.5)
   expect grown.size > 0 and world.stage.leavers.map(one => one.name) == grown.map(one => one.name)
   world.step(4.0)
   expect children.dolls(world).size == world.town.children.size

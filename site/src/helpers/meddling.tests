@@ -1,6 +1,8 @@
 // A viewer who ties and snips at random, for tests of the rules that have to survive that.
 import random { Rng }
 import ../world { World }
+import ./moments
+import ./towns
 
 // If it made a new tie, it returns how many more children the world says that clothes.
 pub fn tie_or_snip(edit world: World, edit rng: Rng) -> Int? {
@@ -11,6 +13,14 @@ pub fn tie_or_snip(edit world: World, edit rng: Rng) -> Int? {
   }
 
   world.tie(a, b)
+}
+
+// The page's town at a moment, after this many ties and snips in its first spring.
+pub fn meddled_town(changes: Int, moment: F64, edit rng: Rng) -> World {
+  var world = towns.town_at(moments.spring + 2.5)
+  for _ in 0..changes { _ = tie_or_snip(edit world, edit rng) }
+  towns.run_until(edit world, moment)
+  world
 }
 
 // Follows a coat that's in an attic. It's often one that's on offer, since those are contested.

@@ -3,23 +3,31 @@ import ../calendar
 import ../names
 import ../skipping
 import ../world { World }
+import ./moments
 
-pub fn skip_to(edit world: World, time_of_year: F64) {
-  ahead = time_of_year - calendar.time_of_year(world.clock)
-  world.step(if ahead > 0.0 { ahead } else { ahead + calendar.year_seconds })
+pub fn run_until(edit world: World, moment: F64) {
+  require moment >= moments.now(world)
+
+  world.step(moments.clock_at(moment) - world.clock)
 }
 
-// The town as it is this long after the page opens, with a coat that's followed from then on.
-pub fn following(coat: Size, seconds: F64) -> World {
+// The page's town at a moment, if it has been left alone.
+pub fn town_at(moment: F64) -> World {
   var world = World(1)
-  world.step(seconds)
+  run_until(edit world, moment)
+  world
+}
+
+// The same, with a coat that's followed from then on.
+pub fn following(coat: Size, moment: F64) -> World {
+  var world = town_at(moment)
   world.follow(coat)
   world
 }
 
 // Coat 1663 has been sent across town, and has just been outgrown there.
 pub fn about_to_come_back() -> World {
-  var world = following(1663, 0.0)
+  var world = following(1663, moments.opening)
   _ = world.tie(100, 161)
   skipping.skip_ahead(edit world, 1663)
   world

@@ -4,7 +4,6 @@ import shading { Rgb, Vec2, vec2, vec3 }
 import test_tabs { BrowserTab, TestColor, css, open_blank_tab, wait }
 import extra/gestures { Motion }
 import ../aim
-import ../calendar
 import ../camera { Camera }
 import ../journey
 import ../map
@@ -13,6 +12,7 @@ import ../quilt
 import ../stage
 import ../trip { Strand }
 import ../world { World }
+import ./moments
 import ./pointing
 
 const frames_per_second = 4
@@ -45,10 +45,9 @@ pub fn Visit.new(
   Visit { tab, twin: World(play.seed), camera: Camera(F64(window.0), F64(window.1)) }
 }
 
-// The page, paused this long after it opens.
-pub fn paused_at(seconds: F64, window: (Int, Int) = usual_window) -> Visit {
+pub fn paused_at(moment: F64, window: (Int, Int) = usual_window) -> Visit {
   var visit = Visit(window: window)
-  while visit.twin.clock < 24.5 + seconds { visit.next_frame() }
+  visit.wait_until(moment)
   visit.toggle_pause()
   visit
 }
@@ -122,8 +121,17 @@ pub fn Visit.look(edit self) {
   @tab.set_gpu_drawing(false)
 }
 
-pub fn Visit.wait_until(edit self, time_of_year: F64) {
-  while (calendar.time_of_year(@twin.clock) - time_of_year).abs() > 0.13 { @next_frame() }
+pub fn Visit.wait_until(edit self, moment: F64) {
+  require not @is_paused and moment >= moments.now(@twin)
+
+  while moments.now(@twin) < moment { @next_frame() }
+}
+
+// Lets a paused town run on, and pauses it again.
+pub fn Visit.run_until(edit self, moment: F64) {
+  @toggle_pause()
+  @wait_until(moment)
+  @toggle_pause()
 }
 
 // Presses the arrows, each of which moves a tenth of the window, to bring a place toward its

@@ -1,5 +1,6 @@
 import test_tabs { BoundingBox, BrowserTab, becomes_true, css }
-import ../helpers/visits { Visit }
+import ../helpers/moments
+import ../helpers/visits { Visit, paused_at }
 
 with test_tabs
 
@@ -17,7 +18,7 @@ test "on a phone, a long card says where its coat is now without being scrolled"
   set_time_limit(12m)
   var visit = Visit()
   visit.tab.resize(390, 760)
-  visit.wait_until(33.5)
+  visit.wait_until(moments.winter + 0.5)
   visit.tab.click("Pause")
   visit.tab.click("Farthest-traveled coat")
   expect visit.tab.count(css(".story li")) == 11
@@ -78,19 +79,19 @@ test "in any window, a followed coat's card keeps its forecast, buttons and swit
   set_time_limit(30m)
 
   // A touch screen has larger text and buttons, and is given the longer forecasts.
-  (has_touch_screen, time, coat, is_on, forecast) = each(
-    (false, 24.5, 1663, false, "Nobody in reach needs it."),
-    (true, 15.0, 3763, false, "As things stand, Nadia Penton will get it."),
+  (has_touch_screen, moment, coat, is_on, forecast) = each(
+    (false, moments.opening, 1663, false, "Nobody in reach needs it."),
+    (true, moments.autumn, 3763, false, "As things stand, Nadia Penton will get it."),
     (
       true,
-      18.0,
+      moments.letters_are_out,
       175,
       true,
       "As things stand, Malik Mossley will get it. It can't wait, or a child would go cold.",
     ),
   )
   var visit = Visit(has_touch_screen: has_touch_screen)
-  visit.wait_until(time)
+  visit.wait_until(moment)
   visit.toggle_pause()
   visit.follow(coat)
   if is_on { visit.turn_switch() }
@@ -108,9 +109,7 @@ test "in any window, a followed coat's card keeps its forecast, buttons and swit
 
 test "in any window, the switch stays under the pointer as the forecast gains its reason" {
   set_time_limit(30m)
-  var visit = Visit()
-  visit.wait_until(18.0)
-  visit.toggle_pause()
+  var visit = paused_at(moments.letters_are_out)
 
   // This coat's card is as short as any, and the coat can't wait.
   visit.follow(4044)

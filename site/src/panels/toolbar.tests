@@ -1,6 +1,7 @@
 import random
 import test_tabs { BoundingBox, css, wait }
 import ../helpers/meddling
+import ../helpers/moments
 import ../helpers/pointing { drag_between }
 import ../helpers/towns { wearer }
 import ../helpers/visits { Visit, desktop, paused_at }
@@ -119,10 +120,8 @@ fn true_words(world: World, take replay: World) -> Text {
 
 test "what's said of a tie or a weave agrees with what really becomes of the followed coat" {
   set_time_limit(12m)
-  var start = World(1), rng = random.new(1), steered = Map<Tool, Int>()
-  start.step(22.0)
-  for _ in 0..600 { _ = meddling.tie_or_snip(edit start, edit rng) }
-  start.step(15.5)
+  var rng = random.new(1), steered = Map<Tool, Int>()
+  start = meddling.meddled_town(600, moments.letters_are_out, edit rng)
   for turn in 0..120 {
     var world = copy start
     meddling.hold_back_a_returning_coat(edit world, edit rng)
@@ -156,7 +155,7 @@ fn line_of_help(visit: Visit) -> List<Text> { visit.tab.texts(css(".toolbar p"))
 test "the line of help tells of the signposts, and of the blue dots only when there are none" {
   set_time_limit(12m)
   signposts = "A tie from the followed coat's house to a signpost sends it there."
-  var visit = paused_at(0.0, window: desktop)
+  var visit = paused_at(moments.opening, window: desktop)
   visit.follow(1663)
   at_first = line_of_help(visit)
   expect at_first == ["Drag from one house to another to tie them. {signposts}"]
@@ -185,7 +184,7 @@ test "the line of help tells of the signposts, and of the blue dots only when th
 
 test "a tie's news stays for five seconds of its own, though another's came just before" {
   set_time_limit(12m)
-  var visit = paused_at(0.0, window: desktop)
+  var visit = paused_at(moments.opening, window: desktop)
   visit.tie(100, 6)
   expect line_of_help(visit) == ["1 new tie, and 3 more children get coats."]
   wait(3s)
