@@ -1,4 +1,4 @@
-import random
+import random { Rng }
 import ./helpers/meddling
 import ./helpers/moments
 import ./helpers/towns { about_to_come_back, following, name_of, run_until, wearer }
@@ -76,24 +76,30 @@ fn expect_the_truth(world: World) {
   }
 }
 
-test "whatever the ties, the outlook tells the truth about the coat and about every roof" {
-  set_time_limit(6m)
-  changes = each(0, 300, 1500)
+// From the start of autumn, it waits for each of the `gaps` in turn, follows a coat, and looks.
+fn expect_the_truth_after(gaps: [F64], changes: Int, follow_a_coat: fn(edit World, edit Rng)) {
   var rng = random.new(changes)
   var world = meddling.meddled_town(changes, moments.autumn, edit rng)
+  for seconds in gaps {
+    world.step(seconds)
+    follow_a_coat(edit world, edit rng)
+    expect_the_truth(world)
+  }
+}
+
+test "whatever the ties, the outlook tells the truth about the coat and about every roof" {
+  set_time_limit(6m)
 
   // It looks twice before the letters, three times while they're out, and once in winter.
-  for seconds in [0.0, 0.25, 0.25, 2.0, 2.0, 15.0] {
-    world.step(seconds)
+  gaps = [0.0, 0.25, 0.25, 2.0, 2.0, 15.0]
+  expect_the_truth_after(gaps, each(0, 300, 1500), (edit world, edit rng) => {
     meddling.follow_a_spare_coat(edit world, edit rng)
     coat = world.followed else never
     :attic(home) = copy world.town.coats[coat].place else never
     if calendar.swap_at(world.clock) != :sending {
       for _ in 0..3 { _ = world.tie(home, rng.below(world.town.house_count)) }
     }
-
-    expect_the_truth(world)
-  }
+  })
 }
 
 // ## Onward only
@@ -166,14 +172,10 @@ test "the card gives a reason just when the switch is on and the coat really goe
 
 test "whatever the ties, the outlook tells the truth about a coat that's to go onward" {
   set_time_limit(6m)
-  changes = each(0, 300, 1500)
-  var rng = random.new(changes)
-  var world = meddling.meddled_town(changes, moments.autumn, edit rng)
 
   // It looks before the letters, twice while they're out, and in winter. The coat's way back is
   // snipped, so that a new tie could lead there.
-  for seconds in [0.0, 0.5, 3.0, 15.0] {
-    world.step(seconds)
+  expect_the_truth_after([0.0, 0.5, 3.0, 15.0], each(0, 300, 1500), (edit world, edit rng) => {
     traveled = world.town.attics()
       .flat_map(attic => attic)
       .filter(id => Set.of(journey.houses(world, id)).size > 2)
@@ -182,6 +184,5 @@ test "whatever the ties, the outlook tells the truth about a coat that's to go o
     world.snip(route[route.size - 2], route[route.size - 1])
     world.follow(coat)
     world.set_onward_only(true)
-    expect_the_truth(world)
-  }
+  })
 }

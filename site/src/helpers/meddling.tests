@@ -46,3 +46,18 @@ pub fn hold_back_a_returning_coat(edit world: World, edit rng: Rng) {
   world.follow(returning[rng.below(returning.size)])
   world.set_onward_only(true)
 }
+
+// Follows another coat, or ties or snips at the house of the one that's followed.
+pub fn steer_at_random(edit world: World, edit rng: Rng) {
+  if world.followed is some(id)
+      and copy world.town.coats[id].place is :attic(house)
+      and rng.chance(0.8) {
+    if rng.chance(0.2) and world.ties.kin[house].last() is some(cousin) {
+      world.snip(house, cousin)
+    } else {
+      _ = world.tie(house, rng.below(world.town.house_count))
+    }
+  } else {
+    follow_a_spare_coat(edit world, edit rng)
+  }
+}

@@ -38,6 +38,8 @@ pub fn name_of(child: Int?, world: World) -> Text {
   names.full(one.name, one.home)
 }
 
+pub fn offered_to(coat: Size, world: World) -> Text { name_of(world.offers.find(coat), world) }
+
 // Who gets the coat this year, if the town is left alone from now on.
 pub fn wearer(take world: World, coat: Size) -> Size? {
   world.step(max(calendar.Chore.send.at - calendar.time_of_year(world.clock), 0.0))
