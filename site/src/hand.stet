@@ -83,11 +83,11 @@ pub fn Drag.finish(edit self, target: Target, edit world: World) {
 
 fn Drag.tie_to(edit self, house: Size, edit world: World) {
   if @holding == house { return }
-  course = outlook.course(world)
+  fate = outlook.fate_by_letter(world)
   if @holding is some(held) and world.tie(held, house) is some(clothed) {
     @outcome.tied += 1
     @outcome.clothed += clothed
-    if clothed == 0 and outlook.course(world) != course { @outcome.has_steered = true }
+    if clothed == 0 and outlook.fate_by_letter(world) != fate { @outcome.has_steered = true }
     if calendar.swap_at(world.clock) == :closed { @outcome.early_in = calendar.season(world.clock) }
   }
 

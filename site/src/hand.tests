@@ -12,7 +12,7 @@ import ./helpers/pointing { bare_sight, drag_between, hoop_middle, opening_view 
 import ./helpers/towns { following, run_until, town_at }
 import ./journey
 import ./map
-import ./outlook { Outlook }
+import ./outlook { Fate, Outlook }
 
 fn untied_world() -> World {
   var world = World(1)
@@ -195,10 +195,10 @@ test "a tie steers a coat that nobody needed, if it only leaves it waiting for a
   var world = following(3954, moments.letters_are_out)
   world.set_onward_only(true)
   world.snip(430, 460)
-  expect outlook.of(world) is some(Outlook { child: none, is_needed: false, .. })
+  expect outlook.of(world)?.fate == Fate.needed_by_nobody
   expect drag_between(edit world, :tie, house(world, 430), house(world, 460))
     == Outcome { tied: 1, has_steered: true }
-  expect outlook.of(world) is some(Outlook { child: none, is_needed: true, .. })
+  expect outlook.of(world)?.fate == Fate.waits_for_a_new_house
 }
 
 // ## Aiming
@@ -286,8 +286,7 @@ test "at any zoom, Tie takes a hoop or a ribbon for its coat's house, at either 
     followed = world.followed else continue
     rosette = ribbon.on(followed, world, dot)
     hoop = hoop_middle(lit, world, camera)
-    ahead = outlook.of(world)
-      else Outlook { child: none, is_needed: false, must_go_back: false, signposts: [] }
+    ahead = outlook.of(world) else Outlook { fate: :needed_by_nobody, signposts: [] }
     held = rng.below(world.town.house_count)
     (posts, shown) = (fingerposts.all(ahead, world, dot), hearts.all(world, held))
     sight = Sight { world, camera, lit: Spotlight { coat: lit }, ahead }

@@ -1,13 +1,19 @@
 // Where the followed coat will go this year, and where a new tie could send it.
 import ./calendar { Season }
+import ./rules/followed { Followed }
 import ./rules/signposts
 import ./rules/swap
 import ./world { World }
 
-// `child` will get the coat as things stand. It `is_needed` if any child in reach needs its size,
-// and `must_go_back` if it's to go onward only, but has been in that child's house. `signposts` are
-// the houses that a new tie from its own would send it to.
-pub data Outlook { child: Size?, is_needed: Bool, must_go_back: Bool, signposts: List<Size> }
+// What becomes of the followed coat this year, as things stand.
+pub type Fate =
+  | goes_to(child: Size)
+  | must_go_back_to(child: Size)  // It's to go onward only, but no other coat can go in its place.
+  | waits_for_a_new_house
+  | needed_by_nobody
+
+// `signposts` are the houses that a new tie from the coat's own would send it to.
+pub data Outlook { fate: Fate, signposts: List<Size> }
 
 // There's only an outlook from the start of autumn until spring, while the coat is in an attic.
 pub fn of(world: World) -> Outlook? {
@@ -21,21 +27,26 @@ pub fn of(world: World) -> Outlook? {
     world.offers
   }
 
-  child = offers.find(followed.coat).map(id => Size(id))
   Outlook {
-    child,
-    is_needed: swap.is_needed(followed.coat, world.town, world.ties),
-    must_go_back: child is some(id) and followed.avoids(world.town.children[id].home, world.town),
+    fate: fate_by(offers, followed, world),
     signposts: signposts.find(followed, world.town, world.ties, world.offers),
   }
 }
 
-// While the letters are out, this is the child who's offered the followed coat, and whether any in
-// reach needs it. One that's needed and isn't offered is waiting.
-pub fn course(world: World) -> (Int?, Bool)? {
+// The same fate, but only while the letters are out. That's quick enough to ask at every tie.
+pub fn fate_by_letter(world: World) -> Fate? {
   if calendar.swap_at(world.clock) != :offering { return none }
-  coat = try world.followed
-  (world.offers.find(coat), swap.is_needed(coat, world.town, world.ties))
+  fate_by(world.offers, try world.first_in_line(), world)
+}
+
+fn fate_by(offers: [Size?], followed: Followed, world: World) -> Fate {
+  if offers.find(followed.coat) is some(child) {
+    is_avoided = followed.avoids(world.town.children[child].home, world.town)
+    return if is_avoided { :must_go_back_to(child) } else { :goes_to(child) }
+  }
+
+  is_needed = swap.is_needed(followed.coat, world.town, world.ties)
+  if is_needed { :waits_for_a_new_house } else { :needed_by_nobody }
 }
 
 fn is_in_season(world: World) -> Bool { calendar.time_of_year(world.clock) >= Season.autumn.starts }

@@ -1,17 +1,22 @@
 import random { Rng }
 import ./helpers/meddling
 import ./helpers/moments
-import ./helpers/towns { about_to_come_back, following, name_of, run_until, wearer }
+import ./helpers/towns { about_to_come_back, following, name_of, real_fate, run_until, wearer }
 import ./journey
 import ./story
 
 fn seen(world: World) -> Outlook { of(world) else panic("there's no outlook") }
 
+fn promised_to(world: World) -> Text {
+  :goes_to(child) = seen(world).fate else panic("it isn't simply going to a child")
+  name_of(child, world)
+}
+
 test "after the coats have set off, the signposts show who still needs a coat that nobody near does" {
   var world = following(1663, moments.opening)
   expect world.town.attics()[100].count(id => world.town.coats[id].size == 6) == 3
-  Outlook { child, is_needed, signposts: roofs, .. } = seen(world)
-  expect child is none and not is_needed
+  Outlook { fate, signposts: roofs } = seen(world)
+  expect fate == :needed_by_nobody
   expect roofs.size == 83 and roofs.has(161) and not roofs.has(6)
   _ = world.tie(100, 161)
   expect of(world) is none
@@ -20,24 +25,24 @@ test "after the coats have set off, the signposts show who still needs a coat th
 test "the outlook names the child before the letters go out" {
   world = following(3763, moments.autumn)
   expect world.offers.is_empty()
-  expect name_of(seen(world).child, world) == "Nadia Penton" and seen(world).signposts.size == 105
+  expect promised_to(world) == "Nadia Penton" and seen(world).signposts.size == 105
 }
 
 test "the outlook keeps up with a tie and a snip" {
   var world = following(175, moments.autumn)
-  expect name_of(seen(world).child, world) == "Malik Mossley"
+  expect promised_to(world) == "Malik Mossley"
   expect seen(world).signposts.size == 183 and seen(world).signposts.has(11)
   _ = world.tie(12, 11)
-  expect name_of(seen(world).child, world) == "Nadia Marling" and not seen(world).signposts.has(11)
+  expect promised_to(world) == "Nadia Marling" and not seen(world).signposts.has(11)
   run_until(edit world, moments.letters_are_out)
-  expect name_of(seen(world).child, world) == "Nadia Marling"
+  expect promised_to(world) == "Nadia Marling"
   world.snip(12, 11)
-  expect name_of(seen(world).child, world) == "Malik Mossley"
+  expect promised_to(world) == "Malik Mossley"
 }
 
 test "there's no signpost where a tie would have to take away a child's only letter" {
   world = following(175, moments.letters_are_out)
-  expect name_of(seen(world).child, world) == "Malik Mossley"
+  expect promised_to(world) == "Malik Mossley"
   expect seen(world).signposts.size == 97 and not seen(world).signposts.has(11)
 }
 
@@ -47,9 +52,9 @@ test "there's an outlook from the start of autumn until spring, for a followed c
   for _ in 0..200 {
     before = copy world
     world.step(0.25)
-    is_waiting = world.town.coats[1663].place is :attic(_)
+    is_in_attic = world.town.coats[1663].place is :attic(_)
     expect (of(world) is not none)
-      == (is_waiting and calendar.season(world.clock) is :autumn | :winter)
+      == (is_in_attic and calendar.season(world.clock) is :autumn | :winter)
     if version(world) == version(before) { expect of(world) == of(before) }
   }
 
@@ -61,12 +66,7 @@ test "there's an outlook from the start of autumn until spring, for a followed c
 fn expect_the_truth(world: World) {
   (told, coat) = (seen(world), world.followed else never)
   :attic(home) = world.town.coats[coat].place else never
-  expect told.child == wearer(world, coat)
-
-  // It's needed just if it would go with the switch off.
-  var switched_off = copy world
-  switched_off.set_onward_only(false)
-  expect told.is_needed == (wearer(switched_off, coat) is not none)
+  expect told.fate == real_fate(world)
   for house in 0..world.town.house_count {
     var trial = copy world
     goes_there = trial.tie(home, house) is not none
@@ -104,7 +104,7 @@ test "whatever the ties, the outlook tells the truth about the coat and about ev
 
 // ## Onward only
 
-fn forecast(world: World) -> Text { story.forecast(seen(world), world.town) }
+fn forecast(world: World) -> Text { story.forecast(seen(world).fate, world.town) }
 
 test "a coat is said to wait for a new house until another has set off in its place" {
   var world = about_to_come_back()

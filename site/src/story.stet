@@ -3,7 +3,7 @@ import shading { Vec2 }
 import ./draw/coats
 import ./journey
 import ./names
-import ./outlook { Outlook }
+import ./outlook { Fate }
 import ./rules/coat { Place }
 import ./rules/town { Town }
 import ./world { World }
@@ -58,17 +58,22 @@ fn whereabouts(place: Place, town: Town) -> Text {
   match place {
     :worn(child) => "Now it's keeping {names.given(town.children[child].name)} warm."
     :attic(house) => "Now it's waiting in the {names.surname(house)}s' attic."
-    :on_the_way(_, to) =>
-      "Now it's on its way to {names.full(town.children[to].name, town.children[to].home)}."
+    :on_the_way(_, to) => "Now it's on its way to {full_name(to, town)}."
     :quilt(square) => "Worn out, it's now square {(square + 1).with_commas()} of the quilt."
   }
 }
 
-pub fn forecast(ahead: Outlook, town: Town) -> Text {
-  if not ahead.is_needed { return "Nobody in reach needs it." }
-  child = town.children[ahead.child else return "It's waiting for a new house."]
-  reason = if ahead.must_go_back { " It can't wait, or a child would go cold." } else { "" }
-  "As things stand, {names.full(child.name, child.home)} will get it.{reason}"
+pub fn forecast(fate: Fate, town: Town) -> Text {
+  match fate {
+    :goes_to(child) => "As things stand, {full_name(child, town)} will get it."
+    :must_go_back_to(child) => "As things stand, {full_name(child, town)} will get it. It can't wait, or a child would go cold."
+    :waits_for_a_new_house => "It's waiting for a new house."
+    :needed_by_nobody => "Nobody in reach needs it."
+  }
+}
+
+fn full_name(child: Size, town: Town) -> Text {
+  names.full(town.children[child].name, town.children[child].home)
 }
 
 fn markers(world: World, id: Size) -> List<Marker> {

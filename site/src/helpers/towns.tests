@@ -1,6 +1,8 @@
 // Towns for a test to start from, and questions to ask of them.
 import ../calendar
+import ../journey
 import ../names
+import ../outlook { Fate }
 import ../skipping
 import ../world { World }
 import ./moments
@@ -44,4 +46,18 @@ pub fn offered_to(coat: Size, world: World) -> Text { name_of(world.offers.find(
 pub fn wearer(take world: World, coat: Size) -> Size? {
   world.step(max(calendar.Chore.send.at - calendar.time_of_year(world.clock), 0.0))
   world.town.coats[coat].owner()
+}
+
+// What really becomes of the followed coat, which is in an attic. It's only waiting if it would go
+// with the switch off.
+pub fn real_fate(world: World) -> Fate {
+  coat = world.followed else never
+  if wearer(world, coat) is some(child) {
+    is_old = journey.houses(world, coat).has(world.town.children[child].home)
+    return if is_old and world.is_onward_only { :must_go_back_to(child) } else { :goes_to(child) }
+  }
+
+  var switched_off = copy world
+  switched_off.set_onward_only(false)
+  if wearer(switched_off, coat) is none { :needed_by_nobody } else { :waits_for_a_new_house }
 }

@@ -61,8 +61,8 @@ pub view CoatCard(coat: Size) {
       <div class="last-line" on.mount={watch_for(element)}></div>
     </section>
     if @is_followed and play.ahead is some(ahead) {
-      <p class="forecast" class.long={ahead.must_go_back} aria-live="polite">
-        {story.forecast(ahead, play.world.town)}
+      <p class="forecast" class.long={ahead.fate is :must_go_back_to(_)} aria-live="polite">
+        {story.forecast(ahead.fate, play.world.town)}
       </p>
     }
     if @told.can_be_followed {

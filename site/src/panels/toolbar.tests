@@ -3,7 +3,7 @@ import test_tabs { BoundingBox, css, wait }
 import ../helpers/meddling
 import ../helpers/moments
 import ../helpers/pointing { drag_between }
-import ../helpers/towns { wearer }
+import ../helpers/towns { real_fate }
 import ../helpers/visits { Visit, desktop, paused_at }
 import ../journey
 import ../outlook
@@ -89,24 +89,15 @@ test "in any window, Whole town also clears the followed coat's button, card and
   }
 }
 
-// Who'll really get the followed coat, and whether it's only the switch that keeps it at home.
-fn fate(world: World) -> (Size?, Bool) {
-  coat = world.followed else never
-  if wearer(world, coat) is some(child) { return (child, false) }
-  var switched_off = copy world
-  switched_off.set_onward_only(false)
-  (none, wearer(switched_off, coat) is not none)
-}
-
 // What should be said of the ties that were drawn since `replay`, going by what each really does.
 fn true_words(world: World, take replay: World) -> Text {
   fresh = world.tied_at.keys()[replay.tied_at.size..].list()
   var clothed = 0, has_steered = false
   for (a, b) in fresh {
-    before = fate(replay)
+    before = real_fate(replay)
     more = replay.tie(a, b) else never
     clothed += more
-    if more == 0 and fate(replay) != before { has_steered = true }
+    if more == 0 and real_fate(replay) != before { has_steered = true }
   }
 
   ties = if fresh.size == 1 { "1 new tie" } else { "{fresh.size} new ties" }
