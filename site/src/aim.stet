@@ -66,7 +66,7 @@ fn Sight.house_by_heart_or_signpost(self, at: Vec2, hearts: [Heart]) -> Size? {
 // It's found even under a heart or a signpost.
 fn Sight.coat_by_ribbon_or_hoop(self, at: Vec2) -> Size? {
   (dot, weather) = (@camera.pixel(), with_sharp_edges(@world))
-  if @world.followed is some(coat) and cutout.covers(ribbon.on(coat, @world, dot), at, weather) {
+  if @world.followed() is some(coat) and cutout.covers(ribbon.on(coat, @world, dot), at, weather) {
     return coat
   }
 

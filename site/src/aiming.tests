@@ -22,7 +22,7 @@ fn middle_of(house: Size, visit: Visit) -> Vec2 { visit.twin.layout.houses[house
 // weren't tied, this ties them.
 fn were_tied(a: Size, b: Size, edit visit: Visit) -> Bool {
   if visit.tab.count(css(".story")) == 1 { visit.tab.click("Close") }
-  if visit.twin.followed is not none {
+  if visit.twin.followed() is not none {
     for button in ["Followed coat", "Stop following", "Close"] { visit.tab.click(button) }
   }
 

@@ -65,14 +65,14 @@ test "a followed coat stays with a child who would have no letter without it" {
 test "a coat is followed until it joins the quilt, and can't be after that" {
   var world = following(1059, moments.opening)
   while world.town.coats[1059].place is not :quilt(_) {
-    expect world.followed == 1059
+    expect world.followed() == 1059
     world.step(0.5)
   }
 
-  expect world.followed is none
+  expect world.followed() is none
   world.follow(891)
   world.follow(1059)
-  expect world.followed == 891
+  expect world.followed() == 891
 }
 
 // The number was taken from the program as it was before it had the switch.

@@ -283,7 +283,7 @@ test "at any zoom, Tie takes a hoop or a ribbon for its coat's house, at either 
   for _ in 0..80 {
     lit = rng.below(world.town.coats.size)
     world.follow(if rng.chance(0.5) { lit } else { rng.below(world.town.coats.size) })
-    followed = world.followed else continue
+    followed = world.followed() else continue
     rosette = ribbon.on(followed, world, dot)
     hoop = hoop_middle(lit, world, camera)
     ahead = outlook.of(world) else Outlook { fate: :needed_by_nobody, signposts: [] }

@@ -17,7 +17,7 @@ test "a coat that would come straight back waits in its attic, and another goes 
   expect moments.now(world) == moments.next_winter + moments.years(2) + 7.0
     and coat_worn_by("Noor Mossgate", 100, usual) == 1663
   expect [891, 1198, 4230].has(coat_worn_by("Noor Mossgate", 100, world))
-  expect world.followed == 1663 and world.is_onward_only
+  expect world.followed() == 1663 and world.is_onward_only()
   expect world.town.coats[1663].place == :attic(161) and world.town.coats[1663].scuffs == 15
   expect world.town.census().worn == usual.town.census().worn
 }
@@ -58,12 +58,13 @@ test "the switch changes nothing for a coat that's bound for a new house, and is
   expect offered_to(683, world) == "Edie Oakford"
   expect world.offers == before.offers and world.post == before.post
   world.follow(3954)
-  expect not world.is_onward_only and offered_to(3954, world) == "Tariq Woolby"
+  expect not world.is_onward_only() and offered_to(3954, world) == "Tariq Woolby"
 
   world.set_onward_only(true)
   world.stop_following()
+  expect not world.is_onward_only()
   world.follow(3954)
-  expect not world.is_onward_only and offered_to(3954, world) == "Tariq Woolby"
+  expect not world.is_onward_only() and offered_to(3954, world) == "Tariq Woolby"
 }
 
 test "the switch doesn't call back a coat that has set off" {

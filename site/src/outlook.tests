@@ -64,7 +64,7 @@ test "there's an outlook from the start of autumn until spring, for a followed c
 }
 
 fn expect_the_truth(world: World) {
-  (told, coat) = (seen(world), world.followed else never)
+  (told, coat) = (seen(world), world.followed() else never)
   :attic(home) = world.town.coats[coat].place else never
   expect told.fate == real_fate(world)
   for house in 0..world.town.house_count {
@@ -94,7 +94,7 @@ test "whatever the ties, the outlook tells the truth about the coat and about ev
   gaps = [0.0, 0.25, 0.25, 2.0, 2.0, 15.0]
   expect_the_truth_after(gaps, each(0, 300, 1500), (edit world, edit rng) => {
     meddling.follow_a_spare_coat(edit world, edit rng)
-    coat = world.followed else never
+    coat = world.followed() else never
     :attic(home) = copy world.town.coats[coat].place else never
     if calendar.swap_at(world.clock) != :sending {
       for _ in 0..3 { _ = world.tie(home, rng.below(world.town.house_count)) }
@@ -158,12 +158,12 @@ test "the card gives a reason just when the switch is on and the coat really goe
     var world = copy start
     meddling.follow_a_spare_coat(edit world, edit rng)
     world.set_onward_only(rng.chance(0.8))
-    coat = world.followed else never
+    coat = world.followed() else never
     child = wearer(world, coat)
     is_old = child is some(id) and journey.houses(world, coat).has(world.town.children[id].home)
     expect forecast(world).ends_with(" will get it. It can't wait, or a child would go cold.")
-      == (is_old and world.is_onward_only)
-    if child is none or not world.is_onward_only { continue }
+      == (is_old and world.is_onward_only())
+    if child is none or not world.is_onward_only() { continue }
     if is_old { went_back += 1 } else { went_on += 1 }
   }
 

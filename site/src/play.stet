@@ -75,7 +75,7 @@ pub fn show_whole_town() {
     Vec2.zero() - margin,
     vec2(map.width, map.height) + margin,
     has_card: @lit is not none,
-    is_following: @world.followed is not none,
+    is_following: @world.followed() is not none,
   )
 }
 
@@ -110,7 +110,7 @@ pub fn set_onward_only(is_on: Bool) {
 }
 
 pub fn skip_ahead() {
-  coat = @world.followed else return
+  coat = @world.followed() else return
   skipping.skip_ahead(edit @world, coat)
   (@is_paused, @outcome) = (true, none)
   look_ahead()

@@ -130,7 +130,7 @@ test "letters keep up with a followed coat, only turn gold to clothe more, and a
     expect sent.all(letter => before.offers[letter.offer.child] != letter.offer.coat)
     redirected += sent.size
 
-    :attic(house) = copy world.town.coats[world.followed else never].place else never
+    :attic(house) = copy world.town.coats[world.followed() else never].place else never
     if (world.tie(house, rng.below(world.town.house_count)) else 0) == 0 {
       expect world.post.reshuffles() == before.post.reshuffles()
     }
@@ -158,10 +158,10 @@ test "letters keep up with a coat that's held back, and turning its switch makes
       expect_one_letter_for_each_offer(world)
       sent = world.post.letters[before.post.letters.size..]
       expect sent.all(letter => before.offers[letter.offer.child] != letter.offer.coat)
-      if is_on == before.is_onward_only { expect sent.is_empty() }
+      if is_on == before.is_onward_only() { expect sent.is_empty() }
     }
 
-    if not world.offers.has(world.followed) { held += 1 }
+    if not world.offers.has(world.followed()) { held += 1 }
   }
 
   promised = copy world.offers
@@ -199,7 +199,7 @@ fn has_spare_in_reach(child: Size, world: World) -> Bool {
     .any(
       id => world.town.coats[id].size == one.size()
         and not world.offers.has(id)
-        and not (id == world.followed and world.is_onward_only)
+        and not (id == world.followed() and world.is_onward_only())
     )
 }
 

@@ -10,7 +10,7 @@ test "a coat that was steered is skipped to the autumn after it's outgrown" {
   skip_ahead(edit world, 1663)
   expect moments.now(world) == moments.autumn + moments.years(2)
     and world.town.year == 24
-    and world.followed == 1663
+    and world.followed() == 1663
   expect world.town.coats[1663].scuffs == 15 and world.town.winters[20] == 1444
   told = Story(world, 1663)
   expect told.ending == "Now it's waiting in the Hawbys' attic." and told.totals.ends_with("1.8 km")
@@ -22,7 +22,7 @@ test "a coat that wears out is skipped to the next autumn, and is no longer foll
   skip_ahead(edit world, 1059)
   expect moments.now(world) == moments.autumn + moments.years(1)
     and world.town.winters[20..] == [1443, 1447]
-  expect world.town.coats[1059].place is :quilt(_) and world.followed is none
+  expect world.town.coats[1059].place is :quilt(_) and world.followed() is none
 }
 
 test "from the very start of autumn, a coat that nobody needs is skipped a whole year" {
@@ -43,7 +43,7 @@ test "from any moment, skipping ahead does just what waiting would" {
   for _ in 0..8 {
     world.step(rng.float() * 44.0)
     meddling.follow_a_spare_coat(edit world, edit rng)
-    coat = world.followed else never
+    coat = world.followed() else never
     :attic(house) = copy world.town.coats[coat].place else never
     for _ in 0..5 { _ = world.tie(house, rng.below(world.town.house_count)) }
 
@@ -56,7 +56,7 @@ test "from any moment, skipping ahead does just what waiting would" {
 
     skip_ahead(edit world, coat)
     expect world.clock == waited.clock and world.town == waited.town
-    expect world.stage == waited.stage and world.followed == waited.followed
+    expect world.stage == waited.stage and world.followed() == waited.followed()
   }
 }
 
@@ -67,8 +67,8 @@ test "the switch stays on through a skip, and keeps the coat from coming back" {
   for years in [2, 3] {
     skip_ahead(edit world, 1663)
     expect moments.now(world) == moments.autumn + moments.years(years)
-      and world.followed == 1663
-      and world.is_onward_only
+      and world.followed() == 1663
+      and world.is_onward_only()
     expect world.town.coats[1663].place == :attic(161) and world.town.coats[1663].scuffs == 15
   }
 }

@@ -61,7 +61,7 @@ fn steer_through_autumn(changes: Int, gap: F64, make_move: fn(edit World, edit R
     world.step(rng.float() * gap)
     before = copy world
     make_move(edit world, edit rng)
-    coat = world.followed else never
+    coat = world.followed() else never
     expect_nobody_worse_off(world, before)
     if before.town.coats[coat].owner() is some(owner) {
       expect world.town.coats[coat].owner() == owner
@@ -69,9 +69,9 @@ fn steer_through_autumn(changes: Int, gap: F64, make_move: fn(edit World, edit R
     }
 
     child = world.offers.find(coat) else world.town.coats[coat].owner() else -1
-    expect child == (best_child_for(coat, before, world.ties, world.is_onward_only) else -1)
+    expect child == (best_child_for(coat, before, world.ties, world.is_onward_only()) else -1)
     if child >= 0 and before.offers.get(child) != some(some(coat)) { seen.steered += 1 }
-    if not world.is_onward_only { continue }
+    if not world.is_onward_only() { continue }
     if child < 0 {
       if before.offers.has(coat) { seen.waited += 1 }
     } else if before.town.coats[coat].has_been_in(world.town.children[child].home) {
@@ -89,7 +89,7 @@ test "however a coat is steered, it goes where a plain model says, and nobody is
   set_time_limit(4m)
   seen = steer_through_autumn(each(0, 300, 1500), 0.045, (edit world, edit rng) => {
     steer_at_random(edit world, edit rng)
-    expect not world.is_onward_only
+    expect not world.is_onward_only()
   })
 
   expect seen.steered > 15
@@ -100,8 +100,8 @@ test "however the switch is turned, the coat goes where a plain model says, at n
   seen = steer_through_autumn(each(0, 300, 1500), 0.04, (edit world, edit rng) => {
     if not world.offers.is_empty() and rng.chance(0.25) {
       meddling.hold_back_a_returning_coat(edit world, edit rng)
-    } else if world.followed is not none and rng.chance(0.3) {
-      world.set_onward_only(not world.is_onward_only)
+    } else if world.followed() is not none and rng.chance(0.3) {
+      world.set_onward_only(not world.is_onward_only())
     } else {
       steer_at_random(edit world, edit rng)
     }

@@ -17,9 +17,11 @@ import ./stage { Stage }
 // The page opens in autumn, with coats on their way.
 const opening_time = 24.5
 
+// The coat that goes first, and its "Onward only" switch.
+data Following { coat: Size, is_onward_only: Bool = false }
+
 // `offers` is this autumn's plan until the coats are sent, and `parcels` are the coats on their
-// way. `followed` is the coat that goes first, and `is_onward_only` is its switch. `revision` goes
-// up whenever the picture has to be worked out again.
+// way. `revision` goes up whenever the picture has to be worked out again.
 pub type World {
   pub readonly layout: Layout,
   pub readonly ties: Ties,
@@ -29,10 +31,9 @@ pub type World {
   pub readonly stage: Stage,
   pub readonly offers: List<Size?> = [],
   pub readonly post: Post = Post(),
-  pub readonly followed: Size? = none,
-  pub readonly is_onward_only: Bool = false,
   pub readonly clock: F64 = 0.0,
   pub readonly revision: Int = 0,
+  following: Following? = none,
   parcels: List<Size> = [],
   rng: Rng,
 }
@@ -50,14 +51,17 @@ pub type World {
   claim offers_no_coat_twice(@offers)
   claim every method except [step, do_chore] { @keeps_promises_of(old self) }
   // A coat is followed until the viewer says otherwise, or it joins the quilt.
-  claim if @followed is some(id) {
+  claim if @followed() is some(id) {
     id < @town.coats.size and @town.coats[id].place is not :quilt(_)
   }
   claim every method except [follow, stop_following] {
-    @followed == old @followed
-      or (@followed is none and old @followed is some(id) and @town.coats[id].place is :quilt(_))
+    @followed() == old @followed()
+      or (@following is none and old @followed() is some(id) and @town.coats[id].place is :quilt(_))
   }
-  claim every method except [follow, set_onward_only] { @is_onward_only == old @is_onward_only }
+  // Its switch only changes when it's turned.
+  claim every method except [follow, set_onward_only] {
+    @following is none or @following == old @following
+  }
 
 pub spec fn World.keeps_promises_of(self, earlier: World) -> Bool {
   every child in 0..earlier.town.children.size {
@@ -140,7 +144,7 @@ fn World.do_chore(edit self, chore: Chore) {
       @town.deliver_all()
       @town.end_winter()
       @post = Post()
-      if @followed is some(id) and @town.coats[id].place is :quilt(_) { @followed = none }
+      if @following?.coat is some(id) and @town.coats[id].place is :quilt(_) { @following = none }
     }
     :grow => {
       @town.deliver_all()
@@ -210,40 +214,43 @@ pub fn World.follow(edit self, id: Size) {
   claim if (old @town).coats[id].place is :quilt(_) {
     identical(self, old self)
   } else {
-    @followed == id and not @is_onward_only and @has_matched_again(old self)
+    @following == Following { coat: id, is_onward_only: false } and @has_matched_again(old self)
   }
 
   if @town.coats[id].place is :quilt(_) { return }
-  (@followed, @is_onward_only) = (id, false)
+  @following = Following { coat: id }
   @match_again()
 }
 
 // Sets whether the followed coat waits for a new house.
 pub fn World.set_onward_only(edit self, is_on: Bool) {
-  claim @is_onward_only == is_on and @has_matched_again(old self)
+  claim if @following is some(following) { following.is_onward_only == is_on }
+  claim @has_matched_again(old self)
 
-  @is_onward_only = is_on
+  if edit @following is some(following) { following.is_onward_only = is_on }
   @match_again()
 }
 
 pub fn World.stop_following(edit self) {
-  claim identical(self, World { ..old self, followed: none, revision: @revision })
+  claim identical(self, World { ..old self, following: none, revision: @revision })
 
-  @followed = none
+  @following = none
   @revision += 1
 }
 
-// The followed coat, while it's in an attic.
-pub fn World.first_in_line(self) -> Followed? {
-  waiting(@followed, @is_onward_only, @town, @layout)
-}
+pub fn World.followed(self) -> Size? { @following?.coat }
 
-fn waiting(followed: Size?, is_onward_only: Bool, town: Town, layout: Layout) -> Followed? {
-  claim if result is some(first) {
-    first.coat == followed and first.is_onward_only == is_onward_only
+pub fn World.is_onward_only(self) -> Bool { @following?.is_onward_only else false }
+
+// The followed coat as the swap sees it, which is only while it's in an attic.
+pub fn World.first_in_line(self) -> Followed? { in_its_attic(@following, @town, @layout) }
+
+fn in_its_attic(following: Following?, town: Town, layout: Layout) -> Followed? {
+  claim if result is some(followed) {
+    following == Following { coat: followed.coat, is_onward_only: followed.is_onward_only }
   }
 
-  coat = try followed
+  Following { coat, is_onward_only } = try following
   :attic(house) = town.coats[coat].place else return none
   Followed {
     coat,
@@ -254,8 +261,8 @@ fn waiting(followed: Size?, is_onward_only: Bool, town: Town, layout: Layout) ->
 
 // Of the fair ways to go on from the earlier offers, the plan is the best for the followed coat.
 pub spec fn World.puts_followed_first(self, plan: [Size?], earlier: World) -> Bool {
-  first = waiting(@followed, @is_onward_only, earlier.town, earlier.layout)
-  swap.puts_first(plan, first, earlier.offers, earlier.town, @ties)
+  followed = in_its_attic(@following, earlier.town, earlier.layout)
+  swap.puts_first(plan, followed, earlier.offers, earlier.town, @ties)
 }
 
 pub spec fn World.has_sent_followed_first(self, earlier: World) -> Bool {
@@ -337,8 +344,8 @@ fn World.make_offers(edit self, spread: F32) {
 fn World.send_coats(edit self) {
   claim swap.sends_the_most(@ties, old @town, @town) and @has_sent_followed_first(old self)
 
-  first = @first_in_line()
-  plan = swap.send_coats(edit @town, @ties, @offers, first)
+  followed = @first_in_line()
+  plan = swap.send_coats(edit @town, @ties, @offers, followed)
   for child, offer in plan {
     invariant every done in 0..child {
       if plan[done] is some(id) { @parcels.has(id) }

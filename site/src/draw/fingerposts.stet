@@ -23,7 +23,7 @@ pub fn top(house: House, dot: F32) -> Vec2 { house.knot() - vec2(0, size_at(dot)
 
 // Each points the way that the coat would be going.
 pub fn all(ahead: Outlook, world: World, dot: F32) -> List<Fingerpost> {
-  coat = world.stage.coats[world.followed else return []].to.at
+  coat = world.stage.coats[world.followed() else return []].to.at
   ahead.signposts.map(house => {
     at = world.layout.houses[house].knot()
     heading: F32 = if at.x < coat.x { -1 } else { 1 }

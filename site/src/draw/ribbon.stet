@@ -25,7 +25,7 @@ pub fn on(id: Size, world: World, dot: F32) -> Ribbon {
 pub fn Ribbon.top(self) -> Vec2 { @at - vec2(0, radius * @dot) }
 
 pub fn draw(edit pass: RenderPass, world: World, dot: F32, weather: Weather) {
-  coat = world.followed else return
+  coat = world.followed() else return
   cutout.draw(edit pass, Buffer.of([on(coat, world, dot)]), weather)
 }
 

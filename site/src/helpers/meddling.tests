@@ -49,7 +49,7 @@ pub fn hold_back_a_returning_coat(edit world: World, edit rng: Rng) {
 
 // Follows another coat, or ties or snips at the house of the one that's followed.
 pub fn steer_at_random(edit world: World, edit rng: Rng) {
-  if world.followed is some(id)
+  if world.followed() is some(id)
       and copy world.town.coats[id].place is :attic(house)
       and rng.chance(0.8) {
     if rng.chance(0.2) and world.ties.kin[house].last() is some(cousin) {

@@ -51,10 +51,10 @@ pub fn wearer(take world: World, coat: Size) -> Size? {
 // What really becomes of the followed coat, which is in an attic. It's only waiting if it would go
 // with the switch off.
 pub fn real_fate(world: World) -> Fate {
-  coat = world.followed else never
+  coat = world.followed() else never
   if wearer(world, coat) is some(child) {
     is_old = journey.houses(world, coat).has(world.town.children[child].home)
-    return if is_old and world.is_onward_only { :must_go_back_to(child) } else { :goes_to(child) }
+    return if is_old and world.is_onward_only() { :must_go_back_to(child) } else { :goes_to(child) }
   }
 
   var switched_off = copy world

@@ -81,7 +81,7 @@ pub fn Visit.show_whole_town(edit self) {
     Vec2.zero() - margin,
     vec2(map.width, map.height) + margin,
     has_card: @tab.count(css(".story")) == 1,
-    is_following: @twin.followed is not none,
+    is_following: @twin.followed() is not none,
   )
 
   @settle()
@@ -112,7 +112,7 @@ pub fn Visit.follow(edit self, id: Size) {
 
 pub fn Visit.turn_switch(edit self) {
   @tab.click("Onward only")
-  @twin.set_onward_only(not @twin.is_onward_only)
+  @twin.set_onward_only(not @twin.is_onward_only())
 }
 
 pub fn Visit.look(edit self) {

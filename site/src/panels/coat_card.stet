@@ -10,7 +10,7 @@ import ../story { Marker, Story }
 // A marker that would hide a signpost or the ribbon stands on top of it.
 fn raised_to(marker: Marker) -> Vec2? {
   dot = play.camera.pixel()
-  worn = ribbon.on(try play.world.followed, play.world, dot)
+  worn = ribbon.on(try play.world.followed(), play.world, dot)
   if (worn.at - marker.at).length() < dot * 20 { return vec2(marker.at.x, worn.top().y) }
   if not (try play.ahead).signposts.has(marker.house) { return none }
   fingerposts.top(play.world.layout.houses[marker.house], dot)
@@ -18,7 +18,7 @@ fn raised_to(marker: Marker) -> Vec2? {
 
 pub view CoatCard(coat: Size) {
   live told = Story(play.world, coat)
-  live is_followed = play.world.followed == coat
+  live is_followed = play.world.followed() == coat
   var has_more_below = false
 
   fn watch_for(end: HTMLElement) {
@@ -83,7 +83,7 @@ pub view CoatCard(coat: Size) {
         <input
           type="checkbox"
           role="switch"
-          checked={play.world.is_onward_only}
+          checked={play.world.is_onward_only()}
           on.change={play.set_onward_only(checked)}
         />
         "Onward only"

@@ -60,7 +60,7 @@ pub view Tally() {
       <Icon name={icons.route}/>
       "Farthest-traveled coat"
     </button>
-    if play.world.followed is some(coat) {
+    if play.world.followed() is some(coat) {
       <button class="small followed" on.click={play.light_up(coat)}>
         <Icon name={icons.award}/>
         "Followed coat"

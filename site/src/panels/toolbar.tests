@@ -116,7 +116,7 @@ test "what's said of a tie or a weave agrees with what really becomes of the fol
   for turn in 0..120 {
     var world = copy start
     meddling.hold_back_a_returning_coat(edit world, edit rng)
-    coat = world.followed else never
+    coat = world.followed() else never
     :attic(home) = copy world.town.coats[coat].place else never
     world.set_onward_only(rng.chance(0.7))
 

@@ -63,8 +63,8 @@ fn OtherCoats.new(followed: Size, town: Town, ties: Ties, offers: [Size?]) -> Ot
   for id, child in town.children {
     if town.coat_of[id] is not none or child.size() != size { continue }
     is_needed_at[child.home] = true
-    among_all.waiting.push(child.home)
-    if offers.get(id) is some(some(_)) { among_promised.waiting.push(child.home) }
+    among_all.coatless.push(child.home)
+    if offers.get(id) is some(some(_)) { among_promised.coatless.push(child.home) }
   }
 
   reach = List.filled_by(
@@ -84,7 +84,7 @@ fn OtherCoats.short_if_tied(edit self, a: Size, b: Size) -> List<Bool> {
   @reach[b].extend(@attics[a])
   var trial = copy @among_promised
   var is_short = trial.share_out(@reach)
-  if trial.waiting.is_empty() {
+  if trial.coatless.is_empty() {
     trial = copy @among_all
     is_short = trial.share_out(@reach)
   }
@@ -94,20 +94,20 @@ fn OtherCoats.short_if_tied(edit self, a: Size, b: Size) -> List<Bool> {
   is_short
 }
 
-// `holders` has the house that each coat goes to, and `waiting` has the house of each child who has
-// none yet.
-data Sharing { holders: List<Size?>, waiting: List<Size> = [] }
+// `holders` has the house that each coat goes to, and `coatless` has the house of each child who
+// has none yet.
+data Sharing { holders: List<Size?>, coatless: List<Size> = [] }
 
 // Finds coats for as many as it can. It returns which houses are short: those where a child is
-// still waiting, and those that could pass a coat on to one that's short.
+// still coatless, and those that could pass a coat on to one that's short.
 fn Sharing.share_out(edit self, reach: [List<Size>]) -> List<Bool> {
   var is_asked = List.filled(reach.size, false), asked = List<Size>()
-  for house in replace(edit @waiting, []) {
+  for house in replace(edit @coatless, []) {
     asked.clear()
     if not is_asked[house] and @find_coat(house, reach, edit is_asked, edit asked) {
       for other in asked { is_asked[other] = false }
     } else {
-      @waiting.push(house)
+      @coatless.push(house)
     }
   }
 
