@@ -164,9 +164,9 @@ test "an offer waits over its child as a letter, which is gold if it was reshuff
       and letter.trip.arrives < F32(visit.twin.clock)
       and visit.shows(letter.trip.to.at)
   )
-  for (is_reshuffled, paper) in [(false, shading.white), (true, cloth.gold)] {
+  for (is_gold, paper) in [(false, shading.white), (true, cloth.gold)] {
     letter =
-      waiting.first_where(one => one.is_reshuffled == is_reshuffled) else panic("none in view")
+      waiting.first_where(one => one.offer.is_reshuffle == is_gold) else panic("none in view")
     expect visit.has_color(letter.trip.to.at + vec2(0.42, 0.1), paper)
     expect visit.has_hue(letter.trip.to.at, coats.fabric_of(visit.twin, letter.offer.coat).dye())
   }

@@ -36,7 +36,8 @@ test "following changes a letter at once, without a reshuffle, and stopping chan
   expect world.offers.map(offer => offer is none) == before.offers.map(offer => offer is none)
   expect world.offers.count(offer => offer is not none) == 856
   expect world.post.reshuffles() == 23 and before.post.reshuffles() == 23
-  expect world.post.letters[before.post.letters.size..].map(one => one.is_reshuffled) == [false]
+  expect world.post.letters[before.post.letters.size..].map(one => one.offer.is_reshuffle)
+    == [false]
 
   world.stop_following()
   run_until(edit world, moments.next_winter)

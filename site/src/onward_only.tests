@@ -32,7 +32,7 @@ test "the switch changes a letter at once, without a reshuffle, and stopping cha
     world.set_onward_only(is_on)
     expect world.offers[tariq] == coat and world.offers.has(3954) != is_on
     sent = world.post.letters[before.post.letters.size..]
-    expect sent.map(one => (one.offer.child, one.offer.coat, one.is_reshuffled))
+    expect sent.map(one => (one.offer.child, one.offer.coat, one.offer.is_reshuffle))
       == [(tariq, coat, false)]
     expect world.post.reshuffles() == 23
   }

@@ -1,5 +1,6 @@
 // Acts out the matching, with a letter for each offer. A letter flies from the coat's attic to the
-// child, and if there's a reshuffle, it flies on from that child to another.
+// child, and if there's a reshuffle, it flies on from that child to another. rules/letters.stet
+// says which letters go out, and which are gold.
 import shading { vec2 }
 import ./map { Layout }
 import ./rules/matching { Matching, Offer }
@@ -9,7 +10,7 @@ import ./trip { Spot, Trip }
 
 // A letter is seen from when its trip starts. It `ends` early if its offer is passed on or
 // withdrawn.
-pub data Letter { offer: Offer, trip: Trip, is_reshuffled: Bool = false, ends: F32? = none }
+pub data Letter { offer: Offer, trip: Trip, ends: F32? = none }
 
 // `standing` finds the letter for each coat that's on offer.
 pub type Post { pub readonly letters: List<Letter> = [], standing: Map<Size, Size> = Map() }
@@ -26,8 +27,7 @@ pub fn Post.announce(
   now: F32,
   spread: F32,
 ) {
-  // Lapsed offers are withdrawn first, so that offering their coats again isn't taken for a
-  // reshuffle.
+  // The letters that it doesn't keep are withdrawn.
   for coat, at in copy @standing {
     if matching.kept[@letters[at].offer.child] == coat { continue }
     @letters[at].ends = now
@@ -59,16 +59,17 @@ fn first_trip(offer: Offer, town: Town, layout: Layout, on: Stage, leaves: F32) 
 }
 
 fn Post.add(edit self, take letter: Letter) {
-  if @standing.get(letter.offer.coat) is some(at) {
+  if letter.offer.is_reshuffle {
+    at = @standing.get(letter.offer.coat)
+      else panic("a reshuffle only passes on a coat that's on offer")
     earlier = @letters[at].trip
     leaves = max(letter.trip.leaves, earlier.arrives + 0.2)
     @letters[at].ends = leaves
     letter.trip = Trip { from: earlier.to, to: letter.trip.to, leaves, arrives: leaves + 1.6 }
-    letter.is_reshuffled = true
   }
 
   @standing[letter.offer.coat] = @letters.size
   @letters.push(letter)
 }
 
-pub fn Post.reshuffles(self) -> Int { @letters.count(letter => letter.is_reshuffled) }
+pub fn Post.reshuffles(self) -> Int { @letters.count(letter => letter.offer.is_reshuffle) }

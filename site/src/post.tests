@@ -30,7 +30,7 @@ test "a reshuffled letter sets off from where the coat's last letter ends" {
   var world = town_at(moments.letters_go_out + 2.0)
   for at, letter in world.post.letters {
     earlier = world.post.letters[..at].last_where(other => other.offer.coat == letter.offer.coat)
-    expect letter.is_reshuffled == (earlier is not none)
+    expect letter.offer.is_reshuffle == (earlier is not none)
     if earlier is some(last) {
       expect last.trip.to == letter.trip.from and last.ends == letter.trip.leaves
     }
@@ -43,7 +43,7 @@ test "a letter ends over its child, and a coat's first one leaves its attic by t
     (child, coat) = (letter.offer.child, letter.offer.coat)
     above = world.stage.children[child].trip.to.at - letter.trip.to.at
     expect above.x == 0 and 1 < above.y < 4
-    if letter.is_reshuffled { continue }
+    if letter.offer.is_reshuffle { continue }
 
     :attic(house) = world.town.coats[coat].place else panic("it isn't spare")
     (from, to) = (world.layout.houses[house], world.layout.houses[world.town.children[child].home])
@@ -75,7 +75,7 @@ fn post_after(rounds: [List<(Size, Size)>]) -> Post {
 
 // Each letter's child and coat, whether it's gold, and when it ends.
 fn summary(post: Post) -> List<(Size, Size, Bool, F32?)> {
-  post.letters.map(one => (one.offer.child, one.offer.coat, one.is_reshuffled, one.ends))
+  post.letters.map(one => (one.offer.child, one.offer.coat, one.offer.is_reshuffle, one.ends))
 }
 
 test "an offer that's passed on to clothe one more is one gold letter, and one reshuffle" {
@@ -105,7 +105,8 @@ test "as ties come and go, letters only go out to clothe more, and the coats fol
     // Each child more takes one fresh offer, and however many gold ones are needed to free a coat.
     more = world.provided_for() - (before.provided_for() - lapsed)
     sent = world.post.letters[before.post.letters.size..]
-    expect sent.count(letter => not letter.is_reshuffled) == more and sent.is_empty() == (more == 0)
+    expect sent.count(letter => not letter.offer.is_reshuffle) == more
+      and sent.is_empty() == (more == 0)
     expect_one_letter_for_each_offer(world)
   }
 
@@ -173,7 +174,7 @@ test "letters keep up with a coat that's held back, and turning its switch makes
 fn is_gold_for(name: Str, world: World) -> List<Bool> {
   world.post.letters
     .filter(letter => name_of(letter.offer.child, world) == name)
-    .map(letter => letter.is_reshuffled)
+    .map(letter => letter.offer.is_reshuffle)
 }
 
 test "Lina's letter isn't gold, once following has left a coat of her size spare in her attic" {
@@ -217,7 +218,7 @@ test "whichever coat is followed, no gold letter goes to a child with a spare co
     world.follow(coat)
     world.set_onward_only(rng.chance(0.3))
     world.step(1.0)
-    gold = world.post.letters.filter(letter => letter.is_reshuffled)
+    gold = world.post.letters.filter(letter => letter.offer.is_reshuffle)
     expect gold.size > 10 and not gold.any(letter => has_spare_in_reach(letter.offer.child, world))
     expect_one_letter_for_each_offer(world)
   }

@@ -16,7 +16,7 @@ pub fn all(world: World) -> List<Envelope> {
   world.post.letters.map(letter => Envelope {
     trip: letter.trip,
     seal: coats.fabric_of(world, letter.offer.coat),
-    is_gold: letter.is_reshuffled,
+    is_gold: letter.offer.is_reshuffle,
     ends: min(
       letter.ends else children.not_this_year,
       children.warm_from(world, letter.offer.child),

@@ -48,7 +48,7 @@ fn expect_an_envelope_for_each_letter(world: World) {
   expect drawn.size == world.post.letters.size
   for at, letter in world.post.letters {
     expect drawn[at].seal.coat == u32(letter.offer.coat)
-      and drawn[at].is_gold == letter.is_reshuffled
+      and drawn[at].is_gold == letter.offer.is_reshuffle
     is_over = (letter.ends is some(ends) and ends <= now) or world.town.is_warm(letter.offer.child)
     is_shown = drawn[at].quad(Weather(world.clock, 1)).across.x > 0
     expect is_shown == (letter.trip.leaves <= now and not is_over)

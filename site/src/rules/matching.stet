@@ -4,24 +4,31 @@
 // take, best first, and a plan says which coat each child is offered, if any.
 part proofs/matching
 
-pub data Offer { child: Size, coat: Size }
+// An offer `is_reshuffle` if it takes its coat from another child, to clothe one more.
+pub data Offer { child: Size, coat: Size, is_reshuffle: Bool }
 
-// `kept` is the plan that it started from, and `offers` has each offer since then, in the order
-// that it was made. A coat comes up again there whenever a reshuffle passes it to another child.
+// `kept` has the earlier offers that it goes on from, and making the `offers` in order leads from
+// there to the `plan`. A coat comes up again whenever a reshuffle passes it to another child.
 pub data Matching { plan: List<Size?>, kept: List<Size?>, offers: List<Offer> }
 
-// The offer at this turn passes on a coat that had been offered already.
-pub spec fn is_reshuffle(turn: Int, offers: [Offer], kept: [Size?]) -> Bool {
+// The offer at this turn is of a coat that had been offered already.
+pub spec fn passes_coat_on(turn: Int, offers: [Offer], kept: [Size?]) -> Bool {
   kept.has(offers[turn].coat) or any before in 0..turn { offers[before].coat == offers[turn].coat }
 }
 
-// A child only gets a coat by a reshuffle if all of their choices are taken, but for one that's set
-// `aside`.
-pub spec fn Matching.only_reshuffles_in_need(self, choices: [List<Size>], aside: Size?) -> Bool {
+// Only a reshuffle passes a coat on, and only to a child whose choices are all taken, but for one
+// that's set `aside`.
+pub spec fn Matching.uses_up_choices_before_reshuffling(
+  self,
+  choices: [List<Size>],
+  aside: Size?,
+) -> Bool {
   every turn, offer in @offers {
     offer.child < choices.size
-      and if is_reshuffle(turn, @offers, @kept) {
+      and if offer.is_reshuffle {
         every coat in choices[offer.child] { coat == aside or @plan.has(coat) }
+      } else {
+        not passes_coat_on(turn, @offers, @kept)
       }
   }
 }
@@ -74,7 +81,7 @@ pub fn best(choices: [List<Size>], earlier: [Size?]) -> Matching {
   claim every child, coat in result.kept { coat is none or result.plan[child] is not none }
   claim (result.plan == result.kept and result.offers.is_empty())
     or clothes_another(result.plan, result.kept)
-  claim result.only_reshuffles_in_need(choices, none)
+  claim result.uses_up_choices_before_reshuffling(choices, none)
 
   var board = Board.keeping(earlier, choices)
   kept = copy board.plan
@@ -179,8 +186,11 @@ fn Board.find_coat(
     } else {
       @holders.has(offer.coat)
         and offer.child < choices.size
-        and (@holds_all(choices[offer.child])
-          or (turn == (old @offers).size and not (old @holders).has(offer.coat)))
+        and if offer.is_reshuffle {
+          @holds_all(choices[offer.child])
+        } else {
+          turn == (old @offers).size and not (old @holders).has(offer.coat)
+        }
     }
   }
 
@@ -193,7 +203,7 @@ fn Board.find_coat(
 
   if choices[child].first_where(coat => not @holders.has(coat)) is some(free) {
     @assign(free, child)
-    @offers.push(Offer { child, coat: free })
+    @offers.push(Offer { child, coat: free, is_reshuffle: false })
     return true
   }
 
@@ -215,7 +225,7 @@ fn Board.find_coat(
     holder = @holders.get(coat) else panic("a free coat would have been taken above")
     @assign(coat, child)
     if @find_coat(holder, choices, scarce, edit asked) {
-      @offers.push(Offer { child, coat })
+      @offers.push(Offer { child, coat, is_reshuffle: true })
       return true
     }
 

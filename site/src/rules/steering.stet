@@ -1,6 +1,6 @@
-// Puts one coat first in a matching, or holds it back, at no cost to anyone. As in matching.stet,
-// children and coats are only numbers here.
-import ./matching { Matching, Offer, clothed_by, is_possible }
+// Finds a plan that puts one coat first, or holds it back, at no cost to anyone. letters.stet then
+// works out the letters for it. As in matching.stet, children and coats are only numbers here.
+import ./matching { Matching, clothed_by, is_possible }
 
 part proofs/steering
 
@@ -15,20 +15,18 @@ pub spec fn looks_after(plan: [Size?], kept: [Size?]) -> Bool {
 
 // `queue` has all of the children who could take the coat. It goes to the first of them whom any
 // fair plan gives it to.
-pub fn put_first(coat: Size, queue: [Size], choices: [List<Size>], usual: Matching) -> Matching {
+pub fn put_first(coat: Size, queue: [Size], choices: [List<Size>], usual: Matching) -> List<Size?> {
   proved require is_fair(usual.plan, choices, usual.kept, usual.plan)
-  proved require usual.only_reshuffles_in_need(choices, none)
   proved require every child: Size {
     queue.has(child) == (child < choices.size and choices[child].has(coat))
   }
 
-  claim is_fair(result.plan, choices, usual.kept, usual.plan)
-  claim result.only_reshuffles_in_need(choices, none)
+  claim is_fair(result, choices, usual.kept, usual.plan)
   claim queue.is_empty() or any turn, child in queue {
-    result.plan[child] == coat and must_pass_over(queue[..turn], coat, choices, usual)
+    result[child] == coat and must_pass_over(queue[..turn], coat, choices, usual)
   }
 
-  if queue.is_empty() { return usual }
+  if queue.is_empty() { return usual.plan }
 
   // It halves its way to the shortest front of the queue that the coat can fairly be kept for.
   var plan = copy usual.plan
@@ -48,22 +46,20 @@ pub fn put_first(coat: Size, queue: [Size], choices: [List<Size>], usual: Matchi
 
   // Either that child has the coat already, or nobody does.
   plan[queue[high]] = coat
-  redirected(usual, plan, coat, choices)
+  plan
 }
 
-// A fair matching that leaves the coat where it is, if there is one.
-pub fn hold_back(coat: Size, choices: [List<Size>], usual: Matching) -> Matching? {
+// A fair plan that leaves the coat where it is, if there is one.
+pub fn hold_back(coat: Size, choices: [List<Size>], usual: Matching) -> List<Size?>? {
   proved require is_fair(usual.plan, choices, usual.kept, usual.plan)
-  proved require usual.only_reshuffles_in_need(choices, none)
-  claim if result is some(held) { held.only_reshuffles_in_need(choices, coat) }
   claim match result {
-    some(held) => is_fair(held.plan, choices, usual.kept, usual.plan) and not held.plan.has(coat)
+    some(held) => is_fair(held, choices, usual.kept, usual.plan) and not held.has(coat)
     none => every other: List<Size?> {
       if is_fair(other, choices, usual.kept, usual.plan) { other.has(coat) }
     }
   }
 
-  redirected(usual, try fair_plan(keeping_for([], coat, choices), usual), coat, choices)
+  fair_plan(keeping_for([], coat, choices), usual)
 }
 
 // No fair plan gives the coat to any of these children.
@@ -114,18 +110,18 @@ fn fair_plan(choices: [List<Size>], usual: Matching) -> List<Size?>? {
     choices[child]
   })
 
-  first = matching.best(theirs, usual.plan).plan
+  their_plan = matching.best(theirs, usual.plan).plan
   for child, offer in usual.kept {
-    if offer is not none and first[child] is none {
+    if offer is not none and their_plan[child] is none {
       prove every other: List<Size?> { not is_fair(other, choices, usual.kept, usual.plan) } by {
-        someone_is_left_out(child, first, theirs, choices, usual.kept, other)
+        someone_is_left_out(child, their_plan, theirs, choices, usual.kept, other)
       }
 
       return none
     }
   }
 
-  plan = matching.best(choices, filled_in(first, usual.plan)).plan
+  plan = matching.best(choices, filled_in(their_plan, usual.plan)).plan
   if clothed(plan) < clothed(usual.plan) { none } else { plan }
 }
 
@@ -148,61 +144,4 @@ fn clothed(plan: [Size?]) -> Int {
   claim result == clothed_by(plan)
 
   plan.count(offer => offer is not none)
-}
-
-// The usual matching, as it would have gone if it had been making for this plan. A coat that ends
-// up elsewhere is offered straight to its new child, and isn't passed on as in a reshuffle.
-fn redirected(
-  usual: Matching,
-  take plan: List<Size?>,
-  first: Size,
-  choices: [List<Size>],
-) -> Matching {
-  proved require plan.size == choices.size and usual.only_reshuffles_in_need(choices, none)
-  claim result.plan == plan and result.only_reshuffles_in_need(choices, first)
-
-  var moved = Set<Size?>(), offers = List<Offer>()
-  for child, offer in plan {
-    if offer == usual.plan[child] { continue }
-    moved.add(offer)
-    moved.add(usual.plan[child])
-    if offer is some(coat) and usual.kept[child] != coat { offers.push(Offer { child, coat }) }
-  }
-
-  offers.append(usual.offers.filter(offer => not moved.has(offer.coat)))
-  offers.sort_by(offer => offer.coat != first)
-  kept = List.filled_by(plan.size, child => {
-    offer = usual.kept[child]
-    if moved.has(offer) and plan[child] != offer { none } else { offer }
-  })
-
-  straightened(Matching { plan, kept, offers }, choices, first)
-}
-
-// Steering can leave a coat spare, and a child who could have that one needs no reshuffle. Their
-// coat is offered straight to them, as if nobody had been offered it before.
-fn straightened(made: Matching, choices: [List<Size>], aside: Size) -> Matching {
-  proved require every offer in made.offers { offer.child < choices.size }
-  claim result.plan == made.plan and result.only_reshuffles_in_need(choices, aside)
-
-  taken = Set.of(made.plan)
-  var straight = Set<Size?>(), offers = List<Offer>()
-  for offer in reverse made.offers {
-    // These run from the last offer back. One whose child has a spare coat is its own coat's first.
-    invariant every at, later in offers {
-      later.child < choices.size
-        and ((every coat in choices[later.child] { coat == aside or taken.has(coat) })
-          or (straight.has(later.coat)
-            and every earlier in at + 1..offers.size { offers[earlier].coat != later.coat }))
-    }
-
-    if straight.has(offer.coat) { continue }
-    offers.push(offer)
-    if choices[offer.child].any(coat => coat != aside and not taken.has(coat)) {
-      straight.add(offer.coat)
-    }
-  }
-
-  kept = made.kept.map(offer => if straight.has(offer) { none } else { offer })
-  Matching { plan: made.plan, kept, offers: offers.reversed() }
 }

@@ -1,8 +1,12 @@
+// Tests the steered plans, along with the letters that letters.stet makes for them.
 import random
+import ./letters
+import ./matching { Offer }
 
 // The matching for coat 0, with its queue in this order.
 fn steered(choices: [List<Size>], earlier: [Size?], queue: [Size]) -> Matching {
-  put_first(0, queue, choices, matching.best(choices, earlier))
+  usual = matching.best(choices, earlier)
+  letters.for_steered_plan(put_first(0, queue, choices, usual), 0, choices, usual)
 }
 
 fn summary(offers: [Offer]) -> List<(Size, Size)> { offers.map(offer => (offer.child, offer.coat)) }
@@ -35,7 +39,8 @@ test "a reshuffle that steering makes needless is never offered" {
 
 // The matching that leaves coat 0 out.
 fn held(choices: [List<Size>], earlier: [Size?]) -> Matching? {
-  hold_back(0, choices, matching.best(choices, earlier))
+  usual = matching.best(choices, earlier)
+  letters.for_steered_plan(try hold_back(0, choices, usual), 0, choices, usual)
 }
 
 test "another coat takes the place of one that's held back, by a chain of offers if need be" {
@@ -104,11 +109,12 @@ test "a coat is held back just when some plan clothes as many without it, and no
   for _ in 0..200 {
     choices = List.filled_by(4, _ => coats.filter(_ => rng.chance(0.4)))
     plans = all_plans(choices)
-    usual = matching.best(choices, plans[rng.below(plans.size)])
+    earlier = plans[rng.below(plans.size)]
+    usual = matching.best(choices, earlier)
     most = plans.map(plan => plan.count(offer => offer is not none)).max()
     without =
       plans.filter(plan => plan.count(offer => offer is not none) == most and not plan.has(0))
-    after = hold_back(0, choices, usual) else {
+    after = held(choices, earlier) else {
       expect without.is_empty()
       needed += 1
       continue
@@ -132,7 +138,11 @@ fn expect_offers_to_lead_to_plan(after: Matching) {
     if offer is some(coat) { holders[coat] = child }
   }
 
-  for offer in after.offers { holders[offer.coat] = offer.child }
+  for offer in after.offers {
+    expect offer.is_reshuffle == holders.has(offer.coat)
+    holders[offer.coat] = offer.child
+  }
+
   expect holders.size == after.plan.count(offer => offer is not none)
   expect holders.all((coat, child) => after.plan[child] == coat)
 }

@@ -1,6 +1,7 @@
 // The autumn swap, in which spare coats are offered and then sent to the children who have none.
 import ./coat { Coat }
 import ./followed { Followed }
+import ./letters
 import ./matching { Matching, clothed_by, offers_no_coat_twice }
 import ./routes
 import ./steering
@@ -68,13 +69,13 @@ pub spec fn is_fair(plan: [Size?], earlier: [Size?], town: Town, ties: Ties) -> 
 }
 
 // The coat is to go onward only, no child in a new house may have it, and a fair plan does without.
-pub spec fn should_wait(first: Followed, earlier: [Size?], town: Town, ties: Ties) -> Bool {
-  first.is_onward_only
+pub spec fn should_wait(followed: Followed, earlier: [Size?], town: Town, ties: Ties) -> Bool {
+  followed.is_onward_only
     and (every child, one in town.children {
-      not (may_have(town, ties, child, first.coat) and first.is_new_to(one.home, town))
+      not (may_have(town, ties, child, followed.coat) and followed.is_new_to(one.home, town))
     })
     and any other: List<Size?> {
-      is_fair(other, earlier, town, ties) and not other.has(first.coat)
+      is_fair(other, earlier, town, ties) and not other.has(followed.coat)
     }
 }
 
@@ -87,15 +88,15 @@ pub spec fn puts_first(
   town: Town,
   ties: Ties,
 ) -> Bool {
-  first = followed else return true
-  if not first.belongs_to(town) or not is_allowed(plan, town, ties) { return false }
-  if should_wait(first, earlier, town, ties) { return not plan.has(first.coat) }
-  (every child in 0..town.children.size { not may_have(town, ties, child, first.coat) })
+  steered = followed else return true
+  if not steered.belongs_to(town) or not is_allowed(plan, town, ties) { return false }
+  if should_wait(steered, earlier, town, ties) { return not plan.has(steered.coat) }
+  (every child in 0..town.children.size { not may_have(town, ties, child, steered.coat) })
     or any child in 0..plan.size {
-      plan[child] == first.coat and every other: List<Size?> {
+      plan[child] == steered.coat and every other: List<Size?> {
         if is_fair(other, earlier, town, ties) {
           every rival, offer in other {
-            offer != first.coat or not first.prefers(rival, child, town)
+            offer != steered.coat or not steered.prefers(rival, child, town)
           }
         }
       }
@@ -105,37 +106,37 @@ pub spec fn puts_first(
 // A coat that's to go onward never spends its wear in an old house, if a fair plan does without it.
 pub proof fn only_goes_back_if_it_must(
   plan: [Size?],
-  first: Followed,
+  followed: Followed,
   earlier: [Size?],
   town: Town,
   ties: Ties,
   without: [Size?],
 ) {
-  require first.is_onward_only and puts_first(plan, first, earlier, town, ties)
-  require is_fair(without, earlier, town, ties) and not without.has(first.coat)
+  require followed.is_onward_only and puts_first(plan, followed, earlier, town, ties)
+  require is_fair(without, earlier, town, ties) and not without.has(followed.coat)
   claim every child, offer in plan {
-    offer != first.coat or first.is_new_to(town.children[child].home, town)
+    offer != followed.coat or followed.is_new_to(town.children[child].home, town)
   }
 
   // Either it waits, or some child in a new house could have it in place of their own offer.
   rival = range_list(0, town.children.size).first_where(
-    child => may_have(town, ties, child, first.coat)
-      and first.is_new_to(town.children[child].home, town)
+    child => may_have(town, ties, child, followed.coat)
+      and followed.is_new_to(town.children[child].home, town)
   ) else {
-    prove should_wait(first, earlier, town, ties)
+    prove should_wait(followed, earlier, town, ties)
     return
   }
 
-  onward = without.with_item_at(rival, first.coat)
+  onward = without.with_item_at(rival, followed.coat)
 
   // That plan is fair too, so the coat doesn't settle for an old house.
   prove is_allowed(onward, town, ties)
   prove clothed_by(without) <= clothed_by(onward)
 }
 
-// Nobody is given a coat by a reshuffle while another that they may have is offered to nobody,
-// unless that's the followed coat, and it's waiting.
-pub spec fn reshuffles_only_in_need(
+// Only a gold letter passes a coat on. No child gets one while another coat that they may have is
+// offered to nobody, unless that's the followed coat, and it's waiting.
+pub spec fn has_no_needless_gold_letter(
   made: Matching,
   followed: Followed?,
   town: Town,
@@ -143,12 +144,14 @@ pub spec fn reshuffles_only_in_need(
 ) -> Bool {
   every turn, offer in made.offers {
     offer.child < town.children.size
-      and if matching.is_reshuffle(turn, made.offers, made.kept) {
+      and if offer.is_reshuffle {
         every id: Size {
           not may_have(town, ties, offer.child, id)
             or made.plan.has(id)
-            or (followed is some(first) and first.coat == id and first.is_onward_only)
+            or (followed is some(steered) and steered.coat == id and steered.is_onward_only)
         }
+      } else {
+        not matching.passes_coat_on(turn, made.offers, made.kept)
       }
   }
 }
@@ -161,7 +164,7 @@ pub fn make_offers(
   followed: read Followed? = none,
 ) -> Matching {
   require ties.kin.size == town.house_count
-  proved require if followed is some(first) { first.belongs_to(town) }
+  proved require if followed is some(steered) { steered.belongs_to(town) }
   claim is_allowed(result.plan, town, ties)
   claim every other: List<Size?> {
     if is_allowed(other, town, ties) { clothed_by(other) <= clothed_by(result.plan) }
@@ -172,7 +175,7 @@ pub fn make_offers(
   }
 
   claim if offers_no_coat_twice(earlier) { puts_first(result.plan, followed, earlier, town, ties) }
-  claim reshuffles_only_in_need(result, followed, town, ties)
+  claim has_no_needless_gold_letter(result, followed, town, ties)
 
   attics = town.attics()
   var choices = List<List<Size>>()
@@ -185,8 +188,9 @@ pub fn make_offers(
   }
 
   usual = matching.best(choices, earlier)
-  first = followed else return usual
-  queue = first.queue(choices, town)
+  steered = followed else return usual
+  queue = steered.queue(choices, town)
+  if queue.is_empty() { return usual }
 
   // Fairness means the same here as it does to steering.stet.
   prove if offers_no_coat_twice(earlier) {
@@ -198,17 +202,15 @@ pub fn make_offers(
 
   // If a fair plan does without the coat, then any child in the queue can fairly have it. So it
   // only has to wait if none of them is in a new house.
-  if not queue.is_empty()
-      and queue.all(child => first.avoids(town.children[child].home, town))
-      and steering.hold_back(first.coat, choices, usual) is some(held) {
-    return held
+  if queue.all(child => steered.avoids(town.children[child].home, town))
+      and steering.hold_back(steered.coat, choices, usual) is some(held) {
+    return letters.for_steered_plan(held, steered.coat, choices, usual)
   }
 
-  prove if offers_no_coat_twice(earlier) and not queue.is_empty() {
-    not should_wait(first, earlier, town, ties)
-  }
+  prove if offers_no_coat_twice(earlier) { not should_wait(steered, earlier, town, ties) }
 
-  steering.put_first(first.coat, queue, choices, usual)
+  plan = steering.put_first(steered.coat, queue, choices, usual)
+  letters.for_steered_plan(plan, steered.coat, choices, usual)
 }
 
 // Coats that are new to the house come first, and among those the ones from the newest tie. So
@@ -261,7 +263,7 @@ pub fn send_coats(
   followed: read Followed? = none,
 ) -> List<Size?> {
   require ties.kin.size == town.house_count
-  proved require if followed is some(first) { first.belongs_to(town) }
+  proved require if followed is some(steered) { steered.belongs_to(town) }
   claim is_allowed(result, old town, ties)
   claim town.children == (old town).children and town.coats.size == (old town).coats.size
   claim every child in 0..result.size {

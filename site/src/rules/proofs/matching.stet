@@ -23,7 +23,11 @@ spec fn Board.has_reshuffled_in_need(self, choices: [List<Size>], kept: [Size?])
     and every turn, offer in @offers {
       @holders.has(offer.coat)
         and offer.child < choices.size
-        and if is_reshuffle(turn, @offers, kept) { @holds_all(choices[offer.child]) }
+        and if offer.is_reshuffle {
+          @holds_all(choices[offer.child])
+        } else {
+          not passes_coat_on(turn, @offers, kept)
+        }
     }
 }
 
