@@ -8,7 +8,7 @@ import ./camera { Camera }
 import ./draw/coats
 import ./draw/cutout
 import ./draw/fabric { Fabric }
-import ./draw/fingerposts
+import ./draw/signposts
 import ./draw/hearts { Heart }
 import ./draw/houses
 import ./draw/ribbon
@@ -59,7 +59,7 @@ pub fn Sight.house_to_tie_to(self, pointer: (F64, F64), hearts: [Heart]) -> Size
 fn Sight.house_by_heart_or_signpost(self, at: Vec2, hearts: [Heart]) -> Size? {
   weather = with_sharp_edges(@world)
   if cutout.front_at(hearts, at, weather) is some(heart) { return Size(heart.house) }
-  post = try cutout.front_at(fingerposts.all(try @ahead, @world, @camera.pixel()), at, weather)
+  post = try cutout.front_at(signposts.all(try @ahead, @world, @camera.pixel()), at, weather)
   Size(post.house)
 }
 

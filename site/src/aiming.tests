@@ -2,7 +2,7 @@
 import random { Rng }
 import shading { Vec2, vec2 }
 import test_tabs { BoundingBox, css, role }
-import ./draw/fingerposts
+import ./draw/signposts
 import ./draw/ribbon
 import ./draw/yarn
 import ./helpers/moments
@@ -38,7 +38,7 @@ fn has_yarn(from: Size, to: Size, visit: Visit) -> Bool {
 
 // The center of one of a roof's hearts, counting from the left.
 fn heart(visit: Visit, held: Size, house: Size, rank: F32) -> Vec2 {
-  count = F32(prospects.gains(visit.twin, held)[house])
+  count = F32(prospects.heart_counts(visit.twin, held)[house])
   visit.twin.layout.houses[house].knot() + vec2(rank * 2 - (count - 1), -1.9)
 }
 
@@ -179,7 +179,7 @@ test "from far away, the needle carries yarn from the side of the ribbon to a si
 test "yarn on the far corner of a signpost ties its house, though another is nearer" {
   set_time_limit(12m)
   visit = ribbon_from_afar()
-  posts = fingerposts.all(outlook.of(visit.twin) else never, visit.twin, visit.camera.pixel())
+  posts = signposts.all(outlook.of(visit.twin) else never, visit.twin, visit.camera.pixel())
   post = posts.first_where(one => one.house == 161) else never
   corner = post.at - vec2(post.heading, 0.4) * post.size
   expect visit.twin.layout.house_near(corner, 9) != 161

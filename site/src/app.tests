@@ -5,7 +5,7 @@ import ./draw/cloth
 import ./draw/coats
 import ./draw/flurry { Flake }
 import ./draw/houses
-import ./draw/pins
+import ./draw/blue_dots
 import ./draw/trees
 import ./draw/weather { Weather }
 import ./draw/yarn
@@ -187,10 +187,10 @@ test "across the whole town in autumn, just the children with no coat are marked
     town = visit.twin.town
     at = visit.twin.stage.children[household[1]].trip.to.at
     if household.all(child => town.coat_of[child] is none) {
-      expect visit.has_color(at, pins.blue)
+      expect visit.has_color(at, blue_dots.blue)
       seen.get_or_insert("cold", 0) += 1
     } else if household.all(child => town.is_warm(child)) {
-      expect not visit.has_color(at, pins.blue)
+      expect not visit.has_color(at, blue_dots.blue)
       seen.get_or_insert("warm", 0) += 1
     }
   }
@@ -199,5 +199,5 @@ test "across the whole town in autumn, just the children with no coat are marked
 
   // The houses still show.
   walls = visit.twin.layout.houses.map(house => house.middle() + vec2(0, 0.5))
-  expect not walls.any(at => visit.has_color(at, pins.blue))
+  expect not walls.any(at => visit.has_color(at, blue_dots.blue))
 }

@@ -1,7 +1,7 @@
 // Follows coats on the page.
 import shading { Vec2, vec2 }
 import test_tabs { BoundingBox, css, role, wait }
-import ./draw/fingerposts
+import ./draw/signposts
 import ./draw/ribbon
 import ./helpers/moments
 import ./helpers/visits { Visit, desktop, paused_at, phone }
@@ -20,7 +20,7 @@ fn card_buttons(visit: Visit) -> List<Text> { visit.tab.texts(css(".story footer
 fn signposts_in_view(visit: Visit) -> List<Size> {
   var found = List<Size>()
   for id, house in visit.twin.layout.houses {
-    if visit.is_in_window(house.knot()) and visit.has_color(house.knot(), fingerposts.green) {
+    if visit.is_in_window(house.knot()) and visit.has_color(house.knot(), signposts.green) {
       found.push(id)
     }
   }

@@ -10,7 +10,7 @@ import ./stage
 import ./trip { Strand }
 import ./world { World }
 
-pub table Tool | title: Str | hint: Str {
+pub table Tool | title: Str | help: Str {
   tie          | "Tie"      | "Drag from one house to another to make them cousins. Touch any coat to see its journey."
   weave        | "Weave"    | "Sweep across the town to tie every house that you pass."
   snip         | "Snip"     | "Drag across the yarn to cut it."

@@ -1,7 +1,7 @@
 import random { Rng }
 import shading { vec2 }
 import extra/gestures
-import ./draw/fingerposts { Fingerpost }
+import ./draw/signposts { Signpost }
 import ./draw/hearts { Heart }
 import ./draw/houses
 import ./draw/ribbon
@@ -229,7 +229,7 @@ fn tied_by_drop(held: Size, at: Vec2, sight: Sight) -> Size? {
 
 // The roof whose heart or signpost shows at a place, going by their shaders alone. It's none at a
 // soft edge, which may go either way.
-fn marked_roof(at: Vec2, posts: [Fingerpost], shown: [Heart], world: World) -> Size? {
+fn marked_roof(at: Vec2, posts: [Signpost], shown: [Heart], world: World) -> Size? {
   weather = Weather(world.clock, 0.01)
   layers = posts.map(post => (post.at, post.color_at(at, weather).a))
     + shown.map(heart => (heart.at + vec2(0, 1.9), heart.color_at(at, weather).a))
@@ -246,7 +246,7 @@ test "at any zoom, yarn that's let go on any part of a heart or a signpost ties 
   (coat, moment, held) = each((1663, moments.opening, 100), (175, moments.letters_are_out, 12))
   (world, camera) = (following(coat, moment), zoomed(dots[each(0..dots.size)]))
   ahead = outlook.of(world) else never
-  posts = fingerposts.all(ahead, world, camera.pixel())
+  posts = signposts.all(ahead, world, camera.pixel())
   shown = hearts.all(world, held)
 
   // Where the nearest house is the right one, little can go wrong, so few of those are tried.
@@ -288,7 +288,7 @@ test "at any zoom, Tie takes a hoop or a ribbon for its coat's house, at either 
     hoop = hoop_middle(lit, world, camera)
     ahead = outlook.of(world) else Outlook { fate: :needed_by_nobody, signposts: [] }
     held = rng.below(world.town.house_count)
-    (posts, shown) = (fingerposts.all(ahead, world, dot), hearts.all(world, held))
+    (posts, shown) = (signposts.all(ahead, world, dot), hearts.all(world, held))
     sight = Sight { world, camera, lit: Spotlight { coat: lit }, ahead }
 
     for (middle, pixels) in [(hoop, F32(54)), (rosette.at, F32(30))] {

@@ -27,9 +27,9 @@ fn strangers(visit: Visit, would_help: Bool = true) -> (Size, Size) {
   }
 
   for house in found {
-    gains = prospects.gains(visit.twin, house)
+    counts = prospects.heart_counts(visit.twin, house)
     partner = found.last_where(
-      other => other != house and if would_help { gains[other] > 1 } else { gains[other] == 0 }
+      other => other != house and if would_help { counts[other] > 1 } else { counts[other] == 0 }
     )
     if partner is some(far) { return (house, far) }
   }
@@ -130,16 +130,16 @@ test "only the pointer's own motion weaves or snips, however the camera moves un
       }
 
       visit.tab.pointer_up()
-      expect visit.tab.texts(role(:status)) == [tool.hint]
+      expect visit.tab.texts(role(:status)) == [tool.help]
     }
   }
 }
 
 fn expect_hearts(visit: Visit, held: Size) {
-  for house, gain in prospects.gains(visit.twin, held) {
+  for house, count in prospects.heart_counts(visit.twin, held) {
     over_roof = visit.twin.layout.houses[house].knot() - vec2(0, 1.8)
-    if gain > 1 or not visit.is_uncovered(over_roof) { continue }
-    expect visit.has_color(over_roof, hearts.pink) == (gain == 1)
+    if count > 1 or not visit.is_uncovered(over_roof) { continue }
+    expect visit.has_color(over_roof, hearts.pink) == (count == 1)
   }
 }
 

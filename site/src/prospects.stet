@@ -1,4 +1,4 @@
-// Hints at which ties are worth drawing.
+// Which ties are worth drawing, as a number of hearts for each roof.
 import ./calendar
 import ./rules/child { size_count }
 import ./rules/ties { Ties }
@@ -14,8 +14,8 @@ data Offer { size: Int, other_house: Size }
 // only if the tie would clothe nobody.
 //
 // The offers are already the best that the ties allow, so a new tie helps just if it joins a house
-// that could use a coat to one that could spare it. Sizes never compete, so their gains add up.
-pub fn gains(world: World, house: Size) -> List<Int> {
+// that could use a coat to one that could spare it. Sizes never compete, so their hearts add up.
+pub fn heart_counts(world: World, house: Size) -> List<Int> {
   if calendar.swap_at(world.clock) == :closed { return List.filled(world.town.house_count, 0) }
   (needed, spare) = needed_and_spare(world)
   List.filled_by(

@@ -15,7 +15,7 @@ fn clothed_without_reshuffling(world: World, from: Size, to: Size) -> Int {
   clothed
 }
 
-test "whatever the ties, there's a hint just where one more would help, and it's never too large" {
+test "whatever the ties, there are hearts just where one more would help, and never too many" {
   set_time_limit(4m)
   changes = each(0, 300, 900)
   var rng = random.new(changes), reshuffling_ties = 0
@@ -24,16 +24,16 @@ test "whatever the ties, there's a hint just where one more would help, and it's
     world.step(rng.float() * if calendar.swap_at(world.clock) == :offering { 0.8 } else { 9.0 })
     _ = meddling.tie_or_snip(edit world, edit rng)
     held = rng.below(world.town.house_count)
-    hints = gains(world, held)
+    hearts = heart_counts(world, held)
     strangers = List.filled_by(12, _ => Size(rng.below(world.town.house_count)))
     for other in strangers + world.ties.kin[held] + [held] {
       var trial = copy world
       clothed = trial.tie(held, other) else 0
-      expect (hints[other] > 0) == (clothed > 0) and hints[other] <= clothed
+      expect (hearts[other] > 0) == (clothed > 0) and hearts[other] <= clothed
       if calendar.swap_at(world.clock) == :closed { continue }
       directly = clothed_without_reshuffling(world, held, other)
         + clothed_without_reshuffling(world, other, held)
-      expect hints[other] >= directly
+      expect hearts[other] >= directly
       if directly == 0 and clothed > 0 { reshuffling_ties += 1 }
     }
   }
@@ -41,23 +41,23 @@ test "whatever the ties, there's a hint just where one more would help, and it's
   expect reshuffling_ties > 0
 }
 
-test "once the coats have been sent, a tie clothes just as many as its hint says" {
+test "once the coats have been sent, a tie clothes just as many as its roof has hearts" {
   world = World(1)
-  hints = gains(world, 100)
-  expect hints.has(0) and hints.has(3) and hints[100] == 0
+  hearts = heart_counts(world, 100)
+  expect hearts.has(0) and hearts.has(3) and hearts[100] == 0
   for other in 0..60 {
     var trial = copy world
-    expect (trial.tie(100, other) else 0) == hints[other]
+    expect (trial.tie(100, other) else 0) == hearts[other]
   }
 }
 
-test "there are no hints in spring, and none that promise too much while offers are open" {
+test "there are no hearts in spring, and none that promise too much while offers are open" {
   var world = town_at(moments.spring + 2.5)
-  expect gains(world, 100).sum() == 0
+  expect heart_counts(world, 100).sum() == 0
   run_until(edit world, moments.letters_go_out + 2.0)
-  expect gains(world, 100)[..60].sum() > 0
-  for other, hint in gains(world, 100)[..60] {
+  expect heart_counts(world, 100)[..60].sum() > 0
+  for other, count in heart_counts(world, 100)[..60] {
     var trial = copy world
-    expect (trial.tie(100, other) else 0) >= hint
+    expect (trial.tie(100, other) else 0) >= count
   }
 }

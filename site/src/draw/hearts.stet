@@ -13,9 +13,9 @@ pub data Heart { house: u32, at: Vec2 }
 
 pub fn all(world: World, held: Size) -> List<Heart> {
   var hearts = List<Heart>()
-  for house, gain in prospects.gains(world, held) {
-    for rank in 0..gain {
-      offset = vec2((F32(rank) - F32(gain - 1) / 2) * 2, -1.9)
+  for house, count in prospects.heart_counts(world, held) {
+    for rank in 0..count {
+      offset = vec2((F32(rank) - F32(count - 1) / 2) * 2, -1.9)
       hearts.push(Heart { house: u32(house), at: world.layout.houses[house].knot() + offset })
     }
   }

@@ -11,11 +11,11 @@ import ./coats { Garment }
 import ./cutout
 import ./dragging
 import ./envelopes { Envelope }
-import ./fingerposts
+import ./signposts
 import ./flurry { Flake }
 import ./ground
 import ./houses { Cottage }
-import ./pins
+import ./blue_dots
 import ./ribbon
 import ./squares { Square }
 import ./trees { FeltTree }
@@ -60,9 +60,9 @@ pub fn Scene.draw(self, canvas: HTMLCanvasElement, sight: Sight, drag: Drag?) {
   frame.render_to_screen(black, (edit pass) => {
     pass.camera = shown
     @draw_town(edit pass, weather)
-    pinned = pins.strength(world.clock, camera)
-    if pinned > 0 {
-      pins.draw(edit pass, @dolls, pinned, camera.pixel(), weather)
+    strength = blue_dots.strength(world.clock, camera)
+    if strength > 0 {
+      blue_dots.draw(edit pass, @dolls, strength, camera.pixel(), weather)
     }
 
     // aim.stet looks through the rest in the opposite order.
@@ -72,7 +72,7 @@ pub fn Scene.draw(self, canvas: HTMLCanvasElement, sight: Sight, drag: Drag?) {
 
     ribbon.draw(edit pass, world, camera.pixel(), weather)
     if sight.ahead is some(ahead) {
-      fingerposts.draw(edit pass, ahead, world, camera.pixel(), weather)
+      signposts.draw(edit pass, ahead, world, camera.pixel(), weather)
     }
 
     if drag is some(held) { dragging.draw(edit pass, held, sight, weather) }

@@ -2,7 +2,7 @@
 import browser
 import icons { Icon }
 import shading { Vec2, vec2 }
-import ../draw/fingerposts
+import ../draw/signposts
 import ../draw/ribbon
 import ../play
 import ../story { Marker, Story }
@@ -13,7 +13,7 @@ fn raised_to(marker: Marker) -> Vec2? {
   worn = ribbon.on(try play.world.followed(), play.world, dot)
   if (worn.at - marker.at).length() < dot * 20 { return vec2(marker.at.x, worn.top().y) }
   if not (try play.ahead).signposts.has(marker.house) { return none }
-  fingerposts.top(play.world.layout.houses[marker.house], dot)
+  signposts.top(play.world.layout.houses[marker.house], dot)
 }
 
 pub view CoatCard(coat: Size) {

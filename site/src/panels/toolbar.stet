@@ -2,7 +2,7 @@
 import icons { Icon }
 import widgets/tooltips
 import ../calendar
-import ../draw/pins
+import ../draw/blue_dots
 import ../hand { Outcome, Tool }
 import ../play
 
@@ -44,7 +44,8 @@ pub view Toolbar() {
   live swap = calendar.swap_at(play.world.clock)
   live shows_hearts = play.drag?.tool == :tie and @swap != :closed
   live shows_signposts = play.ahead is some(ahead) and not ahead.signposts.is_empty()
-  live shows_pins = play.lit is none and pins.strength(play.world.clock, play.camera) > 0.5
+  live shows_blue_dots =
+    play.lit is none and blue_dots.strength(play.world.clock, play.camera) > 0.5
 
   <footer class="toolbar">
     <p class.news={play.outcome is not none}>
@@ -58,13 +59,13 @@ pub view Toolbar() {
         } else if play.tool == :tie and @shows_signposts {
           "Drag from one house to another to tie them."
         } else {
-          {play.tool.hint}
+          {play.tool.help}
         }
         if @shows_signposts and (@shows_hearts or play.outcome is none) {
           " A tie from the followed coat's house to a signpost sends it there."
         }
       </span>
-      if @shows_pins and not @shows_signposts and play.outcome is none {
+      if @shows_blue_dots and not @shows_signposts and play.outcome is none {
         " Blue dots are children with no coat."
       }
     </p>

@@ -18,12 +18,12 @@ fn find_houses(visit: Visit) -> List<BoundingBox> {
   if visit.tab.count(css(".story")) == 0 { visit.tab.click("Farthest-traveled coat") }
   knots =
     Story(visit.twin, journey.farthest_traveled(visit.twin) else never).markers.map(one => one.at)
-  pins = visit.tab.bounding_boxes(css(".marker"))
+  markers = visit.tab.bounding_boxes(css(".marker"))
     .map(box => (box.x + box.width / 2.0, box.y + box.height * 0.7))
-  scale = (pins[3].1 - pins[0].1) / F64(knots[3].y - knots[0].y)
+  scale = (markers[3].1 - markers[0].1) / F64(knots[3].y - knots[0].y)
   visit.twin.layout.houses.map(house => BoundingBox {
-    x: pins[0].0 + F64(house.at.x - house.half_width - 1 - knots[0].x) * scale,
-    y: pins[0].1 + F64(house.knot().y - 1 - knots[0].y) * scale,
+    x: markers[0].0 + F64(house.at.x - house.half_width - 1 - knots[0].x) * scale,
+    y: markers[0].1 + F64(house.knot().y - 1 - knots[0].y) * scale,
     width: F64(house.half_width * 2 + 2) * scale,
     height: F64(house.wall_height + house.roof_height + 2) * scale,
   })
@@ -183,5 +183,5 @@ test "a tie's news stays for five seconds of its own, though another's came just
   wait(4s)
   expect line_of_help(visit) == ["1 new tie, and 1 more child gets a coat."]
   wait(2s)
-  expect line_of_help(visit) == [Tool.tie.hint]
+  expect line_of_help(visit) == [Tool.tie.help]
 }

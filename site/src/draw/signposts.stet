@@ -13,7 +13,7 @@ pub const green = srgb(0x00a85a)
 
 // `at` is the middle of the board, which reaches `size` to either side. It points left or right,
 // as `heading` is -1 or 1. `dot` is the size of one of the window's pixels in the town.
-pub data Fingerpost { house: u32, at: Vec2, size: F32, heading: F32, dot: F32 }
+pub data Signpost { house: u32, at: Vec2, size: F32, heading: F32, dot: F32 }
 
 // From far away it's drawn larger, though only on a phone does it get wider than a house's plot.
 fn size_at(dot: F32) -> F32 { (dot * 9).clamp(1.8, max(4.6, dot * 5)) }
@@ -22,12 +22,12 @@ fn size_at(dot: F32) -> F32 { (dot * 9).clamp(1.8, max(4.6, dot * 5)) }
 pub fn top(house: House, dot: F32) -> Vec2 { house.knot() - vec2(0, size_at(dot) * 0.5) }
 
 // Each points the way that the coat would be going.
-pub fn all(ahead: Outlook, world: World, dot: F32) -> List<Fingerpost> {
+pub fn all(ahead: Outlook, world: World, dot: F32) -> List<Signpost> {
   coat = world.stage.coats[world.followed() else return []].to.at
   ahead.signposts.map(house => {
     at = world.layout.houses[house].knot()
     heading: F32 = if at.x < coat.x { -1 } else { 1 }
-    Fingerpost { house: u32(house), at, size: size_at(dot), heading, dot }
+    Signpost { house: u32(house), at, size: size_at(dot), heading, dot }
   })
 }
 
@@ -35,7 +35,7 @@ pub fn draw(edit pass: RenderPass, ahead: Outlook, world: World, dot: F32, weath
   cutout.draw(edit pass, Buffer.of(all(ahead, world, dot)), weather)
 }
 
-pub Fingerpost is Cutout {
+pub Signpost is Cutout {
   fn quad(self, _: Weather) -> Quad { Quad.square(@at, @size * 1.6 + @dot * 3) }
 
   fn color_at(self, place: Vec2, weather: Weather) -> Rgba {

@@ -3,7 +3,7 @@ import ../helpers/moments
 import ../helpers/visits
 import ../map
 
-test "in any window, pins mark the whole town all autumn, but not the opening view or the summer" {
+test "in any window, blue dots mark the whole town all autumn, but not the opening view or the summer" {
   for (width, height) in visits.windows {
     var camera = Camera(F64(width), F64(height))
     expect strength(moments.clock_at(moments.opening), camera) == 0

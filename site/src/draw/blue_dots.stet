@@ -1,5 +1,5 @@
-// From far away, children are too small to see. So in autumn, each who has no coat is marked by the
-// blue head of a pin. It has a white middle if a coat is on its way.
+// From far away, children are too small to see. So in autumn, each who has no coat is marked by a
+// blue dot. It has a white middle if a coat is on its way.
 import gpu { Buffer }
 import graphics { RenderPass }
 import shading { Quad, smoothstep, sqrt, srgb, white }
@@ -29,10 +29,10 @@ pub fn draw(edit pass: RenderPass, dolls: Buffer<Doll>, amount: F32, dot: F32, w
       if weather.time < doll.warm_from { radius * 2 } else { 0 },
     ),
     (pixel, doll) => {
-      head = disk(pixel.position_2d() - doll.trip.to.at, radius)
+      shape = disk(pixel.position_2d() - doll.trip.to.at, radius)
       var layers = Layers { pixel: weather.pixel }
-      layers.lay(head, blue)
-      if doll.warm_from < not_this_year { layers.lay(head + radius * 0.42, white) }
+      layers.lay(shape, blue)
+      if doll.warm_from < not_this_year { layers.lay(shape + radius * 0.42, white) }
       layers.color * amount
     },
   )
