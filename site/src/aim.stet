@@ -36,7 +36,7 @@ const drop_reach: F32 = 9
 
 pub fn Sight.touched_coat(self, pointer: (F64, F64)) -> Size? {
   at = @camera.to_town(pointer.0, pointer.1)
-  @coat_by_ribbon_or_hoop(at) else coat_in_town(@world, at, touch_reach * @camera.pixel())
+  @coat_by_ribbon_or_hoop(at) else coat_in_town(@world, at, touch_reach * @camera.window_pixel())
 }
 
 // The house that Tie takes hold of.
@@ -59,19 +59,20 @@ pub fn Sight.house_to_tie_to(self, pointer: (F64, F64), hearts: [Heart]) -> Size
 fn Sight.house_by_heart_or_signpost(self, at: Vec2, hearts: [Heart]) -> Size? {
   weather = with_sharp_edges(@world)
   if cutout.front_at(hearts, at, weather) is some(heart) { return Size(heart.house) }
-  post = try cutout.front_at(signposts.all(try @ahead, @world, @camera.pixel()), at, weather)
+  post = try cutout.front_at(signposts.all(try @ahead, @world, @camera.window_pixel()), at, weather)
   Size(post.house)
 }
 
 // It's found even under a heart or a signpost.
 fn Sight.coat_by_ribbon_or_hoop(self, at: Vec2) -> Size? {
-  (dot, weather) = (@camera.pixel(), with_sharp_edges(@world))
-  if @world.followed() is some(coat) and cutout.covers(ribbon.on(coat, @world, dot), at, weather) {
+  (window_pixel, weather) = (@camera.window_pixel(), with_sharp_edges(@world))
+  if @world.followed() is some(coat)
+      and cutout.covers(ribbon.on(coat, @world, window_pixel), at, weather) {
     return coat
   }
 
   lit = try @lit
-  if cutout.covers(lit.hoop(@world, dot), at, weather) { lit.coat } else { none }
+  if cutout.covers(lit.hoop(@world, window_pixel), at, weather) { lit.coat } else { none }
 }
 
 // The house whose attic or child has the coat.

@@ -83,7 +83,8 @@ fn card_title(visit: Visit) -> List<Text> { visit.tab.texts(css(".story h2")) }
 fn roof_of(house: Size, visit: Visit) -> Vec2 { visit.twin.layout.houses[house].knot() }
 
 fn on_ribbon(coat: Size, visit: Visit, across: F32) -> Vec2 {
-  ribbon.on(coat, visit.twin, visit.camera.pixel()).at + vec2(across * visit.camera.pixel(), 0)
+  ribbon.on(coat, visit.twin, visit.camera.window_pixel()).at
+    + vec2(across * visit.camera.window_pixel(), 0)
 }
 
 test "a touch on the hoop leaves its coat's card open" {
@@ -179,7 +180,7 @@ test "from far away, the needle carries yarn from the side of the ribbon to a si
 test "yarn on the far corner of a signpost ties its house, though another is nearer" {
   set_time_limit(12m)
   visit = ribbon_from_afar()
-  posts = signposts.all(outlook.of(visit.twin) else never, visit.twin, visit.camera.pixel())
+  posts = signposts.all(outlook.of(visit.twin) else never, visit.twin, visit.camera.window_pixel())
   post = posts.first_where(one => one.house == 161) else never
   corner = post.at - vec2(post.heading, 0.4) * post.size
   expect visit.twin.layout.house_near(corner, 9) != 161
@@ -227,7 +228,7 @@ test "near or far, and wherever a coat is, any touch on its hoop or its ribbon f
     for is_on_ribbon in [false, false, can_be_followed, can_be_followed] {
       if is_on_ribbon { visit.tab.click("Close") }
       at = if is_on_ribbon {
-        on_ribbon(coat, visit, 0) + somewhere_within(11, edit rng) * visit.camera.pixel()
+        on_ribbon(coat, visit, 0) + somewhere_within(11, edit rng) * visit.camera.window_pixel()
       } else {
         visit.in_hoop(coat, off: somewhere_within(51, edit rng))
       }
@@ -271,7 +272,7 @@ test "Escape during a drag with the mouse closes the card, and the yarn is still
 // Drags 60 pixels right and 40 down. The markers show that the town moves as far.
 fn expect_to_move_the_town(visit: Visit, from: Vec2) {
   before = visit.tab.bounding_boxes(css(".marker"))
-  visit.drag(from, from + vec2(60, 40) * visit.camera.pixel())
+  visit.drag(from, from + vec2(60, 40) * visit.camera.window_pixel())
   for at, marker in visit.tab.bounding_boxes(css(".marker")) {
     expect (marker.x - before[at].x - 60.0).abs() < 0.1
     expect (marker.y - before[at].y - 40.0).abs() < 0.1

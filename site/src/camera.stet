@@ -52,10 +52,10 @@ pub fn Camera.to_window(self, at: Vec2) -> (F64, F64) {
 }
 
 // How far one of the window's pixels reaches in the town.
-pub fn Camera.pixel(self) -> F32 { F32(1.0 / @placement.scale) }
+pub fn Camera.window_pixel(self) -> F32 { F32(1.0 / @placement.scale) }
 
 pub fn Camera.shown(self) -> Camera2d {
-  Camera2d { top_left: @to_town(0.0, 0.0), size: vec2(F32(@width), F32(@height)) * @pixel() }
+  Camera2d { top_left: @to_town(0.0, 0.0), size: vec2(F32(@width), F32(@height)) * @window_pixel() }
 }
 
 fn Camera.middle(self) -> Vec2 { @to_town(@width / 2.0, @height / 2.0) }
@@ -73,9 +73,9 @@ pub fn Camera.follow(edit self, motion: Motion, border: F32) {
   farthest_scale = min(@scale_to_fit(high - low) * 0.8, @placement.scale)
 
   // A glide may have gone some pixels past the limits to clear the panels, and mustn't snap back.
-  past = (@middle() - @middle_within(low, high)).abs() / @pixel()
+  past = (@middle() - @middle_within(low, high)).abs() / @window_pixel()
   @placement.follow(motion, min_scale: farthest_scale, max_scale: closest_scale)
-  (within, leeway) = (@middle_within(low, high), past * @pixel())
+  (within, leeway) = (@middle_within(low, high), past * @window_pixel())
   middle = @middle().max(within - leeway).min(within + leeway)
   @placement = centered(middle, @placement.scale, @width, @height)
   @goal = none
@@ -95,11 +95,11 @@ fn Clearing.new(near: Vec2, far: Vec2) -> Clearing {
   Clearing { middle: (near + far) / 2, room: (far - near).max(vec2(20, 20)) }
 }
 
-fn Clearing.pixel_to_fit(self, size: Vec2) -> F32 { (size / @room).max_abs_component() }
+fn Clearing.window_pixel_to_fit(self, size: Vec2) -> F32 { (size / @room).max_abs_component() }
 
-fn Clearing.centered_on(self, at: Vec2, pixel: F32) -> Placement {
-  origin = @middle - at / pixel
-  Placement { x: F64(origin.x), y: F64(origin.y), scale: F64(1 / pixel) }
+fn Clearing.centered_on(self, at: Vec2, window_pixel: F32) -> Placement {
+  origin = @middle - at / window_pixel
+  Placement { x: F64(origin.x), y: F64(origin.y), scale: F64(1 / window_pixel) }
 }
 
 // Beside the tally or below it, whichever shows something of this size larger.
@@ -113,7 +113,7 @@ fn Camera.clear_of_tally(self, size: Vec2, is_following: Bool) -> Clearing {
   if is_following { tally.y += followed_button_height }
   far = vec2(F32(@width), F32(@height) - toolbar_height)
   (beside, below) = (Clearing(vec2(tally.x, 0), far), Clearing(vec2(0, tally.y), far))
-  if beside.pixel_to_fit(size) < below.pixel_to_fit(size) { beside } else { below }
+  if beside.window_pixel_to_fit(size) < below.window_pixel_to_fit(size) { beside } else { below }
 }
 
 fn Camera.has_full_tally(self) -> Bool { @width > 900.0 and @height > 480.0 }
@@ -140,21 +140,22 @@ pub fn Camera.frame(
   is_following: Bool = false,
 ) {
   clear = if has_card { @clear_of_card() } else { @clear_of_tally(high - low, is_following) }
-  pixel = max(clear.pixel_to_fit(high - low), F32(1.0 / closest_scale))
-  @goal = clear.centered_on((low + high) / 2, pixel)
+  window_pixel = max(clear.window_pixel_to_fit(high - low), F32(1.0 / closest_scale))
+  @goal = clear.centered_on((low + high) / 2, window_pixel)
 }
 
 // Starts gliding until a rectangle is clear of the panels, or stops if it's clear already.
 pub fn Camera.bring_into_view(edit self, low: Vec2, high: Vec2) {
   clear = @clear_of_card()
   off_center = (low + high) / 2 - @to_town(F64(clear.middle.x), F64(clear.middle.y))
-  slack = (clear.room * @pixel() - (high - low)) / 2 - off_center.abs()
+  slack = (clear.room * @window_pixel() - (high - low)) / 2 - off_center.abs()
   if slack.x >= 0 and slack.y >= 0 {
     @goal = none
     return
   }
 
-  @goal = clear.centered_on((low + high) / 2, max(clear.pixel_to_fit(high - low), @pixel()))
+  @goal =
+    clear.centered_on((low + high) / 2, max(clear.window_pixel_to_fit(high - low), @window_pixel()))
 }
 
 pub fn Camera.step(edit self, seconds: F64) {

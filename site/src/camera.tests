@@ -1,9 +1,9 @@
 test "zooming keeps the place under the pointer where it is" {
   var camera = Camera(1000.0, 600.0)
-  (under, pixel) = (camera.to_town(700.0, 400.0), camera.pixel())
+  (under, window_pixel) = (camera.to_town(700.0, 400.0), camera.window_pixel())
   camera.follow(Motion { x: 700.0, y: 400.0, scale: 2.0 }, 20)
   expect (camera.to_town(700.0, 400.0) - under).length() < 0.01
-  expect (camera.pixel() * 2 - pixel).abs() < 0.0001
+  expect (camera.window_pixel() * 2 - window_pixel).abs() < 0.0001
 }
 
 test "no drag can lose the town" {
@@ -25,13 +25,13 @@ test "it glides until a rectangle just fits beside the tally, and a resize keeps
 
 test "it moves only for what isn't in view, and never zooms in for that" {
   var camera = Camera(1200.0, 700.0)
-  (middle, pixel) = (camera.middle(), camera.pixel())
+  (middle, window_pixel) = (camera.middle(), camera.window_pixel())
   camera.bring_into_view(middle, middle + 5)
   expect camera.goal is none
   camera.bring_into_view(vec2(400, 200), vec2(402, 202))
   camera.step(9.0)
   expect (camera.middle() - vec2(401, 201)).length() < 0.01
-    and (camera.pixel() - pixel).abs() < 0.001
+    and (camera.window_pixel() - window_pixel).abs() < 0.001
   camera.bring_into_view(vec2(0, 100), vec2(440, 110))
   camera.step(9.0)
   expect (camera.to_window(vec2(0, 100)).0 - 320.0).abs() < 1.0

@@ -30,9 +30,10 @@ fn signposts_in_view(visit: Visit) -> List<Size> {
 
 // Whether most of a rosette shows, where this coat's would be.
 fn has_ribbon(visit: Visit, coat: Size) -> Bool {
-  dot = visit.camera.pixel()
-  middle = ribbon.on(coat, visit.twin, dot).at
-  ring = List.filled_by(12, hour => middle + shading.direction(F32(hour) * 0.524) * (dot * 7.5))
+  window_pixel = visit.camera.window_pixel()
+  middle = ribbon.on(coat, visit.twin, window_pixel).at
+  ring =
+    List.filled_by(12, hour => middle + shading.direction(F32(hour) * 0.524) * (window_pixel * 7.5))
   ring.count(at => visit.has_color(at, ribbon.violet)) > 8
 }
 
@@ -172,7 +173,7 @@ test "the ribbon and just the right signposts show across the whole town, with a
     == roofs.filter(house => visit.is_in_window(visit.twin.layout.houses[house].knot()))
 
   // The roof's marker leaves the rosette in sight.
-  (x, y) = visit.camera.to_window(ribbon.on(1663, visit.twin, visit.camera.pixel()).at)
+  (x, y) = visit.camera.to_window(ribbon.on(1663, visit.twin, visit.camera.window_pixel()).at)
   rosette = BoundingBox { x: x - 8.0, y: y - 8.0, width: 16.0, height: 16.0 }
   expect not visit.tab.bounding_box(css(".marker")).overlaps(rosette)
 }

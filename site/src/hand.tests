@@ -204,16 +204,16 @@ test "a tie steers a coat that nobody needed, if it only leaves it waiting for a
 // ## Aiming
 
 // A camera in which each of the window's pixels is this wide in the town.
-fn zoomed(dot: F32) -> Camera {
+fn zoomed(window_pixel: F32) -> Camera {
   var camera = Camera(1000.0, 600.0)
-  motion = gestures.Motion { x: 0.0, y: 0.0, scale: F64(camera.pixel() / dot) }
+  motion = gestures.Motion { x: 0.0, y: 0.0, scale: F64(camera.window_pixel() / window_pixel) }
   camera.follow(motion, 999)
-  expect (camera.pixel() / dot - 1).abs() < 0.001
+  expect (camera.window_pixel() / window_pixel - 1).abs() < 0.001
   camera
 }
 
 // From the closest zoom to a phone's view of the whole town.
-const dots: List<F32> = [0.025, 0.12, 0.5, 1.3]
+const zooms: List<F32> = [0.025, 0.12, 0.5, 1.3]
 
 fn somewhere_near(at: Vec2, reach: F32, edit rng: Rng) -> Vec2 {
   at + (vec2(F32(rng.float()), F32(rng.float())) - 0.5) * (reach * 2)
@@ -229,10 +229,10 @@ fn tied_by_drop(held: Size, at: Vec2, sight: Sight) -> Size? {
 
 // The roof whose heart or signpost shows at a place, going by their shaders alone. It's none at a
 // soft edge, which may go either way.
-fn marked_roof(at: Vec2, posts: [Signpost], shown: [Heart], world: World) -> Size? {
+fn marked_roof(at: Vec2, posts: [Signpost], over_roofs: [Heart], world: World) -> Size? {
   weather = Weather(world.clock, 0.01)
   layers = posts.map(post => (post.at, post.color_at(at, weather).a))
-    + shown.map(heart => (heart.at + vec2(0, 1.9), heart.color_at(at, weather).a))
+    + over_roofs.map(heart => (heart.at + vec2(0, 1.9), heart.color_at(at, weather).a))
   (peak, alpha) = try layers.last_where(layer => layer.1 > 0)
   if alpha < 1 { return none }
   world.layout.houses
@@ -244,18 +244,18 @@ fn marked_roof(at: Vec2, posts: [Signpost], shown: [Heart], world: World) -> Siz
 test "at any zoom, yarn that's let go on any part of a heart or a signpost ties that roof's house" {
   set_time_limit(4m)
   (coat, moment, held) = each((1663, moments.opening, 100), (175, moments.letters_are_out, 12))
-  (world, camera) = (following(coat, moment), zoomed(dots[each(0..dots.size)]))
+  (world, camera) = (following(coat, moment), zoomed(zooms[each(0..zooms.size)]))
   ahead = outlook.of(world) else never
-  posts = signposts.all(ahead, world, camera.pixel())
-  shown = hearts.all(world, held)
+  posts = signposts.all(ahead, world, camera.window_pixel())
+  over_roofs = hearts.all(world, held)
 
   // Where the nearest house is the right one, little can go wrong, so few of those are tried.
   var rng = random.new(1), far_off = 0
   for (middle, reach) in posts.map(post => (post.at, post.size * 1.4))
-      + shown.map(heart => (heart.at, F32(1.2))) {
+      + over_roofs.map(heart => (heart.at, F32(1.2))) {
     for _ in 0..3 {
       at = somewhere_near(middle, reach, edit rng)
-      roof = marked_roof(at, posts, shown, world) else continue
+      roof = marked_roof(at, posts, over_roofs, world) else continue
       if world.layout.house_near(at, 9) != roof {
         far_off += 1
       } else if rng.chance(0.97) {
@@ -277,32 +277,32 @@ fn keeper(coat: Size, world: World) -> Size? {
 
 test "at any zoom, Tie takes a hoop or a ribbon for its coat's house, at either end of a drag" {
   set_time_limit(4m)
-  camera = zoomed(dots[each(0..dots.size)])
+  camera = zoomed(zooms[each(0..zooms.size)])
   var world = town_at(moments.opening + 2.0), rng = random.new(1), seen = Map<Text, Int>()
-  (dot, weather) = (camera.pixel(), Weather(world.clock, 0.01))
+  (window_pixel, weather) = (camera.window_pixel(), Weather(world.clock, 0.01))
   for _ in 0..80 {
     lit = rng.below(world.town.coats.size)
     world.follow(if rng.chance(0.5) { lit } else { rng.below(world.town.coats.size) })
     followed = world.followed() else continue
-    rosette = ribbon.on(followed, world, dot)
+    rosette = ribbon.on(followed, world, window_pixel)
     hoop = hoop_middle(lit, world, camera)
     ahead = outlook.of(world) else Outlook { fate: :needed_by_nobody, signposts: [] }
     held = rng.below(world.town.house_count)
-    (posts, shown) = (signposts.all(ahead, world, dot), hearts.all(world, held))
+    (posts, over_roofs) = (signposts.all(ahead, world, window_pixel), hearts.all(world, held))
     sight = Sight { world, camera, lit: Spotlight { coat: lit }, ahead }
 
     for (middle, pixels) in [(hoop, F32(54)), (rosette.at, F32(30))] {
-      at = somewhere_near(middle, pixels * dot, edit rng)
+      at = somewhere_near(middle, pixels * window_pixel, edit rng)
       on_ribbon = rosette.color_at(at, weather).a
-      if on_ribbon < 1 and (on_ribbon > 0 or (at - hoop).length() > 53 * dot) { continue }
+      if on_ribbon < 1 and (on_ribbon > 0 or (at - hoop).length() > 53 * window_pixel) { continue }
       house = keeper(if on_ribbon == 1 { followed } else { lit }, world)
       pointer = camera.to_window(at)
       expect Drag.start(:tie, pointer, sight)?.holding == house
       expect Drag.start(:weave, pointer, sight)?.holding == aim.house_at(world.layout, at)
 
-      roof = marked_roof(at, posts, shown, world)
+      roof = marked_roof(at, posts, over_roofs, world)
       is_unmarked = posts.all(post => post.color_at(at, weather).a == 0)
-        and shown.all(heart => heart.color_at(at, weather).a == 0)
+        and over_roofs.all(heart => heart.color_at(at, weather).a == 0)
       if roof is none and not is_unmarked { continue }
       var wanted = if roof is none { house } else { roof }
       if wanted is some(other) and (other == held or world.ties.has(held, other)) { wanted = none }

@@ -218,14 +218,14 @@ test "the coat in the hoop shows the patches that it has gathered, and no others
   var visit = Visit()
   id = touch_a_traveled_coat(edit visit)
   visit.look()
-  (patches, dot) = (visit.twin.town.coats[id].scuffs / 4, visit.camera.pixel())
+  (patches, window_pixel) = (visit.twin.town.coats[id].scuffs / 4, visit.camera.window_pixel())
   middle = visit.in_hoop(id)
   expect 0 < patches < coats.patch_places.size
   for patch, place in coats.patch_places {
     // A print has sharp edges, so this goes by the very middle of a pixel.
-    (x, y) = visit.camera.to_window(middle + place * (hoop_scale * dot))
+    (x, y) = visit.camera.to_window(middle + place * (hoop_scale * window_pixel))
     at = visit.camera.to_town(x.floor() + 0.5, y.floor() + 0.5)
-    on_coat = (at - middle) / (hoop_scale * dot)
+    on_coat = (at - middle) / (hoop_scale * window_pixel)
     expect visit.has_color(at, coat_color(id, patches, on_coat))
     expect visit.has_color(at, coat_color(id, 0, on_coat)) == (patch >= patches)
   }
@@ -474,12 +474,12 @@ test "each of the farthest-traveled coat's nine trips has a thread of its own" {
   visit.tab.click("Farthest-traveled coat")
   visit.bring_journey_into_view(1059)
   visit.look()
-  dot = visit.camera.pixel()
-  trips = spotlight.fanned_out(journey.strands(visit.twin, 1059), dot)[..9].list()
+  window_pixel = visit.camera.window_pixel()
+  trips = spotlight.fanned_out(journey.strands(visit.twin, 1059), window_pixel)[..9].list()
   expect journey.houses(visit.twin, 1059).size == 10
   for trip in trips {
     expect visit.color(trip.point(0.5)).r > 245
-    beside = Strand { ..trip, slack: trip.slack + 8 * dot }
+    beside = Strand { ..trip, slack: trip.slack + 8 * window_pixel }
     expect visit.color(beside.point(0.5)).r < 200
   }
 }

@@ -19,8 +19,14 @@ pub fn strength(clock: F64, camera: Camera) -> F32 {
     * smoothstep(210, 300, sqrt(seen.x * seen.y))
 }
 
-pub fn draw(edit pass: RenderPass, dolls: Buffer<Doll>, amount: F32, dot: F32, weather: Weather) {
-  radius = max(1.15, dot * 1.4)
+pub fn draw(
+  edit pass: RenderPass,
+  dolls: Buffer<Doll>,
+  amount: F32,
+  window_pixel: F32,
+  weather: Weather,
+) {
+  radius = max(1.15, window_pixel * 1.4)
   pass.draw_quads(
     dolls,
     :premultiplied,
@@ -30,7 +36,7 @@ pub fn draw(edit pass: RenderPass, dolls: Buffer<Doll>, amount: F32, dot: F32, w
     ),
     (pixel, doll) => {
       shape = disk(pixel.position_2d() - doll.trip.to.at, radius)
-      var layers = Layers { pixel: weather.pixel }
+      var layers = Layers { pixel: weather.canvas_pixel }
       layers.lay(shape, blue)
       if doll.warm_from < not_this_year { layers.lay(shape + radius * 0.42, white) }
       layers.color * amount

@@ -64,7 +64,7 @@ pub Doll is Cutout {
     at = (place - spot.at) / scale
     cold = @cold(weather)
     skin = skin_color(@look).mix(frost, cold * 0.4)
-    var layers = Layers { pixel: weather.pixel / scale }
+    var layers = Layers { pixel: weather.canvas_pixel / scale }
     layers.shadow(disk((at - vec2(0, leg_length)) * vec2(1, 3), 0.55), 0.4)
     lay_body(edit layers, vec2(abs(at.x), at.y), skin, cold)
     lay_head(edit layers, at + vec2(0, 1.14), @look, skin, cold)

@@ -60,7 +60,7 @@ pub Garment is Cutout {
     swing = sin(weather.time * 5 + F32(@fabric.coat % 64)) * 0.2 * @trip.aloft(weather.time)
     collar = vec2(0, -0.7)
     at = ((place - spot.at) / scale - collar).rotate(direction(swing)) + collar
-    var layers = Layers { pixel: weather.pixel / scale }
+    var layers = Layers { pixel: weather.canvas_pixel / scale }
     lay_coat(edit layers, at, @fabric)
     layers.light(weather.lamplight())
     layers.color

@@ -40,7 +40,7 @@ pub Envelope is Cutout {
     at = ((place - spot.at) / scale).rotate(direction(tilt))
     paper = box(at, vec2(0.66, 0.45), 0.06)
 
-    var layers = Layers { pixel: weather.pixel / scale }
+    var layers = Layers { pixel: weather.canvas_pixel / scale }
     layers.glow(gold * (shine * smoothstep(3, 0.5, (place - spot.at).length())))
     layers.lay(paper - 0.07, ink * 3)
     layers.lay(paper, if @is_gold { gold } else { white })

@@ -38,7 +38,7 @@ pub Flake is Cutout {
     at = (place - @at(weather)).rotate(direction(@fall(weather) * 17))
     pointed = (1 - weather.snow) * radius
     leaf = trees.autumn_leaves[choose(@look, 5, 4)].mix(trees.blossom, weather.blossom)
-    var layers = Layers { pixel: weather.pixel }
+    var layers = Layers { pixel: weather.canvas_pixel }
     layers.lay(
       disk(vec2(abs(at.x) + pointed, at.y), radius + pointed / 2),
       leaf.mix(white, weather.snow),

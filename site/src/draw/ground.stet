@@ -26,15 +26,15 @@ const lane_half_width: F32 = 1.75
 pub fn color_at(at: Vec2, weather: Weather) -> Rgb {
   half = vec2(map.width, map.height) / 2
   outside = box(at - half, half, 0)
-  weave = cloth.weave(at, weather.pixel)
-  if outside > 0 { return backing_at(at, weather.pixel) * weave }
+  weave = cloth.weave(at, weather.canvas_pixel)
+  if outside > 0 { return backing_at(at, weather.canvas_pixel) * weave }
 
   lane =
     round((at.y - lane_half_width - map.first_lane) / map.lane_spacing).clamp(0, map.lane_count - 1)
   below_lane = at.y - map.lane_y(lane, at.x) - lane_half_width + 0.2
   from_river = at.x - map.river_x(at.y)
 
-  var layers = Layers { pixel: weather.pixel }
+  var layers = Layers { pixel: weather.canvas_pixel }
   lay_field(edit layers, at, if below_lane > 0 { lane + 1 } else { lane }, weather)
   lay_river(edit layers, vec2(from_river, at.y), weather)
   lay_lane(edit layers, vec2(at.x, below_lane), from_river, weather)

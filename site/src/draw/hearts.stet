@@ -29,7 +29,7 @@ pub Heart is Cutout {
   fn color_at(self, place: Vec2, weather: Weather) -> Rgba {
     at = vec2(abs(place.x - @at.x), place.y - @at.y)
     shape = stroke(at, vec2(-0.6, 0.8), vec2(0.42, -0.25), 0.46)
-    var layers = Layers { pixel: weather.pixel }
+    var layers = Layers { pixel: weather.canvas_pixel }
     layers.lay(shape - 0.16, cream)
     layers.lay(shape, pink)
     layers.color

@@ -27,7 +27,7 @@ pub Cottage is Cutout {
   fn color_at(self, place: Vec2, weather: Weather) -> Rgba {
     // Half of the houses are mirror images.
     at = (place - @house.at) * vec2(if feature(@house.look, 3) < 0.5 { -1 } else { 1 }, 1)
-    var layers = Layers { pixel: weather.pixel }
+    var layers = Layers { pixel: weather.canvas_pixel }
     layers.shadow(outline(@house, at - vec2(0, 0.15)) - 0.2, 0.5)
     lay_chimney(edit layers, @house, at, weather)
     lay_walls(edit layers, @house, at)
@@ -36,7 +36,7 @@ pub Cottage is Cutout {
 
     // After dark, a house glows if everyone in it is warm.
     lamp = weather.dusk * smoothstep(0, 0.6, weather.time - @warm_from)
-    layers.tint(coverage(panes(@house, at), weather.pixel) * lamp, lit_pane)
+    layers.tint(coverage(panes(@house, at), weather.canvas_pixel) * lamp, lit_pane)
     spill = ((at + vec2(0, 1.4)) * vec2(0.8, 1)).length()
     layers.glow(
       rgb(0.5, 0.24, 0.02) * (lamp * lamp * exp(spill * -0.1) * smoothstep(5.6, 1.5, spill))

@@ -62,17 +62,17 @@ pub fn Scene.draw(self, canvas: HTMLCanvasElement, sight: Sight, drag: Drag?) {
     @draw_town(edit pass, weather)
     strength = blue_dots.strength(world.clock, camera)
     if strength > 0 {
-      blue_dots.draw(edit pass, @dolls, strength, camera.pixel(), weather)
+      blue_dots.draw(edit pass, @dolls, strength, camera.window_pixel(), weather)
     }
 
     // aim.stet looks through the rest in the opposite order.
     if (sight.lit, pools) is (some(lit), some(light)) {
-      lit.draw(edit pass, light, world, camera.pixel(), weather)
+      lit.draw(edit pass, light, world, camera.window_pixel(), weather)
     }
 
-    ribbon.draw(edit pass, world, camera.pixel(), weather)
+    ribbon.draw(edit pass, world, camera.window_pixel(), weather)
     if sight.ahead is some(ahead) {
-      signposts.draw(edit pass, ahead, world, camera.pixel(), weather)
+      signposts.draw(edit pass, ahead, world, camera.window_pixel(), weather)
     }
 
     if drag is some(held) { dragging.draw(edit pass, held, sight, weather) }

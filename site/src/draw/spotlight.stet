@@ -46,13 +46,12 @@ pub fn Spotlight.pools(self, edit frame: Frame, shown: Camera2d, world: World) -
   })
 }
 
-// `dot` is the size of one of the window's pixels in the town.
 pub fn Spotlight.draw(
   self,
   edit pass: RenderPass,
   pools: Texture,
   world: World,
-  dot: F32,
+  window_pixel: F32,
   weather: Weather,
 ) {
   darkness = smoothstep(0, 0.4, @age) * (0.93 - weather.dusk * 0.1)
@@ -60,35 +59,35 @@ pub fn Spotlight.draw(
     :alpha,
     pixel => night.with_alpha(darkness * (1 - pixel.sample(pools, pixel.uv).a)),
   )
-  cutout.draw(edit pass, Buffer.of(@threads(world, dot)), weather)
-  cutout.draw(edit pass, Buffer.of([@hoop(world, dot)]), weather)
+  cutout.draw(edit pass, Buffer.of(@threads(world, window_pixel)), weather)
+  cutout.draw(edit pass, Buffer.of([@hoop(world, window_pixel)]), weather)
 }
 
 // `sewn` is how far along the strand the needle has got.
-data Thread { strand: Strand, sewn: F32, age: F32, dot: F32 }
+data Thread { strand: Strand, sewn: F32, age: F32, window_pixel: F32 }
 
 // Of the trips between two houses, the latest lies along the yarn, since the coat may be there now.
 // The others bow out to either side of it.
-pub fn fanned_out(strands: [Strand], dot: F32) -> List<Strand> {
+pub fn fanned_out(strands: [Strand], window_pixel: F32) -> List<Strand> {
   List.filled_by(strands.size, at => {
     Strand { from, to, .. } = strands[at]
     later = strands[at + 1..].count(
       other => other == Strand { from, to } or other == Strand { from: to, to: from }
     )
     side: F32 = if later % 2 == 0 { 1 } else { -1 }
-    Strand { from, to, slack: side * F32((later + 1) / 2) * fan_gap * dot }
+    Strand { from, to, slack: side * F32((later + 1) / 2) * fan_gap * window_pixel }
   })
 }
 
-fn Spotlight.threads(self, world: World, dot: F32) -> List<Thread> {
-  strands = fanned_out(journey.strands(world, @coat), dot)
+fn Spotlight.threads(self, world: World, window_pixel: F32) -> List<Thread> {
+  strands = fanned_out(journey.strands(world, @coat), window_pixel)
   var sewn = math.sum_of(strands, strand => strand.length()) * @age / sewing_seconds
   var threads = List<Thread>()
   for at, strand in strands {
     // The last one stops short, so that it doesn't hide the coat.
     length = strand.length() - if at == strands.size - 1 { 1.5 } else { 0 }
     if sewn > 0 {
-      threads.push(Thread { strand, sewn: min(sewn, length), age: @age, dot })
+      threads.push(Thread { strand, sewn: min(sewn, length), age: @age, window_pixel })
     }
 
     sewn -= strand.length()
@@ -98,13 +97,13 @@ fn Spotlight.threads(self, world: World, dot: F32) -> List<Thread> {
 }
 
 Thread is Cutout {
-  fn quad(self, _: Weather) -> Quad { yarn.quad_around(@strand, 20 * @dot) }
+  fn quad(self, _: Weather) -> Quad { yarn.quad_around(@strand, 20 * @window_pixel) }
 
   // Its stitches run in the direction that the coat went.
   fn color_at(self, place: Vec2, weather: Weather) -> Rgba {
-    at = yarn.straighten(@strand, place) / @dot
-    shape = stroke(at, Vec2.zero(), vec2(@sewn / @dot, 0), 2)
-    var layers = Layers { pixel: weather.pixel / @dot }
+    at = yarn.straighten(@strand, place) / @window_pixel
+    shape = stroke(at, Vec2.zero(), vec2(@sewn / @window_pixel, 0), 2)
+    var layers = Layers { pixel: weather.canvas_pixel / @window_pixel }
     layers.glow(gold * (0.4 * exp(shape * -0.25) * smoothstep(16, 8, shape)))
     layers.lay(shape, gold)
     layers.lay(max(shape, cloth.stitches(at.x - @age * 30, at.y, 16)), white)
@@ -113,24 +112,24 @@ Thread is Cutout {
 }
 
 // `toward` is the direction from the coat to its hoop.
-pub data Hoop { coat_at: Vec2, toward: Vec2, fabric: Fabric, dot: F32 }
+pub data Hoop { coat_at: Vec2, toward: Vec2, fabric: Fabric, window_pixel: F32 }
 
-pub fn Spotlight.hoop(self, world: World, dot: F32) -> Hoop {
+pub fn Spotlight.hoop(self, world: World, window_pixel: F32) -> Hoop {
   Hoop {
     coat_at: world.stage.coats[@coat].spot(F32(world.clock)).at,
-    toward: hoop_direction(world, @coat, dot),
+    toward: hoop_direction(world, @coat, window_pixel),
     fabric: coats.fabric_of(world, @coat),
-    dot,
+    window_pixel,
   }
 }
 
 // The hoop goes on whichever side of the coat leaves it farthest from the thread.
-pub fn hoop_direction(world: World, coat: Size, dot: F32) -> Vec2 {
+pub fn hoop_direction(world: World, coat: Size, window_pixel: F32) -> Vec2 {
   strands = journey.strands(world, coat)
   var best = vec2(0, 1), most_room: F32 = 0
   for eighth in 0..8 {
     toward = shading.direction(F32(eighth) * math.tau / 8)
-    center = world.stage.coats[coat].to.at + toward * (hoop_drop * dot)
+    center = world.stage.coats[coat].to.at + toward * (hoop_drop * window_pixel)
     var room: F32 = 1e9
     for strand in strands { room = min(room, stroke(center, strand.from, strand.to, 0)) }
 
@@ -143,12 +142,12 @@ pub fn hoop_direction(world: World, coat: Size, dot: F32) -> Vec2 {
 
 pub Hoop is Cutout {
   fn quad(self, _: Weather) -> Quad {
-    Quad.square(@coat_at + @toward * (hoop_drop * @dot), hoop_drop * @dot)
+    Quad.square(@coat_at + @toward * (hoop_drop * @window_pixel), hoop_drop * @window_pixel)
   }
 
   fn color_at(self, place: Vec2, weather: Weather) -> Rgba {
-    at = ((place - @coat_at) / @dot - @toward * hoop_drop) * (1.25 / hoop_radius)
-    var layers = Layers { pixel: weather.pixel / @dot * (1.25 / hoop_radius) }
+    at = ((place - @coat_at) / @window_pixel - @toward * hoop_drop) * (1.25 / hoop_radius)
+    var layers = Layers { pixel: weather.canvas_pixel / @window_pixel * (1.25 / hoop_radius) }
     layers.shadow(disk(at, 1.3), 0.2)
     (along, across) = (at.dot(@toward), at.cross(@toward).abs())
     layers.lay(max(across * 0.9 - (along + 1.75) * 0.4, along), gold)

@@ -14,10 +14,10 @@ test "the thread is sewn along the journey at an even pace, until it reaches the
 
 test "at any zoom, no two trips of a journey between the same houses lie on each other" {
   world = World(1)
-  dot: F32 = each(0.025, 0.3, 2)
+  window_pixel: F32 = each(0.025, 0.3, 2)
   var repeats = 0
   for coat in 0..world.town.coats.size {
-    legs = Spotlight { coat, age: 9 }.threads(world, dot).map(thread => thread.strand)
+    legs = Spotlight { coat, age: 9 }.threads(world, window_pixel).map(thread => thread.strand)
     route = journey.houses(world, coat)
     for k in 1..route.size {
       for earlier in 1..k {
@@ -25,7 +25,7 @@ test "at any zoom, no two trips of a journey between the same houses lie on each
           continue
         }
 
-        expect (legs[k - 1].point(0.5) - legs[earlier - 1].point(0.5)).length() / dot > 15
+        expect (legs[k - 1].point(0.5) - legs[earlier - 1].point(0.5)).length() / window_pixel > 15
         repeats += 1
       }
     }

@@ -31,7 +31,7 @@ pub Square is Cutout {
 
   fn color_at(self, place: Vec2, weather: Weather) -> Rgba {
     at = (place - @at) / max(@radius(weather), 0.01)
-    var layers = Layers { pixel: weather.pixel / half_size }
+    var layers = Layers { pixel: weather.canvas_pixel / half_size }
     layers.tint(1, @fabric.color_at(at * 3.5, layers.pixel * 3.5))
     layers.lay(motif(at, feature(@fabric.coat, 3)), cream.mix(@fabric.dye(), 0.15))
     @fabric.lay_patch(edit layers, 0, at, 0.2)
@@ -41,7 +41,7 @@ pub Square is Cutout {
     edge = box(at, vec2(1, 1), 0.1)
     layers.lay_fine(stitches(at.x + at.y, edge + 0.13, 0.25), 0.25, cream)
     puff = (0.5 + 0.5 * smoothstep(0.04, -0.2, edge)) * (0.94 - (at.x + at.y * 2) * 0.05)
-    layers.light(weather.lamplight() * (puff * cloth.weave(place, weather.pixel)))
+    layers.light(weather.lamplight() * (puff * cloth.weave(place, weather.canvas_pixel)))
     layers.color
   }
 }

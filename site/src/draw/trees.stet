@@ -26,7 +26,7 @@ pub FeltTree is Cutout {
     upright = (place - tree.at) / tree.height
     at = upright
       + vec2(upright.y * upright.y * sin(weather.time * 1.1 - tree.at.x * 0.08) * 0.04, 0)
-    var layers = Layers { pixel: weather.pixel / tree.height }
+    var layers = Layers { pixel: weather.canvas_pixel / tree.height }
     layers.shadow(disk(at * vec2(1, 4), 0.2), 0.15)
     if tree.is_fir {
       lay_fir(edit layers, at, weather)

@@ -2,12 +2,13 @@
 import shading { Rgb, rgb, smoothstep, white }
 import ../calendar
 
-// `time` is the town's clock, and `pixel` is the size of one of the picture's pixels in the town.
-// The others run from 0 to 1: `blossom` in spring, `turned` as the leaves turn, `bare` once they've
-// fallen, and `dusk` through the dark of winter.
+// `time` is the town's clock. `canvas_pixel` is how far one of the canvas's pixels reaches in the
+// town, which on a fine screen is less than one of the window's. The others run from 0 to 1:
+// `blossom` in spring, `turned` as the leaves turn, `bare` once they've fallen, and `dusk` through
+// the dark of winter.
 pub data Weather {
   time: F32,
-  pixel: F32,
+  canvas_pixel: F32,
   blossom: F32,
   turned: F32,
   bare: F32,
@@ -16,13 +17,13 @@ pub data Weather {
   light: Rgb,
 }
 
-pub fn Weather.new(clock: F64, pixel: F32) -> Weather {
+pub fn Weather.new(clock: F64, canvas_pixel: F32) -> Weather {
   day = F32(calendar.time_of_year(clock))
   turned = max(smoothstep(13, 18, day), smoothstep(0.5, 0, day))
   dusk = max(smoothstep(31.5, 35, day), smoothstep(2, 0, day))
   Weather {
     time: F32(clock),
-    pixel,
+    canvas_pixel,
     blossom: smoothstep(9, 5.5, day),
     turned,
     bare: max(smoothstep(28, 33.5, day), smoothstep(3.5, 0.5, day)),

@@ -49,17 +49,17 @@ pub fn straighten(strand: Strand, place: Vec2) -> Vec2 {
 }
 
 pub Yarn is Cutout {
-  fn quad(self, weather: Weather) -> Quad { quad_around(@strand, 1.6 + weather.pixel * 2) }
+  fn quad(self, weather: Weather) -> Quad { quad_around(@strand, 1.6 + weather.canvas_pixel * 2) }
 
   fn color_at(self, place: Vec2, weather: Weather) -> Rgba {
     (length, age) = (max(@strand.length(), 0.01), min(weather.time - @tied_at, 9))
     var at = straighten(@strand, place)
     at.y += sin(saturate(at.x / length) * tau) * sin(age * 22) * exp(age * -3)
-    radius = max(0.16, weather.pixel * 0.6)
+    radius = max(0.16, weather.canvas_pixel * 0.6)
     shape = cloth.stroke(at, Vec2.zero(), vec2(length, 0), radius)
-    twist = sin((at.x + at.y * 1.6) * 9) * cloth.detail(0.7, weather.pixel)
+    twist = sin((at.x + at.y * 1.6) * 9) * cloth.detail(0.7, weather.canvas_pixel)
 
-    var layers = Layers { pixel: weather.pixel }
+    var layers = Layers { pixel: weather.canvas_pixel }
     layers.shadow(shape, 0.25)
 
     // Cut yarn has lost its dye and its buttons. Its gray bands show against pale cloth.

@@ -23,7 +23,7 @@ pub fn drag_between(edit world: World, tool: Tool, from: Vec2, to: Vec2) -> Outc
 }
 
 pub fn hoop_middle(coat: Size, world: World, camera: Camera) -> Vec2 {
-  toward = spotlight.hoop_direction(world, coat, camera.pixel())
+  toward = spotlight.hoop_direction(world, coat, camera.window_pixel())
   world.stage.coats[coat].spot(F32(world.clock)).at
-    + toward * (spotlight.hoop_drop * camera.pixel())
+    + toward * (spotlight.hoop_drop * camera.window_pixel())
 }

@@ -205,7 +205,7 @@ pub fn is_clear_of(strands: [Strand], at: Vec2, margin: F32) -> Bool {
 
 // A place that's this many of the window's pixels from the middle of a coat's hoop.
 pub fn Visit.in_hoop(self, coat: Size, off: Vec2 = Vec2.zero()) -> Vec2 {
-  pointing.hoop_middle(coat, @twin, @camera) + off * @camera.pixel()
+  pointing.hoop_middle(coat, @twin, @camera) + off * @camera.window_pixel()
 }
 
 pub fn Visit.point_at(self, at: Vec2) {

@@ -9,11 +9,11 @@ import ../story { Marker, Story }
 
 // A marker that would hide a signpost or the ribbon stands on top of it.
 fn raised_to(marker: Marker) -> Vec2? {
-  dot = play.camera.pixel()
-  worn = ribbon.on(try play.world.followed(), play.world, dot)
-  if (worn.at - marker.at).length() < dot * 20 { return vec2(marker.at.x, worn.top().y) }
+  window_pixel = play.camera.window_pixel()
+  worn = ribbon.on(try play.world.followed(), play.world, window_pixel)
+  if (worn.at - marker.at).length() < window_pixel * 20 { return vec2(marker.at.x, worn.top().y) }
   if not (try play.ahead).signposts.has(marker.house) { return none }
-  signposts.top(play.world.layout.houses[marker.house], dot)
+  signposts.top(play.world.layout.houses[marker.house], window_pixel)
 }
 
 pub view CoatCard(coat: Size) {
