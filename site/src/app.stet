@@ -29,7 +29,7 @@ task find_gpu {
 task animate {
   run while @has_gpu == true and @screen is some(canvas)
 
-  var shown = Scene(play.world)
+  var scene = Scene(play.world)
   var last_frame = await Window.next_frame()
   loop {
     now = await Window.next_frame()
@@ -40,8 +40,8 @@ task animate {
     (width, height) = size_of(canvas)
     play.step(seconds, width, height)
     graphics.resize_to_display(canvas)
-    if shown.revision != play.world.revision { shown = Scene(play.world) }
-    play.with_sight(sight => shown.draw(canvas, sight, play.drag))
+    if scene.revision != play.world.revision { scene = Scene(play.world) }
+    play.with_sight(sight => scene.draw(canvas, sight, play.drag))
   }
 }
 

@@ -54,7 +54,7 @@ pub fn Camera.to_window(self, at: Vec2) -> (F64, F64) {
 // How far one of the window's pixels reaches in the town.
 pub fn Camera.window_pixel(self) -> F32 { F32(1.0 / @placement.scale) }
 
-pub fn Camera.shown(self) -> Camera2d {
+pub fn Camera.viewport(self) -> Camera2d {
   Camera2d { top_left: @to_town(0.0, 0.0), size: vec2(F32(@width), F32(@height)) * @window_pixel() }
 }
 
@@ -68,7 +68,7 @@ pub fn Camera.resize(edit self, width: F64, height: F64) {
 }
 
 // Pans and zooms, without losing the town. `border` is how far the quilt reaches around it.
-pub fn Camera.follow(edit self, motion: Motion, border: F32) {
+pub fn Camera.pan_and_zoom(edit self, motion: Motion, border: F32) {
   (low, high) = (Vec2.zero() - border, vec2(map.width, map.height) + border)
   farthest_scale = min(@scale_to_fit(high - low) * 0.8, @placement.scale)
 
@@ -83,7 +83,7 @@ pub fn Camera.follow(edit self, motion: Motion, border: F32) {
 
 // The nearest middle from which plenty of this rectangle would show.
 fn Camera.middle_within(self, low: Vec2, high: Vec2) -> Vec2 {
-  inset = (@shown().size * 0.25).min((high - low) / 2)
+  inset = (@viewport().size * 0.25).min((high - low) / 2)
   @middle().max(low + inset).min(high - inset)
 }
 

@@ -1,14 +1,14 @@
 test "zooming keeps the place under the pointer where it is" {
   var camera = Camera(1000.0, 600.0)
   (under, window_pixel) = (camera.to_town(700.0, 400.0), camera.window_pixel())
-  camera.follow(Motion { x: 700.0, y: 400.0, scale: 2.0 }, 20)
+  camera.pan_and_zoom(Motion { x: 700.0, y: 400.0, scale: 2.0 }, 20)
   expect (camera.to_town(700.0, 400.0) - under).length() < 0.01
   expect (camera.window_pixel() * 2 - window_pixel).abs() < 0.0001
 }
 
 test "no drag can lose the town" {
   var camera = Camera(1000.0, 600.0)
-  camera.follow(Motion { x: 0.0, y: 0.0, dx: 90_000.0, dy: -90_000.0 }, 20)
+  camera.pan_and_zoom(Motion { x: 0.0, y: 0.0, dx: 90_000.0, dy: -90_000.0 }, 20)
   expect (camera.to_town(250.0, 450.0) - vec2(-20, 280)).length() < 0.01
 }
 
@@ -60,7 +60,7 @@ test "the town doesn't jump when it's dragged from beside the panels" {
   camera.frame(vec2(-28, -28), vec2(468, 288), has_card: each(false, true))
   camera.step(9.0)
   (x, y) = camera.to_window(Vec2.zero())
-  camera.follow(Motion { x: 0.0, y: 0.0, dx: each(-1.0, 1.0), dy: each(-1.0, 1.0) }, 20)
+  camera.pan_and_zoom(Motion { x: 0.0, y: 0.0, dx: each(-1.0, 1.0), dy: each(-1.0, 1.0) }, 20)
   (moved_x, moved_y) = camera.to_window(Vec2.zero())
   expect (moved_x - x).abs() < 1.01 and (moved_y - y).abs() < 1.01
 }

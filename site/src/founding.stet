@@ -15,7 +15,7 @@ const family_count = 11
 const ties_per_family = 15
 
 pub fn settle(layout: Layout, ties: Ties, edit rng: Rng) -> Town {
-  claim routes.are_unbroken(result) and routes.all_follow(ties, result) and result.is_at_rest()
+  claim routes.are_unbroken(result) and routes.all_keep_to(ties, result) and result.is_at_rest()
 
   var town = Town(1, layout.houses.size, first_children(layout.houses.size, edit rng))
   for _ in 0..years_before_opening {

@@ -207,7 +207,7 @@ test "a tie steers a coat that nobody needed, if it only leaves it waiting for a
 fn zoomed(window_pixel: F32) -> Camera {
   var camera = Camera(1000.0, 600.0)
   motion = gestures.Motion { x: 0.0, y: 0.0, scale: F64(camera.window_pixel() / window_pixel) }
-  camera.follow(motion, 999)
+  camera.pan_and_zoom(motion, 999)
   expect (camera.window_pixel() / window_pixel - 1).abs() < 0.001
   camera
 }

@@ -66,7 +66,7 @@ pub fn open_camera(width: F64, height: F64) { @camera = Camera(width, height) }
 
 fn border() -> F32 { quilt.reach(@world.town.quilt.size) }
 
-pub fn move_camera(motion: gestures.Motion) { @camera.follow(motion, border()) }
+pub fn move_camera(motion: gestures.Motion) { @camera.pan_and_zoom(motion, border()) }
 
 // The quilt grows without end, so this shows only its inner rings.
 pub fn show_whole_town() {

@@ -104,7 +104,7 @@ test "yarn is tied to the house under the pointer, though the town has moved sin
   set_time_limit(12m)
   var visit = Visit()
   (a, b) = strangers(visit)
-  one_arrow = vec2(visit.camera.shown().size.x / 10, 0)
+  one_arrow = vec2(visit.camera.viewport().size.x / 10, 0)
   visit.point_at(visit.twin.layout.houses[a].middle())
   visit.tab.pointer_down()
   visit.point_at(visit.twin.layout.houses[b].middle() - one_arrow)

@@ -8,7 +8,7 @@ import ./world { World }
 type BySize = [Int; size_count]
 
 // An offer, as one of its two houses sees it.
-data Offer { size: Int, other_house: Size }
+data OfferEnd { size: Int, other_house: Size }
 
 // For each house, at least how many more children a tie from this one would clothe just now. It's 0
 // only if the tie would clothe nobody.
@@ -40,12 +40,12 @@ fn needed_and_spare(world: World) -> (List<BySize>, List<BySize>) {
     if world.offers.get(id) is some(some(coat)) { offered_to[coat] = one.home }
   }
 
-  var made = List.filled(town.house_count, List<Offer>()), received = copy made
+  var made = List.filled(town.house_count, List<OfferEnd>()), received = copy made
   for id, coat in town.coats {
     :attic(house) = coat.place else continue
     if offered_to.get(id) is some(home) {
-      made[house].push(Offer { size: coat.size, other_house: home })
-      received[home].push(Offer { size: coat.size, other_house: house })
+      made[house].push(OfferEnd { size: coat.size, other_house: home })
+      received[home].push(OfferEnd { size: coat.size, other_house: house })
     } else {
       spare[house][coat.size - 1] += 1
     }
@@ -61,7 +61,7 @@ fn needed_and_spare(world: World) -> (List<BySize>, List<BySize>) {
 
 // Gives a count of one to each house that a chain of reshuffles could pass one to. Each step
 // crosses a tie or stays at home, and then follows one of the `offers` there.
-fn pass_on(edit counts: List<BySize>, offers: [List<Offer>], ties: Ties) {
+fn pass_on(edit counts: List<BySize>, offers: [List<OfferEnd>], ties: Ties) {
   for size in 1..=size_count {
     var reached = List<Size>()
     for house, count in counts {

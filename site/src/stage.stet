@@ -1,5 +1,5 @@
 // Gives each child and coat a spot in the picture. The town changes in an instant, and the stage
-// follows it by starting a trip for whatever is now in the wrong spot.
+// catches up by starting a trip for whatever is now in the wrong spot.
 import shading { random, vec2 }
 import ./calendar
 import ./map { Layout }
@@ -34,7 +34,7 @@ pub fn Stage.new(town: Town, layout: Layout) -> Stage {
 
 // Long trips set off at different times, over the next `spread` seconds. Each coat that's sent
 // lands by spring.
-pub fn Stage.follow(edit self, town: Town, layout: Layout, clock: F64, spread: F32) {
+pub fn Stage.catch_up(edit self, town: Town, layout: Layout, clock: F64, spread: F32) {
   (now, spring) = (F32(clock), F32(calendar.next_spring(clock)))
   standing = child_spots(town, layout)
   @leavers.retain(leaver => leaver.trip.arrives > now)

@@ -70,7 +70,7 @@ pub spec fn World.keeps_promises_of(self, earlier: World) -> Bool {
 }
 
 pub fn World.new(seed: Int) -> World {
-  claim routes.all_follow(result.ties, result.town)
+  claim routes.all_keep_to(result.ties, result.town)
 
   var rng = random.new(seed)
   layout = Layout(edit rng)
@@ -360,6 +360,6 @@ fn World.send_coats(edit self) {
 fn World.restage(edit self, spread: F32) {
   claim identical(@town, old @town) and identical(@ties, old @ties)
 
-  @stage.follow(@town, @layout, @clock, spread)
+  @stage.catch_up(@town, @layout, @clock, spread)
   @revision += 1
 }

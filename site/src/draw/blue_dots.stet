@@ -13,7 +13,7 @@ pub const blue = srgb(0x1240f0)
 
 // From 0 to 1. It goes by how much of the town is in view, so that it suits any window.
 pub fn strength(clock: F64, camera: Camera) -> F32 {
-  (day, seen) = (F32(calendar.time_of_year(clock)), camera.shown().size)
+  (day, seen) = (F32(calendar.time_of_year(clock)), camera.viewport().size)
   (starts, ends) = (F32(calendar.Season.autumn.starts), F32(calendar.Season.autumn.ends))
   smoothstep(starts - 1, starts, day) * smoothstep(ends + 1.5, ends, day)
     * smoothstep(210, 300, sqrt(seen.x * seen.y))

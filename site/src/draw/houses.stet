@@ -15,7 +15,7 @@ const walls: [Rgb; 6] = [
 const roofs: [Rgb; 4] = [srgb(0x56657c), srgb(0x8d6350), srgb(0x54746c), srgb(0x776379)]
 pub const attic = srgb(0x45363a)
 const dark_pane = srgb(0x6d8799)
-pub const lit_pane = srgb(0xffcf66)
+const lit_pane = srgb(0xffcf66)
 const snow_depth: F32 = 0.5
 
 // `warm_from` is when the last of its children gets a coat.

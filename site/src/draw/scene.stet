@@ -54,11 +54,11 @@ pub fn Scene.draw(self, canvas: HTMLCanvasElement, sight: Sight, drag: Drag?) {
   world = sight.world
   camera = sight.camera
   var frame = g.Frame.new(canvas)
-  shown = camera.shown()
-  weather = Weather(world.clock, shown.size.y / F32(frame.height))
-  pools = if sight.lit is some(lit) { lit.pools(edit frame, shown, world) } else { none }
+  viewport = camera.viewport()
+  weather = Weather(world.clock, viewport.size.y / F32(frame.height))
+  pools = if sight.lit is some(lit) { lit.pools(edit frame, viewport, world) } else { none }
   frame.render_to_screen(black, (edit pass) => {
-    pass.camera = shown
+    pass.camera = viewport
     @draw_town(edit pass, weather)
     strength = blue_dots.strength(world.clock, camera)
     if strength > 0 {

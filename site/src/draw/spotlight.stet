@@ -29,12 +29,12 @@ const fan_gap: F32 = 16
 pub data Spotlight { coat: Size, age: F32 = 0 }
 
 // A small picture of where the light falls, in its alpha.
-pub fn Spotlight.pools(self, edit frame: Frame, shown: Camera2d, world: World) -> Texture {
+pub fn Spotlight.pools(self, edit frame: Frame, viewport: Camera2d, world: World) -> Texture {
   centers = journey.houses(world, @coat)
       .map(house => world.layout.houses[house].middle() + vec2(0, 1))
     + [world.stage.coats[@coat].spot(F32(world.clock)).at]
   frame.render_to_texture(512, 512, transparent, (edit pass) => {
-    pass.camera = shown
+    pass.camera = viewport
     pass.draw_quads(
       Buffer.of(centers),
       :max,

@@ -79,7 +79,7 @@ pub Yarn is Cutout {
   }
 }
 
-pub fn lay_button(edit layers: Layers, at: Vec2, radius: F32, color: Rgb) {
+fn lay_button(edit layers: Layers, at: Vec2, radius: F32, color: Rgb) {
   layers.lay(disk(at, radius), color * 0.55)
   layers.lay(disk(at, radius * 0.78), color)
   layers.lay(disk(at.abs() - radius * 0.25, radius * 0.14), cream)

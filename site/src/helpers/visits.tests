@@ -146,7 +146,7 @@ pub fn Visit.pan_to(edit self, at: Vec2) {
     motion = Motion { x: 0.0, y: 0.0, dx: across * wide / -10.0, dy: down * tall / -10.0 }
     for _ in 0..tenths.to_int_clamped(0, 99) {
       @tab.press_in(css("canvas"), key)
-      @camera.follow(motion, quilt.reach(@twin.town.quilt.size))
+      @camera.pan_and_zoom(motion, quilt.reach(@twin.town.quilt.size))
     }
   }
 }

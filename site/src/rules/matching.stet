@@ -90,7 +90,7 @@ pub fn best(choices: [List<Size>], earlier: [Size?]) -> Matching {
   var scarce = Set<Size>()
   for child in 0..choices.size {
     invariant board.is_sound(choices)
-    invariant every coat in scarce { board.is_needed(coat, choices, scarce, scarce) }
+    invariant every coat in scarce { board.is_stuck(coat, choices, scarce, scarce) }
     invariant every before in 0..child {
       board.plan[before] is not none or are_among(choices[before], scarce, scarce)
     }
@@ -198,7 +198,7 @@ fn Board.find_coat(
   claim every coat in old asked { asked.has(coat) }
   claim result or are_among(choices[child], scarce, asked)
   claim result or every coat in asked {
-    (old asked).has(coat) or @is_needed(coat, choices, scarce, asked)
+    (old asked).has(coat) or @is_stuck(coat, choices, scarce, asked)
   }
 
   if choices[child].first_where(coat => not @holders.has(coat)) is some(free) {
@@ -217,7 +217,7 @@ fn Board.find_coat(
     invariant every other in old asked { asked.has(other) }
     invariant are_among(choices[child][..at], scarce, asked)
     invariant every other in asked {
-      (old asked).has(other) or @is_needed(other, choices, scarce, asked)
+      (old asked).has(other) or @is_stuck(other, choices, scarce, asked)
     }
 
     if scarce.has(coat) or asked.has(coat) { continue }

@@ -30,7 +30,7 @@ pub spec fn keep_to(ties: Ties, before: Town, after: Town) -> Bool {
 }
 
 // The same is true of each whole route, from the attic where it began.
-pub spec fn all_follow(ties: Ties, town: Town) -> Bool {
+pub spec fn all_keep_to(ties: Ties, town: Town) -> Bool {
   every id, coat in town.coats { goes_on([coat.sewn_at], route(town, id), ties) }
 }
 

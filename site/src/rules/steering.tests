@@ -60,7 +60,7 @@ test "a reshuffle that clothes one more is still offered, though the coat is hel
 }
 
 // Every way of giving each child one of their choices, or none.
-pub fn all_plans(choices: [List<Size>]) -> List<List<Size?>> {
+fn all_plans(choices: [List<Size>]) -> List<List<Size?>> {
   var plans: List<List<Size?>> = [[]]
   for coats in choices {
     offers: List<Size?> = coats.map(coat => some(coat)) + [none]

@@ -36,7 +36,7 @@ spec fn are_among(coats: [Size], scarce: Set<Size>, asked: Set<Size>) -> Bool {
 }
 
 // The coat is held by a child who has nothing left to try.
-spec fn Board.is_needed(
+spec fn Board.is_stuck(
   self,
   coat: Size,
   choices: [List<Size>],
@@ -62,7 +62,7 @@ spec fn counterpart(board: Board, scarce: Set<Size>, other: [Size?], child: Int)
 // No two children have the same counterpart, so the board clothes at least as many.
 proof fn nothing_is_better(board: Board, choices: [List<Size>], scarce: Set<Size>, other: [Size?]) {
   require board.is_sound(choices) and is_possible(other, choices)
-  require every coat in scarce { board.is_needed(coat, choices, scarce, scarce) }
+  require every coat in scarce { board.is_stuck(coat, choices, scarce, scarce) }
   require every child in 0..choices.size {
     board.plan[child] is not none or are_among(choices[child], scarce, scarce)
   }
