@@ -32,7 +32,8 @@ canvas.tool-move { cursor: grab; }
 }
 .needle.down { width: 18px; height: 18px; border-color: var(--gold); }
 
-/* Each panel is a cloth label, sewn on. */
+/* Each panel is a cloth label, sewn on. The camera keeps clear of the panels by the numbers in
+   src/panels/sizes.stet, so change those along with a panel's size or inset, or a @media limit. */
 .label {
   color: var(--ink);
   background: var(--linen);
@@ -113,7 +114,6 @@ canvas.tool-move { cursor: grab; }
   display: grid;
   grid-template: "title close" auto "past past" minmax(0, 1fr) "forecast forecast" auto "buttons buttons" auto "switch switch" auto / 1fr auto;
   width: 290px;
-  max-height: calc(100dvh - 140px);
   padding: 16px 18px;
 }
 .story > button { grid-area: close; margin: -4px -6px 0 0; }
@@ -155,48 +155,68 @@ canvas.tool-move { cursor: grab; }
 }
 .marker.raised { translate: -50% calc(-100% - 2px); }
 
-/* A forecast takes up to three lines, and mustn't move the switch from under the pointer. So it has
-   room for them all, or else the card keeps its full height and the wearers give way. */
-@media (min-width: 601px) and (min-height: 481px) {
-  .story .forecast { min-height: 3.9em; align-content: center; }
-}
+/* ## Smaller windows */
 
-@media (max-width: 600px), (max-height: 480px) {
-  .story:has(.forecast) { height: 100dvh; }
-}
-
-@media (max-width: 900px), (max-height: 480px) {
+@media (width <= 900px), (height <= 480px) {
   .tally :is(.happening, .chart), .tally.behind { display: none; }
 }
 
-@media (max-width: 600px) {
+/* In a narrow window, the tally or the card spans the top. */
+@media (width <= 600px) {
   .tally { inset: 8px 8px auto; grid-template-columns: 1fr 1fr; align-items: center; gap: 2px 10px; width: auto; font-size: 0.8rem; }
   .tally h1 { font-size: 1.2rem; }
   .tally dl { grid-column: 1 / -1; order: 1; }
   .tally .followed { grid-column: 1 / -1; order: 2; }
   .tally dl div { flex-direction: row-reverse; gap: 4px; }
   .tally .warm strong { font-size: 1rem; }
-  .story { inset: 8px 8px auto; width: auto; max-height: max(30dvh + 40px, 220px); padding-block: 12px; }
+  .story { inset: 8px 8px auto; width: auto; padding-block: 12px; }
   .toolbar button { flex-direction: column; gap: 0; min-width: 0; padding-inline: 9px; font-size: 0.8rem; }
 }
 
 /* A card has to fit its buttons, its forecast and some of its wearers in very little room. */
-@media (max-width: 360px), (max-height: 480px) {
+@media (width <= 360px), (height <= 480px) {
   .story { padding-block: 12px; font-size: 0.875rem; line-height: 1.35; }
   .story h2 { font-size: 1rem; }
 }
 
-@media (max-width: 600px) and (min-height: 481px) {
-  .story:has(.forecast) { max-height: max(30dvh + 40px, 240px); }
-}
-
-@media (max-width: 600px) and (max-height: 480px) {
-  .story {
-    grid-template: "title buttons close" auto "past past past" minmax(0, 1fr) "forecast forecast forecast" auto / 1fr auto auto;
-    max-height: calc(30dvh + 24px);
-  }
-  .story:has(.forecast.long) { max-height: calc(30dvh + 24px + 1.3em); }
+/* With least room of all, its buttons go beside its title, and its switch beside its forecast. */
+@media (width <= 600px) and (height <= 480px) {
+  .story { grid-template: "title buttons close" auto "past past past" minmax(0, 1fr) "forecast forecast forecast" auto / 1fr auto auto; }
   .story footer { margin: -4px 6px 0; }
   .story .forecast { margin-right: 130px; }
   .story > label { grid-area: forecast; place-self: start end; margin-block: 2px -6px; padding-block: 0 6px; line-height: 18px; }
+}
+
+/* ## The card's height
+
+   Just one of these three limits applies in any window, and nothing overrides it. */
+@media (width > 600px) {
+  .story { max-height: calc(100dvh - 140px); }
+}
+
+@media (width <= 600px) and (height > 480px) {
+  .story { max-height: max(30dvh + 40px, 220px + var(--for-forecast, 0px)); }
+}
+
+@media (width <= 600px) and (height <= 480px) {
+  .story { max-height: calc(30dvh + 24px + var(--for-forecast, 0px)); }
+}
+
+/* A forecast takes up to three lines, and mustn't move the switch from under the pointer. In a large
+   window, it has room for them all. In any other, the card is as tall as its limit allows and the
+   wearers give way. A narrow window's limit is then a little higher. */
+@media (width >= 601px) and (height >= 481px) {
+  .story .forecast { min-height: 3.9em; align-content: center; }
+}
+
+@media (width <= 600px), (height <= 480px) {
+  .story:has(.forecast) { height: 100dvh; }
+}
+
+@media (width <= 600px) and (height >= 481px) {
+  .story:has(.forecast) { --for-forecast: 20px; }
+}
+
+@media (width <= 600px) and (height <= 480px) {
+  .story:has(.forecast.long) { --for-forecast: 1.3em; }
 }

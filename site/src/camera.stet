@@ -2,14 +2,16 @@
 import shading { Camera2d, Vec2, vec2 }
 import extra/gestures { Motion, Placement }
 import ./map
+import ./panels/sizes
 
 const closest_scale = 40.0
 
-// This counts the line of help.
-const toolbar_height: F32 = 130
+// While a card is open, a journey is kept this far from any edge that has no panel, and from a card
+// that's above it.
+const margin: F32 = 40
 
-// The tally is this much taller on a touch screen, while it has a button for the followed coat.
-const followed_button_height: F32 = 42
+// In a large window, it's also kept out of this share of the height, at the top and the bottom.
+const margin_share: F32 = 0.2
 
 // `goal` is a placement that it's gliding to.
 pub type Camera {
@@ -54,8 +56,10 @@ pub fn Camera.to_window(self, at: Vec2) -> (F64, F64) {
 // How far one of the window's pixels reaches in the town.
 pub fn Camera.window_pixel(self) -> F32 { F32(1.0 / @placement.scale) }
 
+fn Camera.window(self) -> Vec2 { vec2(F32(@width), F32(@height)) }
+
 pub fn Camera.viewport(self) -> Camera2d {
-  Camera2d { top_left: @to_town(0.0, 0.0), size: vec2(F32(@width), F32(@height)) * @window_pixel() }
+  Camera2d { top_left: @to_town(0.0, 0.0), size: @window() * @window_pixel() }
 }
 
 fn Camera.middle(self) -> Vec2 { @to_town(@width / 2.0, @height / 2.0) }
@@ -104,31 +108,28 @@ fn Clearing.centered_on(self, at: Vec2, window_pixel: F32) -> Placement {
 
 // Beside the tally or below it, whichever shows something of this size larger.
 fn Camera.clear_of_tally(self, size: Vec2, is_following: Bool) -> Clearing {
-  var tally = if @width <= 600.0 {
-    vec2(F32(@width), if @width < 390.0 { 150 } else { 116 })
-  } else {
-    vec2(286, if @has_full_tally() { 330 } else { 210 })
-  }
-
-  if is_following { tally.y += followed_button_height }
-  far = vec2(F32(@width), F32(@height) - toolbar_height)
+  tally = sizes.tally(@window(), is_following)
+  far = @window() - vec2(0, sizes.toolbar_height)
   (beside, below) = (Clearing(vec2(tally.x, 0), far), Clearing(vec2(0, tally.y), far))
   if beside.window_pixel_to_fit(size) < below.window_pixel_to_fit(size) { beside } else { below }
 }
 
-fn Camera.has_full_tally(self) -> Bool { @width > 900.0 and @height > 480.0 }
-
 // A coat's card hides any tally but the full one.
 fn Camera.clear_of_card(self) -> Clearing {
-  (width, height) = (F32(@width), F32(@height))
-  above_toolbar = height - max(height * 0.2, toolbar_height)
-  if width <= 600 {
-    card = if height <= 480 { height * 0.3 + 24 } else { max(height * 0.3 + 40, 220) }
-    return Clearing(vec2(40, card + 40), vec2(width - 40, above_toolbar))
+  window = @window()
+  above_toolbar = window.y - max(window.y * margin_share, sizes.toolbar_height)
+  if sizes.is_narrow(window) {
+    below_card = sizes.narrow_card_height(window) + margin
+    return Clearing(vec2(margin, below_card), vec2(window.x - margin, above_toolbar))
   }
 
-  near = if @has_full_tally() { vec2(320, height * 0.2) } else { vec2(40, 40) }
-  Clearing(near, vec2(width - 320, above_toolbar))
+  near = if sizes.has_full_tally(window) {
+    vec2(sizes.card_column_width, window.y * margin_share)
+  } else {
+    vec2(margin, margin)
+  }
+
+  Clearing(near, vec2(window.x - sizes.card_column_width, above_toolbar))
 }
 
 // Starts gliding until a rectangle just fits clear of the panels.
