@@ -40,34 +40,52 @@ expect describe(Outcome { tied: 2, early_in: :autumn })
 
 expect describe(Outcome { tied: 2 }) == "2 new ties. Nothing fits just now, but children grow."
 
+// What the line of help goes by.
+data Situation {
+  tool: Tool,
+  outcome: Outcome?,
+  has_needle: Bool,
+  shows_hearts: Bool,
+  shows_signposts: Bool,
+  shows_blue_dots: Bool,
+}
+
+// The latest drag's news stands alone, until the next one shows its hearts.
+fn Situation.status(self) -> Text {
+  if @outcome is some(outcome) and not @shows_hearts { return describe(outcome) }
+  if not @shows_signposts { return @advice() }
+  "{@advice()} A tie from the followed coat's house to a signpost sends it there."
+}
+
+fn Situation.advice(self) -> Text {
+  if @shows_hearts { return "Each heart is a child that the tie would clothe." }
+  if @has_needle {
+    return "Shift and the arrows move the needle. Space starts or ends a drag, and Enter touches a coat."
+  }
+
+  // This is shorter than Tie's usual help, to leave room for the signposts' sentence.
+  if @tool == :tie and @shows_signposts { return "Drag from one house to another to tie them." }
+  @tool.help
+}
+
+fn Situation.tells_of_blue_dots(self) -> Bool {
+  @shows_blue_dots and not @shows_signposts and @outcome is none
+}
+
 pub view Toolbar() {
-  live swap = calendar.swap_at(play.world.clock)
-  live shows_hearts = play.drag?.tool == :tie and @swap != :closed
-  live shows_signposts = play.ahead is some(ahead) and not ahead.signposts.is_empty()
-  live shows_blue_dots =
-    play.lit is none and blue_dots.strength(play.world.clock, play.camera) > 0.5
+  live situation = Situation {
+    tool: play.tool,
+    outcome: play.outcome,
+    has_needle: play.has_needle,
+    shows_hearts: play.drag?.tool == :tie and calendar.swap_at(play.world.clock) != :closed,
+    shows_signposts: play.ahead is some(ahead) and not ahead.signposts.is_empty(),
+    shows_blue_dots: play.lit is none and blue_dots.strength(play.world.clock, play.camera) > 0.5,
+  }
 
   <footer class="toolbar">
     <p class.news={play.outcome is not none}>
-      <span role="status">
-        if @shows_hearts {
-          "Each heart is a child that the tie would clothe."
-        } else if play.outcome is some(outcome) {
-          {describe(outcome)}
-        } else if play.has_needle {
-          "Shift and the arrows move the needle. Space starts or ends a drag, and Enter touches a coat."
-        } else if play.tool == :tie and @shows_signposts {
-          "Drag from one house to another to tie them."
-        } else {
-          {play.tool.help}
-        }
-        if @shows_signposts and (@shows_hearts or play.outcome is none) {
-          " A tie from the followed coat's house to a signpost sends it there."
-        }
-      </span>
-      if @shows_blue_dots and not @shows_signposts and play.outcome is none {
-        " Blue dots are children with no coat."
-      }
+      <span role="status">{@situation.status()}</span>
+      if @situation.tells_of_blue_dots() { " Blue dots are children with no coat." }
     </p>
     <div class="label buttons">
       for tool in Tool.all {
