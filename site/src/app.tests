@@ -10,7 +10,7 @@ import ./draw/trees
 import ./draw/weather { Weather }
 import ./draw/yarn
 import ./helpers/moments
-import ./helpers/visits { Visit }
+import ./helpers/visits { Visit, desktop, paused_at }
 import ./map
 import ./quilt
 import ./rules/coat { Place }
@@ -200,4 +200,17 @@ test "across the whole town in autumn, just the children with no coat are marked
   // The houses still show.
   walls = visit.twin.layout.houses.map(house => house.middle() + vec2(0, 0.5))
   expect not walls.any(at => visit.has_color(at, blue_dots.blue))
+}
+
+test "README.md's example runs as shown" {
+  set_time_limit(12m)
+  var visit = paused_at(moments.opening + each(0.0, 15.0), window: desktop)
+  visit.show_whole_town()
+  visit.drag(visit.twin.layout.houses[0].middle(), visit.twin.layout.houses[1].middle())
+  expect visit.tab.texts(css(".news")) == ["1 new tie, and 2 more children get coats."]
+  visit.tab.click("Farthest-traveled coat")
+  expect visit.tab.texts(css(".story h2")) == ["The yellow cross-stitch coat"]
+  for button in ["Follow", "Skip ahead"] { visit.tab.click(button) }
+  expect visit.tab.texts(css(".date")) == ["Autumn, year 23"]
+  expect visit.tab.texts(css(".ending")) == ["Worn out, it's now square 1,220 of the quilt."]
 }
