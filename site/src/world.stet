@@ -51,12 +51,14 @@ pub type World {
   claim offers_no_coat_twice(@offers)
   claim every method except [step, do_chore] { @keeps_promises_of(old self) }
   // A coat is followed until the viewer says otherwise, or it joins the quilt.
-  claim if @followed() is some(id) {
+  claim if @following?.coat is some(id) {
     id < @town.coats.size and @town.coats[id].place is not :quilt(_)
   }
   claim every method except [follow, stop_following] {
-    @followed() == old @followed()
-      or (@following is none and old @followed() is some(id) and @town.coats[id].place is :quilt(_))
+    @following?.coat == (old @following)?.coat
+      or (@following is none
+        and (old @following)?.coat is some(id)
+        and @town.coats[id].place is :quilt(_))
   }
   // Its switch only changes when it's turned.
   claim every method except [follow, set_onward_only] {
