@@ -1,6 +1,5 @@
 // Where the followed coat will go this year, and where a new tie could send it.
 import ./calendar { Season }
-import ./rules/followed { Followed }
 import ./rules/signposts
 import ./rules/swap
 import ./world { World }
@@ -28,7 +27,7 @@ pub fn of(world: World) -> Outlook? {
   }
 
   Outlook {
-    fate: fate_by(offers, followed, world),
+    fate: fate_by(offers, followed.coat, world),
     signposts: signposts.find(followed, world.town, world.ties, world.offers),
   }
 }
@@ -36,17 +35,18 @@ pub fn of(world: World) -> Outlook? {
 // The same fate, but only while the letters are out. That's quick enough to ask at every tie.
 pub fn fate_by_letter(world: World) -> Fate? {
   if calendar.swap_at(world.clock) != :offering { return none }
-  fate_by(world.offers, try world.first_in_line(), world)
+  fate_by(world.offers, try world.followed(), world)
 }
 
-fn fate_by(offers: [Size?], followed: Followed, world: World) -> Fate {
-  if offers.find(followed.coat) is some(child) {
-    is_avoided = followed.avoids(world.town.children[child].home, world.town)
-    return if is_avoided { :must_go_back_to(child) } else { :goes_to(child) }
+fn fate_by(offers: [Size?], coat: Size, world: World) -> Fate {
+  if offers.find(coat) is some(child) {
+    is_old_house = world.town.coats[coat].has_been_in(world.town.children[child].home)
+    if is_old_house and world.is_onward_only() { return :must_go_back_to(child) }
+    return :goes_to(child)
   }
 
-  is_needed = swap.is_needed(followed.coat, world.town, world.ties)
-  if is_needed { :waits_for_a_new_house } else { :needed_by_nobody }
+  if swap.is_needed(coat, world.town, world.ties) { return :waits_for_a_new_house }
+  :needed_by_nobody
 }
 
 fn is_in_season(world: World) -> Bool { calendar.time_of_year(world.clock) >= Season.autumn.starts }

@@ -49,11 +49,10 @@ pub fn for_steered_plan(
   }
 
   // An earlier letter stands, unless its coat now goes to nobody or has a new white one.
-  kept = usual.kept.map(coat => if taken.has(coat) and not has_white_letter.has(coat) {
-    coat
-  } else {
-    none
-  })
+  var kept = copy usual.kept
+  for edit coat in kept {
+    if coat is not none and (has_white_letter.has(coat) or not taken.has(coat)) { coat = none }
+  }
 
   Matching { plan, kept, offers: offers.reversed() }
 }
