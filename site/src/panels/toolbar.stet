@@ -50,15 +50,10 @@ data Situation {
   shows_blue_dots: Bool,
 }
 
-// The latest drag's news stands alone, until the next one shows its hearts.
-fn Situation.status(self) -> Text {
-  if @outcome is some(outcome) and not @shows_hearts { return describe(outcome) }
-  if not @shows_signposts { return @advice() }
-  "{@advice()} A tie from the followed coat's house to a signpost sends it there."
-}
-
-fn Situation.advice(self) -> Text {
+// What the line begins with.
+fn Situation.lead(self) -> Text {
   if @shows_hearts { return "Each heart is a child that the tie would clothe." }
+  if @outcome is some(outcome) { return describe(outcome) }
   if @has_needle {
     return "Shift and the arrows move the needle. Space starts or ends a drag, and Enter touches a coat."
   }
@@ -66,6 +61,11 @@ fn Situation.advice(self) -> Text {
   // This is shorter than Tie's usual help, to leave room for the signposts' sentence.
   if @tool == :tie and @shows_signposts { return "Drag from one house to another to tie them." }
   @tool.help
+}
+
+// A drag's news stands alone, until the next drag's hearts take its place.
+fn Situation.tells_of_signposts(self) -> Bool {
+  @shows_signposts and (@shows_hearts or @outcome is none)
 }
 
 fn Situation.tells_of_blue_dots(self) -> Bool {
@@ -84,7 +84,12 @@ pub view Toolbar() {
 
   <footer class="toolbar">
     <p class.news={play.outcome is not none}>
-      <span role="status">{@situation.status()}</span>
+      <span role="status">
+        {@situation.lead()}
+        if @situation.tells_of_signposts() {
+          " A tie from the followed coat's house to a signpost sends it there."
+        }
+      </span>
       if @situation.tells_of_blue_dots() { " Blue dots are children with no coat." }
     </p>
     <div class="label buttons">

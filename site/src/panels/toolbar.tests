@@ -174,7 +174,6 @@ test "the line of help tells of the signposts, and of the blue dots only when th
 }
 
 test "news comes before any help but the hearts', and the needle's help before the tool's" {
-  signposts = "A tie from the followed coat's house to a signpost sends it there."
   with_news = Situation {
     tool: :tie,
     outcome: Outcome { snipped: 2 },
@@ -184,12 +183,14 @@ test "news comes before any help but the hearts', and the needle's help before t
     shows_blue_dots: true,
   }
 
-  expect with_news.status() == "2 ties snipped."
+  expect with_news.lead() == "2 ties snipped." and not with_news.tells_of_signposts()
   expect not Situation { ..with_news, shows_signposts: false }.tells_of_blue_dots()
-  expect Situation { ..with_news, shows_hearts: true }.status()
-    == "Each heart is a child that the tie would clothe. {signposts}"
-  expect Situation { ..with_news, outcome: none }.status()
-    == "Shift and the arrows move the needle. Space starts or ends a drag, and Enter touches a coat. {signposts}"
+  for (situation, lead) in [
+    (Situation { ..with_news, shows_hearts: true }, "Each heart is a child"),
+    (Situation { ..with_news, outcome: none }, "Shift and the arrows move the needle."),
+  ] {
+    expect situation.lead().starts_with(lead) and situation.tells_of_signposts()
+  }
 }
 
 test "a tie's news stays for five seconds of its own, though another's came just before" {
