@@ -8,7 +8,7 @@ It's written in Stet, and needs a browser that has WebGPU.
 
     stet run      # serves the page at http://127.0.0.1:8080
     stet prove    # proves the claims, in about a minute
-    stet test     # runs the tests, in about 15 minutes on four cores with no GPU
+    stet test     # runs the tests, in about 18 minutes on four cores with no GPU
 
 Most of the tests' time is spent in Chromium. To run just one file's, name it, as in `stet test site/src/world.tests`.
 
